@@ -1,0 +1,143 @@
+// The four corners that a person drags, and the projective transformation that they define.
+import json { Json }
+import ./geometry { Point, Spot }
+
+// The corners stay in this part of the sheet, which leaves room round them for labels.
+pub const left = 160
+pub const right = 1740
+pub const top = 480
+pub const bottom = 2080
+
+// Three corners always span a triangle of at least 5 cm², so the chart can't fold over or vanish.
+const least_turn = 100_000
+
+pub data Corner is Json { x: Int, y: Int } where left <= x <= right and top <= y <= bottom
+
+pub table Handle | label: Str {
+  top_left       | "Top left corner"
+  top_right      | "Top right corner"
+  bottom_left    | "Bottom left corner"
+  bottom_right   | "Bottom right corner"
+}
+
+pub data Frame is Json {
+  top_left: Corner,
+  top_right: Corner,
+  bottom_left: Corner,
+  bottom_right: Corner,
+} where is_convex(top_left, top_right, bottom_left, bottom_right)
+
+pub const upright = Frame {
+  top_left: Corner { x: 220, y: top },
+  top_right: Corner { x: 1680, y: top },
+  bottom_left: Corner { x: 220, y: bottom },
+  bottom_right: Corner { x: 1680, y: bottom },
+}
+
+// Twice the area of the triangle, which is positive if a walk through the three turns right.
+pub fn turn(before: Corner, at: Corner, after: Corner) -> Int {
+  (at.x - before.x) * (after.y - at.y) - (at.y - before.y) * (after.x - at.x)
+}
+
+fn is_convex(
+  top_left: Corner,
+  top_right: Corner,
+  bottom_left: Corner,
+  bottom_right: Corner,
+) -> Bool {
+  turn(bottom_left, top_left, top_right) >= least_turn
+    and turn(top_left, top_right, bottom_right) >= least_turn
+    and turn(top_right, bottom_right, bottom_left) >= least_turn
+    and turn(bottom_right, bottom_left, top_left) >= least_turn
+}
+
+pub fn Corner.point(self) -> Point { Point { x: F64(@x), y: F64(@y) } }
+
+// The nearest place that a corner may be.
+pub fn Corner.near(point: Point) -> Corner {
+  Corner {
+    x: point.x.round().to_int_clamped(left, right),
+    y: point.y.round().to_int_clamped(top, bottom),
+  }
+}
+
+pub fn Frame.corner(self, handle: Handle) -> Corner {
+  match handle {
+    :top_left => @top_left
+    :top_right => @top_right
+    :bottom_left => @bottom_left
+    :bottom_right => @bottom_right
+  }
+}
+
+// This frame with one corner somewhere else, or none if it would then fold over.
+pub fn Frame.with_corner(self, handle: Handle, corner: Corner) -> Frame? {
+  claim if result is some(moved) {
+    every other: Handle {
+      moved.corner(other) == if other == handle { corner } else { @corner(other) }
+    }
+  }
+
+  top_left = if handle == :top_left { corner } else { @top_left }
+  top_right = if handle == :top_right { corner } else { @top_right }
+  bottom_left = if handle == :bottom_left { corner } else { @bottom_left }
+  bottom_right = if handle == :bottom_right { corner } else { @bottom_right }
+  if not is_convex(top_left, top_right, bottom_left, bottom_right) { return none }
+  Frame { top_left, top_right, bottom_left, bottom_right }
+}
+
+// Moves one corner as far toward `target` as it can go.
+pub fn Frame.dragged(self, handle: Handle, target: Point) -> Frame {
+  claim every other: Handle { other == handle or result.corner(other) == @corner(other) }
+  claim if @with_corner(handle, Corner.near(target)) is some(moved) { result == moved }
+
+  goal = Corner.near(target)
+  if @with_corner(handle, goal) is some(moved) { return moved }
+
+  start = @corner(handle).point()
+  for step in reverse 1..64 {
+    partway = start.plus(goal.point().minus(start).times(F64(step) / 64.0))
+    if @with_corner(handle, Corner.near(partway)) is some(moved) { return moved }
+  }
+
+  self
+}
+
+// A quantity that changes evenly over the unit square, given by its value at three corners.
+pub data Plane { bottom_left: F64, bottom_right: F64, top_left: F64 }
+
+pub fn Plane.at(self, spot: Spot) -> F64 {
+  @bottom_left + (@bottom_right - @bottom_left) * spot.x + (@top_left - @bottom_left) * spot.y
+}
+
+// A projective transformation divides two planes by a third. Its fourth corner lands in the right
+// place if each corner is weighted by the triangle that the other three make.
+pub fn Frame.depth(self) -> Plane {
+  Plane {
+    bottom_left: F64(turn(@top_left, @top_right, @bottom_right)),
+    bottom_right: F64(turn(@bottom_left, @top_left, @top_right)),
+    top_left: F64(turn(@top_right, @bottom_right, @bottom_left)),
+  }
+}
+
+pub fn Frame.across(self) -> Plane {
+  @depth().weighing(@bottom_left.x, @bottom_right.x, @top_left.x)
+}
+
+pub fn Frame.down(self) -> Plane {
+  @depth().weighing(@bottom_left.y, @bottom_right.y, @top_left.y)
+}
+
+fn Plane.weighing(self, bottom_left: Int, bottom_right: Int, top_left: Int) -> Plane {
+  Plane {
+    bottom_left: @bottom_left * F64(bottom_left),
+    bottom_right: @bottom_right * F64(bottom_right),
+    top_left: @top_left * F64(top_left),
+  }
+}
+
+// Where a spot of the chart is drawn. straightness.stet has what's proved about this.
+pub fn Frame.place(self, spot: Spot) -> Point {
+  depth = @depth().at(spot)
+  Point { x: @across().at(spot) / depth, y: @down().at(spot) / depth }
+}

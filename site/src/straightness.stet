@@ -1,0 +1,151 @@
+// The proof that no drag can bend a straight line. Nothing here runs. It follows the rounding of
+// every float, so each claim has a tolerance.
+import ./frame { Frame, Plane, turn }
+import ./geometry { Point, Spot, between }
+
+spec fn is_spot_between(spot: Spot, from: Spot, to: Spot, share: F64) -> Bool {
+  0.0 <= share <= 1.0
+    and (spot.x - between(from.x, to.x, share)).abs() <= 1e-9
+    and (spot.y - between(from.y, to.y, share)).abs() <= 1e-9
+}
+
+// The tolerance is a hundredth of a millimetre.
+spec fn is_point_between(point: Point, from: Point, to: Point, share: F64) -> Bool {
+  (point.x - between(from.x, to.x, share)).abs() <= 0.1
+    and (point.y - between(from.y, to.y, share)).abs() <= 0.1
+}
+
+// Three spots that are on one line are drawn on one line, wherever the corners are.
+pub proof fn lines_stay_straight(frame: Frame, from: Spot, middle: Spot, to: Spot, share: F64) {
+  require is_spot_between(middle, from, to, share)
+  claim any drawn_share: F64 {
+    is_point_between(frame.place(middle), frame.place(from), frame.place(to), drawn_share)
+  }
+
+  planes_are_bounded(frame)
+  depth_is_positive(frame, from)
+  depth_is_positive(frame, middle)
+  depth_is_positive(frame, to)
+  coordinate_stays_between(frame.across(), frame.depth(), from, middle, to, share)
+  coordinate_stays_between(frame.down(), frame.depth(), from, middle, to, share)
+  spec drawn_share = share * frame.depth().at(to) / frame.depth().at(middle)
+  prove is_point_between(frame.place(middle), frame.place(from), frame.place(to), drawn_share)
+}
+
+spec fn is_under(plane: Plane, limit: F64) -> Bool {
+  0.0 <= plane.bottom_left <= limit
+    and 0.0 <= plane.bottom_right <= limit
+    and 0.0 <= plane.top_left <= limit
+}
+
+proof fn planes_are_bounded(frame: Frame) {
+  claim is_under(frame.depth(), 5.1e6)
+  claim is_under(frame.across(), 1.1e10) and is_under(frame.down(), 1.1e10)
+}
+
+// A convex frame keeps the horizon outside the square, so nothing is divided by zero.
+proof fn depth_is_positive(frame: Frame, spot: Spot) {
+  claim 9e4 <= frame.depth().at(spot) <= 2e7
+
+  planes_are_bounded(frame)
+
+  // Either diagonal cuts the frame into two triangles, which gives the depth at the fourth corner.
+  fourth_is_large(
+    turn(frame.top_left, frame.top_right, frame.bottom_right),
+    turn(frame.bottom_left, frame.top_left, frame.top_right),
+    turn(frame.top_right, frame.bottom_right, frame.bottom_left),
+  )
+
+  plane_is_above_its_corners(frame.depth(), spot)
+}
+
+proof fn fourth_is_large(first: Int, second: Int, third: Int) {
+  require 0 <= first <= 5_100_000, 0 <= second <= 5_100_000, 0 <= third <= 5_100_000
+  require second + third - first >= 100_000
+  claim F64(second) + F64(third) - F64(first) >= 99_999.0
+}
+
+proof fn plane_is_above_its_corners(plane: Plane, spot: Spot) {
+  require is_under(plane, 5.1e6)
+  require plane.bottom_left >= 99_999.0, plane.bottom_right >= 99_999.0, plane.top_left >= 99_999.0
+  require plane.bottom_right + plane.top_left - plane.bottom_left >= 99_999.0
+  claim 9e4 <= plane.at(spot) <= 2e7
+}
+
+proof fn coordinate_stays_between(
+  plane: Plane,
+  depth: Plane,
+  from: Spot,
+  middle: Spot,
+  to: Spot,
+  share: F64,
+) {
+  require is_under(plane, 1.1e10), is_under(depth, 5.1e6), is_spot_between(middle, from, to, share)
+  require 9e4 <= depth.at(from) <= 2e7, 9e4 <= depth.at(middle) <= 2e7, 9e4 <= depth.at(to) <= 2e7
+  claim (
+    plane.at(middle) / depth.at(middle) - between(
+      plane.at(from) / depth.at(from),
+      plane.at(to) / depth.at(to),
+      share * depth.at(to) / depth.at(middle),
+    )
+  ).abs() <= 0.1
+
+  plane_is_even(plane, from, middle, to, share)
+  depth_is_even(depth, from, middle, to, share)
+  quotient_stays_between(
+    plane.at(from),
+    plane.at(middle),
+    plane.at(to),
+    depth.at(from),
+    depth.at(middle),
+    depth.at(to),
+    share,
+  )
+}
+
+proof fn plane_is_even(plane: Plane, from: Spot, middle: Spot, to: Spot, share: F64) {
+  require is_under(plane, 1.1e10), is_spot_between(middle, from, to, share)
+  claim (plane.at(middle) - between(plane.at(from), plane.at(to), share)).abs() <= 25.0
+  claim plane.at(from).abs() <= 4e10
+    and plane.at(middle).abs() <= 4e10
+    and plane.at(to).abs() <= 4e10
+
+  prove ((plane.bottom_right - plane.bottom_left) * (middle.x - between(from.x, to.x, share))).abs()
+    <= 12.0
+  prove ((plane.top_left - plane.bottom_left) * (middle.y - between(from.y, to.y, share))).abs()
+    <= 12.0
+}
+
+proof fn depth_is_even(plane: Plane, from: Spot, middle: Spot, to: Spot, share: F64) {
+  require is_under(plane, 5.1e6), is_spot_between(middle, from, to, share)
+  claim (plane.at(middle) - between(plane.at(from), plane.at(to), share)).abs() <= 0.012
+
+  prove ((plane.bottom_right - plane.bottom_left) * (middle.x - between(from.x, to.x, share))).abs()
+    <= 0.0055
+  prove ((plane.top_left - plane.bottom_left) * (middle.y - between(from.y, to.y, share))).abs()
+    <= 0.0055
+}
+
+proof fn quotient_stays_between(
+  from: F64,
+  middle: F64,
+  to: F64,
+  from_depth: F64,
+  middle_depth: F64,
+  to_depth: F64,
+  share: F64,
+) {
+  require from.abs() <= 4e10, middle.abs() <= 4e10, to.abs() <= 4e10, 0.0 <= share <= 1.0
+  require 9e4 <= from_depth <= 2e7, 9e4 <= middle_depth <= 2e7, 9e4 <= to_depth <= 2e7
+  require (middle - between(from, to, share)).abs() <= 25.0
+  require (middle_depth - between(from_depth, to_depth, share)).abs() <= 0.012
+  claim (
+    middle / middle_depth
+      - between(from / from_depth, to / to_depth, share * to_depth / middle_depth)
+  ).abs() <= 0.1
+
+  spec depth_slip = middle_depth - between(from_depth, to_depth, share)
+  prove ((middle - between(from, to, share)) / middle_depth).abs() <= 0.001
+  prove (from / from_depth * depth_slip).abs() <= 5400.0
+  prove (from / from_depth * depth_slip / middle_depth).abs() <= 0.061
+}
