@@ -1,0 +1,61 @@
+fn solves(text: Str, first: F64, second: F64, expected: F64) -> Bool {
+  read(text).answer.value(first, second).is_near(expected, 1e-9)
+}
+
+fn complaint(text: Str) -> Text {
+  _ = read(text) catch problem { return problem.message }
+  "none"
+}
+
+test "signs bind as they do on paper" {
+  expect solves("w = a + b * 3", 2.0, 5.0, 17.0)
+  expect solves("w = a - b - 1", 9.0, 5.0, 3.0)
+  expect solves("w = a / b / 2", 12.0, 3.0, 2.0)
+  expect solves("w = a / b * 2", 12.0, 3.0, 8.0)
+  expect solves("w = -a^2 + b", 3.0, 1.0, -8.0)
+  expect solves("w = 2a^2 b^-1", 3.0, 6.0, 3.0)
+  expect solves("w = a^(1/3) (b + 1)", 27.0, 1.0, 6.0)
+  expect solves("w = sqrt(a) cbrt(b)", 16.0, 8.0, 8.0)
+  expect solves("w = 1.5e3 a + .5 b", 2.0, 4.0, 3002.0)
+  expect solves("w = 2e + b", 3.0, 1.0, 7.0)
+}
+
+test "a formula can be pasted from a handbook" {
+  expect solves("σ = 4·F ÷ (πd²)", math.pi, 2.0, 1.0)
+  expect solves("c = √[a² − b**2]", 5.0, 3.0, 4.0)
+  expect read("σ = 4·F ÷ (πd²)").names == ["σ", "F", "d"]
+}
+
+test "the answer is moved to the left by itself" {
+  expect solves("1/R = 1/R1 + 1/R2", 3.0, 6.0, 2.0)
+  expect solves("c^2 = a^2 + b^2", 3.0, 4.0, 5.0)
+  expect solves("P V = 8 T", 2.0, 3.0, 12.0)
+  expect solves("2 w/a = b", 6.0, 5.0, 15.0)
+  expect solves("w - a = b", 6.0, 5.0, 11.0)
+  expect solves("20 - w = a + b", 6.0, 5.0, 9.0)
+  expect solves("1 + w + a = b", 2.0, 9.0, 6.0)
+}
+
+test "each mistake gets its own advice" {
+  expect complaint(" ") == "Write a formula, such as P = V * I."
+  expect complaint("a b c").starts_with("A formula needs one equals sign")
+  expect complaint("P = VI").contains("has 2: P, VI. To multiply two")
+  expect complaint("w = a b c").contains("has 4: w, a, b, c. Put a number")
+  expect complaint("w = a * (b") == "A bracket hasn’t been closed."
+  expect complaint("w = a b +") == "The formula isn’t finished."
+  expect complaint("w = a * / b") == "There’s a “/” out of place."
+  expect complaint("w = a b 2") == "There’s a sign missing before a number."
+  expect complaint("w = a / 2 b").starts_with("a/b c can be read two ways")
+  expect complaint("w = a^b").starts_with("A power has to be a number")
+  expect complaint("w = a b + w").starts_with("The answer, w, has to appear just once")
+  expect complaint("w = 1,5 a b").starts_with("Write numbers without commas")
+  expect complaint("w = 1.2.3 a b") == "1.2.3 isn’t a number."
+  expect complaint("w = a sin(b)").ends_with("can’t use sin.")
+  expect complaint("w = a % b") == "“%” can’t be used in a formula."
+  expect complaint("w = {"(".repeat(200)}a b").starts_with("A formula can have up to 120")
+}
+
+test "no text makes the reader panic" (pieces: List<u8>) {
+  parts = ["a", "b", " ", "2", ".", "e", "+", "-", "*", "/", "^", "(", ")", "√", "π", "é"]
+  _ = complaint("w = a{pieces.map(piece => parts[piece % 16]).join("")} b")
+}

@@ -1,0 +1,68 @@
+// Cuts a formula's text into numbers, names and signs.
+import scan
+import unicode
+import ./problem { Problem }
+
+pub type Token = number(Text) | name(Text) | sign(Char) | pi | root(degree: Int)
+
+const digits = ascii_set("0123456789")
+const digits_and_point = ascii_set("0123456789.")
+
+// Other ways to write a sign, as a formula that's copied from a handbook may have.
+const spellings: List<(Text, Text)> = [
+  ("**", "^"), ("×", "*"), ("·", "*"), ("⋅", "*"), ("÷", "/"), ("−", "-"), ("–", "-"),
+  ("²", "^2 "), ("³", "^3 "), ("⁴", "^4 "), ("π", " pi "), ("√", " sqrt "), ("[", "("), ("]", ")"),
+  ("\u{a0}", " "),
+]
+
+pub fn read(formula: Str) -> List<Token> {
+  var text: Text = formula
+  for (spelling, plain) in spellings { text = text.replace(spelling, plain) }
+
+  var input = scan.new(text), tokens = List<Token>()
+  while input.skip_to_token() is not none { tokens.push(read_token(edit input)) }
+  tokens
+}
+
+fn read_token(edit input: scan.Scanner) -> Token {
+  next = input.peek() else panic("there's a character left")
+  if next.is_digit() or next == '.' { return :number(read_number(edit input)) }
+  if unicode.is_letter(next) { return word(input.eat_chars_while(is_part_of_name)) }
+  if next == ',' {
+    fail Problem("Write numbers without commas, as in 1500 or 2.5.")
+  }
+
+  if not "=+-*/^()".chars.any(sign => sign == next) {
+    fail Problem("“{next}” can’t be used in a formula.")
+  }
+
+  _ = input.eat("{next}")
+  :sign(next)
+}
+
+fn is_part_of_name(char: Char) -> Bool { unicode.is_letter(char) or char.is_digit() or char == '_' }
+
+fn read_number(edit input: scan.Scanner) -> Text {
+  start = input.offset()
+  input.skip_while(digits_and_point)
+
+  // The e of 2e5 is part of the number, but the one in 2e or 2e+x is a name.
+  var ahead = input
+  if ahead.eat("e") or ahead.eat("E") {
+    _ = ahead.eat("-") or ahead.eat("+")
+    if not ahead.eat_while(digits).is_empty() { input = ahead }
+  }
+
+  input.text_since(start)
+}
+
+fn word(text: Str) -> Token {
+  match text {
+    "pi" => :pi
+    "sqrt" => :root(2)
+    "cbrt" => :root(3)
+    "sin" | "cos" | "tan" | "log" | "ln" | "exp" =>
+      fail Problem("A formula is made of sums, products and powers, so it can’t use {text}.")
+    else => :name(text)
+  }
+}
