@@ -58,8 +58,8 @@ pub fn Expression.undoing_powers(self) -> List<F64> {
 }
 
 // Rearranges `self = other` into `answer = …`. The answer has to be in `self` just once.
-pub fn Expression.solved(self, take other: Expression) -> Expression {
-  match self {
+pub fn Expression.solved(take self, take other: Expression) -> Expression {
+  match take self {
     :number(_) | :quantity(_) => other
     :sum(a, b) if a.has_answer() => a.solved(:difference(other, b))
     :sum(a, b) => b.solved(:difference(other, a))
