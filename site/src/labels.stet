@@ -1,0 +1,111 @@
+// Decides which labels are printed, and where. It sees each one as just a box on the sheet.
+
+pub data Bounds { left: Int, top: Int, right: Int, bottom: Int }
+
+// `id` is the caller's own number for the label.
+pub data Label { id: Int, bounds: Bounds }
+
+// Where labels may go: inside `area`, and off the `ink` of the scales.
+pub data Space { area: Bounds, ink: List<Bounds> }
+
+// The moves to try for a label that has to be printed, from the shortest up.
+const nudges = List
+  .filled_by(31 * 31, i => ((i % 31 - 15) * 20, (i / 31 - 15) * 14))
+  .sorted_by(((x, y)) => x * x + y * y)
+
+fn Bounds.overlaps(self, other: Bounds) -> Bool {
+  claim if not result {
+    every x: Int {
+      every y: Int { not (@covers(x, y) and other.covers(x, y)) }
+    }
+  }
+
+  @left < other.right and other.left < @right and @top < other.bottom and other.top < @bottom
+}
+
+spec fn Bounds.covers(self, x: Int, y: Int) -> Bool { @left <= x < @right and @top <= y < @bottom }
+
+fn Bounds.moved(self, x: Int, y: Int) -> Bounds {
+  Bounds { left: @left + x, top: @top + y, right: @right + x, bottom: @bottom + y }
+}
+
+fn Space.allows(self, bounds: Bounds) -> Bool {
+  @area.left <= bounds.left
+    and bounds.right <= @area.right
+    and @area.top <= bounds.top
+    and bounds.bottom <= @area.bottom
+    and not @ink.any(mark => mark.overlaps(bounds))
+}
+
+fn is_clear_of(placed: [Label], bounds: Bounds) -> Bool {
+  placed.all(label => not label.bounds.overlaps(bounds))
+}
+
+spec fn are_apart(labels: [Label]) -> Bool {
+  every later in 0..labels.size {
+    every earlier in 0..later { not labels[earlier].bounds.overlaps(labels[later].bounds) }
+  }
+}
+
+spec fn is_moved_copy(moved: Label, label: Label) -> Bool {
+  moved.id == label.id
+    and moved.bounds.right - moved.bounds.left == label.bounds.right - label.bounds.left
+    and moved.bounds.bottom - moved.bounds.top == label.bounds.bottom - label.bounds.top
+}
+
+spec fn starts_with_all(placed: [Label], essential: [Label]) -> Bool {
+  placed.size >= essential.size and every i, label in essential { is_moved_copy(placed[i], label) }
+}
+
+// An essential label is moved until it's clear. An optional one is printed where it asked to be or
+// not at all, and the earlier of two wins.
+pub fn arrange(essential: [Label], optional: [Label], space: Space) -> List<Label> {
+  claim are_apart(result)
+  claim starts_with_all(result, essential)
+  claim every i in essential.size..result.size { optional.has(result[i]) }
+
+  // No label is thinned without a reason.
+  claim every label in optional {
+    result.has(label) or not space.allows(label.bounds) or not is_clear_of(result, label.bounds)
+  }
+
+  var placed = List<Label>()
+  for done, label in essential {
+    invariant placed.size == done
+      and are_apart(placed)
+      and starts_with_all(placed, essential[..done])
+
+    placed.push(moved_clear(label, placed, space))
+  }
+
+  for done, label in optional {
+    invariant are_apart(placed) and starts_with_all(placed, essential)
+    invariant every i in essential.size..placed.size { optional.has(placed[i]) }
+    invariant every seen in optional[..done] {
+      placed.has(seen) or not space.allows(seen.bounds) or not is_clear_of(placed, seen.bounds)
+    }
+
+    if is_clear_of(placed, label.bounds) and space.allows(label.bounds) { placed.push(label) }
+  }
+
+  placed
+}
+
+fn moved_clear(label: Label, placed: [Label], space: Space) -> Label {
+  claim is_moved_copy(result, label) and is_clear_of(placed, result.bounds)
+
+  for (x, y) in nudges {
+    bounds = label.bounds.moved(x, y)
+    if is_clear_of(placed, bounds) and space.allows(bounds) { return Label { ..label, bounds } }
+  }
+
+  // There's always room below all of the others.
+  var top = label.bounds.top
+  for done, other in placed {
+    invariant every seen in placed[..done] { seen.bounds.bottom <= top }
+
+    top = max(top, other.bounds.bottom)
+  }
+
+  Label { ..label, bounds: label.bounds.moved(0, top - label.bounds.top) }
+}
