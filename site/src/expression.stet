@@ -3,6 +3,12 @@
 // The answer is the first quantity that a formula names. The other two are its inputs.
 pub type Role = answer | first | second
 
+pub const inputs = [Role.first, Role.second]
+
+pub fn Role.other_input(self) -> Role {
+  if self == :first { :second } else { :first }
+}
+
 pub type Expression =
   | number(F64)
   | quantity(Role)

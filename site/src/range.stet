@@ -42,6 +42,16 @@ pub data Span { low: F64, high: F64 }
 
 pub fn Span.has(self, value: F64) -> Bool { @low <= value <= @high }
 
+// The shortest span that has all of these values, of which there's at least one.
+pub fn Span.over(values: [F64]) -> Span {
+  Span { low: values.min() else panic("no values"), high: values.max() else panic("no values") }
+}
+
+pub fn Span.width(self) -> F64 { @high - @low }
+
+// How far along a value is, from 0 at the low end to 1 at the high end.
+pub fn Span.share(self, value: F64) -> F64 { (value - @low) / @width() }
+
 // Sizes tend to go up by ratios, so a span that's above zero is divided that way.
 pub fn Span.at(self, share: F64) -> F64 {
   value = if @low > 0.0 { @low * (@high / @low).pow(share) } else { between(@low, @high, share) }

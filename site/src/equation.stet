@@ -1,0 +1,124 @@
+// A formula with a range for each of its quantities, which is known to make a chart.
+import ./expression { Role, inputs }
+import ./forms { Levels, Slant, Sum }
+import ./formula { Formula }
+import ./numbers
+import ./problem { Problem }
+import ./range { Range, Span }
+
+// The ends that someone asked for. One that's none is worked out from the inputs.
+pub data Limits { low: F64? = none, high: F64? = none }
+
+pub type Equation {
+  pub readonly formula: Formula,
+  pub readonly ranges: [Range; 3],
+  pub readonly sum: Sum?,
+  pub readonly slant: Slant?,
+}
+  claim @sum is not none or @slant is not none
+
+pub fn Equation.new(
+  formula: Formula,
+  first: Span,
+  second: Span,
+  answer: Limits = Limits {},
+) -> Equation {
+  first_range = round_range(formula.name(:first), first, 3)
+  second_range = round_range(formula.name(:second), second, 3)
+  candidates = forms.candidates(formula.answer, first_range.span(), second_range.span())
+  suitable = suitable_levels(formula, candidates)
+  answer_range = answer_range(formula, suitable[0], answer)
+
+  usable = suitable.filter(levels => levels.covers(answer_range.span()))
+  sum = usable.filter_map(levels => levels.as_sum()).first()
+  slant = usable.filter_map(levels => true_slant(levels)).first()
+  if sum is none and slant is none {
+    fail Problem(
+      "This formula’s chart can only show {formula.name(:answer)} above zero. Give it such a range."
+    )
+  }
+
+  Equation { formula, ranges: [answer_range, first_range, second_range], sum, slant }
+}
+
+pub fn Equation.range(self, role: Role) -> Range { @ranges[Int(role)] }
+
+pub fn Equation.span(self, role: Role) -> Span { @range(role).span() }
+
+pub fn Equation.answer(self, first: F64, second: F64) -> F64 {
+  @formula.answer.value(first, second)
+}
+
+fn round_range(name: Str, span: Span, figures: Int) -> Range {
+  Range.around(span.low, span.high, figures) catch reason {
+    fail Problem(match reason {
+      :backward => "The range of {name} has to run from a smaller number to a larger one."
+      :too_narrow => "The two ends of {name} are too close together to make a scale."
+      :too_extreme => "The values of {name} are too large or too small to print. Try other units."
+    })
+  }
+}
+
+// A sum is a slant too, but it would only give three parallel lines again.
+fn true_slant(levels: Levels) -> Slant? {
+  if levels.as_sum() is not none { return none }
+  inputs.filter_map(middle => levels.as_slant(middle)).first()
+}
+
+// The candidates that have a form, and whose scales don't double back. There's at least one.
+fn suitable_levels(formula: Formula, candidates: [Levels]) -> List<Levels> {
+  formed =
+    candidates.filter(levels => levels.as_sum() is not none or true_slant(levels) is not none)
+  suitable = formed.filter(levels => inputs.all(input => levels.is_one_way(input)))
+  if suitable.is_empty() {
+    fail why_unsuitable(formula, formed.first() else candidates[0])
+  }
+
+  suitable
+}
+
+fn why_unsuitable(formula: Formula, levels: Levels) -> Problem {
+  [answer, first, second] = formula.names else panic("a formula has three names")
+  for (a, b) in forms.grid(levels.first, levels.second, 9) {
+    if levels.at(a, b).is_finite() { continue }
+    (at_first, at_second) =
+      (numbers.write(numbers.rounded(a, 3)), numbers.write(numbers.rounded(b, 3)))
+    return Problem(
+      "There’s no {answer} when {first} is {at_first} and {second} is {at_second}. Narrow the ranges."
+    )
+  }
+
+  for input in inputs {
+    if not levels.is_one_way(input) {
+      return Problem(
+        "{answer} has to keep rising, or keep falling, as {formula.name(input)} grows. Narrow that range."
+      )
+    }
+  }
+
+  Problem(
+    "This page can’t find three scales for that formula. It can draw a sum such as a² + b², a product such as a² b, and a mix such as a b + 5 b²."
+  )
+}
+
+fn answer_range(formula: Formula, levels: Levels, limits: Limits) -> Range {
+  name = formula.name(:answer)
+  answers = forms.grid(levels.first, levels.second, 17).map(((a, b)) => formula.answer.value(a, b))
+  range = round_range(name, filled_in(name, limits, answers), 3)
+  Span { low, high } = range.span()
+  if not (answers.any(answer => answer > low) and answers.any(answer => answer < high)) {
+    fail Problem("None of these values give a {name} from {range.span().text()}.")
+  }
+
+  range
+}
+
+fn filled_in(name: Str, limits: Limits, answers: [F64]) -> Span {
+  if limits is Limits { low: some(low), high: some(high) } { return Span { low, high } }
+  if not answers.all(answer => answer.is_finite()) {
+    fail Problem("Some of these values give no {name}, so enter the range of {name} that you want.")
+  }
+
+  reach = round_range(name, Span.over(answers), 2).span()
+  Span { low: limits.low else reach.low, high: limits.high else reach.high }
+}

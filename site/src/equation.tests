@@ -1,0 +1,75 @@
+pub fn equation(
+  text: Str,
+  first: (F64, F64),
+  second: (F64, F64),
+  answer: Limits = Limits {},
+) -> Equation {
+  Equation(
+    formula.read(text),
+    Span { low: first.0, high: first.1 },
+    Span { low: second.0, high: second.1 },
+    answer,
+  )
+}
+
+// The power at which a formula is a sum, and whether it's also a slant.
+fn form_of(text: Str) -> (F64?, Bool) {
+  found = equation(text, (1.0, 10.0), (2.0, 5.0))
+  (found.sum?.levels.power, found.slant is not none)
+}
+
+fn complaint(text: Str, first: (F64, F64), second: (F64, F64), answer: Limits = Limits {}) -> Text {
+  _ = equation(text, first, second, answer) catch problem { return problem.message }
+  "none"
+}
+
+test "sums, products and mixes are told apart, however they're written" {
+  expect form_of("w = 2 a - b^3 + 7") == (1.0, false)
+  expect form_of("w = sqrt(a^2 + b^2)/4") == (2.0, false)
+  expect form_of("w = a b/(a + b)") == (-1.0, false)
+  expect form_of("w = (a + b)^2") == (0.5, false)
+  expect form_of("w = 3 a^2/b") == (0.0, true)
+  expect form_of("w = a b + a") == (0.0, true)
+  expect form_of("w = a b + 5 b^2") == (none, true)
+  expect form_of("w^2 = a^3 + a b") == (none, true)
+}
+
+test "a product that reaches zero has no logarithm, but is still a slant" {
+  found = equation("w = a b", (0.0, 10.0), (0.0, 5.0))
+  expect found.sum is none and found.slant is not none
+}
+
+test "the answer's range is all that the inputs give, unless it's cut short" {
+  text = "N = 1000 V/(pi D)"
+  expect equation(text, (10.0, 100.0), (10.0, 100.0)).span(:answer).text() == "31 to 3200"
+  cut = equation(text, (10.0, 100.0), (10.0, 100.0), Limits { high: 1250.0 })
+  expect cut.span(:answer).text() == "31 to 1250"
+}
+
+test "inputs that have no answer are allowed once the answer has a range" {
+  text = "a = sqrt(c^2 - b^2)"
+  expect complaint(text, (1.0, 10.0), (1.0, 10.0)).ends_with("enter the range of a that you want.")
+  expect complaint(text, (1.0, 10.0), (1.0, 10.0), Limits { low: 0.0, high: 10.0 }) == "none"
+  expect complaint(text, (1.0, 10.0), (1.0, 10.0), Limits { low: -1.0, high: 10.0 })
+    .contains("above zero")
+}
+
+test "a formula that can't be drawn says why" {
+  expect complaint("w = a/b", (1.0, 2.0), (0.0, 5.0))
+    .ends_with("enter the range of w that you want.")
+  expect complaint("w = a + 1/b", (1.0, 2.0), (0.0, 5.0))
+    == "There’s no w when a is 1 and b is 0. Narrow the ranges."
+  expect complaint("w = a + b^2", (1.0, 2.0), (-2.0, 5.0)).contains("keep falling, as b grows")
+  expect complaint("w = a + 1/b", (1.0, 2.0), (-2.0, 5.0)).contains("keep falling, as b grows")
+  expect complaint("w = a + 0 b", (1.0, 2.0), (1.0, 5.0)).contains("keep falling, as b grows")
+  expect complaint("w = a^2 + a b + b^2", (1.0, 2.0), (1.0, 5.0))
+    .contains("can’t find three scales")
+  expect complaint("w = a b", (2.0, 1.0), (1.0, 5.0)).starts_with("The range of a has to run from")
+  expect complaint("w = a^40 b", (1.0, 10.0), (1.0, 5.0))
+    .starts_with("The values of w are too large")
+}
+
+test "an answer that's off the scale that was asked for is refused" {
+  expect complaint("w = a + b", (1.0, 2.0), (1.0, 2.0), Limits { low: 10.0, high: 20.0 })
+    == "None of these values give a w from 10 to 20."
+}
