@@ -1,16 +1,4 @@
-pub fn equation(
-  text: Str,
-  first: (F64, F64),
-  second: (F64, F64),
-  answer: Limits = Limits {},
-) -> Equation {
-  Equation(
-    formula.read(text),
-    Span { low: first.0, high: first.1 },
-    Span { low: second.0, high: second.1 },
-    answer,
-  )
-}
+import ./helpers { equation }
 
 // The power at which a formula is a sum, and whether it's also a slant.
 fn form_of(text: Str) -> (F64?, Bool) {

@@ -61,6 +61,10 @@ pub fn Corner.near(point: Point) -> Corner {
   }
 }
 
+pub fn Frame.width(self) -> F64 { @bottom_left.point().distance_to(@bottom_right.point()) }
+
+pub fn Frame.height(self) -> F64 { @bottom_left.point().distance_to(@top_left.point()) }
+
 pub fn Frame.corner(self, handle: Handle) -> Corner {
   match handle {
     :top_left => @top_left

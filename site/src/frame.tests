@@ -1,16 +1,5 @@
 import ./geometry { between }
-
-// Any frame that someone could reach, from a list of drags. The targets go past the sheet's edges.
-pub data Drag { handle: Handle, x: u8, y: u8 }
-
-pub fn after_drags(drags: [Drag]) -> Frame {
-  var frame = upright
-  for drag in drags {
-    frame = frame.dragged(drag.handle, Point { x: F64(drag.x) * 8.0, y: F64(drag.y) * 10.0 })
-  }
-
-  frame
-}
+import ./helpers { Drag, after_drags }
 
 test "the square's corners are drawn at the handles" (drags: List<Drag>) {
   frame = after_drags(drags)

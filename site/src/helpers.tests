@@ -1,0 +1,58 @@
+import math
+import ./equation { Equation, Limits }
+import ./formula
+import ./frame { Frame, Handle, upright }
+import ./geometry { Point }
+import ./range { Span }
+
+// Any frame that someone could reach, from a list of drags. The targets go past the sheet's edges.
+pub data Drag { handle: Handle, x: u8, y: u8 }
+
+pub fn after_drags(drags: [Drag]) -> Frame {
+  var frame = upright
+  for drag in drags {
+    frame = frame.dragged(drag.handle, Point { x: F64(drag.x) * 8.0, y: F64(drag.y) * 10.0 })
+  }
+
+  frame
+}
+
+pub fn equation(
+  text: Str,
+  first: (F64, F64),
+  second: (F64, F64),
+  answer: Limits = Limits {},
+) -> Equation {
+  Equation(
+    formula.read(text),
+    Span { low: first.0, high: first.1 },
+    Span { low: second.0, high: second.1 },
+    answer,
+  )
+}
+
+// Formulas of each form, with ranges that are wide, negative, cut short or down to zero.
+pub table Specimen | text: Str           | first: (F64, F64) | second: (F64, F64) | limits: Limits {
+  sum              | "w = 2 a - b/3 + 7" | (-20.0, 40.0)     | (0.0, 900.0)       | Limits {}
+  product          | "w = 3 a^2/sqrt(b)" | (0.02, 500.0)     | (1.0, 8.0)         | Limits {}
+  from_zero        | "w = a b"           | (0.0, 10.0)       | (0.0, 250.0)       | Limits {}
+  reciprocal       | "1/w = 1/a + 1/b"   | (1.0, 1000.0)     | (10.0, 50.0)       | Limits {}
+  leg              | "w^2 = a^2 - b^2"   | (1.0, 10.0)       | (0.0, 10.0)        | Limits { low: 0.0, high: 10.0 }
+  mix              | "w = a b + 4.9 b^2" | (0.0, 30.0)       | (0.5, 5.0)         | Limits {}
+  cut_short        | "w = 1000 a/(pi b)" | (5.0, 300.0)      | (1.0, 200.0)       | Limits { low: 40.0, high: 3000.0 }
+}
+
+pub fn Specimen.equation(self) -> Equation { equation(@text, @first, @second, @limits) }
+
+// The same formulas, written without the page's own reader.
+pub fn Specimen.answer(self, a: F64, b: F64) -> F64 {
+  match self {
+    :sum => 2.0 * a - b / 3.0 + 7.0
+    :product => 3.0 * a * a / b.sqrt()
+    :from_zero => a * b
+    :reciprocal => a * b / (a + b)
+    :leg => (a * a - b * b).sqrt()
+    :mix => a * b + 4.9 * b * b
+    :cut_short => 1000.0 * a / (math.pi * b)
+  }
+}

@@ -1,0 +1,155 @@
+// Lays out an equation's three scales in the unit square, so that values which satisfy it are in
+// line.
+import json { Json }
+import ./equation { Equation }
+import ./expression { Role }
+import ./forms { Slant, Sum }
+import ./frame
+import ./geometry { Point, Spot, between }
+import ./range { Span }
+
+pub table Shape | label: Str {
+  straight      | "Straight"
+  circular      | "Circular"
+  slanted       | "Slanted"
+}
+
+pub Shape is Json
+
+// How far circular scales are bent, in percent. At 100, the upright frame shows a true circle.
+pub type Bend = Int where 10 <= it <= 100
+
+// The share of the square that's left empty on each side, so that the handles are clear of the
+// scales.
+const margin = 0.04
+
+// A greater curvature closes more of the circle, but crowds the scales' ends.
+const full_curvature = 3.6
+
+type Layout = straight(Sum) | circular(Sum, curvature: F64) | slanted(Slant, answers: Span)
+
+// `heights` are those of the layout that fit in the square. Its widths are always 0 to 1.
+pub type Nomogram { pub readonly equation: Equation, layout: Layout, heights: Span }
+
+pub fn is_allowed(shape: Shape, equation: Equation) -> Bool {
+  if shape == :slanted { equation.slant is not none } else { equation.sum is not none }
+}
+
+// If the equation doesn't allow that shape, this uses one that it does.
+pub fn Nomogram.new(equation: Equation, shape: Shape, bend: Bend) -> Nomogram {
+  bent = F64(bend) / 100.0
+  layout: Layout = match (equation.sum, equation.slant) {
+    (some(sum), _) if shape == :circular => :circular(sum, full_curvature * bent)
+    (some(sum), _) if shape == :straight => :straight(sum)
+    (_, some(slant)) => :slanted(slant, answer_levels(slant, equation))
+    (some(sum), none) => :straight(sum)
+    (none, none) => panic("an equation has a form")
+  }
+
+  drawn = Span.over(Role.all.flat_map(role => {
+    equation.span(role).samples(100).map(value => layout.point(role, value).y)
+  }))
+
+  // Arcs that are hardly bent fill the square, and they shrink to a circle's height as they bend.
+  true_height = frame.upright.height() / frame.upright.width()
+  height = if layout is :circular(_, _) {
+    between(drawn.width(), true_height, bent * bent)
+  } else {
+    drawn.width()
+  }
+
+  spare = max(height - drawn.width(), 0.0) / 2.0
+  Nomogram { equation, layout, heights: Span { low: drawn.low - spare, high: drawn.high + spare } }
+}
+
+pub fn Nomogram.shape(self) -> Shape {
+  match @layout {
+    :straight(_) => :straight
+    :circular(_, _) => :circular
+    :slanted(_, _) => :slanted
+  }
+}
+
+// Where a value is. One that's off its scale may be held at the edge of the square.
+pub fn Nomogram.spot(self, role: Role, value: F64) -> Spot {
+  point = @layout.point(role, value)
+  Spot { x: inset(point.x), y: inset(@heights.share(point.y)) }
+}
+
+fn inset(share: F64) -> F64 {
+  between(margin, 1.0 - margin, share).max_ignoring_nan(0.0).min_ignoring_nan(1.0)
+}
+
+fn answer_levels(slant: Slant, equation: Equation) -> Span {
+  Span { low, high } = equation.span(:answer)
+  Span { low: slant.levels.of_answer(low), high: slant.levels.of_answer(high) }
+}
+
+fn Layout.point(self, role: Role, value: F64) -> Point {
+  match self {
+    :straight(sum) => on_parallels(sum, role, value)
+    :circular(sum, curvature) => on_circle(sum, curvature, role, value)
+    :slanted(slant, answers) => on_slant(slant, answers, role, value)
+  }
+}
+
+// How far up its scale a value is. The answer's share is a weighted mean of the inputs' shares.
+fn share(sum: Sum, role: Role, value: F64) -> F64 {
+  match role {
+    :answer => sum.total.share(sum.levels.of_answer(value))
+    :first => sum.first.share(sum.levels.along(:first, value))
+    :second => sum.second.share(sum.levels.along(:second, value))
+  }
+}
+
+// A scale's weight in that mean.
+fn weight(sum: Sum, role: Role) -> F64 {
+  match role {
+    :answer => 1.0
+    :first => sum.first.width() / sum.total.width()
+    :second => sum.second.width() / sum.total.width()
+  }
+}
+
+// A line from one side to the other is at the weighted mean of their heights, that far across.
+fn on_parallels(sum: Sum, role: Role, value: F64) -> Point {
+  x = match role {
+    :first => 0.0
+    :answer => weight(sum, :second)
+    :second => 1.0
+  }
+
+  Point { x, y: share(sum, role, value) }
+}
+
+// On the unit circle, the chord from (-sech a, tanh a) to (sech b, tanh b) crosses the upright
+// diameter at tanh((a + b)/2). So the inputs go on the circle, and the answer on that line.
+fn on_circle(sum: Sum, curvature: F64, role: Role, value: F64) -> Point {
+  amount = curvature * weight(sum, role) * (share(sum, role, value) - 0.5)
+  point = match role {
+    :first => Point { x: -1.0 / amount.cosh(), y: amount.tanh() }
+    :answer => Point { x: 0.0, y: (amount / 2.0).tanh() }
+    :second => Point { x: 1.0 / amount.cosh(), y: amount.tanh() }
+  }
+
+  // The lighter input has the shorter arc. This projective map keeps the circle and evens them out.
+  lean = (
+    (curvature * weight(sum, :second) / 4.0).tanh() / (curvature * weight(sum, :first) / 4.0).tanh()
+  ).sqrt()
+  (from_left, from_right) = ((1.0 + point.x) * lean, (1.0 - point.x) / lean)
+  Point { x: from_left / (from_left + from_right), y: point.y / (from_left + from_right) }
+}
+
+// The answer runs up the left side, and the outer input down the right. Each value of the middle
+// input is where the lines cross that solve it for the two ends of the outer input.
+fn on_slant(slant: Slant, answers: Span, role: Role, value: F64) -> Point {
+  if role == :answer {
+    return Point { x: 0.0, y: answers.share(slant.levels.of_answer(value)) }
+  }
+
+  if role != slant.middle { return Point { x: 1.0, y: 1.0 - slant.outer_share(value) } }
+
+  reach = slant.reach(value)
+  rise = reach.width() / answers.width()
+  Point { x: rise / (1.0 + rise), y: answers.share(reach.high) / (1.0 + rise) }
+}
