@@ -30,8 +30,8 @@ pub fn Equation.new(
   answer_range = answer_range(formula, suitable[0], answer)
 
   usable = suitable.filter(levels => levels.covers(answer_range.span()))
-  sum = usable.filter_map(levels => levels.as_sum()).first()
-  slant = usable.filter_map(levels => true_slant(levels)).first()
+  sum = copy usable.filter_map(levels => levels.as_sum()).first()
+  slant = copy usable.filter_map(levels => true_slant(levels)).first()
   if sum is none and slant is none {
     fail Problem(
       "This formula’s chart can only show {formula.name(:answer)} above zero. Give it such a range."

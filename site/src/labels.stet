@@ -8,10 +8,11 @@ pub data Label { id: Int, bounds: Bounds }
 // Where labels may go: inside `area`, and off the `ink` of the scales.
 pub data Space { area: Bounds, ink: List<Bounds> }
 
-// The moves to try for a label that has to be printed, from the shortest up.
-const nudges = List
-  .filled_by(31 * 31, i => ((i % 31 - 15) * 20, (i / 31 - 15) * 14))
-  .sorted_by(((x, y)) => x * x + y * y)
+// A label that has to be printed looks for room in these directions, a step farther each time.
+const steps = [
+  (0, 10), (0, -10), (10, 0), (-10, 0), (7, 7), (-7, 7), (7, -7), (-7, -7),
+  (4, 9), (-4, 9), (4, -9), (-4, -9), (9, 4), (-9, 4), (9, -4), (-9, -4),
+]
 
 fn Bounds.overlaps(self, other: Bounds) -> Bool {
   claim if not result {
@@ -94,9 +95,11 @@ pub fn arrange(essential: [Label], optional: [Label], space: Space) -> List<Labe
 fn moved_clear(label: Label, placed: [Label], space: Space) -> Label {
   claim is_moved_copy(result, label) and is_clear_of(placed, result.bounds)
 
-  for (x, y) in nudges {
-    bounds = label.bounds.moved(x, y)
-    if is_clear_of(placed, bounds) and space.allows(bounds) { return Label { ..label, bounds } }
+  for count in 0..150 {
+    for (x, y) in steps {
+      bounds = label.bounds.moved(x * count, y * count)
+      if is_clear_of(placed, bounds) and space.allows(bounds) { return Label { ..label, bounds } }
+    }
   }
 
   // There's always room below all of the others.

@@ -15,13 +15,13 @@ test "an essential label stays where it is, and the others give way" {
 
 test "essential labels that collide move a little way apart" {
   expect arrange([label(1, 100, 100), label(2, 100, 110)], [], open_space)
-    == [label(1, 100, 100), label(2, 100, 138)]
+    == [label(1, 100, 100), label(2, 100, 130)]
 }
 
 test "labels keep off the scales and inside the area" {
   space = Space { ..open_space, ink: [Bounds { left: 110, top: 110, right: 120, bottom: 120 }] }
   expect arrange([], [label(1, 100, 100), label(2, 950, 500)], space).is_empty()
-  expect arrange([label(1, 950, 500)], [], space) == [label(1, 930, 500)]
+  expect arrange([label(1, 950, 500)], [], space) == [label(1, 940, 500)]
 }
 
 test "essential labels are printed even if there's no space at all" {

@@ -1,0 +1,151 @@
+// The scales of a chart, with their titles and the labels that there's room for.
+import ./chart { Chart, Mark, Scale }
+import ./expression { Role }
+import ./geometry { Point }
+import ./labels { Bounds, Label, Space }
+import ./lettering
+import ./numbers
+
+pub const figure_size = 34.0
+pub const title_size = 38.0
+pub const long_tick = 30.0
+
+// A line of text takes this much height for each unit of its size.
+pub const leading = 1.18
+
+// The part of the sheet between its heading and its notes.
+const area = Bounds { left: 20, top: 335, right: 1880, bottom: 2150 }
+
+pub type Kind = title | end | figure
+
+// Words on the chart. `anchor` is the place that they describe.
+pub data Words {
+  role: Role,
+  kind: Kind,
+  lines: List<Text>,
+  anchor: Point,
+  center: Point,
+  was_moved: Bool = false,
+}
+
+pub data Stroke { from: Point, to: Point }
+
+pub data Drawing { scales: List<Scale>, words: List<Words> }
+
+// `titles` has the lines that name each scale.
+pub fn Drawing.new(chart: Chart, titles: [List<Text>]) -> Drawing {
+  scales = Role.all.map(role => chart.scale(role))
+  essential = scales.flat_map(ends) + scales.map(scale => title(scale, titles[Int(scale.role)]))
+  wanted = essential + figures(scales)
+  boxes = List.filled_by(wanted.size, id => Label { id, bounds: wanted[id].bounds() })
+  space = Space { area, ink: scales.flat_map(ink) }
+  placed = labels.arrange(boxes[..essential.size], boxes[essential.size..], space)
+  Drawing { scales, words: placed.map(label => wanted[label.id].moved_to(label.bounds)) }
+}
+
+fn ends(scale: Scale) -> List<Words> {
+  [scale.marks[0], scale.marks[scale.marks.size - 1]].map(mark => beside(scale.role, :end, mark))
+}
+
+// A title goes above the higher end of its scale, and clear of the handle there.
+fn title(scale: Scale, lines: [Text]) -> Words {
+  (first, last) = (scale.marks[0].point, scale.marks[scale.marks.size - 1].point)
+  anchor = if first.y < last.y { first } else { last }
+  Words {
+    role: scale.role,
+    kind: :title,
+    lines,
+    anchor,
+    center: anchor.plus(Point { x: 0.0, y: -140.0 }),
+  }
+}
+
+// The labels that could go between the ends, with those of the widest divisions first.
+fn figures(scales: [Scale]) -> List<Words> {
+  var found = List<(F64, Words)>()
+  for scale in scales {
+    for mark in scale.marks[1..scale.marks.size - 1] {
+      if mark.tick.room < figure_size * leading { continue }
+      words = beside(scale.role, :figure, mark)
+      if mark.tick.room >= room_needed(words, mark) { found.push((mark.tick.room, words)) }
+    }
+  }
+
+  found.sorted_by(((room, _)) => -room).map(((_, words)) => words)
+}
+
+// Labels take more of a scale that runs across the sheet than of one that runs up it.
+fn room_needed(words: Words, mark: Mark) -> F64 {
+  size = words.size()
+  1.2 * min(size.y / mark.outward.x.abs(), size.x / mark.outward.y.abs())
+}
+
+fn beside(role: Role, kind: Kind, mark: Mark) -> Words {
+  tip = mark.point.plus(mark.outward.times(long_tick))
+  words = Words { role, kind, lines: [numbers.write(mark.value)], anchor: tip, center: tip }
+  size = words.size()
+  clearance = 7.0 + (mark.outward.x.abs() * size.x + mark.outward.y.abs() * size.y) / 2.0
+  Words { ..words, center: tip.plus(mark.outward.times(clearance)) }
+}
+
+pub fn Words.font_size(self) -> F64 {
+  if @kind == :title { title_size } else { figure_size }
+}
+
+pub fn Words.size(self) -> Point {
+  widest = @lines.map(line => lettering.width(line, @font_size())).max() else 0.0
+  padding = if @kind == :title { 24.0 } else { 6.0 }
+  Point { x: widest + padding, y: F64(@lines.size) * @font_size() * leading }
+}
+
+fn Words.bounds(self) -> Bounds { bounds_round(@center, @size()) }
+
+fn Words.moved_to(self, bounds: Bounds) -> Words {
+  wanted = @bounds()
+  move = Point { x: F64(bounds.left - wanted.left), y: F64(bounds.top - wanted.top) }
+  Words { ..self, center: @center.plus(move), was_moved: move.length() > @size().y * 0.6 }
+}
+
+// A line that leads from words that have been moved back to what they describe.
+pub fn Words.leader(self) -> Stroke? {
+  if not @was_moved { return none }
+  half = @size().times(0.5)
+  x = @anchor.x.clamp(@center.x - half.x, @center.x + half.x)
+  y = @anchor.y.clamp(@center.y - half.y, @center.y + half.y)
+  Stroke { from: @anchor, to: Point { x, y } }
+}
+
+fn bounds_round(center: Point, size: Point) -> Bounds {
+  Bounds {
+    left: (center.x - size.x / 2.0).floor().to_int_clamped(),
+    top: (center.y - size.y / 2.0).floor().to_int_clamped(),
+    right: (center.x + size.x / 2.0).ceil().to_int_clamped(),
+    bottom: (center.y + size.y / 2.0).ceil().to_int_clamped(),
+  }
+}
+
+// Ticks are closer together than a label is high, so one that misses them all is off the scale.
+fn ink(scale: Scale) -> List<Bounds> {
+  scale.marks.map(mark => bounds_round(mark.point.plus(mark.outward.times(8.0)), Point {
+    x: 20.0,
+    y: 20.0,
+  }))
+}
+
+// A tick is long if it has a label, and of middle length if there are finer ones beside it.
+pub fn Drawing.tick_strokes(self, scale: Scale) -> List<Stroke> {
+  labeled = @words
+    .filter(words => words.role == scale.role and words.kind != :title)
+    .map(words => words.anchor)
+  List.filled_by(scale.marks.size, i => {
+    mark = scale.marks[i]
+    tip = mark.point.plus(mark.outward.times(long_tick))
+    if labeled.has(tip) { return Stroke { from: mark.point, to: tip } }
+
+    is_coarser = [i - 1, i + 1].any(beside => scale.marks[beside].tick.step < mark.tick.step)
+    Stroke {
+      from: mark.point,
+      to: mark.point.plus(mark.outward.times(if is_coarser { 21.0 } else { 13.0 })),
+    }
+  })
+}

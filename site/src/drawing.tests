@@ -1,0 +1,78 @@
+import ./frame
+import ./helpers { Drag, Specimen, after_drags, equation }
+import ./nomogram { Bend, Nomogram, Shape }
+import ./ticks
+
+const titles: List<List<Text>> = [["Spindle speed", "w (rpm)"], ["Cutting speed", "a"], ["b"]]
+
+fn figures_on(drawing: Drawing, role: Role) -> List<Text> {
+  drawing.words
+    .filter(words => words.role == role and words.kind != :title)
+    .sorted_by(words => -words.anchor.y)
+    .map(words => words.lines[0])
+}
+
+test "a plain sum is labeled in round steps from the bottom up" {
+  nomogram = Nomogram(equation("w = a + b", (0.0, 10.0), (0.0, 30.0)), :straight, 100)
+  drawing = Drawing(Chart { nomogram, frame: frame.upright }, titles)
+  expect figures_on(drawing, :first) == List.filled_by(21, i => "{F64(i) / 2.0}")
+  expect figures_on(drawing, :answer) == List.filled_by(9, i => "{i * 5}")
+  expect drawing.words.all(words => not words.was_moved)
+}
+
+test "however it's dragged, each scale keeps its title and its ends, and nothing collides" (
+  specimen: Specimen,
+  shape: Shape,
+  bend: Bend,
+  drags: List<Drag>,
+) {
+  chart = Chart { nomogram: Nomogram(specimen.equation(), shape, bend), frame: after_drags(drags) }
+  drawing = Drawing(chart, titles)
+  for role in Role.all {
+    own = drawing.words.filter(words => words.role == role)
+    expect own.filter(words => words.kind == :title).map(words => words.lines)
+      == [titles[Int(role)]]
+    ends = own.filter(words => words.kind == :end).map(words => words.lines[0])
+    expect ends.join(" to ") == chart.span(role).text()
+  }
+
+  for i, words in drawing.words {
+    bounds = words.bounds()
+    expect area.left <= bounds.left and bounds.right <= area.right
+    expect area.top <= bounds.top and bounds.bottom <= area.bottom
+    for other in drawing.words[..i] {
+      (apart, needed) =
+        (words.center.minus(other.center), words.size().plus(other.size()).times(0.5))
+      expect apart.x.abs() >= needed.x - 1e-6 or apart.y.abs() >= needed.y - 1e-6
+    }
+  }
+}
+
+test "on the paper, ticks are apart and never turn back" (
+  specimen: Specimen,
+  shape: Shape,
+  role: Role,
+  drags: List<Drag>,
+) {
+  chart = Chart { nomogram: Nomogram(specimen.equation(), shape, 100), frame: after_drags(drags) }
+  marks = chart.scale(role).marks
+  for i in 1..marks.size - 1 {
+    (before, after) =
+      (marks[i].point.minus(marks[i - 1].point), marks[i + 1].point.minus(marks[i].point))
+    expect before.length() >= ticks.least_gap and after.length() >= ticks.least_gap
+    expect marks[i - 1].value < marks[i].value < marks[i + 1].value
+
+    // A squeezed ellipse can turn a sharp corner, so only a straight scale has to keep its heading.
+    if shape != :circular { expect before.dot(after) > 0.0 }
+  }
+}
+
+test "titles stay on the sheet when three scales end in one corner" {
+  drags = [Drag { handle: :top_right, x: 0, y: 0 }, Drag { handle: :top_left, x: 0, y: 0 }]
+  chart = Chart {
+    nomogram: Nomogram(Specimen.leg.equation(), :straight, 100),
+    frame: after_drags(drags),
+  }
+
+  expect Drawing(chart, titles).words.all(words => words.bounds().left >= area.left)
+}
