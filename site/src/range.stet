@@ -47,6 +47,12 @@ pub fn Span.over(values: [F64]) -> Span {
   Span { low: values.min() else panic("no values"), high: values.max() else panic("no values") }
 }
 
+// The part that's also in `outer`, if it has any width.
+pub fn Span.within(self, outer: Span) -> Span? {
+  part = Span { low: max(@low, outer.low), high: min(@high, outer.high) }
+  if part.low < part.high { part } else { none }
+}
+
 pub fn Span.width(self) -> F64 { @high - @low }
 
 // How far along a value is, from 0 at the low end to 1 at the high end.

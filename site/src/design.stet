@@ -1,0 +1,78 @@
+// A rule that has been read and checked, and so can be drawn.
+import ./chart { Chart }
+import ./equation { Equation, Limits }
+import ./expression { Role }
+import ./forms
+import ./formula
+import ./nomogram { Nomogram }
+import ./numbers
+import ./problem { Problem }
+import ./range { Span }
+import ./rule { Quantity, Rule }
+
+pub data Design {
+  title: Text,
+  note: Text,
+  // There's one for each role.
+  quantities: List<Quantity>,
+  chart: Chart,
+  // The parts of the inputs' ranges that are used most, which are the whole ranges unless it says.
+  useful: (Span, Span),
+}
+
+pub fn Design.new(rule: Rule) -> Design {
+  read = formula.read(rule.formula)
+  quantities = Role.all.map(role => rule.quantity(read.name(role), role))
+  [answer, first, second] = quantities else panic("there are three roles")
+  limits = Limits { low: number(answer, answer.low), high: number(answer, answer.high) }
+  equation = Equation(read, whole_span(first), whole_span(second), limits)
+  Design {
+    title: rule.name(),
+    note: rule.note.trim(),
+    useful: (
+      useful_span(first, equation.span(:first)),
+      useful_span(second, equation.span(:second)),
+    ),
+    chart: Chart { nomogram: Nomogram(equation, rule.shape, rule.bend), frame: rule.frame },
+    quantities,
+  }
+}
+
+pub fn Design.quantity(self, role: Role) -> read Quantity { @quantities[Int(role)] }
+
+pub fn Design.equation(self) -> read Equation { @chart.nomogram.equation }
+
+// The part of a scale that's used most, or none if no part has been singled out.
+pub fn Design.useful_part(self, role: Role) -> Span? {
+  if @useful == (@chart.span(:first), @chart.span(:second)) { return none }
+  match role {
+    :first => @useful.0
+    :second => @useful.1
+    :answer => {
+      answers = forms.grid(@useful.0, @useful.1, 17)
+        .map(((first, second)) => @equation().answer(first, second))
+        .filter(answer => not answer.is_nan())
+      if answers.is_empty() { none } else { Span.over(answers).within(@chart.span(:answer)) }
+    }
+  }
+}
+
+// None stands for a field that's been left empty.
+fn number(quantity: Quantity, text: Str) -> F64? {
+  if text.is_blank() { return none }
+  numbers.read(text) else fail Problem("“{text.trim()}” isn’t a number, under {quantity.symbol}.")
+}
+
+fn whole_span(quantity: Quantity) -> Span {
+  (some(low), some(high)) = (number(quantity, quantity.low), number(quantity, quantity.high))
+    else fail Problem("Enter both ends of the range of {quantity.symbol}.")
+  Span { low, high }
+}
+
+fn useful_span(quantity: Quantity, whole: Span) -> Span {
+  low = number(quantity, quantity.useful_low) else whole.low
+  high = number(quantity, quantity.useful_high) else whole.high
+  Span { low, high }.within(whole) else fail Problem(
+    "The useful range of {quantity.symbol} has to run upward, within {whole.text()}."
+  )
+}

@@ -1,0 +1,53 @@
+// A rule of thumb as its author typed it. This is what's saved, even while it's half written.
+import json { Json }
+import ./expression { Role }
+import ./frame { Frame }
+import ./nomogram { Bend, Shape }
+
+pub data Quantity is Json {
+  symbol: Text,
+  caption: Text = "",
+  unit: Text = "",
+  low: Text = "",
+  high: Text = "",
+  useful_low: Text = "",
+  useful_high: Text = "",
+  // Where the ruler crosses this scale, which is printed as the worked example.
+  example: Text = "",
+}
+
+pub data Rule is Json {
+  key id: Int = 0,
+  title: Text = "",
+  note: Text = "",
+  formula: Text = "",
+  // A quantity stays here when it leaves the formula, so retyping the formula loses nothing.
+  quantities: List<Quantity> = [],
+  shape: Shape = :straight,
+  bend: Bend = 100,
+  frame: Frame = frame.upright,
+}
+
+pub fn Rule.name(self) -> Text {
+  if @title.is_blank() { "Untitled rule" } else { @title.trim() }
+}
+
+// A new input starts with a range, so that there's a chart as soon as there's a formula.
+pub fn Rule.quantity(self, symbol: Str, role: Role) -> Quantity {
+  if @quantities.first_where(quantity => quantity.symbol == symbol) is some(found) { return found }
+  if role == :answer { Quantity { symbol } } else { Quantity { symbol, low: "1", high: "10" } }
+}
+
+pub fn Rule.set_quantity(edit self, quantity: Quantity) {
+  @quantities.retain(other => other.symbol != quantity.symbol)
+  @quantities.push(quantity)
+}
+
+// A figure with this quantity's unit, as in "25 mm".
+pub fn Quantity.with_unit(self, figure: Str) -> Text { "{figure} {@unit.trim()}".trim() }
+
+// The lines that are printed over its scale.
+pub fn Quantity.title(self) -> List<Text> {
+  symbol = if @unit.is_blank() { @symbol } else { "{@symbol} ({@unit.trim()})" }
+  if @caption.is_blank() { [symbol] } else { [@caption.trim(), symbol] }
+}
