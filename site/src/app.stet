@@ -1,13 +1,12 @@
-import ./straightness
-
-var name = ""
-
-live greeting = if @name.is_blank() { "Hello!" } else { "Hello, {@name.trim()}!" }
+import ./design { Design }
+import ./samples
+import ./sheet { Sheet }
 
 view Page() {
-  <main class="flow narrow">
-    <h1>{@greeting}</h1>
-    <label>"Your name" <input value={edit @name}/></label>
-    <button disabled={@name.is_empty()} on.click={@name = ""}>"Clear"</button>
+  <main class="samples">
+    for rule in samples.rules {
+      design = Design(rule) catch _ { continue }
+      <Sheet design={design}/>
+    }
   </main>
 }

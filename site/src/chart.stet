@@ -58,3 +58,10 @@ pub fn Scale.nearest(self, place: Point) -> F64 {
   mark = @marks.min_by(mark => mark.point.distance_to(place)) else panic("a scale has ends")
   mark.value
 }
+
+// A line along the ticks of one part of a scale.
+pub fn Chart.band(self, scale: Scale, part: Span) -> List<Point> {
+  inside = scale.marks.filter(mark => part.low < mark.value < part.high)
+  (low, high) = (@point(scale.role, part.low), @point(scale.role, part.high))
+  [low] + inside.map(mark => mark.point) + [high]
+}

@@ -77,7 +77,7 @@ fn figures(scales: [Scale]) -> List<Words> {
 // Labels take more of a scale that runs across the sheet than of one that runs up it.
 fn room_needed(words: Words, mark: Mark) -> F64 {
   size = words.size()
-  1.2 * min(size.y / mark.outward.x.abs(), size.x / mark.outward.y.abs())
+  1.05 * min(size.y / mark.outward.x.abs(), size.x / mark.outward.y.abs())
 }
 
 fn beside(role: Role, kind: Kind, mark: Mark) -> Words {

@@ -76,3 +76,11 @@ test "titles stay on the sheet when three scales end in one corner" {
 
   expect Drawing(chart, titles).words.all(words => words.bounds().left >= area.left)
 }
+
+test "a logarithmic scale labels 20 before 15" {
+  nomogram = Nomogram(equation("w = a b", (1.0, 1000.0), (1.0, 1000.0)), :straight, 100)
+  drawing = Drawing(Chart { nomogram, frame: frame.upright }, titles)
+  expect figures_on(drawing, :first)[..11]
+    == ["1", "1.5", "2", "3", "4", "5", "10", "15", "20", "30", "40"]
+  expect figures_on(drawing, :answer)[..6] == ["1", "2", "5", "10", "20", "50"]
+}

@@ -24,7 +24,7 @@ pub type Bend = Int where 10 <= it <= 100
 const margin = 0.04
 
 // A greater curvature closes more of the circle, but crowds the scales' ends.
-const full_curvature = 3.6
+const full_curvature = 6.4
 
 type Layout = straight(Sum) | circular(Sum, curvature: F64) | slanted(Slant, answers: Span)
 

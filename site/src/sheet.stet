@@ -1,0 +1,140 @@
+// The sheet that's printed: 190 by 255 mm, which fits both A4 and Letter. It's styled by attributes
+// alone, so that it looks the same when it's saved as a file.
+import ./design { Design }
+import ./drawing { Drawing, Words }
+import ./formula { Formula }
+import ./ink
+import ./lettering
+import ./typeset
+
+pub const width = 1900.0
+pub const height = 2550.0
+
+const middle = width / 2.0
+const line_width = 1780.0
+const serif: Literal = "'Times New Roman', 'Liberation Serif', Times, serif"
+
+pub view Sheet(design: Design) {
+  live drawing = Drawing(design.chart, design.quantities.map(quantity => quantity.title()))
+
+  <svg
+    class="sheet"
+    viewBox="0 0 {width} {height}"
+    role="img"
+    aria-label="Nomogram: {design.title}"
+    font-family="Helvetica, Arial, 'Liberation Sans', sans-serif"
+    text-anchor="middle"
+    fill={ink.black}
+  >
+    <rect
+      x="6"
+      y="6"
+      width={width - 12.0}
+      height={height - 12.0}
+      fill="none"
+      stroke={ink.black}
+      stroke-width="5"
+    />
+    <Heading design={design}/>
+    for scale in @drawing.scales {
+      <g data-scale={scale.role.name} fill={ink.of_scale(scale.role)}>
+        <g fill="none" stroke={ink.of_scale(scale.role)} stroke-linejoin="round">
+          if design.useful_part(scale.role) is some(part) {
+            <path
+              class="useful"
+              d={ink.path_through(design.chart.band(scale, part))}
+              stroke-width="30"
+              opacity="0.17"
+            />
+          }
+          <path
+            class="spine"
+            d={ink.path_through(scale.marks.map(mark => mark.point))}
+            stroke-width="4"
+            stroke-linecap="round"
+          />
+          <path class="ticks" d={ink.path_of(@drawing.tick_strokes(scale))} stroke-width="2.4"/>
+        </g>
+        for i, words in @drawing.words.filter(words => words.role == scale.role) key i {
+          <Label words={words}/>
+        }
+      </g>
+    }
+  </svg>
+}
+
+view Heading(design: Design) {
+  <text
+    class="rule-title"
+    x={middle}
+    y="118"
+    font-family={serif}
+    font-weight="bold"
+    font-size={lettering.size_to_fit(design.title, line_width, 88.0)}
+  >
+    {design.title}
+  </text>
+  <Typeset formula={design.equation().formula}/>
+  <text
+    class="note"
+    x={middle}
+    y="290"
+    font-family={serif}
+    font-style="italic"
+    fill={ink.gray}
+    font-size={lettering.size_to_fit(design.note, line_width * 1.2, 42.0)}
+  >
+    {design.note}
+  </text>
+  <path d="M6 326H{width - 6.0}" stroke={ink.black} stroke-width="2"/>
+}
+
+view Typeset(formula: Formula) {
+  runs = typeset.runs(formula)
+  size = lettering.size_to_fit(runs.map(run => run.text).join(""), line_width, 68.0)
+
+  <text class="formula" x={middle} y="215" font-family={serif} font-size={size}>
+    for i, run in runs key i {
+      // A shift lasts until the next one, so the run after a power moves back down.
+      shift = if run.is_raised {
+        -0.38
+      } else if runs.get(i - 1)?.is_raised == true {
+        0.38
+      } else {
+        0.0
+      }
+      if run.role is some(role) {
+        <tspan dy={shift * size} font-style="italic" fill={ink.of_scale(role)}>{run.text}</tspan>
+      } else {
+        <tspan dy={shift * size} font-size={if run.is_raised { 0.65 * size } else { size }}>
+          {run.text}
+        </tspan>
+      }
+    }
+  </text>
+}
+
+view Label(words: Words) {
+  size = words.font_size()
+  top = words.center.y - words.size().y / 2.0
+
+  if words.leader() is some(leader) {
+    <path
+      class="leader"
+      d={ink.path_of([leader])}
+      stroke={ink.of_scale(words.role)}
+      stroke-width="1.6"
+    />
+  }
+  for i, line in words.lines key i {
+    <text
+      class="label {words.kind.name}"
+      x={words.center.x.round_to(1)}
+      y={(top + size * (F64(i) * drawing.leading + 0.94)).round_to(1)}
+      font-size={size}
+      font-weight={if words.kind == :figure { "normal" } else { "bold" }}
+    >
+      {line}
+    </text>
+  }
+}
