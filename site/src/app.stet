@@ -1,3 +1,4 @@
+import ./accuracy { Reader }
 import ./design { Design }
 import ./samples
 import ./sheet { Sheet }
@@ -6,7 +7,7 @@ view Page() {
   <main class="samples">
     for rule in samples.rules {
       design = Design(rule) catch _ { continue }
-      <Sheet design={design}/>
+      <Sheet design={design} reader={Reader {}}/>
     }
   </main>
 }

@@ -42,9 +42,13 @@ pub fn Design.quantity(self, role: Role) -> read Quantity { @quantities[Int(role
 
 pub fn Design.equation(self) -> read Equation { @chart.nomogram.equation }
 
+pub fn Design.whole(self) -> (Span, Span) { (@chart.span(:first), @chart.span(:second)) }
+
+pub fn Design.has_useful_part(self) -> Bool { @useful != @whole() }
+
 // The part of a scale that's used most, or none if no part has been singled out.
 pub fn Design.useful_part(self, role: Role) -> Span? {
-  if @useful == (@chart.span(:first), @chart.span(:second)) { return none }
+  if not @has_useful_part() { return none }
   match role {
     :first => @useful.0
     :second => @useful.1

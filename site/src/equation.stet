@@ -49,6 +49,15 @@ pub fn Equation.answer(self, first: F64, second: F64) -> F64 {
   @formula.answer.value(first, second)
 }
 
+// The answer, unless it's off its scale. Rounding can put one just past an end, which is forgiven.
+pub fn Equation.answer_on_scale(self, first: F64, second: F64) -> F64? {
+  (answer, span) = (@answer(first, second), @span(:answer))
+  if not answer.is_finite() { return none }
+  nearest = answer.clamp(span.low, span.high)
+  slack = 1e-12 * if nearest == 0.0 { span.width() } else { nearest.abs() }
+  if nearest.is_near(answer, slack) { nearest } else { none }
+}
+
 fn round_range(name: Str, span: Span, figures: Int) -> Range {
   Range.around(span.low, span.high, figures) catch reason {
     fail Problem(match reason {

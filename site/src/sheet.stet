@@ -1,11 +1,13 @@
 // The sheet that's printed: 190 by 255 mm, which fits both A4 and Letter. It's styled by attributes
 // alone, so that it looks the same when it's saved as a file.
+import ./accuracy { Reader }
 import ./design { Design }
 import ./drawing { Drawing, Words }
 import ./formula { Formula }
 import ./ink
 import ./lettering
 import ./typeset
+import ./wording
 
 pub const width = 1900.0
 pub const height = 2550.0
@@ -14,7 +16,7 @@ const middle = width / 2.0
 const line_width = 1780.0
 const serif: Literal = "'Times New Roman', 'Liberation Serif', Times, serif"
 
-pub view Sheet(design: Design) {
+pub view Sheet(design: Design, reader: Reader) {
   live drawing = Drawing(design.chart, design.quantities.map(quantity => quantity.title()))
 
   <svg
@@ -60,32 +62,57 @@ pub view Sheet(design: Design) {
         }
       </g>
     }
+    <Footing design={design} reader={reader}/>
   </svg>
 }
 
-view Heading(design: Design) {
-  <text
-    class="rule-title"
-    x={middle}
-    y="118"
-    font-family={serif}
+view Footing(design: Design, reader: Reader) {
+  bar = 500.0 / reader.paper.zoom
+
+  <path d="M6 2165H{width - 6.0}" stroke={ink.black} stroke-width="2"/>
+  <Line
+    words={wording.reading_error(design, reader)}
+    y={2355.0}
+    size={38.0}
+    class="reading-error"
     font-weight="bold"
-    font-size={lettering.size_to_fit(design.title, line_width, 88.0)}
-  >
-    {design.title}
-  </text>
-  <Typeset formula={design.equation().formula}/>
-  <text
-    class="note"
-    x={middle}
-    y="290"
-    font-family={serif}
-    font-style="italic"
+  />
+  <Line
+    words={wording.assumption(reader)}
+    y={2415.0}
+    size={32.0}
+    class="assumption"
     fill={ink.gray}
-    font-size={lettering.size_to_fit(design.note, line_width * 1.2, 42.0)}
-  >
-    {design.note}
+  />
+  <path
+    class="check-bar"
+    d="M{middle - bar / 2.0} 2462v28h{bar}v-28"
+    fill="none"
+    stroke={ink.gray}
+    stroke-width="3"
+  />
+}
+
+// A line of text that's set smaller if it wouldn't fit across the sheet.
+view Line(words: Str, y: F64, size: F64, ...text) {
+  <text x={middle} y={y} font-size={lettering.size_to_fit(words, line_width, size)} ...>
+    {words}
   </text>
+}
+
+view Heading(design: Design) {
+  <g font-family={serif}>
+    <Line words={design.title} y={118.0} size={88.0} class="rule-title" font-weight="bold"/>
+    <Typeset formula={design.equation().formula}/>
+    <Line
+      words={design.note}
+      y={290.0}
+      size={42.0}
+      class="note"
+      font-style="italic"
+      fill={ink.gray}
+    />
+  </g>
   <path d="M6 326H{width - 6.0}" stroke={ink.black} stroke-width="2"/>
 }
 
@@ -93,7 +120,7 @@ view Typeset(formula: Formula) {
   runs = typeset.runs(formula)
   size = lettering.size_to_fit(runs.map(run => run.text).join(""), line_width, 68.0)
 
-  <text class="formula" x={middle} y="215" font-family={serif} font-size={size}>
+  <text class="formula" x={middle} y="215" font-size={size}>
     for i, run in runs key i {
       // A shift lasts until the next one, so the run after a power moves back down.
       shift = if run.is_raised {

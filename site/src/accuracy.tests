@@ -1,0 +1,67 @@
+import ./equation { Limits }
+import ./frame
+import ./geometry { Point }
+import ./helpers { Specimen }
+import ./nomogram { Shape }
+
+fn upright_chart(equation: Equation) -> Chart {
+  Chart { nomogram: Nomogram(equation, :straight, 100), frame: frame.upright }
+}
+
+test "a level ruler across a plain sum has the error that's worked out by hand" {
+  chart = upright_chart(helpers.equation("w = a + b", (0.0, 10.0), (0.0, 10.0)))
+
+  // The scale has 20 units in 147.2 mm, and the slips add up to 0.35 mm times the root of 1.5.
+  expect error_at(chart, 4.0, 4.0, Reader {})?.is_near(0.058242, 1e-6) == true
+  expect error_at(chart, 4.0, 4.0, Reader { aim: :hurried, paper: :large })?.is_near(0.083203, 1e-6)
+    == true
+}
+
+test "a product's error is in percent, and is worst where the ruler is steepest" {
+  chart = upright_chart(helpers.equation("w = a b", (1.0, 10.0), (1.0, 10.0)))
+  whole = (chart.span(:first), chart.span(:second))
+  Estimate { typical, worst } = estimate(chart, whole, Reader {}) else panic("no estimate")
+
+  // Level, it's 100 ln(100) × 0.35 × √1.5 / 147.2 = 1.341%. The diagonal is 1.4835 times as long as
+  // the 134.32 mm between the scales, and the median ruler rises 4/14 of the way.
+  expect worst.is_near(1.9895, 1e-3) and typical.is_near(1.4053, 1e-3)
+}
+
+test "answers that are off the scale aren't counted" {
+  chart =
+    upright_chart(helpers.equation("w = a + b", (0.0, 10.0), (0.0, 10.0), Limits { high: 5.0 }))
+  upper = Span { low: 6.0, high: 10.0 }
+  expect error_at(chart, 6.0, 6.0, Reader {}) is none
+  expect estimate(chart, (upper, upper), Reader {}) is none
+}
+
+// The value at which a line through two points crosses the answer's scale, found by bisection.
+fn reading(chart: Chart, from: Point, to: Point, near: F64) -> F64 {
+  var low = near * 0.98, high = near * 1.02
+  low_side = chart.point(:answer, low).minus(from).cross(to.minus(from)) > 0.0
+  for _ in 0..50 {
+    middle = (low + high) / 2.0
+    side = chart.point(:answer, middle).minus(from).cross(to.minus(from)) > 0.0
+    if side == low_side { low = middle } else { high = middle }
+  }
+
+  low
+}
+
+test "the estimate agrees with moving a ruler by hand" (shape: Shape, x: u8, y: u8) {
+  frame =
+    frame.upright.dragged(:top_left, Point { x: 200.0 + F64(x) * 2.0, y: 480.0 + F64(y) * 2.0 })
+  chart = Chart { nomogram: Nomogram(Specimen.cut_short.equation(), shape, 100), frame }
+  (first, second) = (chart.point(:first, 30.0), chart.point(:second, 20.0))
+  answer = Specimen.cut_short.answer(30.0, 20.0)
+  along = first.direction_to(second)
+  nudge = Point { x: along.y, y: -along.x }.times(0.001)
+  slips = [
+    reading(chart, first.plus(nudge), second, answer),
+    reading(chart, first, second.plus(nudge), answer),
+    reading(chart, first.plus(nudge), second.plus(nudge), answer),
+  ].map(read => (read - answer) / answer * 100.0 * 3500.0)
+
+  by_hand = slips.sum(slip => slip * slip).sqrt()
+  expect error_at(chart, 30.0, 20.0, Reader {})?.is_near(by_hand, by_hand * 0.002) == true
+}

@@ -1,0 +1,40 @@
+// The sentences at the foot of the sheet, and the figures in them.
+import ./accuracy { Estimate, Reader }
+import ./design { Design }
+import ./expression { Role }
+import ./numbers
+
+// A value with its symbol and unit, as in "D = 16 mm".
+pub fn value(design: Design, role: Role, number: F64) -> Text {
+  quantity = design.quantity(role)
+  "{quantity.symbol} = {quantity.with_unit(numbers.write(number))}"
+}
+
+// An error in the answer, as in "±1.4%" or "±0.058 mm".
+pub fn error(design: Design, size: F64) -> Text {
+  if not size.is_finite() { return "unreadable" }
+  figure = "±{numbers.write(numbers.rounded(size, 2))}"
+  if accuracy.is_in_percent(design.equation()) {
+    "{figure}%"
+  } else {
+    design.quantity(:answer).with_unit(figure)
+  }
+}
+
+fn estimate(design: Design, found: Estimate?) -> Text {
+  Estimate { typical, worst } = found else return "no answers on the scale"
+  "{error(design, typical)} ({error(design, worst)} at worst)"
+}
+
+pub fn reading_error(design: Design, reader: Reader) -> Text {
+  opening = "Likely reading error in {design.quantity(:answer).symbol}:"
+  whole = estimate(design, accuracy.estimate(design.chart, design.whole(), reader))
+  if not design.has_useful_part() { return "{opening} {whole}." }
+
+  useful = estimate(design, accuracy.estimate(design.chart, design.useful, reader))
+  "{opening} {useful} in the shaded range, {whole} overall."
+}
+
+pub fn assumption(reader: Reader) -> Text {
+  "That’s for a ruler within {reader.aim.slip} mm of each mark, on {reader.paper.label} at full size, when this bar is 50 mm long."
+}
