@@ -1,6 +1,110 @@
 @import "stet/look";
 
-/* The build works out the page's colors from this one. `stet doc PAGE-PARTS.look` has the other settings, and the classes. */
-@palette { color: #2a5bd7 }
+@palette { color: #24544a; gray: warm }
 
-.samples { display: grid; grid-template-columns: 1fr 1fr; gap: 1rem }
+:root {
+  --font-size: 14px;
+  --radius: 5px;
+  --spacing: 3.8px;
+  --serif: "Times New Roman", "Liberation Serif", Times, serif;
+  --bar-height: 52px;
+  --bar: #172b27;
+  --mat: #27493f;
+  --panel: #f5f1e7;
+  --paper: #fffdf6;
+  --rule: #ddd5c2;
+  --brass: #e6b450;
+}
+
+/* These match the inks in src/ink.stet. */
+.scale-answer { --ink: #a82c17 }
+.scale-first { --ink: #1c4c8c }
+.scale-second { --ink: #1f6240 }
+
+var { font: italic 1.35rem/1 var(--serif); color: var(--ink) }
+.hint { margin: 0.3rem 0 0; font-size: 0.86rem; line-height: 1.4; color: var(--muted-foreground) }
+.hint code { white-space: nowrap }
+
+/* The bar */
+
+.bar {
+  display: flex;
+  align-items: center;
+  gap: 0.5rem 1.75rem;
+  min-height: var(--bar-height);
+  padding: 0 1.1rem;
+  background: var(--bar);
+  color: var(--panel);
+}
+
+.bar h1 { margin: 0; font: bold 1.55rem/1 var(--serif); color: inherit; white-space: nowrap }
+.bar h1 small { margin-left: 0.35em; font: italic 1em var(--serif); color: var(--brass) }
+
+/* The drawing board */
+
+.board {
+  display: grid;
+  grid-template-columns: 330px minmax(0, 1fr) 310px;
+  height: calc(100dvh - var(--bar-height));
+}
+
+.panel {
+  display: flex;
+  flex-direction: column;
+  gap: 0.8rem;
+  padding: 1rem 1.1rem;
+  overflow-y: auto;
+  background: var(--panel);
+}
+
+.panel input, .panel textarea, .panel select { min-width: 0; background-color: var(--paper) }
+.panel ::placeholder { font-style: italic; color: #857e6f }
+.formula-field { height: 2.8rem; padding-inline: 0.7rem; font: 1.35rem var(--serif) }
+
+.quantity { display: grid; gap: 0.35rem; padding-left: 0.7rem; border-left: 3px solid var(--ink) }
+.quantity input { width: 100% }
+.naming, .ends { display: grid; align-items: center; gap: 0.4rem }
+.naming { grid-template-columns: minmax(3.1rem, auto) 1fr 5rem }
+.ends { grid-template-columns: 3.1rem 1fr auto 1fr }
+.ends span { font-size: 0.9rem; color: var(--muted-foreground) }
+
+/* A cutting mat, with its grid. */
+.mat {
+  --line: rgb(255 255 255 / 0.07) 1px, transparent 1px;
+  position: relative;
+  display: grid;
+  place-items: center;
+  container-type: size;
+  background:
+    linear-gradient(var(--line)) center / 100px 100px,
+    linear-gradient(90deg, var(--line)) center / 100px 100px,
+    linear-gradient(var(--line)) center / 20px 20px,
+    linear-gradient(90deg, var(--line)) center / 20px 20px,
+    var(--mat);
+}
+
+.paper {
+  position: relative;
+  box-sizing: content-box;
+  aspect-ratio: 190 / 255;
+  border: 8px solid var(--paper);
+  background: var(--paper);
+  box-shadow: 0 6px 24px rgb(0 0 0 / 0.45);
+  user-select: none;
+}
+
+.mat .paper { width: min(100cqw - 36px, (100cqh - 40px) * 190 / 255) }
+.sheet { display: block; width: 100%; height: auto }
+.stale > * { opacity: 0.22; filter: grayscale(1); transition: opacity 0.2s }
+
+.problem { position: absolute; top: 34%; width: min(26rem, 84%) }
+
+.problem p {
+  margin: 0;
+  padding: 1rem 1.25rem;
+  rotate: -1deg;
+  background: #fbe9a6;
+  color: #3b3010;
+  font-size: 1.1rem;
+  box-shadow: 0 4px 14px rgb(0 0 0 / 0.3);
+}

@@ -1,13 +1,13 @@
-import ./accuracy { Reader }
-import ./design { Design }
-import ./samples
-import ./sheet { Sheet }
+import ./board { Board }
+import ./workshop
 
 view Page() {
-  <main class="samples">
-    for rule in samples.rules {
-      design = Design(rule) catch _ { continue }
-      <Sheet design={design} reader={Reader {}}/>
-    }
-  </main>
+  <div class="app light">
+    <header class="bar">
+      <h1>"Rule of Thumb" <small>"Nomograms"</small></h1>
+    </header>
+    <main>
+      if workshop.rule is some(rule) { <Board rule={rule}/> }
+    </main>
+  </div>
 }

@@ -2,8 +2,55 @@ import test_tabs { css, open_tab }
 
 with test_tabs
 
-test "each sample is drawn with its title and the ends of its scales" {
+test "the first visit opens a sample" {
   tab = open_tab("/")
-  expect tab.texts(css(".rule-title")).size == 4
-  expect tab.texts(css("[data-scale=first] .end"))[..2] == ["10", "200"]
+  expect tab.texts(css(".rule-title")) == ["Spindle speed"]
+  expect tab.texts(css("[data-scale=first] .end")) == ["10", "200"]
+  expect tab.texts(css("[data-scale=second] .title")) == ["Diameter", "D (mm)"]
+}
+
+test "a formula and its ranges make a chart, which is there after a reload" {
+  tab = open_tab("/")
+  tab.type("Title", "Cylinder force")
+  tab.type("Formula", "F = p d^2/10")
+  expect tab.texts(css("[data-scale=answer] .end")) == ["0.1", "100"]
+  tab.type("Lowest d", "20")
+  tab.type("Highest d", "80")
+  tab.type("Name of F", "Push")
+  tab.type("Unit of F", "N")
+  tab.reload()
+  expect tab.texts(css(".rule-title")) == ["Cylinder force"]
+  expect tab.texts(css("[data-scale=answer] .end")) == ["40", "6400"]
+  expect tab.texts(css("[data-scale=answer] .title")) == ["Push", "F (N)"]
+  expect tab.attribute("Highest F", "placeholder") == "6400"
+}
+
+test "a half-typed formula is explained, and loses nothing" {
+  tab = open_tab("/")
+  tab.type("Formula", "N = 1000 V/(")
+  expect tab.has_text(css(".problem"), "this has 2: N, V")
+  expect tab.count(css(".stale .sheet")) == 1 and tab.value("Highest D") == "150"
+
+  tab.type("Formula", "N = 1000 V/x")
+  tab.type("Formula", "N = 320 V/D")
+  expect tab.count(css(".problem p")) == 0 and tab.count(css(".stale")) == 0
+  expect tab.texts(css("[data-scale=second] .end")) == ["3", "150"]
+}
+
+test "a half-filled range is explained, and is still there after a reload" {
+  tab = open_tab("/")
+  tab.type("Highest D", "")
+  tab.reload()
+  expect tab.texts(css(".problem p")) == ["Enter both ends of the range of D."]
+  tab.type("Highest D", "2")
+  expect tab.has_text(css(".problem"), "The range of D has to run from a smaller number")
+  tab.type("Highest D", "75")
+  expect tab.texts(css("[data-scale=second] .end")) == ["3", "75"]
+}
+
+test "the answer's scale can be cut to what the machine can do" {
+  tab = open_tab("/")
+  tab.type("Lowest N", "45")
+  tab.type("Highest N", "2500")
+  expect tab.texts(css("[data-scale=answer] .end")) == ["45", "2500"]
 }

@@ -1,0 +1,117 @@
+// The fields in which a rule is written.
+import ./expression { Role }
+import ./numbers
+import ./rule { Quantity, Rule }
+import ./workshop { change, change_quantity }
+
+pub view RuleForm(rule: Rule) {
+  <section class="panel rule-form" aria-label="The rule">
+    <label>
+      "Title"
+      <input
+        maxlength="48"
+        placeholder="What it’s for"
+        value={rule.title}
+        on.input={change(it => it.title = value)}
+      />
+    </label>
+    <div>
+      <label>
+        "Formula"
+        <input
+          id="formula"
+          class="formula-field"
+          spellcheck="false"
+          autocapitalize="off"
+          autocomplete="off"
+          aria-describedby="formula-hint"
+          value={rule.formula}
+          on.input={change(it => it.formula = value)}
+        />
+      </label>
+      <p id="formula-hint" class="hint">
+        "Three quantities, with the answer first. Try "
+        <code>"F = 0.3 p d^2"</code>
+        " or "
+        <code>"1/R = 1/a + 1/b"</code> "."
+      </p>
+    </div>
+    for i, name in workshop.names key i {
+      <QuantityFields role={Role.all[i]} quantity={rule.quantity(name, Role.all[i])}/>
+    }
+    <label>
+      "A word of advice"
+      <textarea
+        maxlength="100"
+        rows="2"
+        placeholder="Printed under the formula"
+        value={rule.note}
+        on.input={change(it => it.note = value)}
+      ></textarea>
+    </label>
+  </section>
+}
+
+view QuantityFields(role: Role, quantity: Quantity) {
+  symbol = quantity.symbol
+  drawn = workshop.design?.chart.span(role)
+  (low_hint, high_hint) = (end_hint(drawn?.low), end_hint(drawn?.high))
+
+  <div class="quantity scale-{role.name}" role="group" aria-label={symbol}>
+    <div class="naming">
+      <var>{symbol}</var>
+      <input
+        aria-label="Name of {symbol}"
+        maxlength="22"
+        placeholder="Name"
+        value={quantity.caption}
+        on.input={change_quantity(role, it => it.caption = value)}
+      />
+      <input
+        aria-label="Unit of {symbol}"
+        maxlength="10"
+        placeholder="Unit"
+        autocapitalize="off"
+        value={quantity.unit}
+        on.input={change_quantity(role, it => it.unit = value)}
+      />
+    </div>
+    <div class="ends">
+      <span>"Range"</span>
+      <input
+        aria-label="Lowest {symbol}"
+        placeholder={low_hint}
+        value={quantity.low}
+        on.input={change_quantity(role, it => it.low = value)}
+      />
+      <span>"to"</span>
+      <input
+        aria-label="Highest {symbol}"
+        placeholder={high_hint}
+        value={quantity.high}
+        on.input={change_quantity(role, it => it.high = value)}
+      />
+    </div>
+    if role != :answer {
+      <div class="ends">
+        <span>"Useful"</span>
+        <input
+          aria-label="Lowest useful {symbol}"
+          placeholder={low_hint}
+          value={quantity.useful_low}
+          on.input={change_quantity(role, it => it.useful_low = value)}
+        />
+        <span>"to"</span>
+        <input
+          aria-label="Highest useful {symbol}"
+          placeholder={high_hint}
+          value={quantity.useful_high}
+          on.input={change_quantity(role, it => it.useful_high = value)}
+        />
+      </div>
+    }
+  </div>
+}
+
+// An empty field shows the value that's used in its place.
+fn end_hint(end: F64?) -> Text { end.map(numbers.write) else "" }

@@ -1,0 +1,48 @@
+// The page's state: the wall of rules, and the one that's on the drawing board.
+import storage
+import ./design { Design }
+import ./expression { Role }
+import ./formula
+import ./rule { Quantity, Rule }
+import ./samples
+import ./wall { Wall }
+
+type Outcome = drawn(Design) | refused(Text)
+
+live saved = storage.slot("wall", Wall { rules: samples.rules })
+live open_id = storage.slot("open rule", 1, area: :tab)
+
+pub live wall = @saved.value
+pub live rule: Rule? = @wall.find(@open_id.value) else @wall.rules.first()
+
+live outcome = if @rule is some(rule) { check(rule) } else { Outcome.refused("") }
+pub live design: Design? = if @outcome is :drawn(design) { design } else { none }
+pub live problem: Text? = if @outcome is :refused(message) { message } else { none }
+
+// A formula is wrong for most of the time that it's being typed. So that the page doesn't jump
+// about meanwhile, it goes on showing what it last could.
+var last_design: Design? = none
+var last_names: List<Text> = []
+
+pub live shown_design: Design? = @design else @last_design
+pub live names: List<Text> = formula.read(@rule?.formula else "").names catch _ { @last_names }
+
+fn check(rule: Rule) -> Outcome {
+  :drawn(Design(rule) catch problem { return :refused(problem.message) })
+}
+
+pub fn change(make_change: fn(edit Rule)) {
+  var changed = copy @rule else return
+  make_change(edit changed)
+  (@last_design, @last_names) = (@shown_design, @names)
+  @saved.change(wall => wall.replace(changed))
+}
+
+pub fn change_quantity(role: Role, make_change: fn(edit Quantity)) {
+  symbol = @names.get(Int(role)) else return
+  change(rule => {
+    var quantity = rule.quantity(symbol, role)
+    make_change(edit quantity)
+    rule.set_quantity(quantity)
+  })
+}
