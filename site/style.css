@@ -72,8 +72,6 @@ var { font: italic 1.35rem/1 var(--serif); color: var(--ink) }
 .mat {
   --line: rgb(255 255 255 / 0.07) 1px, transparent 1px;
   position: relative;
-  display: grid;
-  place-items: center;
   container-type: size;
   background:
     linear-gradient(var(--line)) center / 100px 100px,
@@ -93,11 +91,12 @@ var { font: italic 1.35rem/1 var(--serif); color: var(--ink) }
   user-select: none;
 }
 
-.mat .paper { width: min(100cqw - 36px, (100cqh - 40px) * 190 / 255) }
+.desk { display: grid; place-items: center; width: 100cqw; height: 100cqh }
+.desk .paper { width: min(100cqw - 36px, (100cqh - 40px) * 190 / 255) }
 .sheet { display: block; width: 100%; height: auto }
 .stale > * { opacity: 0.22; filter: grayscale(1); transition: opacity 0.2s }
 
-.problem { position: absolute; top: 34%; width: min(26rem, 84%) }
+.problem { position: absolute; top: 34%; left: 50%; translate: -50%; width: min(26rem, 84%) }
 
 .problem p {
   margin: 0;
@@ -107,4 +106,35 @@ var { font: italic 1.35rem/1 var(--serif); color: var(--ink) }
   color: #3b3010;
   font-size: 1.1rem;
   box-shadow: 0 4px 14px rgb(0 0 0 / 0.3);
+}
+
+/* What lies on the sheet, and isn't printed */
+
+.overlay { position: absolute; inset: 0; width: 100%; height: 100%; fill: none; pointer-events: none }
+.outline { stroke: #b98a26; stroke-width: 3; stroke-dasharray: 4 14; stroke-linecap: round }
+.grid { stroke: #b98a26; stroke-width: 2; opacity: 0; transition: opacity 0.25s }
+.paper:has(.corner:is(:hover, :active, :focus-visible)) .grid { opacity: 0.4 }
+
+/* The button is larger than the pin that it shows, to suit a finger. */
+.pin {
+  position: absolute;
+  display: grid;
+  place-items: center;
+  width: 30px;
+  height: 30px;
+  padding: 0;
+  translate: -50% -50%;
+  border-radius: 50%;
+  background: none;
+  cursor: grab;
+  touch-action: none;
+}
+
+.pin:active { cursor: grabbing }
+.pin::before { content: ""; width: 16px; height: 16px; border-radius: 50%; transition: scale 0.12s }
+.pin:hover::before { scale: 1.25 }
+
+.corner::before {
+  background: radial-gradient(circle at 35% 30%, #fff0c2, var(--brass) 45%, #96690f);
+  box-shadow: 0 0 0 1px #7d570c, 0 2px 4px rgb(0 0 0 / 0.45);
 }

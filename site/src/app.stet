@@ -2,7 +2,7 @@ import ./board { Board }
 import ./workshop
 
 view Page() {
-  <div class="app light">
+  <div class="app light" on.keydown.escape={workshop.cancel_drag()}>
     <header class="bar">
       <h1>"Rule of Thumb" <small>"Nomograms"</small></h1>
     </header>

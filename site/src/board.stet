@@ -1,4 +1,6 @@
 // The drawing board, where one rule is written and laid out.
+import extra/zoomable { Zoomable }
+import ./corners { Corners }
 import ./rule { Rule }
 import ./rule_form { RuleForm }
 import ./sheet { Sheet }
@@ -8,11 +10,16 @@ pub view Board(rule: Rule) {
   <div class="board">
     <RuleForm rule={rule}/>
     <section class="mat" aria-label="The chart">
-      <div class="paper" class.stale={workshop.design is none}>
-        if workshop.shown_design is some(design) {
-          <Sheet design={design} reader={workshop.wall.reader}/>
-        }
-      </div>
+      <Zoomable label="Sheet" most={4.0}>
+        <div class="desk">
+          <div class="paper" class.stale={workshop.design is none}>
+            if workshop.shown_design is some(design) {
+              <Sheet design={design} reader={workshop.wall.reader}/>
+            }
+            if workshop.design is not none { <Corners frame={rule.frame}/> }
+          </div>
+        </div>
+      </Zoomable>
       <div class="problem" role="status">
         if workshop.problem is some(message) { <p>{message}</p> }
       </div>

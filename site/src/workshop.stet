@@ -9,11 +9,17 @@ import ./wall { Wall }
 
 type Outcome = drawn(Design) | refused(Text)
 
-live saved = storage.slot("wall", Wall { rules: samples.rules })
+live saved = storage.slot("wall", Wall { rules: samples.rules }, on.outside_change: cancel_drag())
 live open_id = storage.slot("open rule", 1, area: :tab)
 
 pub live wall = @saved.value
-pub live rule: Rule? = @wall.find(@open_id.value) else @wall.rules.first()
+live saved_rule: Rule? = @wall.find(@open_id.value) else @wall.rules.first()
+
+// The rule as it is in the middle of a drag. It's only saved when the drag ends.
+var dragged: Rule? = none
+
+pub live is_dragging = @dragged is not none
+pub live rule: Rule? = @dragged else @saved_rule
 
 live outcome = if @rule is some(rule) { check(rule) } else { Outcome.refused("") }
 pub live design: Design? = if @outcome is :drawn(design) { design } else { none }
@@ -32,7 +38,8 @@ fn check(rule: Rule) -> Outcome {
 }
 
 pub fn change(make_change: fn(edit Rule)) {
-  var changed = copy @rule else return
+  cancel_drag()
+  var changed = copy @saved_rule else return
   make_change(edit changed)
   (@last_design, @last_names) = (@shown_design, @names)
   @saved.change(wall => wall.replace(changed))
@@ -46,3 +53,17 @@ pub fn change_quantity(role: Role, make_change: fn(edit Quantity)) {
     rule.set_quantity(quantity)
   })
 }
+
+pub fn begin_drag() { @dragged = @rule }
+
+// Does nothing once the drag has been canceled.
+pub fn drag(make_change: fn(edit Rule)) {
+  if edit @dragged is some(rule) { make_change(edit rule) }
+}
+
+pub fn end_drag() {
+  dropped = @dragged.take() else return
+  change(rule => rule = dropped)
+}
+
+pub fn cancel_drag() { @dragged = none }

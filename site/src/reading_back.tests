@@ -1,0 +1,56 @@
+// Reads the drawn sheet as a person would, from its lines and labels alone.
+import test_tabs { BrowserTab, css }
+import ./geometry { Point }
+
+fn number(tab: BrowserTab, target: Str, attribute: Str) -> F64 {
+  tab.attribute(target, attribute)?.to_float() else panic("{target} has no {attribute}")
+}
+
+// The runs of points in a path that has only straight lines.
+pub fn strokes(tab: BrowserTab, selector: Str) -> List<List<Point>> {
+  path = tab.attribute(css(selector), "d") else panic("there's no path at {selector}")
+  path[1..].split('M').list().map(stroke => stroke.split('L').list().map(point))
+}
+
+fn point(text: Str) -> Point {
+  [x, y] =
+    text.words().list().filter_map(word => word.to_float()) else panic("{text} isn't a point")
+  Point { x, y }
+}
+
+// Where the tick that points at this label meets its scale.
+pub fn tick_at(tab: BrowserTab, scale: Str, label: Str) -> Point {
+  target = css("[data-scale={scale}] .label", text: label)
+  center = Point { x: number(tab, target, "x"), y: number(tab, target, "y") - 12.0 }
+  long =
+    strokes(tab, "[data-scale={scale}] .ticks").filter(tick => tick[0].distance_to(tick[1]) > 29.0)
+  tick = long.min_by(tick => aim(tick[0], tick[1], center)) else panic("there are no long ticks")
+  tick[0]
+}
+
+fn aim(base: Point, tip: Point, center: Point) -> F64 {
+  tip.distance_to(center) + 5.0 * base.direction_to(tip).cross(center.minus(tip)).abs()
+}
+
+// How far a point is from the line through two others, in tenths of a millimetre.
+pub fn miss(point: Point, from: Point, to: Point) -> F64 {
+  from.direction_to(to).cross(point.minus(from)).abs()
+}
+
+// From the top left, to the top right, the bottom left and the bottom right.
+pub fn corners(tab: BrowserTab) -> List<(F64, F64)> {
+  [left, _, right, _] = strokes(tab, ".outline") else panic("the outline has four sides")
+  [left[1], right[1], left[0], right[0]].map(corner => (corner.x, corner.y))
+}
+
+// Takes hold of a pin and pulls it to a place on the sheet, without letting go.
+pub fn pull(tab: BrowserTab, pin: Str, x: F64, y: F64) {
+  tab.hover(pin)
+  tab.pointer_down()
+  tab.point_at(css(".sheet"), x, y)
+}
+
+pub fn drag_to(tab: BrowserTab, pin: Str, x: F64, y: F64) {
+  pull(tab, pin, x, y)
+  tab.pointer_up()
+}
