@@ -138,3 +138,18 @@ var { font: italic 1.35rem/1 var(--serif); color: var(--ink) }
   background: radial-gradient(circle at 35% 30%, #fff0c2, var(--brass) 45%, #96690f);
   box-shadow: 0 0 0 1px #7d570c, 0 2px 4px rgb(0 0 0 / 0.45);
 }
+
+/* The tools */
+
+.tools[inert] > * { opacity: 0.4 }
+.tools section { display: grid; gap: 0.5rem }
+.tools section + section { padding-top: 0.8rem; border-top: 1px solid var(--rule) }
+.tools h2 { margin: 0; font: bold 1.25rem/1.1 var(--serif) }
+.tools .hint { margin: 0 }
+.inline { display: grid; grid-template-columns: 3.4rem 1fr; align-items: center; gap: 0.4rem }
+.buttons, .shapes { display: flex; gap: 0.4rem }
+.buttons button, .shapes button { flex: auto }
+
+.shapes button { flex: 1; flex-direction: column; gap: 0.15rem; height: auto; padding: 0.4rem 0 0.3rem }
+.shapes button[aria-pressed=true] { background: var(--primary); color: var(--primary-foreground) }
+.shapes svg { width: 36px; height: 27px; fill: none; stroke: currentColor; stroke-width: 1.8; stroke-linecap: round }

@@ -1,6 +1,7 @@
 // The drawing board, where one rule is written and laid out.
 import extra/zoomable { Zoomable }
 import ./corners { Corners }
+import ./layout_panel { LayoutPanel }
 import ./rule { Rule }
 import ./rule_form { RuleForm }
 import ./sheet { Sheet }
@@ -24,5 +25,10 @@ pub view Board(rule: Rule) {
         if workshop.problem is some(message) { <p>{message}</p> }
       </div>
     </section>
+    <div class="panel tools" inert={workshop.design is none}>
+      if workshop.shown_design is some(design) {
+        <LayoutPanel rule={rule} design={design}/>
+      }
+    </div>
   </div>
 }

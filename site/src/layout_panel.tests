@@ -1,0 +1,55 @@
+import test_tabs { BrowserTab, css, open_tab }
+import ./reading_back { corners, miss, strokes, tick_at }
+
+with test_tabs
+
+// How far the first input's scale bows out from the line between its ends.
+fn bow(tab: BrowserTab) -> F64 {
+  spine = strokes(tab, "[data-scale=first] .spine")[0]
+  spine.map(point => miss(point, spine[0], spine[spine.size - 1])).max() else 0.0
+}
+
+test "each shape solves the same formula" {
+  tab = open_tab("/")
+  tab.type("Formula", "N = V D")
+  tab.type("Highest V", "60")
+  tab.type("Highest D", "20")
+  for shape in ["Straight", "Slanted", "Circular"] {
+    tab.click(shape)
+    expect tab.texts(css(".shapes [aria-pressed=true]")) == [shape]
+    expect (bow(tab) > 1.0) == (shape == "Circular")
+    expect miss(
+      tick_at(tab, "answer", "500"),
+      tick_at(tab, "first", "50"),
+      tick_at(tab, "second", "10"),
+    ) < 0.3
+  }
+}
+
+test "the slider unbends a circle" {
+  tab = open_tab("/")
+  expect bow(tab) > 350.0
+  tab.type("Bend", "10")
+  expect 1.0 < bow(tab) < 30.0
+}
+
+test "only the shapes that the formula allows are offered, and a choice comes back with its formula" {
+  tab = open_tab("/")
+  expect tab.count(css(".limitation")) == 0
+  tab.type("Formula", "N = V D + D^2")
+  expect tab.is_disabled("Circular") and tab.is_disabled("Straight")
+  expect tab.texts(css(".shapes [aria-pressed=true]")) == ["Slanted"]
+  tab.type("Formula", "N = V + D")
+  expect tab.is_disabled("Slanted") and tab.is_visible("A sum has no slanted chart.")
+  expect tab.texts(css(".shapes [aria-pressed=true]")) == ["Circular"]
+}
+
+test "Square up puts the corners back" {
+  tab = open_tab("/")
+  before = corners(tab)
+  expect tab.is_disabled("Square up")
+  tab.press_in("Bottom left corner", "up")
+  expect corners(tab) != before
+  tab.click("Square up")
+  expect corners(tab) == before
+}
