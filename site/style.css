@@ -57,7 +57,7 @@ var { font: italic 1.35rem/1 var(--serif); color: var(--ink) }
   background: var(--panel);
 }
 
-.panel input, .panel textarea, .panel select { min-width: 0; background-color: var(--paper) }
+.panel input:not([type=range]), .panel textarea, .panel select { min-width: 0; background-color: var(--paper) }
 .panel ::placeholder { font-style: italic; color: #857e6f }
 .formula-field { height: 2.8rem; padding-inline: 0.7rem; font: 1.35rem var(--serif) }
 
@@ -93,6 +93,7 @@ var { font: italic 1.35rem/1 var(--serif); color: var(--ink) }
 
 .desk { display: grid; place-items: center; width: 100cqw; height: 100cqh }
 .desk .paper { width: min(100cqw - 36px, (100cqh - 40px) * 190 / 255) }
+.mat div:has(> [aria-label="Zoom in"]) { flex-direction: column }
 .sheet { display: block; width: 100%; height: auto }
 .stale > * { opacity: 0.22; filter: grayscale(1); transition: opacity 0.2s }
 
@@ -145,11 +146,26 @@ var { font: italic 1.35rem/1 var(--serif); color: var(--ink) }
 .tools section { display: grid; gap: 0.5rem }
 .tools section + section { padding-top: 0.8rem; border-top: 1px solid var(--rule) }
 .tools h2 { margin: 0; font: bold 1.25rem/1.1 var(--serif) }
+.tools button:not(.primary, [aria-pressed=true]) { background: #e7e0cd }
+.tools button:not(.primary, [aria-pressed=true], :disabled):hover { background: var(--rule) }
 .tools .hint { margin: 0 }
-.inline { display: grid; grid-template-columns: 3.4rem 1fr; align-items: center; gap: 0.4rem }
+.tools .inline { display: grid; grid-template-columns: 3.4rem 1fr; align-items: center; gap: 0.4rem }
 .buttons, .shapes { display: flex; gap: 0.4rem }
 .buttons button, .shapes button { flex: auto }
 
 .shapes button { flex: 1; flex-direction: column; gap: 0.15rem; height: auto; padding: 0.4rem 0 0.3rem }
 .shapes button[aria-pressed=true] { background: var(--primary); color: var(--primary-foreground) }
 .shapes svg { width: 36px; height: 27px; fill: none; stroke: currentColor; stroke-width: 1.8; stroke-linecap: round }
+
+/* The ruler */
+
+.ruler { stroke: #5aa7c9; stroke-width: 96; opacity: 0.16 }
+
+/* A ring, so that the tick under it can be seen. */
+.marker::before { box-sizing: border-box; border: 2.5px solid var(--ink); box-shadow: 0 0 0 1.5px #fffc }
+
+.known { display: grid; grid-template-columns: 1fr 1fr; gap: 0.8rem }
+.known label { display: flex; align-items: center; gap: 0.45rem; min-width: 0 }
+.known input { width: 100% }
+.reading { min-height: 2rem; margin: 0; align-content: center; color: var(--muted-foreground) }
+.reading strong { margin-right: 0.3rem; font: bold 1.6rem/1.1 var(--serif); color: var(--ink) }

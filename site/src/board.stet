@@ -4,6 +4,7 @@ import ./corners { Corners }
 import ./layout_panel { LayoutPanel }
 import ./rule { Rule }
 import ./rule_form { RuleForm }
+import ./ruler_controls { RulerOnSheet, RulerPanel }
 import ./sheet { Sheet }
 import ./workshop
 
@@ -17,7 +18,10 @@ pub view Board(rule: Rule) {
             if workshop.shown_design is some(design) {
               <Sheet design={design} reader={workshop.wall.reader}/>
             }
-            if workshop.design is not none { <Corners frame={rule.frame}/> }
+            if workshop.design is some(design) {
+              <RulerOnSheet design={design}/>
+              <Corners frame={rule.frame}/>
+            }
           </div>
         </div>
       </Zoomable>
@@ -27,6 +31,7 @@ pub view Board(rule: Rule) {
     </section>
     <div class="panel tools" inert={workshop.design is none}>
       if workshop.shown_design is some(design) {
+        <RulerPanel design={design}/>
         <LayoutPanel rule={rule} design={design}/>
       }
     </div>

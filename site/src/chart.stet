@@ -53,12 +53,6 @@ fn faces_left(nomogram: Nomogram, role: Role) -> Bool {
   x == outer.low or (x != outer.high and outer.share(x) > 0.55)
 }
 
-// The value of the tick that's nearest to a place.
-pub fn Scale.nearest(self, place: Point) -> F64 {
-  mark = @marks.min_by(mark => mark.point.distance_to(place)) else panic("a scale has ends")
-  mark.value
-}
-
 // A line along the ticks of one part of a scale.
 pub fn Chart.band(self, scale: Scale, part: Span) -> List<Point> {
   inside = scale.marks.filter(mark => part.low < mark.value < part.high)

@@ -14,7 +14,8 @@ pub view Pin(at: Point, on.drag: Point, on.arrow: Point, ...button) {
   var grip: Grip? = none
 
   fn pick_up(event: PointerEvent) {
-    if event.button != 0 or workshop.is_dragging { return }
+    is_second_finger = event.touch and workshop.is_dragging
+    if event.button != 0 or is_second_finger { return }
     @grip = Grip { pointer: event.id, offset: at.minus(on_sheet(event) else return) }
     workshop.begin_drag()
   }

@@ -38,9 +38,14 @@ pub fn Rule.quantity(self, symbol: Str, role: Role) -> Quantity {
   if role == :answer { Quantity { symbol } } else { Quantity { symbol, low: "1", high: "10" } }
 }
 
-pub fn Rule.set_quantity(edit self, quantity: Quantity) {
-  @quantities.retain(other => other.symbol != quantity.symbol)
-  @quantities.push(quantity)
+pub fn Rule.change_quantity(edit self, symbol: Str, role: Role, make_change: fn(edit Quantity)) {
+  if not @quantities.any(quantity => quantity.symbol == symbol) {
+    @quantities.push(@quantity(symbol, role))
+  }
+
+  if edit @quantities.first_where(quantity => quantity.symbol == symbol) is some(found) {
+    make_change(edit found)
+  }
 }
 
 // A figure with this quantity's unit, as in "25 mm".

@@ -6,6 +6,7 @@ import ./drawing { Drawing, Words }
 import ./formula { Formula }
 import ./ink
 import ./lettering
+import ./ruler { Ruler }
 import ./typeset
 import ./wording
 
@@ -62,14 +63,31 @@ pub view Sheet(design: Design, reader: Reader) {
         }
       </g>
     }
+    <Example design={design}/>
     <Footing design={design} reader={reader}/>
   </svg>
+}
+
+view Example(design: Design) {
+  laid = Ruler.of(design) else return
+  sentence = wording.example(design, laid) else return
+  (from, to) = laid.ends(design, 0.0)
+
+  <path
+    class="example-line"
+    d={ink.path_through([from, to])}
+    stroke={ink.black}
+    stroke-width="2.4"
+    stroke-dasharray="18 12"
+  />
+  <Line words={sentence} y={2282.0} size={38.0} class="example"/>
 }
 
 view Footing(design: Design, reader: Reader) {
   bar = 500.0 / reader.paper.zoom
 
   <path d="M6 2165H{width - 6.0}" stroke={ink.black} stroke-width="2"/>
+  <Line words={wording.instruction} y={2230.0} size={38.0}/>
   <Line
     words={wording.reading_error(design, reader)}
     y={2355.0}

@@ -3,11 +3,24 @@ import ./accuracy { Estimate, Reader }
 import ./design { Design }
 import ./expression { Role }
 import ./numbers
+import ./ruler { Ruler }
+
+pub const instruction = "Lay a ruler through the two values that you know, and read the third."
 
 // A value with its symbol and unit, as in "D = 16 mm".
-pub fn value(design: Design, role: Role, number: F64) -> Text {
+fn value(design: Design, role: Role, number: F64) -> Text {
   quantity = design.quantity(role)
   "{quantity.symbol} = {quantity.with_unit(numbers.write(number))}"
+}
+
+pub fn answer(design: Design, number: F64) -> Text {
+  value(design, :answer, ruler.rounded(number, design.chart.span(:answer), 3))
+}
+
+// It's none if the ruler misses the answer's scale.
+pub fn example(design: Design, laid: Ruler) -> Text? {
+  (first, second, found) = (laid.first, laid.second, try laid.answer)
+  "The dashed line joins {value(design, :first, first)} to {value(design, :second, second)}, and reads {answer(design, found)}."
 }
 
 // An error in the answer, as in "±1.4%" or "±0.058 mm".

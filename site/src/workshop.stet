@@ -47,11 +47,7 @@ pub fn change(make_change: fn(edit Rule)) {
 
 pub fn change_quantity(role: Role, make_change: fn(edit Quantity)) {
   symbol = @names.get(Int(role)) else return
-  change(rule => {
-    var quantity = rule.quantity(symbol, role)
-    make_change(edit quantity)
-    rule.set_quantity(quantity)
-  })
+  change(rule => rule.change_quantity(symbol, role, make_change))
 }
 
 pub fn begin_drag() { @dragged = @rule }

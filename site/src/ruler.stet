@@ -1,0 +1,77 @@
+// The ruler that lies across a chart, and is printed as its worked example.
+import ./design { Design }
+import ./expression { Role }
+import ./geometry { Point }
+import ./numbers
+import ./range { Span }
+
+// `answer` comes from the formula and not from the drawing. It's none if it's off its scale.
+pub data Ruler { first: F64, second: F64, answer: F64? }
+
+pub fn Ruler.of(design: Design) -> Ruler? {
+  (first, second) = (try crossing(design, :first), try crossing(design, :second))
+  Ruler { first, second, answer: design.equation().answer_on_scale(first, second) }
+}
+
+// Where the ruler crosses an input's scale, or none if what was typed isn't on it.
+pub fn crossing(design: Design, input: Role) -> F64? {
+  (typed, span) = (design.quantity(input).example, design.chart.span(input))
+  if typed.is_blank() {
+    middle = (design.useful_part(input) else span).at(0.5)
+    return rounded(middle, span, 2).clamp(span.low, span.high)
+  }
+
+  value = try numbers.read(typed)
+  if span.has(value) { value } else { none }
+}
+
+pub fn Ruler.value(self, role: Role) -> F64? {
+  match role {
+    :answer => @answer
+    :first => @first
+    :second => @second
+  }
+}
+
+// A narrow scale, such as 99.5 to 99.9, needs more figures than a wide one.
+pub fn rounded(value: F64, span: Span, figures: Int) -> F64 {
+  numbers.rounded(
+    value,
+    figures + max(numbers.magnitude(value) - numbers.magnitude(span.width()), 0),
+  )
+}
+
+// The ruler's ends on the sheet, which reach a little past the outer scales.
+pub fn Ruler.ends(self, design: Design, overhang: F64) -> (Point, Point) {
+  start = design.chart.point(:first, @first)
+  along = start.direction_to(design.chart.point(:second, @second))
+  points = Role.all.filter_map(role => @value(role).map(value => design.chart.point(role, value)))
+  reach = Span.over(points.map(point => point.minus(start).dot(along)))
+  (start.plus(along.times(reach.low - overhang)), start.plus(along.times(reach.high + overhang)))
+}
+
+// Dragging the answer turns the ruler about the first input. So each pin sets one of the inputs.
+pub fn input_set_by(pin: Role) -> Role {
+  if pin == :first { :first } else { :second }
+}
+
+// The values that a pin can give that input, which are its ticks, and where each would put the pin.
+fn Ruler.stops(self, design: Design, pin: Role) -> List<(F64, Point)> {
+  design.chart.scale(input_set_by(pin)).marks.filter_map(mark => {
+    if pin != :answer { return (mark.value, mark.point) }
+    answer = try design.equation().answer_on_scale(@first, mark.value)
+    (mark.value, design.chart.point(:answer, answer))
+  })
+}
+
+// The value of its input that brings a pin nearest to a place.
+pub fn Ruler.pulled(self, design: Design, pin: Role, place: Point) -> F64? {
+  @stops(design, pin).min_by(((_, point)) => point.distance_to(place)).map(stop => stop.0)
+}
+
+// The value of its input that moves a pin to its next stop in a direction, if there's one.
+pub fn Ruler.stepped(self, design: Design, pin: Role, direction: Point) -> F64? {
+  here = design.chart.point(pin, try @value(pin))
+  ahead = @stops(design, pin).filter(((_, point)) => point.minus(here).dot(direction) > 0.01)
+  ahead.min_by(((_, point)) => point.distance_to(here)).map(stop => stop.0)
+}

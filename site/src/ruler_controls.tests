@@ -1,0 +1,69 @@
+import test_tabs { css, open_tab }
+import ./reading_back { drag_to, miss, strokes, tick_at }
+
+with test_tabs
+
+test "the ruler gives the formula's answer, which is printed as the example" {
+  tab = open_tab("/")
+  tab.type("V on the ruler", "30")
+  tab.type("D on the ruler", "10")
+  expect tab.texts(css(".reading strong")) == ["N = 955 rpm"]
+  expect tab.texts(css(".example"))
+    == ["The dashed line joins V = 30 m/min to D = 10 mm, and reads N = 955 rpm."]
+
+  line = strokes(tab, ".example-line")[0]
+  expect line[0].distance_to(tick_at(tab, "first", "30")) < 0.2
+  expect line[1].distance_to(tick_at(tab, "second", "10")) < 0.2
+}
+
+test "on a slanted chart, the example reaches past the middle scale to the answer" {
+  tab = open_tab("/")
+  tab.type("Formula", "N = V D")
+  tab.click("Slanted")
+  tab.type("V on the ruler", "100")
+  tab.type("D on the ruler", "50")
+  line = strokes(tab, ".example-line")[0]
+  expect line[0].distance_to(tick_at(tab, "answer", "5000")) < 0.2
+  expect miss(tick_at(tab, "first", "100"), line[0], line[1]) < 0.2
+}
+
+test "a ruler that's off a scale says so, and no example is printed" {
+  tab = open_tab("/")
+  tab.type("D on the ruler", "500")
+  expect tab.texts(css(".reading")) == ["D has to be a number from 3 to 150."]
+  expect tab.count(css(".example, .example-line, .marker")) == 0
+
+  tab.type("D on the ruler", "4")
+  expect tab.count(css(".example, .example-line, .marker")) == 5
+  tab.type("Highest N", "1000")
+  expect tab.texts(css(".reading")) == ["The ruler misses the scale of N."]
+  expect tab.count(css(".example, .example-line")) == 0 and tab.count(css(".marker")) == 2
+}
+
+test "a ruler that hasn't been placed lies across the middle of the useful range" {
+  tab = open_tab("/")
+  tab.type("Formula", "w = a b")
+  expect tab.texts(css(".example"))
+    == ["The dashed line joins a = 3.2 to b = 3.2, and reads w = 10.2."]
+}
+
+test "a dragged ruler stops at a tick, and dragging the answer works backward" {
+  tab = open_tab("/")
+  tab.type("Formula", "N = 100 V/D")
+  forty = tick_at(tab, "first", "40")
+  drag_to(tab, "Ruler at V", forty.x - 30.0, forty.y)
+  expect tab.value("V on the ruler") == "40"
+    and tab.texts(css(".reading strong")) == ["N = 250 rpm"]
+
+  wanted = tick_at(tab, "answer", "500")
+  drag_to(tab, "Ruler at N", wanted.x, wanted.y)
+  expect [tab.value("V on the ruler"), tab.value("D on the ruler")] == ["40", "8"]
+}
+
+test "the arrow keys move the ruler a tick at a time" {
+  tab = open_tab("/")
+  tab.press_in("Ruler at V", "up")
+  expect tab.value("V on the ruler") == "25.5"
+  tab.press_in("Ruler at D", "up")
+  expect tab.value("D on the ruler") == "15.5"
+}
