@@ -169,3 +169,28 @@ var { font: italic 1.35rem/1 var(--serif); color: var(--ink) }
 .known input { width: 100% }
 .reading { min-height: 2rem; margin: 0; align-content: center; color: var(--muted-foreground) }
 .reading strong { margin-right: 0.3rem; font: bold 1.6rem/1.1 var(--serif); color: var(--ink) }
+
+/* The reading error */
+
+.error-summary { display: grid; grid-template-columns: 150px 1fr; gap: 0.9rem }
+.error-summary dl { display: flex; flex-direction: column; gap: 0.55rem; margin: 0 }
+.error-summary dl > div { display: block }
+.error-summary dd { margin: 0 }
+.error-summary dt, .worst { font-size: 0.86rem; line-height: 1.3; color: var(--muted-foreground) }
+.typical { font: bold 1.5rem/1.15 var(--serif) }
+
+.error-map { display: grid; grid-template-columns: 1.1rem 1fr; align-self: start; margin: 0 }
+.error-map svg { width: 100%; aspect-ratio: 1; overflow: visible; background: var(--rule) }
+.useful-part { fill: none; stroke: #23211d; stroke-width: 0.16 }
+.axis { display: flex; justify-content: space-between; font-size: 0.78rem; line-height: 1.1rem; color: var(--ink) }
+.axis.up { writing-mode: vertical-rl; rotate: 180deg }
+.axis.across { grid-column: 2 }
+
+.legend { display: flex; align-items: center; gap: 0.5rem; font-size: 0.78rem; color: var(--muted-foreground) }
+
+/* These are the colors that ErrorMap gives its cells. */
+.legend i {
+  flex: 1;
+  height: 7px;
+  background: linear-gradient(90deg in hsl decreasing hue, hsl(150 62% 88%), hsl(-40 62% 30%));
+}

@@ -1,6 +1,7 @@
 // The drawing board, where one rule is written and laid out.
 import extra/zoomable { Zoomable }
 import ./corners { Corners }
+import ./error_panel { ErrorPanel }
 import ./layout_panel { LayoutPanel }
 import ./rule { Rule }
 import ./rule_form { RuleForm }
@@ -33,6 +34,7 @@ pub view Board(rule: Rule) {
       if workshop.shown_design is some(design) {
         <RulerPanel design={design}/>
         <LayoutPanel rule={rule} design={design}/>
+        <ErrorPanel design={design} reader={workshop.wall.reader}/>
       }
     </div>
   </div>

@@ -64,6 +64,11 @@ pub fn Span.at(self, share: F64) -> F64 {
   if share >= 1.0 { @high } else { value.clamp(@low, @high) }
 }
 
+// The share at which `at` gives this value.
+pub fn Span.position(self, value: F64) -> F64 {
+  if @low > 0.0 { (value / @low).ln() / (@high / @low).ln() } else { @share(value) }
+}
+
 // `count` values from one end to the other.
 pub fn Span.samples(self, count: Size) -> List<F64> {
   List.filled_by(count, index => @at(F64(index) / F64(count - 1)))

@@ -1,5 +1,6 @@
 // The page's state: the wall of rules, and the one that's on the drawing board.
 import storage
+import ./accuracy { Reader }
 import ./design { Design }
 import ./expression { Role }
 import ./formula
@@ -49,6 +50,8 @@ pub fn change_quantity(role: Role, make_change: fn(edit Quantity)) {
   symbol = @names.get(Int(role)) else return
   change(rule => rule.change_quantity(symbol, role, make_change))
 }
+
+pub fn set_reader(reader: Reader) { @saved.change(wall => wall.reader = reader) }
 
 pub fn begin_drag() { @dragged = @rule }
 

@@ -1,0 +1,68 @@
+import test_tabs { BrowserTab, css, open_tab }
+
+with test_tabs
+
+// The figures for this chart are worked out by hand in accuracy.tests.
+fn open_product() -> BrowserTab {
+  tab = open_tab("/")
+  tab.type("Formula", "w = a b")
+  tab.click("Straight")
+  tab
+}
+
+fn color_at(tab: BrowserTab, column: Int, row: Int) -> Text? {
+  tab.attribute(css(".error-map rect[x='{column}'][y='{row}']"), "fill")
+}
+
+test "the panel and the printout give the same error" {
+  tab = open_product()
+  expect tab.texts(css(".error-summary dd")) == ["±1.4%", "±2% at worst"]
+  expect tab.texts(css(".reading-error")) == ["Likely reading error in w: ±1.4% (±2% at worst)."]
+  expect tab.texts(css(".reading span")) == ["±1.3%"]
+}
+
+test "a useful range gets its own figures, and is marked on the map and the scales" {
+  tab = open_product()
+  expect tab.count(css(".useful, .useful-part")) == 0
+  tab.type("Highest useful a", "1.1")
+  tab.type("Lowest useful b", "9")
+
+  // Every ruler there is close to the diagonal, which is the steepest.
+  expect tab.texts(css(".error-summary dt")) == ["Useful range", "Whole chart"]
+  expect tab.texts(css(".typical")) == ["±1.9%", "±1.4%"]
+  expect tab.count(css(".useful")) == 3
+  box = ["x", "y", "width", "height"].map(
+    name => tab.attribute(css(".useful-part"), name)?.to_float()?.round_to(2)
+  )
+  expect box == [13.36, 13.42, 0.64, 0.58]
+}
+
+test "a hurried reader doubles the error, and larger paper shrinks it" {
+  tab = open_product()
+  tab.type("Read", "At a glance, 0.7 mm")
+  expect tab.texts(css(".typical")) == ["±2.8%"]
+  tab.type("Paper", "A3 or Tabloid")
+  expect tab.texts(css(".typical")) == ["±2%"]
+  expect tab.has_text(css(".assumption"), "within 0.7 mm of each mark, on A3 or Tabloid")
+}
+
+test "the map is lightest where the ruler is level, and blank where there's no answer" {
+  tab = open_product()
+
+  // 1.341% is 0.356 of the way from 0.5% to 8%, going by ratios, and 1.913% is 0.484.
+  expect color_at(tab, 0, 13) == "hsl(82 62% 67%)" and color_at(tab, 0, 0) == "hsl(58 62% 60%)"
+  tab.type("Highest w", "9.9")
+  expect tab.count(css(".error-map rect")) == 91
+  expect tab.count(css(".error-map rect[x='13'][y='0']")) == 0
+}
+
+test "squeezing the chart makes the stated error larger" {
+  tab = open_product()
+  for _ in 0..8 {
+    tab.press_in("Top left corner", "shift+down")
+    tab.press_in("Top right corner", "shift+down")
+  }
+
+  // It's half as high, so a level ruler's 1.341% is doubled.
+  expect tab.texts(css(".reading span")) == ["±2.7%"]
+}
