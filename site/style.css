@@ -149,7 +149,8 @@ var { font: italic 1.35rem/1 var(--serif); color: var(--ink) }
 .tools button:not(.primary, [aria-pressed=true]) { background: #e7e0cd }
 .tools button:not(.primary, [aria-pressed=true], :disabled):hover { background: var(--rule) }
 .tools .hint { margin: 0 }
-.tools .inline { display: grid; grid-template-columns: 3.4rem 1fr; align-items: center; gap: 0.4rem }
+.inline { display: flex; align-items: center; justify-content: space-between }
+.inline > * { width: calc(100% - 3.6rem) }
 .buttons, .shapes { display: flex; gap: 0.4rem }
 .buttons button, .shapes button { flex: auto }
 

@@ -100,11 +100,21 @@ pub fn Frame.dragged(self, handle: Handle, target: Point) -> Frame {
 
   start = @corner(handle).point()
   for step in reverse 1..64 {
-    partway = start.plus(goal.point().minus(start).times(F64(step) / 64.0))
+    partway = start.toward(goal.point(), F64(step) / 64.0)
     if @with_corner(handle, Corner.near(partway)) is some(moved) { return moved }
   }
 
   self
+}
+
+// The frame that's `share` of the way to another, or none if it would be folded over there.
+pub fn Frame.toward(self, other: Frame, share: F64) -> Frame? {
+  [top_left, top_right, bottom_left, bottom_right] = Handle.all.map(handle => {
+    Corner.near(@corner(handle).point().toward(other.corner(handle).point(), share))
+  }) else panic("there are four handles")
+
+  if not is_convex(top_left, top_right, bottom_left, bottom_right) { return none }
+  Frame { top_left, top_right, bottom_left, bottom_right }
 }
 
 // A quantity that changes evenly over the unit square, given by its value at three corners.

@@ -20,6 +20,10 @@ pub fn Point.length(self) -> F64 { @dot(self).sqrt() }
 
 pub fn Point.distance_to(self, other: Point) -> F64 { @minus(other).length() }
 
+pub fn Point.toward(self, other: Point, share: F64) -> Point {
+  @plus(other.minus(self).times(share))
+}
+
 // A step of length 1 toward `other`, or straight up if that's the same place.
 pub fn Point.direction_to(self, other: Point) -> Point {
   distance = @distance_to(other)

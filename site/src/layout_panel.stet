@@ -1,7 +1,9 @@
 // The controls for the chart's shape.
 import icons { Icon }
+import widgets/toasts
 import ./design { Design }
 import ./equation { Equation }
+import ./fit
 import ./frame
 import ./nomogram { Shape, is_allowed }
 import ./rule { Rule }
@@ -39,16 +41,24 @@ pub view LayoutPanel(rule: Rule, design: Design) {
       </label>
     }
     <div class="buttons">
+      <button type="button" on.click={fit_corners(design)}>
+        <Icon name={icons.wand_sparkles}/>"Fit for me"
+      </button>
       <button
         type="button"
         disabled={rule.frame == frame.upright}
-        on.click={change(it => it.frame = frame.upright)}
+        on.click={workshop.move_corners(frame.upright)}
       >
         <Icon name={icons.square}/>"Square up"
       </button>
     </div>
     <p class="hint">"Drag the four brass pins. The answers stay in line."</p>
   </section>
+}
+
+fn fit_corners(design: Design) {
+  best = fit.better_frame(design) else return toasts.show("No better fit was found for this shape.")
+  workshop.move_corners(best)
 }
 
 table outline(shape: Shape) -> Str {

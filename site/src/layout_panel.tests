@@ -1,4 +1,4 @@
-import test_tabs { BrowserTab, css, open_tab }
+import test_tabs { BrowserTab, css, open_tab, wait }
 import ./reading_back { corners, miss, strokes, tick_at }
 
 with test_tabs
@@ -51,5 +51,36 @@ test "Square up puts the corners back" {
   tab.press_in("Bottom left corner", "up")
   expect corners(tab) != before
   tab.click("Square up")
+  wait(1s)
   expect corners(tab) == before
+}
+
+test "a fit lowers the error, and says so when it can do no more" {
+  tab = open_tab("/")
+  tab.click("Slanted")
+  before = tab.texts(css(".typical"))[0]
+  tab.click("Fit for me")
+  wait(1s)
+  expect percent(tab.texts(css(".typical"))[0]) < 0.85 * percent(before)
+
+  fitted = corners(tab)
+  tab.click("Fit for me")
+  expect tab.is_visible("No better fit was found for this shape.") and corners(tab) == fitted
+}
+
+fn percent(error: Str) -> F64 {
+  error.replace("±", "").replace("%", "").to_float() else panic("{error} isn't in percent")
+}
+
+test "a glide that's interrupted ends where it was going" {
+  tab = open_tab("/")
+  tab.click("Slanted")
+  tab.click("Fit for me")
+  wait(200ms)
+  midway = corners(tab)
+  tab.type("Title", "Lathe")
+  arrived = corners(tab)
+  wait(1s)
+  tab.reload()
+  expect midway != arrived and corners(tab) == arrived
 }

@@ -30,7 +30,7 @@ pub view Pin(at: Point, on.drag: Point, on.arrow: Point, ...button) {
   fn let_go(event: PointerEvent, is_canceled: Bool) {
     if @grip?.pointer != event.id { return }
     @grip = none
-    if is_canceled { workshop.cancel_drag() } else { workshop.end_drag() }
+    if is_canceled { workshop.settle() } else { workshop.end_drag() }
   }
 
   // The events stop here, or the zoomed sheet would pan as well.

@@ -4,13 +4,16 @@ import ./accuracy { Reader }
 import ./design { Design }
 import ./expression { Role }
 import ./formula
+import ./frame { Frame }
 import ./rule { Quantity, Rule }
 import ./samples
 import ./wall { Wall }
 
+const glide_milliseconds = 450.0
+
 type Outcome = drawn(Design) | refused(Text)
 
-live saved = storage.slot("wall", Wall { rules: samples.rules }, on.outside_change: cancel_drag())
+live saved = storage.slot("wall", Wall { rules: samples.rules }, on.outside_change: settle())
 live open_id = storage.slot("open rule", 1, area: :tab)
 
 pub live wall = @saved.value
@@ -19,8 +22,13 @@ live saved_rule: Rule? = @wall.find(@open_id.value) else @wall.rules.first()
 // The rule as it is in the middle of a drag. It's only saved when the drag ends.
 var dragged: Rule? = none
 
+// Where the corners are drawn while they're on their way to where they've been saved.
+var gliding: Frame? = none
+
 pub live is_dragging = @dragged is not none
-pub live rule: Rule? = @dragged else @saved_rule
+
+pub live rule: Rule? =
+  @dragged else @saved_rule.map(rule => Rule { ..rule, frame: @gliding else rule.frame })
 
 live outcome = if @rule is some(rule) { check(rule) } else { Outcome.refused("") }
 pub live design: Design? = if @outcome is :drawn(design) { design } else { none }
@@ -39,7 +47,7 @@ fn check(rule: Rule) -> Outcome {
 }
 
 pub fn change(make_change: fn(edit Rule)) {
-  cancel_drag()
+  settle()
   var changed = copy @saved_rule else return
   make_change(edit changed)
   (@last_design, @last_names) = (@shown_design, @names)
@@ -53,7 +61,32 @@ pub fn change_quantity(role: Role, make_change: fn(edit Quantity)) {
 
 pub fn set_reader(reader: Reader) { @saved.change(wall => wall.reader = reader) }
 
-pub fn begin_drag() { @dragged = @rule }
+// The new corners are saved at once, and the drawing catches up with them.
+pub fn move_corners(to: Frame) {
+  from = @rule?.frame else return
+  change(rule => rule.frame = to)
+  if not Window.matches_media("(prefers-reduced-motion: reduce)") { glide(from, to) }
+}
+
+action glide(from: Frame, to: Frame) {
+  restart if running
+
+  @gliding = from
+  start = await Window.next_frame()
+  loop {
+    share = (await Window.next_frame() - start) / glide_milliseconds
+    if share >= 1.0 { break }
+    if from.toward(to, share * share * (3.0 - 2.0 * share)) is some(frame) { @gliding = frame }
+  }
+
+  @gliding = none
+}
+
+pub fn begin_drag() {
+  from = @rule
+  settle()
+  @dragged = from
+}
 
 // Does nothing once the drag has been canceled.
 pub fn drag(make_change: fn(edit Rule)) {
@@ -65,4 +98,8 @@ pub fn end_drag() {
   change(rule => rule = dropped)
 }
 
-pub fn cancel_drag() { @dragged = none }
+// Drops any drag or glide, and shows the rule as it's saved.
+pub fn settle() {
+  glide.stop()
+  (@dragged, @gliding) = (none, none)
+}
