@@ -112,7 +112,7 @@ var { font: italic 1.35rem/1 var(--serif); color: var(--ink) }
 /* What lies on the sheet, and isn't printed */
 
 .overlay { position: absolute; inset: 0; width: 100%; height: 100%; fill: none; pointer-events: none }
-.outline { stroke: #b98a26; stroke-width: 3; stroke-dasharray: 4 14; stroke-linecap: round }
+.stems { stroke: #b98a26; stroke-width: 5 }
 .grid { stroke: #b98a26; stroke-width: 2; opacity: 0; transition: opacity 0.25s }
 .paper:has(.corner:is(:hover, :active, :focus-visible)) .grid { opacity: 0.4 }
 

@@ -12,10 +12,10 @@ import ./nomogram { Nomogram }
 import ./range { Span }
 
 // `slip` is in millimetres.
-pub table Aim | label: Str            | slip: F64 {
-  careful     | "With a sharp pencil" | 0.2
-  ordinary    | "With ordinary care"  | 0.35
-  hurried     | "At a glance"         | 0.7
+pub table Aim | label: Str      | slip: F64 {
+  careful     | "With a pencil" | 0.2
+  ordinary    | "With care"     | 0.35
+  hurried     | "At a glance"   | 0.7
 }
 
 pub Aim is Json

@@ -11,9 +11,9 @@ fn upright_chart(equation: Equation) -> Chart {
 test "a level ruler across a plain sum has the error that's worked out by hand" {
   chart = upright_chart(helpers.equation("w = a + b", (0.0, 10.0), (0.0, 10.0)))
 
-  // The scale has 20 units in 147.2 mm, and the slips add up to 0.35 mm times the root of 1.5.
-  expect error_at(chart, 4.0, 4.0, Reader {})?.is_near(0.058242, 1e-6) == true
-  expect error_at(chart, 4.0, 4.0, Reader { aim: :hurried, paper: :large })?.is_near(0.083203, 1e-6)
+  // The scale has 20 units in 154.44 mm, and the slips add up to 0.35 mm times the root of 1.5.
+  expect error_at(chart, 4.0, 4.0, Reader {})?.is_near(0.055512, 1e-6) == true
+  expect error_at(chart, 4.0, 4.0, Reader { aim: :hurried, paper: :large })?.is_near(0.079302, 1e-6)
     == true
 }
 
@@ -22,9 +22,9 @@ test "a product's error is in percent, and is worst where the ruler is steepest"
   whole = (chart.span(:first), chart.span(:second))
   Estimate { typical, worst } = estimate(chart, whole, Reader {}) else panic("no estimate")
 
-  // Level, it's 100 ln(100) × 0.35 × √1.5 / 147.2 = 1.341%. The diagonal is 1.4835 times as long as
-  // the 134.32 mm between the scales, and the median ruler rises 4/14 of the way.
-  expect worst.is_near(1.9895, 1e-3) and typical.is_near(1.4053, 1e-3)
+  // Level, it's 100 ln(100) × 0.35 × √1.5 / 154.44 = 1.278%. The diagonal is 1.5093 times as long
+  // as the 136.62 mm between the scales, and the median ruler rises 4/14 of the way.
+  expect worst.is_near(1.9291, 1e-3) and typical.is_near(1.3432, 1e-3)
 }
 
 test "answers that are off the scale aren't counted" {

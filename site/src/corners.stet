@@ -7,20 +7,26 @@ import ./pin { Pin }
 import ./sheet
 import ./workshop
 
+// A handle stands outside its corner, since there's often the end of a scale there.
+const standoff = 48.0
+
+const cells = 8
+
 // An arrow key moves a corner by 2 mm.
 const key_step = 20.0
 
 pub view Corners(frame: Frame) {
   <svg class="overlay" viewBox="0 0 {sheet.width} {sheet.height}" aria-hidden="true">
-    <path class="grid" d={ink.path_of(grid_lines(frame, 8))}/>
-    <path class="outline" d={ink.path_of(grid_lines(frame, 1))}/>
+    <path class="grid" d={ink.path_of(grid_lines(frame))}/>
+    <path class="stems" d={ink.path_of(Handle.all.map(handle => stem(frame, handle)))}/>
   </svg>
   for handle in Handle.all {
+    offset = handle.outward.times(standoff)
     <Pin
       class="corner"
       aria-label={handle.label}
-      at={frame.corner(handle).point()}
-      on.drag={workshop.drag(rule => rule.frame = rule.frame.dragged(handle, value))}
+      at={frame.corner(handle).point().plus(offset)}
+      on.drag={workshop.drag(rule => rule.frame = rule.frame.dragged(handle, value.minus(offset)))}
       on.arrow={nudge(handle, value)}
     />
   }
@@ -33,7 +39,12 @@ fn nudge(handle: Handle, step: Point) {
   })
 }
 
-fn grid_lines(frame: Frame, cells: Size) -> List<Stroke> {
+fn stem(frame: Frame, handle: Handle) -> Stroke {
+  corner = frame.corner(handle).point()
+  Stroke { from: corner, to: corner.plus(handle.outward.times(standoff)) }
+}
+
+fn grid_lines(frame: Frame) -> List<Stroke> {
   List.filled_by(cells + 1, i => F64(i) / F64(cells)).flat_map(share => [
     Stroke {
       from: frame.place(Spot { x: share, y: 0.0 }),

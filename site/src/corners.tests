@@ -3,12 +3,12 @@ import ./reading_back { corners, drag_to, miss, pull, tick_at }
 
 with test_tabs
 
-const upright = [(220.0, 480.0), (1680.0, 480.0), (220.0, 2080.0), (1680.0, 2080.0)]
+const upright = [(260.0, 530.0), (1640.0, 530.0), (260.0, 2090.0), (1640.0, 2090.0)]
 
 // A pixel of the screen is nearly 4 units of the sheet.
 fn is_top_left_near(tab: BrowserTab, x: F64, y: F64) -> Bool {
   corner = corners(tab)[0]
-  corner.0.is_near(x, 8.0) and corner.1.is_near(y, 8.0)
+  corner.0.is_near(x + standoff, 8.0) and corner.1.is_near(y + standoff, 8.0)
 }
 
 test "printed ticks that satisfy the formula are in line after a drag" {
@@ -66,7 +66,7 @@ test "a corner follows the pointer on a sheet that's zoomed in" {
 test "the arrow keys move a corner, as far as the edge" {
   tab = open_tab("/")
   for key in ["down", "shift+down", "shift+left"] { tab.press_in("Top left corner", key) }
-  expect corners(tab)[0] == (160.0, 600.0)
+  expect corners(tab)[0] == (200.0, 650.0)
 }
 
 test "no two labels overlap in a real browser, even on a chart that's crushed" {

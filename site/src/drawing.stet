@@ -56,7 +56,7 @@ fn title(scale: Scale, lines: [Text]) -> Words {
     kind: :title,
     lines,
     anchor,
-    center: anchor.plus(Point { x: 0.0, y: -140.0 }),
+    center: anchor.plus(Point { x: 0.0, y: -148.0 }),
   }
 }
 

@@ -71,7 +71,9 @@ fn round_range(name: Str, span: Span, figures: Int) -> Range {
 // A sum is a slant too, but it would only give three parallel lines again.
 fn true_slant(levels: Levels) -> Slant? {
   if levels.as_sum() is not none { return none }
-  inputs.filter_map(middle => levels.as_slant(middle)).first()
+
+  // If either input can go in the middle, the one that gives the more even scale goes outside.
+  inputs.filter_map(middle => levels.as_slant(middle)).min_by(slant => slant.unevenness())
 }
 
 // The candidates that have a form, and whose scales don't double back. There's at least one.

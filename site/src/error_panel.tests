@@ -16,8 +16,8 @@ fn color_at(tab: BrowserTab, column: Int, row: Int) -> Text? {
 
 test "the panel and the printout give the same error" {
   tab = open_product()
-  expect tab.texts(css(".error-summary dd")) == ["±1.4%", "±2% at worst"]
-  expect tab.texts(css(".reading-error")) == ["Likely reading error in w: ±1.4% (±2% at worst)."]
+  expect tab.texts(css(".error-summary dd")) == ["±1.3%", "±1.9% at worst"]
+  expect tab.texts(css(".reading-error")) == ["Likely reading error in w: ±1.3% (±1.9% at worst)."]
   expect tab.texts(css(".reading span")) == ["±1.3%"]
 }
 
@@ -29,7 +29,7 @@ test "a useful range gets its own figures, and is marked on the map and the scal
 
   // Every ruler there is close to the diagonal, which is the steepest.
   expect tab.texts(css(".error-summary dt")) == ["Useful range", "Whole chart"]
-  expect tab.texts(css(".typical")) == ["±1.9%", "±1.4%"]
+  expect tab.texts(css(".typical")) == ["±1.9%", "±1.3%"]
   expect tab.count(css(".useful")) == 3
   box = ["x", "y", "width", "height"].map(
     name => tab.attribute(css(".useful-part"), name)?.to_float()?.round_to(2)
@@ -40,17 +40,17 @@ test "a useful range gets its own figures, and is marked on the map and the scal
 test "a hurried reader doubles the error, and larger paper shrinks it" {
   tab = open_product()
   tab.type("Read", "At a glance, 0.7 mm")
-  expect tab.texts(css(".typical")) == ["±2.8%"]
+  expect tab.texts(css(".typical")) == ["±2.7%"]
   tab.type("Paper", "A3 or Tabloid")
-  expect tab.texts(css(".typical")) == ["±2%"]
+  expect tab.texts(css(".typical")) == ["±1.9%"]
   expect tab.has_text(css(".assumption"), "within 0.7 mm of each mark, on A3 or Tabloid")
 }
 
 test "the map is lightest where the ruler is level, and blank where there's no answer" {
   tab = open_product()
 
-  // 1.341% is 0.356 of the way from 0.5% to 8%, going by ratios, and 1.913% is 0.484.
-  expect color_at(tab, 0, 13) == "hsl(82 62% 67%)" and color_at(tab, 0, 0) == "hsl(58 62% 60%)"
+  // 1.278% is 0.339 of the way from 0.5% to 8%, going by ratios, and 1.853% is 0.472.
+  expect color_at(tab, 0, 13) == "hsl(86 62% 68%)" and color_at(tab, 0, 0) == "hsl(60 62% 61%)"
   tab.type("Highest w", "9.9")
   expect tab.count(css(".error-map rect")) == 91
   expect tab.count(css(".error-map rect[x='13'][y='0']")) == 0
@@ -63,6 +63,6 @@ test "squeezing the chart makes the stated error larger" {
     tab.press_in("Top right corner", "shift+down")
   }
 
-  // It's half as high, so a level ruler's 1.341% is doubled.
-  expect tab.texts(css(".reading span")) == ["±2.7%"]
+  // It's 76 mm high and not 156, so a level ruler's 1.278% grows by that ratio.
+  expect tab.texts(css(".reading span")) == ["±2.6%"]
 }

@@ -138,6 +138,11 @@ pub fn Slant.outer_share(self, outer: F64) -> F64 {
   @swing.share(@levels.along(@middle.other_input(), outer))
 }
 
+// It's rounded so that two even scales tie.
+pub fn Slant.unevenness(self) -> F64 {
+  (@outer_share(between(@least, @most, 0.5)) - 0.5).abs().round_to(6)
+}
+
 fn Slant.level(self, middle: F64, outer: F64) -> F64 {
   reach = @reach(middle)
   between(reach.low, reach.high, @outer_share(outer))

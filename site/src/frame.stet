@@ -3,21 +3,21 @@ import json { Json }
 import ./geometry { Point, Spot }
 
 // The corners stay in this part of the sheet, which leaves room round them for labels.
-pub const left = 160
-pub const right = 1740
-pub const top = 480
-pub const bottom = 2080
+pub const left = 200
+pub const right = 1700
+pub const top = 530
+pub const bottom = 2090
 
 // Three corners always span a triangle of at least 5 cm², so the chart can't fold over or vanish.
 const least_turn = 100_000
 
 pub data Corner is Json { x: Int, y: Int } where left <= x <= right and top <= y <= bottom
 
-pub table Handle | label: Str {
-  top_left       | "Top left corner"
-  top_right      | "Top right corner"
-  bottom_left    | "Bottom left corner"
-  bottom_right   | "Bottom right corner"
+pub table Handle | label: Str            | outward: Point {
+  top_left       | "Top left corner"     | Point { x: -1.0, y: -1.0 }
+  top_right      | "Top right corner"    | Point { x: 1.0, y: -1.0 }
+  bottom_left    | "Bottom left corner"  | Point { x: -1.0, y: 1.0 }
+  bottom_right   | "Bottom right corner" | Point { x: 1.0, y: 1.0 }
 }
 
 pub data Frame is Json {
@@ -28,10 +28,10 @@ pub data Frame is Json {
 } where is_convex(top_left, top_right, bottom_left, bottom_right)
 
 pub const upright = Frame {
-  top_left: Corner { x: 220, y: top },
-  top_right: Corner { x: 1680, y: top },
-  bottom_left: Corner { x: 220, y: bottom },
-  bottom_right: Corner { x: 1680, y: bottom },
+  top_left: Corner { x: 260, y: top },
+  top_right: Corner { x: 1640, y: top },
+  bottom_left: Corner { x: 260, y: bottom },
+  bottom_right: Corner { x: 1640, y: bottom },
 }
 
 // Twice the area of the triangle, which is positive if a walk through the three turns right.

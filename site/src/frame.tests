@@ -20,26 +20,26 @@ test "every spot is drawn inside the part of the sheet that's for the chart" (
   spot: Spot,
 ) {
   point = after_drags(drags).place(spot)
-  expect 159.99 <= point.x <= 1740.01 and 479.99 <= point.y <= 2080.01
+  expect 199.99 <= point.x <= 1700.01 and 529.99 <= point.y <= 2090.01
 }
 
 test "the middle of the square is drawn where the diagonals cross" {
   frame = upright
-    .dragged(:top_left, Point { x: 585.0, y: 480.0 })
-    .dragged(:top_right, Point { x: 1315.0, y: 480.0 })
+    .dragged(:top_left, Point { x: 605.0, y: 530.0 })
+    .dragged(:top_right, Point { x: 1295.0, y: 530.0 })
 
   // The top is half as wide as the bottom, so they cross a third of the way down.
-  expected = Point { x: 950.0, y: between(480.0, 2080.0, 1.0 / 3.0) }
+  expected = Point { x: 950.0, y: between(530.0, 2090.0, 1.0 / 3.0) }
   expect frame.place(Spot { x: 0.5, y: 0.5 }).distance_to(expected) < 1e-6
 }
 
 test "a corner that's dragged across the chart stops just short of folding it" {
   corner = upright.dragged(:top_left, upright.bottom_right.point()).top_left
-  expect 880 < corner.x < 950 and 1200 < corner.y < 1280
+  expect 880 < corner.x < 950 and 1230 < corner.y < 1310
 }
 
 test "a saved frame that's folded over is refused" {
   saved = json.encode(upright)
   expect json.try_decode<Frame>(saved) == upright
-  expect json.try_decode<Frame>(saved.replace("220", "1700")) is none
+  expect json.try_decode<Frame>(saved.replace("260", "1700")) is none
 }

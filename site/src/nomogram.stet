@@ -19,9 +19,8 @@ pub Shape is Json
 // How far circular scales are bent, in percent. At 100, the upright frame shows a true circle.
 pub type Bend = Int where 10 <= it <= 100
 
-// The share of the square that's left empty on each side, so that the handles are clear of the
-// scales.
-const margin = 0.04
+// A curve's height is found from samples, so a little of the square is spared for what they miss.
+const margin = 0.005
 
 // A greater curvature closes more of the circle, but crowds the scales' ends.
 const full_curvature = 6.4
@@ -47,7 +46,7 @@ pub fn Nomogram.new(equation: Equation, shape: Shape, bend: Bend) -> Nomogram {
   }
 
   drawn = Span.over(Role.all.flat_map(role => {
-    equation.span(role).samples(100).map(value => layout.point(role, value).y)
+    equation.span(role).samples(200).map(value => layout.point(role, value).y)
   }))
 
   // Arcs that are hardly bent fill the square, and they shrink to a circle's height as they bend.

@@ -72,7 +72,7 @@ test "at full bend, both inputs are on one true circle" {
   for role in [Role.first, Role.second] {
     for value in equation.span(role).samples(9) {
       point = frame.upright.place(nomogram.spot(role, value))
-      expect point.distance_to(Point { x: 950.0, y: 1280.0 }).is_near(730.0 * 0.92, 1.0)
+      expect point.distance_to(Point { x: 950.0, y: 1310.0 }).is_near(690.0 * 0.99, 1.0)
     }
   }
 }

@@ -39,8 +39,7 @@ pub fn miss(point: Point, from: Point, to: Point) -> F64 {
 
 // From the top left, to the top right, the bottom left and the bottom right.
 pub fn corners(tab: BrowserTab) -> List<(F64, F64)> {
-  [left, _, right, _] = strokes(tab, ".outline") else panic("the outline has four sides")
-  [left[1], right[1], left[0], right[0]].map(corner => (corner.x, corner.y))
+  strokes(tab, ".stems").map(stem => (stem[0].x, stem[0].y))
 }
 
 // Takes hold of a pin and pulls it to a place on the sheet, without letting go.

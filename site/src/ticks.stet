@@ -126,7 +126,7 @@ fn with_shared_room(row: [Tick]) -> List<Tick> {
   tightest = row.map(tick => tick.room).min() else 0.0
   row.map(tick => Tick {
     ..tick,
-    room: if tick.room < 1.25 * tightest { tightest } else { tick.room },
+    room: if tick.room < 1.6 * tightest { tightest } else { tick.room },
   })
 }
 
