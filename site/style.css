@@ -38,7 +38,21 @@ var { font: italic 1.35rem/1 var(--serif); color: var(--ink) }
 }
 
 .bar h1 { margin: 0; font: bold 1.55rem/1 var(--serif); color: inherit; white-space: nowrap }
-.bar h1 small { margin-left: 0.35em; font: italic 1em var(--serif); color: var(--brass) }
+.bar h1 small { font: italic 1em var(--serif); color: var(--brass) }
+
+.bar [role=tablist] { --foreground: var(--brass); align-self: stretch; border: 0; box-shadow: none }
+.bar [role=tab] { height: auto; color: #c3cfc6 }
+.bar [role=tab]:is(:hover, [aria-selected=true]) { color: #fff }
+
+.bar, .mat, .wall { --ring: var(--brass) }
+
+.actions { display: flex; gap: 0.4rem; margin-left: auto }
+.actions button { background: #ffffff1a; color: inherit }
+.actions button:enabled:hover { background: #ffffff33 }
+.actions .primary { background: var(--brass); color: var(--bar); font-weight: 600 }
+.actions .primary:enabled:hover { background: #f2c86f }
+
+main [role=tabpanel] { margin: 0; padding: 0 }
 
 /* The drawing board */
 
@@ -195,3 +209,44 @@ var { font: italic 1.35rem/1 var(--serif); color: var(--ink) }
   height: 7px;
   background: linear-gradient(90deg in hsl decreasing hue, hsl(150 62% 88%), hsl(-40 62% 30%));
 }
+
+/* The wall, which is a pegboard */
+
+.wall {
+  min-height: calc(100dvh - var(--bar-height));
+  padding: 2.5rem 2rem;
+  outline: none;
+  background: radial-gradient(circle, #7a5a34 2.2px, transparent 3px) 0 0 / 30px 30px, #b08a5a;
+}
+
+.wall ul { display: grid; grid-template-columns: repeat(auto-fill, minmax(270px, 1fr)); gap: 2rem 1.6rem }
+.wall li { position: relative; display: block; padding: 0; border: 0; background: none; box-shadow: none }
+
+/* The handle that the sortable list gives each row is drawn as the tack that holds the sheet up. */
+.wall li > button {
+  position: absolute;
+  z-index: 1;
+  top: -14px;
+  left: 50%;
+  width: 24px;
+  height: 24px;
+  min-width: 0;
+  min-height: 0;
+  padding: 0;
+  translate: -50%;
+  border-radius: 50%;
+  background: radial-gradient(circle at 35% 30%, #fff0c2, var(--brass) 45%, #96690f);
+  color: #6b4a08;
+  box-shadow: 0 0 0 1px #7d570c, 0 2px 4px rgb(0 0 0 / 0.45);
+}
+
+.hung .paper { display: block; width: calc(100% - 16px); padding: 0; border-radius: 0; transition: rotate 0.2s }
+.wall li:nth-child(3n + 1) .paper { rotate: -0.8deg }
+.wall li:nth-child(3n) .paper { rotate: 0.7deg }
+.wall li .paper:hover { rotate: 0deg }
+.unfinished { display: grid; gap: 0.6rem; padding: 1rem; text-align: center; white-space: normal; overflow-wrap: anywhere }
+.unfinished b { font: bold 1.3rem var(--serif) }
+.card-buttons { display: flex; justify-content: center; gap: 0.4rem; margin-top: 0.8rem }
+.card-buttons button { background: var(--panel); color: var(--foreground); box-shadow: 0 1px 3px rgb(0 0 0 / 0.35) }
+.card-buttons button:hover { background: #fff }
+.bare { width: fit-content; margin: 20vh auto; padding: 1.2rem 1.6rem; background: var(--paper); font-size: 1.15rem }

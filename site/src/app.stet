@@ -1,15 +1,42 @@
+import icons { Icon }
+import widgets/tabs
 import widgets/toasts
 import ./board { Board }
-import ./workshop
+import ./gallery { Gallery }
+import ./workshop { Screen }
 
 view Page() {
   <div class="app light" on.keydown.escape={workshop.settle()}>
-    <header class="bar">
-      <h1>"Rule of Thumb" <small>"Nomograms"</small></h1>
-    </header>
+    <Bar/>
     <main>
-      if workshop.rule is some(rule) { <Board rule={rule}/> }
+      <tabs.Panel id="screens">
+        if workshop.screen == :board and workshop.rule is some(rule) {
+          <Board key={rule.id} rule={rule}/>
+        } else {
+          <Gallery/>
+        }
+      </tabs.Panel>
     </main>
     <toasts.ToastList/>
   </div>
+}
+
+view Bar() {
+  <header class="bar">
+    <h1>"Rule of Thumb " <small>"Nomograms"</small></h1>
+    <tabs.Tabs
+      id="screens"
+      aria-label="Screens"
+      items={Screen.all}
+      selected={workshop.screen}
+      on.select={workshop.show(value)}
+    >
+      view label(screen) { {screen.label} }
+    </tabs.Tabs>
+    <div class="actions">
+      <button type="button" on.click={gallery.start_new_rule()}>
+        <Icon name={icons.plus}/>"New rule"
+      </button>
+    </div>
+  </header>
 }

@@ -38,6 +38,12 @@ pub fn Design.new(rule: Rule) -> Design {
   }
 }
 
+pub type Outcome = drawn(Design) | refused(Text)
+
+pub fn Outcome.of(rule: Rule) -> Outcome {
+  :drawn(Design(rule) catch problem { return :refused(problem.message) })
+}
+
 pub fn Design.quantity(self, role: Role) -> read Quantity { @quantities[Int(role)] }
 
 pub fn Design.equation(self) -> read Equation { @chart.nomogram.equation }

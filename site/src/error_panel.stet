@@ -38,7 +38,7 @@ pub view ErrorPanel(design: Design, reader: Reader) {
     </div>
     <label class="inline">
       "Read"
-      <select value={reader.aim} on.change={workshop.set_reader(Reader { ..reader, aim: value })}>
+      <select value={reader.aim} on.change={workshop.change_wall(wall => wall.reader.aim = value)}>
         for aim in Aim.all {
           <option value={aim.name}>"{aim.label}, {aim.slip} mm"</option>
         }
@@ -48,7 +48,7 @@ pub view ErrorPanel(design: Design, reader: Reader) {
       "Paper"
       <select
         value={reader.paper}
-        on.change={workshop.set_reader(Reader { ..reader, paper: value })}
+        on.change={workshop.change_wall(wall => wall.reader.paper = value)}
       >
         for paper in Paper.all { <option value={paper.name}>{paper.label}</option> }
       </select>

@@ -1,4 +1,5 @@
 // The rules that are on the wall at a first visit. Between them they show each form and shape.
+import ./frame { Corner, Frame, upright }
 import ./rule { Quantity, Rule }
 
 pub const rules: List<Rule> = [
@@ -37,6 +38,11 @@ pub const rules: List<Rule> = [
     title: "Shaft size for power",
     note: "Solid steel at 40 MPa in shear. Go up to the next stock size, and never down.",
     formula: "d = 106.7 (P/n)^(1/3)",
+    frame: Frame {
+      ..upright,
+      top_left: Corner { x: 720, y: 530 },
+      top_right: Corner { x: 1420, y: 530 },
+    },
     quantities: [
       Quantity { symbol: "d", caption: "Shaft diameter", unit: "mm" },
       Quantity {
@@ -67,6 +73,7 @@ pub const rules: List<Rule> = [
     note: "The wall and both ends. Add a tenth for seams and offcuts.",
     formula: "A = pi D H + pi D^2/2",
     shape: :slanted,
+    frame: Frame { ..upright, top_right: Corner { x: 1250, y: 750 } },
     quantities: [
       Quantity { symbol: "A", caption: "Sheet area", unit: "m²" },
       Quantity {

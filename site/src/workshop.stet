@@ -1,7 +1,6 @@
 // The page's state: the wall of rules, and the one that's on the drawing board.
 import storage
-import ./accuracy { Reader }
-import ./design { Design }
+import ./design { Design, Outcome }
 import ./expression { Role }
 import ./formula
 import ./frame { Frame }
@@ -11,7 +10,14 @@ import ./wall { Wall }
 
 const glide_milliseconds = 450.0
 
-type Outcome = drawn(Design) | refused(Text)
+data LastShown { rule_id: Int, design: Design?, names: List<Text> }
+
+pub table Screen | label: Str {
+  board          | "Drawing board"
+  wall           | "The wall"
+}
+
+pub var screen = Screen.board
 
 live saved = storage.slot("wall", Wall { rules: samples.rules }, on.outside_change: settle())
 live open_id = storage.slot("open rule", 1, area: :tab)
@@ -30,36 +36,47 @@ pub live is_dragging = @dragged is not none
 pub live rule: Rule? =
   @dragged else @saved_rule.map(rule => Rule { ..rule, frame: @gliding else rule.frame })
 
-live outcome = if @rule is some(rule) { check(rule) } else { Outcome.refused("") }
+live outcome = if @rule is some(rule) { Outcome.of(rule) } else { Outcome.refused("") }
 pub live design: Design? = if @outcome is :drawn(design) { design } else { none }
 pub live problem: Text? = if @outcome is :refused(message) { message } else { none }
 
 // A formula is wrong for most of the time that it's being typed. So that the page doesn't jump
 // about meanwhile, it goes on showing what it last could.
-var last_design: Design? = none
-var last_names: List<Text> = []
+var last_shown: LastShown? = none
+live remembered: LastShown? = if @last_shown?.rule_id == @rule?.id { @last_shown } else { none }
 
-pub live shown_design: Design? = @design else @last_design
-pub live names: List<Text> = formula.read(@rule?.formula else "").names catch _ { @last_names }
+pub live shown_design: Design? = @design else @remembered?.design
 
-fn check(rule: Rule) -> Outcome {
-  :drawn(Design(rule) catch problem { return :refused(problem.message) })
+pub live names: List<Text> = formula.read(@rule?.formula else "").names catch _ {
+  @remembered?.names else []
+}
+
+pub fn show(screen: Screen) {
+  settle()
+  @screen = screen
+}
+
+pub fn open(id: Int) {
+  @open_id.set(id)
+  show(:board)
+}
+
+pub fn change_wall<R: Owned>(make_change: pure fn(edit Wall) -> R) -> R {
+  settle()
+  @saved.change(make_change)
 }
 
 pub fn change(make_change: fn(edit Rule)) {
-  settle()
   var changed = copy @saved_rule else return
   make_change(edit changed)
-  (@last_design, @last_names) = (@shown_design, @names)
-  @saved.change(wall => wall.replace(changed))
+  @last_shown = LastShown { rule_id: changed.id, design: @shown_design, names: @names }
+  change_wall(wall => wall.replace(changed))
 }
 
 pub fn change_quantity(role: Role, make_change: fn(edit Quantity)) {
   symbol = @names.get(Int(role)) else return
   change(rule => rule.change_quantity(symbol, role, make_change))
 }
-
-pub fn set_reader(reader: Reader) { @saved.change(wall => wall.reader = reader) }
 
 // The new corners are saved at once, and the drawing catches up with them.
 pub fn move_corners(to: Frame) {
@@ -83,9 +100,8 @@ action glide(from: Frame, to: Frame) {
 }
 
 pub fn begin_drag() {
-  from = @rule
   settle()
-  @dragged = from
+  @dragged = @saved_rule
 }
 
 // Does nothing once the drag has been canceled.
