@@ -35,6 +35,16 @@ test "answers that are off the scale aren't counted" {
   expect estimate(chart, (upper, upper), Reader {}) is none
 }
 
+test "the error at the zero of a scale of squares is finite" {
+  chart = upright_chart(helpers.equation("w^2 = a^2 + b^2", (0.0, 10.0), (0.0, 10.0), Limits {
+    low: 0.0,
+    high: 10.0,
+  }))
+
+  // The chart's 154.44 mm hold squares up to 200, so the slip is a square of 0.5551.
+  expect error_at(chart, 0.0, 0.0, Reader {})?.is_near(0.745, 0.003) == true
+}
+
 // The value at which a line through two points crosses the answer's scale, found by bisection.
 fn reading(chart: Chart, from: Point, to: Point, near: F64) -> F64 {
   var low = near * 0.98, high = near * 1.02
@@ -60,8 +70,11 @@ test "the estimate agrees with moving a ruler by hand" (shape: Shape, x: u8, y: 
     reading(chart, first.plus(nudge), second, answer),
     reading(chart, first, second.plus(nudge), answer),
     reading(chart, first.plus(nudge), second.plus(nudge), answer),
-  ].map(read => (read - answer) / answer * 100.0 * 3500.0)
+  ].map(read => (read - answer) / answer * 100.0 * 2000.0 / 1.4)
 
   by_hand = slips.sum(slip => slip * slip).sqrt()
-  expect error_at(chart, 30.0, 20.0, Reader {})?.is_near(by_hand, by_hand * 0.002) == true
+
+  // Scaling up a tiny nudge is only right for small errors, so this is the steadiest reader.
+  reader = Reader { aim: :careful, paper: :large }
+  expect error_at(chart, 30.0, 20.0, reader)?.is_near(by_hand, by_hand * 0.002) == true
 }

@@ -61,7 +61,7 @@ view Figure(design: Design, label: Str, estimate: Estimate?) {
     <dt>{label}</dt>
     if estimate is some(found) {
       <dd class="typical">{wording.error(design, found.typical)}</dd>
-      <dd class="worst">"{wording.error(design, found.worst)} at worst"</dd>
+      <dd class="worst">"Hardest {wording.error(design, found.worst)}"</dd>
     } else {
       <dd class="worst">"No answers on the scale"</dd>
     }

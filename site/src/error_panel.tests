@@ -16,8 +16,9 @@ fn color_at(tab: BrowserTab, column: Int, row: Int) -> Text? {
 
 test "the panel and the printout give the same error" {
   tab = open_product()
-  expect tab.texts(css(".error-summary dd")) == ["±1.3%", "±1.9% at worst"]
-  expect tab.texts(css(".reading-error")) == ["Likely reading error in w: ±1.3% (±1.9% at worst)."]
+  expect tab.texts(css(".error-summary dd")) == ["±1.3%", "Hardest ±1.9%"]
+  expect tab.texts(css(".reading-error"))
+    == ["Likely reading error in w: ±1.3%.", "At the hardest spot, it’s ±1.9%."]
   expect tab.texts(css(".reading span")) == ["±1.3%"]
 }
 

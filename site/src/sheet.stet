@@ -80,31 +80,27 @@ view Example(design: Design) {
     stroke-width="2.4"
     stroke-dasharray="18 12"
   />
-  <Line words={sentence} y={2282.0} size={38.0} class="example"/>
+  <Line words={sentence} y={2270.0} size={36.0} class="example"/>
 }
 
 view Footing(design: Design, reader: Reader) {
+  (typical, worst) = wording.reading_error(design, reader)
   bar = 500.0 / reader.paper.zoom
 
   <path d="M6 2165H{width - 6.0}" stroke={ink.black} stroke-width="2"/>
-  <Line words={wording.instruction} y={2230.0} size={38.0}/>
-  <Line
-    words={wording.reading_error(design, reader)}
-    y={2355.0}
-    size={38.0}
-    class="reading-error"
-    font-weight="bold"
-  />
+  <Line words={wording.instruction} y={2222.0} size={36.0}/>
+  <Line words={typical} y={2340.0} size={38.0} class="reading-error" font-weight="bold"/>
+  <Line words={worst} y={2392.0} size={36.0} class="reading-error"/>
   <Line
     words={wording.assumption(reader)}
-    y={2415.0}
-    size={32.0}
+    y={2452.0}
+    size={30.0}
     class="assumption"
     fill={ink.gray}
   />
   <path
     class="check-bar"
-    d="M{middle - bar / 2.0} 2462v28h{bar}v-28"
+    d="M{middle - bar / 2.0} 2480v26h{bar}v-26"
     fill="none"
     stroke={ink.gray}
     stroke-width="3"

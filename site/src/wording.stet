@@ -1,5 +1,5 @@
 // The sentences at the foot of the sheet, and the figures in them.
-import ./accuracy { Estimate, Reader }
+import ./accuracy { Reader }
 import ./design { Design }
 import ./expression { Role }
 import ./numbers
@@ -25,7 +25,6 @@ pub fn example(design: Design, laid: Ruler) -> Text? {
 
 // An error in the answer, as in "±1.4%" or "±0.058 mm".
 pub fn error(design: Design, size: F64) -> Text {
-  if not size.is_finite() { return "unreadable" }
   figure = "±{numbers.write(numbers.rounded(size, 2))}"
   if accuracy.is_in_percent(design.equation()) {
     "{figure}%"
@@ -34,18 +33,22 @@ pub fn error(design: Design, size: F64) -> Text {
   }
 }
 
-fn estimate(design: Design, found: Estimate?) -> Text {
-  Estimate { typical, worst } = found else return "no answers on the scale"
-  "{error(design, typical)} ({error(design, worst)} at worst)"
-}
-
-pub fn reading_error(design: Design, reader: Reader) -> Text {
+// A sentence on the typical error, and one on the worst.
+pub fn reading_error(design: Design, reader: Reader) -> (Text, Text) {
   opening = "Likely reading error in {design.quantity(:answer).symbol}:"
-  whole = estimate(design, accuracy.estimate(design.chart, design.whole(), reader))
-  if not design.has_useful_part() { return "{opening} {whole}." }
+  whole = accuracy.estimate(design.chart, design.whole(), reader)
+    else return ("{opening} unknown, since so few answers are on its scale.", "")
+  (typical, worst) = (error(design, whole.typical), error(design, whole.worst))
 
-  useful = estimate(design, accuracy.estimate(design.chart, design.useful, reader))
-  "{opening} {useful} in the shaded range, {whole} overall."
+  if design.has_useful_part()
+      and accuracy.estimate(design.chart, design.useful, reader) is some(useful) {
+    return (
+      "{opening} {error(design, useful.typical)} in the shaded range, and {typical} overall.",
+      "At the hardest spots, it’s {error(design, useful.worst)} in that range and {worst} overall.",
+    )
+  }
+
+  ("{opening} {typical}.", "At the hardest spot, it’s {worst}.")
 }
 
 pub fn assumption(reader: Reader) -> Text {

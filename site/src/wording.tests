@@ -2,7 +2,7 @@ import ./rule { Quantity, Rule }
 
 test "a product's error is stated in percent" {
   expect reading_error(Design(Rule { formula: "w = a b" }), Reader {})
-    == "Likely reading error in w: ±1.3% (±1.9% at worst)."
+    == ("Likely reading error in w: ±1.3%.", "At the hardest spot, it’s ±1.9%.")
 }
 
 test "a sum's error is stated in its unit, and for its useful range too" {
@@ -15,5 +15,8 @@ test "a sum's error is stated in its unit, and for its useful range too" {
   // It's 0.0555 mm for a level ruler, and 1.051 or 1.509 times that for the median and the
   // steepest.
   expect reading_error(Design(Rule { formula: "w = a + b", quantities }), Reader {})
-    == "Likely reading error in w: ±0.056 mm (±0.056 mm at worst) in the shaded range, ±0.058 mm (±0.084 mm at worst) overall."
+    == (
+      "Likely reading error in w: ±0.056 mm in the shaded range, and ±0.058 mm overall.",
+      "At the hardest spots, it’s ±0.056 mm in that range and ±0.084 mm overall.",
+    )
 }
