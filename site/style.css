@@ -108,7 +108,7 @@ main [role=tabpanel] { margin: 0; padding: 0 }
 .desk { display: grid; place-items: center; width: 100cqw; height: 100cqh }
 .desk .paper { width: min(100cqw - 36px, (100cqh - 40px) * 190 / 255) }
 .mat div:has(> [aria-label="Zoom in"]) { flex-direction: column }
-.sheet { display: block; width: 100%; height: auto }
+.paper .sheet { display: block; width: 100%; height: auto }
 .stale > * { opacity: 0.22; filter: grayscale(1); transition: opacity 0.2s }
 
 .problem { position: absolute; top: 34%; left: 50%; translate: -50%; width: min(26rem, 84%) }
@@ -250,3 +250,19 @@ main [role=tabpanel] { margin: 0; padding: 0 }
 .card-buttons button { background: var(--panel); color: var(--foreground); box-shadow: 0 1px 3px rgb(0 0 0 / 0.35) }
 .card-buttons button:hover { background: #fff }
 .bare { width: fit-content; margin: 20vh auto; padding: 1.2rem 1.6rem; background: var(--paper); font-size: 1.15rem }
+
+/* On paper. A sheet is printed at its own size, since its stated error depends on that. */
+
+@page { margin: 6mm }
+@page large { size: A3 portrait }
+
+.printout { display: none }
+
+@media print {
+  html, body, .app { background: none }
+  .app > :not(.printout) { display: none }
+  .printout { display: block }
+  .printout.on-large { page: large }
+  .printout .sheet { display: block; max-width: none; margin: 0 auto; break-inside: avoid }
+  .printout .sheet + .sheet { break-before: page }
+}

@@ -3,6 +3,7 @@ import widgets/tabs
 import widgets/toasts
 import ./board { Board }
 import ./gallery { Gallery }
+import ./printout { Printout }
 import ./workshop { Screen }
 
 view Page() {
@@ -17,6 +18,7 @@ view Page() {
         }
       </tabs.Panel>
     </main>
+    <Printout/>
     <toasts.ToastList/>
   </div>
 }
@@ -36,6 +38,20 @@ view Bar() {
     <div class="actions">
       <button type="button" on.click={gallery.start_new_rule()}>
         <Icon name={icons.plus}/>"New rule"
+      </button>
+      if workshop.screen == :board {
+        <button type="button" disabled={printout.designs.is_empty()} on.click={printout.download()}>
+          <Icon name={icons.download}/>"SVG"
+        </button>
+      }
+      <button
+        type="button"
+        class="primary"
+        disabled={printout.designs.is_empty()}
+        on.click={Window.print()}
+      >
+        <Icon name={icons.printer}/>
+        if workshop.screen == :board { "Print" } else { "Print all" }
       </button>
     </div>
   </header>

@@ -28,7 +28,7 @@ test "printed ticks that satisfy the formula are in line after a drag" {
 test "a corner stays where it's dropped, and the others don't move" {
   tab = open_tab("/")
   drag_to(tab, "Top left corner", 600.0, 800.0)
-  tab.point_at(css(".sheet"), 300.0, 900.0)
+  tab.point_at(css(".mat .sheet"), 300.0, 900.0)
   tab.reload()
   expect is_top_left_near(tab, 600.0, 800.0) and corners(tab)[1..] == upright[1..]
 }
@@ -38,7 +38,7 @@ test "Escape takes a drag back, even if the pointer moves on" {
   pull(tab, "Top left corner", 600.0, 800.0)
   expect is_top_left_near(tab, 600.0, 800.0)
   tab.press("escape")
-  tab.point_at(css(".sheet"), 500.0, 900.0)
+  tab.point_at(css(".mat .sheet"), 500.0, 900.0)
   tab.pointer_up()
   expect corners(tab) == upright
 }
@@ -48,7 +48,7 @@ test "a touch that's canceled moves nothing" {
   tab.add_touch_screen()
   tab.visit("/")
   tab.finger_down("Top left corner", 15.0, 15.0)
-  tab.finger_move(css(".sheet"), 600.0, 800.0)
+  tab.finger_move(css(".mat .sheet"), 600.0, 800.0)
   expect is_top_left_near(tab, 600.0, 800.0)
   tab.cancel_touch()
   expect corners(tab) == upright
@@ -75,7 +75,7 @@ test "no two labels overlap in a real browser, even on a chart that's crushed" {
   drag_to(tab, "Top left corner", 200.0, 1550.0)
   expect tab.texts(css(".end")) == ["21", "22 000", "10", "200", "3", "150"]
 
-  boxes = tab.bounding_boxes(css(".label.end, .label.figure"))
+  boxes = tab.bounding_boxes(css(".mat :is(.label.end, .label.figure)"))
   expect boxes.size > 12
   for i, box in boxes { expect not boxes[..i].any(other => other.overlaps(box)) }
 }

@@ -31,7 +31,7 @@ test "a useful range gets its own figures, and is marked on the map and the scal
   // Every ruler there is close to the diagonal, which is the steepest.
   expect tab.texts(css(".error-summary dt")) == ["Useful range", "Whole chart"]
   expect tab.texts(css(".typical")) == ["±1.9%", "±1.3%"]
-  expect tab.count(css(".useful")) == 3
+  expect tab.count(css(".mat .useful")) == 3
   box = ["x", "y", "width", "height"].map(
     name => tab.attribute(css(".useful-part"), name)?.to_float()?.round_to(2)
   )

@@ -8,7 +8,7 @@ fn number(tab: BrowserTab, target: Str, attribute: Str) -> F64 {
 
 // The runs of points in a path that has only straight lines.
 pub fn strokes(tab: BrowserTab, selector: Str) -> List<List<Point>> {
-  path = tab.attribute(css(selector), "d") else panic("there's no path at {selector}")
+  path = tab.attribute(css(".mat {selector}"), "d") else panic("there's no path at {selector}")
   path[1..].split('M').list().map(stroke => stroke.split('L').list().map(point))
 }
 
@@ -20,7 +20,7 @@ fn point(text: Str) -> Point {
 
 // Where the tick that points at this label meets its scale.
 pub fn tick_at(tab: BrowserTab, scale: Str, label: Str) -> Point {
-  target = css("[data-scale={scale}] .label", text: label)
+  target = css(".mat [data-scale={scale}] .label", text: label)
   center = Point { x: number(tab, target, "x"), y: number(tab, target, "y") - 12.0 }
   long =
     strokes(tab, "[data-scale={scale}] .ticks").filter(tick => tick[0].distance_to(tick[1]) > 29.0)
@@ -46,7 +46,7 @@ pub fn corners(tab: BrowserTab) -> List<(F64, F64)> {
 pub fn pull(tab: BrowserTab, pin: Str, x: F64, y: F64) {
   tab.hover(pin)
   tab.pointer_down()
-  tab.point_at(css(".sheet"), x, y)
+  tab.point_at(css(".mat .sheet"), x, y)
 }
 
 pub fn drag_to(tab: BrowserTab, pin: Str, x: F64, y: F64) {

@@ -31,10 +31,10 @@ test "a ruler that's off a scale says so, and no example is printed" {
   tab = open_tab("/")
   tab.type("D on the ruler", "500")
   expect tab.texts(css(".reading")) == ["D has to be a number from 3 to 150."]
-  expect tab.count(css(".example, .example-line, .marker")) == 0
+  expect tab.count(css(".mat :is(.example, .example-line, .marker)")) == 0
 
   tab.type("D on the ruler", "4")
-  expect tab.count(css(".example, .example-line, .marker")) == 5
+  expect tab.count(css(".mat :is(.example, .example-line, .marker)")) == 5
   tab.type("Highest N", "1000")
   expect tab.texts(css(".reading")) == ["The ruler misses the scale of N."]
   expect tab.count(css(".example, .example-line")) == 0 and tab.count(css(".marker")) == 2

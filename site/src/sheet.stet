@@ -23,6 +23,8 @@ pub view Sheet(design: Design, reader: Reader) {
   <svg
     class="sheet"
     viewBox="0 0 {width} {height}"
+    width="{(width * reader.paper.zoom / 10.0).round()}mm"
+    height="{(height * reader.paper.zoom / 10.0).round()}mm"
     role="img"
     aria-label="Nomogram: {design.title}"
     font-family="Helvetica, Arial, 'Liberation Sans', sans-serif"

@@ -25,6 +25,12 @@ live open_id = storage.slot("open rule", 1, area: :tab)
 pub live wall = @saved.value
 live saved_rule: Rule? = @wall.find(@open_id.value) else @wall.rules.first()
 
+pub live rules_in_view: List<Rule> = if @screen == :board and @saved_rule is some(rule) {
+  [rule]
+} else {
+  @wall.rules
+}
+
 // The rule as it is in the middle of a drag. It's only saved when the drag ends.
 var dragged: Rule? = none
 

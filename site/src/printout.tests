@@ -1,0 +1,58 @@
+import test_tabs { css, open_tab }
+
+with test_tabs
+
+test "the printout is the sheet alone, at full size, with its reading error" {
+  tab = open_tab("/")
+  tab.type("Formula", "w = a b")
+  tab.click("Straight")
+  tab.click("Zoom in")
+  tab.set_printing(true)
+  expect tab.texts(css(".reading-error"))[0] == "Likely reading error in w: ±1.3%."
+  expect tab.texts(css(".rule-title, button, label, h1")) == ["Spindle speed"]
+
+  // A CSS inch is 96 pixels.
+  expect tab.bounding_box(css(".printout .sheet")).width.is_near(190.0 * 96.0 / 25.4, 0.5)
+}
+
+test "the check bar is 50 mm long on either paper" {
+  paper = each("A4 or Letter", "A3 or Tabloid")
+  tab = open_tab("/")
+  tab.type("Paper", paper)
+  tab.set_printing(true)
+  expect tab.bounding_box(css(".printout .check-bar")).width.is_near(50.0 * 96.0 / 25.4, 0.5)
+  expect (tab.bounding_box(css(".printout .sheet")).width > 1000.0) == (paper == "A3 or Tabloid")
+}
+
+test "an unfinished rule isn't printed, by itself or with the wall" {
+  tab = open_tab("/")
+  expect tab.is_enabled("Print")
+  tab.type("Lowest V", "")
+  expect tab.is_disabled("Print") and tab.is_disabled("SVG")
+  tab.set_printing(true)
+  expect tab.texts(css(".rule-title")).is_empty()
+    and tab.is_visible("There’s no finished rule to print.")
+
+  tab.set_printing(false)
+  tab.click("The wall")
+  tab.click("Print all")
+  tab.set_printing(true)
+  expect tab.texts(css(".rule-title"))
+    == ["Shaft size for power", "Sheet for a closed tank", "Length of a brace"]
+}
+
+test "the sheet can be saved as a drawing" {
+  tab = open_tab("/")
+  tab.type("Title", "Nuts & bolts")
+  tab.click("SVG")
+  [file] = tab.downloads() else panic("there should be one download")
+  expect file.name == "Nuts & bolts.svg" and file.text().starts_with("<svg")
+  for part in [
+    "http://www.w3.org/2000/svg",
+    `width="190mm"`,
+    "Nuts &amp; bolts",
+    "Likely reading error",
+  ] {
+    expect file.text().contains(part)
+  }
+}
