@@ -1,13 +1,33 @@
 import icons { Icon }
+import widgets/shortcuts { Command }
 import widgets/tabs
 import widgets/toasts
+import widgets/tooltips
 import ./board { Board }
 import ./gallery { Gallery }
 import ./printout { Printout }
 import ./workshop { Screen }
 
+type Shortcut = undo | redo
+
+const commands = [
+  Command { id: Shortcut.undo, label: "Undo", keys: "mod+z" },
+  Command { id: Shortcut.redo, label: "Redo", keys: "mod+shift+z" },
+]
+
 view Page() {
-  <div class="app light" on.keydown.escape={workshop.settle()}>
+  var listener = shortcuts.Listener()
+
+  fn press(event: KeyEvent) {
+    if event.key == "Escape" { workshop.settle() }
+    shortcut = @listener.press(event, commands) else return
+    match shortcut {
+      :undo => workshop.undo()
+      :redo => workshop.redo()
+    }
+  }
+
+  <div class="app light" on.keydown={press(event)}>
     <Bar/>
     <main>
       <tabs.Panel id="screens">
@@ -20,6 +40,7 @@ view Page() {
     </main>
     <Printout/>
     <toasts.ToastList/>
+    <tooltips.Tooltips/>
   </div>
 }
 
@@ -36,6 +57,26 @@ view Bar() {
       view label(screen) { {screen.label} }
     </tabs.Tabs>
     <div class="actions">
+      <button
+        type="button"
+        class="icon"
+        aria-label="Undo"
+        data-tip="Undo"
+        disabled={not workshop.can_undo}
+        on.click={workshop.undo()}
+      >
+        <Icon name={icons.undo_2}/>
+      </button>
+      <button
+        type="button"
+        class="icon"
+        aria-label="Redo"
+        data-tip="Redo"
+        disabled={not workshop.can_redo}
+        on.click={workshop.redo()}
+      >
+        <Icon name={icons.redo_2}/>
+      </button>
       <button type="button" on.click={gallery.start_new_rule()}>
         <Icon name={icons.plus}/>"New rule"
       </button>

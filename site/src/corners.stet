@@ -33,7 +33,7 @@ pub view Corners(frame: Frame) {
 }
 
 fn nudge(handle: Handle, step: Point) {
-  workshop.change(rule => {
+  workshop.adjust(rule => {
     target = rule.frame.corner(handle).point().plus(step.times(key_step))
     rule.frame = rule.frame.dragged(handle, target)
   })

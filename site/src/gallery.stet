@@ -79,7 +79,8 @@ action take_down(rule: Rule) {
 
   position = workshop.wall.position_of(rule.id)
   change_wall(wall => wall.take_down(rule.id))
-  if await toasts.show_with_button("{rule.name()} was taken down.", "Put it back") {
-    _ = change_wall(wall => wall.hang(rule, position))
-  }
+  if not await toasts.show_with_button("{rule.name()} was taken down.", "Put it back") { return }
+
+  // Undo may have put it back already.
+  if not workshop.wall.rules.has(rule) { _ = change_wall(wall => wall.hang(rule, position)) }
 }

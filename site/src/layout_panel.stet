@@ -7,7 +7,7 @@ import ./fit
 import ./frame
 import ./nomogram { Shape, is_allowed }
 import ./rule { Rule }
-import ./workshop { change }
+import ./workshop { adjust, change }
 
 pub view LayoutPanel(rule: Rule, design: Design) {
   shape = design.chart.nomogram.shape()
@@ -36,7 +36,7 @@ pub view LayoutPanel(rule: Rule, design: Design) {
           min="10"
           max="100"
           value={rule.bend}
-          on.input={change(it => it.bend = value)}
+          on.input={adjust(it => it.bend = value)}
         />
       </label>
     }

@@ -2,7 +2,7 @@
 import ./expression { Role }
 import ./numbers
 import ./rule { Quantity, Rule }
-import ./workshop { change, change_quantity }
+import ./workshop { adjust, adjust_quantity }
 
 pub view RuleForm(rule: Rule) {
   <section class="panel rule-form" aria-label="The rule">
@@ -12,7 +12,7 @@ pub view RuleForm(rule: Rule) {
         maxlength="48"
         placeholder="What it’s for"
         value={rule.title}
-        on.input={change(it => it.title = value)}
+        on.input={adjust(it => it.title = value)}
       />
     </label>
     <div>
@@ -26,7 +26,7 @@ pub view RuleForm(rule: Rule) {
           autocomplete="off"
           aria-describedby="formula-hint"
           value={rule.formula}
-          on.input={change(it => it.formula = value)}
+          on.input={adjust(it => it.formula = value)}
         />
       </label>
       <p id="formula-hint" class="hint">
@@ -46,7 +46,7 @@ pub view RuleForm(rule: Rule) {
         rows="2"
         placeholder="Printed under the formula"
         value={rule.note}
-        on.input={change(it => it.note = value)}
+        on.input={adjust(it => it.note = value)}
       ></textarea>
     </label>
   </section>
@@ -65,7 +65,7 @@ view QuantityFields(role: Role, quantity: Quantity) {
         maxlength="22"
         placeholder="Name"
         value={quantity.caption}
-        on.input={change_quantity(role, it => it.caption = value)}
+        on.input={adjust_quantity(role, it => it.caption = value)}
       />
       <input
         aria-label="Unit of {symbol}"
@@ -73,7 +73,7 @@ view QuantityFields(role: Role, quantity: Quantity) {
         placeholder="Unit"
         autocapitalize="off"
         value={quantity.unit}
-        on.input={change_quantity(role, it => it.unit = value)}
+        on.input={adjust_quantity(role, it => it.unit = value)}
       />
     </div>
     <div class="ends">
@@ -82,14 +82,14 @@ view QuantityFields(role: Role, quantity: Quantity) {
         aria-label="Lowest {symbol}"
         placeholder={low_hint}
         value={quantity.low}
-        on.input={change_quantity(role, it => it.low = value)}
+        on.input={adjust_quantity(role, it => it.low = value)}
       />
       <span>"to"</span>
       <input
         aria-label="Highest {symbol}"
         placeholder={high_hint}
         value={quantity.high}
-        on.input={change_quantity(role, it => it.high = value)}
+        on.input={adjust_quantity(role, it => it.high = value)}
       />
     </div>
     if role != :answer {
@@ -99,14 +99,14 @@ view QuantityFields(role: Role, quantity: Quantity) {
           aria-label="Lowest useful {symbol}"
           placeholder={low_hint}
           value={quantity.useful_low}
-          on.input={change_quantity(role, it => it.useful_low = value)}
+          on.input={adjust_quantity(role, it => it.useful_low = value)}
         />
         <span>"to"</span>
         <input
           aria-label="Highest useful {symbol}"
           placeholder={high_hint}
           value={quantity.useful_high}
-          on.input={change_quantity(role, it => it.useful_high = value)}
+          on.input={adjust_quantity(role, it => it.useful_high = value)}
         />
       </div>
     }

@@ -40,7 +40,7 @@ fn pull(design: Design, laid: Ruler, pin: Role, place: Point) {
 
 fn step(design: Design, laid: Ruler, pin: Role, direction: Point) {
   value = laid.stepped(design, pin, direction) else return
-  workshop.change_quantity(input_set_by(pin), it => it.example = "{value}")
+  workshop.adjust_quantity(input_set_by(pin), it => it.example = "{value}")
 }
 
 pub view RulerPanel(design: Design) {
@@ -55,7 +55,7 @@ pub view RulerPanel(design: Design) {
             aria-label="{quantity.symbol} on the ruler"
             placeholder={ruler.crossing(design, role).map(numbers.write) else ""}
             value={quantity.example}
-            on.input={workshop.change_quantity(role, it => it.example = value)}
+            on.input={workshop.adjust_quantity(role, it => it.example = value)}
           />
         </label>
       }

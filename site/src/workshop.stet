@@ -1,5 +1,6 @@
 // The page's state: the wall of rules, and the one that's on the drawing board.
 import storage
+import extra/undo { History }
 import ./design { Design, Outcome }
 import ./expression { Role }
 import ./formula
@@ -12,6 +13,9 @@ const glide_milliseconds = 450.0
 
 data LastShown { rule_id: Int, design: Design?, names: List<Text> }
 
+// Undo goes back to where a change was made, so that it can be seen to happen.
+data Snapshot { wall: Wall, open_id: Int, screen: Screen }
+
 pub table Screen | label: Str {
   board          | "Drawing board"
   wall           | "The wall"
@@ -19,7 +23,9 @@ pub table Screen | label: Str {
 
 pub var screen = Screen.board
 
-live saved = storage.slot("wall", Wall { rules: samples.rules }, on.outside_change: settle())
+live saved =
+  storage.slot("wall", Wall { rules: samples.rules }, on.outside_change: forget_history())
+
 live open_id = storage.slot("open rule", 1, area: :tab)
 
 pub live wall = @saved.value
@@ -57,9 +63,15 @@ pub live names: List<Text> = formula.read(@rule?.formula else "").names catch _ 
   @remembered?.names else []
 }
 
+var history = History<Snapshot>.new(max_steps: 200)
+var adjusted_at: Moment? = none
+
+pub live can_undo = @history.can_undo()
+pub live can_redo = @history.can_redo()
+
 pub fn show(screen: Screen) {
   settle()
-  @screen = screen
+  (@screen, @adjusted_at) = (screen, none)
 }
 
 pub fn open(id: Int) {
@@ -67,21 +79,39 @@ pub fn open(id: Int) {
   show(:board)
 }
 
-pub fn change_wall<R: Owned>(make_change: pure fn(edit Wall) -> R) -> R {
+// Makes a change that Undo takes back in one step.
+pub fn change_wall<R: Owned>(
+  make_change: pure fn(edit Wall) -> R,
+  joins_last_step: Bool = false,
+) -> R {
   settle()
-  @saved.change(make_change)
+  before = snapshot()
+  made = @saved.change(make_change)
+  if @wall != before.wall {
+    if not joins_last_step { @history.record(before) }
+    @adjusted_at = none
+  }
+
+  made
 }
 
-pub fn change(make_change: fn(edit Rule)) {
+pub fn change(make_change: fn(edit Rule), joins_last_step: Bool = false) {
   var changed = copy @saved_rule else return
   make_change(edit changed)
   @last_shown = LastShown { rule_id: changed.id, design: @shown_design, names: @names }
-  change_wall(wall => wall.replace(changed))
+  change_wall(wall => wall.replace(changed), joins_last_step)
 }
 
-pub fn change_quantity(role: Role, make_change: fn(edit Quantity)) {
+// Makes one of a run of small changes, as typing does. Undo takes back the whole run.
+pub fn adjust(make_change: fn(edit Rule)) {
+  (now, before) = (Clock.now(), @saved_rule)
+  change(make_change, joins_last_step: @adjusted_at is some(last) and now - last < 1s)
+  if @saved_rule != before { @adjusted_at = now }
+}
+
+pub fn adjust_quantity(role: Role, make_change: fn(edit Quantity)) {
   symbol = @names.get(Int(role)) else return
-  change(rule => rule.change_quantity(symbol, role, make_change))
+  adjust(rule => rule.change_quantity(symbol, role, make_change))
 }
 
 // The new corners are saved at once, and the drawing catches up with them.
@@ -124,4 +154,31 @@ pub fn end_drag() {
 pub fn settle() {
   glide.stop()
   (@dragged, @gliding) = (none, none)
+}
+
+pub fn undo() {
+  var now = snapshot()
+  if @history.undo(edit now) { restore(now) }
+}
+
+pub fn redo() {
+  var now = snapshot()
+  if @history.redo(edit now) { restore(now) }
+}
+
+fn snapshot() -> Snapshot {
+  Snapshot { wall: @wall, open_id: @open_id.value, screen: @screen }
+}
+
+fn restore(earlier: Snapshot) {
+  @saved.set(earlier.wall)
+  @open_id.set(earlier.open_id)
+  show(earlier.screen)
+}
+
+// Once another tab has changed the wall, Undo would erase its work.
+fn forget_history() {
+  settle()
+  @history.clear()
+  @adjusted_at = none
 }
