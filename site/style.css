@@ -111,7 +111,8 @@ main [role=tabpanel] { margin: 0; padding: 0 }
 .paper .sheet { display: block; width: 100%; height: auto }
 .stale > * { opacity: 0.22; filter: grayscale(1); transition: opacity 0.2s }
 
-.problem { position: absolute; top: 34%; left: 50%; translate: -50%; width: min(26rem, 84%) }
+/* It's fixed, so that it can still be seen from the fields when the page scrolls. */
+.problem { position: fixed; z-index: 2; top: 38%; left: 50%; translate: -50%; width: min(26rem, 90%); pointer-events: none }
 
 .problem p {
   margin: 0;
@@ -265,4 +266,28 @@ main [role=tabpanel] { margin: 0; padding: 0 }
   .printout.on-large { page: large }
   .printout .sheet { display: block; max-width: none; margin: 0 auto; break-inside: avoid }
   .printout .sheet + .sheet { break-before: page }
+}
+
+/* On a narrower screen the sheet comes first, and the page scrolls. */
+
+@media screen and (max-width: 1020px) {
+  .board { grid-template-columns: 1fr 1fr; height: auto }
+  .problem { top: 0.6rem }
+  .mat { grid-area: 1 / 1 / auto / -1; height: min(100vw * 1.33, 100dvh - var(--bar-height)) }
+}
+
+@media screen and (max-width: 780px) {
+  .bar { flex-wrap: wrap; gap: 0.2rem 1rem; padding-block: 0.7rem }
+  .bar h1 { flex: 100% }
+  .bar [role=tablist] { order: 1; min-height: 2.6rem; margin-bottom: -0.7rem }
+  .actions { margin: 0.4rem 0 0 }
+}
+
+@media screen and (max-width: 620px) {
+  .board { grid-template-columns: minmax(0, 1fr) }
+  .rule-form { order: 1; border-top: 1px solid var(--rule) }
+  .mat div:has(> [aria-label="Zoom in"]) { flex-direction: row }
+  .mat { height: calc(100vw * 1.33 + 40px) }
+  .desk { place-items: start center; padding-top: 10px }
+  .desk .paper { width: calc(100cqw - 36px) }
 }

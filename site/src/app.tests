@@ -54,3 +54,13 @@ test "the answer's scale can be cut to what the machine can do" {
   tab.type("Highest N", "2500")
   expect tab.texts(css("[data-scale=answer] .end")) == ["45", "2500"]
 }
+
+test "both screens fit a phone, and a mistake can be seen from its field" {
+  tab = open_tab("/")
+  tab.resize(360, 740)
+  expect not tab.overflows_horizontally(css("html"))
+  tab.type("Highest D", "lots")
+  expect 0.0 < tab.bounding_box(css(".problem p")).y < 100.0
+  tab.click("The wall")
+  expect not tab.overflows_horizontally(css("html"))
+}

@@ -26,10 +26,10 @@ pub view Board(rule: Rule) {
           </div>
         </div>
       </Zoomable>
-      <div class="problem" role="status">
-        if workshop.problem is some(message) { <p>{message}</p> }
-      </div>
     </section>
+    <div class="problem" role="status">
+      if workshop.problem is some(message) { <p>{message}</p> }
+    </div>
     <div class="panel tools" inert={workshop.design is none}>
       if workshop.shown_design is some(design) {
         <RulerPanel design={design}/>

@@ -39,6 +39,9 @@ pub view RuleForm(rule: Rule) {
     for i, name in workshop.names key i {
       <QuantityFields role={Role.all[i]} quantity={rule.quantity(name, Role.all[i])}/>
     }
+    <p class="hint">
+      "The useful range is the part that you’ll read most. It’s shaded, and gets its own error."
+    </p>
     <label>
       "A word of advice"
       <textarea
