@@ -1,4 +1,9 @@
+import ./accuracy { Reader }
+import ./drawing { Drawing }
+import ./helpers { Drag, after_drags }
+import ./nomogram { Shape }
 import ./samples
+import ./wording
 
 fn rule_with(a: Quantity) -> Rule { Rule { formula: "w = a + b", quantities: [a] } }
 
@@ -36,4 +41,57 @@ test "a field that's wrong is named" {
     == "“5 mm” isn’t a number, under a."
   expect complaint(Quantity { symbol: "a", low: "1", high: "5", useful_low: "7" })
     == "The useful range of a has to run upward, within 1 to 5."
+}
+
+// A and C stand for powers of a, and B for a power of b.
+table Pattern | text: Str {
+  product     | "A B"
+  negative    | "-A B"
+  sum         | "A + B"
+  difference  | "A - B"
+  long_sum    | "A + 3 C + B"
+  mix         | "A B + 3 C"
+  shifted     | "(A - 3) (B + 2)"
+  parallel    | "A B/(A + B)"
+  leg         | "sqrt(A - B)"
+  square      | "(A - B)^2"
+  quotient    | "B/(A + 3 C)"
+}
+
+type Power = Int where -4 <= it <= 8 and it != 0
+
+const ends = ["-100", "-2.5", "-1", "0", "0.000001", "0.3", "1", "1.001", "7", "999", "1e9"]
+type End = Int where 0 <= it < 10
+
+fn ranged(symbol: Str, picked: (End, End)) -> Quantity {
+  Quantity { symbol, low: ends[min(picked.0, picked.1)], high: ends[max(picked.0, picked.1) + 1] }
+}
+
+test "any formula is either refused, or drawn with its answers in line" (
+  pattern: Pattern,
+  powers: (Power, Power, Power, Power),
+  ranges: ((End, End), (End, End), (End, End)?),
+  shape: Shape,
+  drags: List<Drag>,
+) {
+  var quantities: List<Quantity> = [ranged("a", ranges.0), ranged("b", ranges.1)]
+  if ranges.2 is some(picked) { quantities.push(ranged("w", picked)) }
+  right = pattern.text
+    .replace("A", "a^({powers.0}/2)")
+    .replace("B", "b^({powers.1}/2)")
+    .replace("C", "a^({powers.2}/2)")
+  formula = "w^({powers.3}/2) = {right}"
+  design = Design(Rule { formula, quantities, shape, frame: after_drags(drags) }) catch _ { return }
+
+  for (a, b) in forms.grid(design.useful.0, design.useful.1, 6) {
+    answer = design.equation().answer_on_scale(a, b) else continue
+    (first, second) = (design.chart.point(:first, a), design.chart.point(:second, b))
+    (to_second, to_answer) = (second.minus(first), design.chart.point(:answer, answer).minus(first))
+    longest = max(to_second.length(), to_answer.length())
+    expect to_second.cross(to_answer).abs() <= 0.1 * longest
+  }
+
+  drawing = Drawing(design.chart, design.quantities.map(quantity => quantity.title()))
+  expect drawing.words.count(words => words.kind == :end) == 6
+  expect not wording.reading_error(design, Reader {}).1.contains("—")
 }

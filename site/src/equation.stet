@@ -29,15 +29,10 @@ pub fn Equation.new(
   suitable = suitable_levels(formula, candidates)
   answer_range = answer_range(formula, suitable[0], answer)
 
-  usable = suitable.filter(levels => levels.covers(answer_range.span()))
+  usable = usable_levels(formula.name(:answer), suitable, answer_range.span())
   sum = copy usable.filter_map(levels => levels.as_sum()).first()
   slant = copy usable.filter_map(levels => true_slant(levels)).first()
-  if sum is none and slant is none {
-    fail Problem(
-      "This formula’s chart can only show {formula.name(:answer)} above zero. Give it such a range."
-    )
-  }
-
+  if sum is none and slant is none { panic("every suitable candidate has a form") }
   Equation { formula, ranges: [answer_range, first_range, second_range], sum, slant }
 }
 
@@ -80,12 +75,33 @@ fn true_slant(levels: Levels) -> Slant? {
 fn suitable_levels(formula: Formula, candidates: [Levels]) -> List<Levels> {
   formed =
     candidates.filter(levels => levels.as_sum() is not none or true_slant(levels) is not none)
-  suitable = formed.filter(levels => inputs.all(input => levels.is_one_way(input)))
+  suitable = formed.filter(
+    levels => inputs.all(
+      input => levels.is_one_way(input) and levels.can_resolve(levels.swing(input))
+    )
+  )
   if suitable.is_empty() {
     fail why_unsuitable(formula, formed.first() else candidates[0])
   }
 
   suitable
+}
+
+// The candidates that can show these answers. There's at least one.
+fn usable_levels(name: Str, suitable: [Levels], answers: Span) -> List<Levels> {
+  covering = suitable.filter(levels => levels.covers(answers))
+  if covering.is_empty() {
+    fail Problem("This formula’s chart can only show {name} above zero. Give it such a range.")
+  }
+
+  usable = covering.filter(levels => levels.can_resolve(levels.of_answers(answers)))
+  if usable.is_empty() {
+    fail Problem(
+      "That range of {name} is a speck among all the answers. Narrow the other two ranges."
+    )
+  }
+
+  usable
 }
 
 fn why_unsuitable(formula: Formula, levels: Levels) -> Problem {
@@ -105,6 +121,12 @@ fn why_unsuitable(formula: Formula, levels: Levels) -> Problem {
         "{answer} has to keep rising, or keep falling, as {formula.name(input)} grows. Narrow that range."
       )
     }
+  }
+
+  if inputs.first_where(input => not levels.can_resolve(levels.swing(input))) is some(input) {
+    return Problem(
+      "Over these ranges, {formula.name(input)} makes almost no difference to {answer}."
+    )
   }
 
   Problem(

@@ -49,12 +49,25 @@ test "a formula that can't be drawn says why" {
     == "There’s no w when a is 1 and b is 0. Narrow the ranges."
   expect complaint("w = a + b^2", (1.0, 2.0), (-2.0, 5.0)).contains("keep falling, as b grows")
   expect complaint("w = a + 1/b", (1.0, 2.0), (-2.0, 5.0)).contains("keep falling, as b grows")
+  expect complaint("w = a + 1/b^2", (1.0, 2.0), (-2.5, 999.0)).contains("keep falling, as b grows")
   expect complaint("w = a + 0 b", (1.0, 2.0), (1.0, 5.0)).contains("keep falling, as b grows")
   expect complaint("w = a^2 + a b + b^2", (1.0, 2.0), (1.0, 5.0))
     .contains("can’t find three scales")
   expect complaint("w = a b", (2.0, 1.0), (1.0, 5.0)).starts_with("The range of a has to run from")
   expect complaint("w = a^40 b", (1.0, 10.0), (1.0, 5.0))
     .starts_with("The values of w are too large")
+}
+
+test "ranges that are too unequal to draw truly are refused" {
+  expect complaint("w = a + b", (1.0, 1e9), (1.0, 2.0))
+    == "Over these ranges, b makes almost no difference to w."
+  expect complaint("1/w = a^1.85 b^2 + 3/a", (1.0, 1e9), (0.0, 7.0), Limits {
+    low: 1e-6,
+    high: 1.0,
+  }) != "none"
+
+  expect complaint("w = 5 - sqrt(a) b^4", (0.3, 7.0), (-1.0, 999.0), Limits { low: 0.3, high: 7.0 })
+    .contains("is a speck")
 }
 
 test "an answer that's off the scale that was asked for is refused" {

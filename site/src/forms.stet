@@ -9,6 +9,10 @@ import ./range { Span }
 // A form has to match the formula to this share of the chart's height.
 const tolerance = 1e-9
 
+// Anything that's drawn has to be at least this share of that height, so that the tolerance is far
+// too small to show in it.
+const least_share = 1e-5
+
 // The formula over its inputs' spans, with its answer raised to a `power`. That's called its level.
 // The right power makes a formula simpler: 2 for sqrt(a² + b²), -1 for a b/(a + b), and for a
 // product 0, which stands for the logarithm.
@@ -27,6 +31,10 @@ pub fn candidates(answer: Expression, first: Span, second: Span) -> List<Levels>
 // The sign makes the level rise with the answer.
 pub fn Levels.of_answer(self, answer: F64) -> F64 {
   if @power == 0.0 { answer.ln() } else { @power.sign() * answer.pow(@power) }
+}
+
+pub fn Levels.of_answers(self, answers: Span) -> Span {
+  Span { low: @of_answer(answers.low), high: @of_answer(answers.high) }
 }
 
 // Whether each answer in the span has a level of its own.
@@ -68,9 +76,15 @@ pub fn Levels.swing(self, input: Role) -> Span {
   Span.over([@along(input, @span(input).low), @along(input, @span(input).high)])
 }
 
+// Whether a stretch of levels is more than a speck among all those that the formula gives.
+pub fn Levels.can_resolve(self, part: Span) -> Bool {
+  all = Span.over(grid(@first, @second, 3).map(((first, second)) => @at(first, second)))
+  part.width() > least_share * all.width()
+}
+
 // A scale can't double back on itself, so its input has to push the level just one way.
 pub fn Levels.is_one_way(self, input: Role) -> Bool {
-  levels = @span(input).samples(200).map(value => @along(input, value))
+  levels = @span(input).probes().map(value => @along(input, value))
   slack = tolerance * @swing(input).width()
   direction = (levels[levels.size - 1] - levels[0]).sign()
   every i in 1..levels.size {
@@ -121,7 +135,7 @@ pub fn Levels.as_slant(self, middle: Role) -> Slant? {
   }
 
   // If h changed its sign, the middle scale would have to cross the others.
-  is_upright = @span(middle).samples(200).all(value => slant.reach(value).width() >= 0.0)
+  is_upright = @span(middle).probes().all(value => slant.reach(value).width() >= 0.0)
   if is_upright { slant } else { none }
 }
 

@@ -40,13 +40,13 @@ pub fn Nomogram.new(equation: Equation, shape: Shape, bend: Bend) -> Nomogram {
   layout: Layout = match (equation.sum, equation.slant) {
     (some(sum), _) if shape == :circular => :circular(sum, full_curvature * bent)
     (some(sum), _) if shape == :straight => :straight(sum)
-    (_, some(slant)) => :slanted(slant, answer_levels(slant, equation))
+    (_, some(slant)) => :slanted(slant, slant.levels.of_answers(equation.span(:answer)))
     (some(sum), none) => :straight(sum)
     (none, none) => panic("an equation has a form")
   }
 
   drawn = Span.over(Role.all.flat_map(role => {
-    equation.span(role).samples(200).map(value => layout.point(role, value).y)
+    equation.span(role).probes().map(value => layout.point(role, value).y)
   }))
 
   // Arcs that are hardly bent fill the square, and they shrink to a circle's height as they bend.
@@ -77,11 +77,6 @@ pub fn Nomogram.spot(self, role: Role, value: F64) -> Spot {
 
 fn inset(share: F64) -> F64 {
   between(margin, 1.0 - margin, share).max_ignoring_nan(0.0).min_ignoring_nan(1.0)
-}
-
-fn answer_levels(slant: Slant, equation: Equation) -> Span {
-  Span { low, high } = equation.span(:answer)
-  Span { low: slant.levels.of_answer(low), high: slant.levels.of_answer(high) }
 }
 
 fn Layout.point(self, role: Role, value: F64) -> Point {

@@ -74,4 +74,16 @@ pub fn Span.samples(self, count: Size) -> List<F64> {
   List.filled_by(count, index => @at(F64(index) / F64(count - 1)))
 }
 
+// Values at which to look for trouble, in order. Powers turn or blow up near zero, and even steps
+// could jump right over that, so these also close in on it from each side.
+pub fn Span.probes(self) -> List<F64> {
+  var found = @samples(200)
+  if @low > 0.0 { return found }
+
+  largest = max(@low.abs(), @high.abs())
+  sizes = Span { low: largest * 1e-14, high: largest }.samples(140)
+  found.append((sizes + sizes.map(size => -size) + [0.0]).filter(value => @has(value)))
+  found.sorted()
+}
+
 pub fn Span.text(self) -> Text { "{numbers.write(@low)} to {numbers.write(@high)}" }
