@@ -41,6 +41,7 @@ pub view Sheet(design: Design, reader: Reader) {
       stroke-width="5"
     />
     <Heading design={design}/>
+    <Example design={design}/>
     for scale in @drawing.scales {
       <g data-scale={scale.role.name} fill={ink.of_scale(scale.role)}>
         <g fill="none" stroke={ink.of_scale(scale.role)} stroke-linejoin="round">
@@ -65,7 +66,6 @@ pub view Sheet(design: Design, reader: Reader) {
         }
       </g>
     }
-    <Example design={design}/>
     <Footing design={design} reader={reader}/>
   </svg>
 }
@@ -157,6 +157,7 @@ view Typeset(formula: Formula) {
   </text>
 }
 
+// The white edge keeps a label legible where the example's line runs behind it.
 view Label(words: Words) {
   size = words.font_size()
   top = words.center.y - words.size().y / 2.0
@@ -175,6 +176,10 @@ view Label(words: Words) {
       x={words.center.x.round_to(1)}
       y={(top + size * (F64(i) * drawing.leading + 0.94)).round_to(1)}
       font-size={size}
+      stroke="white"
+      stroke-width="6"
+      stroke-linejoin="round"
+      paint-order="stroke"
       font-weight={if words.kind == :figure { "normal" } else { "bold" }}
     >
       {line}
