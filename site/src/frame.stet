@@ -142,7 +142,7 @@ pub fn Frame.down(self) -> Plane {
   @depth().weighing(@bottom_left.y, @bottom_right.y, @top_left.y)
 }
 
-fn Plane.weighing(self, bottom_left: Int, bottom_right: Int, top_left: Int) -> Plane {
+pub fn Plane.weighing(self, bottom_left: Int, bottom_right: Int, top_left: Int) -> Plane {
   Plane {
     bottom_left: @bottom_left * F64(bottom_left),
     bottom_right: @bottom_right * F64(bottom_right),

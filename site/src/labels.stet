@@ -21,8 +21,15 @@ fn Bounds.overlaps(self, other: Bounds) -> Bool {
     }
   }
 
+  claim if result and @has_area() and other.has_area() {
+    (x, y) = (max(@left, other.left), max(@top, other.top))
+    @covers(x, y) and other.covers(x, y)
+  }
+
   @left < other.right and other.left < @right and @top < other.bottom and other.top < @bottom
 }
+
+spec fn Bounds.has_area(self) -> Bool { @left < @right and @top < @bottom }
 
 spec fn Bounds.covers(self, x: Int, y: Int) -> Bool { @left <= x < @right and @top <= y < @bottom }
 

@@ -1,6 +1,6 @@
 // The proof that no drag can bend a straight line. Nothing here runs. It follows the rounding of
 // every float, so each claim has a tolerance.
-import ./frame { Frame, Plane, turn }
+import ./frame { Corner, Frame, Plane, turn }
 import ./geometry { Point, Spot, between }
 
 spec fn is_spot_between(spot: Spot, from: Spot, to: Spot, share: F64) -> Bool {
@@ -30,6 +30,40 @@ pub proof fn lines_stay_straight(frame: Frame, from: Spot, middle: Spot, to: Spo
   coordinate_stays_between(frame.down(), frame.depth(), from, middle, to, share)
   spec drawn_share = share * frame.depth().at(to) / frame.depth().at(middle)
   prove is_point_between(frame.place(middle), frame.place(from), frame.place(to), drawn_share)
+}
+
+spec fn is_at(point: Point, corner: Corner) -> Bool {
+  (point.x - F64(corner.x)).abs() <= 0.01 and (point.y - F64(corner.y)).abs() <= 0.01
+}
+
+// Drawing everything at one point would keep lines straight too. This says that the chart is
+// stretched to the frame.
+pub proof fn corners_follow_the_frame(frame: Frame) {
+  claim is_at(frame.place(Spot { x: 0.0, y: 0.0 }), frame.bottom_left)
+  claim is_at(frame.place(Spot { x: 1.0, y: 0.0 }), frame.bottom_right)
+  claim is_at(frame.place(Spot { x: 0.0, y: 1.0 }), frame.top_left)
+
+  planes_are_bounded(frame)
+  corners_divide_out(frame.depth(), frame.bottom_left.x, frame.bottom_right.x, frame.top_left.x)
+  corners_divide_out(frame.depth(), frame.bottom_left.y, frame.bottom_right.y, frame.top_left.y)
+}
+
+proof fn corners_divide_out(depth: Plane, bottom_left: Int, bottom_right: Int, top_left: Int) {
+  require is_under(depth, 5.1e6), is_over(depth, 99_999.0)
+  require 0 <= bottom_left <= 2100, 0 <= bottom_right <= 2100, 0 <= top_left <= 2100
+
+  spec plane = depth.weighing(bottom_left, bottom_right, top_left)
+  claim divides_to(plane, depth, Spot { x: 0.0, y: 0.0 }, bottom_left)
+  claim divides_to(plane, depth, Spot { x: 1.0, y: 0.0 }, bottom_right)
+  claim divides_to(plane, depth, Spot { x: 0.0, y: 1.0 }, top_left)
+}
+
+spec fn divides_to(plane: Plane, depth: Plane, spot: Spot, coordinate: Int) -> Bool {
+  (plane.at(spot) / depth.at(spot) - F64(coordinate)).abs() <= 0.01
+}
+
+spec fn is_over(plane: Plane, limit: F64) -> Bool {
+  plane.bottom_left >= limit and plane.bottom_right >= limit and plane.top_left >= limit
 }
 
 spec fn is_under(plane: Plane, limit: F64) -> Bool {
@@ -66,8 +100,7 @@ proof fn fourth_is_large(first: Int, second: Int, third: Int) {
 }
 
 proof fn plane_is_above_its_corners(plane: Plane, spot: Spot) {
-  require is_under(plane, 5.1e6)
-  require plane.bottom_left >= 99_999.0, plane.bottom_right >= 99_999.0, plane.top_left >= 99_999.0
+  require is_under(plane, 5.1e6), is_over(plane, 99_999.0)
   require plane.bottom_right + plane.top_left - plane.bottom_left >= 99_999.0
   claim 9e4 <= plane.at(spot) <= 2e7
 }
