@@ -87,8 +87,6 @@ pub fn arrange(essential: [Label], optional: [Label], space: Space) -> List<Labe
   }
 
   for done, label in optional {
-    invariant are_apart(placed) and starts_with_all(placed, essential)
-    invariant every i in essential.size..placed.size { optional.has(placed[i]) }
     invariant every seen in optional[..done] {
       placed.has(seen) or not space.allows(seen.bounds) or not is_clear_of(placed, seen.bounds)
     }

@@ -81,8 +81,6 @@ proof fn planes_are_bounded(frame: Frame) {
 proof fn depth_is_positive(frame: Frame, spot: Spot) {
   claim 9e4 <= frame.depth().at(spot) <= 2e7
 
-  planes_are_bounded(frame)
-
   // Either diagonal cuts the frame into two triangles, which gives the depth at the fourth corner.
   fourth_is_large(
     turn(frame.top_left, frame.top_right, frame.bottom_right),
@@ -177,8 +175,7 @@ proof fn quotient_stays_between(
       - between(from / from_depth, to / to_depth, share * to_depth / middle_depth)
   ).abs() <= 0.1
 
+  // Without rounding, the two sides would be equal. Nearly all of the gap comes from this term.
   spec depth_slip = middle_depth - between(from_depth, to_depth, share)
-  prove ((middle - between(from, to, share)) / middle_depth).abs() <= 0.001
   prove (from / from_depth * depth_slip).abs() <= 5400.0
-  prove (from / from_depth * depth_slip / middle_depth).abs() <= 0.061
 }

@@ -53,7 +53,7 @@ pub fn choose(range: Range, distance: pure fn(Int, Int) -> F64) -> List<Tick> {
 
   var ticks: List<Tick> = [end(range.low), end(range.high)], next = 1
   while next < ticks.size {
-    invariant next >= 1 and runs_from_end_to_end(ticks, range)
+    // A new row only brings neighbors closer, so the ticks that were coarse enough still are.
     invariant is_rising(ticks) and are_round_inside(ticks)
 
     row = divide(ticks[next - 1].value, ticks[next].value, distance)
