@@ -276,7 +276,7 @@ main [role=tabpanel] { margin: 0; padding: 0 }
   .mat { grid-area: 1 / 1 / auto / -1; height: min(100vw * 1.33, 100dvh - var(--bar-height)) }
 }
 
-@media screen and (max-width: 780px) {
+@media screen and (max-width: 920px) {
   .bar { flex-wrap: wrap; gap: 0.2rem 1rem; padding-block: 0.7rem }
   .bar h1 { flex: 100% }
   .bar [role=tablist] { order: 1; min-height: 2.6rem; margin-bottom: -0.7rem }

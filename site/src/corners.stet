@@ -7,9 +7,6 @@ import ./pin { Pin }
 import ./sheet
 import ./workshop
 
-// A handle stands outside its corner, since there's often the end of a scale there.
-const standoff = 48.0
-
 const cells = 8
 
 // An arrow key moves a corner by 2 mm.
@@ -21,12 +18,13 @@ pub view Corners(frame: Frame) {
     <path class="stems" d={ink.path_of(Handle.all.map(handle => stem(frame, handle)))}/>
   </svg>
   for handle in Handle.all {
-    offset = handle.outward.times(standoff)
     <Pin
       class="corner"
       aria-label={handle.label}
-      at={frame.corner(handle).point().plus(offset)}
-      on.drag={workshop.drag(rule => rule.frame = rule.frame.dragged(handle, value.minus(offset)))}
+      at={frame.handle_at(handle)}
+      on.drag={workshop.drag(
+        rule => rule.frame = rule.frame.dragged(handle, value.minus(handle.offset))
+      )}
       on.arrow={nudge(handle, value)}
     />
   }
@@ -40,8 +38,7 @@ fn nudge(handle: Handle, step: Point) {
 }
 
 fn stem(frame: Frame, handle: Handle) -> Stroke {
-  corner = frame.corner(handle).point()
-  Stroke { from: corner, to: corner.plus(handle.outward.times(standoff)) }
+  Stroke { from: frame.corner(handle).point(), to: frame.handle_at(handle) }
 }
 
 fn grid_lines(frame: Frame) -> List<Stroke> {

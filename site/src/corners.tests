@@ -5,10 +5,10 @@ with test_tabs
 
 const upright = [(260.0, 530.0), (1640.0, 530.0), (260.0, 2090.0), (1640.0, 2090.0)]
 
-// A pixel of the screen is nearly 4 units of the sheet.
+// The corner is 48 units inside its handle. A pixel of the screen is nearly 4 units of the sheet.
 fn is_top_left_near(tab: BrowserTab, x: F64, y: F64) -> Bool {
   corner = corners(tab)[0]
-  corner.0.is_near(x + standoff, 8.0) and corner.1.is_near(y + standoff, 8.0)
+  corner.0.is_near(x + 48.0, 8.0) and corner.1.is_near(y + 48.0, 8.0)
 }
 
 test "printed ticks that satisfy the formula are in line after a drag" {

@@ -1,6 +1,7 @@
 // The scales of a chart, with their titles and the labels that there's room for.
 import ./chart { Chart, Mark, Scale }
 import ./expression { Role }
+import ./frame { Handle }
 import ./geometry { Point }
 import ./labels { Bounds, Label, Space }
 import ./lettering
@@ -15,6 +16,9 @@ pub const leading = 1.18
 
 // The part of the sheet between its heading and its notes.
 const area = Bounds { left: 20, top: 335, right: 1880, bottom: 2150 }
+
+// Handles aren't printed, but labels keep clear of them so that none is hidden on the screen.
+const handle_size = Point { x: 60.0, y: 60.0 }
 
 pub type Kind = title | end | figure
 
@@ -38,7 +42,8 @@ pub fn Drawing.new(chart: Chart, titles: [List<Text>]) -> Drawing {
   essential = scales.flat_map(ends) + scales.map(scale => title(scale, titles[Int(scale.role)]))
   wanted = essential + figures(scales)
   boxes = List.filled_by(wanted.size, id => Label { id, bounds: wanted[id].bounds() })
-  space = Space { area, ink: scales.flat_map(ink) }
+  handles = Handle.all.map(handle => bounds_round(chart.frame.handle_at(handle), handle_size))
+  space = Space { area, ink: scales.flat_map(ink) + handles }
   placed = labels.arrange(boxes[..essential.size], boxes[essential.size..], space)
   Drawing { scales, words: placed.map(label => wanted[label.id].moved_to(label.bounds)) }
 }

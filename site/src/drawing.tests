@@ -40,6 +40,11 @@ test "however it's dragged, each scale keeps its title and its ends, and nothing
     bounds = words.bounds()
     expect area.left <= bounds.left and bounds.right <= area.right
     expect area.top <= bounds.top and bounds.bottom <= area.bottom
+    for handle in Handle.all {
+      apart = chart.frame.handle_at(handle).minus(words.center)
+      expect apart.x.abs() > words.size().x / 2.0 or apart.y.abs() > words.size().y / 2.0
+    }
+
     for other in drawing.words[..i] {
       (apart, needed) =
         (words.center.minus(other.center), words.size().plus(other.size()).times(0.5))

@@ -13,11 +13,12 @@ const least_turn = 100_000
 
 pub data Corner is Json { x: Int, y: Int } where left <= x <= right and top <= y <= bottom
 
-pub table Handle | label: Str            | outward: Point {
-  top_left       | "Top left corner"     | Point { x: -1.0, y: -1.0 }
-  top_right      | "Top right corner"    | Point { x: 1.0, y: -1.0 }
-  bottom_left    | "Bottom left corner"  | Point { x: -1.0, y: 1.0 }
-  bottom_right   | "Bottom right corner" | Point { x: 1.0, y: 1.0 }
+// A handle stands outside its corner, since there's often the end of a scale there.
+pub table Handle | label: Str            | offset: Point {
+  top_left       | "Top left corner"     | Point { x: -48.0, y: -48.0 }
+  top_right      | "Top right corner"    | Point { x: 48.0, y: -48.0 }
+  bottom_left    | "Bottom left corner"  | Point { x: -48.0, y: 48.0 }
+  bottom_right   | "Bottom right corner" | Point { x: 48.0, y: 48.0 }
 }
 
 pub data Frame is Json {
@@ -72,6 +73,10 @@ pub fn Frame.corner(self, handle: Handle) -> Corner {
     :bottom_left => @bottom_left
     :bottom_right => @bottom_right
   }
+}
+
+pub fn Frame.handle_at(self, handle: Handle) -> Point {
+  @corner(handle).point().plus(handle.offset)
 }
 
 // This frame with one corner somewhere else, or none if it would then fold over.

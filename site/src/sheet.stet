@@ -167,7 +167,8 @@ view Label(words: Words) {
       class="leader"
       d={ink.path_of([leader])}
       stroke={ink.of_scale(words.role)}
-      stroke-width="1.6"
+      stroke-width="2"
+      stroke-dasharray="3 6"
     />
   }
   for i, line in words.lines key i {
