@@ -1,5 +1,6 @@
+import ./equation { Limits }
 import ./frame
-import ./helpers { Drag, Specimen, after_drags, equation }
+import ./helpers { Drag, Specimen, after_drags }
 import ./nomogram { Bend, Nomogram, Shape }
 import ./ticks
 
@@ -13,7 +14,7 @@ fn figures_on(drawing: Drawing, role: Role) -> List<Text> {
 }
 
 test "a plain sum is labeled in round steps from the bottom up" {
-  nomogram = Nomogram(equation("w = a + b", (0.0, 10.0), (0.0, 30.0)), :straight, 100)
+  nomogram = Nomogram(helpers.equation("w = a + b", (0.0, 10.0), (0.0, 30.0)), :straight, 100)
   drawing = Drawing(Chart { nomogram, frame: frame.upright }, titles)
   expect figures_on(drawing, :first) == List.filled_by(21, i => "{F64(i) / 2.0}")
   expect figures_on(drawing, :answer) == List.filled_by(9, i => "{i * 5}")
@@ -83,9 +84,27 @@ test "titles stay on the sheet when three scales end in one corner" {
 }
 
 test "a logarithmic scale labels 20 before 15" {
-  nomogram = Nomogram(equation("w = a b", (1.0, 1000.0), (1.0, 1000.0)), :straight, 100)
+  nomogram = Nomogram(helpers.equation("w = a b", (1.0, 1000.0), (1.0, 1000.0)), :straight, 100)
   drawing = Drawing(Chart { nomogram, frame: frame.upright }, titles)
   expect figures_on(drawing, :first)[..11]
     == ["1", "1.5", "2", "3", "4", "5", "10", "15", "20", "30", "40"]
   expect figures_on(drawing, :answer)[..6] == ["1", "2", "5", "10", "20", "50"]
+}
+
+test "a tick is long if it's labeled, and otherwise longer if it's rounder" {
+  nomogram = Nomogram(helpers.equation("w = a + b", (0.0, 60.0), (0.0, 60.0)), :straight, 100)
+  drawing = Drawing(Chart { nomogram, frame: frame.upright }, titles)
+
+  // These are 0, 0.5, 1 and so on, up to 5.
+  lengths = drawing.tick_strokes(drawing.scales[1])[..11]
+    .map(tick => tick.from.distance_to(tick.to).round())
+  expect lengths == [30.0, 13.0, 21.0, 13.0, 21.0, 13.0, 21.0, 13.0, 21.0, 13.0, 30.0]
+}
+
+test "an end's label that has to move away is joined to its tick" {
+  narrow = helpers.equation("w = a + b", (0.0, 10.0), (0.0, 10.0), Limits { low: 5.0, high: 5.1 })
+  drawing =
+    Drawing(Chart { nomogram: Nomogram(narrow, :straight, 100), frame: frame.upright }, titles)
+  ends = drawing.words.filter(words => words.role == :answer and words.kind == :end)
+  expect ends[0].leader() is none and ends[1].leader()?.from == ends[1].anchor
 }

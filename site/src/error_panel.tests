@@ -67,3 +67,15 @@ test "squeezing the chart makes the stated error larger" {
   // It's 76 mm high and not 156, so a level ruler's 1.278% grows by that ratio.
   expect tab.texts(css(".reading span")) == ["±2.6%"]
 }
+
+test "the first input runs up the map, and the second across it" {
+  tab = open_product()
+  tab.type("Formula", "w = a b^9")
+  tab.type("Highest w", "100")
+
+  // That leaves every value of a, but only the lowest few of b.
+  expect tab.count(css(".error-map rect[x='0']")) == 14
+  expect tab.count(css(".error-map rect[y='13']")) == 3
+  expect tab.texts(css(".axis.up b")) == ["a"]
+    and tab.texts(css(".legend span")) == ["±0.5%", "±8%"]
+}
