@@ -84,5 +84,8 @@ In site/src, the rules have no vars or views. A rule goes through them in this o
 `workshop` has the state, `sheet` draws what's printed, and `app` has the page.
 
 It uses Stet's look, icons, tabs, toasts, tooltips, shortcuts, undo, zoomable and sortable. It leaves
-out dialog, since taking a rule down can be undone and needs no question, and data_table, since it
-shows no table. The pins don't use sortable's dragging, which makes a finger rest before it moves.
+out these:
+- dialog, since taking a rule down can be undone, and needs no question.
+- data_table, since it shows no table.
+- panes, since the window's height sets the sheet's size, and a divider would gain nothing.
+- sortable's dragging for the pins, since it makes a finger rest before it moves anything.
