@@ -1,0 +1,113 @@
+import test_tabs { BrowserTab, css, open_tab }
+import ./reading_back { miss, strokes, tick_at }
+
+// These run from 10⁻⁸ to 10⁸.
+const powers_of_ten: List<Text> = [
+  "1×10⁻⁸", "1×10⁻⁷", "1×10⁻⁶", "1×10⁻⁵", "0.0001", "0.001", "0.01", "0.1", "1",
+  "10", "100", "1000", "10\u{202f}000", "100\u{202f}000", "1×10⁶", "1×10⁷", "1×10⁸",
+]
+
+fn powers(lowest: Int, highest: Int) -> List<Text> { powers_of_ten[lowest + 8..highest + 9] }
+
+// Each range is a quantity's name, and its two ends.
+fn new_rule(formula: Str, ranges: [(Str, Str, Str)]) -> BrowserTab {
+  tab = open_tab("/")
+  tab.click("New rule")
+  tab.type("Formula", formula)
+  for (name, low, high) in ranges {
+    tab.type("Lowest {name}", low)
+    tab.type("Highest {name}", high)
+  }
+
+  tab
+}
+
+fn spring() -> BrowserTab {
+  new_rule("k = 10000 d^4/D^3", [("d", "0.3", "12"), ("D", "3", "120")])
+}
+
+fn pipe() -> BrowserTab {
+  new_rule("h = 1.14e9 Q^1.85/D^4.87", [("Q", "0.1", "100"), ("D", "15", "300")])
+}
+
+// A scale's two ends, and then its other labels in the order of their spelling.
+fn numbers_on(tab: BrowserTab, scale: Str, sheet: Str = ".mat") -> List<Text> {
+  labels = "{sheet} [data-scale={scale}]"
+  tab.texts(css("{labels} .end")) + tab.texts(css("{labels} .figure")).sorted()
+}
+
+fn labeled(low: Str, high: Str, between: [Text]) -> List<Text> {
+  ends: List<Text> = [low, high]
+  ends + between.sorted()
+}
+
+test "a spring's rate is labeled at each power of ten, and can be read" with test_tabs {
+  tab = spring()
+  expect numbers_on(tab, "answer") == labeled("4.6×10⁻⁵", "7.7×10⁶", powers(-3, 6))
+
+  // The ruler passes the tick for 20, which is 0.301 of the way from 10 to 100.
+  twenty = tick_at(tab, "answer", "10").toward(tick_at(tab, "answer", "100"), 0.30103)
+  expect miss(twenty, tick_at(tab, "first", "2"), tick_at(tab, "second", "20")) < 0.2
+
+  ticks = strokes(tab, "[data-scale=answer] .ticks")
+  expect ticks.size == 68 and ticks.count(tick => tick[0].distance_to(tick[1]) > 29.0) == 12
+}
+
+test "the board, the printout, the saved drawing and the wall agree" with test_tabs {
+  tab = spring()
+  expected = labeled("4.6×10⁻⁵", "7.7×10⁶", powers(-3, 6))
+  tab.click("SVG")
+  [file] = tab.downloads() else panic("there should be one download")
+  answer = file.text().split_text("data-scale=").list()[1]
+  expect answer.split_text("class=\"label ").list().size - 1 == expected.size + 1
+  expect expected.all(label => answer.contains(">{label}</text>"))
+
+  tab.set_printing(true)
+  expect numbers_on(tab, "answer", sheet: ".printout") == expected
+  tab.set_printing(false)
+  tab.click("The wall")
+  expect numbers_on(tab, "answer", sheet: ".wall li:last-child") == expected
+}
+
+test "a pipe's loss keeps its one figure, and gains the powers of ten" with test_tabs {
+  expect numbers_on(pipe(), "answer") == labeled("1.4×10⁻⁵", "1.1×10⁷", powers(-4, 6) + ["5×10⁶"])
+}
+
+test "a scale that's cut short gets every power of ten, though one would do" with test_tabs {
+  tab = pipe()
+  tab.type("Lowest h", "1")
+  tab.type("Highest h", "1000")
+  expect numbers_on(tab, "answer") == ["1", "1000", "10", "100"]
+}
+
+test "a time constant is labeled over twelve decades" with test_tabs {
+  tab = new_rule("t = R C", [("R", "100", "1e7"), ("C", "1e-10", "0.001")])
+  expect numbers_on(tab, "answer") == labeled("1×10⁻⁸", "10\u{202f}000", powers(-7, 3))
+}
+
+test "a chart that's dragged shorter keeps its powers of ten" with test_tabs {
+  tab = new_rule("I = b h^3/12", [("b", "5", "300"), ("h", "5", "300")])
+  expect numbers_on(tab, "answer").size == 15
+  for pin in ["Top left corner", "Top right corner"] {
+    for _ in 0..7 { tab.press_in(pin, "shift+down") }
+  }
+
+  expect numbers_on(tab, "answer") == labeled("52", "6.8×10⁸", powers(3, 8))
+}
+
+test "a bare stretch with no power of ten gets a round number near its middle" with test_tabs {
+  tab = new_rule("P = V I", [("V", "0", "100"), ("I", "0", "10")])
+  inside = numbers_on(tab, "first").filter(label => 50.0 < (label.to_float() else 0.0) < 100.0)
+  expect inside == ["80"]
+  for (from, to) in [("50", "80"), ("80", "100")] {
+    expect tick_at(tab, "first", from).distance_to(tick_at(tab, "first", to)) <= 250.0
+  }
+}
+
+test "a chart with no bare stretch gets no more labels" with test_tabs {
+  tab = new_rule("w = a + b", [("a", "0", "10"), ("b", "0", "30")])
+  expect numbers_on(tab, "answer") == labeled("0", "40", List.filled_by(7, i => "{5 * (i + 1)}"))
+  expect numbers_on(tab, "first")
+    == labeled("0", "10", List.filled_by(19, i => "{F64(i + 1) / 2.0}"))
+  expect numbers_on(tab, "second") == labeled("0", "30", List.filled_by(29, i => "{i + 1}"))
+}
