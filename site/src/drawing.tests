@@ -108,3 +108,80 @@ test "an end's label that has to move away is joined to its tick" {
   ends = drawing.words.filter(words => words.role == :answer and words.kind == :end)
   expect ends[0].leader() is none and ends[1].leader()?.from == ends[1].anchor
 }
+
+// The ticks between two neighboring labeled ones, and how far apart those are along the scale.
+data Stretch { inside: List<Mark>, millimetres: F64 }
+
+fn stretches_of(scale: Scale, printed: [Words]) -> List<Stretch> {
+  var found = List<Stretch>(), inside = List<Mark>(), millimetres = 0.0
+  for i in 1..scale.marks.size {
+    mark = scale.marks[i]
+    millimetres += mark.point.distance_to(scale.marks[i - 1].point) / 10.0
+    if is_spelled(scale.role, mark, printed) {
+      found.push(Stretch { inside, millimetres })
+      (inside, millimetres) = ([], 0.0)
+    } else {
+      inside.push(mark)
+    }
+  }
+
+  found
+}
+
+fn is_spelled(role: Role, mark: Mark, printed: [Words]) -> Bool {
+  text = numbers.write(mark.value)
+  printed.any(words => words.role == role and words.kind != :title and words.lines[0] == text)
+}
+
+fn has_room(chart: Chart, drawing: Drawing, role: Role, mark: Mark) -> Bool {
+  Bounds { left, top, right, bottom } = beside(role, :figure, mark).bounds()
+  pins = Handle.all.map(handle => bounds_round(chart.frame.handle_at(handle), handle_size))
+  taken = drawing.words.map(words => words.bounds()) + drawing.scales.flat_map(ink) + pins
+  area.left <= left
+    and right <= area.right
+    and area.top <= top
+    and bottom <= area.bottom
+    and taken.all(
+      box => box.right <= left or right <= box.left or box.bottom <= top or bottom <= box.top
+    )
+}
+
+fn expect_numbers_along(chart: Chart) {
+  drawing = Drawing(chart, titles)
+  for scale in drawing.scales {
+    for stretch in stretches_of(scale, drawing.words) {
+      with_room = stretch.inside.filter(mark => has_room(chart, drawing, scale.role, mark))
+      expect stretch.millimetres <= 25.001 or with_room.is_empty()
+    }
+  }
+}
+
+test "no scale of any form goes 25 mm without a number that there's room for" (
+  specimen: Specimen,
+  shape: Shape,
+  bend: Bend,
+  drags: List<Drag>,
+) {
+  nomogram = Nomogram(specimen.equation(), shape, bend)
+  expect_numbers_along(Chart { nomogram, frame: after_drags(drags) })
+}
+
+type Exponent = Int where -3 <= it <= 3 and it != 0
+type Decades = Int where 1 <= it <= 2
+
+test "nor does one that covers many powers of ten" (
+  exponents: (Exponent, Exponent),
+  decades: (Decades, Decades),
+  shape: Shape,
+  bend: Bend,
+  drags: List<Drag>,
+) {
+  equation = helpers.equation(
+    "w = a^({exponents.0}) b^({exponents.1})",
+    (0.3, F64.from_decimal(3, decades.0 - 1)),
+    (7.0, F64.from_decimal(7, decades.1)),
+  )
+
+  nomogram = Nomogram(equation, shape, bend)
+  expect_numbers_along(Chart { nomogram, frame: after_drags(drags) })
+}
