@@ -50,6 +50,11 @@ It's written in Stet, whose pages are experimental. It has only been tried in Ch
 - Only tested: that each end and title is marked essential and stays on the sheet, which ticks are
   offered a label, and that real text fits its box.
 
+**A scale never goes more than 25 mm without a number, where there's room to print one.** A stretch is
+*bare* if two neighboring labeled ticks are farther apart than that, along the scale on the A4 sheet.
+Each power of ten in it gets a label if there's room. Then rounder values get them first, until no
+part is bare or none of its ticks has room. This is only tested.
+
 **The printout states the likely reading error.** All of this is only tested, against figures that
 were worked out by hand and against a ruler that's moved in simulation. The ruler is taken to slip by
 0.2, 0.35 or 0.7 mm at each of the three scales, independently. The sheet gives the median error
@@ -63,6 +68,9 @@ over 15 by 15 readings, and that of the hardest among them. Neither is a limit o
 - A range is refused if the answer rises and then falls along it, or if it's under a hundred
   thousandth of the chart's height. Powers must be numbers, and there's no `sin` or `log`.
 - If a formula doesn't allow the chosen shape, another is drawn, and the choice is remembered.
+- In a bare stretch, −100 counts as a power of ten. A value is rounder if it has fewer figures, and
+  then if its last one is a 5, or else even. Of two that are as round, the more central is labeled.
+- A label stays on its ticks' side, so a scale that runs close beside another can still be bare.
 - The error is in percent, except for a plain sum or an answer that isn't always above zero.
 - An unfinished rule is saved as it's typed, and is never printed.
 - Undo is cleared when another tab changes the wall.
@@ -78,7 +86,7 @@ In site/src, the rules have no vars or views. A rule goes through them in this o
 | range, forms, equation | Round the ranges, and find the formula's form |
 | nomogram | Lay the scales out in a unit square |
 | frame, straightness | Map that square onto the sheet, and prove that lines stay straight |
-| ticks, chart, labels, drawing | Choose the ticks and labels |
+| ticks, chart, labels, stretches, drawing | Choose the ticks and labels |
 | accuracy, fit, ruler, wording | Estimate the error, lower it, and word the sheet's notes |
 
 `workshop` has the state, `sheet` draws what's printed, and `app` has the page.

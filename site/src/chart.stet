@@ -8,8 +8,9 @@ import ./ticks { Tick }
 
 pub data Chart { nomogram: Nomogram, frame: Frame }
 
-// A tick on the sheet. `outward` is the way that it points, with a length of 1.
-pub data Mark { tick: Tick, value: F64, point: Point, outward: Point }
+// A tick on the sheet. `outward` is the way that it points, with a length of 1, and `along` is the
+// length of its scale's line up to it.
+pub data Mark { tick: Tick, value: F64, point: Point, outward: Point, along: F64 }
 
 // The marks run from the lowest value to the highest, and the scale's line joins them.
 pub data Scale { key role: Role, marks: List<Mark> } where marks.size >= 2
@@ -29,10 +30,13 @@ pub fn Chart.scale(self, role: Role) -> Scale {
 
   points = chosen.map(tick => @point(role, range.value(tick.value)))
   side = if faces_left(@nomogram, role) == runs_up(@nomogram, role) { 1.0 } else { -1.0 }
+  var along = 0.0
   marks = List.filled_by(chosen.size, i => {
-    along = points[max(i - 1, 0)].direction_to(points[min(i + 1, points.size - 1)])
-    outward = Point { x: along.y, y: -along.x }.times(side)
-    Mark { tick: chosen[i], value: range.value(chosen[i].value), point: points[i], outward }
+    before = points[max(i - 1, 0)]
+    heading = before.direction_to(points[min(i + 1, points.size - 1)])
+    outward = Point { x: heading.y, y: -heading.x }.times(side)
+    along += before.distance_to(points[i])
+    Mark { tick: chosen[i], value: range.value(chosen[i].value), point: points[i], outward, along }
   })
 
   Scale { role, marks }

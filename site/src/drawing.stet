@@ -6,6 +6,7 @@ import ./geometry { Point }
 import ./labels { Bounds, Label, Space }
 import ./lettering
 import ./numbers
+import ./stretches { Stop }
 
 pub const figure_size = 34.0
 pub const title_size = 38.0
@@ -39,17 +40,29 @@ pub data Drawing { scales: List<Scale>, words: List<Words> }
 // `titles` has the lines that name each scale.
 pub fn Drawing.new(chart: Chart, titles: [List<Text>]) -> Drawing {
   scales = Role.all.map(role => chart.scale(role))
-  essential = scales.flat_map(ends) + scales.map(scale => title(scale, titles[Int(scale.role)]))
-  wanted = essential + figures(scales)
+  marks = scales.flat_map(scale => scale.marks)
+
+  // A label's id is its position here, which for a tick's label is also that of its mark.
+  wanted = scales.flat_map(tick_labels) + scales.map(scale => title(scale, titles[Int(scale.role)]))
   boxes = List.filled_by(wanted.size, id => Label { id, bounds: wanted[id].bounds() })
   handles = Handle.all.map(handle => bounds_round(chart.frame.handle_at(handle), handle_size))
   space = Space { area, ink: scales.flat_map(ink) + handles }
-  placed = labels.arrange(boxes[..essential.size], boxes[essential.size..], space)
+
+  // Ticks whose rows have room for labels come first, starting with the widest divisions.
+  essential = boxes.filter(box => wanted[box.id].kind != :figure)
+  roomy = boxes
+    .filter(box => wanted[box.id].kind == :figure and is_roomy(wanted[box.id], marks[box.id]))
+    .sorted_by(box => -marks[box.id].tick.room)
+  stops = List.filled_by(marks.size, id => stop_at(wanted[id].role, marks[id], boxes[id]))
+  placed = stretches.fill(labels.arrange(essential, roomy, space), stops, space)
   Drawing { scales, words: placed.map(label => wanted[label.id].moved_to(label.bounds)) }
 }
 
-fn ends(scale: Scale) -> List<Words> {
-  [scale.marks[0], scale.marks[scale.marks.size - 1]].map(mark => beside(scale.role, :end, mark))
+// The label that each tick would have.
+fn tick_labels(scale: Scale) -> List<Words> {
+  List.filled_by(scale.marks.size, i => {
+    beside(scale.role, if 0 < i < scale.marks.size - 1 { :figure } else { :end }, scale.marks[i])
+  })
 }
 
 // A title goes above the higher end of its scale, and clear of the handle there.
@@ -65,24 +78,17 @@ fn title(scale: Scale, lines: [Text]) -> Words {
   }
 }
 
-// The labels that could go between the ends, with those of the widest divisions first.
-fn figures(scales: [Scale]) -> List<Words> {
-  var found = List<(F64, Words)>()
-  for scale in scales {
-    for mark in scale.marks[1..scale.marks.size - 1] {
-      if mark.tick.room < figure_size * leading { continue }
-      words = beside(scale.role, :figure, mark)
-      if mark.tick.room >= room_needed(words, mark) { found.push((mark.tick.room, words)) }
-    }
-  }
-
-  found.sorted_by(((room, _)) => -room).map(((_, words)) => words)
+// Labels take more of a scale that runs across the sheet than of one that runs up it.
+fn is_roomy(words: Words, mark: Mark) -> Bool {
+  size = words.size()
+  needed = 1.05 * min(size.y / mark.outward.x.abs(), size.x / mark.outward.y.abs())
+  mark.tick.room >= max(needed, size.y)
 }
 
-// Labels take more of a scale that runs across the sheet than of one that runs up it.
-fn room_needed(words: Words, mark: Mark) -> F64 {
-  size = words.size()
-  1.05 * min(size.y / mark.outward.x.abs(), size.x / mark.outward.y.abs())
+fn stop_at(role: Role, mark: Mark, label: Label) -> Stop {
+  (digits, _) = mark.value.decimal_digits() else panic("a tick's value is finite")
+  micrometres = (100.0 * mark.along).round().to_int() else panic("a scale's length is finite")
+  Stop { role, along: micrometres, digits: digits.abs(), label }
 }
 
 fn beside(role: Role, kind: Kind, mark: Mark) -> Words {

@@ -37,7 +37,7 @@ fn Bounds.moved(self, x: Int, y: Int) -> Bounds {
   Bounds { left: @left + x, top: @top + y, right: @right + x, bottom: @bottom + y }
 }
 
-fn Space.allows(self, bounds: Bounds) -> Bool {
+pub fn Space.allows(self, bounds: Bounds) -> Bool {
   @area.left <= bounds.left
     and bounds.right <= @area.right
     and @area.top <= bounds.top
@@ -45,7 +45,7 @@ fn Space.allows(self, bounds: Bounds) -> Bool {
     and not @ink.any(mark => mark.overlaps(bounds))
 }
 
-fn is_clear_of(placed: [Label], bounds: Bounds) -> Bool {
+pub fn is_clear_of(placed: [Label], bounds: Bounds) -> Bool {
   placed.all(label => not label.bounds.overlaps(bounds))
 }
 

@@ -1,10 +1,10 @@
 import test_tabs { BrowserTab, css, open_tab }
 import ./reading_back { miss, strokes, tick_at }
 
-// These run from 10⁻⁸ to 10⁸.
+// These run from 10⁻⁸ to 10⁸. A test reads the narrow space in a number as a plain one.
 const powers_of_ten: List<Text> = [
   "1×10⁻⁸", "1×10⁻⁷", "1×10⁻⁶", "1×10⁻⁵", "0.0001", "0.001", "0.01", "0.1", "1",
-  "10", "100", "1000", "10\u{202f}000", "100\u{202f}000", "1×10⁶", "1×10⁷", "1×10⁸",
+  "10", "100", "1000", "10 000", "100 000", "1×10⁶", "1×10⁷", "1×10⁸",
 ]
 
 fn powers(lowest: Int, highest: Int) -> List<Text> { powers_of_ten[lowest + 8..highest + 9] }
@@ -43,22 +43,22 @@ fn labeled(low: Str, high: Str, between: [Text]) -> List<Text> {
 
 test "a spring's rate is labeled at each power of ten, and can be read" with test_tabs {
   tab = spring()
-  expect numbers_on(tab, "answer") == labeled("4.6×10⁻⁵", "7.7×10⁶", powers(-3, 6))
+  expect numbers_on(tab, "answer") == labeled("4.6×10⁻⁵", "7.7×10⁶", powers(-4, 6))
 
   // The ruler passes the tick for 20, which is 0.301 of the way from 10 to 100.
   twenty = tick_at(tab, "answer", "10").toward(tick_at(tab, "answer", "100"), 0.30103)
   expect miss(twenty, tick_at(tab, "first", "2"), tick_at(tab, "second", "20")) < 0.2
 
   ticks = strokes(tab, "[data-scale=answer] .ticks")
-  expect ticks.size == 68 and ticks.count(tick => tick[0].distance_to(tick[1]) > 29.0) == 12
+  expect ticks.size == 68 and ticks.count(tick => tick[0].distance_to(tick[1]) > 29.0) == 13
 }
 
 test "the board, the printout, the saved drawing and the wall agree" with test_tabs {
   tab = spring()
-  expected = labeled("4.6×10⁻⁵", "7.7×10⁶", powers(-3, 6))
+  expected = labeled("4.6×10⁻⁵", "7.7×10⁶", powers(-4, 6))
   tab.click("SVG")
   [file] = tab.downloads() else panic("there should be one download")
-  answer = file.text().split_text("data-scale=").list()[1]
+  answer = file.text().replace("\u{202f}", " ").split_text("data-scale=").list()[1]
   expect answer.split_text("class=\"label ").list().size - 1 == expected.size + 1
   expect expected.all(label => answer.contains(">{label}</text>"))
 
@@ -82,7 +82,7 @@ test "a scale that's cut short gets every power of ten, though one would do" wit
 
 test "a time constant is labeled over twelve decades" with test_tabs {
   tab = new_rule("t = R C", [("R", "100", "1e7"), ("C", "1e-10", "0.001")])
-  expect numbers_on(tab, "answer") == labeled("1×10⁻⁸", "10\u{202f}000", powers(-7, 3))
+  expect numbers_on(tab, "answer") == labeled("1×10⁻⁸", "10 000", powers(-7, 3))
 }
 
 test "a chart that's dragged shorter keeps its powers of ten" with test_tabs {
