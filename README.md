@@ -53,7 +53,13 @@ It's written in Stet, whose pages are experimental. It has only been tried in Ch
 **A scale never goes more than 25 mm without a number, where there's room to print one.** A stretch is
 *bare* if two neighboring labeled ticks are farther apart than that, along the scale on the A4 sheet.
 Each power of ten in it gets a label if there's room. Then rounder values get them first, until no
-part is bare or none of its ticks has room. This is only tested.
+part is bare or none of its ticks has room.
+- Proved, given each tick's distance along its scale, its figures and its label's box: a tick is left
+  in a bare stretch only if its label would hit another, a scale or a handle, or leave the chart's
+  area. That's also the only reason why a power of ten in a stretch that was bare has no label.
+  Labels are added only in bare stretches and where there's room, and none is moved or lost for them.
+- Only tested: those distances, figures and boxes, that rounder values come first, that an added
+  label's tick is long, and that the board, the wall, the printout and the SVG agree.
 
 **The printout states the likely reading error.** All of this is only tested, against figures that
 were worked out by hand and against a ruler that's moved in simulation. The ruler is taken to slip by

@@ -49,7 +49,7 @@ pub fn is_clear_of(placed: [Label], bounds: Bounds) -> Bool {
   placed.all(label => not label.bounds.overlaps(bounds))
 }
 
-spec fn are_apart(labels: [Label]) -> Bool {
+pub spec fn are_apart(labels: [Label]) -> Bool {
   every later in 0..labels.size {
     every earlier in 0..later { not labels[earlier].bounds.overlaps(labels[later].bounds) }
   }
