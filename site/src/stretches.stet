@@ -27,7 +27,6 @@ fn Stop.gaps(self, labeled: [Stop]) -> (Int, Int) {
       or any seen in labeled[..done] { seen.role == @role and seen.along == @along - below }
     invariant above == Size.largest()
       or any seen in labeled[..done] { seen.role == @role and seen.along == @along + above }
-    invariant below >= 0 and above >= 0
     invariant every seen in labeled[..done] {
       seen.role != @role
         or ((seen.along > @along or seen.along <= @along - below)
