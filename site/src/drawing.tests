@@ -153,6 +153,26 @@ fn expect_numbers_along(chart: Chart) {
       with_room = stretch.inside.filter(mark => has_room(chart, drawing, scale.role, mark))
       expect stretch.millimetres <= 25.001 or with_room.is_empty()
     }
+
+    expect_additions_as_called_for(chart, drawing, scale)
+  }
+}
+
+// Looks at the stretches that the ends and the roomy ticks' labels would leave by themselves.
+fn expect_additions_as_called_for(chart: Chart, drawing: Drawing, scale: Scale) {
+  roomy = scale.marks
+    .filter(mark => is_roomy(beside(scale.role, :figure, mark), mark))
+    .map(mark => numbers.write(mark.value))
+  for stretch in stretches_of(scale, drawing.words.filter(words => roomy.has(words.lines[0]))) {
+    for mark in stretch.inside {
+      is_added = is_spelled(scale.role, mark, drawing.words)
+      if stretch.millimetres < 24.999 { expect not is_added }
+
+      power = F64.from_decimal(1, mark.value.abs().log10().round().to_int_clamped(-99, 99))
+      if stretch.millimetres > 25.001 and mark.value.abs() == power {
+        expect is_added or not has_room(chart, drawing, scale.role, mark)
+      }
+    }
   }
 }
 
@@ -184,4 +204,13 @@ test "nor does one that covers many powers of ten" (
 
   nomogram = Nomogram(equation, shape, bend)
   expect_numbers_along(Chart { nomogram, frame: after_drags(drags) })
+}
+
+test "a tick's roundness goes by its figures, whatever its size or sign" {
+  nomogram = Nomogram(Specimen.sum.equation(), :straight, 100)
+  mark = Chart { nomogram, frame: frame.upright }.scale(:first).marks[0]
+  digits = [2500.0, -0.25, 0.001, -100.0, 0.0].map(
+    value => stop_at(:first, Mark { ..mark, value }, Label { id: 0, bounds: area }).digits
+  )
+  expect digits == [25, 25, 1, 1, 0]
 }

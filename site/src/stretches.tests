@@ -1,4 +1,5 @@
 import test_tabs { BrowserTab, css, open_tab }
+import ./labels { Bounds }
 import ./reading_back { miss, strokes, tick_at }
 
 // These run from 10⁻⁸ to 10⁸. A test reads the narrow space in a number as a plain one.
@@ -110,4 +111,42 @@ test "a chart with no bare stretch gets no more labels" with test_tabs {
   expect numbers_on(tab, "first")
     == labeled("0", "10", List.filled_by(19, i => "{F64(i + 1) / 2.0}"))
   expect numbers_on(tab, "second") == labeled("0", "30", List.filled_by(29, i => "{i + 1}"))
+}
+
+// Each tick is its digits and its place in millimetres, on an upright scale that has only its ends
+// labeled. This gives the digits of the labels that are added, in the order that they're taken.
+fn added_to(ticks: [(Size, F64)], ink: List<Bounds> = []) -> List<Size> {
+  stops = List.filled_by(ticks.size, id => {
+    (digits, millimetres) = ticks[id]
+    along = (millimetres * 1000.0).round().to_int_clamped()
+    bounds = Bounds { left: 0, top: along / 100, right: 60, bottom: along / 100 + 40 }
+    Stop { role: :first, along, digits, label: Label { id, bounds } }
+  })
+
+  space = Space { area: Bounds { left: 0, top: 0, right: 100, bottom: 2000 }, ink }
+  placed = fill([stops[0].label, stops[stops.size - 1].label], stops, space)
+  placed[2..].map(label => stops[label.id].digits)
+}
+
+test "a stretch is bare only if it's over 25 mm" {
+  expect added_to([(9, 0.0), (1, 12.0), (2, 25.0)]).is_empty()
+  expect added_to([(9, 0.0), (1, 12.0), (2, 25.001)]) == [1]
+}
+
+test "rounder values are taken first, even if another is nearer the middle" {
+  for (rounder, other) in [(0, 5), (5, 4), (4, 3), (3, 25), (25, 24), (24, 21), (21, 205)] {
+    expect added_to([(9, 0.0), (other, 15.0), (rounder, 22.0), (9, 30.0)]) == [rounder]
+  }
+}
+
+test "labels are added until no part is bare, and then no more" {
+  expect added_to([(4, 0.0), (5, 10.0), (6, 20.0), (7, 30.0), (8, 40.0), (9, 50.0)]) == [5, 6, 8]
+  expect added_to([(5, 0.0), (6, 10.0), (7, 16.0), (8, 21.0), (9, 30.0)]) == [6]
+}
+
+test "a tick with no room gives way to one that's less round" {
+  ticks: List<(Size, F64)> = [(8, 0.0), (9, 10.0), (1, 20.0), (2, 30.0)]
+  expect added_to(ticks) == [1]
+  expect added_to(ticks, ink: [Bounds { left: 0, top: 210, right: 9, bottom: 220 }]) == [9]
+  expect added_to(ticks, ink: [Bounds { left: 0, top: 100, right: 9, bottom: 220 }]).is_empty()
 }
