@@ -54,12 +54,7 @@ test "however it's dragged, each scale keeps its title and its ends, and nothing
   }
 }
 
-test "on the paper, ticks are apart and never turn back" (
-  specimen: Specimen,
-  shape: Shape,
-  role: Role,
-  drags: List<Drag>,
-) {
+fn expect_ticks_in_order(specimen: Specimen, shape: Shape, role: Role, drags: [Drag]) {
   chart = Chart { nomogram: Nomogram(specimen.equation(), shape, 100), frame: after_drags(drags) }
   marks = chart.scale(role).marks
   for i in 1..marks.size - 1 {
@@ -68,9 +63,29 @@ test "on the paper, ticks are apart and never turn back" (
     expect before.length() >= ticks.least_gap and after.length() >= ticks.least_gap
     expect marks[i - 1].value < marks[i].value < marks[i + 1].value
 
-    // A squeezed ellipse can turn a sharp corner, so only a straight scale has to keep its heading.
-    if shape != :circular { expect before.dot(after) > 0.0 }
+    // A squeezed curve can turn a sharp corner, so only a straight scale has to keep its heading.
+    // The mix's curve has to keep crossing the frame from its left side toward its right.
+    if specimen == :mix and role == :second {
+      across = marks[i - 1..i + 2].map(mark => chart.nomogram.spot(role, mark.value).x)
+      expect across[0] < across[1] < across[2]
+    } else if shape != :circular {
+      expect before.dot(after) > 0.0
+    }
   }
+}
+
+test "on the paper, ticks are apart and never turn back" (
+  specimen: Specimen,
+  shape: Shape,
+  role: Role,
+  drags: List<Drag>,
+) {
+  expect_ticks_in_order(specimen, shape, role, drags)
+}
+
+test "ticks stay in order on a curve that's squeezed into a hairpin" {
+  drags = [Drag { handle: :bottom_left, x: 128, y: 0 }, Drag { handle: :top_right, x: 104, y: 190 }]
+  expect_ticks_in_order(:mix, :slanted, :second, drags)
 }
 
 test "titles stay on the sheet when three scales end in one corner" {
