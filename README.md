@@ -50,16 +50,17 @@ It's written in Stet, whose pages are experimental. It has only been tried in Ch
 - Only tested: that each end and title is marked essential and stays on the sheet, which ticks are
   offered a label, and that real text fits its box.
 
-**A scale never goes more than 25 mm without a number, where there's room to print one.** A stretch is
-*bare* if two neighboring labeled ticks are farther apart than that, along the scale on the A4 sheet.
-Each power of ten in it gets a label if there's room. Then rounder values get them first, until no
-part is bare or none of its ticks has room.
+**A scale never goes more than 25 mm without a number, where there's room to print one.** A stretch
+is *bare* if two neighboring labeled ticks are farther apart than that, along the scale on the A4
+sheet. Each tick at a power of ten in it gets a label if there's room. Then rounder values get them
+first, until no part is bare or none of its ticks has room.
 - Proved, given each tick's distance along its scale, its figures and its label's box: a tick is left
   in a bare stretch only if its label would hit another, a scale or a handle, or leave the chart's
   area. That's also the only reason why a power of ten in a stretch that was bare has no label.
   Labels are added only in bare stretches and where there's room, and none is moved or lost for them.
-- Only tested: those distances, figures and boxes, that rounder values come first, that an added
-  label's tick is long, and that the board, the wall, the printout and the SVG agree.
+- Only tested: those distances, figures and boxes, that rounder values come first and no more are
+  added than it takes, that an added label's tick is long, and that the board, the wall, the printout
+  and the SVG agree.
 
 **The printout states the likely reading error.** All of this is only tested, against figures that
 were worked out by hand and against a ruler that's moved in simulation. The ruler is taken to slip by
@@ -77,6 +78,8 @@ over 15 by 15 readings, and that of the hardest among them. Neither is a limit o
 - In a bare stretch, −100 counts as a power of ten. A value is rounder if it has fewer figures, and
   then if its last one is a 5, or else even. Of two that are as round, the more central is labeled.
 - A label stays on its ticks' side, so a scale that runs close beside another can still be bare.
+- For finding room, a scale is a 2 mm box round each of its ticks. So the corner of a label's box can
+  touch a slanting line between two ticks.
 - The error is in percent, except for a plain sum or an answer that isn't always above zero.
 - An unfinished rule is saved as it's typed, and is never printed.
 - Undo is cleared when another tab changes the wall.
