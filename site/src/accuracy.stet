@@ -46,15 +46,15 @@ pub fn is_in_percent(equation: Equation) -> Bool {
 // difference between their values. None of this depends on the frame, so it can be tried in many.
 pub type Trial { first: Spot, second: Spot, answer: Spot, below: Spot, above: Spot, change: F64 }
 
-fn Trial.new(nomogram: Nomogram, first: F64, second: F64, answer: F64, reach: F64) -> Trial {
+fn Trial.new(nomogram: Nomogram, first: F64, second: F64, answer: F64, reach: F64) -> Trial? {
   span = nomogram.equation.span(:answer)
   (below, above) = (max(answer - reach, span.low), min(answer + reach, span.high))
   Trial {
-    first: nomogram.spot(:first, first),
-    second: nomogram.spot(:second, second),
-    answer: nomogram.spot(:answer, answer),
-    below: nomogram.spot(:answer, below),
-    above: nomogram.spot(:answer, above),
+    first: try nomogram.spot(:first, first),
+    second: try nomogram.spot(:second, second),
+    answer: try nomogram.spot(:answer, answer),
+    below: try nomogram.spot(:answer, below),
+    above: try nomogram.spot(:answer, above),
     change: above - below,
   }
 }
@@ -88,18 +88,19 @@ pub fn trials(nomogram: Nomogram, spans: (Span, Span), count: Size) -> List<Tria
   })
 }
 
-// The likely error of one reading, or none if its answer is off the scale.
+// The likely error of one reading, or none if one of its values isn't on its scale.
 pub fn error_at(chart: Chart, first: F64, second: F64, reader: Reader) -> F64? {
   Chart { nomogram, frame } = chart
   answer = try nomogram.equation.answer_on_scale(first, second)
   size = yardstick(nomogram.equation, answer)
-  var error = reader.slip() * Trial(nomogram, first, second, answer, hair * size).error(frame)
+  var error = reader.slip() * (try Trial(nomogram, first, second, answer, hair * size)).error(frame)
 
   // A scale isn't even over a large error. At the 0 of a scale of squares it has no length at all.
   // So then the scale is measured over a stretch that's as long as the error itself.
   if error > 0.05 * size {
     error = own_size(Span { low: hair * size, high: chart.span(:answer).width() }, reach => {
-      reader.slip() * Trial(nomogram, first, second, answer, reach).error(frame)
+      trial = Trial(nomogram, first, second, answer, reach) else return F64.infinity()
+      reader.slip() * trial.error(frame)
     })
   }
 

@@ -1,7 +1,7 @@
 import ./equation { Limits }
 import ./frame
 import ./geometry { Point }
-import ./helpers { Specimen }
+import ./helpers { Specimen, point_of }
 import ./nomogram { Shape }
 
 fn upright_chart(equation: Equation) -> Chart {
@@ -48,10 +48,10 @@ test "the error at the zero of a scale of squares is finite" {
 // The value at which a line through two points crosses the answer's scale, found by bisection.
 fn reading(chart: Chart, from: Point, to: Point, near: F64) -> F64 {
   var low = near * 0.98, high = near * 1.02
-  low_side = chart.point(:answer, low).minus(from).cross(to.minus(from)) > 0.0
+  low_side = point_of(chart, :answer, low).minus(from).cross(to.minus(from)) > 0.0
   for _ in 0..50 {
     middle = (low + high) / 2.0
-    side = chart.point(:answer, middle).minus(from).cross(to.minus(from)) > 0.0
+    side = point_of(chart, :answer, middle).minus(from).cross(to.minus(from)) > 0.0
     if side == low_side { low = middle } else { high = middle }
   }
 
@@ -62,7 +62,7 @@ test "the estimate agrees with moving a ruler by hand" (shape: Shape, x: u8, y: 
   frame =
     frame.upright.dragged(:top_left, Point { x: 200.0 + F64(x) * 2.0, y: 480.0 + F64(y) * 2.0 })
   chart = Chart { nomogram: Nomogram(Specimen.cut_short.equation(), shape, 100), frame }
-  (first, second) = (chart.point(:first, 30.0), chart.point(:second, 20.0))
+  (first, second) = (point_of(chart, :first, 30.0), point_of(chart, :second, 20.0))
   answer = Specimen.cut_short.answer(30.0, 20.0)
   along = first.direction_to(second)
   nudge = Point { x: along.y, y: -along.x }.times(0.001)

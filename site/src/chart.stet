@@ -16,19 +16,18 @@ pub data Mark { tick: Tick, value: F64, point: Point, outward: Point, along: F64
 pub data Scale { key role: Role, marks: List<Mark> } where marks.size >= 2
 
 // Everything that stands for a value is drawn by this: ticks, labels and the ruler.
-pub fn Chart.point(self, role: Role, value: F64) -> Point {
-  @frame.place(@nomogram.spot(role, value))
+pub fn Chart.point(self, role: Role, value: F64) -> Point? {
+  @frame.place(try @nomogram.spot(role, value))
 }
 
 pub fn Chart.span(self, role: Role) -> Span { @nomogram.equation.span(role) }
 
 pub fn Chart.scale(self, role: Role) -> Scale {
   range = @nomogram.equation.range(role)
-  chosen = ticks.choose(range, (from, to) => {
-    @point(role, range.value(from)).distance_to(@point(role, range.value(to)))
-  })
-
-  points = chosen.map(tick => @point(role, range.value(tick.value)))
+  chosen =
+    ticks.choose(range, (from, to) => @gap(role, range.value(from), range.value(to)) else 0.0)
+  points =
+    chosen.map(tick => @point(role, range.value(tick.value)) else panic("a tick has a place"))
   side = if faces_left(@nomogram, role) == runs_up(@nomogram, role) { 1.0 } else { -1.0 }
   var along = 0.0
   marks = List.filled_by(chosen.size, i => {
@@ -42,15 +41,23 @@ pub fn Chart.scale(self, role: Role) -> Scale {
   Scale { role, marks }
 }
 
+// How far apart two values are drawn. A value that has no place has no room for a tick.
+fn Chart.gap(self, role: Role, from: F64, to: F64) -> F64? {
+  (try @point(role, from)).distance_to(try @point(role, to))
+}
+
 fn runs_up(nomogram: Nomogram, role: Role) -> Bool {
   Span { low, high } = nomogram.equation.span(role)
-  nomogram.spot(role, high).y > nomogram.spot(role, low).y
+  (some(start), some(end)) =
+    (nomogram.spot(role, low), nomogram.spot(role, high)) else panic("a scale's ends have places")
+  end.y > start.y
 }
 
 // The outer scales face away from the chart, and the middle one faces its wider side.
 fn faces_left(nomogram: Nomogram, role: Role) -> Bool {
   across = Role.all.map(each => {
-    nomogram.equation.span(each).samples(5).sum(value => nomogram.spot(each, value).x)
+    spots = nomogram.equation.span(each).samples(5).filter_map(value => nomogram.spot(each, value))
+    spots.sum(spot => spot.x) / F64(spots.size)
   })
 
   (x, outer) = (across[Int(role)], Span.over(across))
@@ -59,7 +66,12 @@ fn faces_left(nomogram: Nomogram, role: Role) -> Bool {
 
 // A line along the ticks of one part of a scale.
 pub fn Chart.band(self, scale: Scale, part: Span) -> List<Point> {
-  inside = scale.marks.filter(mark => part.low < mark.value < part.high)
-  (low, high) = (@point(scale.role, part.low), @point(scale.role, part.high))
-  [low] + inside.map(mark => mark.point) + [high]
+  var points = List<Point>()
+  if @point(scale.role, part.low) is some(low) { points.push(low) }
+  for mark in scale.marks {
+    if part.low < mark.value < part.high { points.push(mark.point) }
+  }
+
+  if @point(scale.role, part.high) is some(high) { points.push(high) }
+  points
 }

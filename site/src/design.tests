@@ -1,6 +1,6 @@
 import ./accuracy { Reader }
 import ./drawing { Drawing }
-import ./helpers { Drag, after_drags }
+import ./helpers { Drag, after_drags, point_of }
 import ./nomogram { Shape }
 import ./samples
 import ./wording
@@ -85,8 +85,9 @@ test "any formula is either refused, or drawn with its answers in line" (
 
   for (a, b) in forms.grid(design.useful.0, design.useful.1, 6) {
     answer = design.equation().answer_on_scale(a, b) else continue
-    (first, second) = (design.chart.point(:first, a), design.chart.point(:second, b))
-    (to_second, to_answer) = (second.minus(first), design.chart.point(:answer, answer).minus(first))
+    (first, second) = (point_of(design.chart, :first, a), point_of(design.chart, :second, b))
+    (to_second, to_answer) =
+      (second.minus(first), point_of(design.chart, :answer, answer).minus(first))
     longest = max(to_second.length(), to_answer.length())
     expect to_second.cross(to_answer).abs() <= 0.1 * longest
   }

@@ -1,6 +1,6 @@
 import ./equation { Limits }
 import ./frame
-import ./helpers { Drag, Specimen, after_drags }
+import ./helpers { Drag, Specimen, after_drags, spot_of }
 import ./nomogram { Bend, Nomogram, Shape }
 import ./ticks
 
@@ -66,7 +66,7 @@ fn expect_ticks_in_order(specimen: Specimen, shape: Shape, role: Role, drags: [D
     // A squeezed curve can turn a sharp corner, so only a straight scale has to keep its heading.
     // The mix's curve has to keep crossing the frame from its left side toward its right.
     if specimen == :mix and role == :second {
-      across = marks[i - 1..i + 2].map(mark => chart.nomogram.spot(role, mark.value).x)
+      across = marks[i - 1..i + 2].map(mark => spot_of(chart.nomogram, role, mark.value).x)
       expect across[0] < across[1] < across[2]
     } else if shape != :circular {
       expect before.dot(after) > 0.0

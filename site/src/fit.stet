@@ -2,6 +2,7 @@
 import ./accuracy { Reader, Trial }
 import ./chart { Chart }
 import ./design { Design }
+import ./expression { Role }
 import ./frame { Corner, Frame, Handle, upright }
 import ./geometry { Point, Spot }
 
@@ -37,10 +38,9 @@ fn Goal.new(design: Design) -> Goal {
   Goal {
     useful: accuracy.trials(nomogram, design.useful, 7),
     whole: accuracy.trials(nomogram, design.whole(), 5),
-    lengths: [
-      (nomogram.spot(:first, first.low), nomogram.spot(:first, first.high)),
-      (nomogram.spot(:second, second.low), nomogram.spot(:second, second.high)),
-    ],
+    lengths: [(Role.first, first), (Role.second, second)].filter_map(((role, span)) => {
+      (try nomogram.spot(role, span.low), try nomogram.spot(role, span.high))
+    }),
   }
 }
 

@@ -1,8 +1,11 @@
 import math
+import ./chart { Chart }
 import ./equation { Equation, Limits }
+import ./expression { Role }
 import ./formula
 import ./frame { Frame, Handle, upright }
-import ./geometry { Point }
+import ./geometry { Point, Spot }
+import ./nomogram { Nomogram }
 import ./range { Span }
 
 // Any frame that someone could reach, from a list of drags. The targets go past the sheet's edges.
@@ -15,6 +18,15 @@ pub fn after_drags(drags: [Drag]) -> Frame {
   }
 
   frame
+}
+
+// These two fail the test if the value has no place.
+pub fn spot_of(nomogram: Nomogram, role: Role, value: F64) -> Spot {
+  nomogram.spot(role, value) else panic("{value} has no spot")
+}
+
+pub fn point_of(chart: Chart, role: Role, value: F64) -> Point {
+  chart.point(role, value) else panic("{value} has no point")
 }
 
 pub fn equation(

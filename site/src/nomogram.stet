@@ -6,6 +6,7 @@ import ./expression { Role }
 import ./forms { Slant, Sum }
 import ./frame
 import ./geometry { Point, Spot, between }
+import ./problem { Problem }
 import ./range { Span }
 
 pub table Shape | label: Str {
@@ -58,7 +59,16 @@ pub fn Nomogram.new(equation: Equation, shape: Shape, bend: Bend) -> Nomogram {
   }
 
   spare = max(height - drawn.width(), 0.0) / 2.0
-  Nomogram { equation, layout, heights: Span { low: drawn.low - spare, high: drawn.high + spare } }
+  heights = Span { low: drawn.low - spare, high: drawn.high + spare }
+  nomogram = Nomogram { equation, layout, heights }
+  for role in Role.all {
+    Span { low, high } = equation.span(role)
+    if nomogram.spot(role, low) is none or nomogram.spot(role, high) is none {
+      fail Problem("This formula can’t be drawn truly over these ranges. Narrow them.")
+    }
+  }
+
+  nomogram
 }
 
 pub fn Nomogram.shape(self) -> Shape {
@@ -69,15 +79,15 @@ pub fn Nomogram.shape(self) -> Shape {
   }
 }
 
-// Where a value is. One that's off its scale may be held at the edge of the square.
-pub fn Nomogram.spot(self, role: Role, value: F64) -> Spot {
+// Where a value is, or none if it has no place in the square, as 1 hasn't in (r^5 - 1)/(r - 1).
+// Moving such a value to the edge would take it off its line.
+pub fn Nomogram.spot(self, role: Role, value: F64) -> Spot? {
   point = @layout.point(role, value)
-  Spot { x: inset(point.x), y: inset(@heights.share(point.y)) }
+  (x, y) = (inset(point.x), inset(@heights.share(point.y)))
+  if 0.0 <= x <= 1.0 and 0.0 <= y <= 1.0 { Spot { x, y } } else { none }
 }
 
-fn inset(share: F64) -> F64 {
-  between(margin, 1.0 - margin, share).max_ignoring_nan(0.0).min_ignoring_nan(1.0)
-}
+fn inset(share: F64) -> F64 { between(margin, 1.0 - margin, share) }
 
 fn Layout.point(self, role: Role, value: F64) -> Point {
   match self {

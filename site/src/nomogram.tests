@@ -1,5 +1,5 @@
 import ./forms
-import ./helpers { Drag, Specimen, after_drags, equation }
+import ./helpers { Drag, Specimen, after_drags, equation, spot_of }
 
 // This is the hypothesis of `lines_stay_straight`, which then covers every frame.
 fn is_between(middle: Spot, from: Spot, to: Spot) -> Bool {
@@ -12,8 +12,11 @@ fn is_between(middle: Spot, from: Spot, to: Spot) -> Bool {
 }
 
 fn are_in_line(nomogram: Nomogram, answer: F64, first: F64, second: F64) -> Bool {
-  (a, b, c) =
-    (nomogram.spot(:answer, answer), nomogram.spot(:first, first), nomogram.spot(:second, second))
+  (a, b, c) = (
+    spot_of(nomogram, :answer, answer),
+    spot_of(nomogram, :first, first),
+    spot_of(nomogram, :second, second),
+  )
   is_between(a, b, c) or is_between(b, a, c) or is_between(c, a, b)
 }
 
@@ -60,9 +63,9 @@ test "a wrong answer isn't in line" {
 
 test "they're still in line on the sheet, after any drags" (shape: Shape, drags: List<Drag>) {
   (nomogram, frame) = (Nomogram(Specimen.product.equation(), shape, 100), after_drags(drags))
-  answer = frame.place(nomogram.spot(:answer, 600.0))
-  first = frame.place(nomogram.spot(:first, 20.0))
-  second = frame.place(nomogram.spot(:second, 4.0))
+  answer = frame.place(spot_of(nomogram, :answer, 600.0))
+  first = frame.place(spot_of(nomogram, :first, 20.0))
+  second = frame.place(spot_of(nomogram, :second, 4.0))
   expect answer.minus(first).cross(first.direction_to(second)).abs() < 1e-6
 }
 
@@ -71,7 +74,7 @@ test "at full bend, both inputs are on one true circle" {
   nomogram = Nomogram(equation, :circular, 100)
   for role in [Role.first, Role.second] {
     for value in equation.span(role).samples(9) {
-      point = frame.upright.place(nomogram.spot(role, value))
+      point = frame.upright.place(spot_of(nomogram, role, value))
       expect point.distance_to(Point { x: 950.0, y: 1310.0 }).is_near(690.0 * 0.99, 1.0)
     }
   }
@@ -81,4 +84,16 @@ test "a shape that the formula doesn't allow gives way to one that it does" {
   expect Nomogram(Specimen.mix.equation(), :circular, 100).shape() == :slanted
   expect Nomogram(Specimen.sum.equation(), :slanted, 100).shape() == :straight
   expect Shape.all.all(shape => is_allowed(shape, Specimen.product.equation()))
+}
+
+test "a value at which the formula gives no number, or runs off the chart, has no spot" {
+  hole = equation("S = a (r^5 - 1)/(r - 1)", (1.0, 10.0), (0.5, 3.0))
+  pole = equation("w = a + b + 0.0001/(b - 5)", (1.0, 10.0), (1.0, 10.0))
+  for shape in Shape.all {
+    expect [0.99, 1.0, 1.01].map(r => Nomogram(hole, shape, 100).spot(:second, r) is none)
+      == [false, true, false]
+    expect Nomogram(pole, shape, 100).spot(:second, 5.0) is none
+  }
+
+  expect Nomogram(pole, :straight, 100).spot(:second, 5.00001) is none
 }

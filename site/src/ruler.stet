@@ -6,11 +6,17 @@ import ./numbers
 import ./range { Span }
 
 // `answer` comes from the formula and not from the drawing. It's none if it's off its scale.
-pub data Ruler { first: F64, second: F64, answer: F64? }
+pub data Ruler { first: F64, second: F64, answer: F64?, at_first: Point, at_second: Point }
 
 pub fn Ruler.of(design: Design) -> Ruler? {
   (first, second) = (try crossing(design, :first), try crossing(design, :second))
-  Ruler { first, second, answer: design.equation().answer_on_scale(first, second) }
+  Ruler {
+    first,
+    second,
+    answer: design.equation().answer_on_scale(first, second),
+    at_first: try design.chart.point(:first, first),
+    at_second: try design.chart.point(:second, second),
+  }
 }
 
 // Where the ruler crosses an input's scale, or none if what was typed isn't on it.
@@ -33,6 +39,10 @@ pub fn Ruler.value(self, role: Role) -> F64? {
   }
 }
 
+pub fn Ruler.point(self, design: Design, role: Role) -> Point? {
+  design.chart.point(role, try @value(role))
+}
+
 // A narrow scale, such as 99.5 to 99.9, needs more figures than a wide one.
 pub fn rounded(value: F64, span: Span, figures: Int) -> F64 {
   numbers.rounded(
@@ -43,9 +53,8 @@ pub fn rounded(value: F64, span: Span, figures: Int) -> F64 {
 
 // The ruler's ends on the sheet, which reach a little past the outer scales.
 pub fn Ruler.ends(self, design: Design, overhang: F64) -> (Point, Point) {
-  start = design.chart.point(:first, @first)
-  along = start.direction_to(design.chart.point(:second, @second))
-  points = Role.all.filter_map(role => @value(role).map(value => design.chart.point(role, value)))
+  (start, along) = (@at_first, @at_first.direction_to(@at_second))
+  points = Role.all.filter_map(role => @point(design, role))
   reach = Span.over(points.map(point => point.minus(start).dot(along)))
   (start.plus(along.times(reach.low - overhang)), start.plus(along.times(reach.high + overhang)))
 }
@@ -60,7 +69,7 @@ fn Ruler.stops(self, design: Design, pin: Role) -> List<(F64, Point)> {
   design.chart.scale(input_set_by(pin)).marks.filter_map(mark => {
     if pin != :answer { return (mark.value, mark.point) }
     answer = try design.equation().answer_on_scale(@first, mark.value)
-    (mark.value, design.chart.point(:answer, answer))
+    (mark.value, try design.chart.point(:answer, answer))
   })
 }
 
@@ -71,7 +80,7 @@ pub fn Ruler.pulled(self, design: Design, pin: Role, place: Point) -> F64? {
 
 // The value of its input that moves a pin to its next stop in a direction, if there's one.
 pub fn Ruler.stepped(self, design: Design, pin: Role, direction: Point) -> F64? {
-  here = design.chart.point(pin, try @value(pin))
+  here = try @point(design, pin)
   ahead = @stops(design, pin).filter(((_, point)) => point.minus(here).dot(direction) > 0.01)
   ahead.min_by(((_, point)) => point.distance_to(here)).map(stop => stop.0)
 }

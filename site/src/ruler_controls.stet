@@ -19,11 +19,11 @@ pub view RulerOnSheet(design: Design) {
     <path class="ruler" d={ink.path_through([from, to])}/>
   </svg>
   for role in Role.all {
-    reading = laid.value(role) else continue
+    point = laid.point(design, role) else continue
     <Pin
       class="marker scale-{role.name}"
       aria-label="Ruler at {design.quantity(role).symbol}"
-      at={design.chart.point(role, reading)}
+      at={point}
       on.drag={pull(design, laid, role, value)}
       on.arrow={step(design, laid, role, value)}
     />
@@ -65,8 +65,14 @@ pub view RulerPanel(design: Design) {
 }
 
 view Reading(design: Design) {
-  for input in inputs if ruler.crossing(design, input) is none {
-    "{design.quantity(input).symbol} has to be a number from {design.chart.span(input).text()}. "
+  for input in inputs {
+    symbol = design.quantity(input).symbol
+    match ruler.crossing(design, input) {
+      none => "{symbol} has to be a number from {design.chart.span(input).text()}. "
+      some(value) => if design.chart.point(input, value) is none {
+        "The formula has no place for {symbol} = {numbers.write(value)}. "
+      }
+    }
   }
 
   laid = Ruler.of(design) else return

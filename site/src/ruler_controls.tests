@@ -67,3 +67,18 @@ test "the arrow keys move the ruler a tick at a time" {
   tab.press_in("Ruler at D", "up")
   expect tab.value("D on the ruler") == "15.5"
 }
+
+test "a value that has no place gets no tick, and the ruler can't be laid on it" {
+  tab = open_tab("/")
+  tab.type("Formula", "S = a (r^5 - 1)/(r - 1)")
+  tab.type("Lowest r", "0.5")
+  tab.type("Highest r", "3")
+  tab.click("Straight")
+  heights = strokes(tab, "[data-scale=second] .spine")[0].map(point => point.y)
+  expect heights == heights.sorted().reversed()
+  expect not tab.texts(css(".mat [data-scale=second] .label")).has("1")
+
+  tab.type("r on the ruler", "1")
+  expect tab.texts(css(".reading")) == ["The formula has no place for r = 1."]
+  expect tab.count(css(".mat :is(.example, .example-line, .marker)")) == 0
+}
