@@ -23,9 +23,8 @@ pub fn Chart.point(self, role: Role, value: F64) -> Point? {
 pub fn Chart.span(self, role: Role) -> Span { @nomogram.equation.span(role) }
 
 pub fn Chart.scale(self, role: Role) -> Scale {
-  range = @nomogram.equation.range(role)
-  chosen =
-    ticks.choose(range, (from, to) => @gap(role, range.value(from), range.value(to)) else 0.0)
+  (range, swing) = (@nomogram.equation.range(role), @swing(role))
+  chosen = ticks.choose(range, (from, to) => @room(role, swing, range.value(from), range.value(to)))
   points =
     chosen.map(tick => @point(role, range.value(tick.value)) else panic("a tick has a place"))
   side = if faces_left(@nomogram, role) == runs_up(@nomogram, role) { 1.0 } else { -1.0 }
@@ -41,15 +40,33 @@ pub fn Chart.scale(self, role: Role) -> Scale {
   Scale { role, marks }
 }
 
-// How far apart two values are drawn. A value that has no place has no room for a tick.
-fn Chart.gap(self, role: Role, from: F64, to: F64) -> F64? {
-  (try @point(role, from)).distance_to(try @point(role, to))
+// A ruler that's held at `pivot`, and swung along a scale from its `start` to its `end`. That puts
+// the points of any curve in order, even a hairpin's.
+data Swing { pivot: Point, start: Point, end: Point }
+
+fn Chart.swing(self, role: Role) -> Swing {
+  (start, end) = @nomogram.ends(role)
+  Swing {
+    pivot: @frame.place(@nomogram.pivot(role)),
+    start: @frame.place(start),
+    end: @frame.place(end),
+  }
+}
+
+fn Swing.meets_in_order(self, first: Point, second: Point) -> Bool {
+  @turn(first, second) * @turn(@start, @end) > 0.0
+}
+
+fn Swing.turn(self, from: Point, to: Point) -> F64 { from.minus(@pivot).cross(to.minus(@pivot)) }
+
+// The room for ticks from one value up to another. There's none unless both have places, in order.
+fn Chart.room(self, role: Role, swing: Swing, from: F64, to: F64) -> F64 {
+  (some(low), some(high)) = (@point(role, from), @point(role, to)) else return 0.0
+  if swing.meets_in_order(low, high) { low.distance_to(high) } else { 0.0 }
 }
 
 fn runs_up(nomogram: Nomogram, role: Role) -> Bool {
-  Span { low, high } = nomogram.equation.span(role)
-  (some(start), some(end)) =
-    (nomogram.spot(role, low), nomogram.spot(role, high)) else panic("a scale's ends have places")
+  (start, end) = nomogram.ends(role)
   end.y > start.y
 }
 

@@ -1,6 +1,6 @@
 import ./equation { Limits }
 import ./frame
-import ./helpers { Drag, Specimen, after_drags, spot_of }
+import ./helpers { Drag, Specimen, after_drags, point_of, spot_of }
 import ./nomogram { Bend, Nomogram, Shape }
 import ./ticks
 
@@ -54,9 +54,44 @@ test "however it's dragged, each scale keeps its title and its ends, and nothing
   }
 }
 
-fn expect_ticks_in_order(specimen: Specimen, shape: Shape, role: Role, drags: [Drag]) {
-  chart = Chart { nomogram: Nomogram(specimen.equation(), shape, 100), frame: after_drags(drags) }
+// Whether a ruler that's swung one way about `pivot` meets the points in order. A curve may turn as
+// sharply as it likes, but it can't pass if it doubles back along itself.
+fn are_swept_in_order(points: [Point], pivot: Point) -> Bool {
+  rays = points.map(point => point.minus(pivot))
+  way = rays[0].cross(rays[rays.size - 1]).sign()
+  every later in 0..rays.size {
+    every earlier in 0..later { way * rays[earlier].cross(rays[later]) > 0.0 }
+  }
+}
+
+test "a hairpin is in order, but not if two of its ticks are swapped" {
+  hairpin =
+    [(0.0, 0.0), (9.0, 1.0), (10.0, 2.0), (9.0, 3.0), (0.0, 4.0)].map(((x, y)) => Point { x, y })
+  pivot = Point { x: 20.0, y: 2.0 }
+  expect are_swept_in_order(hairpin, pivot) and are_swept_in_order(hairpin.reversed(), pivot)
+  for i in 1..hairpin.size {
+    var swapped = copy hairpin
+    swapped.swap(i - 1, i)
+    expect not are_swept_in_order(swapped, pivot)
+  }
+}
+
+fn expect_ticks_in_order(specimen: Specimen, shape: Shape, bend: Bend, role: Role, drags: [Drag]) {
+  chart = Chart { nomogram: Nomogram(specimen.equation(), shape, bend), frame: after_drags(drags) }
   marks = chart.scale(role).marks
+  for other in Role.all.filter(other => other != role) {
+    for share in [0.2, 0.5, 0.9] {
+      pivot = point_of(chart, other, chart.span(other).at(share))
+      expect are_swept_in_order(marks.map(mark => mark.point), pivot)
+    }
+  }
+
+  // A tick that's out of order is left out, which mustn't hide a scale that's laid out wrongly.
+  range = chart.nomogram.equation.range(role)
+  expect marks.map(mark => mark.tick) == ticks.choose(range, (from, to) => {
+    point_of(chart, role, range.value(from)).distance_to(point_of(chart, role, range.value(to)))
+  })
+
   for i in 1..marks.size - 1 {
     (before, after) =
       (marks[i].point.minus(marks[i - 1].point), marks[i + 1].point.minus(marks[i].point))
@@ -77,15 +112,26 @@ fn expect_ticks_in_order(specimen: Specimen, shape: Shape, role: Role, drags: [D
 test "on the paper, ticks are apart and never turn back" (
   specimen: Specimen,
   shape: Shape,
+  bend: Bend,
   role: Role,
   drags: List<Drag>,
 ) {
-  expect_ticks_in_order(specimen, shape, role, drags)
+  expect_ticks_in_order(specimen, shape, bend, role, drags)
 }
 
 test "ticks stay in order on a curve that's squeezed into a hairpin" {
   drags = [Drag { handle: :bottom_left, x: 128, y: 0 }, Drag { handle: :top_right, x: 104, y: 190 }]
-  expect_ticks_in_order(:mix, :slanted, :second, drags)
+  expect_ticks_in_order(:mix, :slanted, 100, :second, drags)
+}
+
+test "ticks stay in order past a pole that's too slight to have been refused" {
+  for pole in ["0.0001/(b - 5)", "0.0002/(b - 5.001)"] {
+    nomogram =
+      Nomogram(helpers.equation("w = a + b + {pole}", (1.0, 10.0), (1.0, 10.0)), :straight, 100)
+    heights =
+      Chart { nomogram, frame: frame.upright }.scale(:second).marks.map(mark => mark.point.y)
+    expect heights.size > 60 and heights == heights.sorted().reversed()
+  }
 }
 
 test "titles stay on the sheet when three scales end in one corner" {

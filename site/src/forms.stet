@@ -69,7 +69,7 @@ pub fn Levels.along(self, input: Role, value: F64) -> F64 {
 }
 
 // The very middle of a span could be 0, which would hide what the other input does.
-fn ordinary(span: Span) -> F64 { span.at(0.618) }
+pub fn ordinary(span: Span) -> F64 { span.at(0.618) }
 
 // The levels that `along` gives from one end of an input to the other.
 pub fn Levels.swing(self, input: Role) -> Span {

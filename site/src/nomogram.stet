@@ -63,7 +63,9 @@ pub fn Nomogram.new(equation: Equation, shape: Shape, bend: Bend) -> Nomogram {
   nomogram = Nomogram { equation, layout, heights }
   for role in Role.all {
     Span { low, high } = equation.span(role)
-    if nomogram.spot(role, low) is none or nomogram.spot(role, high) is none {
+    if [low, forms.ordinary(equation.span(role)), high].any(
+      value => nomogram.spot(role, value) is none
+    ) {
       fail Problem("This formula can’t be drawn truly over these ranges. Narrow them.")
     }
   }
@@ -85,6 +87,26 @@ pub fn Nomogram.spot(self, role: Role, value: F64) -> Spot? {
   point = @layout.point(role, value)
   (x, y) = (inset(point.x), inset(@heights.share(point.y)))
   if 0.0 <= x <= 1.0 and 0.0 <= y <= 1.0 { Spot { x, y } } else { none }
+}
+
+// A spot on another scale, about which a ruler can be swung along the whole of this one. An input
+// is known to push the answer just one way while the other input is at its ordinary value.
+pub fn Nomogram.pivot(self, role: Role) -> Spot {
+  other = match (role, @layout) {
+    (:answer, :slanted(slant, _)) => slant.middle.other_input()
+    (:answer, _) => Role.first
+    else => role.other_input()
+  }
+
+  @spot(other, forms.ordinary(@equation.span(other))) else panic("an ordinary value has a place")
+}
+
+// Where a scale's lowest and highest values are.
+pub fn Nomogram.ends(self, role: Role) -> (Spot, Spot) {
+  Span { low, high } = @equation.span(role)
+  (some(start), some(end)) =
+    (@spot(role, low), @spot(role, high)) else panic("a scale's ends have places")
+  (start, end)
 }
 
 fn inset(share: F64) -> F64 { between(margin, 1.0 - margin, share) }
