@@ -42,10 +42,78 @@ pub proof fn corners_follow_the_frame(frame: Frame) {
   claim is_at(frame.place(Spot { x: 0.0, y: 0.0 }), frame.bottom_left)
   claim is_at(frame.place(Spot { x: 1.0, y: 0.0 }), frame.bottom_right)
   claim is_at(frame.place(Spot { x: 0.0, y: 1.0 }), frame.top_left)
+  claim is_at(frame.place(Spot { x: 1.0, y: 1.0 }), frame.top_right)
 
   planes_are_bounded(frame)
   corners_divide_out(frame.depth(), frame.bottom_left.x, frame.bottom_right.x, frame.top_left.x)
   corners_divide_out(frame.depth(), frame.bottom_left.y, frame.bottom_right.y, frame.top_left.y)
+  fourth_corners_agree(frame)
+  fourth_divides_out(frame.across(), frame.depth(), frame.top_right.x)
+  fourth_divides_out(frame.down(), frame.depth(), frame.top_right.y)
+}
+
+spec fn fourth(plane: Plane) -> F64 { plane.bottom_right + plane.top_left - plane.bottom_left }
+
+spec fn is_weighted(value: F64, depth: F64, coordinate: Int) -> Bool {
+  (value - depth * F64(coordinate)).abs() <= 0.01
+}
+
+// The planes are given by three corners, and the fourth comes out weighted just as those are.
+proof fn fourth_corners_agree(frame: Frame) {
+  claim fourth(frame.depth()) >= 99_999.0
+  claim is_weighted(fourth(frame.across()), fourth(frame.depth()), frame.top_right.x)
+  claim is_weighted(fourth(frame.down()), fourth(frame.depth()), frame.top_right.y)
+
+  Frame { top_left, top_right, bottom_left, bottom_right } = frame
+  spec first = turn(top_left, top_right, bottom_right)
+  spec second = turn(bottom_left, top_left, top_right)
+  spec third = turn(top_right, bottom_right, bottom_left)
+  fourth_is_large(first, second, third)
+  fourth_is_weighted(first, second, third, bottom_left.x, bottom_right.x, top_left.x, top_right.x)
+  fourth_is_weighted(first, second, third, bottom_left.y, bottom_right.y, top_left.y, top_right.y)
+}
+
+proof fn fourth_is_weighted(
+  first: Int,
+  second: Int,
+  third: Int,
+  bottom_left: Int,
+  bottom_right: Int,
+  top_left: Int,
+  top_right: Int,
+) {
+  require 0 <= first <= 5_100_000, 0 <= second <= 5_100_000, 0 <= third <= 5_100_000
+  require 0 <= bottom_left <= 2100, 0 <= bottom_right <= 2100
+  require 0 <= top_left <= 2100, 0 <= top_right <= 2100
+  require second * bottom_right + third * top_left - first * bottom_left
+    == (second + third - first) * top_right
+
+  spec depth = Plane { bottom_left: F64(first), bottom_right: F64(second), top_left: F64(third) }
+  claim is_weighted(
+    fourth(depth.weighing(bottom_left, bottom_right, top_left)),
+    fourth(depth),
+    top_right,
+  )
+
+  product_is_exact(first, bottom_left)
+  product_is_exact(second, bottom_right)
+  product_is_exact(third, top_left)
+  spec exact = F64(second * bottom_right + third * top_left - first * bottom_left)
+  prove (fourth(depth.weighing(bottom_left, bottom_right, top_left)) - exact).abs() <= 0.001
+  prove (fourth(depth) - F64(second + third - first)).abs() <= 1e-7
+  product_is_exact(second + third - first, top_right)
+  prove (F64(second + third - first) * F64(top_right) - exact).abs() <= 0.001
+}
+
+proof fn product_is_exact(weight: Int, coordinate: Int) {
+  require -5_100_000 <= weight <= 10_200_000, 0 <= coordinate <= 2100
+  claim (F64(weight) * F64(coordinate) - F64(weight * coordinate)).abs() <= 1e-4
+}
+
+proof fn fourth_divides_out(plane: Plane, depth: Plane, coordinate: Int) {
+  require is_under(plane, 1.1e10), is_under(depth, 5.1e6), fourth(depth) >= 99_999.0
+  require 0 <= coordinate <= 2100, is_weighted(fourth(plane), fourth(depth), coordinate)
+  claim divides_to(plane, depth, Spot { x: 1.0, y: 1.0 }, coordinate)
 }
 
 proof fn corners_divide_out(depth: Plane, bottom_left: Int, bottom_right: Int, top_left: Int) {
@@ -99,7 +167,7 @@ proof fn fourth_is_large(first: Int, second: Int, third: Int) {
 
 proof fn plane_is_above_its_corners(plane: Plane, spot: Spot) {
   require is_under(plane, 5.1e6), is_over(plane, 99_999.0)
-  require plane.bottom_right + plane.top_left - plane.bottom_left >= 99_999.0
+  require fourth(plane) >= 99_999.0
   claim 9e4 <= plane.at(spot) <= 2e7
 }
 
