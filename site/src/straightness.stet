@@ -1,12 +1,12 @@
 // The proof that no drag can bend a straight line. Nothing here runs. It follows the rounding of
 // every float, so each claim has a tolerance.
-import ./frame { Corner, Frame, Plane, turn }
+import ./frame { Corner, Frame, Plane, bottom, left, right, top, turn }
 import ./geometry { Point, Spot, between }
 
 spec fn is_spot_between(spot: Spot, from: Spot, to: Spot, share: F64) -> Bool {
   0.0 <= share <= 1.0
-    and (spot.x - between(from.x, to.x, share)).abs() <= 1e-9
-    and (spot.y - between(from.y, to.y, share)).abs() <= 1e-9
+    and (spot.x - between(from.x, to.x, share)).abs() <= 1e-7
+    and (spot.y - between(from.y, to.y, share)).abs() <= 1e-7
 }
 
 // The tolerance is a hundredth of a millimetre.
@@ -26,6 +26,7 @@ pub proof fn lines_stay_straight(frame: Frame, from: Spot, middle: Spot, to: Spo
   depth_is_positive(frame, from)
   depth_is_positive(frame, middle)
   depth_is_positive(frame, to)
+  spots_stay_on_the_sheet(frame, from)
   coordinate_stays_between(frame.across(), frame.depth(), from, middle, to, share)
   coordinate_stays_between(frame.down(), frame.depth(), from, middle, to, share)
   spec drawn_share = share * frame.depth().at(to) / frame.depth().at(middle)
@@ -130,6 +131,106 @@ spec fn divides_to(plane: Plane, depth: Plane, spot: Spot, coordinate: Int) -> B
   (plane.at(spot) / depth.at(spot) - F64(coordinate)).abs() <= 0.01
 }
 
+// No drag takes any part of the chart out of its part of the sheet.
+pub proof fn spots_stay_on_the_sheet(frame: Frame, spot: Spot) {
+  claim F64(left) - 0.01 <= frame.place(spot).x <= F64(right) + 0.01
+  claim F64(top) - 0.01 <= frame.place(spot).y <= F64(bottom) + 0.01
+
+  planes_are_bounded(frame)
+  depth_is_positive(frame, spot)
+  fourth_corners_agree(frame)
+  Frame { top_left, top_right, bottom_left, bottom_right } = frame
+  weighing_stays_within(
+    frame.depth(),
+    spot,
+    bottom_left.x,
+    bottom_right.x,
+    top_left.x,
+    top_right.x,
+    left,
+    right,
+  )
+  weighing_stays_within(
+    frame.depth(),
+    spot,
+    bottom_left.y,
+    bottom_right.y,
+    top_left.y,
+    top_right.y,
+    top,
+    bottom,
+  )
+}
+
+proof fn weighing_stays_within(
+  depth: Plane,
+  spot: Spot,
+  bottom_left: Int,
+  bottom_right: Int,
+  top_left: Int,
+  top_right: Int,
+  low: Int,
+  high: Int,
+) {
+  require is_under(depth, 5.1e6), fourth(depth) >= 99_999.0, 9e4 <= depth.at(spot) <= 2e7
+  require 0 <= low <= bottom_left <= high <= 2100, low <= bottom_right <= high
+  require low <= top_left <= high, low <= top_right <= high
+
+  spec plane = depth.weighing(bottom_left, bottom_right, top_left)
+
+  require is_weighted(fourth(plane), fourth(depth), top_right)
+
+  claim F64(low) - 0.01 <= plane.at(spot) / depth.at(spot) <= F64(high) + 0.01
+
+  prove is_under(plane, 1.1e10)
+  prove 0.0 <= F64(low) <= F64(bottom_left) <= F64(high) <= 2100.0
+  prove F64(low) <= F64(bottom_right) <= F64(high)
+    and F64(low) <= F64(top_left) <= F64(high)
+    and F64(low) <= F64(top_right) <= F64(high)
+  prove is_over(excess(plane, depth, F64(low)), -1.0)
+  prove fourth(excess(plane, depth, F64(low))) >= -1.0
+  prove is_over(shortfall(plane, depth, F64(high)), -1.0)
+  prove fourth(shortfall(plane, depth, F64(high))) >= -1.0
+  quotient_is_within(plane, depth, spot, F64(low), F64(high))
+}
+
+spec fn excess(plane: Plane, depth: Plane, limit: F64) -> Plane {
+  Plane {
+    bottom_left: plane.bottom_left - limit * depth.bottom_left,
+    bottom_right: plane.bottom_right - limit * depth.bottom_right,
+    top_left: plane.top_left - limit * depth.top_left,
+  }
+}
+
+spec fn shortfall(plane: Plane, depth: Plane, limit: F64) -> Plane {
+  Plane {
+    bottom_left: limit * depth.bottom_left - plane.bottom_left,
+    bottom_right: limit * depth.bottom_right - plane.bottom_right,
+    top_left: limit * depth.top_left - plane.top_left,
+  }
+}
+
+proof fn quotient_is_within(plane: Plane, depth: Plane, spot: Spot, low: F64, high: F64) {
+  require is_under(plane, 1.1e10), is_under(depth, 5.1e6), 9e4 <= depth.at(spot) <= 2e7
+  require 0.0 <= low <= 2100.0, 0.0 <= high <= 2100.0
+  require is_over(excess(plane, depth, low), -1.0), fourth(excess(plane, depth, low)) >= -1.0
+  require is_over(shortfall(plane, depth, high), -1.0),
+    fourth(shortfall(plane, depth, high)) >= -1.0
+  claim low - 0.01 <= plane.at(spot) / depth.at(spot) <= high + 0.01
+
+  plane_is_hardly_negative(excess(plane, depth, low), spot)
+  plane_is_hardly_negative(shortfall(plane, depth, high), spot)
+  prove (excess(plane, depth, low).at(spot) - (plane.at(spot) - low * depth.at(spot))).abs() <= 1.0
+  prove (shortfall(plane, depth, high).at(spot) - (high * depth.at(spot) - plane.at(spot))).abs()
+    <= 1.0
+}
+
+proof fn plane_is_hardly_negative(plane: Plane, spot: Spot) {
+  require is_over(plane, -1.0), fourth(plane) >= -1.0
+  require plane.bottom_left <= 1.2e10, plane.bottom_right <= 1.2e10, plane.top_left <= 1.2e10
+  claim plane.at(spot) >= -10.0
+}
+
 spec fn is_over(plane: Plane, limit: F64) -> Bool {
   plane.bottom_left >= limit and plane.bottom_right >= limit and plane.top_left >= limit
 }
@@ -181,6 +282,7 @@ proof fn coordinate_stays_between(
 ) {
   require is_under(plane, 1.1e10), is_under(depth, 5.1e6), is_spot_between(middle, from, to, share)
   require 9e4 <= depth.at(from) <= 2e7, 9e4 <= depth.at(middle) <= 2e7, 9e4 <= depth.at(to) <= 2e7
+  require 0.0 <= plane.at(from) / depth.at(from) <= 2100.0
   claim (
     plane.at(middle) / depth.at(middle) - between(
       plane.at(from) / depth.at(from),
@@ -204,25 +306,25 @@ proof fn coordinate_stays_between(
 
 proof fn plane_is_even(plane: Plane, from: Spot, middle: Spot, to: Spot, share: F64) {
   require is_under(plane, 1.1e10), is_spot_between(middle, from, to, share)
-  claim (plane.at(middle) - between(plane.at(from), plane.at(to), share)).abs() <= 25.0
+  claim (plane.at(middle) - between(plane.at(from), plane.at(to), share)).abs() <= 2300.0
   claim plane.at(from).abs() <= 4e10
     and plane.at(middle).abs() <= 4e10
     and plane.at(to).abs() <= 4e10
 
   prove ((plane.bottom_right - plane.bottom_left) * (middle.x - between(from.x, to.x, share))).abs()
-    <= 12.0
+    <= 1120.0
   prove ((plane.top_left - plane.bottom_left) * (middle.y - between(from.y, to.y, share))).abs()
-    <= 12.0
+    <= 1120.0
 }
 
 proof fn depth_is_even(plane: Plane, from: Spot, middle: Spot, to: Spot, share: F64) {
   require is_under(plane, 5.1e6), is_spot_between(middle, from, to, share)
-  claim (plane.at(middle) - between(plane.at(from), plane.at(to), share)).abs() <= 0.012
+  claim (plane.at(middle) - between(plane.at(from), plane.at(to), share)).abs() <= 1.1
 
   prove ((plane.bottom_right - plane.bottom_left) * (middle.x - between(from.x, to.x, share))).abs()
-    <= 0.0055
+    <= 0.52
   prove ((plane.top_left - plane.bottom_left) * (middle.y - between(from.y, to.y, share))).abs()
-    <= 0.0055
+    <= 0.52
 }
 
 proof fn quotient_stays_between(
@@ -236,14 +338,19 @@ proof fn quotient_stays_between(
 ) {
   require from.abs() <= 4e10, middle.abs() <= 4e10, to.abs() <= 4e10, 0.0 <= share <= 1.0
   require 9e4 <= from_depth <= 2e7, 9e4 <= middle_depth <= 2e7, 9e4 <= to_depth <= 2e7
-  require (middle - between(from, to, share)).abs() <= 25.0
-  require (middle_depth - between(from_depth, to_depth, share)).abs() <= 0.012
+  require 0.0 <= from / from_depth <= 2100.0
+  require (middle - between(from, to, share)).abs() <= 2300.0
+  require (middle_depth - between(from_depth, to_depth, share)).abs() <= 1.1
   claim (
     middle / middle_depth
       - between(from / from_depth, to / to_depth, share * to_depth / middle_depth)
   ).abs() <= 0.1
 
-  // Without rounding, the two sides would be equal. Nearly all of the gap comes from this term.
+  // Without rounding, the two sides would be equal. Half of the gap comes from this term.
   spec depth_slip = middle_depth - between(from_depth, to_depth, share)
-  prove (from / from_depth * depth_slip).abs() <= 5400.0
+  prove (from / from_depth * depth_slip).abs() <= 2400.0
+  spec slip = middle - between(from, to, share)
+  prove (slip / middle_depth).abs() <= 0.026
+  prove (from / from_depth * depth_slip / middle_depth).abs() <= 0.027
+  prove ((slip - from / from_depth * depth_slip) / middle_depth).abs() <= 0.053
 }
