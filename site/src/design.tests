@@ -81,7 +81,16 @@ test "any formula is either refused, or drawn with its answers in line" (
     .replace("B", "b^({powers.1}/2)")
     .replace("C", "a^({powers.2}/2)")
   formula = "w^({powers.3}/2) = {right}"
-  design = Design(Rule { formula, quantities, shape, frame: after_drags(drags) }) catch _ { return }
+  design = Design(Rule { formula, quantities, shape, frame: after_drags(drags) }) catch problem {
+    // The page checks its own layout, and a refusal for that mustn't hide one that's wrong. It
+    // can be right if the answer's range is cut short, which magnifies any misfit of the form.
+    expect ranges.2 is not none or not problem.message.contains("drawn truly")
+    return
+  }
+
+  if ranges.2 is none and nomogram.is_allowed(shape, design.equation()) {
+    expect design.chart.nomogram.shape() == shape
+  }
 
   for (a, b) in forms.grid(design.useful.0, design.useful.1, 6) {
     answer = design.equation().answer_on_scale(a, b) else continue

@@ -34,6 +34,51 @@ pub fn Point.direction_to(self, other: Point) -> Point {
 // The number that's `share` of the way from `from` to `to`.
 pub fn between(from: F64, to: F64, share: F64) -> F64 { from + share * (to - from) }
 
+// The tolerance is a ten-millionth of the square, which no drag can stretch to a hundredth of a
+// millimetre.
+pub spec fn is_spot_between(spot: Spot, from: Spot, to: Spot, share: F64) -> Bool {
+  0.0 <= share <= 1.0
+    and (spot.x - between(from.x, to.x, share)).abs() <= 1e-7
+    and (spot.y - between(from.y, to.y, share)).abs() <= 1e-7
+}
+
+pub spec fn spots_are_in_line(a: Spot, b: Spot, c: Spot) -> Bool {
+  any share: F64 {
+    is_spot_between(a, b, c, share)
+      or is_spot_between(b, a, c, share)
+      or is_spot_between(c, a, b, share)
+  }
+}
+
+pub fn line_up(a: Spot, b: Spot, c: Spot) -> Bool {
+  claim if result { spots_are_in_line(a, b, c) }
+
+  a.share_between(b, c) is not none
+    or b.share_between(a, c) is not none
+    or c.share_between(a, b) is not none
+}
+
+// How far this is along the line from one spot to another, or none if it's off that line.
+fn Spot.share_between(self, from: Spot, to: Spot) -> F64? {
+  claim if result is some(share) { is_spot_between(self, from, to, share) }
+
+  step = Point { x: to.x - from.x, y: to.y - from.y }
+  along = Point { x: @x - from.x, y: @y - from.y }.dot(step) / step.dot(step)
+  share = if along >= 1.0 { 1.0 } else if along > 0.0 { along } else { 0.0 }
+  (x, y) = (between(from.x, to.x, share), between(from.y, to.y, share))
+  if (@x - x).abs() <= 1e-7 and (@y - y).abs() <= 1e-7 { share } else { none }
+}
+
+test "three spots line up in any order, unless one is off the line" {
+  [a, b, c, stray] = [(0.1, 0.2), (0.3, 0.3), (0.9, 0.6), (0.3, 0.300001)].map(((x, y)) => Spot {
+    x,
+    y,
+  }) else panic("there are four")
+
+  expect line_up(a, b, c) and line_up(b, c, a) and line_up(c, a, b) and line_up(a, a, a)
+  expect not (line_up(a, stray, c) or line_up(stray, c, a) or line_up(c, a, stray))
+}
+
 test "distances and directions" {
   (origin, corner) = (Point { x: 1.0, y: 1.0 }, Point { x: 1.0, y: 5.0 })
   expect origin.distance_to(Point { x: 4.0, y: 5.0 }) == 5.0

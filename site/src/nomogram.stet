@@ -5,7 +5,7 @@ import ./equation { Equation }
 import ./expression { Role }
 import ./forms { Slant, Sum }
 import ./frame
-import ./geometry { Point, Spot, between }
+import ./geometry { Point, Spot, between, line_up, spots_are_in_line }
 import ./problem { Problem }
 import ./range { Span }
 
@@ -28,24 +28,43 @@ const full_curvature = 6.4
 
 type Layout = straight(Sum) | circular(Sum, curvature: F64) | slanted(Slant, answers: Span)
 
+// A layout is checked with this many values of each input. Apart from the ends, they aren't the
+// ones by which the formula's form was recognized.
+const checked_values = 12
+
 // `heights` are those of the layout that fit in the square. Its widths are always 0 to 1.
-pub type Nomogram { pub readonly equation: Equation, layout: Layout, heights: Span }
+type Plot { layout: Layout, heights: Span }
+
+pub type Nomogram { pub readonly equation: Equation, plot: Plot }
+  claim @plot.has_landmarks(@equation) and @plot.solves(@equation)
 
 pub fn is_allowed(shape: Shape, equation: Equation) -> Bool {
   if shape == :slanted { equation.slant is not none } else { equation.sum is not none }
 }
 
-// If the equation doesn't allow that shape, this uses one that it does.
+// If the equation doesn't allow that shape, or it wouldn't be true, this uses another.
 pub fn Nomogram.new(equation: Equation, shape: Shape, bend: Bend) -> Nomogram {
+  claim if succeeds { identical(result.equation, equation) }
+
   bent = F64(bend) / 100.0
-  layout: Layout = match (equation.sum, equation.slant) {
-    (some(sum), _) if shape == :circular => :circular(sum, full_curvature * bent)
-    (some(sum), _) if shape == :straight => :straight(sum)
-    (_, some(slant)) => :slanted(slant, slant.levels.of_answers(equation.span(:answer)))
-    (some(sum), none) => :straight(sum)
-    (none, none) => panic("an equation has a form")
+  for choice in [shape, :straight, :slanted] {
+    plot = Plot(equation, Layout.of(equation, choice, bent) else continue, bent)
+    if plot.has_landmarks(equation) and plot.solves(equation) { return Nomogram { equation, plot } }
   }
 
+  fail Problem("This formula can’t be drawn truly over these ranges. Narrow them.")
+}
+
+fn Layout.of(equation: Equation, shape: Shape, bent: F64) -> Layout? {
+  match (shape, equation.sum, equation.slant) {
+    (:straight, some(sum), _) => :straight(sum)
+    (:circular, some(sum), _) => :circular(sum, full_curvature * bent)
+    (:slanted, _, some(slant)) => :slanted(slant, slant.levels.of_answers(equation.span(:answer)))
+    else => none
+  }
+}
+
+fn Plot.new(equation: Equation, layout: Layout, bent: F64) -> Plot {
   drawn = Span.over(Role.all.flat_map(role => {
     equation.span(role).probes().map(value => layout.point(role, value).y)
   }))
@@ -59,22 +78,58 @@ pub fn Nomogram.new(equation: Equation, shape: Shape, bend: Bend) -> Nomogram {
   }
 
   spare = max(height - drawn.width(), 0.0) / 2.0
-  heights = Span { low: drawn.low - spare, high: drawn.high + spare }
-  nomogram = Nomogram { equation, layout, heights }
-  for role in Role.all {
-    Span { low, high } = equation.span(role)
-    if [low, forms.ordinary(equation.span(role)), high].any(
-      value => nomogram.spot(role, value) is none
-    ) {
-      fail Problem("This formula can’t be drawn truly over these ranges. Narrow them.")
+  Plot { layout, heights: Span { low: drawn.low - spare, high: drawn.high + spare } }
+}
+
+// Whether there are places for the values by which each scale is drawn.
+fn Plot.has_landmarks(self, equation: Equation) -> Bool {
+  Role.all.all(role => {
+    span = equation.span(role)
+    @spot(role, span.low) is not none
+      and @spot(role, span.high) is not none
+      and @spot(role, forms.ordinary(span)) is not none
+  })
+}
+
+// Whether a ruler reads the formula's own answer, wherever that's on its scale.
+fn Plot.solves(self, equation: Equation) -> Bool {
+  (firsts, seconds) = (equation.span(:first), equation.span(:second))
+  every row in 0..checked_values {
+    every column in 0..checked_values {
+      @reads(equation, checked_value(firsts, row), checked_value(seconds, column))
     }
   }
+}
 
-  nomogram
+pub fn checked_value(span: Span, index: Int) -> F64 {
+  span.at(F64(index) / F64(checked_values - 1))
+}
+
+fn Plot.reads(self, equation: Equation, first: F64, second: F64) -> Bool {
+  answer = equation.answer_on_scale(first, second) else return true
+  @spot(:answer, answer) is some(a)
+    and @spot(:first, first) is some(b)
+    and @spot(:second, second) is some(c)
+    and line_up(a, b, c)
+}
+
+pub proof fn checked_readings_line_up(nomogram: Nomogram, row: Int, column: Int) {
+  require 0 <= row < 12, 0 <= column < 12
+
+  spec first = checked_value(nomogram.equation.span(:first), row)
+  spec second = checked_value(nomogram.equation.span(:second), column)
+  claim if nomogram.equation.answer_on_scale(first, second) is some(answer) {
+    nomogram.spot(:answer, answer) is some(a)
+      and nomogram.spot(:first, first) is some(b)
+      and nomogram.spot(:second, second) is some(c)
+      and spots_are_in_line(a, b, c)
+  }
+
+  prove nomogram.plot.reads(nomogram.equation, first, second)
 }
 
 pub fn Nomogram.shape(self) -> Shape {
-  match @layout {
+  match @plot.layout {
     :straight(_) => :straight
     :circular(_, _) => :circular
     :slanted(_, _) => :slanted
@@ -82,17 +137,12 @@ pub fn Nomogram.shape(self) -> Shape {
 }
 
 // Where a value is, or none if it has no place in the square, as 1 hasn't in (r^5 - 1)/(r - 1).
-// Moving such a value to the edge would take it off its line.
-pub fn Nomogram.spot(self, role: Role, value: F64) -> Spot? {
-  point = @layout.point(role, value)
-  (x, y) = (inset(point.x), inset(@heights.share(point.y)))
-  if 0.0 <= x <= 1.0 and 0.0 <= y <= 1.0 { Spot { x, y } } else { none }
-}
+pub fn Nomogram.spot(self, role: Role, value: F64) -> Spot? { @plot.spot(role, value) }
 
 // A spot on another scale, about which a ruler can be swung along the whole of this one. An input
 // is known to push the answer just one way while the other input is at its ordinary value.
 pub fn Nomogram.pivot(self, role: Role) -> Spot {
-  other = match (role, @layout) {
+  other = match (role, @plot.layout) {
     (:answer, :slanted(slant, _)) => slant.middle.other_input()
     (:answer, _) => Role.first
     else => role.other_input()
@@ -107,6 +157,13 @@ pub fn Nomogram.ends(self, role: Role) -> (Spot, Spot) {
   (some(start), some(end)) =
     (@spot(role, low), @spot(role, high)) else panic("a scale's ends have places")
   (start, end)
+}
+
+// Moving a stray point to the edge would take it off its line.
+fn Plot.spot(self, role: Role, value: F64) -> Spot? {
+  point = @layout.point(role, value)
+  (x, y) = (inset(point.x), inset(@heights.share(point.y)))
+  if 0.0 <= x <= 1.0 and 0.0 <= y <= 1.0 { Spot { x, y } } else { none }
 }
 
 fn inset(share: F64) -> F64 { between(margin, 1.0 - margin, share) }

@@ -1,7 +1,8 @@
+import ./equation { Limits }
 import ./forms
-import ./helpers { Drag, Specimen, after_drags, equation, spot_of }
+import ./helpers { Drag, Specimen, after_drags, spot_of }
 
-// This is the hypothesis of `lines_stay_straight`, which then covers every frame.
+// This is a hundred times as strict as `lines_stay_straight` needs, which then covers every frame.
 fn is_between(middle: Spot, from: Spot, to: Spot) -> Bool {
   (step, part) = (
     Point { x: to.x - from.x, y: to.y - from.y },
@@ -46,7 +47,7 @@ test "any sum or product of powers can be drawn in line" (
   (p, q, r) = (F64(powers.0) / 2.0, F64(powers.1) / 2.0, F64(powers.2) / 2.0)
   k = 1.0 + F64(factor) / 64.0
   text = "w^({r}) = {k} a^({p}) {if is_sum { "+" } else { "*" }} b^({q})"
-  nomogram = Nomogram(equation(text, (0.5, 4.0), (1.0, 6.0)), shape, 100)
+  nomogram = Nomogram(helpers.equation(text, (0.5, 4.0), (1.0, 6.0)), shape, 100)
   expect shape == :slanted or nomogram.shape() == shape
 
   (a, b) = (between(0.5, 4.0, F64(shares.0) / 255.0), between(1.0, 6.0, F64(shares.1) / 255.0))
@@ -87,8 +88,8 @@ test "a shape that the formula doesn't allow gives way to one that it does" {
 }
 
 test "a value at which the formula gives no number, or runs off the chart, has no spot" {
-  hole = equation("S = a (r^5 - 1)/(r - 1)", (1.0, 10.0), (0.5, 3.0))
-  pole = equation("w = a + b + 0.0001/(b - 5)", (1.0, 10.0), (1.0, 10.0))
+  hole = helpers.equation("S = a (r^5 - 1)/(r - 1)", (1.0, 10.0), (0.5, 3.0))
+  pole = helpers.equation("w = a + b + 0.0001/(b - 5)", (1.0, 10.0), (1.0, 10.0))
   for shape in Shape.all {
     expect [0.99, 1.0, 1.01].map(r => Nomogram(hole, shape, 100).spot(:second, r) is none)
       == [false, true, false]
@@ -96,4 +97,36 @@ test "a value at which the formula gives no number, or runs off the chart, has n
   }
 
   expect Nomogram(pole, :straight, 100).spot(:second, 5.00001) is none
+}
+
+test "a formula that only has its form at the sampled values is refused" {
+  // The bump is at the second of the twelve values that are checked, and between the nine samples.
+  bumpy = helpers.equation(
+    "w = a + b + 1/(1 + (20 (a - 1))^8 + (20 (b - 1))^8)^3",
+    (0.0, 11.0),
+    (0.0, 11.0),
+  )
+  for shape in Shape.all { expect Nomogram(bumpy, shape, 100) fails Problem { .. } }
+}
+
+test "so is one that's only close to a form, if its answer's range magnifies the difference" {
+  // Answers below zero rule out its square, which is a true mix.
+  limits = Limits { low: -100.0, high: 1e9 }
+  nearly = helpers.equation("w^2 = a^3 b^2 + 3 a", (7.0, 1e9), (-2.5, 0.0), limits)
+  expect Nomogram(nearly, :slanted, 100) fails Problem { .. }
+}
+
+test "a shape that would be out of line gives way to one that isn't" {
+  // This bump is among the smallest answers, which only a logarithmic scale spreads out.
+  text = "w = a b (1 + 1/(1 + (10 a - 31.5)^4 + (10 b - 31.5)^4)^3)"
+  bumpy = helpers.equation(text, (1.0, 3e5), (1.0, 3e5))
+  expect is_allowed(:straight, bumpy) and Nomogram(bumpy, :straight, 100).shape() == :slanted
+}
+
+test "each specimen is drawn in every shape that it allows" (bend: Bend) {
+  for specimen in Specimen.all {
+    for shape in Shape.all.filter(shape => is_allowed(shape, specimen.equation())) {
+      expect Nomogram(specimen.equation(), shape, bend).shape() == shape
+    }
+  }
 }

@@ -1,18 +1,78 @@
 // The proof that no drag can bend a straight line. Nothing here runs. It follows the rounding of
 // every float, so each claim has a tolerance.
+import ./chart { Chart }
 import ./frame { Corner, Frame, Plane, bottom, left, right, top, turn }
-import ./geometry { Point, Spot, between }
-
-spec fn is_spot_between(spot: Spot, from: Spot, to: Spot, share: F64) -> Bool {
-  0.0 <= share <= 1.0
-    and (spot.x - between(from.x, to.x, share)).abs() <= 1e-7
-    and (spot.y - between(from.y, to.y, share)).abs() <= 1e-7
-}
+import ./geometry { Point, Spot, between, is_spot_between, spots_are_in_line }
+import ./nomogram
 
 // The tolerance is a hundredth of a millimetre.
 spec fn is_point_between(point: Point, from: Point, to: Point, share: F64) -> Bool {
   (point.x - between(from.x, to.x, share)).abs() <= 0.1
     and (point.y - between(from.y, to.y, share)).abs() <= 0.1
+}
+
+spec fn points_are_in_line(a: Point, b: Point, c: Point) -> Bool {
+  any share: F64 {
+    is_point_between(a, b, c, share)
+      or is_point_between(b, a, c, share)
+      or is_point_between(c, a, b, share)
+  }
+}
+
+spec fn is_drawn_in_line(chart: Chart, answer: F64, first: F64, second: F64) -> Bool {
+  chart.point(:answer, answer) is some(a)
+    and chart.point(:first, first) is some(b)
+    and chart.point(:second, second) is some(c)
+    and points_are_in_line(a, b, c)
+}
+
+// Every chart, in any frame, draws each of the readings that it was checked with in line with the
+// formula's own answer.
+pub proof fn checked_readings_are_drawn_in_line(chart: Chart, row: Int, column: Int) {
+  require 0 <= row < 12, 0 <= column < 12
+
+  spec first = nomogram.checked_value(chart.span(:first), row)
+  spec second = nomogram.checked_value(chart.span(:second), column)
+  claim if chart.nomogram.equation.answer_on_scale(first, second) is some(answer) {
+    is_drawn_in_line(chart, answer, first, second)
+  }
+
+  if chart.nomogram.equation.answer_on_scale(first, second) is some(answer) {
+    nomogram.checked_readings_line_up(chart.nomogram, row, column)
+    values_stay_in_line(chart, answer, first, second)
+  }
+}
+
+// The same goes for any other values whose spots are in line.
+pub proof fn values_stay_in_line(chart: Chart, answer: F64, first: F64, second: F64) {
+  require chart.nomogram.spot(:answer, answer) is some(a)
+    and chart.nomogram.spot(:first, first) is some(b)
+    and chart.nomogram.spot(:second, second) is some(c)
+    and spots_are_in_line(a, b, c)
+  claim is_drawn_in_line(chart, answer, first, second)
+
+  if chart.nomogram.spot(:answer, answer) is some(a)
+      and chart.nomogram.spot(:first, first) is some(b)
+      and chart.nomogram.spot(:second, second) is some(c) {
+    spots_stay_in_line(chart.frame, a, b, c)
+  }
+}
+
+proof fn spots_stay_in_line(frame: Frame, a: Spot, b: Spot, c: Spot) {
+  require spots_are_in_line(a, b, c)
+  claim points_are_in_line(frame.place(a), frame.place(b), frame.place(c))
+
+  prove every share: F64 {
+    if is_spot_between(a, b, c, share)
+        or is_spot_between(b, a, c, share)
+        or is_spot_between(c, a, b, share) {
+      points_are_in_line(frame.place(a), frame.place(b), frame.place(c))
+    }
+  } by {
+    if is_spot_between(a, b, c, share) { lines_stay_straight(frame, b, a, c, share) }
+    if is_spot_between(b, a, c, share) { lines_stay_straight(frame, a, b, c, share) }
+    if is_spot_between(c, a, b, share) { lines_stay_straight(frame, a, c, b, share) }
+  }
 }
 
 // Three spots that are on one line are drawn on one line, wherever the corners are.
