@@ -22,20 +22,70 @@ pub fn Chart.point(self, role: Role, value: F64) -> Point? {
 
 pub fn Chart.span(self, role: Role) -> Span { @nomogram.equation.span(role) }
 
+// Each tick stands for its own value, at that value's place.
+pub spec fn Chart.has_true_marks(self, scale: Scale) -> Bool {
+  every mark in scale.marks {
+    identical(mark.value, @nomogram.equation.range(scale.role).value(mark.tick.value))
+      and identical(@point(scale.role, mark.value), some(mark.point))
+  }
+}
+
+pub spec fn Chart.has_round_ticks(self, scale: Scale) -> Bool {
+  chosen = scale.marks.map(mark => mark.tick)
+  ticks.runs_from_end_to_end(chosen, @nomogram.equation.range(scale.role))
+    and ticks.is_rising(chosen)
+    and ticks.are_round_inside(chosen)
+}
+
+// Neighbors are 1.1 mm apart, and a ruler that's swung along the scale meets the lower one first.
+pub spec fn Chart.has_ordered_marks(self, scale: Scale) -> Bool {
+  scale.marks.size == 2 or every i in 1..scale.marks.size {
+    (low, high) = (scale.marks[i - 1].point, scale.marks[i].point)
+    low.distance_to(high) >= 11.0 and @swing(scale.role).meets_in_order(low, high)
+  }
+}
+
+pub spec fn are_measured(marks: [Mark]) -> Bool {
+  every i, mark in marks {
+    identical(
+      mark.along,
+      if i == 0 {
+        0.0
+      } else {
+        marks[i - 1].along + marks[i - 1].point.distance_to(mark.point)
+      },
+    )
+  }
+}
+
 pub fn Chart.scale(self, role: Role) -> Scale {
+  claim result.role == role and @has_true_marks(result) and @has_round_ticks(result)
+  claim @has_ordered_marks(result) and are_measured(result.marks)
+
   (range, swing) = (@nomogram.equation.range(role), @swing(role))
   chosen = ticks.choose(range, (from, to) => @room(role, swing, range.value(from), range.value(to)))
+
+  // So the panic below can't happen.
+  prove every tick in chosen { @point(role, range.value(tick.value)) is not none }
+
   points =
     chosen.map(tick => @point(role, range.value(tick.value)) else panic("a tick has a place"))
   side = if faces_left(@nomogram, role) == runs_up(@nomogram, role) { 1.0 } else { -1.0 }
-  var along = 0.0
-  marks = List.filled_by(chosen.size, i => {
+  var marks = List<Mark>()
+  for i, tick in chosen {
+    invariant marks.size == i and are_measured(marks)
+    invariant every j, mark in marks {
+      identical(mark.tick, chosen[j])
+        and identical(mark.point, points[j])
+        and identical(mark.value, range.value(chosen[j].value))
+    }
+
     before = points[max(i - 1, 0)]
     heading = before.direction_to(points[min(i + 1, points.size - 1)])
     outward = Point { x: heading.y, y: -heading.x }.times(side)
-    along += before.distance_to(points[i])
-    Mark { tick: chosen[i], value: range.value(chosen[i].value), point: points[i], outward, along }
-  })
+    along = if i == 0 { 0.0 } else { marks[i - 1].along + before.distance_to(points[i]) }
+    marks.push(Mark { tick, value: range.value(tick.value), point: points[i], outward, along })
+  }
 
   Scale { role, marks }
 }

@@ -27,17 +27,17 @@ spec fn is_coarse(tick: Tick, below: Int, above: Int) -> Bool {
   tick.value - below <= 10 * tick.step or above - tick.value <= 10 * tick.step
 }
 
-spec fn is_rising(ticks: [Tick]) -> Bool {
+pub spec fn is_rising(ticks: [Tick]) -> Bool {
   every i in 1..ticks.size { ticks[i - 1].value < ticks[i].value }
 }
 
-spec fn are_round_inside(ticks: [Tick]) -> Bool {
+pub spec fn are_round_inside(ticks: [Tick]) -> Bool {
   every i in 1..ticks.size - 1 {
     is_round(ticks[i]) and is_coarse(ticks[i], ticks[i - 1].value, ticks[i + 1].value)
   }
 }
 
-spec fn runs_from_end_to_end(ticks: [Tick], range: Range) -> Bool {
+pub spec fn runs_from_end_to_end(ticks: [Tick], range: Range) -> Bool {
   ticks.size >= 2 and ticks[0].value == range.low and ticks[ticks.size - 1].value == range.high
 }
 
@@ -47,14 +47,34 @@ spec fn fit_between(row: [Tick], from: Int, to: Int) -> Bool {
   }
 }
 
+spec fn are_spaced(ticks: [Tick], distance: pure fn(Int, Int) -> F64) -> Bool {
+  every i in 1..ticks.size { distance(ticks[i - 1].value, ticks[i].value) >= 11.0 }
+}
+
+spec fn has_room_between(
+  row: [Tick],
+  from: Int,
+  to: Int,
+  distance: pure fn(Int, Int) -> F64,
+) -> Bool {
+  row.is_empty()
+    or (distance(from, row[0].value) >= 11.0
+      and are_spaced(row, distance)
+      and distance(row[row.size - 1].value, to) >= 11.0)
+}
+
 // `distance` says how far apart two values are on the paper.
 pub fn choose(range: Range, distance: pure fn(Int, Int) -> F64) -> List<Tick> {
   claim runs_from_end_to_end(result, range) and is_rising(result) and are_round_inside(result)
+
+  // The ends have ticks however close they are.
+  claim result.size == 2 or are_spaced(result, distance)
 
   var ticks: List<Tick> = [end(range.low), end(range.high)], next = 1
   while next < ticks.size {
     // A new row only brings neighbors closer, so the ticks that were coarse enough still are.
     invariant is_rising(ticks) and are_round_inside(ticks)
+    invariant ticks.size == 2 or are_spaced(ticks, distance)
 
     row = divide(ticks[next - 1].value, ticks[next].value, distance)
     if row.is_empty() { next += 1 } else { ticks = ticks[..next] + row + ticks[next..] }
@@ -69,6 +89,7 @@ fn end(value: Units) -> Tick { Tick { value, step: Int.max_value(), room: F64.in
 // The next ticks to go between two that are neighbors, or none if there's no room.
 fn divide(from: Units, to: Units, distance: pure fn(Int, Int) -> F64) -> List<Tick> {
   claim is_rising(result) and fit_between(result, from, to)
+  claim has_room_between(result, from, to, distance)
 
   if distance(from, to) < 2.0 * least_gap { return [] }
 
@@ -96,6 +117,7 @@ fn divide(from: Units, to: Units, distance: pure fn(Int, Int) -> F64) -> List<Ti
 fn even_row(from: Units, to: Units, step: Int, distance: pure fn(Int, Int) -> F64) -> List<Tick> {
   proved require step > 0 and is_round_step(step) and to - from <= 20 * step
   claim is_rising(result) and fit_between(result, from, to)
+  claim has_room_between(result, from, to, distance)
 
   var first = multiple_above(from, step), last = -multiple_above(-to, step)
   if first > last { return [] }
@@ -106,9 +128,11 @@ fn even_row(from: Units, to: Units, step: Int, distance: pure fn(Int, Int) -> F6
   while value <= last {
     invariant value % step == 0 and value > from and is_rising(row) and fit_between(row, from, to)
     invariant every tick in row { tick.value < value }
+    invariant below == if row.is_empty() { from } else { row[row.size - 1].value }
+    invariant has_room_between(row, from, if value <= last { value } else { to }, distance)
 
     above = if value < last { value + step } else { to }
-    if min(distance(below, value), distance(value, above)) < least_gap { return [] }
+    if not (min(distance(below, value), distance(value, above)) >= least_gap) { return [] }
     room = min(step_length(below, value, step, distance), step_length(value, above, step, distance))
     row.push(Tick { value, step, room })
     (below, value) = (value, value + step)
@@ -133,6 +157,7 @@ fn with_shared_room(row: [Tick]) -> List<Tick> {
 // Where a scale is too lopsided for an even row, as 1/x is, this finds a tick near its roomy end.
 fn lone_tick(from: Units, to: Units, distance: pure fn(Int, Int) -> F64) -> List<Tick> {
   claim result.size <= 1 and fit_between(result, from, to)
+  claim has_room_between(result, from, to, distance)
 
   if distance(from, to) < 2.0 * least_lone_gap { return [] }
 
