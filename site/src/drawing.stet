@@ -1,12 +1,14 @@
 // The scales of a chart, with their titles and the labels that there's room for.
-import ./chart { Chart, Mark, Scale }
+import ./chart { Chart, Mark, Scale, are_measured }
 import ./expression { Role }
-import ./frame { Handle }
+import ./frame { Frame, Handle }
 import ./geometry { Point }
 import ./labels { Bounds, Label, Space }
 import ./lettering
 import ./numbers
 import ./stretches { Stop }
+
+part proofs/drawing
 
 pub const figure_size = 34.0
 pub const title_size = 38.0
@@ -23,58 +25,272 @@ const handle_size = Point { x: 60.0, y: 60.0 }
 
 pub type Kind = title | end | figure
 
-// Words on the chart. `anchor` is the place that they describe.
+// Words on the chart. `anchor` is the place that they describe, and `home` is where their center
+// would be if they hadn't had to `move`. `bounds` is the room that they take, where they now are.
 pub data Words {
   role: Role,
   kind: Kind,
   lines: List<Text>,
   anchor: Point,
-  center: Point,
-  was_moved: Bool = false,
+  home: Point,
+  move: (Int, Int) = (0, 0),
+  bounds: Bounds,
 }
 
 pub data Stroke { from: Point, to: Point }
 
 pub data Drawing { scales: List<Scale>, words: List<Words> }
 
+// A tick, with the label that it could have.
+data Offer { mark: Mark, words: Words }
+
+spec fn kind_at(scale: Scale, index: Int) -> Kind {
+  if index == 0 or index == scale.marks.size - 1 { :end } else { :figure }
+}
+
+spec fn is_copy(words: Words, wanted: Words) -> Bool {
+  (now, before, (x, y)) = (words.bounds, wanted.bounds, words.move)
+  identical(Words { ..words, move: wanted.move, bounds: before }, wanted)
+    and now.left == before.left + x
+    and now.right == before.right + x
+    and now.top == before.top + y
+    and now.bottom == before.bottom + y
+}
+
+spec fn is_printed(wanted: Words, printed: [Words]) -> Bool {
+  any words in printed { is_copy(words, wanted) }
+}
+
+spec fn is_label_of(words: Words, role: Role, mark: Mark) -> Bool {
+  words.role == role
+    and words.kind != :title
+    and identical(words.anchor, mark.point.plus(mark.outward.times(long_tick)))
+}
+
+spec fn is_labeled(role: Role, mark: Mark, printed: [Words]) -> Bool {
+  any words in printed { is_label_of(words, role, mark) }
+}
+
+spec fn are_apart(printed: [Words]) -> Bool {
+  every later in 0..printed.size {
+    every earlier in 0..later { not printed[earlier].bounds.overlaps(printed[later].bounds) }
+  }
+}
+
+spec fn has_room(wanted: Words, printed: [Words], space: Space) -> Bool {
+  space.allows(wanted.bounds)
+    and every words in printed { not words.bounds.overlaps(wanted.bounds) }
+}
+
+// Whether a tick is at or between two that are at most 25 mm apart, give or take the rounding.
+spec fn closely_enclose(below: Mark, above: Mark, mark: Mark) -> Bool {
+  below.along - 0.02 <= mark.along <= above.along + 0.02 and above.along - below.along <= 250.02
+}
+
+spec fn is_numbered(scale: Scale, mark: Mark, printed: [Words]) -> Bool {
+  any below in scale.marks {
+    any above in scale.marks {
+      is_labeled(scale.role, below, printed)
+        and is_labeled(scale.role, above, printed)
+        and closely_enclose(below, above, mark)
+    }
+  }
+}
+
 // `titles` has the lines that name each scale.
 pub fn Drawing.new(chart: Chart, titles: [List<Text>]) -> Drawing {
-  scales = Role.all.map(role => chart.scale(role))
-  marks = scales.flat_map(scale => scale.marks)
+  claim result.scales.map(scale => scale.role) == [Role.answer, Role.first, Role.second]
+  claim every scale in result.scales {
+    chart.has_true_marks(scale)
+      and chart.has_round_ticks(scale)
+      and chart.has_ordered_marks(scale)
+      and are_measured(scale.marks)
+  }
 
-  // A label's id is its position here, which for a tick's label is also that of its mark.
-  wanted = scales.flat_map(tick_labels) + scales.map(scale => title(scale, titles[Int(scale.role)]))
-  boxes = List.filled_by(wanted.size, id => Label { id, bounds: wanted[id].bounds() })
-  handles = Handle.all.map(handle => bounds_round(chart.frame.handle_at(handle), handle_size))
-  space = Space { area, ink: scales.flat_map(ink) + handles }
+  // Each scale has its title and both of its ends, and no labels collide.
+  claim every scale in result.scales {
+    if title(scale, titles[Int(scale.role)]) returns wanted { is_printed(wanted, result.words) }
+  }
+
+  claim every scale in result.scales {
+    every i in [0, scale.marks.size - 1] {
+      if beside(scale.role, :end, scale.marks[i]) returns wanted {
+        is_printed(wanted, result.words)
+      }
+    }
+  }
+
+  claim are_apart(result.words)
+
+  // Every number belongs to a tick, and only an end's is ever moved away from it.
+  claim every words in result.words {
+    words.kind == :title or any scale in result.scales {
+      any mark in scale.marks {
+        is_label_of(words, scale.role, mark) and words.lines == [numbers.write(mark.value)]
+      }
+    }
+  }
+
+  spec space = free_space(chart.frame, result.scales)
+  claim every words in result.words {
+    words.kind != :figure or (words.move == (0, 0) and space.allows(words.bounds))
+  }
+
+  // A tick is only left in a bare stretch if there's no room for its label.
+  claim every scale in result.scales {
+    every i, mark in scale.marks {
+      if beside(scale.role, kind_at(scale, i), mark) returns wanted {
+        is_numbered(scale, mark, result.words) or not has_room(wanted, result.words, space)
+      }
+    }
+  }
+
+  scales = Role.all.map(role => chart.scale(role))
+  headings = scales.map(scale => title(scale, titles[Int(scale.role)]))
+  offered = offers(scales)
+  words = choose(offered, headings, free_space(chart.frame, scales))
+
+  prove every scale in scales {
+    every offer in offered {
+      if offer.words.role == scale.role and is_offer_numbered(offer, offered, words) {
+        is_numbered(scale, offer.mark, words)
+      }
+    }
+  } by {
+    numbered_offer_is_numbered_mark(offer, offered, scale, scales, words)
+  }
+
+  Drawing { scales, words }
+}
+
+fn free_space(frame: Frame, scales: [Scale]) -> Space {
+  handles = Handle.all.map(handle => bounds_round(frame.handle_at(handle), handle_size))
+  Space { area, ink: scales.flat_map(ink) + handles }
+}
+
+spec fn is_offer(offer: Offer, scale: Scale, index: Int) -> Bool {
+  identical(offer.mark, scale.marks[index])
+    and is_label_of(offer.words, scale.role, offer.mark)
+    and offer.words.lines == [numbers.write(offer.mark.value)]
+    and identical(offer.words, beside(scale.role, kind_at(scale, index), scale.marks[index]))
+}
+
+spec fn is_offered(scale: Scale, index: Int, offers: [Offer]) -> Bool {
+  any offer in offers { is_offer(offer, scale, index) }
+}
+
+spec fn is_from(offer: Offer, scales: [Scale]) -> Bool {
+  any scale in scales {
+    any i in 0..scale.marks.size { is_offer(offer, scale, i) }
+  }
+}
+
+fn offers(scales: [Scale]) -> List<Offer> {
+  claim every scale in scales {
+    every i in 0..scale.marks.size { is_offered(scale, i, result) }
+  }
+
+  claim every offer in result { is_from(offer, scales) }
+
+  var found = List<Offer>()
+  for done, scale in scales {
+    invariant every seen in scales[..done] {
+      every i in 0..seen.marks.size { is_offered(seen, i, found) }
+    }
+
+    invariant every offer in found { is_from(offer, scales) }
+
+    for i, mark in scale.marks {
+      invariant every seen in scales[..done] {
+        every j in 0..seen.marks.size { is_offered(seen, j, found) }
+      }
+
+      invariant every j in 0..i { is_offered(scale, j, found) }
+      invariant every offer in found { is_from(offer, scales) }
+
+      kind: Kind = if 0 < i < scale.marks.size - 1 { :figure } else { :end }
+      found.push(Offer { mark, words: beside(scale.role, kind, mark) })
+    }
+  }
+
+  found
+}
+
+spec fn is_offer_numbered(offer: Offer, offers: [Offer], printed: [Words]) -> Bool {
+  any below in offers {
+    any above in offers {
+      below.words.role == offer.words.role
+        and above.words.role == offer.words.role
+        and is_printed(below.words, printed)
+        and is_printed(above.words, printed)
+        and closely_enclose(below.mark, above.mark, offer.mark)
+    }
+  }
+}
+
+// Picks the labels to print, and moves the titles and the ends' labels until they're clear.
+fn choose(offers: [Offer], titles: [Words], space: Space) -> List<Words> {
+  proved require every offer in offers { offer.words.move == (0, 0) }
+  proved require every words in titles { words.kind == :title and words.move == (0, 0) }
+  claim are_apart(result)
+  claim every offer in offers {
+    offer.words.kind == :figure or is_printed(offer.words, result)
+  }
+
+  claim every words in titles { is_printed(words, result) }
+  claim every words in result {
+    words.kind == :title or any offer in offers { is_copy(words, offer.words) }
+  }
+
+  claim every words in result {
+    words.kind != :figure or (words.move == (0, 0) and space.allows(words.bounds))
+  }
+
+  claim every offer in offers {
+    is_offer_numbered(offer, offers, result) or not has_room(offer.words, result, space)
+  }
+
+  // A label's id is its position here, which for a tick's label is also that of its offer.
+  wanted = offers.map(offer => offer.words) + titles
+  boxes = List.filled_by(wanted.size, id => Label { id, bounds: wanted[id].bounds })
 
   // Ticks whose rows have room for labels come first, starting with the widest divisions.
   essential = boxes.filter(box => wanted[box.id].kind != :figure)
   roomy = boxes
-    .filter(box => wanted[box.id].kind == :figure and is_roomy(wanted[box.id], marks[box.id]))
-    .sorted_by(box => -marks[box.id].tick.room)
-  stops = List.filled_by(marks.size, id => stop_at(wanted[id].role, marks[id], boxes[id]))
+    .filter(box => wanted[box.id].kind == :figure and is_roomy(wanted[box.id], offers[box.id].mark))
+    .sorted_by(box => -offers[box.id].mark.tick.room)
+  stops = List.filled_by(offers.size, id => stop_at(wanted[id].role, offers[id].mark, boxes[id]))
   placed = stretches.fill(labels.arrange(essential, roomy, space), stops, space)
-  Drawing { scales, words: placed.map(label => wanted[label.id].moved_to(label.bounds)) }
-}
+  printed = placed.map(label => wanted[label.id].moved_to(label.bounds))
 
-// The label that each tick would have.
-fn tick_labels(scale: Scale) -> List<Words> {
-  List.filled_by(scale.marks.size, i => {
-    beside(scale.role, if 0 < i < scale.marks.size - 1 { :figure } else { :end }, scale.marks[i])
-  })
+  prove every i in 0..offers.size {
+    is_offer_numbered(offers[i], offers, printed) or not has_room(offers[i].words, printed, space)
+  } by {
+    if stretches.is_numbered(stops[i], stops, placed) {
+      numbered_stop_is_numbered_offer(i, offers, stops, placed, printed)
+    } else {
+      prove not stretches.has_room(stops[i], placed, space)
+    }
+  }
+
+  printed
 }
 
 // A title goes above the higher end of its scale, and clear of the handle there.
 fn title(scale: Scale, lines: [Text]) -> Words {
+  claim result.role == scale.role and result.kind == :title and result.move == (0, 0)
+  claim result.lines == lines and result.bounds == bounds_round(result.home, result.size())
+
   (first, last) = (scale.marks[0].point, scale.marks[scale.marks.size - 1].point)
   anchor = if first.y < last.y { first } else { last }
+  home = anchor.plus(Point { x: 0.0, y: -148.0 })
   Words {
     role: scale.role,
     kind: :title,
     lines,
     anchor,
-    center: anchor.plus(Point { x: 0.0, y: -148.0 }),
+    home,
+    bounds: bounds_round(home, size_of(:title, lines)),
   }
 }
 
@@ -85,48 +301,78 @@ fn is_roomy(words: Words, mark: Mark) -> Bool {
   mark.tick.room >= max(needed, size.y)
 }
 
+spec fn is_at(stop: Stop, mark: Mark) -> Bool {
+  stop.along <= 1_000_000_000
+    and -1.0 <= mark.along <= 2e7
+    and (F64(stop.along) - 100.0 * mark.along).abs() <= 0.6
+}
+
 fn stop_at(role: Role, mark: Mark, label: Label) -> Stop {
+  claim result.role == role and result.label == label and is_at(result, mark)
+
   (digits, _) = mark.value.decimal_digits() else panic("a tick's value is finite")
-  micrometres = (100.0 * mark.along).round().to_int() else panic("a scale's length is finite")
+  micrometres =
+    (100.0 * mark.along).round().to_int(0, 1_000_000_000) else panic("a scale's length is finite")
   Stop { role, along: micrometres, digits: digits.abs(), label }
 }
 
 fn beside(role: Role, kind: Kind, mark: Mark) -> Words {
+  claim result.role == role and result.kind == kind and result.move == (0, 0)
+  claim result.lines == [numbers.write(mark.value)]
+  claim kind == :title or is_label_of(result, role, mark)
+  claim result.bounds == bounds_round(result.home, result.size())
+
   tip = mark.point.plus(mark.outward.times(long_tick))
-  words = Words { role, kind, lines: [numbers.write(mark.value)], anchor: tip, center: tip }
-  size = words.size()
+  lines: List<Text> = [numbers.write(mark.value)]
+  size = size_of(kind, lines)
   clearance = 7.0 + (mark.outward.x.abs() * size.x + mark.outward.y.abs() * size.y) / 2.0
-  Words { ..words, center: tip.plus(mark.outward.times(clearance)) }
+  home = tip.plus(mark.outward.times(clearance))
+  Words { role, kind, lines, anchor: tip, home, bounds: bounds_round(home, size) }
 }
 
-pub fn Words.font_size(self) -> F64 {
-  if @kind == :title { title_size } else { figure_size }
+pub fn Kind.font_size(self) -> F64 {
+  if self == :title { title_size } else { figure_size }
 }
 
-pub fn Words.size(self) -> Point {
-  widest = @lines.map(line => lettering.width(line, @font_size())).max() else 0.0
-  padding = if @kind == :title { 24.0 } else { 6.0 }
-  Point { x: widest + padding, y: F64(@lines.size) * @font_size() * leading }
+fn size_of(kind: Kind, lines: [Text]) -> Point {
+  widest = lines.map(line => lettering.width(line, kind.font_size())).max() else 0.0
+  padding = if kind == :title { 24.0 } else { 6.0 }
+  Point { x: widest + padding, y: F64(lines.size) * kind.font_size() * leading }
 }
 
-fn Words.bounds(self) -> Bounds { bounds_round(@center, @size()) }
+pub fn Words.size(self) -> Point { size_of(@kind, @lines) }
+
+fn Words.step(self) -> Point { Point { x: F64(@move.0), y: F64(@move.1) } }
+
+pub fn Words.center(self) -> Point { @home.plus(@step()) }
+
+fn Words.was_moved(self) -> Bool { @step().length() > @size().y * 0.6 }
 
 fn Words.moved_to(self, bounds: Bounds) -> Words {
-  wanted = @bounds()
-  move = Point { x: F64(bounds.left - wanted.left), y: F64(bounds.top - wanted.top) }
-  Words { ..self, center: @center.plus(move), was_moved: move.length() > @size().y * 0.6 }
+  Words { ..self, move: (bounds.left - @bounds.left, bounds.top - @bounds.top), bounds }
 }
 
 // A line that leads from words that have been moved back to what they describe.
 pub fn Words.leader(self) -> Stroke? {
-  if not @was_moved { return none }
-  half = @size().times(0.5)
-  x = @anchor.x.clamp(@center.x - half.x, @center.x + half.x)
-  y = @anchor.y.clamp(@center.y - half.y, @center.y + half.y)
+  if not @was_moved() { return none }
+  (center, half) = (@center(), @size().times(0.5))
+  x = @anchor.x.clamp(center.x - half.x, center.x + half.x)
+  y = @anchor.y.clamp(center.y - half.y, center.y + half.y)
   Stroke { from: @anchor, to: Point { x, y } }
 }
 
+// A box takes in all that it's put round, with no more than a tenth of a millimetre to spare.
+spec fn covers(from: Int, to: Int, center: F64, size: F64) -> Bool {
+  if center.abs() <= 1e6 and 0.0 <= size <= 1e6 {
+    (low, high) = (center - size / 2.0, center + size / 2.0)
+    low - 1.001 <= F64(from) <= low + 0.001 and high - 0.001 <= F64(to) <= high + 1.001
+  }
+}
+
 fn bounds_round(center: Point, size: Point) -> Bounds {
+  claim covers(result.left, result.right, center.x, size.x)
+  claim covers(result.top, result.bottom, center.y, size.y)
+
   Bounds {
     left: (center.x - size.x / 2.0).floor().to_int_clamped(),
     top: (center.y - size.y / 2.0).floor().to_int_clamped(),

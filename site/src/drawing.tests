@@ -18,7 +18,7 @@ test "a plain sum is labeled in round steps from the bottom up" {
   drawing = Drawing(Chart { nomogram, frame: frame.upright }, titles)
   expect figures_on(drawing, :first) == List.filled_by(21, i => "{F64(i) / 2.0}")
   expect figures_on(drawing, :answer) == List.filled_by(9, i => "{i * 5}")
-  expect drawing.words.all(words => not words.was_moved)
+  expect drawing.words.all(words => not words.was_moved())
 }
 
 test "however it's dragged, each scale keeps its title and its ends, and nothing collides" (
@@ -38,17 +38,21 @@ test "however it's dragged, each scale keeps its title and its ends, and nothing
   }
 
   for i, words in drawing.words {
-    bounds = words.bounds()
+    (bounds, center, half) = (words.bounds, words.center(), words.size().times(0.5))
+    expect F64(bounds.left) <= center.x - half.x + 1e-6
+      and center.x + half.x - 1e-6 <= F64(bounds.right)
+    expect F64(bounds.top) <= center.y - half.y + 1e-6
+      and center.y + half.y - 1e-6 <= F64(bounds.bottom)
     expect area.left <= bounds.left and bounds.right <= area.right
     expect area.top <= bounds.top and bounds.bottom <= area.bottom
     for handle in Handle.all {
-      apart = chart.frame.handle_at(handle).minus(words.center)
+      apart = chart.frame.handle_at(handle).minus(words.center())
       expect apart.x.abs() > words.size().x / 2.0 or apart.y.abs() > words.size().y / 2.0
     }
 
     for other in drawing.words[..i] {
       (apart, needed) =
-        (words.center.minus(other.center), words.size().plus(other.size()).times(0.5))
+        (words.center().minus(other.center()), words.size().plus(other.size()).times(0.5))
       expect apart.x.abs() >= needed.x - 1e-6 or apart.y.abs() >= needed.y - 1e-6
     }
   }
@@ -141,7 +145,7 @@ test "titles stay on the sheet when three scales end in one corner" {
     frame: after_drags(drags),
   }
 
-  expect Drawing(chart, titles).words.all(words => words.bounds().left >= area.left)
+  expect Drawing(chart, titles).words.all(words => words.bounds.left >= area.left)
 }
 
 test "a logarithmic scale labels 20 before 15" {
@@ -195,9 +199,9 @@ fn is_spelled(role: Role, mark: Mark, printed: [Words]) -> Bool {
 }
 
 fn has_room(chart: Chart, drawing: Drawing, role: Role, mark: Mark) -> Bool {
-  Bounds { left, top, right, bottom } = beside(role, :figure, mark).bounds()
+  Bounds { left, top, right, bottom } = beside(role, :figure, mark).bounds
   pins = Handle.all.map(handle => bounds_round(chart.frame.handle_at(handle), handle_size))
-  taken = drawing.words.map(words => words.bounds()) + drawing.scales.flat_map(ink) + pins
+  taken = drawing.words.map(words => words.bounds) + drawing.scales.flat_map(ink) + pins
   area.left <= left
     and right <= area.right
     and area.top <= top

@@ -14,7 +14,7 @@ const steps = [
   (4, 9), (-4, 9), (4, -9), (-4, -9), (9, 4), (-9, 4), (9, -4), (-9, -4),
 ]
 
-fn Bounds.overlaps(self, other: Bounds) -> Bool {
+pub fn Bounds.overlaps(self, other: Bounds) -> Bool {
   claim if not result {
     every x: Int {
       every y: Int { not (@covers(x, y) and other.covers(x, y)) }
@@ -55,7 +55,7 @@ pub spec fn are_apart(labels: [Label]) -> Bool {
   }
 }
 
-spec fn is_moved_copy(moved: Label, label: Label) -> Bool {
+pub spec fn is_moved_copy(moved: Label, label: Label) -> Bool {
   moved.id == label.id
     and moved.bounds.right - moved.bounds.left == label.bounds.right - label.bounds.left
     and moved.bounds.bottom - moved.bounds.top == label.bounds.bottom - label.bounds.top
@@ -70,7 +70,9 @@ spec fn starts_with_all(placed: [Label], essential: [Label]) -> Bool {
 pub fn arrange(essential: [Label], optional: [Label], space: Space) -> List<Label> {
   claim are_apart(result)
   claim starts_with_all(result, essential)
-  claim every i in essential.size..result.size { optional.has(result[i]) }
+  claim every i in essential.size..result.size {
+    optional.has(result[i]) and space.allows(result[i].bounds)
+  }
 
   // No label is thinned without a reason.
   claim every label in optional {

@@ -159,8 +159,8 @@ view Typeset(formula: Formula) {
 
 // The white edge keeps a label legible where the example's line runs behind it.
 view Label(words: Words) {
-  size = words.font_size()
-  top = words.center.y - words.size().y / 2.0
+  size = words.kind.font_size()
+  top = words.center().y - words.size().y / 2.0
 
   if words.leader() is some(leader) {
     <path
@@ -174,7 +174,7 @@ view Label(words: Words) {
   for i, line in words.lines key i {
     <text
       class="label {words.kind.name}"
-      x={words.center.x.round_to(1)}
+      x={words.center().x.round_to(1)}
       y={(top + size * (F64(i) * drawing.leading + 0.94)).round_to(1)}
       font-size={size}
       stroke="white"

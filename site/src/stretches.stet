@@ -10,7 +10,7 @@ const longest_micrometres = 25_000
 pub data Stop { role: Role, along: Size, digits: Size, label: Label }
 
 // It goes by the id, since an end's label may have been moved.
-fn Stop.is_in(self, printed: [Label]) -> Bool { printed.any(label => label.id == @label.id) }
+pub fn Stop.is_in(self, printed: [Label]) -> Bool { printed.any(label => label.id == @label.id) }
 
 fn Stop.is_power_of_ten(self) -> Bool { @digits == 1 }
 
@@ -55,7 +55,7 @@ spec fn is_enclosed(stop: Stop, labeled: [Stop]) -> Bool {
   }
 }
 
-spec fn closely_enclose(below: Stop, above: Stop, stop: Stop) -> Bool {
+pub spec fn closely_enclose(below: Stop, above: Stop, stop: Stop) -> Bool {
   below.role == stop.role
     and above.role == stop.role
     and below.along <= stop.along <= above.along
@@ -63,7 +63,7 @@ spec fn closely_enclose(below: Stop, above: Stop, stop: Stop) -> Bool {
 }
 
 // The same, where the labeled ticks are those whose labels are `printed`.
-spec fn is_numbered(stop: Stop, stops: [Stop], printed: [Label]) -> Bool {
+pub spec fn is_numbered(stop: Stop, stops: [Stop], printed: [Label]) -> Bool {
   any below in stops {
     any above in stops {
       below.is_in(printed) and above.is_in(printed) and closely_enclose(below, above, stop)
@@ -71,7 +71,7 @@ spec fn is_numbered(stop: Stop, stops: [Stop], printed: [Label]) -> Bool {
   }
 }
 
-spec fn has_room(stop: Stop, printed: [Label], space: Space) -> Bool {
+pub spec fn has_room(stop: Stop, printed: [Label], space: Space) -> Bool {
   space.allows(stop.label.bounds) and is_clear_of(printed, stop.label.bounds)
 }
 

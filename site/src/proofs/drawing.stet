@@ -1,0 +1,82 @@
+// The lemmas that carry what's proved of boxes and distances over to the ticks and words of a
+// drawing.
+part of drawing
+
+// The stops are all of the ticks, each with its true distance and its label's box.
+spec fn are_stops_of(stops: [Stop], offers: [Offer]) -> Bool {
+  stops.size == offers.size and every id, stop in stops {
+    stop.role == offers[id].words.role
+      and stop.label == Label { id, bounds: offers[id].words.bounds }
+      and is_at(stop, offers[id].mark)
+  }
+}
+
+proof fn numbered_stop_is_numbered_offer(
+  i: Int,
+  offers: [Offer],
+  stops: [Stop],
+  placed: [Label],
+  printed: [Words],
+) {
+  require 0 <= i < offers.size, are_stops_of(stops, offers), printed.size == placed.size
+  require every k, label in placed {
+    if 0 <= label.id < offers.size { is_copy(printed[k], offers[label.id].words) }
+  }
+
+  require stretches.is_numbered(stops[i], stops, placed)
+  claim is_offer_numbered(offers[i], offers, printed)
+
+  prove every id, stop in stops {
+    if stop.is_in(placed) { is_printed(offers[id].words, printed) }
+  }
+
+  prove every low in 0..stops.size {
+    every high in 0..stops.size {
+      if stretches.closely_enclose(stops[low], stops[high], stops[i]) {
+        closely_enclose(offers[low].mark, offers[high].mark, offers[i].mark)
+      }
+    }
+  } by {
+    enclosure_is_true(
+      stops[low],
+      stops[high],
+      stops[i],
+      offers[low].mark,
+      offers[high].mark,
+      offers[i].mark,
+    )
+  }
+}
+
+proof fn enclosure_is_true(
+  low: Stop,
+  high: Stop,
+  stop: Stop,
+  below: Mark,
+  above: Mark,
+  mark: Mark,
+) {
+  require is_at(low, below), is_at(high, above), is_at(stop, mark)
+  claim if stretches.closely_enclose(low, high, stop) { closely_enclose(below, above, mark) }
+}
+
+proof fn numbered_offer_is_numbered_mark(
+  offer: Offer,
+  offers: [Offer],
+  scale: Scale,
+  scales: [Scale],
+  printed: [Words],
+) {
+  require every other in offers { is_from(other, scales) }
+  require every other in scales { other.role != scale.role or identical(other, scale) }
+  claim if offer.words.role == scale.role and is_offer_numbered(offer, offers, printed) {
+    is_numbered(scale, offer.mark, printed)
+  }
+
+  prove every other in offers {
+    if other.words.role == scale.role and is_printed(other.words, printed) {
+      is_labeled(scale.role, other.mark, printed)
+        and any mark in scale.marks { identical(mark, other.mark) }
+    }
+  }
+}
