@@ -3,7 +3,7 @@ import ./expression { Role }
 import ./frame { Frame }
 import ./geometry { Point }
 import ./nomogram { Nomogram }
-import ./range { Span }
+import ./range { Span, are_round_ends }
 import ./ticks { Tick }
 
 pub data Chart { nomogram: Nomogram, frame: Frame }
@@ -33,6 +33,7 @@ pub spec fn Chart.has_true_marks(self, scale: Scale) -> Bool {
 pub spec fn Chart.has_round_ticks(self, scale: Scale) -> Bool {
   chosen = scale.marks.map(mark => mark.tick)
   ticks.runs_from_end_to_end(chosen, @nomogram.equation.range(scale.role))
+    and are_round_ends(chosen[0].value, chosen[chosen.size - 1].value, 3)
     and ticks.is_rising(chosen)
     and ticks.are_round_inside(chosen)
 }

@@ -4,7 +4,7 @@ import ./forms { Levels, Slant, Sum }
 import ./formula { Formula }
 import ./numbers
 import ./problem { Problem }
-import ./range { Range, Span }
+import ./range { Figures, Range, Span }
 
 // The ends that someone asked for. One that's none is worked out from the inputs.
 pub data Limits { low: F64? = none, high: F64? = none }
@@ -53,7 +53,7 @@ pub fn Equation.answer_on_scale(self, first: F64, second: F64) -> F64? {
   if nearest.is_near(answer, slack) { nearest } else { none }
 }
 
-fn round_range(name: Str, span: Span, figures: Int) -> Range {
+fn round_range(name: Str, span: Span, figures: Figures) -> Range {
   Range.around(span.low, span.high, figures) catch reason {
     fail Problem(match reason {
       :backward => "The range of {name} has to run from a smaller number to a larger one."

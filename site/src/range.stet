@@ -6,13 +6,36 @@ import ./numbers
 // exact, where floats would give 0.30000000000000004.
 pub type Units = Int where -1_000_000_000_000_000 <= it <= 1_000_000_000_000_000
 
+pub const powers_of_ten = List.filled_by(16, exponent => Int(10).pow(exponent))
+
+pub type Figures = Int where 2 <= it <= 3
+
 // A unit is 10 to the `exponent`.
-pub data Range { low: Units, high: Units, exponent: Int } where low < high
+pub type Range { pub readonly low: Units, pub readonly high: Units, exponent: Int } where low < high
+  claim are_round_ends(@low, @high, 3)
+
+pub spec fn are_round_ends(low: Int, high: Int, figures: Figures) -> Bool {
+  is_round_end(low, high - low, figures) and is_round_end(high, high - low, figures)
+}
+
+// An end has only that many figures, or else has that many from where the two ends differ. Rounding
+// both of them outward can widen a range by almost two steps.
+spec fn is_round_end(end: Int, width: Int, figures: Figures) -> Bool {
+  any step in powers_of_ten {
+    end % step == 0 and (end.abs() <= limit(figures) * step or width < (limit(figures) + 2) * step)
+  }
+}
+
+spec fn limit(figures: Figures) -> Int {
+  if figures == 2 { 100 } else { 1000 }
+}
 
 pub type Unsuitable = backward | too_narrow | too_extreme
 
 // Widens `low` to `high` until each end is a round number, of about that many `figures`.
-pub fn Range.around(low: F64, high: F64, figures: Int) -> Range {
+pub fn Range.around(low: F64, high: F64, figures: Figures) -> Range {
+  claim if succeeds { are_round_ends(result.low, result.high, figures) }
+
   if not (low < high) { fail Unsuitable.backward }
   largest = max(low.abs(), high.abs())
   if not (1e-15 <= largest <= 1e18) { fail Unsuitable.too_extreme }
@@ -20,16 +43,46 @@ pub fn Range.around(low: F64, high: F64, figures: Int) -> Range {
 
   exponent = numbers.magnitude(largest) - 13
   (from, to) = (numbers.count_units(low, exponent), numbers.count_units(high, exponent))
-  Range {
-    low: round_down(from, to - from, figures),
-    high: -round_down(-to, to - from, figures),
-    exponent,
+  (start, end) = round_outward(from, to, figures)
+  Range { low: start, high: end, exponent }
+}
+
+fn round_outward(from: Int, to: Int, figures: Figures) -> (Int, Int) {
+  require from < to
+  claim are_round_ends(result.0, result.1, figures) and are_round_ends(result.0, result.1, 3)
+  claim result.0 <= from and to <= result.1
+
+  (low, high) = (round_down(from, to - from, figures), -round_down(-to, to - from, figures))
+  prove every step in powers_of_ten {
+    if to - from < limit(figures) * step { high - low < (limit(figures) + 2) * step }
   }
+
+  prove is_round_end(low, high - low, figures)
+  prove is_round_end(-high, high - low, figures)
+  prove is_round_end(high, high - low, figures)
+  (low, high)
 }
 
 // A narrow range, such as 99.52 to 99.87, keeps the figures in which its ends differ.
-fn round_down(end: Int, width: Int, figures: Int) -> Int {
-  step = Int(10).pow(max("{min(end.abs(), width)}".size - figures, 0))
+fn round_down(end: Int, width: Int, figures: Figures) -> Int {
+  require width > 0
+  spec size = min(end.abs(), width)
+
+  // It moves outward by at most a tenth, and not at all if it's round already.
+  claim result <= end and 10 * (end - result) <= size
+  claim if any step in powers_of_ten { end % step == 0 and size < limit(figures) * step } {
+    result == end
+  }
+
+  claim any step in powers_of_ten {
+    result % step == 0 and (result.abs() <= limit(figures) * step or width < limit(figures) * step)
+  }
+
+  claim every step in powers_of_ten { size >= limit(figures) * step or end - result < step }
+
+  most = if figures == 2 { 100 } else { 1000 }
+  step = powers_of_ten.first_where(step => min(end.abs(), width) < most * step)
+    else panic("units have a limit")
   end - end.floor_mod(step)
 }
 

@@ -1,4 +1,4 @@
-fn ends(low: F64, high: F64, figures: Int) -> Text {
+fn ends(low: F64, high: F64, figures: Figures) -> Text {
   Range.around(low, high, figures).span().text()
 }
 
@@ -29,3 +29,18 @@ test "a range covers what was asked for" (low: F64, high: F64) {
 
 expect Span { low: 1.0, high: 100.0 }.samples(3) == [1.0, 10.0, 100.0]
 expect Span { low: 0.0, high: 100.0 }.samples(3) == [0.0, 50.0, 100.0]
+
+// The figures of a number that's written out, without the zeros that only place its point.
+fn figures_in(text: Str) -> Text {
+  digits = text.cut_text("×").0.bytes.filter(byte => byte.is_digit()).utf8_lossy()
+  digits.trim_chars("0")
+}
+
+test "a value is printed with just the figures of its units" (units: Units, exponent: Exponent) {
+  if units.abs() >= 1_000_000_000_000_000 { return }
+  value = Range { low: 0, high: 1, exponent }.value(units)
+  expect figures_in(numbers.write(value)) == figures_in("{units}")
+  expect numbers.write(value).starts_with("−") == (units < 0)
+}
+
+type Exponent = Int where -28 <= it <= 5

@@ -1,14 +1,12 @@
 // Chooses the values that get a tick. It divides the scale at round numbers, and then divides each
 // piece, for as long as there's room on the paper.
-import ./range { Range, Units }
+import ./range { Range, Units, powers_of_ten }
 
 // Ticks that are closer than this, 1.1 mm, run together.
 pub const least_gap = 11.0
 
 // A tick that isn't one of an even row needs more room, since it's harder to tell what it marks.
 const least_lone_gap = 2.0 * least_gap
-
-const powers_of_ten = List.filled_by(16, exponent => Int(10).pow(exponent))
 
 // `step` is what the scale counts in at this tick, and `room` is the length of a step on the paper.
 pub data Tick { value: Units, step: Int, room: F64 }
@@ -131,6 +129,7 @@ fn even_row(from: Units, to: Units, step: Int, distance: pure fn(Int, Int) -> F6
     invariant below == if row.is_empty() { from } else { row[row.size - 1].value }
     invariant has_room_between(row, from, if value <= last { value } else { to }, distance)
 
+    prove last % step == 0 and (value == last or value + step <= last)
     above = if value < last { value + step } else { to }
     if not (min(distance(below, value), distance(value, above)) >= least_gap) { return [] }
     room = min(step_length(below, value, step, distance), step_length(value, above, step, distance))
