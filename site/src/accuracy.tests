@@ -1,8 +1,8 @@
 import ./equation { Limits }
 import ./frame
 import ./geometry { Point }
-import ./helpers { Specimen, point_of }
-import ./nomogram { Shape }
+import ./helpers { Drag, Specimen, after_drags, point_of }
+import ./nomogram { Bend, Shape }
 
 fn upright_chart(equation: Equation) -> Chart {
   Chart { nomogram: Nomogram(equation, :straight, 100), frame: frame.upright }
@@ -77,4 +77,91 @@ test "the estimate agrees with moving a ruler by hand" (shape: Shape, x: u8, y: 
   // Scaling up a tiny nudge is only right for small errors, so this is the steadiest reader.
   reader = Reader { aim: :careful, paper: :large }
   expect error_at(chart, 30.0, 20.0, reader)?.is_near(by_hand, by_hand * 0.002) == true
+}
+
+// What a ruler through two points reads, or none if it misses the answer's scale.
+fn read_off(chart: Chart, from: Point, to: Point) -> F64? {
+  var low = chart.span(:answer).low, high = chart.span(:answer).high
+  low_side = is_right_of(chart, low, from, to)
+  if is_right_of(chart, high, from, to) == low_side { return none }
+  for _ in 0..70 {
+    middle = (low + high) / 2.0
+    if is_right_of(chart, middle, from, to) == low_side { low = middle } else { high = middle }
+  }
+
+  low
+}
+
+fn is_right_of(chart: Chart, answer: F64, from: Point, to: Point) -> Bool {
+  point_of(chart, :answer, answer).minus(from).cross(to.minus(from)) > 0.0
+}
+
+// The root mean square of the errors when each of the three slips goes each way, by its full size.
+// It's none if one of those rulers misses the scale.
+fn tried_error(chart: Chart, first: F64, second: F64, answer: F64, millimetres: F64) -> F64? {
+  (from, to) = (point_of(chart, :first, first), point_of(chart, :second, second))
+  along = from.direction_to(to)
+  slip = Point { x: along.y, y: -along.x }.times(10.0 * millimetres)
+  var squares = 0.0
+  for at_first in [-1.0, 1.0] {
+    for at_second in [-1.0, 1.0] {
+      for eye in [-1.0, 1.0] {
+        read = try read_off(
+          chart,
+          from.plus(slip.times(at_first + eye)),
+          to.plus(slip.times(at_second + eye)),
+        )
+        squares += (read - answer) * (read - answer)
+      }
+    }
+  }
+
+  (squares / 8.0).sqrt()
+}
+
+// The two errors when the ruler is moved bodily, by as much as the three slips come to together.
+fn errors_each_way(
+  chart: Chart,
+  first: F64,
+  second: F64,
+  answer: F64,
+  millimetres: F64,
+) -> (F64, F64)? {
+  (from, to) = (point_of(chart, :first, first), point_of(chart, :second, second))
+  (at, along) = (point_of(chart, :answer, answer), from.direction_to(to))
+  levers = at.distance_to(from).hypot(at.distance_to(to)) / from.distance_to(to)
+  slip = Point { x: along.y, y: -along.x }.times(10.0 * millimetres * levers.hypot(1.0))
+  one = try read_off(chart, from.plus(slip), to.plus(slip))
+  other = try read_off(chart, from.minus(slip), to.minus(slip))
+  ((one - answer).abs(), (other - answer).abs())
+}
+
+test "any reading's stated error is what a slipping ruler gives, on any chart" (
+  specimen: Specimen,
+  shape: Shape,
+  bend: Bend,
+  drags: List<Drag>,
+  reader: Reader,
+) {
+  chart = Chart { nomogram: Nomogram(specimen.equation(), shape, bend), frame: after_drags(drags) }
+  millimetres = [0.2, 0.35, 0.7][Int(reader.aim)] / if reader.paper == :large { 1.4 } else { 1.0 }
+  is_percent = specimen is :product | :reciprocal | :mix | :cut_short
+  width = chart.span(:answer).width()
+  for (up, across) in [(0.1, 0.1), (0.3, 0.8), (0.55, 0.45), (0.9, 0.2), (0.95, 0.85)] {
+    (first, second) = (chart.span(:first).at(up), chart.span(:second).at(across))
+    answer = specimen.answer(first, second)
+    stated = error_at(chart, first, second, reader)
+    expect (stated is not none) == chart.span(:answer).has(answer)
+
+    size = (stated else continue) * if is_percent { answer / 100.0 } else { 1.0 }
+    large = if is_percent { min(answer, width) } else { width }
+    nudged =
+      1000.0 * (tried_error(chart, first, second, answer, millimetres / 1000.0) else continue)
+    if nudged < 0.049 * large {
+      expect size.is_near(nudged, 0.001 * nudged)
+    } else if errors_each_way(chart, first, second, answer, millimetres) is some((one, other)) {
+      // A scale is uneven over an error this large, so a slip one way costs more than the other.
+      expect 0.99 * min(one, other) <= size <= 1.01 * max(one, other)
+    }
+  }
 }
