@@ -7,7 +7,7 @@ import ./chart { Chart }
 import ./equation { Equation }
 import ./forms
 import ./frame { Frame }
-import ./geometry { Spot }
+import ./geometry { Point, Spot }
 import ./nomogram { Nomogram }
 import ./range { Span }
 
@@ -65,13 +65,57 @@ pub fn Trial.error(self, frame: Frame) -> F64 {
   first = frame.place(@first)
   ruler = frame.place(@second).minus(first)
 
-  // The ruler is a lever, so a slip at an input counts for more the nearer it is to the answer.
-  along = frame.place(@answer).minus(first).dot(ruler) / ruler.dot(ruler)
-  slip = (1.0 + along * along + (1.0 - along) * (1.0 - along)).sqrt()
-
-  // Only movement across the ruler changes the reading, so a shallow crossing is a poor one.
-  across = frame.place(@above).minus(frame.place(@below)).cross(ruler).abs() / ruler.length()
+  slip = combined_slip(ruler, frame.place(@answer).minus(first))
+  across = length_across(ruler, frame.place(@above).minus(frame.place(@below)))
   (slip * @change / across).min_ignoring_nan(F64.infinity())
+}
+
+spec fn is_on_sheet(step: Point) -> Bool { step.x.abs() <= 3000.0 and step.y.abs() <= 3000.0 }
+
+// It's at least a millimetre long.
+spec fn is_ruler(ruler: Point) -> Bool {
+  is_on_sheet(ruler) and ruler.x * ruler.x + ruler.y * ruler.y >= 100.0
+}
+
+// The ruler is a lever, so a slip at an input counts for more the nearer it is to the answer.
+fn combined_slip(ruler: Point, to_answer: Point) -> F64 {
+  claim if is_ruler(ruler) and is_on_sheet(to_answer) { result >= 1.2247 }
+
+  along = to_answer.dot(ruler) / ruler.dot(ruler)
+  prove if is_ruler(ruler) and is_on_sheet(to_answer) {
+    along.abs() <= 2e5
+      and (along - 0.5) * (along - 0.5) >= 0.0
+      and 1.0 + along * along + (1.0 - along) * (1.0 - along) >= 1.4999
+  }
+
+  (1.0 + along * along + (1.0 - along) * (1.0 - along)).sqrt()
+}
+
+// If the answer is `share` of the way along the ruler, a slip at the second input moves the ruler
+// there by that share of itself, and one at the first by the rest. The eye's slip counts in full.
+pub proof fn slips_add_by_their_levers(ruler: Point, share: F64) {
+  require is_ruler(ruler), share.abs() <= 300.0
+
+  spec slip = combined_slip(ruler, ruler.times(share))
+  claim (slip * slip - (share * share + (1.0 - share) * (1.0 - share) + 1.0)).abs() <= 1e-3
+
+  spec along = ruler.times(share).dot(ruler) / ruler.dot(ruler)
+  prove (along - share).abs() <= 1e-7
+}
+
+// Only movement across the ruler changes the reading, so a shallow crossing is a poor one.
+fn length_across(ruler: Point, step: Point) -> F64 { step.cross(ruler).abs() / ruler.length() }
+
+// A step that goes `along` the ruler and `across` it, in lengths of the ruler, counts for just the
+// second.
+pub proof fn only_movement_across_counts(ruler: Point, along: F64, across: F64) {
+  require is_ruler(ruler), along.abs() <= 300.0, 0.0 <= across <= 300.0
+
+  spec step = ruler.times(along).plus(Point { x: ruler.y, y: -ruler.x }.times(across))
+  claim (length_across(ruler, step) - across * ruler.length()).abs() <= 1e-5
+
+  prove (step.cross(ruler) - across * ruler.dot(ruler)).abs() <= 2e-5
+  prove 9.9 <= ruler.length() <= 4300.0
 }
 
 // What counts as a big difference in this answer.
@@ -122,10 +166,37 @@ fn own_size(span: Span, measure: pure fn(F64) -> F64) -> F64 {
 // that was tried, so one reading can still be farther off.
 pub data Estimate { typical: F64, worst: F64 }
 
+spec fn is_median(value: F64, values: [F64]) -> Bool {
+  values.has(value)
+    and 2 * values.count(other => other <= value) > values.size
+    and 2 * values.count(other => other >= value) >= values.size
+}
+
+spec fn is_largest(value: F64, values: [F64]) -> Bool {
+  values.has(value) and every other in values { other <= value }
+}
+
+pub spec fn summarizes(estimate: Estimate?, errors: [F64]) -> Bool {
+  found = estimate else return errors.is_empty()
+  errors.any(error => error.is_nan())
+    or (is_median(found.typical, errors) and is_largest(found.worst, errors))
+}
+
+fn Estimate.of(errors: [F64]) -> Estimate? {
+  claim summarizes(result, errors)
+
+  sorted = errors.sorted()
+  Estimate { typical: try sorted.get(sorted.size / 2), worst: try sorted.last() }
+}
+
 // It's none if no answer in those spans is on the scale.
 pub fn estimate(chart: Chart, spans: (Span, Span), reader: Reader) -> Estimate? {
-  var errors =
+  claim summarizes(
+    result,
+    forms.grid(spans.0, spans.1, 15).filter_map(((a, b)) => error_at(chart, a, b, reader)),
+  )
+
+  Estimate.of(
     forms.grid(spans.0, spans.1, 15).filter_map(((a, b)) => error_at(chart, a, b, reader))
-  errors.sort()
-  Estimate { typical: try errors.get(errors.size / 2), worst: try errors.last() }
+  )
 }

@@ -33,8 +33,25 @@ pub fn error(design: Design, size: F64) -> Text {
   }
 }
 
+spec fn ends_with_figure(sentence: Str, figure: Str) -> Bool {
+  sentence.ends_with(" {figure}.") or sentence.ends_with(" {figure} overall.")
+}
+
 // A sentence on the typical error, and one on the worst.
 pub fn reading_error(design: Design, reader: Reader) -> (Text, Text) {
+  // The figures are this chart's and this reader's, and each is stated as what it is.
+  claim if accuracy.estimate(design.chart, design.whole(), reader) returns some(whole) {
+    ends_with_figure(result.0, error(design, whole.typical))
+      and ends_with_figure(result.1, error(design, whole.worst))
+  }
+
+  claim if design.has_useful_part()
+      and accuracy.estimate(design.chart, design.whole(), reader) returns some(_)
+      and accuracy.estimate(design.chart, design.useful, reader) returns some(useful) {
+    result.0.contains("{error(design, useful.typical)} in the shaded range")
+      and result.1.contains("{error(design, useful.worst)} in that range")
+  }
+
   opening = "Likely reading error in {design.quantity(:answer).symbol}:"
   whole = accuracy.estimate(design.chart, design.whole(), reader)
     else return ("{opening} unknown, since so few answers are on its scale.", "")
