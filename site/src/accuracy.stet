@@ -7,12 +7,15 @@ import ./chart { Chart }
 import ./equation { Equation }
 import ./forms
 import ./frame { Frame }
-import ./geometry { Point, Spot }
+import ./geometry { Point, Spot, between }
 import ./nomogram { Nomogram }
 import ./range { Span }
 
 // A scale is as good as even over this share of its values.
 const hair = 1e-5
+
+// An estimate tries this many values of each input.
+const grid_size = 15
 
 // `slip` is in millimetres.
 pub table Aim | label: Str      | slip: F64 {
@@ -191,12 +194,40 @@ fn Estimate.of(errors: [F64]) -> Estimate? {
 
 // It's none if no answer in those spans is on the scale.
 pub fn estimate(chart: Chart, spans: (Span, Span), reader: Reader) -> Estimate? {
-  claim summarizes(
-    result,
-    forms.grid(spans.0, spans.1, 15).filter_map(((a, b)) => error_at(chart, a, b, reader)),
-  )
+  claim summarizes(result, readings(chart.nomogram.equation, spans).filter_map(((a, b)) => error_at(chart, a, b, reader)))
 
-  Estimate.of(
-    forms.grid(spans.0, spans.1, 15).filter_map(((a, b)) => error_at(chart, a, b, reader))
-  )
+  Estimate.of(readings(chart.nomogram.equation, spans).filter_map(((a, b)) => error_at(chart, a, b, reader)))
+}
+
+// The pairs of inputs that an estimate goes by. A short scale of answers can pass between all of
+// those in the grid, and then it's tried where it crosses the grid's lines.
+fn readings(equation: Equation, spans: (Span, Span)) -> List<(F64, F64)> {
+  grid = forms.grid(spans.0, spans.1, grid_size)
+  if grid.any(((a, b)) => equation.answer_on_scale(a, b) is not none) { return grid }
+
+  var found = List<(F64, F64)>()
+  for i in grid_size..grid.size {
+    if crossing(equation, grid[i - grid_size], grid[i]) is some(pair) { found.push(pair) }
+  }
+
+  for i in 0..grid.size {
+    if i % grid_size > 0 and crossing(equation, grid[i - 1], grid[i]) is some(pair) { found.push(pair) }
+  }
+
+  found
+}
+
+// Where the answer passes the middle of its scale between two pairs of inputs, found by halving.
+fn crossing(equation: Equation, start: (F64, F64), end: (F64, F64)) -> (F64, F64)? {
+  goal = equation.span(:answer).at(0.5)
+  starts_above = equation.answer(start.0, start.1) > goal
+  if (equation.answer(end.0, end.1) > goal) == starts_above { return none }
+
+  var from = start, to = end
+  for _ in 0..40 {
+    middle = (between(from.0, to.0, 0.5), between(from.1, to.1, 0.5))
+    if (equation.answer(middle.0, middle.1) > goal) == starts_above { from = middle } else { to = middle }
+  }
+
+  from
 }

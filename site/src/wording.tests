@@ -20,3 +20,16 @@ test "a sum's error is stated in its unit, and for its useful range too" {
       "At the hardest spots, it’s ±0.056 mm in that range and ±0.084 mm overall.",
     )
 }
+
+test "the error is stated even if the answer's scale passes between all the readings of the grid" {
+  quantities = [
+    Quantity { symbol: "w", low: "10.1", high: "10.4" },
+    Quantity { symbol: "a", low: "0", high: "10" },
+    Quantity { symbol: "b", low: "0", high: "10" },
+  ]
+
+  // The grid's sums go by 10/14. A level ruler is off by 0.0555. The steepest rises 0.975 of the
+  // chart's height, and is 1.488 times as far off, and the median rises 0.546 and is 1.175 times.
+  expect reading_error(Design(Rule { formula: "w = a + b", quantities }), Reader {})
+    == ("Likely reading error in w: ±0.065.", "At the hardest spot, it’s ±0.083.")
+}
