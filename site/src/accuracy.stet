@@ -194,9 +194,14 @@ fn Estimate.of(errors: [F64]) -> Estimate? {
 
 // It's none if no answer in those spans is on the scale.
 pub fn estimate(chart: Chart, spans: (Span, Span), reader: Reader) -> Estimate? {
-  claim summarizes(result, readings(chart.nomogram.equation, spans).filter_map(((a, b)) => error_at(chart, a, b, reader)))
+  claim summarizes(
+    result,
+    readings(chart.nomogram.equation, spans).filter_map(((a, b)) => error_at(chart, a, b, reader)),
+  )
 
-  Estimate.of(readings(chart.nomogram.equation, spans).filter_map(((a, b)) => error_at(chart, a, b, reader)))
+  Estimate.of(
+    readings(chart.nomogram.equation, spans).filter_map(((a, b)) => error_at(chart, a, b, reader))
+  )
 }
 
 // The pairs of inputs that an estimate goes by. A short scale of answers can pass between all of
@@ -211,7 +216,9 @@ fn readings(equation: Equation, spans: (Span, Span)) -> List<(F64, F64)> {
   }
 
   for i in 0..grid.size {
-    if i % grid_size > 0 and crossing(equation, grid[i - 1], grid[i]) is some(pair) { found.push(pair) }
+    if i % grid_size > 0 and crossing(equation, grid[i - 1], grid[i]) is some(pair) {
+      found.push(pair)
+    }
   }
 
   found
@@ -226,7 +233,11 @@ fn crossing(equation: Equation, start: (F64, F64), end: (F64, F64)) -> (F64, F64
   var from = start, to = end
   for _ in 0..40 {
     middle = (between(from.0, to.0, 0.5), between(from.1, to.1, 0.5))
-    if (equation.answer(middle.0, middle.1) > goal) == starts_above { from = middle } else { to = middle }
+    if (equation.answer(middle.0, middle.1) > goal) == starts_above {
+      from = middle
+    } else {
+      to = middle
+    }
   }
 
   from

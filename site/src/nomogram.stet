@@ -5,9 +5,11 @@ import ./equation { Equation }
 import ./expression { Role }
 import ./forms { Slant, Sum }
 import ./frame
-import ./geometry { Point, Spot, between, line_up, spots_are_in_line }
+import ./geometry { Point, Spot, between, is_spot_between, line_up, spots_are_in_line }
 import ./problem { Problem }
 import ./range { Span }
+
+part proofs/nomogram
 
 pub table Shape | label: Str {
   straight      | "Straight"

@@ -29,6 +29,9 @@ test "values that satisfy the formula are in line" (specimen: Specimen, shape: S
     answer = specimen.answer(first, second)
     if not equation.span(:answer).has(answer) { continue }
     expect are_in_line(nomogram, answer, first, second)
+
+    // The proof for all values starts from this, so it has to be true of real charts.
+    claim is_in_form(nomogram, answer, first, second) == (nomogram.shape() != :circular)
     tried += 1
   }
 
@@ -53,6 +56,7 @@ test "any sum or product of powers can be drawn in line" (
   (a, b) = (between(0.5, 4.0, F64(shares.0) / 255.0), between(1.0, 6.0, F64(shares.1) / 255.0))
   right = if is_sum { k * a.pow(p) + b.pow(q) } else { k * a.pow(p) * b.pow(q) }
   expect are_in_line(nomogram, right.pow(1.0 / r), a, b)
+  claim is_in_form(nomogram, right.pow(1.0 / r), a, b) == (nomogram.shape() != :circular)
 }
 
 test "a wrong answer isn't in line" {
