@@ -279,3 +279,24 @@ test "a tick's roundness goes by its figures, whatever its size or sign" {
   )
   expect digits == [25, 25, 1, 1, 0]
 }
+
+fn expect_longest_titles_on_sheet(specimen: Specimen, shape: Shape, drags: [Drag]) {
+  longest: List<Text> = ["W".repeat(22), "{"W".repeat(12)} ({"W".repeat(10)})"]
+  chart = Chart { nomogram: Nomogram(specimen.equation(), shape, 100), frame: after_drags(drags) }
+  for words in Drawing(chart, [longest, longest, longest]).words {
+    expect area.left <= words.bounds.left and words.bounds.right <= area.right
+    expect area.top <= words.bounds.top and words.bounds.bottom <= area.bottom
+  }
+}
+
+test "the longest titles that can be typed stay on the sheet, and so do the ends" (
+  specimen: Specimen,
+  shape: Shape,
+  drags: List<Drag>,
+) {
+  expect_longest_titles_on_sheet(specimen, shape, drags)
+}
+
+test "a title that has no clear place goes across a scale, and not off the sheet" {
+  expect_longest_titles_on_sheet(:sum, :straight, [Drag { handle: :top_right, x: 86, y: 0 }])
+}

@@ -102,11 +102,11 @@ pub fn arrange(essential: [Label], optional: [Label], space: Space) -> List<Labe
 fn moved_clear(label: Label, placed: [Label], space: Space) -> Label {
   claim is_moved_copy(result, label) and is_clear_of(placed, result.bounds)
 
-  for count in 0..150 {
-    for (x, y) in steps {
-      bounds = label.bounds.moved(x * count, y * count)
-      if is_clear_of(placed, bounds) and space.allows(bounds) { return Label { ..label, bounds } }
-    }
+  if nearest_room(label, placed, space) is some(moved) { return moved }
+
+  // It's better across a scale than off the sheet.
+  if nearest_room(label, placed, Space { area: space.area, ink: [] }) is some(moved) {
+    return moved
   }
 
   // There's always room below all of the others.
@@ -118,4 +118,19 @@ fn moved_clear(label: Label, placed: [Label], space: Space) -> Label {
   }
 
   Label { ..label, bounds: label.bounds.moved(0, top - label.bounds.top) }
+}
+
+fn nearest_room(label: Label, placed: [Label], space: Space) -> Label? {
+  claim if result is some(moved) {
+    is_moved_copy(moved, label) and is_clear_of(placed, moved.bounds) and space.allows(moved.bounds)
+  }
+
+  for count in 0..150 {
+    for (x, y) in steps {
+      bounds = label.bounds.moved(x * count, y * count)
+      if is_clear_of(placed, bounds) and space.allows(bounds) { return Label { ..label, bounds } }
+    }
+  }
+
+  none
 }

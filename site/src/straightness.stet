@@ -44,9 +44,16 @@ pub proof fn checked_readings_are_drawn_in_line(chart: Chart, row: Int, column: 
 }
 
 // On a straight or slanted chart, that goes for all values at which the formula has its form.
-pub proof fn values_of_the_form_are_drawn_in_line(chart: Chart, answer: F64, first: F64, second: F64) {
+pub proof fn values_of_the_form_are_drawn_in_line(
+  chart: Chart,
+  answer: F64,
+  first: F64,
+  second: F64,
+) {
   require nomogram.is_in_form(chart.nomogram, answer, first, second)
-  require chart.point(:answer, answer) is not none, chart.point(:first, first) is not none, chart.point(:second, second) is not none
+  require chart.point(:answer, answer) is not none,
+    chart.point(:first, first) is not none,
+    chart.point(:second, second) is not none
   claim is_drawn_in_line(chart, answer, first, second)
 
   nomogram.values_of_the_form_line_up(chart.nomogram, answer, first, second)
