@@ -226,14 +226,16 @@ fn readings(equation: Equation, spans: (Span, Span)) -> List<(F64, F64)> {
 
 // Where the answer passes the middle of its scale between two pairs of inputs, found by halving.
 fn crossing(equation: Equation, start: (F64, F64), end: (F64, F64)) -> (F64, F64)? {
-  goal = equation.span(:answer).at(0.5)
-  starts_above = equation.answer(start.0, start.1) > goal
-  if (equation.answer(end.0, end.1) > goal) == starts_above { return none }
+  // An answer can jump through infinity, as in 1/w = a - b, but its level doesn't.
+  levels = equation.levels()
+  goal = levels.of_answer(equation.span(:answer).at(0.5))
+  starts_above = levels.at(start.0, start.1) > goal
+  if (levels.at(end.0, end.1) > goal) == starts_above { return none }
 
   var from = start, to = end
   for _ in 0..40 {
     middle = (between(from.0, to.0, 0.5), between(from.1, to.1, 0.5))
-    if (equation.answer(middle.0, middle.1) > goal) == starts_above {
+    if (levels.at(middle.0, middle.1) > goal) == starts_above {
       from = middle
     } else {
       to = middle

@@ -40,6 +40,10 @@ pub fn Equation.range(self, role: Role) -> Range { @ranges[Int(role)] }
 
 pub fn Equation.span(self, role: Role) -> Span { @range(role).span() }
 
+pub fn Equation.levels(self) -> Levels {
+  @sum?.levels else @slant?.levels else panic("an equation has a form")
+}
+
 pub fn Equation.answer(self, first: F64, second: F64) -> F64 {
   @formula.answer.value(first, second)
 }

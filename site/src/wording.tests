@@ -33,3 +33,13 @@ test "the error is stated even if the answer's scale passes between all the read
   expect reading_error(Design(Rule { formula: "w = a + b", quantities }), Reader {})
     == ("Likely reading error in w: ±0.065.", "At the hardest spot, it’s ±0.083.")
 }
+
+test "and if the answer jumps through infinity between them" {
+  quantities = [
+    Quantity { symbol: "w", low: "3", high: "150" },
+    Quantity { symbol: "a", low: "3", high: "150" },
+    Quantity { symbol: "b", low: "-20", high: "40" },
+  ]
+  (typical, _) = reading_error(Design(Rule { formula: "1/w = a - b", quantities }), Reader {})
+  expect typical.starts_with("Likely reading error in w: ±")
+}
