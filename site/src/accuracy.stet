@@ -116,9 +116,6 @@ pub proof fn only_movement_across_counts(ruler: Point, along: F64, across: F64) 
 
   spec step = ruler.times(along).plus(Point { x: ruler.y, y: -ruler.x }.times(across))
   claim (length_across(ruler, step) - across * ruler.length()).abs() <= 1e-5
-
-  prove (step.cross(ruler) - across * ruler.dot(ruler)).abs() <= 2e-5
-  prove 9.9 <= ruler.length() <= 4300.0
 }
 
 // What counts as a big difference in this answer.
@@ -235,11 +232,7 @@ fn crossing(equation: Equation, start: (F64, F64), end: (F64, F64)) -> (F64, F64
   var from = start, to = end
   for _ in 0..40 {
     middle = (between(from.0, to.0, 0.5), between(from.1, to.1, 0.5))
-    if (levels.at(middle.0, middle.1) > goal) == starts_above {
-      from = middle
-    } else {
-      to = middle
-    }
+    if (levels.at(middle.0, middle.1) > goal) == starts_above { from = middle } else { to = middle }
   }
 
   from

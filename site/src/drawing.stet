@@ -194,10 +194,6 @@ fn offers(scales: [Scale]) -> List<Offer> {
 
   var found = List<Offer>()
   for done, scale in scales {
-    invariant every seen in scales[..done] {
-      every i in 0..seen.marks.size { is_offered(seen, i, found) }
-    }
-
     invariant every offer in found { is_from(offer, scales) }
 
     for i, mark in scale.marks {

@@ -147,45 +147,6 @@ proof fn fourth_corners_agree(frame: Frame) {
   spec second = turn(bottom_left, top_left, top_right)
   spec third = turn(top_right, bottom_right, bottom_left)
   fourth_is_large(first, second, third)
-  fourth_is_weighted(first, second, third, bottom_left.x, bottom_right.x, top_left.x, top_right.x)
-  fourth_is_weighted(first, second, third, bottom_left.y, bottom_right.y, top_left.y, top_right.y)
-}
-
-proof fn fourth_is_weighted(
-  first: Int,
-  second: Int,
-  third: Int,
-  bottom_left: Int,
-  bottom_right: Int,
-  top_left: Int,
-  top_right: Int,
-) {
-  require 0 <= first <= 5_100_000, 0 <= second <= 5_100_000, 0 <= third <= 5_100_000
-  require 0 <= bottom_left <= 2100, 0 <= bottom_right <= 2100
-  require 0 <= top_left <= 2100, 0 <= top_right <= 2100
-  require second * bottom_right + third * top_left - first * bottom_left
-    == (second + third - first) * top_right
-
-  spec depth = Plane { bottom_left: F64(first), bottom_right: F64(second), top_left: F64(third) }
-  claim is_weighted(
-    fourth(depth.weighing(bottom_left, bottom_right, top_left)),
-    fourth(depth),
-    top_right,
-  )
-
-  product_is_exact(first, bottom_left)
-  product_is_exact(second, bottom_right)
-  product_is_exact(third, top_left)
-  spec exact = F64(second * bottom_right + third * top_left - first * bottom_left)
-  prove (fourth(depth.weighing(bottom_left, bottom_right, top_left)) - exact).abs() <= 0.001
-  prove (fourth(depth) - F64(second + third - first)).abs() <= 1e-7
-  product_is_exact(second + third - first, top_right)
-  prove (F64(second + third - first) * F64(top_right) - exact).abs() <= 0.001
-}
-
-proof fn product_is_exact(weight: Int, coordinate: Int) {
-  require -5_100_000 <= weight <= 10_200_000, 0 <= coordinate <= 2100
-  claim (F64(weight) * F64(coordinate) - F64(weight * coordinate)).abs() <= 1e-4
 }
 
 proof fn fourth_divides_out(plane: Plane, depth: Plane, coordinate: Int) {

@@ -36,28 +36,7 @@ proof fn numbered_stop_is_numbered_offer(
         closely_enclose(offers[low].mark, offers[high].mark, offers[i].mark)
       }
     }
-  } by {
-    enclosure_is_true(
-      stops[low],
-      stops[high],
-      stops[i],
-      offers[low].mark,
-      offers[high].mark,
-      offers[i].mark,
-    )
   }
-}
-
-proof fn enclosure_is_true(
-  low: Stop,
-  high: Stop,
-  stop: Stop,
-  below: Mark,
-  above: Mark,
-  mark: Mark,
-) {
-  require is_at(low, below), is_at(high, above), is_at(stop, mark)
-  claim if stretches.closely_enclose(low, high, stop) { closely_enclose(below, above, mark) }
 }
 
 proof fn numbered_offer_is_numbered_mark(

@@ -260,7 +260,6 @@ proof fn parallels_line_up(sum: Sum, answer: F64, first: F64, second: F64) {
     sum.first.width(),
     sum.second.width(),
   )
-  width_is_its_own_share(weight(sum, :second))
 }
 
 proof fn width_is_its_own_share(share: F64) {
