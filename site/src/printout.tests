@@ -56,3 +56,22 @@ test "the sheet can be saved as a drawing" {
     expect file.text().contains(part)
   }
 }
+
+test "ends and titles that would collide are printed apart, and on the sheet" {
+  tab = open_tab("/")
+  tab.type("Formula", "w = a + b")
+  tab.click("Straight")
+  tab.type("Lowest w", "5")
+  tab.type("Highest w", "5.1")
+  tab.set_printing(true)
+
+  // The answer's ends are under a millimetre apart.
+  expect tab.texts(css(".printout [data-scale=answer] .label")) == ["5", "5.1", "w"]
+  paper = tab.bounding_box(css(".printout .sheet"))
+  boxes = tab.bounding_boxes(css(".printout .label"))
+  for i, box in boxes {
+    expect paper.x < box.x and box.x + box.width < paper.x + paper.width
+    expect paper.y < box.y and box.y + box.height < paper.y + paper.height
+    expect not boxes[..i].any(other => other.overlaps(box))
+  }
+}
