@@ -30,21 +30,25 @@ It's written in Stet, whose pages are experimental. It has only been tried in Ch
 
 The proofs follow the rounding of floats. They cover `Chart.point`, `Drawing.new` and
 `wording.reading_error`, which the sheet calls, whenever those return. No claim says what a view
-draws, so the step from there to the screen, the printout and the SVG is only tested, by reading them back.
+draws, so the step from there to the screen, the printout and the SVG is only tested, by reading them
+back.
 
 **Values that satisfy the formula stay on one straight line, however the chart is dragged.** *In line*
 means within 0.01 mm of a line, across and down, for any corners that can be reached.
-- Proved: a straight or slanted chart draws in line any three values that have places, and at which the
-  formula has its form, to a hundred-millionth of the answer's scale. That proof also asks for sizes
-  that aren't extreme (`is_in_form`), and it's only tested that ordinary charts meet its conditions.
-- Checked each time that a chart is made, in any shape: 12 by 12 readings are laid out in line with the
-  formula's own answer, wherever that's on its scale. If not, another shape is drawn or the rule is
-  refused. It's proved that no chart escapes this check, and that no drag takes those readings out of line.
+- Proved: a straight or slanted chart draws in line any three values that have places, and at which
+  the formula has its form, to a hundred-millionth of the chart's span of answers. That proof also
+  asks for sizes that aren't extreme (`is_in_form`), and it's only tested that ordinary charts meet
+  its conditions.
+- Checked each time that a chart is made, in any shape: 12 by 12 readings are laid out in line with
+  the formula's own answer, wherever that's on its scale. If not, another shape is drawn or the rule
+  is refused. It's proved that no chart escapes this check, and that no drag takes those readings out
+  of line.
 - Proved: all four of the layout's corners land on the frame's, and no point leaves the chart's part
   of the sheet.
 - Only tested: that the formula is read rightly, that good formulas aren't refused, and a circular
   chart between its checked readings, since the prover can't follow `tanh`. A formula's form is
-  recognized from samples of its values, so a kink between all the samples and readings could be missed.
+  recognized from samples of its values, so a kink between all the samples and readings could be
+  missed.
 
 **Ticks carry round numbers, in strict order.**
 - Proved: a scale's tick values rise strictly from one end of its range to the other, and each tick is
@@ -61,44 +65,47 @@ means within 0.01 mm of a line, across and down, for any corners that can be rea
 - Proved: each scale has its title and a label at both ends, and no two labels' boxes overlap. Every
   number is the value of a tick on its scale, and only an end's is ever moved. A label that's offered
   is dropped only if it would hit a kept label, a scale or a handle, or leave the chart's area.
-- Only tested: which ticks are offered a label, that it's beside its tick, that ends and titles stay on
-  the sheet, the boxes that stand for scales and handles, and that real text fits its box.
+- Only tested: which ticks are offered a label, that it's beside its tick, that ends and titles stay
+  on the sheet, the boxes that stand for scales and handles, and that real text fits its box.
 
 **A scale never goes more than 25 mm without a number, where there's room to print one.** A stretch
 is *bare* if two neighboring labeled ticks are farther apart than that, along the scale on the A4
 sheet. Each tick at a power of ten in it gets a label if there's room. Then rounder values get them
 first, until no part is bare or none of its ticks has room.
 - Proved of every tick, by its true distance along the drawn scale to within 0.002 mm: it's left in a
-  bare stretch only if its label's box would hit another, a scale or a handle, or leave the chart's area.
-- Proved of `stretches.fill`, given each tick's figures: that's also the only reason why a power of ten
-  in a stretch that was bare has no label. Labels are added only in bare stretches and where there's
-  room, and none is moved or lost for them.
+  bare stretch only if its label's box would hit another, a scale or a handle, or leave the chart's
+  area.
+- Proved of `stretches.fill`, given each tick's figures: that's also the only reason why a power of
+  ten in a stretch that was bare has no label. Labels are added only in bare stretches and where
+  there's room, and none is moved or lost for them.
 - Only tested: those figures, that rounder values come first and no more are added than it takes, that
   an added label's tick is long, and that the board, the wall, the printout and the SVG agree.
 
 **The printout states the likely reading error.** The ruler is taken to slip by 0.2, 0.35 or 0.7 mm at
 each of the three scales, independently. The sheet gives the median error over 15 by 15 readings, and
 that of the hardest among them. Neither is a limit on a single reading.
-- Proved: the two figures are the median and the largest of those readings' errors, if all are numbers,
-  and each sentence has the right one for this chart, range and reader.
+- Proved: the two figures are the median and the largest of those readings' errors, if all are
+  numbers, and each sentence has the right one for this chart, range and reader.
 - Proved of two parts of one reading's error, for a ruler of at least 1 mm: the three slips add by
   their levers, and only movement across the ruler counts.
-- Only tested: the whole of one reading's error, which readings are tried, and a figure's rounding and
-  unit. The tests use figures that were worked out by hand, and a ruler that slips in simulation on
-  every form and shape, in generated frames. An error under 5% agrees with that to a thousandth. A larger one is
-  between what a slip costs one way and the other, so the worse way can cost far more than is stated.
+- Only tested: the whole of one reading's error, which readings are tried, and a figure's rounding
+  and unit. The tests use figures that were worked out by hand, and a ruler that slips in simulation
+  on every form and shape, in generated frames. An error under 5% of the answer, or of its scale
+  where it isn't in percent, agrees with that to a thousandth. A larger one is between what a slip
+  costs one way and the other, so the worse way can cost far more than is stated.
 
 ## Decisions where the brief is silent
 
 - An end that isn't round moves outward: to three figures if it was typed, and to two if it was
   worked out. A narrow range keeps the figures in which its ends differ.
-- `a/b c` is refused, since handbooks use it for both `a/(b c)` and `a/b * c`. So are commas in numbers.
+- `a/b c` is refused, since handbooks use it for both `a/(b c)` and `a/b * c`. So are commas in
+  numbers.
 - A range is refused if the answer rises and then falls along it, with the other input at an ordinary
   value, or if it's under a hundred thousandth of the chart's height. Powers must be numbers, and
   there's no `sin` or `log`.
-- A value at which the formula gives no number, such as 1 in `(r^5 - 1)/(r - 1)`, or which would be off
-  the chart, has no place. It gets no tick, and the ruler can't be laid on it. If one of the page's
-  samples falls on it, the range is refused.
+- A value at which the formula gives no number, such as 1 in `(r^5 - 1)/(r - 1)`, or which would be
+  off the chart, has no place. It gets no tick, and the ruler can't be laid on it. If one of the
+  page's samples falls on it, the range is refused.
 - If a formula doesn't allow the chosen shape, or that would be out of line, another is drawn, and the
   choice is remembered.
 - In a bare stretch, −100 counts as a power of ten. A value is rounder if it has fewer figures, and
