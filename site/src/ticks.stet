@@ -8,6 +8,9 @@ pub const least_gap = 11.0
 // A tick that isn't one of an even row needs more room, since it's harder to tell what it marks.
 const least_lone_gap = 2.0 * least_gap
 
+// An even or logarithmic scale shouldn't go farther than this, 6.9 mm, without a tick.
+const longest_gap = 69.0
+
 // `step` is what the scale counts in at this tick, and `room` is the length of a step on the paper.
 pub data Tick { value: Units, step: Int, room: F64 }
 
@@ -107,7 +110,14 @@ fn divide(from: Units, to: Units, distance: pure fn(Int, Int) -> F64) -> List<Ti
   // The only round number may have been up against an end, as 20 is in 19.9 to 30.
   halves = if unit >= 10 { even_row(from, to, unit / 2, distance) } else { [] }
   if not halves.is_empty() { return halves }
-  lone_tick(from, to, distance)
+
+  // A long gap is worth a tick that's a few more steps from its end, as 30 is from 6.
+  lone = lone_tick(from, to, 0, distance)
+  if lone.is_empty() and distance(from, to) > longest_gap {
+    lone_tick(from, to, 2, distance)
+  } else {
+    lone
+  }
 }
 
 // Every multiple of `step` between two ticks, or nothing unless they all fit. The exception is one
@@ -154,14 +164,21 @@ fn with_shared_room(row: [Tick]) -> List<Tick> {
 }
 
 // Where a scale is too lopsided for an even row, as 1/x is, this finds a tick near its roomy end.
-fn lone_tick(from: Units, to: Units, distance: pure fn(Int, Int) -> F64) -> List<Tick> {
+fn lone_tick(
+  from: Units,
+  to: Units,
+  skipped: Int,
+  distance: pure fn(Int, Int) -> F64,
+) -> List<Tick> {
+  proved require 0 <= skipped <= 8
   claim result.size <= 1 and fit_between(result, from, to)
   claim has_room_between(result, from, to, distance)
 
   if distance(from, to) < 2.0 * least_lone_gap { return [] }
 
   for step in reverse powers_of_ten {
-    (first, last) = (multiple_above(from, step), -multiple_above(-to, step))
+    (first, last) =
+      (multiple_above(from, step) + skipped * step, -multiple_above(-to, step) - skipped * step)
     for value in [first, last, first + step, last - step] {
       if value <= from or value >= to { continue }
       room = min(distance(from, value), distance(value, to))

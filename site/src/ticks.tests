@@ -46,3 +46,7 @@ test "ticks never run together, and an even or logarithmic scale has no long gap
 
   for i in 1..places.size { expect 1.099 < places[i] - places[i - 1] < 7.0 }
 }
+
+test "a short logarithmic scale gets a tick, though those next to its ends have no room" {
+  expect on_scale(6.0, 300.0, 7.0, x => x.ln()) == [6.0, 30.0, 300.0]
+}
