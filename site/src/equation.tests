@@ -74,3 +74,12 @@ test "an answer that's off the scale that was asked for is refused" {
   expect complaint("w = a + b", (1.0, 2.0), (1.0, 2.0), Limits { low: 10.0, high: 20.0 })
     == "None of these values give a w from 10 to 20."
 }
+
+test "a root can't equal a negative number, so those inputs have no answer" {
+  // This tank is empty by t = 20, and squaring both sides would have it fill up again.
+  text = "sqrt(h) = sqrt(H) - 0.1 t"
+  expect complaint(text, (1.0, 4.0), (25.0, 60.0)).starts_with("Some of these values give no h")
+
+  draining = equation(text, (1.0, 4.0), (0.0, 30.0), Limits { low: 0.0, high: 4.0 })
+  expect draining.answer_on_scale(4.0, 10.0) == 1.0 and draining.answer_on_scale(4.0, 30.0) is none
+}
