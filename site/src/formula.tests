@@ -59,3 +59,59 @@ test "no text makes the reader panic" (pieces: List<u8>) {
   parts = ["a", "b", " ", "2", ".", "e", "+", "-", "*", "/", "^", "(", ")", "√", "π", "é"]
   _ = complaint("w = a{pieces.map(piece => parts[piece % 16]).join("")} b")
 }
+
+// Something that's done to the answer, which stands where the w is.
+table Step     | text: Str {
+  plus         | "(w + 2)"
+  less         | "(w - 2)"
+  taken_from   | "(2 - w)"
+  negated      | "(-w)"
+  doubled      | "(2 w)"
+  halved       | "(w/2)"
+  divided_into | "(2/w)"
+  squared      | "(w^2)"
+  cubed        | "(w^3)"
+  inverted     | "(w^-1)"
+  square_root  | "sqrt(w)"
+  cube_root    | "cbrt(w)"
+  fourth_root  | "(w^0.25)"
+  inverse_root | "(w^(-1/2))"
+  three_halves | "(w^1.5)"
+}
+
+fn Step.of(self, w: F64) -> F64 {
+  match self {
+    :plus => w + 2.0
+    :less => w - 2.0
+    :taken_from => 2.0 - w
+    :negated => -w
+    :doubled => 2.0 * w
+    :halved => w / 2.0
+    :divided_into => 2.0 / w
+    :squared => w * w
+    :cubed => w * w * w
+    :inverted => 1.0 / w
+    :square_root => w.sqrt()
+    :cube_root => w.cbrt()
+    :fourth_root => w.sqrt().sqrt()
+    :inverse_root => 1.0 / w.sqrt()
+    :three_halves => w * w.sqrt()
+  }
+}
+
+test "any answer satisfies the formula as it was typed" {
+  for inner in Step.all {
+    for outer in Step.all {
+      answer = read("{outer.text.replace("w", inner.text)} = a - b").answer
+      var solved = 0
+      for right in [-4.3, -1.3, -0.7, 0.7, 1.3, 4.3] {
+        w = answer.value(right + 5.0, 5.0)
+        if w.is_nan() { continue }
+        expect outer.of(inner.of(w)).is_near(right, 1e-9)
+        solved += 1
+      }
+
+      expect solved > 0
+    }
+  }
+}
