@@ -75,8 +75,15 @@ pub fn Expression.solved(take self, take other: Expression) -> Expression {
     :product(a, b) => b.solved(:quotient(other, a))
     :quotient(a, b) if a.has_answer() => a.solved(:product(other, b))
     :quotient(a, b) => b.solved(:quotient(a, other))
-    :power(base, exponent) => base.solved(:power(other, 1.0 / exponent))
+    :power(base, exponent) => base.solved(other.before_power(exponent))
   }
+}
+
+// What gives this when it's raised to `exponent`. No square root is negative, and squaring would
+// hide that, so the value goes through a root that has no answer there.
+fn Expression.before_power(take self, exponent: F64) -> Expression {
+  inverse = 1.0 / exponent
+  if inverse % 2.0 == 0.0 { :power(:power(self, 0.5), 2.0 * inverse) } else { :power(self, inverse) }
 }
 
 fn Expression.has_answer(self) -> Bool { @roles().has(:answer) }
