@@ -105,3 +105,28 @@ test "any formula is either refused, or drawn with its answers in line" (
   expect drawing.words.count(words => words.kind == :end) == 6
   expect not wording.reading_error(design, Reader {}).1.contains("—")
 }
+
+// In this lens, v runs from 55.6 up through infinity, and comes back as negative numbers.
+fn lens(low: Str, high: Str) -> Rule {
+  Rule {
+    formula: "1/v = 1/f - 1/u",
+    quantities: [
+      Quantity { symbol: "v", low, high },
+      Quantity { symbol: "f", low: "50", high: "100" },
+      Quantity { symbol: "u", low: "30", high: "500", useful_low: "80" },
+    ],
+  }
+}
+
+test "the answer's shading covers just what the useful ranges give, if that passes infinity" {
+  shaded = Design(lens("20", "1000")).useful_part(:answer) else panic("nothing is shaded")
+  expect shaded.low.is_near(500.0 / 9.0, 1e-9) and shaded.high == 1000.0
+}
+
+test "and the answer's range is refused only if no values give it" {
+  expect Design(lens("5", "20")) fails Problem {
+    message: "None of these values give a v from 5 to 20.",
+  }
+
+  expect Design(lens("20000", "50000")) succeeds
+}
