@@ -130,3 +130,62 @@ test "and the answer's range is refused only if no values give it" {
 
   expect Design(lens("20000", "50000")) succeeds
 }
+
+// Each has a = `gives(w, b)`, and some of its inputs have no answer above zero.
+table Partial | text: Str {
+  lens        | "1/w = a - b"
+  leg         | "w^2 = a - b"
+  tank        | "sqrt(w) = a - b"
+  plain       | "w = a - b"
+  mix         | "w^2 = b (a - b)"
+}
+
+fn Partial.gives(self, w: F64, b: F64) -> F64 {
+  match self {
+    :lens => b + 1.0 / w
+    :leg => b + w * w
+    :tank => b + w.sqrt()
+    :plain => b + w
+    :mix => b + w * w / b
+  }
+}
+
+// Whether that answer comes from an a between these two, and a b from 2 to 3.
+fn Partial.can_give(self, w: F64, low: F64, high: F64) -> Bool {
+  Span { low: 2.0, high: 3.0 }.samples(400).any(b => low <= @gives(w, b) <= high)
+}
+
+type Tenths = Int where 1 <= it <= 40
+
+test "an answer is shaded, and its range is allowed, just if some values give it" (
+  partial: Partial,
+  useful: (Tenths, Tenths),
+  answers: (Tenths, Tenths),
+) {
+  (low, high) = (F64(useful.0) / 8.0 + 1.01, F64(useful.0 + useful.1) / 8.0 + 1.01)
+  scale = Span {
+    low: F64(answers.0.pow(2)) / 100.0,
+    high: F64(answers.0.pow(2) + answers.1) / 100.0,
+  }
+
+  quantities = [
+    Quantity { symbol: "w", low: "{scale.low}", high: "{scale.high}" },
+    Quantity { symbol: "a", low: "1", high: "11.1", useful_low: "{low}", useful_high: "{high}" },
+    Quantity { symbol: "b", low: "2", high: "3" },
+  ]
+
+  inside = scale.samples(50)[1..49].list()
+  design = Design(Rule { formula: partial.text, quantities }) catch _ {
+    expect not inside.any(w => partial.can_give(w, 1.0, 11.1))
+    return
+  }
+
+  drawn = design.chart.span(:answer)
+  expect drawn.samples(50).any(w => partial.can_give(w, 1.0, 11.1))
+  for w in inside {
+    // An answer that's at the very edge of the shading can go either way.
+    is_shaded = design.useful_part(:answer)?.has(w) == true
+    if is_shaded { expect partial.can_give(w, low - 0.01, high + 0.01) }
+    if partial.can_give(w, low + 0.01, high - 0.01) { expect is_shaded }
+  }
+}
