@@ -2,7 +2,6 @@
 import ./chart { Chart }
 import ./equation { Equation, Limits }
 import ./expression { Role }
-import ./forms
 import ./formula
 import ./nomogram { Nomogram }
 import ./numbers
@@ -58,12 +57,7 @@ pub fn Design.useful_part(self, role: Role) -> Span? {
   match role {
     :first => @useful.0
     :second => @useful.1
-    :answer => {
-      answers = forms.grid(@useful.0, @useful.1, 17)
-        .map(((first, second)) => @equation().answer(first, second))
-        .filter(answer => not answer.is_nan())
-      if answers.is_empty() { none } else { Span.over(answers).within(@chart.span(:answer)) }
-    }
+    :answer => @equation().levels().given_by(@useful, @chart.span(:answer))
   }
 }
 

@@ -1,5 +1,6 @@
 import ./accuracy { Reader }
 import ./drawing { Drawing }
+import ./forms
 import ./helpers { Drag, after_drags, point_of }
 import ./nomogram { Shape }
 import ./samples
@@ -137,7 +138,7 @@ table Partial | text: Str {
   leg         | "w^2 = a - b"
   tank        | "sqrt(w) = a - b"
   plain       | "w = a - b"
-  mix         | "w^2 = b (a - b)"
+  mix         | "w^2 = (a - b)/b"
 }
 
 fn Partial.gives(self, w: F64, b: F64) -> F64 {
@@ -146,7 +147,7 @@ fn Partial.gives(self, w: F64, b: F64) -> F64 {
     :leg => b + w * w
     :tank => b + w.sqrt()
     :plain => b + w
-    :mix => b + w * w / b
+    :mix => b + w * w * b
   }
 }
 
@@ -165,7 +166,7 @@ test "an answer is shaded, and its range is allowed, just if some values give it
   (low, high) = (F64(useful.0) / 8.0 + 1.01, F64(useful.0 + useful.1) / 8.0 + 1.01)
   scale = Span {
     low: F64(answers.0.pow(2)) / 100.0,
-    high: F64(answers.0.pow(2) + answers.1) / 100.0,
+    high: F64((answers.0 + answers.1).pow(2)) / 100.0,
   }
 
   quantities = [

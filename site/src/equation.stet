@@ -98,6 +98,10 @@ fn usable_levels(name: Str, suitable: [Levels], answers: Span) -> List<Levels> {
     fail Problem("This formula’s chart can only show {name} above zero. Give it such a range.")
   }
 
+  if covering[0].given_by((covering[0].first, covering[0].second), answers) is none {
+    fail Problem("None of these values give a {name} from {answers.text()}.")
+  }
+
   usable = covering.filter(levels => levels.can_resolve(levels.of_answers(answers)))
   if usable.is_empty() {
     fail Problem(
@@ -141,13 +145,7 @@ fn why_unsuitable(formula: Formula, levels: Levels) -> Problem {
 fn answer_range(formula: Formula, levels: Levels, limits: Limits) -> Range {
   name = formula.name(:answer)
   answers = forms.grid(levels.first, levels.second, 17).map(((a, b)) => formula.answer.value(a, b))
-  range = round_range(name, filled_in(name, limits, answers), 3)
-  Span { low, high } = range.span()
-  if not (answers.any(answer => answer > low) and answers.any(answer => answer < high)) {
-    fail Problem("None of these values give a {name} from {range.span().text()}.")
-  }
-
-  range
+  round_range(name, filled_in(name, limits, answers), 3)
 }
 
 fn filled_in(name: Str, limits: Limits, answers: [F64]) -> Span {

@@ -54,6 +54,25 @@ pub fn Levels.at(self, first: F64, second: F64) -> F64 {
   if raised <= 0.0 { @power.sign() * raised } else { F64.nan() }
 }
 
+// The part of a scale of `answers` that these spans of the inputs give, if they give any. It goes
+// by levels, since an answer can stop short or jump through infinity, as in 1/w = a - b.
+pub fn Levels.given_by(self, spans: (Span, Span), answers: Span) -> Span? {
+  ends = @of_answers(answers)
+  nearest = grid(spans.0, spans.1, 17)
+    .map(((first, second)) => {
+      level = @at(first, second)
+      if level <= ends.low {
+        answers.low
+      } else if level >= ends.high {
+        answers.high
+      } else {
+        @answer.value(first, second)
+      }
+    })
+    .filter(answer => not answer.is_nan())
+  if nearest.is_empty() { none } else { Span.over(nearest).within(answers) }
+}
+
 // The same as `at`, for a caller that knows which input `value` is.
 pub fn Levels.with_input(self, input: Role, value: F64, other: F64) -> F64 {
   if input == :first { @at(value, other) } else { @at(other, value) }
