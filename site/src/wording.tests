@@ -43,3 +43,18 @@ test "and if the answer jumps through infinity between them" {
   (typical, _) = reading_error(Design(Rule { formula: "1/w = a - b", quantities }), Reader {})
   expect typical.starts_with("Likely reading error in w: ±")
 }
+
+fn example_of(rule: Rule) -> Text? {
+  design = Design(rule)
+  example(design, try Ruler.of(design))
+}
+
+test "an answer of zero is printed as 0, in the example and at the end of its scale" {
+  quantities = [
+    Quantity { symbol: "D", low: "1000.3", high: "1000.6", example: "1000.3" },
+    Quantity { symbol: "d", low: "999.8", high: "1000.1", example: "1000.1" },
+  ]
+  clearance = Rule { formula: "g = D - d - 0.2", quantities }
+  expect example_of(clearance) == "The dashed line joins D = 1000.3 to d = 1000.1, and reads g = 0."
+  expect Design(clearance).chart.span(:answer).text().starts_with("0 to ")
+}
