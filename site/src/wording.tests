@@ -1,3 +1,5 @@
+import ./equation { Limits }
+import ./helpers
 import ./rule { Quantity, Rule }
 
 test "a product's error is stated in percent" {
@@ -57,4 +59,39 @@ test "an answer of zero is printed as 0, in the example and at the end of its sc
   clearance = Rule { formula: "g = D - d - 0.2", quantities }
   expect example_of(clearance) == "The dashed line joins D = 1000.3 to d = 1000.1, and reads g = 0."
   expect Design(clearance).chart.span(:answer).text().starts_with("0 to ")
+}
+
+type Hundredths = Int where 1 <= it <= 99_999
+
+// The formula is zero when a is `a` and b is `b`, and a is then `above` that by so many billionths.
+fn near_zero(left: Str, factor: Int, a: Int, b: Int, above: Int) -> Text? {
+  offset = F64.from_decimal(b - factor * a, -2)
+  (at_a, at_b) = (F64.from_decimal(a * 10_000_000 + above, -9), F64.from_decimal(b, -2))
+  example_of(Rule {
+    formula: "{left} = {factor} a - b + ({offset})",
+    quantities: [
+      Quantity { symbol: "w", low: "0", high: "10" },
+      Quantity { symbol: "a", low: "0", high: "1001", example: "{at_a}" },
+      Quantity { symbol: "b", low: "0", high: "1001", example: "{at_b}" },
+    ],
+  })
+}
+
+test "the example is 0 just when decimal arithmetic gives 0" (a: Hundredths, b: Hundredths) {
+  for factor in [1, 3, 7] {
+    for left in ["w", "w^2", "sqrt(w)"] {
+      expect near_zero(left, factor, a, b, 0)?.ends_with("reads w = 0.") == true
+      expect near_zero(left, factor, a, b, 1)?.ends_with("reads w = 0.") == false
+    }
+  }
+}
+
+test "and an answer that's infinite isn't taken for 0" (a: Hundredths) {
+  (at_a, at_b) = (F64.from_decimal(a, -2), F64.from_decimal(3 * a, -2))
+  lens = helpers.equation("1/w = 3 a - b", (0.0, 1000.0), (0.0, 3000.0), Limits {
+    low: 0.001,
+    high: 1.0,
+  })
+
+  expect lens.answer(at_a, at_b).abs() > 1e9
 }
