@@ -19,17 +19,46 @@ pub type Expression =
   | power(Expression, F64)
 
 // The value for these inputs. It's NaN or infinite where there's none, as for the root of -1.
-pub fn Expression.value(self, first: F64, second: F64) -> F64 {
+pub fn Expression.value(self, first: F64, second: F64) -> F64 { @reckon(first, second).value }
+
+// A value, and the most that the rounding of floats can have moved it.
+data Reckoning { value: F64, noise: F64 }
+
+fn Reckoning.of(number: F64) -> Reckoning { Reckoning { value: number, noise: 1e-15 * number.abs() } }
+
+// Terms that cancel give 0, where floats would make 3 × 0.1 - 0.3 into 5.6e-17.
+fn Reckoning.plus(self, other: Reckoning, sign: F64) -> Reckoning {
+  (total, noise) = (@value + sign * other.value, @noise + other.noise)
+  Reckoning { value: if total.abs() < noise { 0.0 } else { total }, noise }
+}
+
+fn Reckoning.times(self, other: Reckoning) -> Reckoning {
+  noise = @noise * other.value.abs() + other.noise * @value.abs()
+  Reckoning { value: @value * other.value, noise }
+}
+
+fn Reckoning.over(self, other: Reckoning) -> Reckoning {
+  value = @value / other.value
+  Reckoning { value, noise: (@noise + other.noise * value.abs()) / other.value.abs() }
+}
+
+fn Reckoning.to_power(self, exponent: F64) -> Reckoning {
+  value = @value.pow(exponent)
+  noise = if @value == 0.0 { 0.0 } else { @noise * (exponent * value / @value).abs() }
+  Reckoning { value, noise }
+}
+
+fn Expression.reckon(self, first: F64, second: F64) -> Reckoning {
   match self {
-    :number(number) => number
-    :quantity(:first) => first
-    :quantity(:second) => second
-    :quantity(:answer) => F64.nan()
-    :sum(a, b) => a.value(first, second) + b.value(first, second)
-    :difference(a, b) => a.value(first, second) - b.value(first, second)
-    :product(a, b) => a.value(first, second) * b.value(first, second)
-    :quotient(a, b) => a.value(first, second) / b.value(first, second)
-    :power(base, exponent) => base.value(first, second).pow(exponent)
+    :number(number) => Reckoning.of(number)
+    :quantity(:first) => Reckoning.of(first)
+    :quantity(:second) => Reckoning.of(second)
+    :quantity(:answer) => Reckoning.of(F64.nan())
+    :sum(a, b) => a.reckon(first, second).plus(b.reckon(first, second), 1.0)
+    :difference(a, b) => a.reckon(first, second).plus(b.reckon(first, second), -1.0)
+    :product(a, b) => a.reckon(first, second).times(b.reckon(first, second))
+    :quotient(a, b) => a.reckon(first, second).over(b.reckon(first, second))
+    :power(base, exponent) => base.reckon(first, second).to_power(exponent)
   }
 }
 
