@@ -165,3 +165,11 @@ test "any reading's stated error is what a slipping ruler gives, on any chart" (
     }
   }
 }
+
+test "cutting the answer's scale short doesn't make a slip cost less" {
+  limits = Limits { low: 5.0, high: 5.01 }
+  chart = upright_chart(helpers.equation("w = a + b", (0.0, 10.0), (0.0, 10.0), limits))
+
+  // This is the first test's chart and a level ruler, with only 0.08 mm left of the answer's scale.
+  expect error_at(chart, 2.5, 2.505, Reader {})?.is_near(0.0555, 1e-4) == true
+}
