@@ -173,3 +173,29 @@ test "cutting the answer's scale short doesn't make a slip cost less" {
   // This is the first test's chart and a level ruler, with only 0.08 mm left of the answer's scale.
   expect error_at(chart, 2.5, 2.505, Reader {})?.is_near(0.0555, 1e-4) == true
 }
+
+type Thousandths = Int where 1 <= it <= 10
+
+test "the stated error is still a slipping ruler's when the answer's scale is a sliver" (
+  specimen: Specimen,
+  shape: Shape,
+  drags: List<Drag>,
+  width: Thousandths,
+) {
+  whole = specimen.equation()
+  (first, second) = (whole.span(:first).at(0.9), whole.span(:second).at(0.7))
+  answer = specimen.answer(first, second)
+  reach = answer.abs() * F64(width) / 1000.0
+  limits = Limits { low: answer - reach, high: answer + reach }
+  cut = helpers.equation(specimen.text, specimen.first, specimen.second, limits)
+  nomogram = Nomogram(cut, shape, 100)
+
+  // A tiny slip can be scaled up if the scale is even, as a short one is. A slanted chart stretches
+  // it to full height, where it's only even if it's upright.
+  dragged = if nomogram.shape() == :slanted { frame.upright } else { after_drags(drags) }
+  chart = Chart { nomogram, frame: dragged }
+  nudged = 1e6 * (tried_error(chart, first, second, answer, 0.35e-6) else panic("it misses"))
+  stated = error_at(chart, first, second, Reader {}) else panic("there's no error")
+  size = if is_in_percent(cut) { stated * answer / 100.0 } else { stated }
+  expect size.is_near(nudged, 0.02 * nudged)
+}
