@@ -151,8 +151,12 @@ pub fn error_at(chart: Chart, first: F64, second: F64, reader: Reader) -> F64? {
   if is_in_percent(nomogram.equation) { 100.0 * error / answer } else { error }
 }
 
-// The value in a span that `measure` gives back unchanged, found by halving.
+// The value in a span that `measure` gives back unchanged, found by halving. If even the span's end
+// measures more than itself, as when a scale is shorter than a slip, it's that measure.
 fn own_size(span: Span, measure: pure fn(F64) -> F64) -> F64 {
+  largest = measure(span.high)
+  if largest > span.high { return largest }
+
   var left = span
   for _ in 0..12 {
     middle = left.at(0.5)
