@@ -37,6 +37,19 @@ pub fn miss(point: Point, from: Point, to: Point) -> F64 {
   from.direction_to(to).cross(point.minus(from)).abs()
 }
 
+// How far a point is from the nearest part of a run of points, in tenths of a millimetre.
+pub fn gap_to(line: [Point], point: Point) -> F64 {
+  var least = point.distance_to(line[0])
+  for i in 1..line.size {
+    step = line[i].minus(line[i - 1])
+    if step.length() == 0.0 { continue }
+    share = (point.minus(line[i - 1]).dot(step) / step.dot(step)).clamp(0.0, 1.0)
+    least = min(least, point.distance_to(line[i - 1].toward(line[i], share)))
+  }
+
+  least
+}
+
 // From the top left, to the top right, the bottom left and the bottom right.
 pub fn corners(tab: BrowserTab) -> List<(F64, F64)> {
   strokes(tab, ".stems").map(stem => (stem[0].x, stem[0].y))

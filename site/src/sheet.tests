@@ -1,5 +1,11 @@
+import json
 import test_tabs { BrowserTab, css, open_tab }
-import ./reading_back { strokes, tick_at }
+import ./frame { Corner, Frame }
+import ./helpers { point_of }
+import ./reading_back { gap_to, strokes, tick_at }
+import ./rule { Rule }
+import ./samples
+import ./wall { Wall }
 
 with test_tabs
 
@@ -41,4 +47,24 @@ test "ticks point away from the chart" {
   tab = open_sum()
   expect strokes(tab, "[data-scale=first] .ticks").all(tick => tick[1].x < tick[0].x)
   expect strokes(tab, "[data-scale=second] .ticks").all(tick => tick[1].x > tick[0].x)
+}
+
+fn open_with(rule: Rule) -> BrowserTab {
+  tab = open_tab("/")
+  tab.store(:local, "wall", json.encode(Wall { rules: [rule] }))
+  tab
+}
+
+test "a scale's line goes round the tip of a hairpin that has no room for ticks" {
+  rule = Rule {
+    ..samples.rules[0],
+    frame: Frame {
+      ..frame.upright,
+      top_right: Corner { x: 1691, y: 2018 },
+      bottom_left: Corner { x: 819, y: 1261 },
+    },
+  }
+
+  line = strokes(open_with(rule), "[data-scale=first] .spine")[0]
+  expect gap_to(line, point_of(Design(rule).chart, :first, 70.0)) < 1.0
 }
