@@ -1,9 +1,11 @@
 import json
 import test_tabs { BrowserTab, css, open_tab }
+import ./expression { Role }
 import ./frame { Corner, Frame }
-import ./helpers { point_of }
+import ./helpers { Drag, Specimen, after_drags, point_of }
+import ./nomogram { Shape }
 import ./reading_back { gap_to, strokes, tick_at }
-import ./rule { Rule }
+import ./rule { Quantity, Rule }
 import ./samples
 import ./wall { Wall }
 
@@ -67,4 +69,27 @@ test "a scale's line goes round the tip of a hairpin that has no room for ticks"
 
   line = strokes(open_with(rule), "[data-scale=first] .spine")[0]
   expect gap_to(line, point_of(Design(rule).chart, :first, 70.0)) < 1.0
+}
+
+test "every value is within 0.1 mm of its scale's printed line, however it's dragged" (
+  specimen: Specimen,
+  shape: Shape,
+  drags: List<Drag>,
+) {
+  set_time_limit(120s)
+  equation = specimen.equation()
+  quantities = Role.all.map(role => Quantity {
+    symbol: equation.formula.name(role),
+    low: "{equation.span(role).low}",
+    high: "{equation.span(role).high}",
+  })
+
+  rule = Rule { formula: specimen.text, quantities, shape, frame: after_drags(drags) }
+  (tab, chart) = (open_with(rule), Design(rule).chart)
+  for role in Role.all {
+    line = strokes(tab, "[data-scale={role.name}] .spine")[0]
+    for value in chart.span(role).samples(150) {
+      expect gap_to(line, point_of(chart, role, value)) < 1.0
+    }
+  }
 }
