@@ -6,13 +6,19 @@ import ./nomogram { Nomogram }
 import ./range { Span, are_round_ends }
 import ./ticks { Tick }
 
+// A scale's line may cut a bend by this much, which is 0.03 mm.
+const straight_enough = 0.3
+
+// This ends the search for a bend where a scale jumps, as it does at a pole.
+const most_halvings = 10
+
 pub data Chart { nomogram: Nomogram, frame: Frame }
 
 // A tick on the sheet. `outward` is the way that it points, with a length of 1, and `along` is the
-// length of its scale's line up to it.
+// distance to it from the start of its scale, going from tick to tick.
 pub data Mark { tick: Tick, value: F64, point: Point, outward: Point, along: F64 }
 
-// The marks run from the lowest value to the highest, and the scale's line joins them.
+// The marks run from the lowest value to the highest.
 pub data Scale { key role: Role, marks: List<Mark> } where marks.size >= 2
 
 // Everything that stands for a value is drawn by this: ticks, labels and the ruler.
@@ -132,14 +138,37 @@ fn faces_left(nomogram: Nomogram, role: Role) -> Bool {
   x == outer.low or (x != outer.high and outer.share(x) > 0.55)
 }
 
-// A line along the ticks of one part of a scale.
-pub fn Chart.band(self, scale: Scale, part: Span) -> List<Point> {
+// The line through one part of a scale. It joins the ticks, and follows any bend between them.
+pub fn Chart.line(self, scale: Scale, part: Span) -> List<Point> {
+  inside = scale.marks.map(mark => mark.value).filter(value => part.low < value < part.high)
+  places = ([part.low] + inside + [part.high]).filter_map(value => @place_of(scale.role, value))
   var points = List<Point>()
-  if @point(scale.role, part.low) is some(low) { points.push(low) }
-  for mark in scale.marks {
-    if part.low < mark.value < part.high { points.push(mark.point) }
+  for i, place in places {
+    if i > 0 { points.append(@bend(scale.role, places[i - 1], place, most_halvings)) }
+    points.push(place.point)
   }
 
-  if @point(scale.role, part.high) is some(high) { points.push(high) }
   points
+}
+
+data Place { value: F64, point: Point }
+
+fn Chart.place_of(self, role: Role, value: F64) -> Place? {
+  Place { value, point: try @point(role, value) }
+}
+
+// The points that a scale's line needs between two places. The tip of a hairpin can be far from the
+// ticks on each side of it, which are too close together to have another between them.
+fn Chart.bend(self, role: Role, from: Place, to: Place, halvings: Int) -> List<Point> {
+  if halvings == 0 { return [] }
+  middle = @place_of(role, Span { low: from.value, high: to.value }.at(0.5)) else return []
+
+  // A point that's near one end says little about the rest, so it has to be central too.
+  offset = middle.point.minus(from.point.toward(to.point, 0.5))
+  is_central = offset.length() <= max(from.point.distance_to(to.point) / 4.0, straight_enough)
+  if is_central and offset.cross(from.point.direction_to(to.point)).abs() <= straight_enough {
+    return []
+  }
+
+  @bend(role, from, middle, halvings - 1) + [middle.point] + @bend(role, middle, to, halvings - 1)
 }

@@ -48,14 +48,14 @@ pub view Sheet(design: Design, reader: Reader) {
           if design.useful_part(scale.role) is some(part) {
             <path
               class="useful"
-              d={ink.path_through(design.chart.band(scale, part))}
+              d={ink.path_through(design.chart.line(scale, part))}
               stroke-width="30"
               opacity="0.17"
             />
           }
           <path
             class="spine"
-            d={ink.path_through(scale.marks.map(mark => mark.point))}
+            d={ink.path_through(design.chart.line(scale, design.chart.span(scale.role)))}
             stroke-width="4"
             stroke-linecap="round"
           />

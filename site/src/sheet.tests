@@ -71,12 +71,7 @@ test "a scale's line goes round the tip of a hairpin that has no room for ticks"
   expect gap_to(line, point_of(Design(rule).chart, :first, 70.0)) < 1.0
 }
 
-test "every value is within 0.1 mm of its scale's printed line, however it's dragged" (
-  specimen: Specimen,
-  shape: Shape,
-  drags: List<Drag>,
-) {
-  set_time_limit(120s)
+fn expect_values_on_lines(specimen: Specimen, shape: Shape, drags: [Drag]) {
   equation = specimen.equation()
   quantities = Role.all.map(role => Quantity {
     symbol: equation.formula.name(role),
@@ -92,4 +87,17 @@ test "every value is within 0.1 mm of its scale's printed line, however it's dra
       expect gap_to(line, point_of(chart, role, value)) < 1.0
     }
   }
+}
+
+test "every value is within 0.1 mm of its scale's printed line, however it's dragged" (
+  specimen: Specimen,
+  shape: Shape,
+  drags: List<Drag>,
+) {
+  set_time_limit(120s)
+  expect_values_on_lines(specimen, shape, drags)
+}
+
+test "a curved scale that has only its two ends is still drawn as a curve" {
+  expect_values_on_lines(:mix, :slanted, [Drag { handle: :bottom_left, x: 35, y: 0 }])
 }
