@@ -75,3 +75,19 @@ test "ends and titles that would collide are printed apart, and on the sheet" {
     expect not boxes[..i].any(other => other.overlaps(box))
   }
 }
+
+test "control characters that were pasted in don't get into the drawing, where XML forbids them" {
+  // A word processor's line break is 11.
+  controls =
+    List.filled_by(32, code => "{Char(u8(code))}")[1..].filter(it => not "\t\n\r".contains(it))
+  tab = open_tab("/")
+  for field in ["Title", "A word of advice", "Name of V", "Unit of N"] {
+    tab.type(field, "a\u{b}b")
+  }
+
+  tab.type("A word of advice", "Go{controls.join("")}slowly")
+  tab.click("SVG")
+  text = tab.downloads()[0].text()
+  expect not controls.any(control => text.contains(control))
+  expect text.contains("Nomogram: a b") and text.contains("slowly")
+}
