@@ -19,5 +19,9 @@ pub view Printout() {
 pub fn download() {
   design = @designs.first() else return
   element = document.query_selector(".printout .sheet") else return
-  Files.download(File([XMLSerializer().serialize_to_string(element)], "{design.title}.svg"))
+
+  // Pasted words can have control characters, which XML forbids and the serializer lets through.
+  source = XMLSerializer().serialize_to_string(element)
+  spaced = source.bytes.map(byte => max(byte, ' ')).utf8_lossy()
+  Files.download(File([spaced], "{design.title}.svg"))
 }
