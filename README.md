@@ -40,15 +40,15 @@ means within 0.01 mm of a line, across and down, for any corners that can be rea
   asks for sizes that aren't extreme (`is_in_form`), and it's only tested that ordinary charts meet
   its conditions.
 - Checked each time that a chart is made, in any shape: 12 by 12 readings are laid out in line with
-  the formula's own answer, wherever that's on its scale. If not, another shape is drawn or the rule
-  is refused. It's proved that no chart escapes this check, and that no drag takes those readings out
-  of line.
+  the formula's own answer, wherever that's on its scale. A short scale of answers can miss them all.
+  If one is out of line, another shape is drawn or the rule is refused. It's proved that no chart
+  escapes this check, and that no drag takes those readings out of line.
 - Proved: all four of the layout's corners land on the frame's, and no point leaves the chart's part
   of the sheet.
-- Only tested: that the formula is read rightly, that good formulas aren't refused, and a circular
-  chart between its checked readings, since the prover can't follow `tanh`. A formula's form is
-  recognized from samples of its values, so a kink between all the samples and readings could be
-  missed.
+- Only tested: that the formula is read and solved rightly, that good formulas aren't refused, that a
+  scale's line passes within 0.1 mm of the values between its ticks, and a circular chart between its
+  checked readings, since the prover can't follow `tanh`. A formula's form is recognized from samples
+  of its values, so a kink between all the samples and readings is missed.
 
 **Ticks carry round numbers, in strict order.**
 - Proved: a scale's tick values rise strictly from one end of its range to the other, and each tick is
@@ -59,7 +59,8 @@ means within 0.01 mm of a line, across and down, for any corners that can be rea
   point of another scale meets the lower one first. That allows a hairpin. It holds because each tick
   is checked as it's chosen, and left out if it fails. A scale that has only its two ends is let off.
 - Only tested: that the order is the same from other points, that ordinary formulas lose no tick to
-  that check, that no gap is needlessly long, and that a value is written with the right figures.
+  that check, that no gap is needlessly long, that the ends are close to those that were asked for,
+  and that a value is written with the right figures.
 
 **Labels that would collide are thinned, and the ends of each scale stay labeled.**
 - Proved: each scale has its title and a label at both ends, and no two labels' boxes overlap. Every
@@ -69,12 +70,11 @@ means within 0.01 mm of a line, across and down, for any corners that can be rea
   on the sheet, the boxes that stand for scales and handles, and that real text fits its box.
 
 **A scale never goes more than 25 mm without a number, where there's room to print one.** A stretch
-is *bare* if two neighboring labeled ticks are farther apart than that, along the scale on the A4
-sheet. Each tick at a power of ten in it gets a label if there's room. Then rounder values get them
-first, until no part is bare or none of its ticks has room.
-- Proved of every tick, by its true distance along the drawn scale to within 0.002 mm: it's left in a
-  bare stretch only if its label's box would hit another, a scale or a handle, or leave the chart's
-  area.
+is *bare* if two neighboring labeled ticks are farther apart than that on the A4 sheet, going from
+tick to tick. That leaves out the tip of a hairpin. Each tick at a power of ten in it gets a label if
+there's room. Then rounder values get them first, until no part is bare or none of its ticks has room.
+- Proved of every tick, with distances true to 0.002 mm: it's left in a bare stretch only if its
+  label's box would hit another, a scale or a handle, or leave the chart's area.
 - Proved of `stretches.fill`, given each tick's figures: that's also the only reason why a power of
   ten in a stretch that was bare has no label. Labels are added only in bare stretches and where
   there's room, and none is moved or lost for them.
@@ -92,12 +92,19 @@ that of the hardest among them. Neither is a limit on a single reading.
   and unit. The tests use figures that were worked out by hand, and a ruler that slips in simulation
   on every form and shape, in generated frames. An error under 5% of the answer, or of its scale
   where it isn't in percent, agrees with that to a thousandth. A larger one is between what a slip
-  costs one way and the other, so the worse way can cost far more than is stated.
+  costs one way and the other, so the worse way can cost far more than is stated. If the answer's
+  scale is shorter than a slip, the error is larger than its whole range.
 
 ## Decisions where the brief is silent
 
 - An end that isn't round moves outward: to three figures if it was typed, and to two if it was
-  worked out. A narrow range keeps the figures in which its ends differ.
+  worked out. A narrow range keeps the figures in which its ends differ. An end that's some 14 powers
+  of ten smaller than the other becomes 0.
+- Terms that cancel to within the rounding of floats give exactly 0.
+- A root is never negative, so `sqrt(h) = a - b` has no answer where b is more than a. A negative
+  number has no root, not even a cube root.
+- The answer's range is refused if the inputs give none of it. Its shading covers what the useful
+  ranges give.
 - `a/b c` is refused, since handbooks use it for both `a/(b c)` and `a/b * c`. So are commas in
   numbers.
 - A range is refused if the answer rises and then falls along it, with the other input at an ordinary
@@ -120,6 +127,21 @@ that of the hardest among them. Neither is a limit on a single reading.
 - An unfinished rule is saved as it's typed, and is never printed.
 - Undo is cleared when another tab changes the wall.
 - The page is always light, since it shows paper.
+
+## Open questions for the owner
+
+1. **Should a large error be stated each way?** In `1/R = 1/a + 1/b` from 1 to 1000, the reading at 100
+   and 100 is given as ±26%, and a slip upward costs 38%. Two figures would be truer, and longer.
+2. **Should the error of reading an input be stated too?** The sheet says to read whichever value is
+   unknown, but gives only the answer's error.
+3. **Should `√2 g h` and `2·5` be refused, as `a/b c` is?** They're read as `√2 × g × h` and `2 × 5`,
+   though a handbook may mean `√(2 g h)` and `2.5`.
+4. **Should a formula that isn't plain powers be refused?** That would rule out a missed kink, such as
+   that of `w = a + b + 1/(1 + (200 (a - 1.5))^8 + (200 (b - 1.5))^8)` from 0 to 11, which reads 3
+   in place of 4. It would also refuse good ones, such as `S = a (r^5 - 1)/(r - 1)`.
+5. **Should negative numbers have cube roots?** `w^3 = a - b` can only be drawn from zero up.
+6. **Should the wall be saved to a file?** Its only copy is in the browser. A crash can lose the last
+   minute's changes, and if what's saved can't be read, the samples are shown without a word.
 
 ## The code
 
