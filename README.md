@@ -101,8 +101,8 @@ that of the hardest among them. Neither is a limit on a single reading.
   worked out. A narrow range keeps the figures in which its ends differ. An end that's some 14 powers
   of ten smaller than the other becomes 0.
 - Terms that cancel to within the rounding of floats give exactly 0.
-- A root is never negative, so `sqrt(h) = a - b` has no answer where b is more than a. A negative
-  number has no root, not even a cube root.
+- A square root is never negative, so `sqrt(h) = a - b` has no answer where b is more than a. A
+  negative number has no root, not even a cube root.
 - The answer's range is refused if the inputs give none of it. Its shading covers what the useful
   ranges give.
 - `a/b c` is refused, since handbooks use it for both `a/(b c)` and `a/b * c`. So are commas in

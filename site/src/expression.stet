@@ -21,7 +21,7 @@ pub type Expression =
 // The value for these inputs. It's NaN or infinite where there's none, as for the root of -1.
 pub fn Expression.value(self, first: F64, second: F64) -> F64 { @reckon(first, second).value }
 
-// A value, and the most that the rounding of floats can have moved it.
+// A value, and about how far the rounding of floats can have moved it.
 data Reckoning { value: F64, noise: F64 }
 
 fn Reckoning.of(number: F64) -> Reckoning { Reckoning { value: number, noise: 1e-15 * number.abs() } }

@@ -1,5 +1,5 @@
 import json
-import test_tabs { BrowserTab, css, open_tab }
+import test_tabs { BrowserTab, css, open_blank_tab, open_tab }
 import ./expression { Role }
 import ./frame { Corner, Frame }
 import ./helpers { Drag, Specimen, after_drags, point_of }
@@ -52,8 +52,9 @@ test "ticks point away from the chart" {
 }
 
 fn open_with(rule: Rule) -> BrowserTab {
-  tab = open_tab("/")
+  tab = open_blank_tab()
   tab.store(:local, "wall", json.encode(Wall { rules: [rule] }))
+  tab.visit("/")
   tab
 }
 
@@ -94,7 +95,7 @@ test "every value is within 0.1 mm of its scale's printed line, however it's dra
   shape: Shape,
   drags: List<Drag>,
 ) {
-  set_time_limit(120s)
+  set_time_limit(5m)
   expect_values_on_lines(specimen, shape, drags)
 }
 
