@@ -144,7 +144,10 @@ pub fn Chart.line(self, scale: Scale, part: Span) -> List<Point> {
   places = ([part.low] + inside + [part.high]).filter_map(value => @place_of(scale.role, value))
   var points = List<Point>()
   for i, place in places {
-    if i > 0 { points.append(@bend(scale.role, places[i - 1], place, most_halvings)) }
+    if i > 0 {
+      points.append(@bend(scale.role, places[i - 1], place, most_halvings))
+    }
+
     points.push(place.point)
   }
 

@@ -24,7 +24,9 @@ pub fn Expression.value(self, first: F64, second: F64) -> F64 { @reckon(first, s
 // A value, and about how far the rounding of floats can have moved it.
 data Reckoning { value: F64, noise: F64 }
 
-fn Reckoning.of(number: F64) -> Reckoning { Reckoning { value: number, noise: 1e-15 * number.abs() } }
+fn Reckoning.of(number: F64) -> Reckoning {
+  Reckoning { value: number, noise: 1e-15 * number.abs() }
+}
 
 // Terms that cancel give 0, where floats would make 3 × 0.1 - 0.3 into 5.6e-17.
 fn Reckoning.plus(self, other: Reckoning, sign: F64) -> Reckoning {
@@ -112,7 +114,11 @@ pub fn Expression.solved(take self, take other: Expression) -> Expression {
 // hide that, so the value goes through a root that has no answer there.
 fn Expression.before_power(take self, exponent: F64) -> Expression {
   inverse = 1.0 / exponent
-  if inverse % 2.0 == 0.0 { :power(:power(self, 0.5), 2.0 * inverse) } else { :power(self, inverse) }
+  if inverse % 2.0 == 0.0 {
+    :power(:power(self, 0.5), 2.0 * inverse)
+  } else {
+    :power(self, inverse)
+  }
 }
 
 fn Expression.has_answer(self) -> Bool { @roles().has(:answer) }
