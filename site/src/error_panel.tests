@@ -79,3 +79,41 @@ test "the first input runs up the map, and the second across it" {
   expect tab.texts(css(".axis.up b")) == ["a"]
     and tab.texts(css(".legend span")) == ["±0.5%", "±8%"]
 }
+
+fn open_chart(formula: Str, low: Str, high: Str, ruler: Str) -> BrowserTab {
+  tab = open_product()
+  tab.type("Formula", formula)
+  for input in ["a", "b"] {
+    tab.type("Lowest {input}", low)
+    tab.type("Highest {input}", high)
+    tab.type("{input} on the ruler", ruler)
+  }
+
+  tab
+}
+
+test "a large error is what the slip costs the worse way" {
+  // The slip is 0.005546 in 1/R, which takes 50 up to 69.2 or down to 39.1.
+  tab = open_chart("1/R = 1/a + 1/b", "1", "1000", "100")
+  expect tab.texts(css(".reading :is(strong, span)")) == ["R = 50", "±38%"]
+
+  // The slip is 0.0767 in ln w, which is 7.97% up or 7.38% down.
+  expect open_chart("w = a b", "1", "1000000", "1000").texts(css(".reading span")) == ["±8%"]
+}
+
+test "the ruler, the panel, the printout and the SVG all say when an error is too large to state" {
+  tab = open_chart("1/R = 1/a + 1/b", "1", "1000", "1000")
+  sentences: List<Text> = [
+    "Likely reading error in R: ±3.5%.",
+    "At the hardest spot, it’s too large to state.",
+  ]
+  expect tab.texts(css(".reading span")) == ["too large to state"]
+  expect tab.texts(css(".error-summary dd")) == ["±3.5%", "Hardest too large to state"]
+  expect tab.texts(css(".reading-error")) == sentences
+  expect tab.count(css(".error-map rect")) == 196 and color_at(tab, 13, 0) == "hsl(-40 62% 30%)"
+
+  tab.click("SVG")
+  expect sentences.all(sentence => tab.downloads()[0].text().contains(sentence))
+  tab.set_printing(true)
+  expect tab.texts(css(".printout .reading-error")) == sentences
+}

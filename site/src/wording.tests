@@ -46,6 +46,28 @@ test "and if the answer jumps through infinity between them" {
   expect typical.starts_with("Likely reading error in w: ±")
 }
 
+test "a sum's error is a figure even when it's larger than the answer's whole scale" {
+  quantities = [
+    Quantity { symbol: "w", low: "5", high: "5.01" },
+    Quantity { symbol: "a", low: "0", high: "10" },
+    Quantity { symbol: "b", low: "0", high: "10" },
+  ]
+  expect reading_error(Design(Rule { formula: "w = a + b", quantities }), Reader {})
+    == ("Likely reading error in w: ±0.06.", "At the hardest spot, it’s ±0.064.")
+}
+
+test "readings that are too large to state still count toward the median" {
+  quantities =
+    ["a", "b"].map(symbol => Quantity { symbol, low: "1", high: "1000", useful_low: "170" })
+
+  // A slip of 0.005546 in 1/R costs over 100% wherever R is over 90, as it nearly always is there.
+  expect reading_error(Design(Rule { formula: "1/R = 1/a + 1/b", quantities }), Reader {})
+    == (
+      "Likely reading error in R: too large to state in the shaded range, and ±3.5% overall.",
+      "At the hardest spots, it’s too large to state in that range and too large to state overall.",
+    )
+}
+
 fn example_of(rule: Rule) -> Text? {
   design = Design(rule)
   example(design, try Ruler.of(design))
