@@ -2,7 +2,7 @@ import ./equation { Limits }
 import ./frame
 import ./geometry { Point }
 import ./helpers { Drag, Specimen, after_drags, point_of }
-import ./nomogram { Bend, Shape }
+import ./nomogram { Bend, Shape, goes_below_zero, point_past_ends }
 
 fn upright_chart(equation: Equation) -> Chart {
   Chart { nomogram: Nomogram(equation, :straight, 100), frame: frame.upright }
@@ -198,4 +198,100 @@ test "the stated error is still a slipping ruler's when the answer's scale is a 
   stated = error_at(chart, first, second, Reader {}) else panic("there's no error")
   size = if is_in_percent(cut) { stated * answer / 100.0 } else { stated }
   expect size.is_near(nudged, 0.02 * nudged)
+}
+
+// A cost that's past this stands for a slip through infinity.
+const endless = 1e30
+
+// What the three slips together cost downward and upward, found by halving along the answer's scale
+// for as far as it has values.
+fn costs_past_ends(chart: Chart, first: F64, second: F64, millimetres: F64) -> (F64, F64) {
+  answer = chart.nomogram.equation.answer_on_scale(first, second) else panic("it misses")
+  (from, to) = (point_of(chart, :first, first), point_of(chart, :second, second))
+  (at, along) = (point_of(chart, :answer, answer), from.direction_to(to))
+  levers = at.distance_to(from).hypot(at.distance_to(to)) / from.distance_to(to)
+  slip = 10.0 * millimetres * levers.hypot(1.0)
+
+  below = if goes_below_zero(chart.nomogram) { 2.0 * endless } else { answer }
+  [down, up] = [(-1.0, below), (1.0, 2.0 * endless)].map(((way, most)) => {
+    var low = min(1e-30, most), high = most
+    for _ in 0..45 {
+      cost = (low * high).sqrt()
+      point = point_past_ends(chart.nomogram, chart.frame, answer + way * cost)
+      is_short = point is some(found) and found.minus(at).cross(along).abs() < slip
+      if is_short { low = cost } else { high = cost }
+    }
+
+    if high > endless { F64.infinity() } else { high }
+  }) else panic("there are two ways")
+
+  (down, up)
+}
+
+// The edges of a chart are where it's most uneven, and where a slip runs off the answer's scale.
+fn expect_worse_way(chart: Chart, reader: Reader) {
+  millimetres = [0.2, 0.35, 0.7][Int(reader.aim)] / if reader.paper == :large { 1.4 } else { 1.0 }
+  equation = chart.nomogram.equation
+  for (first, second) in forms.grid(chart.span(:first), chart.span(:second), 6) {
+    answer = equation.answer_on_scale(first, second) else continue
+    stated = error_at(chart, first, second, reader) else panic("there's no error")
+    (down, up) = costs_past_ends(chart, first, second, millimetres)
+    (size, whole) = if is_in_percent(equation) {
+      (stated * answer / 100.0, answer)
+    } else {
+      (stated, chart.span(:answer).width())
+    }
+
+    // An error under 5% needn't be the worse way's, but it can't be less than the better way's.
+    worse = max(down, up)
+    if size < 0.05 * whole and size < worse {
+      expect size >= 0.99 * min(down, up)
+    } else if size < 0.05 * whole {
+      expect size <= 1.01 * worse
+    } else if worse > 1e6 * whole {
+      expect size > 1e6 * whole
+    } else {
+      expect size.is_near(worse, 1e-5 * worse)
+    }
+  }
+}
+
+test "an error of 5% or more is what the slip costs the worse way, on any chart" (
+  specimen: Specimen,
+  shape: Shape,
+  bend: Bend,
+  drags: List<Drag>,
+  reader: Reader,
+) {
+  chart = Chart { nomogram: Nomogram(specimen.equation(), shape, bend), frame: after_drags(drags) }
+  expect_worse_way(chart, reader)
+}
+
+test "and on every form and shape, when the chart is squeezed toward either end" {
+  squeezes: List<List<Drag>> = [
+    [],
+    [Drag { handle: :top_left, x: 195, y: 53 }],
+    [Drag { handle: :bottom_left, x: 195, y: 209 }],
+    [Drag { handle: :top_left, x: 33, y: 200 }, Drag { handle: :top_right, x: 205, y: 200 }],
+  ]
+
+  for specimen in Specimen.all {
+    for shape in Shape.all {
+      nomogram = Nomogram(specimen.equation(), shape, 100)
+      for drags in squeezes {
+        expect_worse_way(Chart { nomogram, frame: after_drags(drags) }, Reader { aim: :hurried })
+      }
+    }
+  }
+}
+
+test "an error under 5% isn't raised to the worse way's, even where the scale is uneven" {
+  // This would be 1.286% upward. It's under 5% of the answer, though not of its scale.
+  narrow = Limits { low: 9.9, high: 10.1 }
+  product = upright_chart(helpers.equation("w = a b", (1.0, 10.0), (1.0, 10.0), narrow))
+  expect error_at(product, 3.16, 3.16, Reader {})?.is_near(1.281, 0.001) == true
+
+  // The slip is a square of 0.5551, so this 0.707 could be read as 0. But 0.44 is under 5% of 15.
+  squares = upright_chart(helpers.equation("w^2 = a^2 + b^2", (0.0, 10.0), (0.0, 10.0)))
+  expect error_at(squares, 0.5, 0.5, Reader {})?.is_near(0.442, 0.001) == true
 }

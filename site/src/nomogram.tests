@@ -134,3 +134,23 @@ test "each specimen is drawn in every shape that it allows" (bend: Bend) {
     }
   }
 }
+
+// Where an answer would be drawn if its scale went on past its ends, and past the unit square. It's
+// none beyond the frame's horizon.
+pub fn point_past_ends(nomogram: Nomogram, corners: frame.Frame, answer: F64) -> Point? {
+  point = nomogram.plot.layout.point(:answer, answer)
+  (x, y) = (inset(point.x), inset(nomogram.plot.heights.share(point.y)))
+  [across, down, depth] = [corners.across(), corners.down(), corners.depth()].map(
+    plane => plane.at(Spot { x, y: 0.0 }) + (plane.top_left - plane.bottom_left) * y
+  ) else panic("there are three planes")
+
+  if depth > 0.0 { Point { x: across / depth, y: down / depth } } else { none }
+}
+
+// Only a scale that's even in the answer itself goes on below zero.
+pub fn goes_below_zero(nomogram: Nomogram) -> Bool {
+  match nomogram.plot.layout {
+    :straight(sum) | :circular(sum, _) => sum.levels.power == 1.0
+    :slanted(slant, _) => slant.levels.power == 1.0
+  }
+}
