@@ -84,16 +84,20 @@ there's room. Then rounder values get them first, until no part is bare or none 
 **The printout states the likely reading error.** The ruler is taken to slip by 0.2, 0.35 or 0.7 mm at
 each of the three scales, independently. The sheet gives the median error over 15 by 15 readings, and
 that of the hardest among them. Neither is a limit on a single reading.
+
+A reading's error is what that slip costs the worse way along the answer's scale, which is taken to
+go on past its ends as far as it has values. A small one, under 5% of the answer, or of its scale
+where it isn't in percent, is instead between the costs of the two ways. An error that's over 100%,
+or whose slip passes through infinity, is "too large to state", and still counts toward both figures.
 - Proved: the two figures are the median and the largest of those readings' errors, if all are
   numbers, and each sentence has the right one for this chart, range and reader.
 - Proved of two parts of one reading's error, for a ruler of at least 1 mm: the three slips add by
   their levers, and only movement across the ruler counts.
 - Only tested: the whole of one reading's error, which readings are tried, and a figure's rounding
   and unit. The tests use figures that were worked out by hand, and a ruler that slips in simulation
-  on every form and shape, in generated frames. An error under 5% of the answer, or of its scale
-  where it isn't in percent, agrees with that to a thousandth. A larger one is between what a slip
-  costs one way and the other, so the worse way can cost far more than is stated. If the answer's
-  scale is shorter than a slip, the error is larger than its whole range.
+  on every form and shape, in generated frames. A small error agrees with that to a thousandth where
+  the scale is even, and any other agrees with the worse way to a hundred-thousandth. The figure is
+  then rounded to the nearest two digits.
 
 ## Decisions where the brief is silent
 
@@ -123,15 +127,15 @@ that of the hardest among them. Neither is a limit on a single reading.
 - A title or an end's label that finds no clear place goes across a scale, and not off the sheet.
 - If none of the 15 by 15 readings is on the answer's scale, the error is taken where the middle of
   that scale crosses between them. If none is found there either, the sheet says that it's unknown.
-- The error is in percent, except for a plain sum or an answer that isn't always above zero.
+- The error is in percent, except for a plain sum or an answer that isn't always above zero. One that
+  isn't in percent is stated even if it's larger than the answer's whole range.
+- A slip that runs past the zero at which a scale's values end, as on a scale of squares, reads 0.
 - An unfinished rule is saved as it's typed, and is never printed.
 - Undo is cleared when another tab changes the wall.
 - The page is always light, since it shows paper.
 
 ## Open questions for the owner
 
-1. **Should a large error be stated each way?** In `1/R = 1/a + 1/b` from 1 to 1000, the reading at 100
-   and 100 is given as ±26%, and a slip upward costs 38%. Two figures would be truer, and longer.
 2. **Should the error of reading an input be stated too?** The sheet says to read whichever value is
    unknown, but gives only the answer's error.
 3. **Should `√2 g h` and `2·5` be refused, as `a/b c` is?** They're read as `√2 × g × h` and `2 × 5`,

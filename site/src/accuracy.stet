@@ -14,6 +14,9 @@ import ./range { Span }
 // A scale is as good as even over this share of its values.
 const hair = 1e-5
 
+// From this share of the answer or of its scale, an error is what the slip costs the worse way.
+const large = 0.05
+
 // An estimate tries this many values of each input.
 const grid_size = 15
 
@@ -71,6 +74,20 @@ pub fn Trial.error(self, frame: Frame) -> F64 {
   slip = combined_slip(ruler, frame.place(@answer).minus(first))
   across = length_across(ruler, frame.place(@above).minus(frame.place(@below)))
   (slip * @change / across).min_ignoring_nan(F64.infinity())
+}
+
+// The answers that are read when the slips all push the ruler down the scale, and all up it.
+fn Trial.misread(self, chart: Chart, slip: F64) -> Span {
+  Chart { nomogram, frame } = chart
+  first = frame.place(@first)
+  ruler = frame.place(@second).minus(first)
+
+  moved = slip * combined_slip(ruler, frame.place(@answer).minus(first))
+  share = moved / length_across(ruler, frame.rise_through(@answer))
+  Span {
+    low: nomogram.answer_at(frame.height_above(@answer, -share)),
+    high: nomogram.answer_at(frame.height_above(@answer, share)),
+  }
 }
 
 spec fn is_on_sheet(step: Point) -> Bool { step.x.abs() <= 3000.0 and step.y.abs() <= 3000.0 }
@@ -132,23 +149,32 @@ pub fn trials(nomogram: Nomogram, spans: (Span, Span), count: Size) -> List<Tria
   })
 }
 
-// The likely error of one reading, or none if one of its values isn't on its scale.
+// The likely error of one reading, or none if one of its values isn't on its scale. It's infinite
+// if the slip passes through infinity.
 pub fn error_at(chart: Chart, first: F64, second: F64, reader: Reader) -> F64? {
   Chart { nomogram, frame } = chart
   answer = try nomogram.equation.answer_on_scale(first, second)
-  size = yardstick(nomogram.equation, answer)
-  var error = reader.slip() * (try Trial(nomogram, first, second, answer, hair * size)).error(frame)
+  (size, width) = (yardstick(nomogram.equation, answer), chart.span(:answer).width())
+  trial = try Trial(nomogram, first, second, answer, hair * size)
+  var error = reader.slip() * trial.error(frame)
 
   // A scale isn't even over a large error. At the 0 of a scale of squares it has no length at all.
   // So then the scale is measured over a stretch that's as long as the error itself.
-  if error > 0.05 * size {
-    error = own_size(Span { low: hair * size, high: chart.span(:answer).width() }, reach => {
-      trial = Trial(nomogram, first, second, answer, reach) else return F64.infinity()
-      reader.slip() * trial.error(frame)
+  if error > large * size {
+    error = own_size(Span { low: hair * size, high: width }, reach => {
+      wider = Trial(nomogram, first, second, answer, reach) else return F64.infinity()
+      reader.slip() * wider.error(frame)
     })
   }
 
-  if is_in_percent(nomogram.equation) { 100.0 * error / answer } else { error }
+  // That lies between what the slip costs one way and the other, which will do for a small error.
+  is_share = is_in_percent(nomogram.equation)
+  if error >= large * if is_share { answer } else { width } {
+    Span { low, high } = trial.misread(chart, reader.slip())
+    error = max(answer - low, high - answer)
+  }
+
+  if is_share { 100.0 * (error / answer) } else { error }
 }
 
 // The value in a span that `measure` gives back unchanged, found by halving. If even the span's end

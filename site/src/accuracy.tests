@@ -197,7 +197,14 @@ test "the stated error is still a slipping ruler's when the answer's scale is a 
   nudged = 1e6 * (tried_error(chart, first, second, answer, 0.35e-6) else panic("it misses"))
   stated = error_at(chart, first, second, Reader {}) else panic("there's no error")
   size = if is_in_percent(cut) { stated * answer / 100.0 } else { stated }
-  expect size.is_near(nudged, 0.02 * nudged)
+  if size < 0.05 * if is_in_percent(cut) { answer } else { cut.span(:answer).width() } {
+    expect size.is_near(nudged, 0.02 * nudged)
+  } else {
+    // This slip runs far past the sliver's ends, where the scale is no longer even.
+    (down, up) = costs_past_ends(chart, first, second, 0.35)
+    expect size >= 0.98 * nudged
+    expect size == max(down, up) or size.is_near(max(down, up), 1e-5 * size)
+  }
 }
 
 // A cost that's past this stands for a slip through infinity.

@@ -33,6 +33,14 @@ pub fn Levels.of_answer(self, answer: F64) -> F64 {
   if @power == 0.0 { answer.ln() } else { @power.sign() * answer.pow(@power) }
 }
 
+// The answer that has a level. Past the last level that has one, it's where the answers end, which
+// is at zero or infinity.
+pub fn Levels.answer_at(self, level: F64) -> F64 {
+  if @power == 0.0 { return level.exp() }
+  if @power == 1.0 { return level }
+  max(@power.sign() * level, 0.0).pow(1.0 / @power)
+}
+
 pub fn Levels.of_answers(self, answers: Span) -> Span {
   Span { low: @of_answer(answers.low), high: @of_answer(answers.high) }
 }

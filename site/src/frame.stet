@@ -1,6 +1,6 @@
 // The four corners that a person drags, and the projective transformation that they define.
 import json { Json }
-import ./geometry { Point, Spot }
+import ./geometry { Point, Spot, between }
 
 // The corners stay in this part of the sheet, which leaves room round them for labels.
 pub const left = 200
@@ -159,4 +159,17 @@ pub fn Plane.weighing(self, bottom_left: Int, bottom_right: Int, top_left: Int) 
 pub fn Frame.place(self, spot: Spot) -> Point {
   depth = @depth().at(spot)
   Point { x: @across().at(spot) / depth, y: @down().at(spot) / depth }
+}
+
+// The step on the sheet from the bottom of the square to its top, by way of a spot.
+pub fn Frame.rise_through(self, spot: Spot) -> Point {
+  @place(Spot { x: spot.x, y: 1.0 }).minus(@place(Spot { x: spot.x, y: 0.0 }))
+}
+
+// The height in the square of the point that's `share` of that step above the spot on the sheet. It
+// can be outside the square, and it's infinite from the horizon on.
+pub fn Frame.height_above(self, spot: Spot, share: F64) -> F64 {
+  (foot, head) = (@depth().at(Spot { x: spot.x, y: 0.0 }), @depth().at(Spot { x: spot.x, y: 1.0 }))
+  drawn = spot.y * head / @depth().at(spot) + share
+  drawn * foot / max(between(head, foot, drawn), 0.0)
 }

@@ -161,6 +161,26 @@ pub fn Nomogram.ends(self, role: Role) -> (Spot, Spot) {
   (start, end)
 }
 
+// The answer at a height of the square. Its scale is upright in every layout, and is taken to go on
+// past its ends as far as it has values.
+pub fn Nomogram.answer_at(self, height: F64) -> F64 {
+  y = between(@plot.heights.low, @plot.heights.high, (height - margin) / (1.0 - 2.0 * margin))
+  match @plot.layout {
+    :straight(sum) => answer_at_share(sum, y)
+    :circular(sum, curvature) => {
+      // The answers reach infinity where their diameter meets the circle.
+      leaning = lean(sum, curvature)
+      amount = 2.0 * (y * (leaning + 1.0 / leaning)).clamp(-1.0, 1.0).atanh()
+      answer_at_share(sum, amount / curvature + 0.5)
+    }
+    :slanted(slant, answers) => slant.levels.answer_at(between(answers.low, answers.high, y))
+  }
+}
+
+fn answer_at_share(sum: Sum, share: F64) -> F64 {
+  sum.levels.answer_at(between(sum.total.low, sum.total.high, share))
+}
+
 // Moving a stray point to the edge would take it off its line.
 fn Plot.spot(self, role: Role, value: F64) -> Spot? {
   point = @layout.point(role, value)
@@ -218,11 +238,15 @@ fn on_circle(sum: Sum, curvature: F64, role: Role, value: F64) -> Point {
   }
 
   // The lighter input has the shorter arc. This projective map keeps the circle and evens them out.
-  lean = (
+  leaning = lean(sum, curvature)
+  (from_left, from_right) = ((1.0 + point.x) * leaning, (1.0 - point.x) / leaning)
+  Point { x: from_left / (from_left + from_right), y: point.y / (from_left + from_right) }
+}
+
+fn lean(sum: Sum, curvature: F64) -> F64 {
+  (
     (curvature * weight(sum, :second) / 4.0).tanh() / (curvature * weight(sum, :first) / 4.0).tanh()
   ).sqrt()
-  (from_left, from_right) = ((1.0 + point.x) * lean, (1.0 - point.x) / lean)
-  Point { x: from_left / (from_left + from_right), y: point.y / (from_left + from_right) }
 }
 
 // The answer runs up the left side, and the outer input down the right. Each value of the middle

@@ -1,6 +1,17 @@
 // Reads the drawn sheet as a person would, from its lines and labels alone.
-import test_tabs { BrowserTab, css }
+import json
+import test_tabs { BrowserTab, css, open_blank_tab }
 import ./geometry { Point }
+import ./rule { Rule }
+import ./wall { Wall }
+
+// Opens the page in a browser that has saved just this rule.
+pub fn open_with(rule: Rule) -> BrowserTab {
+  tab = open_blank_tab()
+  tab.store(:local, "wall", json.encode(Wall { rules: [rule] }))
+  tab.visit("/")
+  tab
+}
 
 fn number(tab: BrowserTab, target: Str, attribute: Str) -> F64 {
   tab.attribute(target, attribute)?.to_float() else panic("{target} has no {attribute}")

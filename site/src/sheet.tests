@@ -1,13 +1,11 @@
-import json
-import test_tabs { BrowserTab, css, open_blank_tab, open_tab }
+import test_tabs { BrowserTab, css, open_tab }
 import ./expression { Role }
 import ./frame { Corner, Frame }
 import ./helpers { Drag, Specimen, after_drags, point_of }
 import ./nomogram { Shape }
-import ./reading_back { gap_to, strokes, tick_at }
+import ./reading_back { gap_to, open_with, strokes, tick_at }
 import ./rule { Quantity, Rule }
 import ./samples
-import ./wall { Wall }
 
 with test_tabs
 
@@ -49,13 +47,6 @@ test "ticks point away from the chart" {
   tab = open_sum()
   expect strokes(tab, "[data-scale=first] .ticks").all(tick => tick[1].x < tick[0].x)
   expect strokes(tab, "[data-scale=second] .ticks").all(tick => tick[1].x > tick[0].x)
-}
-
-fn open_with(rule: Rule) -> BrowserTab {
-  tab = open_blank_tab()
-  tab.store(:local, "wall", json.encode(Wall { rules: [rule] }))
-  tab.visit("/")
-  tab
 }
 
 test "a scale's line goes round the tip of a hairpin that has no room for ticks" {

@@ -43,7 +43,9 @@ test "and if the answer jumps through infinity between them" {
     Quantity { symbol: "b", low: "-20", high: "40" },
   ]
   (typical, _) = reading_error(Design(Rule { formula: "1/w = a - b", quantities }), Reader {})
-  expect typical.starts_with("Likely reading error in w: ±")
+
+  // The scale's 1/w is under 1/3, and the slip is over 0.5.
+  expect typical == "Likely reading error in w: too large to state."
 }
 
 test "a sum's error is a figure even when it's larger than the answer's whole scale" {
@@ -66,6 +68,14 @@ test "readings that are too large to state still count toward the median" {
       "Likely reading error in R: too large to state in the shaded range, and ±3.5% overall.",
       "At the hardest spots, it’s too large to state in that range and too large to state overall.",
     )
+}
+
+test "an error is too large to state if it's over 100%, or infinite" {
+  (product, sum) = (Design(Rule { formula: "w = a b" }), Design(Rule { formula: "w = a + b" }))
+  sizes = [100.0, 100.01, F64.infinity()]
+  expect sizes.map(size => error(product, size))
+    == ["±100%", "too large to state", "too large to state"]
+  expect sizes.map(size => error(sum, size)) == ["±100", "±100", "too large to state"]
 }
 
 fn example_of(rule: Rule) -> Text? {
