@@ -1,4 +1,6 @@
 import test_tabs { css, open_tab }
+import ./reading_back { open_with }
+import ./rule { Quantity, Rule }
 
 with test_tabs
 
@@ -63,4 +65,39 @@ test "both screens fit a phone, and a mistake can be seen from its field" {
   expect 0.0 < tab.bounding_box(css(".problem p")).y < 100.0
   tab.click("The wall")
   expect not tab.overflows_horizontally(css("html"))
+}
+
+fn falling(formula: Str) -> Rule {
+  quantities = [("g", "9"), ("h", "8")].map(((symbol, example)) => Quantity {
+    symbol,
+    low: "1",
+    high: "10",
+    example,
+  })
+
+  Rule { title: "Falling", formula, quantities }
+}
+
+test "a handbook's formula is read once it's written in just one way" {
+  (formula, reading) = each(
+    ("v = √(2 g h)", "v = 12"),
+    ("v = √2 * g h", "v = 102"),
+    ("v = √(2) g h", "v = 102"),
+    ("v = g √h", "v = 25.5"),
+    ("v = 2·g·h", "v = 144"),
+    ("v = g h^(1/3)", "v = 18"),
+    ("v = pi g h^2/4", "v = 452"),
+  )
+  expect open_with(falling(formula)).texts(css(".reading strong")) == [reading]
+}
+
+test "a saved rule that can be read two ways stays on the wall as it was typed" {
+  tab = open_with(falling("v = √2 g h"))
+  expect tab.has_text(css(".problem"), "can be read two ways") and tab.is_disabled("Print")
+  tab.click("The wall")
+  expect tab.has_text(css(".unfinished"), "can be read two ways")
+  tab.click("Open Falling")
+  expect tab.value("Formula") == "v = √2 g h"
+  tab.type("Formula", "v = √(2 g h)")
+  expect tab.texts(css(".reading strong")) == ["v = 12"]
 }

@@ -115,3 +115,16 @@ test "any answer satisfies the formula as it was typed" {
     }
   }
 }
+
+test "what a handbook may mean in two ways is refused, with a way to write each" {
+  for text in ["v = √2 g h", "v = sqrt g h"] {
+    expect complaint(text) == "√a b can be read two ways. Write √(a b) or √a * b."
+  }
+
+  expect complaint("v = cbrt g h")
+    == "cbrt a b can be read two ways. Write cbrt(a b) or cbrt a * b."
+  expect complaint("v = 1·5 g h")
+    == "A raised dot between digits, as in 1·5, can be read two ways. Write 1.5 or 1 * 5."
+  expect complaint("v = g h^1/3") == "a^1/3 can be read two ways. Write a^(1/3) or a/3."
+  expect complaint("v = g h^-1/3") == "a^-1/3 can be read two ways. Write a^(-1/3) or a^(-1)/3."
+}
