@@ -128,3 +128,73 @@ test "what a handbook may mean in two ways is refused, with a way to write each"
   expect complaint("v = g h^1/3") == "a^1/3 can be read two ways. Write a^(1/3) or a/3."
   expect complaint("v = g h^-1/3") == "a^-1/3 can be read two ways. Write a^(-1/3) or a^(-1)/3."
 }
+
+// What a factor leaves in doubt, if the wrong thing comes next.
+type Doubt = nothing | how_far_its_root_goes | whether_its_power_goes_on
+
+// `value` is for g = 4.
+table Factor       | text: Str    | value: F64 | doubt: Doubt {
+  name             | "g"          | 4.0        | :nothing
+  digit            | "2"          | 2.0        | :nothing
+  decimal          | "1.5"        | 1.5        | :nothing
+  pi               | "π"          | math.pi    | :nothing
+  bracket          | "(g + 1)"    | 5.0        | :nothing
+  square           | "g^2"        | 16.0       | :nothing
+  raised_square    | "g²"         | 16.0       | :nothing
+  tenth_power      | "g^10"       | 1048576.0  | :nothing
+  bracketed_one    | "g^(1)"      | 4.0        | :nothing
+  bracketed_minus  | "g^(-1)"     | 0.25       | :nothing
+  half_power       | "g^(1/2)"    | 2.0        | :nothing
+  bracketed_root   | "√(g)"       | 2.0        | :nothing
+  squared_root     | "sqrt[g]^2"  | 4.0        | :nothing
+  root_in_brackets | "(√g)"       | 2.0        | :nothing
+  root_of_number   | "√9"         | 3.0        | :how_far_its_root_goes
+  root_of_name     | "sqrt g"     | 2.0        | :how_far_its_root_goes
+  root_of_square   | "√g²"        | 4.0        | :how_far_its_root_goes
+  root_of_root     | "√√(4 g)"    | 2.0        | :how_far_its_root_goes
+  cube_root        | "cbrt 8"     | 2.0        | :how_far_its_root_goes
+  negated_root     | "-√g"        | -2.0       | :how_far_its_root_goes
+  root_as_power    | "g^√4"       | 16.0       | :how_far_its_root_goes
+  first_power      | "g^1"        | 4.0        | :whether_its_power_goes_on
+  padded_power     | "g**1.0"     | 4.0        | :whether_its_power_goes_on
+  inverse          | "g^−1"       | 0.25       | :whether_its_power_goes_on
+  bracket_inverted | "(g + 1)^-1" | 0.2        | :whether_its_power_goes_on
+}
+
+fn is_unclear(left: Factor, sign: Str, right: Factor) -> Bool {
+  joins_digits = left.text[left.text.size - 1].is_digit() and right.text[0].is_digit()
+  match sign {
+    " " => left.doubt == :how_far_its_root_goes
+    "/" | " / " | "÷" => left.doubt == :whether_its_power_goes_on
+    "·" | "⋅" => joins_digits
+    else => false
+  }
+}
+
+test "two factors are refused just if they can be read two ways, and are otherwise read rightly" {
+  for left in Factor.all {
+    for right in Factor.all {
+      for sign in [" ", "*", "×", "·", "⋅", " · ", "/", " / ", "÷", "+"] {
+        // A number there has its own advice, and a minus sign subtracts.
+        if sign == " " and right.text[0] is '0'..='9' | '-' { continue }
+
+        pair = "{left.text}{sign}{right.text}"
+        value = match sign {
+          "/" | " / " | "÷" => left.value / right.value
+          "+" => left.value + right.value
+          else => left.value * right.value
+        }
+
+        for text in ["v = g + h + {pair}", "v - ({pair}) = g + h"] {
+          if is_unclear(left, sign, right) {
+            expect complaint(text).contains("can be read two ways")
+          } else {
+            expect read(text).answer
+              .value(4.0, 3.0)
+              .is_near(7.0 + value, 1e-9 * (7.0 + value.abs()))
+          }
+        }
+      }
+    }
+  }
+}
