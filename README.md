@@ -26,6 +26,19 @@ It's written in Stet, whose pages are experimental. It has only been tried in Ch
 | A product: `N = 1000 V/(pi D)` | above zero | above zero | yes |
 | A mix: `A = pi D H + pi D^2/2` | no | no | yes, with a curved middle scale |
 
+**Take care with a power that's a fraction.** `h^2/3` is h squared, divided by 3. For the power of two
+thirds, write `h^(2/3)`.
+
+These are refused, since handbooks use each of them in two ways. A saved rule that has one stays on
+the wall as it was typed, as an unfinished one does.
+
+| Refused | Write this | Or this |
+|-|-|-|
+| A factor straight after a division: `a/b c` | `a/(b c)` | `a/b * c` |
+| A factor straight after a root with no brackets: `√2 g h`, `sqrt g h` | `√(2 g h)` | `√2 * g h` |
+| A raised dot directly between two digits: `1·5` | `1.5` | `1 * 5` |
+| A slash or `÷` after a power of 1 or −1 with no brackets: `h^1/3` | `h^(1/3)` | `h/3` |
+
 ## The rules that it keeps
 
 The proofs follow the rounding of floats. They cover `Chart.point`, `Drawing.new` and
@@ -109,8 +122,7 @@ or whose slip passes through infinity, is "too large to state", and still counts
   negative number has no root, not even a cube root.
 - The answer's range is refused if the inputs give none of it. Its shading covers what the useful
   ranges give.
-- `a/b c` is refused, since handbooks use it for both `a/(b c)` and `a/b * c`. So are commas in
-  numbers.
+- Commas in numbers are refused.
 - A range is refused if the answer rises and then falls along it, with the other input at an ordinary
   value, or if it's under a hundred thousandth of the chart's height. Powers must be numbers, and
   there's no `sin` or `log`.
@@ -138,8 +150,6 @@ or whose slip passes through infinity, is "too large to state", and still counts
 
 2. **Should the error of reading an input be stated too?** The sheet says to read whichever value is
    unknown, but gives only the answer's error.
-3. **Should `√2 g h` and `2·5` be refused, as `a/b c` is?** They're read as `√2 × g × h` and `2 × 5`,
-   though a handbook may mean `√(2 g h)` and `2.5`.
 4. **Should a formula that isn't plain powers be refused?** That would rule out a missed kink, such as
    that of `w = a + b + 1/(1 + (200 (a - 1.5))^8 + (200 (b - 1.5))^8)` from 0 to 11, which reads 3
    in place of 4. It would also refuse good ones, such as `S = a (r^5 - 1)/(r - 1)`.

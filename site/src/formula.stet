@@ -103,7 +103,7 @@ fn Parser.product(edit self) -> Expression {
       (total, has_just_divided) = (:quotient(total, @signed()), true)
     } else if @eat('*') {
       (total, has_just_divided) = (:product(total, @signed()), false)
-    } else if @next() is some(:name(_) | :pi | :root(_) | :sign('(')) {
+    } else if @is_at_factor() {
       // Handbooks use a/b c for both meanings, and a wrong guess would go on the wall unnoticed.
       if has_just_divided {
         fail Problem("a/b c can be read two ways. Write a/(b c) or a/b * c.")
@@ -116,21 +116,60 @@ fn Parser.product(edit self) -> Expression {
   }
 }
 
+// Whether the next token can multiply what's before it, with no sign between.
+fn Parser.is_at_factor(self) -> Bool { @next() is some(:name(_) | :pi | :root(_) | :sign('(')) }
+
+// The degree of the root that comes next, if it has no brackets.
+fn Parser.bare_root(self) -> Int? {
+  some(:root(degree)) = @next() else return none
+  if @tokens.get(@position + 1) == Token.sign('(') { none } else { degree }
+}
+
 fn Parser.signed(edit self) -> Expression {
   if @eat('-') { :product(:number(-1.0), @signed()) } else { @power() }
 }
 
 fn Parser.power(edit self) -> Expression {
-  base = @atom()
-  if not @eat('^') { return base }
+  var bare_root = @bare_root(), total = @atom()
+  if @eat('^') {
+    is_negative = @eat('-')
+    bare_root = bare_root else @bare_root()
+    total = :power(total, @exponent(is_negative))
+  }
 
-  sign = if @eat('-') { -1.0 } else { 1.0 }
+  // In a handbook, √2 g h means √(2 g h), but √3 V I means √3 * V I.
+  if bare_root is some(degree) and @is_at_factor() {
+    fail Problem(
+      if degree == 2 {
+        "√a b can be read two ways. Write √(a b) or √a * b."
+      } else {
+        "cbrt a b can be read two ways. Write cbrt(a b) or cbrt a * b."
+      }
+    )
+  }
+
+  total
+}
+
+fn Parser.exponent(edit self, is_negative: Bool) -> F64 {
+  is_bare_one = @next() is some(:number(text)) and text.to_float() == 1.0
   exponent = @atom()
   if not exponent.roles().is_empty() {
     fail Problem("A power has to be a number, as in d^2 or L^(1/3).")
   }
 
-  :power(base, sign * exponent.value(0.0, 0.0))
+  // A power of 1 is more likely the top of a fraction, though d^2/4 is plain division.
+  if is_bare_one and @next() == Token.sign('/') {
+    fail Problem(
+      if is_negative {
+        "a^-1/3 can be read two ways. Write a^(-1/3) or a^(-1)/3."
+      } else {
+        "a^1/3 can be read two ways. Write a^(1/3) or a/3."
+      }
+    )
+  }
+
+  if is_negative { -exponent.value(0.0, 0.0) } else { exponent.value(0.0, 0.0) }
 }
 
 fn Parser.atom(edit self) -> Expression {

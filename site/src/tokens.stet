@@ -16,12 +16,26 @@ const spellings: List<(Text, Text)> = [
 ]
 
 pub fn read(formula: Str) -> List<Token> {
+  if has_dot_between_digits(formula) {
+    fail Problem(
+      "A raised dot between digits, as in 1·5, can be read two ways. Write 1.5 or 1 * 5."
+    )
+  }
+
   var text: Text = formula
   for (spelling, plain) in spellings { text = text.replace(spelling, plain) }
 
   var input = scan.new(text), tokens = List<Token>()
   while input.skip_to_token() is not none { tokens.push(read_token(edit input)) }
   tokens
+}
+
+// Older books use a raised dot as a decimal point, and newer ones to multiply.
+fn has_dot_between_digits(formula: Str) -> Bool {
+  chars = formula.chars.list()
+  any i in 2..chars.size {
+    chars[i - 2].is_digit() and chars[i - 1] is '·' | '⋅' and chars[i].is_digit()
+  }
 }
 
 fn read_token(edit input: scan.Scanner) -> Token {

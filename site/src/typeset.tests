@@ -9,5 +9,5 @@ fn spelled_out(text: Str) -> Text {
 test "powers are raised, and signs are spaced" {
   expect spelled_out("d=106.7(P/n)^(1/3)") == "d = 106.7_(P/n)[1/3]"
   expect spelled_out("w = -a^-2*b^2 pi - 1") == "w = −a[−2] × b[2]_π − 1"
-  expect spelled_out("c = sqrt(a²+b^1/2)") == "c = √(a[2] + b[1]/2)"
+  expect spelled_out("c = sqrt(a²+b^3/2)") == "c = √(a[2] + b[3]/2)"
 }
