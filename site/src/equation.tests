@@ -83,3 +83,11 @@ test "a root can't equal a negative number, so those inputs have no answer" {
   draining = equation(text, (1.0, 4.0), (0.0, 30.0), Limits { low: 0.0, high: 4.0 })
   expect draining.answer_on_scale(4.0, 10.0) == 1.0 and draining.answer_on_scale(4.0, 30.0) is none
 }
+
+test "a product is told that only one of its ranges can cross zero" {
+  expect complaint("w = a b", (-5.0, 5.0), (-3.0, 3.0))
+    == "Only one of a product’s two ranges can cross zero. Narrow the range of a, or of b."
+
+  found = equation("w = a b", (-5.0, 5.0), (1.0, 3.0))
+  expect found.sum is none and found.slant is not none
+}
