@@ -91,3 +91,31 @@ test "a product is told that only one of its ranges can cross zero" {
   found = equation("w = a b", (-5.0, 5.0), (1.0, 3.0))
   expect found.sum is none and found.slant is not none
 }
+
+// Formulas of the kinds that the page says it can draw.
+const drawable = [
+  "w = a + b", "w = a^2 + b^2", "w = a b", "w = -3 a b", "w = a^2 b", "w = a^3 b", "w = a/b",
+  "w = a b + 7", "w = (a - 2) (b - 2)", "w = a b + 5 b^2", "w = a b + 5 a^2", "w^3 = a b",
+  "w^2 = a b + 9000",
+]
+
+const placings = [
+  (-5.0, -1.0), (-5.0, 0.0), (-5.0, 5.0), (-1.0, 30.0), (0.0, 5.0), (1.0, 3.0), (100.0, 200.0),
+]
+
+test "a sum, a product or a mix is never refused for its form, wherever its ranges are" {
+  for text in drawable {
+    for first in placings {
+      for second in placings {
+        message = complaint(text, first, second)
+        expect not message.contains("It can draw")
+
+        // Zero is only blamed if both ranges do cross it, and always is for a plain product.
+        both_cross = first.0 < 0.0 < first.1 and second.0 < 0.0 < second.1
+        if message.contains("cross zero") { expect both_cross }
+        if text == "w = a b" { expect (message == "none") == not both_cross }
+        if text == "w = a b" and both_cross { expect message.contains("cross zero") }
+      }
+    }
+  }
+}
