@@ -126,6 +126,8 @@ or whose slip passes through infinity, is "too large to state", and still counts
 - A range is refused if the answer rises and then falls along it, with the other input at an ordinary
   value, or if it's under a hundred thousandth of the chart's height. Powers must be numbers, and
   there's no `sin` or `log`.
+- Only one of a product's two ranges can cross zero. Any other factor that changes its sign where no
+  chart can show it, as b does in `a b + 5 b^2`, is refused with the name of the range to narrow.
 - A value at which the formula gives no number, such as 1 in `(r^5 - 1)/(r - 1)`, or which would be
   off the chart, has no place. It gets no tick, and the ruler can't be laid on it. If one of the
   page's samples falls on it, the range is refused.

@@ -85,7 +85,7 @@ fn suitable_levels(formula: Formula, candidates: [Levels]) -> List<Levels> {
     )
   )
   if suitable.is_empty() {
-    fail why_unsuitable(formula, formed.first() else candidates[0])
+    fail why_unsuitable(formula, formed.first() else candidates[0], candidates)
   }
 
   suitable
@@ -112,7 +112,7 @@ fn usable_levels(name: Str, suitable: [Levels], answers: Span) -> List<Levels> {
   usable
 }
 
-fn why_unsuitable(formula: Formula, levels: Levels) -> Problem {
+fn why_unsuitable(formula: Formula, levels: Levels, candidates: [Levels]) -> Problem {
   [answer, first, second] = formula.names else panic("a formula has three names")
   for (a, b) in forms.grid(levels.first, levels.second, 9) {
     if levels.at(a, b).is_finite() { continue }
@@ -134,6 +134,21 @@ fn why_unsuitable(formula: Formula, levels: Levels) -> Problem {
   if inputs.first_where(input => not levels.can_resolve(levels.swing(input))) is some(input) {
     return Problem(
       "Over these ranges, {formula.name(input)} makes almost no difference to {answer}."
+    )
+  }
+
+  reversing = inputs.filter(input => candidates.any(other => other.is_reversed_by(input)))
+  both_cross_zero = inputs.all(input => levels.span(input).low < 0.0 < levels.span(input).high)
+  if reversing.size == 2 and both_cross_zero {
+    return Problem(
+      "Only one of a product’s two ranges can cross zero. Narrow the range of {first}, or of {second}."
+    )
+  }
+
+  if reversing.first() is some(input) {
+    (name, other) = (formula.name(input), formula.name(input.other_input()))
+    return Problem(
+      "{answer} rises with {other} for some values of {name}, and falls for others. Narrow the range of {name}."
     )
   }
 

@@ -92,6 +92,14 @@ test "a product is told that only one of its ranges can cross zero" {
   expect found.sum is none and found.slant is not none
 }
 
+test "a factor that changes its sign in another way is told which range to narrow" {
+  advice = "w rises with a for some values of b, and falls for others. Narrow the range of b."
+  expect complaint("w = a b + 5 b^2", (100.0, 200.0), (-5.0, 5.0)) == advice
+  expect complaint("w = a b + 5 b^2", (100.0, 200.0), (0.0, 5.0)) == "none"
+  expect complaint("w = (a - 2) (b - 2)", (1.0, 3.0), (1.0, 3.0)).ends_with("the range of a.")
+  expect complaint("w = (a - 2) (b - 2)", (2.0, 3.0), (1.0, 3.0)) == "none"
+}
+
 // Formulas of the kinds that the page says it can draw.
 const drawable = [
   "w = a + b", "w = a^2 + b^2", "w = a b", "w = -3 a b", "w = a^2 b", "w = a^3 b", "w = a/b",

@@ -153,6 +153,16 @@ pub fn Levels.as_sum(self) -> Sum? {
 pub data Slant { levels: Levels, middle: Role, swing: Span, least: F64, most: F64 }
 
 pub fn Levels.as_slant(self, middle: Role) -> Slant? {
+  slant = try @matching_slant(middle)
+  if slant.is_upright() { slant } else { none }
+}
+
+// Whether the formula has that form, but h changes its sign, as a does in a b when it crosses zero.
+pub fn Levels.is_reversed_by(self, middle: Role) -> Bool {
+  @matching_slant(middle)?.is_upright() == false
+}
+
+fn Levels.matching_slant(self, middle: Role) -> Slant? {
   outer = middle.other_input()
   Span { low, high } = @span(outer)
   (least, most) = if @along(outer, low) < @along(outer, high) { (low, high) } else { (high, low) }
@@ -161,9 +171,12 @@ pub fn Levels.as_slant(self, middle: Role) -> Slant? {
     return none
   }
 
-  // If h changed its sign, the middle scale would have to cross the others.
-  is_upright = @span(middle).probes().all(value => slant.reach(value).width() >= 0.0)
-  if is_upright { slant } else { none }
+  slant
+}
+
+// If h changed its sign, the middle scale would have to cross the others.
+fn Slant.is_upright(self) -> Bool {
+  @levels.span(@middle).probes().all(value => @reach(value).width() >= 0.0)
 }
 
 // The levels at the two ends of the outer input.
