@@ -19,6 +19,9 @@ It's written in Stet, whose pages are experimental. It has only been tried in Ch
    drag back. *Fit for me* looks for corners that lower the useful range's error.
 3. **Try the ruler,** by its rings or its fields. Where you leave it is printed as a worked example.
 4. **Print** at 100%, or save the sheet as SVG. *The wall* has all of your rules, and prints them all.
+5. **Keep a copy.** On the wall, *Save the wall* downloads one file with every rule in order, finished
+   or not. *Open a wall* hangs a file's rules after those that are there, and says how many it added
+   and skipped. One Undo takes them all back, and the choices of Read and Paper stay as they are.
 
 | A formula such as | Straight | Circular | Slanted |
 |-|-|-|-|
@@ -112,6 +115,14 @@ or whose slip passes through infinity, is "too large to state", and still counts
   the scale is even, and any other agrees with the worse way to a hundred-thousandth. The figure is
   then rounded to the nearest two digits.
 
+**A rule that's saved to a file and opened again is the same rule, and opening a file never changes or
+loses a rule that's on the wall.** A rule is skipped if it's the same in every way as one that was
+already hanging. A file that isn't a wall, is damaged anywhere, or has corners that no drag could reach
+is refused whole.
+
+**If the browser's saved wall can't be read, the page says so,** and that the samples stand in for it,
+until that notice is dismissed.
+
 ## Decisions where the brief is silent
 
 - An end that isn't round moves outward: to three figures if it was typed, and to two if it was
@@ -148,16 +159,13 @@ or whose slip passes through infinity, is "too large to state", and still counts
 - Undo is cleared when another tab changes the wall.
 - The page is always light, since it shows paper.
 
-## Open questions for the owner
+## Limits
 
-2. **Should the error of reading an input be stated too?** The sheet says to read whichever value is
-   unknown, but gives only the answer's error.
-4. **Should a formula that isn't plain powers be refused?** That would rule out a missed kink, such as
-   that of `w = a + b + 1/(1 + (200 (a - 1.5))^8 + (200 (b - 1.5))^8)` from 0 to 11, which reads 3
-   in place of 4. It would also refuse good ones, such as `S = a (r^5 - 1)/(r - 1)`.
-5. **Should negative numbers have cube roots?** `w^3 = a - b` can only be drawn from zero up.
-6. **Should the wall be saved to a file?** Its only copy is in the browser. A crash can lose the last
-   minute's changes, and if what's saved can't be read, the samples are shown without a word.
+- Only the answer's error is stated, though the sheet can be read for an input too.
+- A formula needn't be plain powers, so a narrow kink can be missed. That of
+  `w = a + b + 1/(1 + (200 (a - 1.5))^8 + (200 (b - 1.5))^8)` from 0 to 11 reads 3 in place of 4.
+- Negative numbers have no cube root, so `w^3 = a - b` can only be drawn from zero up.
+- A crash of the browser can lose the last minute's changes.
 
 ## The code
 
