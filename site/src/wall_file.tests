@@ -1,0 +1,106 @@
+import ./frame { Corner, Frame, upright }
+import ./helpers { Drag, after_drags }
+import ./nomogram { Bend, Shape }
+import ./rule { Quantity }
+import ./samples
+
+data Typed {
+  words: (Text, Text, Text),
+  quantities: List<Quantity>,
+  shape: Shape,
+  bend: Bend,
+  drags: List<Drag>,
+}
+
+test "any rules come back from their file as they were, in order" (typed: List<Typed>) {
+  rules = typed.map(it => Rule {
+    title: it.words.0,
+    note: it.words.1,
+    formula: it.words.2,
+    quantities: it.quantities,
+    shape: it.shape,
+    bend: it.bend,
+    frame: after_drags(it.drags),
+  })
+
+  expect read(write(rules)) == rules
+}
+
+const bolt = Rule {
+  id: 7,
+  title: "Größe \"A\" & <B>",
+  note: "Dry\nthreads",
+  formula: "T = 0.2 F",
+  quantities: [Quantity { symbol: "F", unit: "kN", low: "1", high: "25", example: "8" }],
+  shape: :circular,
+  bend: 40,
+  frame: Frame { ..upright, top_left: Corner { x: 720, y: 600 } },
+}
+
+// The checksum follows how a Rule is encoded. If that changes, files like this still have to open.
+const first_file = [
+  `{"kind":"Rule of Thumb Nomograms wall","checksum":1505221336,"rules":[{"id":7,`,
+  `"title":"Größe \"A\" & <B>","note":"Dry\nthreads","formula":"T = 0.2 F",`,
+  `"quantities":[{"symbol":"F","caption":"","unit":"kN","low":"1","high":"25",`,
+  `"useful_low":"","useful_high":"","example":"8"}],"shape":"circular","bend":40,`,
+  `"frame":{"top_left":{"x":720,"y":600},"top_right":{"x":1640,"y":530},`,
+  `"bottom_left":{"x":260,"y":2090},"bottom_right":{"x":1640,"y":2090}}}]}`,
+].join("\n")
+
+test "a file from the first version opens" { expect read(first_file) == [bolt] }
+
+test "a file opens however an editor has spaced it" {
+  spaced = json.pretty(write(samples.rules)).replace("\n", "\r\n")
+  expect read("\u{feff}{spaced}\r\n") == samples.rules
+}
+
+test "what isn't a wall is refused" {
+  for text in ["", "\{}", "[]", "null", "<svg></svg>", `{"rules":[]}`, "[".repeat(100_000)] {
+    expect read(text) is none
+  }
+
+  expect read(write([])) == List<Rule>() and read(write([]).replace("wall", "door")) is none
+}
+
+test "a file that's cut short anywhere, or has any one byte changed, is refused" {
+  bytes = write([bolt]).into_bytes()
+  for at in 0..bytes.size {
+    expect read(bytes[..at].utf8_lossy()) is none
+    for flipped in [u8(1), 2, 4] {
+      var damaged = copy bytes
+      damaged[at] ^= flipped
+      expect read(damaged.utf8_lossy()) is none
+    }
+  }
+}
+
+test "a file that has lost a line never gives other rules" {
+  lines = json.pretty(write([bolt, samples.rules[0]])).lines()
+  for at in 0..lines.size {
+    found = read((lines[..at] + lines[at + 1..]).join("\n"))
+    expect found is none or found == [bolt, samples.rules[0]]
+  }
+}
+
+// A file with this text in place of another, and a checksum that's right for it.
+fn edited(from: Str, to: Str) -> Text {
+  rules = json.encode([samples.rules[0], bolt]).replace(from, to)
+  "\{\"kind\":\"{kind}\",\"checksum\":{crc.crc32(0, rules)},\"rules\":{rules}}"
+}
+
+test "corners that no drag could reach are refused, even with the right checksum" {
+  top = `"top_left":{"x":720,"y":600},"top_right":{"x":1640,"y":530}`
+  expect read(edited(top, top.replace("720", "700")))?.last()?.frame.top_left.x == 700
+  for unreachable in [
+    `"top_left":{"x":1640,"y":530},"top_right":{"x":720,"y":600}`,
+    top.replace("720", "199"),
+    top.replace("600", "529"),
+    top.replace("720", "9223372036854775807"),
+    top.replace(`720,"y":600`, `1600,"y":2000`),
+    top.replace(`720,"y":600`, `1639,"y":530`),
+  ] {
+    expect read(edited(top, unreachable)) is none
+  }
+
+  expect read(edited(`"bend":40`, `"bend":0`)) is none
+}
