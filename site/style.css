@@ -248,8 +248,9 @@ main [role=tabpanel] { margin: 0; padding: 0 }
 .unfinished { display: grid; gap: 0.6rem; padding: 1rem; text-align: center; white-space: normal; overflow-wrap: anywhere }
 .unfinished b { font: bold 1.3rem var(--serif) }
 .card-buttons { display: flex; justify-content: center; gap: 0.4rem; margin-top: 0.8rem }
-.card-buttons button { background: var(--panel); color: var(--foreground); box-shadow: 0 1px 3px rgb(0 0 0 / 0.35) }
-.card-buttons button:hover { background: #fff }
+.wall-buttons { display: flex; flex-wrap: wrap; justify-content: end; gap: 0.4rem; margin: -1.4rem 0 1.8rem }
+:is(.card-buttons, .wall-buttons) button { background: var(--panel); color: var(--foreground); box-shadow: 0 1px 3px rgb(0 0 0 / 0.35) }
+:is(.card-buttons, .wall-buttons) button:hover { background: #fff }
 .bare { width: fit-content; margin: 20vh auto; padding: 1.2rem 1.6rem; background: var(--paper); font-size: 1.15rem }
 
 /* On paper. A sheet is printed at its own size, since its stated error depends on that. */

@@ -1,14 +1,25 @@
 // The wall, where all of the rules hang side by side.
+import browser
 import icons { Icon }
+import uploads
 import extra/sortable { Sortable }
 import widgets/toasts
 import ./design { Outcome }
 import ./rule { Rule }
 import ./sheet { Sheet }
+import ./wall_file
 import ./workshop { change_wall }
 
 pub view Gallery() {
   <div class="wall" tabindex="-1">
+    <div class="wall-buttons">
+      <button type="button" on.click={save_wall()}>
+        <Icon name={icons.download}/>"Save the wall"
+      </button>
+      <uploads.FileButton multiple={false} on.files={for file in value { open_file(file) }}>
+        <Icon name={icons.folder_open}/>"Open a wall"
+      </uploads.FileButton>
+    </div>
     if workshop.wall.rules.is_empty() {
       <p class="bare">"The wall is bare. Press New rule to write the first."</p>
     } else {
@@ -67,6 +78,30 @@ view Card(rule: Rule) {
 pub fn start_new_rule() {
   workshop.open(change_wall(wall => wall.hang(Rule { formula: "w = a b" }, wall.rules.size)))
   Window.focus("formula")
+}
+
+fn save_wall() {
+  Files.download(File([wall_file.write(workshop.wall.rules)], wall_file.name))
+}
+
+action open_file(file: File) {
+  queue if running
+
+  found = if await Files.read_text(file) is some(text) { wall_file.read(text) } else { none }
+  rules = found else return toasts.show(
+    "That file isn’t a saved wall, or it’s damaged. Nothing was added.",
+    kind: :error,
+    duration: 10s,
+  )
+
+  added = change_wall(wall => wall.hang_missing(rules))
+
+  // A bare wall also stands in for the board, which would take its place now that it has a rule.
+  workshop.show(:wall)
+  toasts.show(
+    "Added {added.with_noun("rule", "rules")}, and skipped {rules.size - added} already on the wall.",
+    duration: 10s,
+  )
 }
 
 fn hang_copy(rule: Rule) {

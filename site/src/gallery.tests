@@ -1,4 +1,9 @@
+import json
 import test_tabs { BrowserTab, css, open_tab }
+import ./frame { Corner, Frame }
+import ./reading_back { corners, open_with, strokes }
+import ./samples as sample
+import ./wall { Wall }
 
 with test_tabs
 
@@ -93,4 +98,131 @@ test "two tabs can work on different rules at once" {
 
   other.click("Take down Lathe")
   expect one.value("Title") == samples[1]
+}
+
+fn saved_file(tab: BrowserTab) -> Text {
+  tab.click("Save the wall")
+  tab.downloads().last()?.text() else panic("nothing was downloaded")
+}
+
+// Opens a file, and gives what the page says of it.
+fn choose(tab: BrowserTab, bytes: [u8]) -> Text {
+  tab.add_file("wall.json", "application/json", bytes)
+  tab.type(css("input[type=file]"), "wall.json")
+  said = copy tab.texts(css(".toast")).first() else panic("nothing was said")
+  tab.click(css(".toast:first-child [aria-label=Dismiss]"))
+  said.replace(" ×", "")
+}
+
+fn stored(tab: BrowserTab) -> Wall {
+  json.decode<Wall>(tab.stored(:local, "wall") else panic("nothing is stored"))
+}
+
+test "a wall is carried to another browser, which skips the rules that it has" {
+  set_time_limit(120s)
+  title = `Größe "A" & <B>`
+  home = open_tab("/")
+  home.press_in("Top left corner", "shift+right")
+  (moved, ticks) = (corners(home), strokes(home, "[data-scale=first] .ticks"))
+  home.click("New rule")
+  home.type("Title", title)
+  home.type("Formula", "T = 0.2 F")
+  home.click("The wall")
+  file = saved_file(home)
+  expect home.downloads()[0].name == "Rule of Thumb wall.json"
+
+  away = open_tab("/", browser: "workshop")
+  away.click("The wall")
+  expect choose(away, file) == "Added 2 rules, and skipped 3 already on the wall."
+  expect titles(away) == samples + ["Spindle speed"] and away.texts(css(".unfinished b")) == [title]
+  (rules, typed) = (stored(away).rules, stored(home).rules)
+  expect rules == sample.rules + [Rule { ..typed[0], id: 5 }, Rule { ..typed[4], id: 6 }]
+  expect choose(away, file) == "Added 0 rules, and skipped 5 already on the wall."
+
+  away.click(css(".wall li:nth-child(5) .paper"))
+  expect corners(away) == moved and strokes(away, "[data-scale=first] .ticks") == ticks
+  away.click("Undo")
+  expect titles(away) == samples and stored(away).rules == sample.rules and away.is_disabled("Undo")
+}
+
+const belts = Rule { id: 1, title: "Belts", formula: "L =" }
+const bolts = Rule { id: 1, title: "Bolts", formula: "T =" }
+
+test "a file that isn't a sound wall is refused, and changes nothing" {
+  tab = open_with(sample.rules[3])
+  tab.click("SVG")
+  svg = tab.downloads()[0].text()
+  tab.click("The wall")
+  before = tab.stored(:local, "wall")
+
+  file = wall_file.write([belts, sample.rules[0]])
+  swapped =
+    file.replace("top_left", "_").replace("top_right", "top_left").replace(`"_"`, `"top_right"`)
+  for bad in [
+    "",
+    svg,
+    "\{}",
+    file.first_bytes(file.size / 2),
+    swapped,
+    file.replace("150", "750"),
+  ] {
+    expect choose(tab, bad) == "That file isn’t a saved wall, or it’s damaged. Nothing was added."
+  }
+
+  expect choose(tab, [0xff, 0xfe]).starts_with("That file isn’t a saved wall")
+  expect tab.stored(:local, "wall") == before and tab.is_disabled("Undo")
+  expect choose(tab, file).starts_with("Added 2 rules")
+}
+
+test "opening a wall leaves the choices of Read and Paper" {
+  set_time_limit(120s)
+  home = open_with(sample.rules[3])
+  home.type("Read", "At a glance, 0.7 mm")
+  home.click("The wall")
+  away = open_tab("/", browser: "workshop")
+  away.type("Title", "Lathe")
+  away.type("Paper", "A3 or Tabloid")
+  away.click("The wall")
+  away.click("Take down Length of a brace")
+  expect choose(away, saved_file(home)) == "Added 1 rule, and skipped 0 already on the wall."
+  expect stored(away).reader.aim == :ordinary and stored(away).reader.paper == :large
+}
+
+test "a bare wall can open a file, and then shows what it hung" {
+  tab = open_with(belts)
+  tab.click("The wall")
+  tab.click("Take down Belts")
+  tab.reload()
+  _ = choose(tab, wall_file.write([bolts, belts]))
+  expect tab.texts(css(".unfinished b")) == ["Bolts", "Belts"]
+}
+
+test "an unfinished rule from a file never shows the chart of one that was taken down" {
+  tab = open_with(Rule { id: 1, title: "Product", formula: "w = a b" })
+  tab.type("Highest a", "20")
+  tab.click("The wall")
+  tab.click("Take down Product")
+  _ = choose(tab, wall_file.write([belts]))
+  tab.click("Open Belts")
+  expect tab.count(css(".mat .sheet, .quantity")) == 0 and tab.value("Formula") == "L ="
+}
+
+test "two tabs that open files keep each other's rules and changes" {
+  (one, other) = (open_with(belts), open_tab("/"))
+  one.click("The wall")
+  other.type("Title", "Vee belts")
+  _ = choose(one, wall_file.write([bolts]))
+  other.click("The wall")
+  expect choose(other, wall_file.write([bolts, belts])).starts_with("Added 1 rule, and skipped 1")
+  expect one.texts(css(".unfinished b")) == ["Vee belts", "Bolts", "Belts"]
+  expect one.is_disabled("Undo")
+}
+
+test "a file that the browser has no room for loses nothing, and the page says that it isn't saved" {
+  tab = open_with(belts)
+  tab.click("The wall")
+  tab.set_storage_full(true)
+  _ = choose(tab, wall_file.write([bolts]))
+  expect stored(tab).rules == [belts] and tab.texts(css(".unfinished b")) == ["Belts", "Bolts"]
+  expect tab.screen().contains("Your changes couldn't be saved")
 }

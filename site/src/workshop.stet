@@ -85,6 +85,10 @@ pub fn change_wall<R: Owned>(
   joins_last_step: Bool = false,
 ) -> R {
   settle()
+
+  // A rule that's hung may get the id of one that was taken down, and mustn't get its chart too.
+  if @last_shown is some(last) and @wall.find(last.rule_id) is none { @last_shown = none }
+
   before = snapshot()
   made = @saved.change(make_change)
   if @wall != before.wall {
