@@ -52,6 +52,9 @@ var { font: italic 1.35rem/1 var(--serif); color: var(--ink) }
 .actions .primary { background: var(--brass); color: var(--bar); font-weight: 600 }
 .actions .primary:enabled:hover { background: #f2c86f }
 
+.unread { display: flex; align-items: center; gap: 1rem; padding: 0.5rem 1.1rem; background: #fbe9a6; color: #3b3010 }
+.unread p { flex: 1; margin: 0 }
+
 main [role=tabpanel] { margin: 0; padding: 0 }
 
 /* The drawing board */

@@ -6,6 +6,7 @@ import widgets/tooltips
 import ./board { Board }
 import ./gallery { Gallery }
 import ./printout { Printout }
+import ./unread_notice { UnreadNotice }
 import ./workshop { Screen }
 
 type Shortcut = undo | redo
@@ -29,6 +30,7 @@ view Page() {
 
   <div class="app light" on.keydown={press(event)}>
     <Bar/>
+    <UnreadNotice/>
     <main>
       <tabs.Panel id="screens">
         if workshop.screen == :board and workshop.rule is some(rule) {

@@ -29,6 +29,7 @@ live saved =
 live open_id = storage.slot("open rule", 1, area: :tab)
 
 pub live wall = @saved.value
+pub live is_unreadable = @saved.is_unreadable
 live saved_rule: Rule? = @wall.find(@open_id.value) else @wall.rules.first()
 
 pub live rules_in_view: List<Rule> = if @screen == :board and @saved_rule is some(rule) {
