@@ -167,7 +167,7 @@ pub fn error_at(chart: Chart, first: F64, second: F64, reader: Reader) -> F64? {
     })
   }
 
-  // That lies between what the slip costs one way and the other, which will do for a small error.
+  // That will do for a small error, but a large one can cost far more one way than the other.
   is_share = is_in_percent(nomogram.equation)
   if error >= large * if is_share { answer } else { width } {
     Span { low, high } = trial.misread(chart, reader.slip())

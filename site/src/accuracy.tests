@@ -236,7 +236,9 @@ fn costs_past_ends(chart: Chart, first: F64, second: F64, millimetres: F64) -> (
 }
 
 // The edges of a chart are where it's most uneven, and where a slip runs off the answer's scale.
-fn expect_worse_way(chart: Chart, reader: Reader) {
+// Small errors can be left out, since at the zero of an extreme scale they needn't be near either
+// cost.
+pub fn expect_worse_way(chart: Chart, reader: Reader, checks_small: Bool = true) {
   millimetres = [0.2, 0.35, 0.7][Int(reader.aim)] / if reader.paper == :large { 1.4 } else { 1.0 }
   equation = chart.nomogram.equation
   for (first, second) in forms.grid(chart.span(:first), chart.span(:second), 6) {
@@ -248,6 +250,8 @@ fn expect_worse_way(chart: Chart, reader: Reader) {
     } else {
       (stated, chart.span(:answer).width())
     }
+
+    if size < 0.05 * whole and not checks_small { continue }
 
     // An error under 5% needn't be the worse way's, but it can't be less than the better way's.
     worse = max(down, up)

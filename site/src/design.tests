@@ -1,4 +1,4 @@
-import ./accuracy { Reader }
+import ./accuracy { Reader, expect_worse_way }
 import ./drawing { Drawing }
 import ./forms
 import ./helpers { Drag, after_drags, point_of }
@@ -105,6 +105,7 @@ test "any formula is either refused, or drawn with its answers in line" (
   drawing = Drawing(design.chart, design.quantities.map(quantity => quantity.title()))
   expect drawing.words.count(words => words.kind == :end) == 6
   expect not wording.reading_error(design, Reader {}).1.contains("—")
+  expect_worse_way(design.chart, Reader {}, checks_small: false)
 }
 
 // In this lens, v runs from 55.6 up through infinity, and comes back as negative numbers.

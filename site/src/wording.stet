@@ -26,7 +26,7 @@ pub fn example(design: Design, laid: Ruler) -> Text? {
 // An error in the answer, as in "±1.4%" or "±0.058 mm".
 pub fn error(design: Design, size: F64) -> Text {
   is_in_percent = accuracy.is_in_percent(design.equation())
-  if not size.is_finite() or (is_in_percent and size > 100.0) { return "too large to state" }
+  if size == F64.infinity() or (is_in_percent and size > 100.0) { return "too large to state" }
 
   figure = "±{numbers.write(numbers.rounded(size, 2))}"
   if is_in_percent { "{figure}%" } else { design.quantity(:answer).with_unit(figure) }
