@@ -103,8 +103,9 @@ that of the hardest among them. Neither is a limit on a single reading.
 
 A reading's error is what that slip costs the worse way along the answer's scale, which is taken to
 go on past its ends as far as it has values. A small one, under 5% of the answer, or of its scale
-where it isn't in percent, is instead between the costs of the two ways. An error that's over 100%,
-or whose slip passes through infinity, is "too large to state", and still counts toward both figures.
+where it isn't in percent, goes by the scale's spacing round the answer instead. That can be less than
+the worse way costs, most of all near the zero of an uneven scale. An error that's over 100%, or whose
+slip passes through infinity, is "too large to state", and still counts toward both figures.
 - Proved: the two figures are the median and the largest of those readings' errors, if all are
   numbers, and each sentence has the right one for this chart, range and reader.
 - Proved of two parts of one reading's error, for a ruler of at least 1 mm: the three slips add by
@@ -116,12 +117,16 @@ or whose slip passes through infinity, is "too large to state", and still counts
   then rounded to the nearest two digits.
 
 **A rule that's saved to a file and opened again is the same rule, and opening a file never changes or
-loses a rule that's on the wall.** A rule is skipped if it's the same in every way as one that was
-already hanging. A file that isn't a wall, is damaged anywhere, or has corners that no drag could reach
-is refused whole.
+loses a rule that's on the wall.**
+- Proved: any list of rules that's written as a file's text is read back as the same list.
+- Proved of `Wall.hang_missing`: the rules that were there, their order, and Read and Paper stay as
+  they are. After them come, in order and with new ids, just those of the file that aren't the same in
+  every way as one that was already hanging.
+- Only tested: the buttons, the counts and Undo, and that a file is refused whole if it isn't a wall,
+  is damaged, or has corners that no drag could reach.
 
 **If the browser's saved wall can't be read, the page says so,** and that the samples stand in for it,
-until that notice is dismissed.
+until that notice is dismissed. This is only tested.
 
 ## Decisions where the brief is silent
 
@@ -156,6 +161,11 @@ until that notice is dismissed.
   isn't in percent is stated even if it's larger than the answer's whole range.
 - A slip that runs past the zero at which a scale's values end, as on a scale of squares, reads 0.
 - An unfinished rule is saved as it's typed, and is never printed.
+- A wall's file is JSON with a checksum of its rules, so one whose rules were edited by hand counts as
+  damaged. Its spacing doesn't matter, and nor does a missing field that held only its default.
+- If a file has the same rule twice, and the wall doesn't have it, both are hung.
+- The notice of an unreadable wall outlasts a reload, and so does its dismissal. The text that couldn't
+  be read stays in the browser's storage, and moves to the key `wall.unread` at the first change.
 - Undo is cleared when another tab changes the wall.
 - The page is always light, since it shows paper.
 
@@ -181,11 +191,12 @@ In site/src, the rules have no vars or views. A rule goes through them in this o
 | accuracy, fit, ruler, wording | Estimate the error, lower it, and word the sheet's notes |
 
 site/src/proofs has the lemmas of `nomogram` and `drawing`. `workshop` has the state, `sheet` draws what's
-printed, and `app` has the page.
+printed, `wall_file` writes and reads the wall's copy, and `app` has the page.
 
-It uses Stet's look, icons, tabs, toasts, tooltips, shortcuts, undo, zoomable and sortable. It leaves
-out these:
+It uses Stet's look, icons, tabs, toasts, tooltips, shortcuts, undo, zoomable, sortable and uploads'
+file button. It leaves out these:
 - dialog, since taking a rule down can be undone, and needs no question.
 - data_table, since it shows no table.
 - panes, since the window's height sets the sheet's size, and a divider would gain nothing.
+- uploads' queue and drop zone, since one small file is read at once, and nothing is sent.
 - sortable's dragging for the pins, since it makes a finger rest before it moves anything.
