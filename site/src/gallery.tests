@@ -1,6 +1,5 @@
 import json
 import test_tabs { BrowserTab, css, open_tab }
-import ./frame { Corner, Frame }
 import ./reading_back { corners, open_with, strokes }
 import ./samples as sample
 import ./wall { Wall }

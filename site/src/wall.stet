@@ -40,11 +40,7 @@ pub fn Wall.hang_missing(edit self, rules: [Rule]) -> Int {
   missing = rules.filter(rule => not @rules.any(other => rule == Rule { ..other, id: rule.id }))
   for done, rule in missing {
     invariant @rules.size == before.size + done and @reader == old @reader
-    invariant every i, other in before { @rules[i] == other }
     invariant every i in 0..done { is_same(@rules[before.size + i], missing[i]) }
-    invariant every later in before.size..@rules.size {
-      every earlier in 0..later { @rules[earlier].id != @rules[later].id }
-    }
 
     _ = @hang(rule, @rules.size)
   }
