@@ -42,6 +42,27 @@ the wall as it was typed, as an unfinished one does.
 | A raised dot directly between two digits: `1·5` | `1.5` | `1 * 5` |
 | A slash or `÷` after a power of 1 or −1 with no brackets: `h^1/3` | `h^(1/3)` | `h/3` |
 
+### Marks
+
+Stock sizes and materials go in a quantity's *Marks*, one to a line and in any order: a value, as in
+`16`, or a name and a value, as in `M8 = 8`. One with no name goes by its value as typed.
+
+- A quantity has at most 40 marks. A name has at most 24 characters, and can't be just a number. No
+  two marks of a quantity share a name or a value. A bad line makes the rule unfinished.
+- A mark is a heavy stroke with a dot, across the scale from the ticks. Its name is beside it, or
+  joined to it by a line. Marks change no tick, number, title or stated error.
+- A mark that's off its scale, or has no place on it, isn't drawn or used, and a name that has no room
+  is left off. The board lists both under the field.
+- An input's ring stops at marks, and its field takes a mark's name. With that field empty, the ruler
+  moves to the mark that's nearest in value, or the lower on a tie. The example names that mark.
+- Set the answer's *Take* to the next larger or the next smaller mark, and the instruction, the ruler
+  and the example say which to take. That goes by the unrounded answer, which is then written with
+  enough figures to show which side of each mark it's on. One that's within a billionth of a mark's
+  value takes that mark.
+- The board then warns if the nearest mark is within the reading's likely error, or if that error is
+  too large to state.
+- Marks and Take are part of the rule. Walls and files from before there were marks open with none.
+
 ## The rules that it keeps
 
 The proofs follow the rounding of floats. They cover `Chart.point`, `Drawing.new` and
@@ -160,6 +181,15 @@ until that notice is dismissed. This is only tested.
 - The error is in percent, except for a plain sum or an answer that isn't always above zero. One that
   isn't in percent is stated even if it's larger than the answer's whole range.
 - A slip that runs past the zero at which a scale's values end, as on a scale of squares, reads 0.
+- A mark's value follows the last `=` of its line. Names are matched exactly, so `M6` and `m6` are
+  two. A value's leading hyphen is printed as a minus sign.
+- "A billionth" is a share of the mark's value, so only 0 is equal to a mark at 0. An answer that
+  counts as equal to a mark is written as that mark's value.
+- Take stays with its quantity, as a range does, if the formula is given another answer. There's no
+  mark to take when the ruler misses the answer's scale.
+- The warning goes by the error before it's rounded, and isn't printed.
+- The answer's ring turns the ruler by the second input, so it stops at that input's marks too.
+- The line to a name may cross a scale, but no text or other such line.
 - An unfinished rule is saved as it's typed, and is never printed.
 - A wall's file is JSON with a checksum of its rules, so one whose rules were edited by hand counts as
   damaged. Its spacing doesn't matter, and nor does a missing field that held only its default.
