@@ -48,6 +48,10 @@ pub fn is_in_percent(equation: Equation) -> Bool {
   equation.span(:answer).low > 0.0 and equation.sum?.levels.power != 1.0
 }
 
+pub fn is_too_large(equation: Equation, error: F64) -> Bool {
+  error == F64.infinity() or (is_in_percent(equation) and error > 100.0)
+}
+
 // One use of the chart. `below` and `above` are either side of the answer, and `change` is the
 // difference between their values. None of this depends on the frame, so it can be tried in many.
 pub type Trial { first: Spot, second: Spot, answer: Spot, below: Spot, above: Spot, change: F64 }

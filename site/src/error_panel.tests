@@ -104,7 +104,7 @@ test "the ruler, the panel, the printout and the SVG all say when an error is to
     "Likely reading error in R: ±3.5%.",
     "At the hardest spot, it’s too large to state.",
   ]
-  expect tab.texts(css(".reading span")) == ["too large to state"]
+  expect tab.texts(css(".reading span")) == ["error too large to state"]
   expect tab.texts(css(".error-summary dd")) == ["±3.5%", "Hardest too large to state"]
   expect tab.texts(css(".reading-error")) == sentences
   expect tab.count(css(".error-map rect")) == 196 and color_at(tab, 13, 0) == "hsl(-40 62% 30%)"

@@ -25,11 +25,17 @@ pub fn example(design: Design, laid: Ruler) -> Text? {
 
 // An error in the answer, as in "±1.4%" or "±0.058 mm".
 pub fn error(design: Design, size: F64) -> Text {
-  is_in_percent = accuracy.is_in_percent(design.equation())
-  if size == F64.infinity() or (is_in_percent and size > 100.0) { return "too large to state" }
+  if accuracy.is_too_large(design.equation(), size) { return "too large to state" }
 
+  is_in_percent = accuracy.is_in_percent(design.equation())
   figure = "±{numbers.write(numbers.rounded(size, 2))}"
   if is_in_percent { "{figure}%" } else { design.quantity(:answer).with_unit(figure) }
+}
+
+// Straight after an answer, "too large to state" would seem to be said of the answer.
+pub fn error_after_answer(design: Design, size: F64) -> Text {
+  stated = error(design, size)
+  if accuracy.is_too_large(design.equation(), size) { "error {stated}" } else { stated }
 }
 
 spec fn ends_with_figure(sentence: Str, figure: Str) -> Bool {
