@@ -80,10 +80,12 @@ main [role=tabpanel] { margin: 0; padding: 0 }
 
 .quantity { display: grid; gap: 0.35rem; padding-left: 0.7rem; border-left: 3px solid var(--ink) }
 .quantity input { width: 100% }
-.naming, .ends { display: grid; align-items: center; gap: 0.4rem }
+.naming, .ends, .listing { display: grid; align-items: center; gap: 0.4rem }
 .naming { grid-template-columns: minmax(3.1rem, auto) 1fr 5rem }
 .ends { grid-template-columns: 3.1rem 1fr auto 1fr }
-.ends span { font-size: 0.9rem; color: var(--muted-foreground) }
+.listing { grid-template-columns: 3.1rem 1fr; align-items: baseline }
+.listing textarea { field-sizing: content; min-height: 0; max-height: 6.6rem; padding-block: 0.35rem }
+:is(.ends, .listing) > span { font-size: 0.9rem; color: var(--muted-foreground) }
 
 /* A cutting mat, with its grid. */
 .mat {
@@ -124,6 +126,7 @@ main [role=tabpanel] { margin: 0; padding: 0 }
   background: #fbe9a6;
   color: #3b3010;
   font-size: 1.1rem;
+  overflow-wrap: anywhere;
   box-shadow: 0 4px 14px rgb(0 0 0 / 0.3);
 }
 

@@ -8,12 +8,15 @@ import ./numbers
 import ./problem { Problem }
 import ./range { Span }
 import ./rule { Quantity, Rule }
+import ./stock { StockMark }
 
 pub data Design {
   title: Text,
   note: Text,
   // There's one for each role.
   quantities: List<Quantity>,
+  // Each role's marks, whether or not they're on its scale.
+  listed: List<List<StockMark>>,
   chart: Chart,
   // The parts of the inputs' ranges that are used most, which are the whole ranges unless it says.
   useful: (Span, Span),
@@ -33,6 +36,7 @@ pub fn Design.new(rule: Rule) -> Design {
       useful_span(second, equation.span(:second)),
     ),
     chart: Chart { nomogram: Nomogram(equation, rule.shape, rule.bend), frame: rule.frame },
+    listed: quantities.map(quantity => stock.read(quantity.marks, quantity.symbol)),
     quantities,
   }
 }

@@ -14,6 +14,8 @@ pub data Quantity is Json {
   useful_high: Text = "",
   // Where the ruler crosses this scale, which is printed as the worked example.
   example: Text = "",
+  // One to a line.
+  marks: Text = "",
 }
 
 pub data Rule is Json {

@@ -113,6 +113,18 @@ view QuantityFields(role: Role, quantity: Quantity) {
         />
       </div>
     }
+    <div class="listing">
+      <span>"Marks"</span>
+      <textarea
+        aria-label="Marks of {symbol}"
+        rows="2"
+        placeholder="One to a line, as in 16 or M8 = 8"
+        spellcheck="false"
+        autocapitalize="off"
+        value={quantity.marks}
+        on.input={adjust_quantity(role, it => it.marks = value)}
+      ></textarea>
+    </div>
   </div>
 }
 

@@ -14,8 +14,11 @@ data Contents { kind: Text, checksum: u32, rules: List<Rule> }
 
 Contents is Json { is_saved = true }
 
-// It's of the rules as they're encoded, so it doesn't depend on the file's spaces and line ends.
-fn checksum_of(rules: List<Rule>) -> u32 { crc.crc32(0, json.encode(rules)) }
+// It's of the rules as they're encoded, so it doesn't depend on the file's spaces and line ends. A
+// field that the first files lacked is left out while it has its default, so they still add up.
+fn checksum_of(rules: List<Rule>) -> u32 {
+  crc.crc32(0, json.encode(rules).replace(`,"marks":""`, ""))
+}
 
 pub fn write(rules: List<Rule>) -> Text {
   json.encode(Contents { kind, checksum: checksum_of(rules), rules })

@@ -49,6 +49,13 @@ const first_file = [
 
 test "a file from the first version opens" { expect read(first_file) == [bolt] }
 
+test "marks count toward the checksum" {
+  file = write([Rule { ..bolt, quantities: [Quantity { symbol: "F", marks: "M8 = 8\n10" }] }])
+  expect read(file)?.first()?.quantities.first()?.marks == "M8 = 8\n10"
+  expect read(file.replace("M8", "M9")) is none
+  expect read(file.replace(`,"marks":"M8 = 8\n10"`, "")) is none
+}
+
 test "a file opens however an editor has spaced it" {
   spaced = json.pretty(write(samples.rules)).replace("\n", "\r\n")
   expect read("\u{feff}{spaced}\r\n") == samples.rules
@@ -84,7 +91,7 @@ test "a file that has lost a line never gives other rules" {
 
 // A file with this text in place of another, and a checksum that's right for it.
 fn edited(from: Str, to: Str) -> Text {
-  rules = json.encode([samples.rules[0], bolt]).replace(from, to)
+  rules = json.encode([samples.rules[0], bolt]).replace(`,"marks":""`, "").replace(from, to)
   "\{\"kind\":\"{kind}\",\"checksum\":{crc.crc32(0, rules)},\"rules\":{rules}}"
 }
 

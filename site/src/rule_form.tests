@@ -1,0 +1,52 @@
+import test_tabs { css, open_tab, wait }
+
+with test_tabs
+
+test "a bad line of marks makes the rule unfinished, and is still there after a reload" {
+  set_time_limit(120s)
+  tab = open_tab("/")
+  for lines in [
+    ["M8"][..],
+    ["M8 ="],
+    ["= 8"],
+    ["8,5"],
+    ["10 = 25.4"],
+    ["abcdefghijklmnopqrstuvwxy = 8"],
+    ["M8 = 8", "M8 = 10"],
+    ["M8 = 8", "8.0"],
+  ] {
+    tab.type("Marks of D", lines.join("\n"))
+    tab.reload()
+    expect tab.value("Marks of D") == lines.join("\n") and tab.is_disabled("Print")
+    expect tab.has_text(
+      css(".problem"),
+      "Line {lines.size} of the marks of D, “{lines[lines.size - 1]}”, ",
+    )
+  }
+
+  tab.type("Marks of D", "M8 = 8")
+  expect tab.count(css(".problem p")) == 0 and tab.is_enabled("Print")
+}
+
+test "marks are part of a rule for Undo and Copy" {
+  tab = open_tab("/")
+  tab.type("Marks of D", "8")
+  wait(2s)
+  tab.type("Marks of D", "8\nM10 = 10")
+  tab.click("Undo")
+  expect tab.value("Marks of D") == "8"
+  tab.click("Redo")
+  tab.click("The wall")
+  tab.click("Copy Spindle speed")
+  tab.click("Open Spindle speed (copy)")
+  expect tab.value("Marks of D") == "8\nM10 = 10"
+}
+
+test "a quantity that has left the formula keeps its marks, and a bad one does no harm" {
+  tab = open_tab("/")
+  tab.type("Marks of D", "M8")
+  tab.type("Formula", "N = V x")
+  expect tab.is_enabled("Print") and tab.value("Marks of x") == ""
+  tab.type("Formula", "N = V D")
+  expect tab.is_disabled("Print") and tab.value("Marks of D") == "M8"
+}
