@@ -80,11 +80,13 @@ main [role=tabpanel] { margin: 0; padding: 0 }
 
 .quantity { display: grid; gap: 0.35rem; padding-left: 0.7rem; border-left: 3px solid var(--ink) }
 .quantity input { width: 100% }
-.naming, .ends, .listing { display: grid; align-items: center; gap: 0.4rem }
+.naming, .ends { display: grid; align-items: center; gap: 0.4rem }
 .naming { grid-template-columns: minmax(3.1rem, auto) 1fr 5rem }
 .ends { grid-template-columns: 3.1rem 1fr auto 1fr }
-.listing { grid-template-columns: 3.1rem 1fr; align-items: baseline }
+.listing { display: grid; grid-template-columns: 3.1rem 1fr; align-items: baseline; column-gap: 0.4rem }
 .listing textarea { field-sizing: content; min-height: 0; max-height: 6.6rem; padding-block: 0.35rem }
+.mark-notes { grid-column: 1 / -1; overflow-wrap: anywhere }
+.mark-notes .hint { padding: 0.25rem 0.5rem; background: #fbe9a6; color: #3b3010 }
 :is(.ends, .listing) > span { font-size: 0.9rem; color: var(--muted-foreground) }
 
 /* A cutting mat, with its grid. */

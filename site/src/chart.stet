@@ -28,6 +28,11 @@ pub fn Chart.point(self, role: Role, value: F64) -> Point? {
 
 pub fn Chart.span(self, role: Role) -> Span { @nomogram.equation.span(role) }
 
+// Whether a value is on its scale, and has a place there.
+pub fn Chart.shows(self, role: Role, value: F64) -> Bool {
+  @span(role).has(value) and @point(role, value) is not none
+}
+
 // Each tick stands for its own value, at that value's place.
 pub spec fn Chart.has_true_marks(self, scale: Scale) -> Bool {
   every mark in scale.marks {
@@ -77,7 +82,7 @@ pub fn Chart.scale(self, role: Role) -> Scale {
 
   points =
     chosen.map(tick => @point(role, range.value(tick.value)) else panic("a tick has a place"))
-  side = if faces_left(@nomogram, role) == runs_up(@nomogram, role) { 1.0 } else { -1.0 }
+  side = @side_of_ticks(role)
   var marks = List<Mark>()
   for i, tick in chosen {
     invariant marks.size == i and are_measured(marks)
@@ -120,6 +125,11 @@ fn Swing.turn(self, from: Point, to: Point) -> F64 { from.minus(@pivot).cross(to
 fn Chart.room(self, role: Role, swing: Swing, from: F64, to: F64) -> F64 {
   (some(low), some(high)) = (@point(role, from), @point(role, to)) else return 0.0
   if swing.meets_in_order(low, high) { low.distance_to(high) } else { 0.0 }
+}
+
+// It's 1 if the ticks are on the left of someone who walks toward the higher values, or else -1.
+pub fn Chart.side_of_ticks(self, role: Role) -> F64 {
+  if faces_left(@nomogram, role) == runs_up(@nomogram, role) { 1.0 } else { -1.0 }
 }
 
 fn runs_up(nomogram: Nomogram, role: Role) -> Bool {

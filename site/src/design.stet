@@ -49,6 +49,13 @@ pub fn Outcome.of(rule: Rule) -> Outcome {
 
 pub fn Design.quantity(self, role: Role) -> read Quantity { @quantities[Int(role)] }
 
+// The marks that are drawn and used, from the lowest value to the highest.
+pub fn Design.marks(self, role: Role) -> List<StockMark> {
+  claim is_permutation(result, @listed[Int(role)].filter(mark => @chart.shows(role, mark.value)))
+
+  @listed[Int(role)].filter(mark => @chart.shows(role, mark.value)).sorted_by(mark => mark.value)
+}
+
 pub fn Design.equation(self) -> read Equation { @chart.nomogram.equation }
 
 pub fn Design.whole(self) -> (Span, Span) { (@chart.span(:first), @chart.span(:second)) }

@@ -5,8 +5,9 @@ import ./expression { Role }
 import ./formula
 import ./frame { Frame, Handle, upright }
 import ./geometry { Point, Spot }
-import ./nomogram { Nomogram }
+import ./nomogram { Nomogram, Shape }
 import ./range { Span }
+import ./rule { Quantity, Rule }
 
 // Any frame that someone could reach, from a list of drags. The targets go past the sheet's edges.
 pub data Drag { handle: Handle, x: u8, y: u8 }
@@ -56,6 +57,19 @@ pub table Specimen | text: Str           | first: (F64, F64) | second: (F64, F64
 
 pub fn Specimen.equation(self) -> Equation { equation(@text, @first, @second, @limits) }
 
+// `marks` has each role's field of marks.
+pub fn Specimen.rule(self, shape: Shape, drags: [Drag], marks: [Text] = ["", "", ""]) -> Rule {
+  solved = @equation()
+  quantities = Role.all.map(role => Quantity {
+    symbol: solved.formula.name(role),
+    low: "{solved.span(role).low}",
+    high: "{solved.span(role).high}",
+    marks: marks[Int(role)],
+  })
+
+  Rule { formula: @text, quantities, shape, frame: after_drags(drags) }
+}
+
 // The same formulas, written without the page's own reader.
 pub fn Specimen.answer(self, a: F64, b: F64) -> F64 {
   match self {
@@ -67,4 +81,20 @@ pub fn Specimen.answer(self, a: F64, b: F64) -> F64 {
     :mix => a * b + 4.9 * b * b
     :cut_short => 1000.0 * a / (math.pi * b)
   }
+}
+
+// A bolt's torque, with marks on its diameter.
+pub const torque = Rule {
+  formula: "T = 0.2 F d",
+  quantities: [
+    Quantity { symbol: "F", low: "2", high: "300", useful_low: "10", useful_high: "80" },
+    Quantity {
+      symbol: "d",
+      low: "4",
+      high: "36",
+      useful_low: "6",
+      useful_high: "16",
+      marks: "M8 = 8\nM10 = 10\nM12 = 12\n1/2\" = 12.7",
+    },
+  ],
 }

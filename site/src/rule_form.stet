@@ -2,6 +2,7 @@
 import ./expression { Role }
 import ./numbers
 import ./rule { Quantity, Rule }
+import ./wording
 import ./workshop { adjust, adjust_quantity }
 
 pub view RuleForm(rule: Rule) {
@@ -124,6 +125,11 @@ view QuantityFields(role: Role, quantity: Quantity) {
         value={quantity.marks}
         on.input={adjust_quantity(role, it => it.marks = value)}
       ></textarea>
+      <div class="mark-notes" role="status">
+        if workshop.design is some(design) {
+          for sentence in wording.unused_marks(design, role) { <p class="hint">{sentence}</p> }
+        }
+      </div>
     </div>
   </div>
 }

@@ -3,9 +3,11 @@
 import ./accuracy { Reader }
 import ./design { Design }
 import ./drawing { Drawing, Words }
+import ./expression { Role }
 import ./formula { Formula }
 import ./ink
 import ./lettering
+import ./marking { Notch }
 import ./ruler { Ruler }
 import ./typeset
 import ./wording
@@ -43,6 +45,9 @@ pub view Sheet(design: Design, reader: Reader) {
     <Heading design={design}/>
     <Example design={design}/>
     for scale in @drawing.scales {
+      <Marks role={scale.role} notches={marking.notches(design, scale)}/>
+    }
+    for scale in @drawing.scales {
       <g data-scale={scale.role.name} fill={ink.of_scale(scale.role)}>
         <g fill="none" stroke={ink.of_scale(scale.role)} stroke-linejoin="round">
           if design.useful_part(scale.role) is some(part) {
@@ -68,6 +73,27 @@ pub view Sheet(design: Design, reader: Reader) {
     }
     <Footing design={design} reader={reader}/>
   </svg>
+}
+
+// A stroke's weight and its dot tell it from a tick without color.
+view Marks(role: Role, notches: [Notch]) {
+  if notches.is_empty() { return }
+
+  <g data-marks={role.name} fill={ink.of_scale(role)}>
+    <path
+      class="marks"
+      d={ink.path_of(notches.map(notch => notch.stroke()))}
+      stroke={ink.of_scale(role)}
+      stroke-width="4.5"
+    />
+    for i, notch in notches key i {
+      <circle
+        cx={notch.tip().x.round_to(1)}
+        cy={notch.tip().y.round_to(1)}
+        r={marking.dot_size / 2.0}
+      />
+    }
+  </g>
 }
 
 view Example(design: Design) {

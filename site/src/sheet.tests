@@ -1,10 +1,11 @@
 import test_tabs { BrowserTab, css, open_tab }
 import ./expression { Role }
 import ./frame { Corner, Frame }
-import ./helpers { Drag, Specimen, after_drags, point_of }
+import ./geometry { Point }
+import ./helpers { Drag, Specimen, point_of, torque }
 import ./nomogram { Shape }
-import ./reading_back { gap_to, open_with, strokes, tick_at }
-import ./rule { Quantity, Rule }
+import ./reading_back { drag_to, gap_to, miss, open_with, strokes, tick_at }
+import ./rule { Rule }
 import ./samples
 
 with test_tabs
@@ -64,14 +65,7 @@ test "a scale's line goes round the tip of a hairpin that has no room for ticks"
 }
 
 fn expect_values_on_lines(specimen: Specimen, shape: Shape, drags: [Drag]) {
-  equation = specimen.equation()
-  quantities = Role.all.map(role => Quantity {
-    symbol: equation.formula.name(role),
-    low: "{equation.span(role).low}",
-    high: "{equation.span(role).high}",
-  })
-
-  rule = Rule { formula: specimen.text, quantities, shape, frame: after_drags(drags) }
+  rule = specimen.rule(shape, drags)
   (tab, chart) = (open_with(rule), Design(rule).chart)
   for role in Role.all {
     line = strokes(tab, "[data-scale={role.name}] .spine")[0]
@@ -92,4 +86,83 @@ test "every value is within 0.1 mm of its scale's printed line, however it's dra
 
 test "a curved scale that has only its two ends is still drawn as a curve" {
   expect_values_on_lines(:mix, :slanted, [Drag { handle: :bottom_left, x: 35, y: 0 }])
+}
+
+test "a mark is a stroke at its value, across the scale from the ticks, and heavier than one" {
+  tab = open_sum()
+  tab.type("Marks of a", "7\nlow = 2")
+  marks = strokes(tab, "[data-marks=first] .marks")
+  expect marks.map(mark => mark[0]) == ["2", "7"].map(label => tick_at(tab, "first", label))
+  expect marks.all(mark => mark[1] == mark[0].plus(Point { x: 40.0, y: 0.0 }))
+  expect tab.count(css(".mat [data-marks=first] circle")) == 2
+  expect tab.attribute(css(".mat [data-marks=first] .marks"), "stroke-width") == "4.5"
+}
+
+// How far the middle one of three points is from the line through the other two.
+fn kink(a: Point, b: Point, c: Point) -> F64 {
+  min(miss(a, b, c), min(miss(b, a, c), miss(c, a, b)))
+}
+
+test "marks whose values satisfy the formula are in line, before and after a drag" {
+  set_time_limit(120s)
+  tab = open_with(torque)
+  tab.type("Marks of F", "50")
+  tab.type("Marks of T", "127")
+  tab.click(each("Straight", "Circular", "Slanted"))
+  var seen = List<Point>()
+  for _ in 0..2 {
+    answer = strokes(tab, "[data-marks=answer] .marks")[0][0]
+    force = strokes(tab, "[data-marks=first] .marks")[0][0]
+    bolts = strokes(tab, "[data-marks=second] .marks")
+    expect kink(bolts[3][0], answer, force) < 0.15 and kink(bolts[2][0], answer, force) > 1.0
+    expect not seen.has(answer)
+    seen.push(answer)
+    drag_to(tab, "Top left corner", 700.0, 900.0)
+  }
+}
+
+// The ticks, numbers, titles and errors.
+fn all_but_marks(tab: BrowserTab) -> List<Text> {
+  var found = tab.texts(css(".mat :is(.label, .reading-error), .error-summary dd"))
+  for role in Role.all {
+    scale = ".mat [data-scale={role.name}]"
+    found.push(tab.attribute(css("{scale} .ticks"), "d") else panic("there are no ticks"))
+    for i in 1..=tab.count(css("{scale} text")) {
+      target = css("{scale} text:nth-of-type({i})")
+      found.append(
+        ["x", "y"].map(name => tab.attribute(target, name) else panic("it has no place"))
+      )
+    }
+  }
+
+  found
+}
+
+test "marks change no tick, number, title or stated error" {
+  set_time_limit(120s)
+  tab = open_with(torque)
+  tab.click(each("Straight", "Circular", "Slanted"))
+  tab.type("Marks of F", "50")
+  tab.type("Marks of T", "127")
+  marked = all_but_marks(tab)
+  expect tab.count(css(".mat .marks")) == 3
+  for symbol in ["T", "F", "d"] { tab.type("Marks of {symbol}", "") }
+  expect tab.count(css(".mat .marks")) == 0 and all_but_marks(tab) == marked
+}
+
+test "a mark that's off its scale or has no place isn't drawn, and the board says which" {
+  tab = open_tab("/")
+  tab.type("Formula", "S = a (r^5 - 1)/(r - 1)")
+  tab.type("Lowest r", "0.5")
+  tab.type("Highest r", "3")
+  tab.type("Marks of r", "0.5\n3\n2")
+  expect tab.count(css(".mark-notes p")) == 0
+
+  // The square has a little room past a scale's ends.
+  tab.type("Marks of r", "0.5\n3\n2\nflat = 1\n3.001\nlow = 0.1")
+  expect strokes(tab, "[data-marks=second] .marks").size == 3
+  expect tab.texts(css(".scale-second .mark-notes p")) == [
+    "Off the scale of 0.5 to 3, so not drawn or used: 3.001, low.",
+    "With no place on the scale, so not drawn or used: flat.",
+  ]
 }

@@ -1,9 +1,10 @@
-// The sentences at the foot of the sheet, and the figures in them.
+// The sentences at the foot of the sheet and on the board, and the figures in them.
 import ./accuracy { Reader }
 import ./design { Design }
 import ./expression { Role }
 import ./numbers
 import ./ruler { Ruler }
+import ./stock { StockMark }
 
 pub const instruction = "Lay a ruler through the two values that you know, and read the third."
 
@@ -75,4 +76,18 @@ pub fn reading_error(design: Design, reader: Reader) -> (Text, Text) {
 
 pub fn assumption(reader: Reader) -> Text {
   "That’s for a ruler within {reader.aim.slip} mm of each mark, on {reader.paper.label} at full size, when this bar is 50 mm long."
+}
+
+// What the board says of the marks that a scale doesn't show.
+pub fn unused_marks(design: Design, role: Role) -> List<Text> {
+  span = design.chart.span(role)
+  unused = design.listed[Int(role)].filter(mark => not design.chart.shows(role, mark.value))
+  listing("Off the scale of {span.text()}, so not drawn or used", unused.filter(mark => not span.has(mark.value)))
+    + listing("With no place on the scale, so not drawn or used", unused.filter(mark => span.has(mark.value)))
+}
+
+// A sentence that lists some marks, unless there are none.
+fn listing(opening: Str, marks: [StockMark]) -> List<Text> {
+  if marks.is_empty() { return [] }
+  ["{opening}: {marks.map(mark => mark.label()).join(", ")}."]
 }

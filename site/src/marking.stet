@@ -1,0 +1,53 @@
+// The stock marks as they lie on the sheet. They're laid out last, and so move nothing else.
+import ./chart { Scale }
+import ./design { Design }
+import ./drawing { Stroke }
+import ./expression { Role }
+import ./geometry { Point }
+import ./stock { StockMark }
+
+// It's longer than any tick, and ends in a dot.
+const stroke_length = 40.0
+pub const dot_size = 14.0
+
+// `away` is the way that its stroke points from `point`, with a length of 1.
+pub data Notch { role: Role, mark: StockMark, point: Point, away: Point }
+
+pub fn Notch.tip(self) -> Point { @point.plus(@away.times(stroke_length)) }
+
+pub fn Notch.stroke(self) -> Stroke { Stroke { from: @point, to: @tip() } }
+
+// One for each mark that's used, from the lowest value to the highest.
+pub fn notches(design: Design, scale: Scale) -> List<Notch> {
+  claim result.size == design.marks(scale.role).size
+  claim every i, mark in design.marks(scale.role) {
+    result[i].role == scale.role
+      and identical(result[i].mark, mark)
+      and identical(some(result[i].point), design.chart.point(scale.role, mark.value))
+  }
+
+  (role, marks) = (scale.role, design.marks(scale.role))
+  if marks.is_empty() { return [] }
+
+  (pieces, side) = (pieces_of(design, scale), -design.chart.side_of_ticks(role))
+  marks.map(mark => {
+    point = design.chart.point(role, mark.value) else panic("a mark that's used has a place")
+    piece = pieces.min_by(piece => gap_between(piece, point)) else panic("a scale has two ends")
+    heading = piece.from.direction_to(piece.to)
+    Notch { role, mark, point, away: Point { x: heading.y, y: -heading.x }.times(side) }
+  })
+}
+
+// The straight pieces of a scale's line.
+fn pieces_of(design: Design, scale: Scale) -> List<Stroke> {
+  line = design.chart.line(scale, design.chart.span(scale.role))
+  List.filled_by(line.size - 1, i => Stroke { from: line[i], to: line[i + 1] })
+}
+
+// A piece that has no length has no heading, so it's never the nearest.
+fn gap_between(piece: Stroke, point: Point) -> F64 {
+  step = piece.to.minus(piece.from)
+  if step.length() == 0.0 { return F64.infinity() }
+  share = (point.minus(piece.from).dot(step) / step.dot(step)).clamp(0.0, 1.0)
+  point.distance_to(piece.from.toward(piece.to, share))
+}
