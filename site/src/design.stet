@@ -1,5 +1,6 @@
 // A rule that has been read and checked, and so can be drawn.
 import ./chart { Chart }
+import ./drawing { Drawing }
 import ./equation { Equation, Limits }
 import ./expression { Role }
 import ./formula
@@ -54,6 +55,12 @@ pub fn Design.marks(self, role: Role) -> List<StockMark> {
   claim is_permutation(result, @listed[Int(role)].filter(mark => @chart.shows(role, mark.value)))
 
   @listed[Int(role)].filter(mark => @chart.shows(role, mark.value)).sorted_by(mark => mark.value)
+}
+
+pub fn Design.has_marks(self) -> Bool { @listed.any(marks => not marks.is_empty()) }
+
+pub fn Design.drawing(self) -> Drawing {
+  Drawing(@chart, @quantities.map(quantity => quantity.title()))
 }
 
 pub fn Design.equation(self) -> read Equation { @chart.nomogram.equation }

@@ -163,7 +163,7 @@ pub fn Drawing.new(chart: Chart, titles: [List<Text>]) -> Drawing {
   Drawing { scales, words }
 }
 
-fn free_space(frame: Frame, scales: [Scale]) -> Space {
+pub fn free_space(frame: Frame, scales: [Scale]) -> Space {
   handles = Handle.all.map(handle => bounds_round(frame.handle_at(handle), handle_size))
   Space { area, ink: scales.flat_map(ink) + handles }
 }
@@ -365,7 +365,7 @@ spec fn covers(from: Int, to: Int, center: F64, size: F64) -> Bool {
   }
 }
 
-fn bounds_round(center: Point, size: Point) -> Bounds {
+pub fn bounds_round(center: Point, size: Point) -> Bounds {
   claim covers(result.left, result.right, center.x, size.x)
   claim covers(result.top, result.bottom, center.y, size.y)
 

@@ -83,6 +83,17 @@ pub fn Specimen.answer(self, a: F64, b: F64) -> F64 {
   }
 }
 
+// From "size 100 = 100" to "size 139 = 139".
+pub const forty_sizes = List.filled_by(40, i => "size {100 + i} = {100 + i}").join("\n")
+
+pub const crowded = Rule {
+  formula: "w = a b",
+  quantities: [
+    Quantity { symbol: "a", low: "1", high: "1000", marks: forty_sizes },
+    Quantity { symbol: "b", low: "1", high: "1000" },
+  ],
+}
+
 // A bolt's torque, with marks on its diameter.
 pub const torque = Rule {
   formula: "T = 0.2 F d",

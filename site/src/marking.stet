@@ -10,8 +10,9 @@ import ./stock { StockMark }
 const stroke_length = 40.0
 pub const dot_size = 14.0
 
-// `away` is the way that its stroke points from `point`, with a length of 1.
-pub data Notch { role: Role, mark: StockMark, point: Point, away: Point }
+// `away` is the way that its stroke points from `point`, and `heading` the way that the values
+// rise there. Each has a length of 1.
+pub data Notch { role: Role, mark: StockMark, point: Point, away: Point, heading: Point }
 
 pub fn Notch.tip(self) -> Point { @point.plus(@away.times(stroke_length)) }
 
@@ -34,12 +35,12 @@ pub fn notches(design: Design, scale: Scale) -> List<Notch> {
     point = design.chart.point(role, mark.value) else panic("a mark that's used has a place")
     piece = pieces.min_by(piece => gap_between(piece, point)) else panic("a scale has two ends")
     heading = piece.from.direction_to(piece.to)
-    Notch { role, mark, point, away: Point { x: heading.y, y: -heading.x }.times(side) }
+    Notch { role, mark, point, away: Point { x: heading.y, y: -heading.x }.times(side), heading }
   })
 }
 
 // The straight pieces of a scale's line.
-fn pieces_of(design: Design, scale: Scale) -> List<Stroke> {
+pub fn pieces_of(design: Design, scale: Scale) -> List<Stroke> {
   line = design.chart.line(scale, design.chart.span(scale.role))
   List.filled_by(line.size - 1, i => Stroke { from: line[i], to: line[i + 1] })
 }

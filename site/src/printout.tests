@@ -1,4 +1,8 @@
-import test_tabs { css, open_tab }
+import test_tabs { BrowserTab, css, open_tab }
+import ./helpers { crowded, forty_sizes }
+import ./nomogram { Shape }
+import ./reading_back { open_with, strokes }
+import ./rule { Quantity, Rule }
 
 with test_tabs
 
@@ -90,4 +94,65 @@ test "control characters that were pasted in don't get into the drawing, where X
   text = tab.downloads()[0].text()
   expect not controls.any(control => text.contains(control))
   expect text.contains("Nomogram: a b") and text.contains("slowly")
+}
+
+test "forty crowded marks all have strokes, and each name is printed clear or is listed as left off" {
+  tab = open_with(Rule { ..crowded, shape: each(Shape.straight, :circular, :slanted) })
+  expect strokes(tab, "[data-marks=first] .marks").size == 40
+  said = tab.texts(css(".mark-notes p")).join("").replace("Names left off, for lack of room: ", "")
+  left_off =
+    said.replace(".", "").split_text(", ").list().filter(name => name != "").map(name => "{name}")
+
+  tab.set_printing(true)
+  names = tab.texts(css(".printout .mark-name"))
+  expect names.size >= 10
+    and (names + left_off).sorted() == List.filled_by(40, i => "size {100 + i}")
+  expect_text_apart(tab)
+}
+
+fn expect_text_apart(tab: BrowserTab) {
+  paper = tab.bounding_box(css(".printout .sheet"))
+  others = tab.bounding_boxes(css(".printout text:not(.mark-name)"))
+  boxes = tab.bounding_boxes(css(".printout .mark-name"))
+  for i, box in boxes {
+    expect paper.x < box.x and box.x + box.width < paper.x + paper.width
+    expect not (others + boxes[..i]).any(other => other.overlaps(box))
+  }
+}
+
+test "the widest names fit the room that they're given" {
+  letters = ["W", "M", "@", "m", "Q", "f", "—", "Æ", "%", "w"]
+  marks = List.filled_by(10, i => "{letters[i].repeat(24)} = {1.0 + F64(i)}").join("\n")
+  quantities = ["w", "a", "b"].map(symbol => Quantity { symbol, low: "1", high: "10", marks })
+  tab = open_with(Rule { formula: "w = a b^9", quantities })
+  tab.set_printing(true)
+  expect tab.count(css(".printout .mark-name")) >= 10
+  expect_text_apart(tab)
+}
+
+test "a 41st mark makes the rule unfinished" {
+  more = Quantity { ..crowded.quantities[0], marks: "{forty_sizes}\nsize 140 = 140" }
+  tab = open_with(Rule { ..crowded, quantities: [more] })
+  expect tab.texts(css(".problem p"))
+    == ["Line 41 of the marks of a, “size 140 = 140”, is one too many. There can be 40."]
+  expect tab.is_disabled("Print")
+}
+
+// The names, the strokes, and the line to the first name.
+fn marks_in(tab: BrowserTab, place: Str) -> List<Text> {
+  paths = [".marks", "circle + .mark-leader"].map(
+    part => tab.attribute(css("{place} {part}"), "d") else panic("there's no {part}")
+  )
+  tab.texts(css("{place} .mark-name")) + paths
+}
+
+test "the board, the wall, the printout and the SVG have the same marks" {
+  tab = open_with(crowded)
+  on_board = marks_in(tab, ".mat")
+  tab.click("SVG")
+  expect on_board.size > 30 and on_board.all(part => tab.downloads()[0].text().contains(part))
+  tab.click("The wall")
+  expect marks_in(tab, ".wall") == on_board
+  tab.set_printing(true)
+  expect marks_in(tab, ".printout") == on_board
 }

@@ -1,11 +1,19 @@
 // The fields in which a rule is written.
 import ./expression { Role }
+import ./marking { Notch }
+import ./naming { Names }
 import ./numbers
 import ./rule { Quantity, Rule }
 import ./wording
 import ./workshop { adjust, adjust_quantity }
 
 pub view RuleForm(rule: Rule) {
+  live left_off: List<Notch> = if workshop.design is some(design) and design.has_marks() {
+    Names(design, design.drawing()).left_off
+  } else {
+    []
+  }
+
   <section class="panel rule-form" aria-label="The rule">
     <label>
       "Title"
@@ -38,7 +46,11 @@ pub view RuleForm(rule: Rule) {
       </p>
     </div>
     for i, name in workshop.names key i {
-      <QuantityFields role={Role.all[i]} quantity={rule.quantity(name, Role.all[i])}/>
+      <QuantityFields
+        role={Role.all[i]}
+        quantity={rule.quantity(name, Role.all[i])}
+        left_off={@left_off}
+      />
     }
     <p class="hint">
       "The useful range is the part that you’ll read most. It’s shaded, and gets its own error."
@@ -56,7 +68,7 @@ pub view RuleForm(rule: Rule) {
   </section>
 }
 
-view QuantityFields(role: Role, quantity: Quantity) {
+view QuantityFields(role: Role, quantity: Quantity, left_off: [Notch]) {
   symbol = quantity.symbol
   drawn = workshop.design?.chart.span(role)
   (low_hint, high_hint) = (end_hint(drawn?.low), end_hint(drawn?.high))
@@ -127,7 +139,9 @@ view QuantityFields(role: Role, quantity: Quantity) {
       ></textarea>
       <div class="mark-notes" role="status">
         if workshop.design is some(design) {
-          for sentence in wording.unused_marks(design, role) { <p class="hint">{sentence}</p> }
+          for sentence in wording.missing_marks(design, role, left_off) {
+            <p class="hint">{sentence}</p>
+          }
         }
       </div>
     </div>

@@ -80,7 +80,9 @@ view Reading(design: Design) {
   if laid.answer is some(answer) {
     error = accuracy.error_at(design.chart, laid.first, laid.second, workshop.wall.reader)
     <strong class="scale-answer">{wording.answer(design, answer)}</strong>
-    if error is some(size) { " " <span>{wording.error_after_answer(design, size)}</span> }
+    if error is some(size) {
+      " " <span>{wording.error_after_answer(design, size)}</span>
+    }
   } else {
     "The ruler misses the scale of {design.quantity(:answer).symbol}."
   }

@@ -2,12 +2,13 @@
 // alone, so that it looks the same when it's saved as a file.
 import ./accuracy { Reader }
 import ./design { Design }
-import ./drawing { Drawing, Words }
+import ./drawing { Words }
 import ./expression { Role }
 import ./formula { Formula }
 import ./ink
 import ./lettering
 import ./marking { Notch }
+import ./naming { Name, Names }
 import ./ruler { Ruler }
 import ./typeset
 import ./wording
@@ -20,7 +21,8 @@ const line_width = 1780.0
 const serif: Literal = "'Times New Roman', 'Liberation Serif', Times, serif"
 
 pub view Sheet(design: Design, reader: Reader) {
-  live drawing = Drawing(design.chart, design.quantities.map(quantity => quantity.title()))
+  live drawing = design.drawing()
+  live names = Names(design, @drawing).printed
 
   <svg
     class="sheet"
@@ -45,7 +47,7 @@ pub view Sheet(design: Design, reader: Reader) {
     <Heading design={design}/>
     <Example design={design}/>
     for scale in @drawing.scales {
-      <Marks role={scale.role} notches={marking.notches(design, scale)}/>
+      <Marks role={scale.role} notches={marking.notches(design, scale)} names={@names}/>
     }
     for scale in @drawing.scales {
       <g data-scale={scale.role.name} fill={ink.of_scale(scale.role)}>
@@ -76,7 +78,7 @@ pub view Sheet(design: Design, reader: Reader) {
 }
 
 // A stroke's weight and its dot tell it from a tick without color.
-view Marks(role: Role, notches: [Notch]) {
+view Marks(role: Role, notches: [Notch], names: [Name]) {
   if notches.is_empty() { return }
 
   <g data-marks={role.name} fill={ink.of_scale(role)}>
@@ -93,7 +95,34 @@ view Marks(role: Role, notches: [Notch]) {
         r={marking.dot_size / 2.0}
       />
     }
+    for i, name in names.filter(name => name.notch.role == role) key i { <MarkName name={name}/> }
   </g>
+}
+
+// Italics tell a mark's value from a tick's number.
+view MarkName(name: Name) {
+  if name.leader is some(leader) {
+    <path
+      class="mark-leader"
+      d={ink.path_of([leader])}
+      stroke={ink.of_scale(name.notch.role)}
+      stroke-width="1.6"
+    />
+  }
+  <text
+    class="mark-name"
+    x={name.origin().x.round_to(1)}
+    y={name.origin().y.round_to(1)}
+    text-anchor={name.anchor().name}
+    font-size={naming.font_size}
+    font-style="italic"
+    stroke="white"
+    stroke-width="6"
+    stroke-linejoin="round"
+    paint-order="stroke"
+  >
+    {name.notch.mark.label()}
+  </text>
 }
 
 view Example(design: Design) {

@@ -2,6 +2,7 @@
 import ./accuracy { Reader }
 import ./design { Design }
 import ./expression { Role }
+import ./marking { Notch }
 import ./numbers
 import ./ruler { Ruler }
 import ./stock { StockMark }
@@ -78,12 +79,16 @@ pub fn assumption(reader: Reader) -> Text {
   "That’s for a ruler within {reader.aim.slip} mm of each mark, on {reader.paper.label} at full size, when this bar is 50 mm long."
 }
 
-// What the board says of the marks that a scale doesn't show.
-pub fn unused_marks(design: Design, role: Role) -> List<Text> {
+// What the board says of the marks that a scale doesn't show, and of the names that it doesn't.
+pub fn missing_marks(design: Design, role: Role, left_off: [Notch]) -> List<Text> {
   span = design.chart.span(role)
   unused = design.listed[Int(role)].filter(mark => not design.chart.shows(role, mark.value))
-  listing("Off the scale of {span.text()}, so not drawn or used", unused.filter(mark => not span.has(mark.value)))
-    + listing("With no place on the scale, so not drawn or used", unused.filter(mark => span.has(mark.value)))
+  off_scale = unused.filter(mark => not span.has(mark.value))
+  placeless = unused.filter(mark => span.has(mark.value))
+  nameless = left_off.filter(notch => notch.role == role).map(notch => notch.mark)
+  listing("Off the scale of {span.text()}, so not drawn or used", off_scale)
+    + listing("With no place on the scale, so not drawn or used", placeless)
+    + listing("Names left off, for lack of room", nameless)
 }
 
 // A sentence that lists some marks, unless there are none.

@@ -1,0 +1,224 @@
+// Finds room for the marks' names, round all that's on the chart already.
+import ./design { Design }
+import ./drawing { Drawing, Stroke, bounds_round }
+import ./geometry { Point }
+import ./labels { Bounds, Space }
+import ./lettering
+import ./marking { Notch }
+
+pub const font_size = 32.0
+
+const line_height = font_size * drawing.leading
+
+// A name keeps this far from a scale's line, which clears its ticks, its shading and its ring.
+const scale_margin = 31.0
+
+// This much is left between a name and its stroke or its leader.
+const gap = 4.0
+
+// A name's place, from the tip of its stroke: `out` the way that points, and `along` the scale.
+data Offset { out: F64, along: F64 }
+
+// A name that's any farther out than this is joined to its stroke by a leader.
+const beside = 10.0
+
+// A name that's beside its stroke can be this far out of line with it.
+const most_askew = 8.0
+
+// Where a name looks for room, when there's none where it would like to be.
+const near = fan([45.0, 80.0, 130.0])
+const far = fan([200.0, 300.0, 420.0])
+
+fn fan(outs: [F64]) -> List<Offset> {
+  outs.flat_map(out => {
+    row = List.filled_by(51, i => Offset { out, along: 20.0 * F64(i - 25) })
+    row.filter(offset => offset.along.abs() <= 3.0 * out)
+  })
+}
+
+// The text is set against the side of its box that faces the stroke, since the box errs wide.
+pub table Anchor | lean: F64 {
+  start          | 1.0
+  middle         | 0.0
+  end            | -1.0
+}
+
+// `bounds` is the room that it takes.
+pub data Name { notch: Notch, center: Point, bounds: Bounds, leader: Stroke? }
+
+pub data Names { printed: List<Name>, left_off: List<Notch> }
+
+// Where a name would go if it had only its own scale's names to keep clear of.
+data Wish { notch: Notch, offset: Offset }
+
+pub fn Names.new(design: Design, drawn: Drawing) -> Names {
+  notches = drawn.scales.map(scale => marking.notches(design, scale))
+  wishes = notches.flat_map(wishes_of)
+  if wishes.is_empty() { return Names { printed: [], left_off: [] } }
+
+  var space = drawing.free_space(design.chart.frame, drawn.scales)
+  space.ink.append(wishes.map(wish => box_round(wish.notch.stroke(), marking.dot_size / 2.0)))
+  for scale in drawn.scales {
+    space.ink.append(marking.pieces_of(design, scale).flat_map(cover))
+  }
+
+  var room = Room {
+    space,
+    words: drawn.words.map(words => words.bounds),
+    leaders: drawn.words.filter_map(words => words.leader()),
+    names: [],
+  }
+
+  // All try their first choice before any looks elsewhere, or each could push out the next. Long
+  // leaders come last, since they cut others off.
+  unplaced = room.put_all(wishes, [])
+  crowded_out = room.put_all(unplaced, near)
+  left_off = room.put_all(crowded_out, far).map(wish => wish.notch)
+  Names { printed: room.names, left_off }
+}
+
+// Names that would crowd each other are spread along their scale, in order. They stand back from it
+// too, so that their leaders fan out.
+fn wishes_of(notches: List<Notch>) -> List<Wish> {
+  // How far each name has to move if they're all pushed up the scale, or all down it.
+  var up = List.filled(notches.size, 0.0), down = List.filled(notches.size, 0.0)
+  for i in 1..notches.size {
+    up[i] = max(up[i - 1] + lack(notches[i - 1], notches[i]), 0.0)
+  }
+
+  for i in reverse 1..notches.size {
+    down[i - 1] = max(down[i] + lack(notches[i - 1], notches[i]), 0.0)
+  }
+
+  List.filled_by(notches.size, i => {
+    crowding = up[i] + down[i]
+    out = if crowding <= 2.0 * most_askew { beside } else { 40.0 + crowding / 8.0 }
+    Wish { notch: notches[i], offset: Offset { out, along: (up[i] - down[i]) / 2.0 } }
+  })
+}
+
+// How much farther apart two neighbors' strokes would have to be for their names to fit.
+fn lack(lower: Notch, higher: Notch) -> F64 {
+  (pitch(lower) + pitch(higher)) / 2.0 - lower.tip().distance_to(higher.tip())
+}
+
+// The length of scale that a name takes, with a little for the rounding of its box.
+fn pitch(notch: Notch) -> F64 {
+  size = size_of(notch).plus(Point { x: 3.0, y: 3.0 })
+  min(size.y / notch.heading.y.abs(), size.x / notch.heading.x.abs())
+}
+
+fn size_of(notch: Notch) -> Point {
+  Point { x: lettering.width(notch.mark.label(), font_size) + 2.0 * gap, y: line_height }
+}
+
+fn anchor_of(notch: Notch) -> Anchor {
+  if notch.away.x > 0.2 { :start } else if notch.away.x < -0.2 { :end } else { :middle }
+}
+
+fn Name.new(notch: Notch, size: Point, offset: Offset) -> Name {
+  place = notch.tip().plus(notch.away.times(offset.out)).plus(notch.heading.times(offset.along))
+  center = place.plus(Point {
+    x: anchor_of(notch).lean * (size.x / 2.0 + gap),
+    y: notch.away.y * (size.y / 2.0 + gap),
+  })
+
+  leader: Stroke? = if offset.out > beside { Stroke { from: notch.tip(), to: place } } else { none }
+  Name { notch, center, bounds: bounds_round(center, size), leader }
+}
+
+pub fn Name.anchor(self) -> Anchor { anchor_of(@notch) }
+
+// The point of its baseline that it's anchored by.
+pub fn Name.origin(self) -> Point {
+  @center.plus(Point {
+    x: -@anchor().lean * (size_of(@notch).x / 2.0 - gap),
+    y: 0.94 * font_size - line_height / 2.0,
+  })
+}
+
+// What's on the chart so far. `words` are the boxes of its numbers and titles.
+type Room { space: Space, words: List<Bounds>, leaders: List<Stroke>, names: List<Name> }
+
+// Tries each name where it wishes to be and then at the nearest of `others`. It returns those that
+// had no room.
+fn Room.put_all(edit self, wishes: [Wish], others: [Offset]) -> List<Wish> {
+  var waiting = List<Wish>()
+  for wish in wishes {
+    Offset { out, along } = wish.offset
+    offsets = [wish.offset] + others.sorted_by(it => (it.out - out).hypot(it.along - along))
+    if not @put(wish.notch, offsets) { waiting.push(wish) }
+  }
+
+  waiting
+}
+
+// Puts a name at the first of these offsets that has room, and returns whether one had.
+fn Room.put(edit self, notch: Notch, offsets: [Offset]) -> Bool {
+  size = size_of(notch)
+  for offset in offsets {
+    name = Name(notch, size, offset)
+    if not @takes(name) { continue }
+    if name.leader is some(leader) { @leaders.push(leader) }
+    @names.push(name)
+    return true
+  }
+
+  false
+}
+
+fn Room.takes(self, name: Name) -> Bool {
+  if @names.any(other => other.bounds.overlaps(name.bounds)) { return false }
+  if name.leader is some(leader) {
+    is_blocked = passes_through(leader, name.bounds)
+      or @leaders.any(other => cross(leader, other))
+      or @names.any(other => passes_through(leader, other.bounds))
+      or @words.any(bounds => passes_through(leader, bounds))
+    if is_blocked { return false }
+  }
+
+  not @words.any(bounds => bounds.overlaps(name.bounds))
+    and not @leaders.any(leader => passes_through(leader, name.bounds))
+    and @space.allows(name.bounds)
+}
+
+// Boxes that take in a piece of a scale and its margin. A slanting piece needs several.
+fn cover(piece: Stroke) -> List<Bounds> {
+  step = piece.to.minus(piece.from)
+  count = 1 + (min(step.x.abs(), step.y.abs()) / 8.0).to_int_clamped()
+  List.filled_by(
+    count,
+    i => box_round(
+      Stroke {
+        from: piece.from.toward(piece.to, F64(i) / F64(count)),
+        to: piece.from.toward(piece.to, F64(i + 1) / F64(count)),
+      },
+      scale_margin,
+    ),
+  )
+}
+
+fn box_round(line: Stroke, margin: F64) -> Bounds {
+  step = line.to.minus(line.from)
+  size = Point { x: step.x.abs() + 2.0 * margin, y: step.y.abs() + 2.0 * margin }
+  bounds_round(line.from.toward(line.to, 0.5), size)
+}
+
+// A line misses a box if it's wholly to one side of it, or the box is wholly to one side of the
+// line.
+fn passes_through(line: Stroke, box: Bounds) -> Bool {
+  half = Point { x: F64(box.right - box.left), y: F64(box.bottom - box.top) }.times(0.5)
+  step = line.to.minus(line.from).times(0.5)
+  apart = line.from.plus(step).minus(Point { x: F64(box.left), y: F64(box.top) }.plus(half))
+  apart.x.abs() <= half.x + step.x.abs()
+    and apart.y.abs() <= half.y + step.y.abs()
+    and step.cross(apart).abs() <= half.x * step.y.abs() + half.y * step.x.abs()
+}
+
+fn cross(one: Stroke, other: Stroke) -> Bool { parts(one, other) and parts(other, one) }
+
+// Whether the ends of `other` are on opposite sides of a line.
+fn parts(line: Stroke, other: Stroke) -> Bool {
+  step = line.to.minus(line.from)
+  step.cross(other.from.minus(line.from)) * step.cross(other.to.minus(line.from)) < 0.0
+}

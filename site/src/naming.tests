@@ -1,0 +1,101 @@
+import ./expression { Role }
+import ./frame { Handle }
+import ./helpers { Drag, Specimen, crowded, point_of, torque }
+import ./nomogram { Shape }
+import ./rule { Quantity, Rule }
+
+fn names_of(rule: Rule) -> Names {
+  design = Design(rule)
+  Names(design, design.drawing())
+}
+
+fn sum_with(marks: Str) -> Rule {
+  Rule { formula: "w = a + b", quantities: [Quantity { symbol: "a", low: "0", high: "10", marks }] }
+}
+
+test "a name that has room is level with its stroke, and needs no leader" {
+  names = names_of(sum_with("low = 2\n2.5\n10"))
+  expect names.printed.map(name => name.notch.mark.label()) == ["low", "2.5", "10"]
+  for name in names.printed {
+    expect name.leader is none and name.center.y.is_near(name.notch.point.y, 1e-6)
+    expect name.anchor() == :start and name.origin().x.is_near(name.notch.tip().x + 18.0, 1e-6)
+  }
+}
+
+test "names that crowd each other are spread in order, and joined to their strokes" {
+  names = names_of(sum_with("c = 5.02\na = 5\nb = 5.01\nalone = 9")).printed
+  expect names.sorted_by(name => -name.center.y).map(name => name.notch.mark.label())
+    == ["a", "b", "c", "alone"]
+  expect names.map(name => name.leader?.from)
+    == names[..3].map(name => some(name.notch.tip())) + [none]
+}
+
+test "a few ordinary names all find room, in every shape" (shape: Shape) {
+  expect names_of(Rule { ..torque, shape }).printed.size == 4
+}
+
+test "of forty names in 8 mm, only those that would run off the top are left off" {
+  expect names_of(crowded).left_off.map(notch => notch.mark.value) == [136.0, 137.0, 138.0, 139.0]
+}
+
+// A mark that's this many 255ths of the way along its scale, with so many Ws in its name.
+data Listed { role: Role, share: u8, length: NameLength }
+type NameLength = Int where 0 <= it <= 20
+
+fn field(specimen: Specimen, role: Role, listed: [Listed]) -> Text {
+  span = specimen.equation().span(role)
+  lengths = Map.of(listed.filter(it => it.role == role), it => (it.share, it.length))
+  lines =
+    lengths.map((share, length) => "{"W".repeat(length)}#{share} = {span.at(F64(share) / 255.0)}")
+  lines[..min(lines.size, 40)].join("\n")
+}
+
+fn is_inside(point: Point, box: Bounds, margin: F64) -> Bool {
+  F64(box.left) - margin < point.x < F64(box.right) + margin
+    and F64(box.top) - margin < point.y < F64(box.bottom) + margin
+}
+
+fn points_along(line: Stroke, count: Size) -> List<Point> {
+  List.filled_by(count + 1, i => line.from.toward(line.to, F64(i) / F64(count)))
+}
+
+test "however it's dragged, a name is left off or is clear of text, scales, pins and leaders" (
+  specimen: Specimen,
+  shape: Shape,
+  drags: List<Drag>,
+  listed: List<Listed>,
+) {
+  set_time_limit(120s)
+  design = Design(specimen.rule(shape, drags, Role.all.map(role => field(specimen, role, listed))))
+  drawn = design.drawing()
+  Names { printed, left_off } = Names(design, drawn)
+  notches = printed.map(name => name.notch) + left_off
+  for role in Role.all {
+    values = notches.filter(notch => notch.role == role).map(notch => notch.mark.value)
+    expect values.sorted() == design.listed[Int(role)].map(mark => mark.value).sorted()
+  }
+
+  leaders = printed.filter_map(name => name.leader).flat_map(line => points_along(line, 60))
+  inked = Role.all.flat_map(role => {
+    design.chart.span(role).samples(300).map(value => point_of(design.chart, role, value))
+  })
+    + drawn.scales.flat_map(scale => drawn.tick_strokes(scale)).map(tick => tick.to)
+    + notches.flat_map(notch => points_along(notch.stroke(), 4))
+    + drawn.words.filter_map(words => words.leader()).flat_map(line => points_along(line, 60))
+    + leaders
+  expect drawn.words.all(words => not leaders.any(point => is_inside(point, words.bounds, 0.0)))
+
+  for i, name in printed {
+    box = name.bounds
+    expect 6 < box.left and box.right < 1894 and 326 < box.top and box.bottom < 2165
+    expect not inked.any(point => is_inside(point, box, 0.0))
+    expect Handle.all.all(pin => not is_inside(design.chart.frame.handle_at(pin), box, 29.0))
+    others = drawn.words.map(words => words.bounds) + printed[..i].map(other => other.bounds)
+    expect not others.any(other => other.overlaps(box))
+
+    // It's beside its stroke, or at the end of a line from there. Beside is 10 out and up to 8
+    // askew, and then a gap of 4.
+    expect name.leader is none or name.leader?.from == name.notch.tip()
+    expect is_inside(name.leader?.to else name.notch.tip(), box, 17.0)
+  }
+}
