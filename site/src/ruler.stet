@@ -1,9 +1,11 @@
 // The ruler that lies across a chart, and is printed as its worked example.
+import unicode
 import ./design { Design }
 import ./expression { Role }
 import ./geometry { Point }
 import ./numbers
 import ./range { Span }
+import ./stock
 
 // `answer` comes from the formula and not from the drawing. It's none if it's off its scale.
 pub data Ruler { first: F64, second: F64, answer: F64?, at_first: Point, at_second: Point }
@@ -24,10 +26,12 @@ pub fn crossing(design: Design, input: Role) -> F64? {
   (typed, span) = (design.quantity(input).example, design.chart.span(input))
   if typed.is_blank() {
     middle = (design.useful_part(input) else span).at(0.5)
-    return rounded(middle, span, 2).clamp(span.low, span.high)
+    usual = rounded(middle, span, 2).clamp(span.low, span.high)
+    return stock.nearest(design.marks(input), usual)?.value else usual
   }
 
-  value = try numbers.read(typed)
+  named = design.marks(input).first_where(mark => mark.name == unicode.trim(typed))
+  value = try (named?.value else numbers.read(typed))
   if span.has(value) { value } else { none }
 }
 
@@ -64,12 +68,14 @@ pub fn input_set_by(pin: Role) -> Role {
   if pin == :first { :first } else { :second }
 }
 
-// The values that a pin can give that input, which are its ticks, and where each would put the pin.
+// The values that a pin can give that input, which are its ticks and its stock marks, and where each
+// would put the pin.
 fn Ruler.stops(self, design: Design, pin: Role) -> List<(F64, Point)> {
-  design.chart.scale(input_set_by(pin)).marks.filter_map(mark => {
-    if pin != :answer { return (mark.value, mark.point) }
-    answer = try design.equation().answer_on_scale(@first, mark.value)
-    (mark.value, try design.chart.point(:answer, answer))
+  input = input_set_by(pin)
+  ticks = design.chart.scale(input).marks.map(tick => tick.value)
+  (ticks + design.marks(input).map(mark => mark.value)).filter_map(value => {
+    shown = if pin == :answer { try design.equation().answer_on_scale(@first, value) } else { value }
+    (value, try design.chart.point(pin, shown))
   })
 }
 
@@ -81,6 +87,11 @@ pub fn Ruler.pulled(self, design: Design, pin: Role, place: Point) -> F64? {
 // The value of its input that moves a pin to its next stop in a direction, if there's one.
 pub fn Ruler.stepped(self, design: Design, pin: Role, direction: Point) -> F64? {
   here = try @point(design, pin)
-  ahead = @stops(design, pin).filter(((_, point)) => point.minus(here).dot(direction) > 0.01)
+
+  // A mark can be any distance from the last stop, however small.
+  ahead = @stops(design, pin).filter(((_, point)) => {
+    point.minus(here).dot(direction) > 0.01 * min(point.distance_to(here), 1.0)
+  })
+
   ahead.min_by(((_, point)) => point.distance_to(here)).map(stop => stop.0)
 }

@@ -53,6 +53,7 @@ pub view RulerPanel(design: Design) {
           <var>{quantity.symbol}</var>
           <input
             aria-label="{quantity.symbol} on the ruler"
+            autocapitalize="off"
             placeholder={ruler.crossing(design, role).map(numbers.write) else ""}
             value={quantity.example}
             on.input={workshop.adjust_quantity(role, it => it.example = value)}
@@ -67,8 +68,10 @@ pub view RulerPanel(design: Design) {
 view Reading(design: Design) {
   for input in inputs {
     symbol = design.quantity(input).symbol
+    has_names = design.marks(input).any(mark => mark.name is not none)
+    or_name = if has_names { ", or the name of a mark on its scale" } else { "" }
     match ruler.crossing(design, input) {
-      none => "{symbol} has to be a number from {design.chart.span(input).text()}. "
+      none => "{symbol} has to be a number from {design.chart.span(input).text()}{or_name}. "
       some(value) => if design.chart.point(input, value) is none {
         "The formula has no place for {symbol} = {numbers.write(value)}. "
       }

@@ -1,5 +1,6 @@
 import test_tabs { css, open_tab }
-import ./reading_back { drag_to, miss, strokes, tick_at }
+import ./helpers { torque }
+import ./reading_back { drag_to, miss, open_with, strokes, tick_at }
 
 with test_tabs
 
@@ -81,4 +82,60 @@ test "a value that has no place gets no tick, and the ruler can't be laid on it"
   tab.type("r on the ruler", "1")
   expect tab.texts(css(".reading")) == ["The formula has no place for r = 1."]
   expect tab.count(css(".mat :is(.example, .example-line, .marker)")) == 0
+}
+
+test "a ruler that hasn't been placed lies on the nearest mark, which the example names" {
+  tab = open_with(torque)
+  expect tab.texts(css(".example"))
+    == ["The dashed line joins F = 28 to d = 10 (M10), and reads T = 56."]
+
+  // The lower wins a tie, and a mark that's off the scale doesn't count.
+  tab.type("Marks of d", "9.9\n9.7")
+  tab.type("Marks of F", "1\n200")
+  expect tab.texts(css(".example"))
+    == ["The dashed line joins F = 200 to d = 9.7, and reads T = 388."]
+
+  tab.type("Marks of d", "")
+  expect tab.attribute("d on the ruler", "placeholder") == "9.8"
+}
+
+test "the ruler's field takes the name of a mark that's on its scale" {
+  tab = open_with(torque)
+  tab.type("d on the ruler", " 1/2\" ")
+  expect tab.texts(css(".example"))
+    == ["The dashed line joins F = 28 to d = 12.7 (1/2\"), and reads T = 71.1."]
+
+  tab.type("Highest d", "12.5")
+  expect tab.texts(css(".reading"))
+    == ["d has to be a number from 4 to 12.5, or the name of a mark on its scale."]
+}
+
+test "the arrow keys stop at marks as well as ticks, and just once where there's both" {
+  tab = open_with(torque)
+  tab.type("d on the ruler", "11.8")
+  var stops = List<(Text, List<Text>)>()
+  for _ in 0..4 {
+    tab.press_in("Ruler at d", "up")
+    stops.push((tab.value("d on the ruler"), tab.texts(css(".reading strong"))))
+  }
+
+  expect stops
+    == [("12", ["T = 67.2"]), ("12.5", ["T = 70"]), ("12.7", ["T = 71.1"]), ("13", ["T = 72.8"])]
+}
+
+test "they stop at a mark that's a hair from a tick" {
+  tab = open_with(torque)
+  tab.type("Marks of d", "12.00001")
+  tab.type("d on the ruler", "12")
+  tab.press_in("Ruler at d", "up")
+  expect tab.value("d on the ruler") == "12.00001"
+  tab.press_in("Ruler at d", "down")
+  expect tab.value("d on the ruler") == "12"
+}
+
+test "a dragged ring stops at a mark" {
+  tab = open_with(torque)
+  half_inch = strokes(tab, "[data-marks=second] .marks")[3][0]
+  drag_to(tab, "Ruler at d", half_inch.x - 30.0, half_inch.y)
+  expect tab.value("d on the ruler") == "12.7"
 }

@@ -83,3 +83,19 @@ fn with_value(name: Text?, typed: Str) -> StockMark {
   figure = if typed.strip_prefix("-") is some(size) { "−{size}" } else { "{typed}" }
   StockMark { name, figure, value }
 }
+
+// The closest marks that are no larger than a value, and no smaller.
+pub fn either_side(marks: [StockMark], value: F64) -> (StockMark?, StockMark?) {
+  (
+    marks.filter(mark => mark.value <= value).max_by(mark => mark.value),
+    marks.filter(mark => mark.value >= value).min_by(mark => mark.value),
+  )
+}
+
+// The lower wins a tie, even where floats would put 3.3 a little nearer to 3.2 than 3.1 is.
+pub fn nearest(marks: [StockMark], value: F64) -> StockMark? {
+  (below, above) = either_side(marks, value)
+  (some(low), some(high)) = (below, above) else return below else above
+  noise = 1e-15 * max(low.value.abs(), high.value.abs())
+  if high.value - value < value - low.value - noise { high } else { low }
+}

@@ -59,3 +59,20 @@ test "any good marks are read as they were listed" (tenths: Set<i16>, named: Lis
 
   expect listed(lines.join("\n")) == wanted
 }
+
+test "the nearest mark is the one that decimal arithmetic gives, and the lower on a tie" (
+  hundredths: List<i16>,
+  at: i16,
+  tie: u8,
+) {
+  whole = hundredths.map(number => Int(number)) + [Int(at) + tie, Int(at) - tie]
+  marks = whole.map(number => StockMark { name: none, figure: "", value: F64.from_decimal(number, -2) })
+  wanted = whole.min_by(number => ((number - at).abs(), number))
+  expect nearest(marks, F64.from_decimal(at, -2))?.value == wanted.map(it => F64.from_decimal(it, -2))
+}
+
+test "the nearest mark may be on just one side, or there may be none" {
+  marks = read("3.3\n3.1", "d")
+  expect [0.0, 3.2, 3.21, 9.0].map(value => nearest(marks, value)?.value) == [3.1, 3.1, 3.3, 3.3]
+  expect nearest([], 1.0) is none
+}

@@ -19,10 +19,20 @@ pub fn answer(design: Design, number: F64) -> Text {
   value(design, :answer, ruler.rounded(number, design.chart.span(:answer), 3))
 }
 
+// An input with the name of any mark that it's on, as in "d = 10 mm (M10)".
+fn input(design: Design, role: Role, number: F64) -> Text {
+  mark = design.marks(role).first_where(mark => mark.value == number)
+  with_name(value(design, role, number), mark?.name)
+}
+
+fn with_name(figure: Str, name: Text?) -> Text {
+  if name is some(words) { "{figure} ({words})" } else { figure }
+}
+
 // It's none if the ruler misses the answer's scale.
 pub fn example(design: Design, laid: Ruler) -> Text? {
   (first, second, found) = (laid.first, laid.second, try laid.answer)
-  "The dashed line joins {value(design, :first, first)} to {value(design, :second, second)}, and reads {answer(design, found)}."
+  "The dashed line joins {input(design, :first, first)} to {input(design, :second, second)}, and reads {answer(design, found)}."
 }
 
 // An error in the answer, as in "±1.4%" or "±0.058 mm".
