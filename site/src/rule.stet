@@ -3,6 +3,7 @@ import json { Json }
 import ./expression { Role }
 import ./frame { Frame }
 import ./nomogram { Bend, Shape }
+import ./stock { Take }
 
 pub data Quantity is Json {
   symbol: Text,
@@ -16,6 +17,8 @@ pub data Quantity is Json {
   example: Text = "",
   // One to a line.
   marks: Text = "",
+  // This only counts while the quantity is the answer.
+  taking: Take = :as_read,
 }
 
 pub data Rule is Json {

@@ -1,5 +1,6 @@
 // The marks that someone lists for a quantity, such as stock sizes or materials. They're called
 // stock marks here, since a chart's own `Mark` is a tick.
+import json { Json }
 import unicode
 import ./numbers
 import ./problem { Problem }
@@ -12,6 +13,15 @@ pub data StockMark { name: Text?, figure: Text, value: F64 } where value.is_fini
 
 // What it goes by.
 pub fn StockMark.label(self) -> Text { @name else @figure }
+
+// What to do with an answer that falls between two marks.
+pub table Take | label: Str {
+  as_read      | "As read"
+  larger       | "Next larger mark"
+  smaller      | "Next smaller mark"
+}
+
+pub Take is Json
 
 spec fn are_distinct(marks: [StockMark]) -> Bool {
   every later in 0..marks.size {

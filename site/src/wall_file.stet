@@ -17,7 +17,7 @@ Contents is Json { is_saved = true }
 // It's of the rules as they're encoded, so it doesn't depend on the file's spaces and line ends. A
 // field that the first files lacked is left out while it has its default, so they still add up.
 fn checksum_of(rules: List<Rule>) -> u32 {
-  crc.crc32(0, json.encode(rules).replace(`,"marks":""`, ""))
+  crc.crc32(0, json.encode(rules).replace(`,"marks":""`, "").replace(`,"taking":"as_read"`, ""))
 }
 
 pub fn write(rules: List<Rule>) -> Text {

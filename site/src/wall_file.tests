@@ -49,11 +49,17 @@ const first_file = [
 
 test "a file from the first version opens" { expect read(first_file) == [bolt] }
 
-test "marks count toward the checksum" {
-  file = write([Rule { ..bolt, quantities: [Quantity { symbol: "F", marks: "M8 = 8\n10" }] }])
-  expect read(file)?.first()?.quantities.first()?.marks == "M8 = 8\n10"
-  expect read(file.replace("M8", "M9")) is none
+test "marks and Take count toward the checksum" {
+  marked = Rule {
+    ..bolt,
+    quantities: [Quantity { symbol: "T", marks: "M8 = 8\n10", taking: :larger }],
+  }
+
+  file = write([marked])
+  expect read(file) == [marked]
+  expect read(file.replace("M8", "M9")) is none and read(file.replace("larger", "smaller")) is none
   expect read(file.replace(`,"marks":"M8 = 8\n10"`, "")) is none
+  expect read(file.replace(`,"taking":"larger"`, "")) is none
 }
 
 test "a file opens however an editor has spaced it" {
@@ -91,7 +97,8 @@ test "a file that has lost a line never gives other rules" {
 
 // A file with this text in place of another, and a checksum that's right for it.
 fn edited(from: Str, to: Str) -> Text {
-  rules = json.encode([samples.rules[0], bolt]).replace(`,"marks":""`, "").replace(from, to)
+  encoded = json.encode([samples.rules[0], bolt])
+  rules = encoded.replace(`,"marks":""`, "").replace(`,"taking":"as_read"`, "").replace(from, to)
   "\{\"kind\":\"{kind}\",\"checksum\":{crc.crc32(0, rules)},\"rules\":{rules}}"
 }
 

@@ -1,0 +1,98 @@
+// Which of the answer's marks to take, such as the next stock size up.
+import ./accuracy
+import ./design { Design }
+import ./ruler
+import ./stock { StockMark, Take }
+
+// An answer that's this share of a mark's value from it counts as equal to it.
+const hair = 1e-9
+
+// It's :as_read unless the answer's scale has a mark.
+pub fn way(design: Design) -> Take {
+  if design.marks(:answer).is_empty() { :as_read } else { design.quantity(:answer).taking }
+}
+
+fn is_on(mark: StockMark, answer: F64) -> Bool {
+  (answer - mark.value).abs() <= hair * mark.value.abs()
+}
+
+spec fn counts_as(answer: F64, size: F64) -> Bool { (answer - size).abs() <= 1e-9 * size.abs() }
+
+spec fn will_do(size: F64, answer: F64, choice: Take) -> Bool {
+  match choice {
+    :as_read => false
+    :larger => size >= answer or counts_as(answer, size)
+    :smaller => size <= answer or counts_as(answer, size)
+  }
+}
+
+// It's none if no mark is large enough, or small enough, or if the answer is taken as it's read.
+pub fn mark_for(design: Design, answer: F64) -> StockMark? {
+  require answer.is_finite()
+
+  spec drawn = design.marks(:answer)
+  spec choice = design.quantity(:answer).taking
+  claim (result is none) == every mark in drawn { not will_do(mark.value, answer, choice) }
+  claim if result is some(taken) and any mark in drawn { counts_as(answer, mark.value) } {
+    counts_as(answer, taken.value)
+  }
+
+  // Nobody is sent to a size that's on the wrong side of the answer, or past a nearer one.
+  claim if result is some(taken) {
+    drawn.has(taken) and will_do(taken.value, answer, choice) and every mark in drawn {
+      not (answer <= mark.value < taken.value or taken.value < mark.value <= answer)
+    }
+  }
+
+  (below, above) = stock.either_side(design.marks(:answer), answer)
+  (ahead, behind) = match way(design) {
+    :as_read => return none
+    :larger => (above, below)
+    :smaller => (below, above)
+  }
+
+  if ahead is some(mark) and is_on(mark, answer) { return mark }
+  if behind is some(mark) and is_on(mark, answer) { return mark }
+  ahead
+}
+
+spec fn is_on_same_side(shown: F64, answer: F64, size: F64) -> Bool {
+  (shown < size) == (answer < size) and (shown > size) == (answer > size)
+}
+
+// The answer as it's written: to three figures, or as many more as it takes to agree with the mark.
+pub fn shown(design: Design, answer: F64) -> F64 {
+  require answer.is_finite()
+
+  claim if design.quantity(:answer).taking != :as_read {
+    if mark_for(design, answer) is some(taken) and counts_as(answer, taken.value) {
+      result == taken.value
+    } else {
+      every mark in design.marks(:answer) { is_on_same_side(result, answer, mark.value) }
+    }
+  }
+
+  span = design.chart.span(:answer)
+  if way(design) == :as_read { return ruler.rounded(answer, span, 3) }
+  if mark_for(design, answer) is some(mark) and is_on(mark, answer) { return mark.value }
+
+  // Eleven figures tell apart any two numbers that are a billionth apart.
+  sizes = design.marks(:answer).map(mark => mark.value)
+  for figures in 3..=11 {
+    rounded = ruler.rounded(answer, span, figures)
+    if sizes.all(size => if answer < size { rounded < size } else { rounded > size }) {
+      return rounded
+    }
+  }
+
+  answer
+}
+
+// The nearest mark, if a ruler with this likely error could fall on either side of it.
+pub fn close_call(design: Design, answer: F64, error: F64) -> StockMark? {
+  if way(design) == :as_read { return none }
+  mark = try stock.nearest(design.marks(:answer), answer)
+  reach = if accuracy.is_in_percent(design.equation()) { answer * error / 100.0 } else { error }
+  is_close = (mark.value - answer).abs() <= reach or accuracy.is_too_large(design.equation(), error)
+  if is_close { mark } else { none }
+}
