@@ -83,10 +83,10 @@ main [role=tabpanel] { margin: 0; padding: 0 }
 .naming, .ends { display: grid; align-items: center; gap: 0.4rem }
 .naming { grid-template-columns: minmax(3.1rem, auto) 1fr 5rem }
 .ends { grid-template-columns: 3.1rem 1fr auto 1fr }
-.listing { display: grid; grid-template-columns: 3.1rem 1fr; align-items: baseline; column-gap: 0.4rem }
+.listing { display: grid; grid-template-columns: 3.1rem 1fr; align-items: baseline; gap: 0 0.4rem; font-weight: normal }
 .listing textarea { field-sizing: content; min-height: 0; max-height: 6.6rem; padding-block: 0.35rem }
 .mark-notes { grid-column: 1 / -1; overflow-wrap: anywhere }
-.mark-notes .hint { padding: 0.25rem 0.5rem; background: #fbe9a6; color: #3b3010 }
+.mark-notes .hint, .close-call { padding: 0.25rem 0.5rem; background: #fbe9a6; color: #3b3010 }
 :is(.ends, .listing) > span { font-size: 0.9rem; color: var(--muted-foreground) }
 
 /* A cutting mat, with its grid. */
@@ -193,6 +193,9 @@ main [role=tabpanel] { margin: 0; padding: 0 }
 .known input { width: 100% }
 .reading { min-height: 2rem; margin: 0; align-content: center; color: var(--muted-foreground) }
 .reading strong { margin-right: 0.3rem; font: bold 1.6rem/1.1 var(--serif); color: var(--ink) }
+.advice, .close-call { display: block; margin-top: 0.3rem; overflow-wrap: anywhere }
+.advice { font: bold 1.3rem/1.1 var(--serif); color: var(--ink) }
+.close-call { font-size: 0.86rem; line-height: 1.4 }
 
 /* The reading error */
 

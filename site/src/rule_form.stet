@@ -4,6 +4,7 @@ import ./marking { Notch }
 import ./naming { Names }
 import ./numbers
 import ./rule { Quantity, Rule }
+import ./stock { Take }
 import ./wording
 import ./workshop { adjust, adjust_quantity }
 
@@ -145,7 +146,20 @@ view QuantityFields(role: Role, quantity: Quantity, left_off: [Notch]) {
         }
       </div>
     </div>
+    if role == :answer {
+      <label class="listing">
+        <span>"Take"</span>
+        <select value={quantity.taking} on.change={take_by(symbol, value)}>
+          for choice in Take.all { <option value={choice.name}>{choice.label}</option> }
+        </select>
+      </label>
+    }
   </div>
+}
+
+// A choice is a step of its own for Undo, even straight after typing.
+fn take_by(symbol: Str, choice: Take) {
+  workshop.change(rule => rule.change_quantity(symbol, :answer, it => it.taking = choice))
 }
 
 // An empty field shows the value that's used in its place.

@@ -42,6 +42,20 @@ test "marks are part of a rule for Undo and Copy" {
   expect tab.value("Marks of D") == "8\nM10 = 10"
 }
 
+test "so is Take, which is a step of its own" {
+  tab = open_tab("/")
+  tab.type("Marks of N", "360")
+  tab.type("Take", "Next smaller mark")
+  tab.click("Undo")
+  expect tab.value("Take") == "as_read" and tab.value("Marks of N") == "360"
+  tab.click("Redo")
+  tab.reload()
+  tab.click("The wall")
+  tab.click("Copy Spindle speed")
+  tab.click("Open Spindle speed (copy)")
+  expect tab.value("Take") == "smaller"
+}
+
 test "a quantity that has left the formula keeps its marks, and a bad one does no harm" {
   tab = open_tab("/")
   tab.type("Marks of D", "M8")

@@ -86,6 +86,12 @@ view Reading(design: Design) {
     if error is some(size) {
       " " <span>{wording.error_after_answer(design, size)}</span>
     }
+    if wording.advice(design, answer) is some(sentence) {
+      " " <b class="advice scale-answer">{sentence}</b>
+    }
+    if error is some(size) and wording.warning(design, answer, size) is some(sentence) {
+      " " <small class="close-call">{sentence}</small>
+    }
   } else {
     "The ruler misses the scale of {design.quantity(:answer).symbol}."
   }

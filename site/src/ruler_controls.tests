@@ -1,6 +1,7 @@
-import test_tabs { css, open_tab }
+import test_tabs { BrowserTab, css, open_tab }
 import ./helpers { torque }
 import ./reading_back { drag_to, miss, open_with, strokes, tick_at }
+import ./rule { Quantity, Rule }
 
 with test_tabs
 
@@ -138,4 +139,59 @@ test "a dragged ring stops at a mark" {
   half_inch = strokes(tab, "[data-marks=second] .marks")[3][0]
   drag_to(tab, "Ruler at d", half_inch.x - 30.0, half_inch.y)
   expect tab.value("d on the ruler") == "12.7"
+}
+
+fn open_marked(formula: Str, marks: Str, high: Str, examples: (Text, Text)) -> BrowserTab {
+  open_with(Rule {
+    formula,
+    quantities: [
+      Quantity { symbol: "w", marks },
+      Quantity { symbol: "a", low: "0", high, example: examples.0 },
+      Quantity { symbol: "b", low: "0", high, example: examples.1 },
+    ],
+  })
+}
+
+// The answer, the mark to take and any warning.
+fn advice(tab: BrowserTab) -> List<Text> { tab.texts(css(".reading :is(strong, b, small)")) }
+
+test "an answer that's on a mark takes it either way" {
+  tab = open_marked("w = a + b", "0.25\n0.3\n0.35", "1", ("0.1", "0.2"))
+  expect advice(tab) == ["w = 0.3"]
+  for way in ["larger", "smaller"] {
+    tab.type("Take", "Next {way} mark")
+    expect advice(tab) == ["w = 0.3", "Take 0.3.", "A ruler could fall on either side of 0.3."]
+    expect tab.texts(css(".instruction, .example")) == [
+      "The dashed line joins a = 0.1 to b = 0.2, and reads w = 0.3. Take 0.3.",
+      "Lay a ruler through the two values that you know, and read the third. For w, take the next {way} mark.",
+    ]
+  }
+}
+
+test "larger and smaller go by sign" {
+  tab = open_marked("w = a - b", "-0.5\n0\n0.5", "1", ("0.1", "0.2"))
+  tab.type("Take", "Next larger mark")
+  expect advice(tab) == ["w = −0.1", "Take 0."]
+  tab.type("Take", "Next smaller mark")
+  expect advice(tab) == ["w = −0.1", "Take −0.5."]
+}
+
+test "a mark to take is given with its unit and its name, and none is if the scale has none" {
+  tab = open_marked("w = a + b", "M10 = 10.0\n99", "10", ("4", "4"))
+  tab.type("Unit of w", "mm")
+  tab.type("Take", "Next larger mark")
+  expect advice(tab) == ["w = 8 mm", "Take 10.0 mm (M10)."]
+
+  tab.type("Highest w", "9")
+  expect advice(tab) == ["w = 8 mm"]
+  expect tab.texts(css(".instruction"))
+    == ["Lay a ruler through the two values that you know, and read the third."]
+}
+
+test "an error that's too large to state gets a warning, however far off the mark is" {
+  known = ["a", "b"].map(symbol => Quantity { symbol, low: "1", high: "1000", example: "1000" })
+  quantities = known + [Quantity { symbol: "R", marks: "1\n2", taking: :smaller }]
+  tab = open_with(Rule { formula: "1/R = 1/a + 1/b", quantities })
+  expect tab.texts(css(".reading"))
+    == ["R = 500 error too large to state Take 2. A ruler could fall on either side of 2."]
 }

@@ -145,7 +145,7 @@ view Footing(design: Design, reader: Reader) {
   bar = 500.0 / reader.paper.zoom
 
   <path d="M6 2165H{width - 6.0}" stroke={ink.black} stroke-width="2"/>
-  <Line words={wording.instruction} y={2222.0} size={36.0}/>
+  <Line words={wording.instruction(design)} y={2222.0} size={36.0} class="instruction"/>
   <Line words={typical} y={2340.0} size={38.0} class="reading-error" font-weight="bold"/>
   <Line words={worst} y={2392.0} size={36.0} class="reading-error"/>
   <Line

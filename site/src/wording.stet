@@ -6,8 +6,17 @@ import ./marking { Notch }
 import ./numbers
 import ./ruler { Ruler }
 import ./stock { StockMark }
+import ./taking
 
-pub const instruction = "Lay a ruler through the two values that you know, and read the third."
+pub fn instruction(design: Design) -> Text {
+  reading = "Lay a ruler through the two values that you know, and read the third."
+  symbol = design.quantity(:answer).symbol
+  match taking.way(design) {
+    :as_read => reading
+    :larger => "{reading} For {symbol}, take the next larger mark."
+    :smaller => "{reading} For {symbol}, take the next smaller mark."
+  }
+}
 
 // A value with its symbol and unit, as in "D = 16 mm".
 fn value(design: Design, role: Role, number: F64) -> Text {
@@ -16,7 +25,27 @@ fn value(design: Design, role: Role, number: F64) -> Text {
 }
 
 pub fn answer(design: Design, number: F64) -> Text {
-  value(design, :answer, ruler.rounded(number, design.chart.span(:answer), 3))
+  value(design, :answer, taking.shown(design, number))
+}
+
+// One of the answer's marks, as in "16 mm" or "10 mm (M10)".
+fn stock_size(design: Design, mark: StockMark) -> Text {
+  with_name(design.quantity(:answer).with_unit(mark.figure), mark.name)
+}
+
+// The sentence that follows an answer, unless it's taken as it's read.
+pub fn advice(design: Design, number: F64) -> Text? {
+  match (taking.way(design), taking.mark_for(design, number)) {
+    (:as_read, _) => none
+    (_, some(mark)) => "Take {stock_size(design, mark)}."
+    (:larger, none) => "No mark is large enough."
+    (:smaller, none) => "No mark is small enough."
+  }
+}
+
+pub fn warning(design: Design, number: F64, likely_error: F64) -> Text? {
+  mark = try taking.close_call(design, number, likely_error)
+  "A ruler could fall on either side of {stock_size(design, mark)}."
 }
 
 // An input with the name of any mark that it's on, as in "d = 10 mm (M10)".
@@ -32,7 +61,8 @@ fn with_name(figure: Str, name: Text?) -> Text {
 // It's none if the ruler misses the answer's scale.
 pub fn example(design: Design, laid: Ruler) -> Text? {
   (first, second, found) = (laid.first, laid.second, try laid.answer)
-  "The dashed line joins {input(design, :first, first)} to {input(design, :second, second)}, and reads {answer(design, found)}."
+  reading = "The dashed line joins {input(design, :first, first)} to {input(design, :second, second)}, and reads {answer(design, found)}."
+  if advice(design, found) is some(sentence) { "{reading} {sentence}" } else { reading }
 }
 
 // An error in the answer, as in "±1.4%" or "±0.058 mm".
