@@ -1,5 +1,5 @@
 import json
-import test_tabs { BrowserTab, css, open_tab }
+import test_tabs { BrowserTab, css, open_blank_tab, open_tab }
 import ./reading_back { corners, open_with, strokes }
 import ./samples as sample
 import ./wall { Wall }
@@ -142,6 +142,52 @@ test "a wall is carried to another browser, which skips the rules that it has" {
   expect corners(away) == moved and strokes(away, "[data-scale=first] .ticks") == ticks
   away.click("Undo")
   expect titles(away) == samples and stored(away).rules == sample.rules and away.is_disabled("Undo")
+}
+
+test "a rule that differs only in its Take is hung, with its marks" {
+  set_time_limit(120s)
+  home = open_wall()
+  home.click("Open Shaft size for power")
+  home.type("Take", "Next smaller mark")
+  home.click("The wall")
+
+  away = open_tab("/", browser: "workshop")
+  away.click("The wall")
+  expect choose(away, saved_file(home)) == "Added 1 rule, and skipped 3 already on the wall."
+  away.click(css(".wall li:nth-child(5) .paper"))
+  expect away.value("Take") == "smaller" and away.count(css(".mat .mark-name")) == 13
+}
+
+// The shaft sample, as the version before marks saved it.
+const old_rules = [
+  `[{"id":2,"title":"Shaft size for power","note":"Solid steel at 40 MPa in shear. Go up to the `,
+  `next stock size, and never down.","formula":"d = 106.7 (P/n)^(1/3)","quantities":[`,
+  `{"symbol":"d","caption":"Shaft diameter","unit":"mm","low":"","high":"","useful_low":"",`,
+  `"useful_high":"","example":""},{"symbol":"P","caption":"Power","unit":"kW","low":"0.1",`,
+  `"high":"100","useful_low":"0.5","useful_high":"7.5","example":"4"},{"symbol":"n",`,
+  `"caption":"Speed","unit":"rpm","low":"30","high":"3000","useful_low":"500",`,
+  `"useful_high":"3000","example":"1400"}],"shape":"straight","bend":100,"frame":{`,
+  `"top_left":{"x":720,"y":530},"top_right":{"x":1420,"y":530},`,
+  `"bottom_left":{"x":260,"y":2090},"bottom_right":{"x":1640,"y":2090}}}]`,
+].join("")
+
+test "a wall and a file from before there were marks open with the sheet that they had" {
+  tab = open_blank_tab()
+  tab.store(:local, "wall", "\{\"rules\":{old_rules}}")
+  tab.visit("/")
+  tab.click("The wall")
+  file = `{"kind":"Rule of Thumb Nomograms wall","checksum":3368582852,"rules":` + old_rules + "}"
+  expect choose(tab, file) == "Added 0 rules, and skipped 1 already on the wall."
+  tab.click("Take down Shaft size for power")
+  expect choose(tab, file).starts_with("Added 1 rule")
+
+  expect tab.count(css("[data-marks]")) == 0
+  expect tab.texts(css(".example, .instruction, .reading-error")) == [
+    "The dashed line joins P = 4 kW to n = 1400 rpm, and reads d = 15.1 mm.",
+    "Lay a ruler through the two values that you know, and read the third.",
+    "Likely reading error in d: ±1% in the shaded range, and ±1.5% overall.",
+    "At the hardest spots, it’s ±1.4% in that range and ±2.3% overall.",
+  ]
 }
 
 const belts = Rule { id: 1, title: "Belts", formula: "L =" }

@@ -20,6 +20,7 @@ pub const rules: List<Rule> = [
         useful_low: "20",
         useful_high: "60",
         example: "25",
+        marks: "stainless = 15\nmild steel = 25\nbrass = 60\naluminium = 100",
       },
       Quantity {
         symbol: "D",
@@ -44,7 +45,13 @@ pub const rules: List<Rule> = [
       top_right: Corner { x: 1420, y: 530 },
     },
     quantities: [
-      Quantity { symbol: "d", caption: "Shaft diameter", unit: "mm" },
+      Quantity {
+        symbol: "d",
+        caption: "Shaft diameter",
+        unit: "mm",
+        marks: "6\n8\n10\n12\n16\n20\n25\n30\n40\n50\n60\n80\n100",
+        taking: :larger,
+      },
       Quantity {
         symbol: "P",
         caption: "Power",

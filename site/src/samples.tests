@@ -1,0 +1,70 @@
+import test_tabs { BrowserTab, css, open_tab }
+import ./reading_back { strokes }
+
+with test_tabs
+
+const stock_sizes: List<Text> =
+  "6 8 10 12 16 20 25 30 40 50 60 80 100".words().list().map(it => "{it}")
+
+fn open_shaft() -> BrowserTab {
+  tab = open_tab("/")
+  tab.click("The wall")
+  tab.click("Open Shaft size for power")
+  tab
+}
+
+// The answer, the mark to take and any warning.
+fn advice(tab: BrowserTab) -> List<Text> { tab.texts(css(".reading :is(strong, b, small)")) }
+
+fn example_ends_with(tab: BrowserTab, words: Str) -> Bool {
+  tab.texts(css(".example"))[0].ends_with(words)
+}
+
+test "the shaft sample shows its stock sizes, and says which to take" {
+  tab = open_shaft()
+  expect tab.texts(css("[data-marks=answer] .mark-name")) == stock_sizes
+  expect strokes(tab, ".marks").size == 13 and tab.count(css(".mark-notes p")) == 0
+  expect tab.has_text(css(".instruction"), "For d, take the next larger mark.")
+  expect advice(tab) == ["d = 15.1 mm", "Take 16 mm."]
+  expect example_ends_with(tab, "reads d = 15.1 mm. Take 16 mm.")
+
+  warning = "A ruler could fall on either side of 16 mm."
+  tab.type("P on the ruler", "4.7")
+  expect advice(tab) == ["d = 15.98 mm", "Take 16 mm.", warning]
+  tab.type("P on the ruler", "4.75")
+  expect advice(tab) == ["d = 16.03 mm", "Take 20 mm.", warning]
+  expect example_ends_with(tab, "reads d = 16.03 mm. Take 20 mm.")
+
+  tab.type("Take", "As read")
+  expect advice(tab) == ["d = 16 mm"] and example_ends_with(tab, "reads d = 16 mm.")
+  expect not tab.has_text(css(".instruction"), "take")
+}
+
+test "a size that's off the shaft's scale is never taken" {
+  tab = open_shaft()
+  tab.type("Marks of d", "{tab.value("Marks of d")}\n200")
+  expect strokes(tab, ".marks").size == 13
+  expect tab.texts(css(".mark-notes p"))
+    == ["Off the scale of 3.4 to 160, so not drawn or used: 200."]
+
+  tab.type("P on the ruler", "100")
+  tab.type("n on the ruler", "30")
+  expect advice(tab) == ["d = 159 mm", "No mark is large enough."]
+  expect example_ends_with(tab, "reads d = 159 mm. No mark is large enough.")
+}
+
+test "the spindle sample names its materials, and can take the next slower speed" {
+  tab = open_tab("/")
+  expect tab.texts(css(".mark-name")) == ["stainless", "mild steel", "brass", "aluminium"]
+  expect tab.texts(css(".example"))
+    == ["The dashed line joins V = 25 m/min (mild steel) to D = 16 mm, and reads N = 497 rpm."]
+
+  tab.type("Marks of N", "1400\n45\n710\n90\n360\n180")
+  tab.type("Take", "Next smaller mark")
+  expect advice(tab) == ["N = 497 rpm", "Take 360 rpm."]
+  tab.type("V on the ruler", "brass")
+  expect advice(tab) == ["N = 1190 rpm", "Take 710 rpm."]
+  tab.type("V on the ruler", "10")
+  tab.type("D on the ruler", "150")
+  expect advice(tab) == ["N = 21.2 rpm", "No mark is small enough."]
+}
