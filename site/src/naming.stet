@@ -51,9 +51,41 @@ pub data Names { printed: List<Name>, left_off: List<Notch> }
 // Where a name would go if it had only its own scale's names to keep clear of.
 data Wish { notch: Notch, offset: Offset }
 
+spec fn are_apart(names: [Name]) -> Bool {
+  every later in 0..names.size {
+    every earlier in 0..later { not names[earlier].bounds.overlaps(names[later].bounds) }
+  }
+}
+
+spec fn is_printed(notch: Notch, names: [Name]) -> Bool {
+  any name in names { identical(name.notch, notch) }
+}
+
+spec fn is_waiting(notch: Notch, wishes: [Wish]) -> Bool {
+  any wish in wishes { identical(wish.notch, notch) }
+}
+
 pub fn Names.new(design: Design, drawn: Drawing) -> Names {
+  // No name overlaps another, a number, a title, a scale or a pin, or leaves the chart's area.
+  claim are_apart(result.printed)
+  claim every name in result.printed {
+    drawing.free_space(design.chart.frame, drawn.scales).allows(name.bounds)
+      and every words in drawn.words { not words.bounds.overlaps(name.bounds) }
+  }
+
+  // Each mark's name is printed or is said to be left off.
+  claim every scale in drawn.scales {
+    every notch in marking.notches(design, scale) {
+      is_printed(notch, result.printed) or any other in result.left_off { identical(other, notch) }
+    }
+  }
+
   notches = drawn.scales.map(scale => marking.notches(design, scale))
   wishes = notches.flat_map(wishes_of)
+  prove every i in 0..drawn.scales.size {
+    every notch in notches[i] { is_waiting(notch, wishes) }
+  }
+
   if wishes.is_empty() { return Names { printed: [], left_off: [] } }
 
   var space = drawing.free_space(design.chart.frame, drawn.scales)
@@ -73,13 +105,24 @@ pub fn Names.new(design: Design, drawn: Drawing) -> Names {
   // leaders come last, since they cut others off.
   unplaced = room.put_all(wishes, [])
   crowded_out = room.put_all(unplaced, near)
-  left_off = room.put_all(crowded_out, far).map(wish => wish.notch)
+  prove every wish in wishes {
+    is_printed(wish.notch, room.names) or is_waiting(wish.notch, crowded_out)
+  }
+
+  roomless = room.put_all(crowded_out, far)
+  prove every wish in wishes {
+    is_printed(wish.notch, room.names) or is_waiting(wish.notch, roomless)
+  }
+
+  left_off = roomless.map(wish => wish.notch)
   Names { printed: room.names, left_off }
 }
 
 // Names that would crowd each other are spread along their scale, in order. They stand back from it
 // too, so that their leaders fan out.
 fn wishes_of(notches: List<Notch>) -> List<Wish> {
+  claim every notch in notches { is_waiting(notch, result) }
+
   // How far each name has to move if they're all pushed up the scale, or all down it.
   var up = List.filled(notches.size, 0.0), down = List.filled(notches.size, 0.0)
   for i in 1..notches.size {
@@ -139,12 +182,28 @@ pub fn Name.origin(self) -> Point {
 
 // What's on the chart so far. `words` are the boxes of its numbers and titles.
 type Room { space: Space, words: List<Bounds>, leaders: List<Stroke>, names: List<Name> }
+  claim are_apart(@names)
+  claim every name in @names {
+    @space.allows(name.bounds) and every bounds in @words { not bounds.overlaps(name.bounds) }
+  }
 
 // Tries each name where it wishes to be and then at the nearest of `others`. It returns those that
 // had no room.
 fn Room.put_all(edit self, wishes: [Wish], others: [Offset]) -> List<Wish> {
+  claim identical(@space, old @space) and @words == old @words
+  claim every name in old @names { is_printed(name.notch, @names) }
+  claim every wish in wishes {
+    is_printed(wish.notch, @names) or is_waiting(wish.notch, result)
+  }
+
   var waiting = List<Wish>()
-  for wish in wishes {
+  for done, wish in wishes {
+    invariant identical(@space, old @space) and @words == old @words
+    invariant every name in old @names { is_printed(name.notch, @names) }
+    invariant every seen in wishes[..done] {
+      is_printed(seen.notch, @names) or is_waiting(seen.notch, waiting)
+    }
+
     Offset { out, along } = wish.offset
     offsets = [wish.offset] + others.sorted_by(it => (it.out - out).hypot(it.along - along))
     if not @put(wish.notch, offsets) { waiting.push(wish) }
@@ -155,6 +214,10 @@ fn Room.put_all(edit self, wishes: [Wish], others: [Offset]) -> List<Wish> {
 
 // Puts a name at the first of these offsets that has room, and returns whether one had.
 fn Room.put(edit self, notch: Notch, offsets: [Offset]) -> Bool {
+  claim identical(@space, old @space) and @words == old @words
+  claim every name in old @names { is_printed(name.notch, @names) }
+  claim if result { is_printed(notch, @names) }
+
   size = size_of(notch)
   for offset in offsets {
     name = Name(notch, size, offset)

@@ -18,11 +18,14 @@ fn is_on(mark: StockMark, answer: F64) -> Bool {
 
 spec fn counts_as(answer: F64, size: F64) -> Bool { (answer - size).abs() <= 1e-9 * size.abs() }
 
-spec fn will_do(size: F64, answer: F64, choice: Take) -> Bool {
-  match choice {
-    :as_read => false
-    :larger => size >= answer or counts_as(answer, size)
-    :smaller => size <= answer or counts_as(answer, size)
+spec fn is_on_right_side(size: F64, answer: F64, choice: Take) -> Bool {
+  (choice == :larger and size >= answer) or (choice == :smaller and size <= answer)
+}
+
+// Whether no other mark lies between a size and the answer, or on the answer.
+spec fn is_next_to(size: F64, answer: F64, marks: [StockMark]) -> Bool {
+  every mark in marks {
+    not (answer <= mark.value < size or size < mark.value <= answer)
   }
 }
 
@@ -32,16 +35,21 @@ pub fn mark_for(design: Design, answer: F64) -> StockMark? {
 
   spec drawn = design.marks(:answer)
   spec choice = design.quantity(:answer).taking
-  claim (result is none) == every mark in drawn { not will_do(mark.value, answer, choice) }
-  claim if result is some(taken) and any mark in drawn { counts_as(answer, mark.value) } {
-    counts_as(answer, taken.value)
+  claim if choice == :as_read { result is none }
+  claim if any mark in drawn { is_on_right_side(mark.value, answer, choice) } { result is not none }
+  claim every mark in drawn {
+    if choice != :as_read
+        and counts_as(answer, mark.value)
+        and is_next_to(mark.value, answer, drawn) {
+      result is some(taken) and counts_as(answer, taken.value)
+    }
   }
 
   // Nobody is sent to a size that's on the wrong side of the answer, or past a nearer one.
   claim if result is some(taken) {
-    drawn.has(taken) and will_do(taken.value, answer, choice) and every mark in drawn {
-      not (answer <= mark.value < taken.value or taken.value < mark.value <= answer)
-    }
+    drawn.has(taken)
+      and (is_on_right_side(taken.value, answer, choice) or counts_as(answer, taken.value))
+      and is_next_to(taken.value, answer, drawn)
   }
 
   (below, above) = stock.either_side(design.marks(:answer), answer)
@@ -77,12 +85,15 @@ pub fn shown(design: Design, answer: F64) -> F64 {
   if mark_for(design, answer) is some(mark) and is_on(mark, answer) { return mark.value }
 
   // Eleven figures tell apart any two numbers that are a billionth apart.
-  sizes = design.marks(:answer).map(mark => mark.value)
+  marks = design.marks(:answer)
   for figures in 3..=11 {
     rounded = ruler.rounded(answer, span, figures)
-    if sizes.all(size => if answer < size { rounded < size } else { rounded > size }) {
-      return rounded
-    }
+    is_clear = marks.all(mark => {
+      (rounded < mark.value) == (answer < mark.value)
+        and (rounded > mark.value) == (answer > mark.value)
+    })
+
+    if is_clear { return rounded }
   }
 
   answer
