@@ -49,7 +49,7 @@ Stock sizes and materials go in a quantity's *Marks*, one to a line and in any o
 
 - A quantity has at most 40 marks. A name has at most 24 characters, and can't be just a number. No
   two marks of a quantity share a name or a value. A bad line makes the rule unfinished.
-- A mark is a heavy stroke with a dot, across the scale from the ticks. Its name is beside it, or
+- A mark is a stroke with a wedge that points at its value, across the scale from the ticks. Its name is beside it, or
   joined to it by a line. Marks change no tick, number, title or stated error.
 - A mark that's off its scale, or has no place on it, isn't drawn or used, and a name that has no room
   is left off. The board lists both under the field.

@@ -83,7 +83,7 @@ main [role=tabpanel] { margin: 0; padding: 0 }
 .naming, .ends { display: grid; align-items: center; gap: 0.4rem }
 .naming { grid-template-columns: minmax(3.1rem, auto) 1fr 5rem }
 .ends { grid-template-columns: 3.1rem 1fr auto 1fr }
-.listing { display: grid; grid-template-columns: 3.1rem 1fr; align-items: baseline; gap: 0 0.4rem; font-weight: normal }
+.listing { display: grid; grid-template-columns: 3.1rem 1fr; align-items: baseline; gap: 0 0.4rem }
 .listing textarea { field-sizing: content; min-height: 0; max-height: 6.6rem; padding-block: 0.35rem }
 .mark-notes { grid-column: 1 / -1; overflow-wrap: anywhere }
 .mark-notes .hint, .close-call { padding: 0.25rem 0.5rem; background: #fbe9a6; color: #3b3010 }

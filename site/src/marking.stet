@@ -6,9 +6,9 @@ import ./expression { Role }
 import ./geometry { Point }
 import ./stock { StockMark }
 
-// It's longer than any tick, and ends in a dot.
+// It's longer than any tick, and widens into a wedge that points at the scale.
 const stroke_length = 40.0
-pub const dot_size = 14.0
+pub const wedge_width = 16.0
 
 // `away` is the way that its stroke points from `point`, and `heading` the way that the values
 // rise there. Each has a length of 1.
@@ -17,6 +17,11 @@ pub data Notch { role: Role, mark: StockMark, point: Point, away: Point, heading
 pub fn Notch.tip(self) -> Point { @point.plus(@away.times(stroke_length)) }
 
 pub fn Notch.stroke(self) -> Stroke { Stroke { from: @point, to: @tip() } }
+
+pub fn Notch.wedge(self) -> List<Point> {
+  half = @heading.times(wedge_width / 2.0)
+  [@point, @tip().plus(half), @tip().minus(half)]
+}
 
 // One for each mark that's used, from the lowest value to the highest.
 pub fn notches(design: Design, scale: Scale) -> List<Notch> {

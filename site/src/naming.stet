@@ -89,7 +89,7 @@ pub fn Names.new(design: Design, drawn: Drawing) -> Names {
   if wishes.is_empty() { return Names { printed: [], left_off: [] } }
 
   var space = drawing.free_space(design.chart.frame, drawn.scales)
-  space.ink.append(wishes.map(wish => box_round(wish.notch.stroke(), marking.dot_size / 2.0)))
+  space.ink.append(wishes.map(wish => box_round(wish.notch.stroke(), marking.wedge_width / 2.0)))
   for scale in drawn.scales {
     space.ink.append(marking.pieces_of(design, scale).flat_map(cover))
   }

@@ -140,7 +140,7 @@ test "a 41st mark makes the rule unfinished" {
 
 // The names, the strokes, and the line to the first name.
 fn marks_in(tab: BrowserTab, place: Str) -> List<Text> {
-  paths = [".marks", "circle + .mark-leader"].map(
+  paths = [".marks", ".wedges + .mark-leader"].map(
     part => tab.attribute(css("{place} {part}"), "d") else panic("there's no {part}")
   )
   tab.texts(css("{place} .mark-name")) + paths

@@ -147,12 +147,12 @@ view QuantityFields(role: Role, quantity: Quantity, left_off: [Notch]) {
       </div>
     </div>
     if role == :answer {
-      <label class="listing">
+      <div class="listing">
         <span>"Take"</span>
-        <select value={quantity.taking} on.change={take_by(symbol, value)}>
+        <select aria-label="Take" value={quantity.taking} on.change={take_by(symbol, value)}>
           for choice in Take.all { <option value={choice.name}>{choice.label}</option> }
         </select>
-      </label>
+      </div>
     }
   </div>
 }

@@ -77,7 +77,7 @@ pub view Sheet(design: Design, reader: Reader) {
   </svg>
 }
 
-// A stroke's weight and its dot tell it from a tick without color.
+// A stroke's wedge tells it from a tick without color.
 view Marks(role: Role, notches: [Notch], names: [Name]) {
   if notches.is_empty() { return }
 
@@ -86,15 +86,9 @@ view Marks(role: Role, notches: [Notch], names: [Name]) {
       class="marks"
       d={ink.path_of(notches.map(notch => notch.stroke()))}
       stroke={ink.of_scale(role)}
-      stroke-width="4.5"
+      stroke-width="3.5"
     />
-    for i, notch in notches key i {
-      <circle
-        cx={notch.tip().x.round_to(1)}
-        cy={notch.tip().y.round_to(1)}
-        r={marking.dot_size / 2.0}
-      />
-    }
+    <path class="wedges" d={notches.map(notch => ink.path_through(notch.wedge())).join("")}/>
     for i, name in names.filter(name => name.notch.role == role) key i { <MarkName name={name}/> }
   </g>
 }

@@ -88,14 +88,14 @@ test "a curved scale that has only its two ends is still drawn as a curve" {
   expect_values_on_lines(:mix, :slanted, [Drag { handle: :bottom_left, x: 35, y: 0 }])
 }
 
-test "a mark is a stroke at its value, across the scale from the ticks, and heavier than one" {
+test "a mark is a stroke at its value, across the scale from the ticks, with a wedge" {
   tab = open_sum()
   tab.type("Marks of a", "7\nlow = 2")
   marks = strokes(tab, "[data-marks=first] .marks")
   expect marks.map(mark => mark[0]) == ["2", "7"].map(label => tick_at(tab, "first", label))
   expect marks.all(mark => mark[1] == mark[0].plus(Point { x: 40.0, y: 0.0 }))
-  expect tab.count(css(".mat [data-marks=first] circle")) == 2
-  expect tab.attribute(css(".mat [data-marks=first] .marks"), "stroke-width") == "4.5"
+  expect strokes(tab, "[data-marks=first] .wedges")
+    == marks.map(mark => mark[..1] + [-8.0, 8.0].map(y => mark[1].plus(Point { x: 0.0, y })))
 }
 
 // How far the middle one of three points is from the line through the other two.
