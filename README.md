@@ -65,10 +65,10 @@ Stock sizes and materials go in a quantity's *Marks*, one to a line and in any o
 
 ## The rules that it keeps
 
-The proofs follow the rounding of floats. They cover `Chart.point`, `Drawing.new` and
-`wording.reading_error`, which the sheet calls, whenever those return. No claim says what a view
-draws, so the step from there to the screen, the printout and the SVG is only tested, by reading them
-back.
+The proofs follow the rounding of floats. They cover `Chart.point`, `Drawing.new`, `marking.notches`,
+`Names.new`, `taking` and `wording.reading_error`, which the sheet calls, whenever those return. No
+claim says what a view draws, so the step from there to the screen, the printout and the SVG is only
+tested, by reading them back.
 
 **Values that satisfy the formula stay on one straight line, however the chart is dragged.** *In line*
 means within 0.01 mm of a line, across and down, for any corners that can be reached.
@@ -137,14 +137,34 @@ slip passes through infinity, is "too large to state", and still counts toward b
   the scale is even, and any other agrees with the worse way to a hundred-thousandth. The figure is
   then rounded to the nearest two digits.
 
+**Marks whose values satisfy the formula are in line, and no name overlaps other text.**
+- Proved: each listed mark that's on its scale and has a place gets a stroke, and no other does. The
+  stroke starts at its value's place, so what's said above of values in line goes for marks too.
+- Proved: a name's box overlaps no other name's, no number's or title's, and no box that stands for a
+  tick or a pin, and is in the chart's area. Each mark's name is printed or is among those left off.
+- Proved: a field that's accepted gives at most 40 marks, no two with one name or value, and no name
+  that's too long or is just a number.
+- Only tested: that lines are read as they were meant, the messages, which way a stroke points, that
+  names find room where there's some, that real text fits its box, that a name is clear of the scales'
+  lines and of strokes and leaders, that marks change nothing else, and where the ruler stops.
+
+**The mark to take is never on the wrong side of the answer, and no drawn mark lies between them.**
+- Proved, for any answer: the mark is a drawn one, is on the chosen side or within a billionth, and has
+  no other between it and the answer. There's one whenever a mark is on the chosen side. If the next
+  mark on either side is within a billionth, so is the one that's taken.
+- Proved: the answer is then rounded to a number that's on the same side of every mark, or is the
+  taken mark's value if it counts as equal. That holds because each rounding is checked as it's tried.
+- Only tested: that the ruler passes on the formula's answer, that no more figures are written than it
+  takes, the sentences, and the warning.
+
 **A rule that's saved to a file and opened again is the same rule, and opening a file never changes or
 loses a rule that's on the wall.**
 - Proved: any list of rules that's written as a file's text is read back as the same list.
 - Proved of `Wall.hang_missing`: the rules that were there, their order, and Read and Paper stay as
   they are. After them come, in order and with new ids, just those of the file that aren't the same in
   every way as one that was already hanging.
-- Only tested: the buttons, the counts and Undo, and that a file is refused whole if it isn't a wall,
-  is damaged, or has corners that no drag could reach.
+- Only tested: the buttons, the counts and Undo, that older files open, and that a file is refused
+  whole if it isn't a wall, is damaged, or has corners that no drag could reach.
 
 **If the browser's saved wall can't be read, the page says so,** and that the samples stand in for it,
 until that notice is dismissed. This is only tested.
@@ -189,7 +209,8 @@ until that notice is dismissed. This is only tested.
   mark to take when the ruler misses the answer's scale.
 - The warning goes by the error before it's rounded, and isn't printed.
 - The answer's ring turns the ruler by the second input, so it stops at that input's marks too.
-- The line to a name may cross a scale, but no text or other such line.
+- Crowded names are spread along their scale, and one that doesn't fit there looks for room within
+  about 5 cm of its stroke. Its line may cross a scale, but no text or other such line.
 - An unfinished rule is saved as it's typed, and is never printed.
 - A wall's file is JSON with a checksum of its rules, so one whose rules were edited by hand counts as
   damaged. Its spacing doesn't matter, and nor does a missing field that held only its default.
@@ -205,6 +226,9 @@ until that notice is dismissed. This is only tested.
 - A formula needn't be plain powers, so a narrow kink can be missed. That of
   `w = a + b + 1/(1 + (200 (a - 1.5))^8 + (200 (b - 1.5))^8)` from 0 to 11 reads 3 in place of 4.
 - Negative numbers have no cube root, so `w^3 = a - b` can only be drawn from zero up.
+- Numbers never move for a mark, so where two scales run close, a stroke can lie under the other's
+  numbers. The example's line can run behind a name, as it can behind a number.
+- The example is one line, so it's set smaller when it has long names.
 - A crash of the browser can lose the last minute's changes.
 
 ## The code
@@ -218,7 +242,10 @@ In site/src, the rules have no vars or views. A rule goes through them in this o
 | nomogram | Lay the scales out in a unit square |
 | frame, straightness | Map that square onto the sheet, and prove that lines stay straight |
 | ticks, chart, labels, stretches, drawing | Choose the ticks and labels |
+| stock, marking, naming, taking | Read the marks, lay out their strokes and names, and say which to take |
 | accuracy, fit, ruler, wording | Estimate the error, lower it, and word the sheet's notes |
+
+A `Mark` in the code is a tick, and the page's marks are `StockMark`s.
 
 site/src/proofs has the lemmas of `nomogram` and `drawing`. `workshop` has the state, `sheet` draws what's
 printed, `wall_file` writes and reads the wall's copy, and `app` has the page.

@@ -66,7 +66,7 @@ spec fn is_waiting(notch: Notch, wishes: [Wish]) -> Bool {
 }
 
 pub fn Names.new(design: Design, drawn: Drawing) -> Names {
-  // No name overlaps another, a number, a title, a scale or a pin, or leaves the chart's area.
+  // No name overlaps another, a number, a title, a tick or a pin, or leaves the chart's area.
   claim are_apart(result.printed)
   claim every name in result.printed {
     drawing.free_space(design.chart.frame, drawn.scales).allows(name.bounds)
