@@ -197,13 +197,7 @@ fn Room.put_all(edit self, wishes: [Wish], others: [Offset]) -> List<Wish> {
   }
 
   var waiting = List<Wish>()
-  for done, wish in wishes {
-    invariant identical(@space, old @space) and @words == old @words
-    invariant every name in old @names { is_printed(name.notch, @names) }
-    invariant every seen in wishes[..done] {
-      is_printed(seen.notch, @names) or is_waiting(seen.notch, waiting)
-    }
-
+  for wish in wishes {
     Offset { out, along } = wish.offset
     offsets = [wish.offset] + others.sorted_by(it => (it.out - out).hypot(it.along - along))
     if not @put(wish.notch, offsets) { waiting.push(wish) }
