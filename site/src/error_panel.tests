@@ -46,7 +46,7 @@ test "a hurried reader doubles the error, and larger paper shrinks it" {
   expect tab.texts(css(".typical")) == ["±2.7%"]
   tab.type("Paper", "A3 or Tabloid")
   expect tab.texts(css(".typical")) == ["±1.9%"]
-  expect tab.has_text(css(".assumption"), "within 0.7 mm of each mark, on A3 or Tabloid")
+  expect tab.has_text(css(".assumption"), "within 0.7 mm of each value, on A3 or Tabloid")
 }
 
 test "the map is lightest where the ruler is level, and blank where there's no answer" {

@@ -132,7 +132,7 @@ view QuantityFields(role: Role, quantity: Quantity, left_off: [Notch]) {
       <textarea
         aria-label="Marks of {symbol}"
         rows="2"
-        placeholder="One to a line, as in 16 or M8 = 8"
+        placeholder="One to a line, as in 16 or M8\u{a0}=\u{a0}8"
         spellcheck="false"
         autocapitalize="off"
         value={quantity.marks}

@@ -64,3 +64,8 @@ test "a quantity that has left the formula keeps its marks, and a bad one does n
   tab.type("Formula", "N = V D")
   expect tab.is_disabled("Print") and tab.value("Marks of D") == "M8"
 }
+
+test "the hint's example has only spaces at which a line can't break" {
+  expect open_tab("/").attribute("Marks of D", "placeholder")
+    == "One to a line, as in 16 or M8\u{a0}=\u{a0}8"
+}

@@ -116,7 +116,7 @@ pub fn reading_error(design: Design, reader: Reader) -> (Text, Text) {
 }
 
 pub fn assumption(reader: Reader) -> Text {
-  "That’s for a ruler within {reader.aim.slip} mm of each mark, on {reader.paper.label} at full size, when this bar is 50 mm long."
+  "That’s for a ruler within {reader.aim.slip} mm of each value, on {reader.paper.label} at full size, when this bar is 50 mm long."
 }
 
 // What the board says of the marks that a scale doesn't show, and of the names that it doesn't.
