@@ -74,17 +74,18 @@ main [role=tabpanel] { margin: 0; padding: 0 }
   background: var(--panel);
 }
 
-.panel input:not([type=range]), .panel textarea, .panel select { min-width: 0; background-color: var(--paper) }
+.panel input:not([type=range], [type=checkbox]), .panel textarea, .panel select { min-width: 0; background-color: var(--paper) }
 .panel ::placeholder { font-style: italic; color: #857e6f }
 .formula-field { height: 2.8rem; padding-inline: 0.7rem; font: 1.35rem var(--serif) }
 
 .quantity { display: grid; gap: 0.35rem; padding-left: 0.7rem; border-left: 3px solid var(--ink) }
-.quantity input { width: 100% }
+.quantity input:not([type=checkbox]) { width: 100% }
 .naming, .ends { display: grid; align-items: center; gap: 0.4rem }
 .naming { grid-template-columns: minmax(3.1rem, auto) 1fr 5rem }
 .ends { grid-template-columns: 3.1rem 1fr auto 1fr }
 .listing { display: grid; grid-template-columns: 3.1rem 1fr; align-items: baseline; gap: 0 0.4rem }
 .listing textarea { field-sizing: content; min-height: 0; max-height: 6.6rem; padding-block: 0.35rem }
+.marks-only { grid-column: 2; justify-self: start; margin-top: 0.3rem; font-size: 0.9rem; font-weight: normal }
 .mark-notes { grid-column: 1 / -1; overflow-wrap: anywhere }
 .mark-notes .hint, .close-call { padding: 0.25rem 0.5rem; background: #fbe9a6; color: #3b3010 }
 :is(.ends, .listing) > span { font-size: 0.9rem; color: var(--muted-foreground) }

@@ -1,6 +1,6 @@
 import json
 import test_tabs { BrowserTab, css, open_blank_tab, open_tab }
-import ./reading_back { corners, open_with, strokes }
+import ./reading_back { corners, marks_only, open_with, strokes }
 import ./samples as sample
 import ./wall { Wall }
 
@@ -158,6 +158,19 @@ test "a rule that differs only in its Take is hung, with its marks" {
   expect away.value("Take") == "smaller" and away.count(css(".mat .mark-name")) == 13
 }
 
+test "so is one that differs only in its Marks only, which stays on" {
+  set_time_limit(120s)
+  home = open_tab("/")
+  home.click("Marks only for V")
+  home.click("The wall")
+
+  away = open_tab("/", browser: "workshop")
+  away.click("The wall")
+  expect choose(away, saved_file(home)) == "Added 1 rule, and skipped 3 already on the wall."
+  away.click(css(".wall li:nth-child(5) .paper"))
+  expect marks_only(away) == ["V"]
+}
+
 // The shaft sample, as the version before marks saved it.
 const old_rules = [
   `[{"id":2,"title":"Shaft size for power","note":"Solid steel at 40 MPa in shear. Go up to the `,
@@ -188,6 +201,33 @@ test "a wall and a file from before there were marks open with the sheet that th
     "Likely reading error in d: ±1% in the shaded range, and ±1.5% overall.",
     "At the hardest spots, it’s ±1.4% in that range and ±2.3% overall.",
   ]
+
+  tab.click("Open Shaft size for power")
+  expect marks_only(tab).is_empty()
+}
+
+// A rule with marks, as the version before Marks only saved it.
+const marked_rules = [
+  `[{"id":3,"title":"","note":"","formula":"T = 0.2 F d","quantities":[{"symbol":"T","caption":"",`,
+  `"unit":"","low":"","high":"","useful_low":"","useful_high":"","example":"","marks":"120",`,
+  `"taking":"larger"},{"symbol":"d","caption":"","unit":"","low":"4","high":"36","useful_low":"",`,
+  `"useful_high":"","example":"","marks":"M8 = 8\nM10 = 10","taking":"as_read"},{"symbol":"F",`,
+  `"caption":"","unit":"","low":"2","high":"300","useful_low":"","useful_high":"","example":"",`,
+  `"marks":"","taking":"as_read"}],"shape":"straight","bend":100,"frame":{`,
+  `"top_left":{"x":260,"y":530},"top_right":{"x":1640,"y":530},`,
+  `"bottom_left":{"x":260,"y":2090},"bottom_right":{"x":1640,"y":2090}}}]`,
+].join("")
+
+test "a wall and a file from before Marks only open with their marks, and with it off" {
+  tab = open_blank_tab()
+  tab.store(:local, "wall", "\{\"rules\":{marked_rules}}")
+  tab.visit("/")
+  expect marks_only(tab).is_empty() and tab.texts(css(".mark-name")) == ["120", "M8", "M10"]
+
+  tab.click("The wall")
+  file =
+    `{"kind":"Rule of Thumb Nomograms wall","checksum":3666965937,"rules":` + marked_rules + "}"
+  expect choose(tab, file) == "Added 0 rules, and skipped 1 already on the wall."
 }
 
 const belts = Rule { id: 1, title: "Belts", formula: "L =" }

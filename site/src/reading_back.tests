@@ -61,6 +61,11 @@ pub fn gap_to(line: [Point], point: Point) -> F64 {
   least
 }
 
+// The symbols whose Marks only is checked.
+pub fn marks_only(tab: BrowserTab) -> List<Text> {
+  tab.texts(css(".quantity var")).filter(symbol => tab.is_checked("Marks only for {symbol}"))
+}
+
 // From the top left, to the top right, the bottom left and the bottom right.
 pub fn corners(tab: BrowserTab) -> List<(F64, F64)> {
   strokes(tab, ".stems").map(stem => (stem[0].x, stem[0].y))

@@ -19,6 +19,8 @@ pub data Quantity is Json {
   marks: Text = "",
   // This only counts while the quantity is the answer.
   taking: Take = :as_read,
+  // This only counts while a mark is drawn on its scale.
+  marks_only: Bool = false,
 }
 
 pub data Rule is Json {

@@ -138,6 +138,15 @@ view QuantityFields(role: Role, quantity: Quantity, left_off: [Notch]) {
         value={quantity.marks}
         on.input={adjust_quantity(role, it => it.marks = value)}
       ></textarea>
+      <label class="marks-only">
+        <input
+          type="checkbox"
+          aria-label="Marks only for {symbol}"
+          checked={quantity.marks_only}
+          on.change={set_marks_only(symbol, role, checked)}
+        />
+        "Marks only"
+      </label>
       <div class="mark-notes" role="status">
         if workshop.design is some(design) {
           for sentence in wording.missing_marks(design, role, left_off) {
@@ -160,6 +169,10 @@ view QuantityFields(role: Role, quantity: Quantity, left_off: [Notch]) {
 // A choice is a step of its own for Undo, even straight after typing.
 fn take_by(symbol: Str, choice: Take) {
   workshop.change(rule => rule.change_quantity(symbol, :answer, it => it.taking = choice))
+}
+
+fn set_marks_only(symbol: Str, role: Role, is_on: Bool) {
+  workshop.change(rule => rule.change_quantity(symbol, role, it => it.marks_only = is_on))
 }
 
 // An empty field shows the value that's used in its place.

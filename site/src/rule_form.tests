@@ -1,4 +1,5 @@
 import test_tabs { css, open_tab, wait }
+import ./reading_back { marks_only }
 
 with test_tabs
 
@@ -54,6 +55,31 @@ test "so is Take, which is a step of its own" {
   tab.click("Copy Spindle speed")
   tab.click("Open Spindle speed (copy)")
   expect tab.value("Take") == "smaller"
+}
+
+test "so is each quantity's Marks only" {
+  set_time_limit(120s)
+  tab = open_tab("/")
+  tab.type("Marks of D", "8")
+  tab.click("Marks only for D")
+  tab.click("Marks only for N")
+  expect marks_only(tab) == ["N", "D"]
+  tab.click("Undo")
+  expect marks_only(tab) == ["D"]
+  tab.click("Undo")
+  expect marks_only(tab).is_empty() and tab.value("Marks of D") == "8"
+  tab.click("Redo")
+  tab.reload()
+  tab.click("The wall")
+  tab.click("Copy Spindle speed")
+  tab.click("Open Spindle speed (copy)")
+  expect marks_only(tab) == ["D"]
+
+  // It stays with its quantity, as the marks do.
+  tab.type("Formula", "D = V/x")
+  expect marks_only(tab) == ["D"]
+  tab.click("Marks only for D")
+  expect marks_only(tab).is_empty()
 }
 
 test "a quantity that has left the formula keeps its marks, and a bad one does no harm" {

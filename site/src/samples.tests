@@ -1,5 +1,5 @@
 import test_tabs { BrowserTab, css, open_tab }
-import ./reading_back { strokes }
+import ./reading_back { marks_only, strokes }
 
 with test_tabs
 
@@ -74,4 +74,11 @@ test "each sample's footnote speaks of values, and not of marks" {
   tab.click("The wall")
   footnote = "That’s for a ruler within 0.35 mm of each value, on A4 or Letter at full size, when this bar is 50 mm long."
   expect tab.texts(css(".wall .assumption")) == [footnote, footnote, footnote, footnote]
+}
+
+test "no sample has Marks only on" {
+  tab = open_tab("/")
+  tab.click("The wall")
+  tab.click("Open {rules[each(0..4)].title}")
+  expect tab.count(css(".marks-only input")) == 3 and marks_only(tab).is_empty()
 }

@@ -17,7 +17,12 @@ Contents is Json { is_saved = true }
 // It's of the rules as they're encoded, so it doesn't depend on the file's spaces and line ends. A
 // field that the first files lacked is left out while it has its default, so they still add up.
 fn checksum_of(rules: List<Rule>) -> u32 {
-  crc.crc32(0, json.encode(rules).replace(`,"marks":""`, "").replace(`,"taking":"as_read"`, ""))
+  var text = json.encode(rules)
+  for field in [`,"marks":""`, `,"taking":"as_read"`, `,"marks_only":false`] {
+    text = text.replace(field, "")
+  }
+
+  crc.crc32(0, text)
 }
 
 pub fn write(rules: List<Rule>) -> Text {

@@ -49,10 +49,10 @@ const first_file = [
 
 test "a file from the first version opens" { expect read(first_file) == [bolt] }
 
-test "marks and Take count toward the checksum" {
+test "marks, Take and Marks only count toward the checksum" {
   marked = Rule {
     ..bolt,
-    quantities: [Quantity { symbol: "T", marks: "M8 = 8\n10", taking: :larger }],
+    quantities: [Quantity { symbol: "T", marks: "M8 = 8\n10", taking: :larger, marks_only: true }],
   }
 
   file = write([marked])
@@ -60,6 +60,8 @@ test "marks and Take count toward the checksum" {
   expect read(file.replace("M8", "M9")) is none and read(file.replace("larger", "smaller")) is none
   expect read(file.replace(`,"marks":"M8 = 8\n10"`, "")) is none
   expect read(file.replace(`,"taking":"larger"`, "")) is none
+  expect read(file.replace("true", "false")) is none
+  expect read(file.replace(`,"marks_only":true`, "")) is none
 }
 
 test "a file opens however an editor has spaced it" {
@@ -98,7 +100,11 @@ test "a file that has lost a line never gives other rules" {
 // A file with this text in place of another, and a checksum that's right for it.
 fn edited(from: Str, to: Str) -> Text {
   encoded = json.encode([samples.rules[0], bolt])
-  rules = encoded.replace(`,"marks":""`, "").replace(`,"taking":"as_read"`, "").replace(from, to)
+  rules = encoded
+    .replace(`,"marks":""`, "")
+    .replace(`,"taking":"as_read"`, "")
+    .replace(`,"marks_only":false`, "")
+    .replace(from, to)
   "\{\"kind\":\"{kind}\",\"checksum\":{crc.crc32(0, rules)},\"rules\":{rules}}"
 }
 
