@@ -68,9 +68,8 @@ is drawn on its scale, and the box stays as it was set.
 
 - The scale keeps its title, its shading and the numbers at its two ends. It has no other tick or
   number, so the 25 mm rule doesn't apply to it.
-- Its strokes and names move across to the side where its ticks were, and its ends' numbers to the side
-  that they left. The other scales keep their ticks, and their numbers and names may use the room
-  that's freed.
+- Its strokes and names move across to the side where its ticks were. The other scales keep their
+  ticks, and their numbers and names may use the room that's freed.
 - A ring that sets the quantity stops only at its marks, and its field still takes any value.
 - It moves no value's place, and changes no answer, mark to take or stated error.
 - It's part of the rule, and is off in the samples and in older walls and files.
@@ -221,8 +220,8 @@ until that notice is dismissed. This is only tested.
   mark to take when the ruler misses the answer's scale.
 - The warning goes by the error before it's rounded, and isn't printed.
 - The answer's ring turns the ruler by the second input, so it stops at that input's marks too.
-- With Marks only, the ends stay numbered, as the brief asks of every scale. They change sides so that
-  a mark is still across the scale from the ticks, and an end's number isn't taken for a mark's name.
+- With Marks only, the ends stay numbered, as the brief asks of every scale. Each number goes just past
+  its end of the line, since beside it, it would crowd out a mark's name or be taken for one.
 - No ring sets the answer, so its Marks only changes no ring's stops.
 - Crowded names are spread along their scale, and one that doesn't fit there looks for room within
   about 5 cm of its stroke. Its line may cross a scale, but no text or other such line.

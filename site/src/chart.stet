@@ -15,11 +15,38 @@ const most_halvings = 10
 pub data Chart { nomogram: Nomogram, frame: Frame }
 
 // A tick on the sheet. `outward` is the way that it points, with a length of 1, and `along` is the
-// distance to it from the start of its scale, going from tick to tick.
-pub data Mark { tick: Tick, value: F64, point: Point, outward: Point, along: F64 }
+// distance to it from the start of its scale, going from tick to tick. If its number goes past the
+// end of the scale, and not beside it, `beyond` is the way there.
+pub data Mark {
+  tick: Tick,
+  value: F64,
+  point: Point,
+  outward: Point,
+  along: F64,
+  beyond: Point? = none,
+}
 
-// The marks run from the lowest value to the highest.
-pub data Scale { key role: Role, marks: List<Mark> } where marks.size >= 2
+// The marks run from the lowest value to the highest. So do the `hidden` ones, which are those that
+// a scale would have between its ends if it were graduated.
+pub data Scale { key role: Role, marks: List<Mark>, hidden: List<Mark> = [] } where marks.size >= 2
+
+// All of its ticks, printed or not. They show where its line runs.
+pub fn Scale.course(self) -> List<Mark> { @marks[..1] + @hidden + @marks[1..] }
+
+// The scale with just its ends. Their numbers leave the side of the ticks to the stock marks.
+pub fn Scale.ungraduated(self) -> Scale {
+  last = @marks.size - 1
+  (low, high) = (@marks[0], @marks[last])
+  along = low.along + low.point.distance_to(high.point)
+  Scale {
+    role: @role,
+    marks: [
+      Mark { ..low, beyond: @marks[1].point.direction_to(low.point) },
+      Mark { ..high, along, beyond: @marks[last - 1].point.direction_to(high.point) },
+    ],
+    hidden: @marks[1..last],
+  }
+}
 
 // Everything that stands for a value is drawn by this: ticks, labels and the ruler.
 pub fn Chart.point(self, role: Role, value: F64) -> Point? {
@@ -150,7 +177,7 @@ fn faces_left(nomogram: Nomogram, role: Role) -> Bool {
 
 // The line through one part of a scale. It joins the ticks, and follows any bend between them.
 pub fn Chart.line(self, scale: Scale, part: Span) -> List<Point> {
-  inside = scale.marks.map(mark => mark.value).filter(value => part.low < value < part.high)
+  inside = scale.course().map(mark => mark.value).filter(value => part.low < value < part.high)
   places = ([part.low] + inside + [part.high]).filter_map(value => @place_of(scale.role, value))
   var points = List<Point>()
   for i, place in places {

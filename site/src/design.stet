@@ -59,8 +59,14 @@ pub fn Design.marks(self, role: Role) -> List<StockMark> {
 
 pub fn Design.has_marks(self) -> Bool { @listed.any(marks => not marks.is_empty()) }
 
+// Whether a scale's marks stand in for its ticks.
+pub fn Design.shows_only_marks(self, role: Role) -> Bool {
+  @quantity(role).marks_only and not @marks(role).is_empty()
+}
+
 pub fn Design.drawing(self) -> Drawing {
-  Drawing(@chart, @quantities.map(quantity => quantity.title()))
+  ungraduated = Role.all.filter(role => @shows_only_marks(role))
+  Drawing(@chart, @quantities.map(quantity => quantity.title()), ungraduated)
 }
 
 pub fn Design.equation(self) -> read Equation { @chart.nomogram.equation }

@@ -14,6 +14,9 @@ pub const figure_size = 34.0
 pub const title_size = 38.0
 pub const long_tick = 30.0
 
+// A number that's this far past the end of its scale is clear of a wedge there.
+const past_end = 12.0
+
 // A line of text takes this much height for each unit of its size.
 pub const leading = 1.18
 
@@ -98,7 +101,7 @@ spec fn is_numbered(scale: Scale, mark: Mark, printed: [Words]) -> Bool {
 }
 
 // `titles` has the lines that name each scale.
-pub fn Drawing.new(chart: Chart, titles: [List<Text>]) -> Drawing {
+pub fn Drawing.new(chart: Chart, titles: [List<Text>], ungraduated: [Role] = []) -> Drawing {
   claim result.scales.map(scale => scale.role) == [Role.answer, Role.first, Role.second]
   claim every scale in result.scales {
     chart.has_true_marks(scale)
@@ -145,7 +148,11 @@ pub fn Drawing.new(chart: Chart, titles: [List<Text>]) -> Drawing {
     }
   }
 
-  scales = Role.all.map(role => chart.scale(role))
+  scales = Role.all.map(role => {
+    scale = chart.scale(role)
+    if ungraduated.has(role) { scale.ungraduated() } else { scale }
+  })
+
   headings = scales.map(scale => title(scale, titles[Int(scale.role)]))
   offered = offers(scales)
   words = choose(offered, headings, free_space(chart.frame, scales))
@@ -321,10 +328,20 @@ fn beside(role: Role, kind: Kind, mark: Mark) -> Words {
   tip = mark.point.plus(mark.outward.times(long_tick))
   lines: List<Text> = [numbers.write(mark.value)]
   size = size_of(kind, lines)
-  clearance = 7.0 + (mark.outward.x.abs() * size.x + mark.outward.y.abs() * size.y) / 2.0
-  home = tip.plus(mark.outward.times(clearance))
+  home = if mark.beyond is some(way) {
+    // It's centered on the scale's line, unless it would then reach past its tick, toward the
+    // names.
+    inset = max(reach(size, mark.outward), long_tick)
+    tip.minus(mark.outward.times(inset)).plus(way.times(past_end + reach(size, way)))
+  } else {
+    tip.plus(mark.outward.times(7.0 + reach(size, mark.outward)))
+  }
+
   Words { role, kind, lines, anchor: tip, home, bounds: bounds_round(home, size) }
 }
+
+// How far a box reaches from its center in a direction.
+fn reach(size: Point, way: Point) -> F64 { (way.x.abs() * size.x + way.y.abs() * size.y) / 2.0 }
 
 pub fn Kind.font_size(self) -> F64 {
   if self == :title { title_size } else { figure_size }
@@ -379,10 +396,8 @@ pub fn bounds_round(center: Point, size: Point) -> Bounds {
 
 // Ticks are closer together than a label is high, so one that misses them all is off the scale.
 fn ink(scale: Scale) -> List<Bounds> {
-  scale.marks.map(mark => bounds_round(mark.point.plus(mark.outward.times(8.0)), Point {
-    x: 20.0,
-    y: 20.0,
-  }))
+  scale.course()
+    .map(mark => bounds_round(mark.point.plus(mark.outward.times(8.0)), Point { x: 20.0, y: 20.0 }))
 }
 
 // A tick is long if it has a label, and of middle length if there are finer ones beside it.

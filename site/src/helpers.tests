@@ -109,3 +109,44 @@ pub const torque = Rule {
     },
   ],
 }
+
+// Such as "M3 = 3", for each of these sizes.
+fn metric(sizes: [Int]) -> Text { sizes.map(size => "M{size} = {size}").join("\n") }
+
+pub const bolt_sizes = [4, 5, 6, 8, 10, 12, 14, 16, 18, 20, 22, 24, 27, 30, 33, 36]
+
+// The same rule, with all of the sizes that bolts come in.
+pub const all_bolts = Rule {
+  ..torque,
+  quantities: [
+    torque.quantities[0],
+    Quantity { ..torque.quantities[1], marks: metric(bolt_sizes) },
+  ],
+}
+
+// The scales of D and d are 15 mm apart.
+pub const tap_drill = Rule {
+  formula: "d = D - p",
+  quantities: [
+    Quantity {
+      symbol: "D",
+      low: "3",
+      high: "24",
+      marks: metric([3, 4, 5, 6, 8, 10, 12, 16, 20, 24]),
+    },
+    Quantity { symbol: "p", low: "0.5", high: "3" },
+    Quantity {
+      symbol: "d",
+      low: "2.5",
+      high: "21",
+      marks: "2.5\n3.3\n4.2\n5\n6.8\n8.5\n10.2\n14\n17.5\n21",
+      taking: :larger,
+    },
+  ],
+}
+
+// The rule with Marks only on for these of its quantities, and off for the rest.
+pub fn with_marks_only(rule: Rule, symbols: [Text]) -> Rule {
+  quantities = rule.quantities.map(it => Quantity { ..it, marks_only: symbols.has(it.symbol) })
+  Rule { ..rule, quantities }
+}

@@ -35,7 +35,8 @@ pub fn notches(design: Design, scale: Scale) -> List<Notch> {
   (role, marks) = (scale.role, design.marks(scale.role))
   if marks.is_empty() { return [] }
 
-  (pieces, side) = (pieces_of(design, scale), -design.chart.side_of_ticks(role))
+  (pieces, of_ticks) = (pieces_of(design, scale), design.chart.side_of_ticks(role))
+  side = if design.shows_only_marks(role) { of_ticks } else { -of_ticks }
   marks.map(mark => {
     point = design.chart.point(role, mark.value) else panic("a mark that's used has a place")
     piece = pieces.min_by(piece => gap_between(piece, point)) else panic("a scale has two ends")

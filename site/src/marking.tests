@@ -1,5 +1,9 @@
-import ./helpers { Drag, Specimen, point_of }
+import ./accuracy { Reader }
+import ./helpers { Drag, Specimen, point_of, with_marks_only }
 import ./nomogram { Shape }
+import ./ruler { Ruler }
+import ./stock { Take }
+import ./wording
 
 // A field with a mark at each of these 255ths of the way along a scale.
 fn marks_along(specimen: Specimen, role: Role, shares: [u8]) -> Text {
@@ -43,6 +47,55 @@ test "on a circle, strokes point to the middle" {
   for role in [Role.first, Role.second] {
     for notch in notches(design, design.chart.scale(role)) {
       expect notch.away.dot(notch.point.direction_to(Point { x: 950.0, y: 1310.0 })) > 0.99
+    }
+  }
+}
+
+// The sentences of the sheet and of the ruler that have an answer, a mark to take or an error.
+fn sentences(design: Design) -> List<Text?> {
+  (typical, worst) = wording.reading_error(design, Reader {})
+  example = if Ruler.of(design) is some(laid) { wording.example(design, laid) } else { none }
+  [typical, worst, wording.instruction(design), example]
+}
+
+test "Marks only leaves a scale its ends and its title, turns its strokes, and moves nothing" (
+  specimen: Specimen,
+  shape: Shape,
+  role: Role,
+  taking: Take,
+  drags: List<Drag>,
+  shares: List<u8>,
+) {
+  set_time_limit(120s)
+  var rule =
+    specimen.rule(shape, drags, Role.all.map(it => marks_along(specimen, it, [u8(0)] + shares)))
+  rule.quantities[0].taking = taking
+  (off, on) = (Design(rule), Design(with_marks_only(rule, [rule.quantities[Int(role)].symbol])))
+  expect on.chart == off.chart and sentences(on) == sentences(off)
+
+  drawn = on.drawing()
+  for scale in drawn.scales {
+    whole = off.chart.scale(scale.role)
+    expect pieces_of(on, scale) == pieces_of(off, whole)
+    turn = if scale.role == role { -1.0 } else { 1.0 }
+    expect notches(on, scale)
+      == notches(off, whole).map(notch => Notch { ..notch, away: notch.away.times(turn) })
+    expect scale.role == role or scale == whole
+  }
+
+  span = on.chart.span(role)
+  expect drawn.tick_strokes(drawn.scales[Int(role)]).map(tick => tick.from)
+    == [span.low, span.high].map(value => point_of(on.chart, role, value))
+  own = drawn.words.filter(words => words.role == role)
+  expect own.map(words => words.kind) == [:end, :end, :title]
+  expect own[..2].map(words => words.lines[0]).join(" to ") == span.text()
+
+  // The other scales' numbers still keep off its line.
+  for words in drawn.words.filter(words => words.kind == :figure) {
+    half = words.size().times(0.5)
+    for tick in off.chart.scale(role).marks {
+      apart = tick.point.minus(words.center())
+      expect apart.x.abs() > half.x or apart.y.abs() > half.y
     }
   }
 }

@@ -1,6 +1,6 @@
 import ./expression { Role }
 import ./frame { Handle }
-import ./helpers { Drag, Specimen, crowded, point_of, torque }
+import ./helpers { Drag, Specimen, crowded, point_of, tap_drill, torque, with_marks_only }
 import ./nomogram { Shape }
 import ./rule { Quantity, Rule }
 
@@ -59,14 +59,7 @@ fn points_along(line: Stroke, count: Size) -> List<Point> {
   List.filled_by(count + 1, i => line.from.toward(line.to, F64(i) / F64(count)))
 }
 
-test "however it's dragged, a name is left off or is clear of text, scales, pins and leaders" (
-  specimen: Specimen,
-  shape: Shape,
-  drags: List<Drag>,
-  listed: List<Listed>,
-) {
-  set_time_limit(120s)
-  design = Design(specimen.rule(shape, drags, Role.all.map(role => field(specimen, role, listed))))
+fn expect_names_clear(design: Design) {
   drawn = design.drawing()
   Names { printed, left_off } = Names(design, drawn)
   notches = printed.map(name => name.notch) + left_off
@@ -98,4 +91,50 @@ test "however it's dragged, a name is left off or is clear of text, scales, pins
     expect name.leader is none or name.leader?.from == name.notch.tip()
     expect is_inside(name.leader?.to else name.notch.tip(), box, 17.0)
   }
+}
+
+test "however it's dragged, a name is left off or is clear of text, scales, pins and leaders" (
+  specimen: Specimen,
+  shape: Shape,
+  drags: List<Drag>,
+  listed: List<Listed>,
+) {
+  set_time_limit(120s)
+  rule = specimen.rule(shape, drags, Role.all.map(role => field(specimen, role, listed)))
+  expect_names_clear(Design(rule))
+}
+
+test "so it is with Marks only on some of the scales" (
+  specimen: Specimen,
+  shape: Shape,
+  drags: List<Drag>,
+  listed: List<Listed>,
+  chosen: (Role, Role, Role),
+) {
+  set_time_limit(120s)
+  rule = specimen.rule(shape, drags, Role.all.map(role => field(specimen, role, listed)))
+  symbols = [chosen.0, chosen.1, chosen.2].map(role => rule.quantities[Int(role)].symbol)
+  expect_names_clear(Design(with_marks_only(rule, symbols)))
+}
+
+test "with Marks only, a tap drill chart has all of its names, and no number on a stroke" {
+  rule = Rule { ..with_marks_only(tap_drill, ["D", "d"]), shape: each(Shape.straight, :circular) }
+  (names, words) = (names_of(rule).printed, Design(rule).drawing().words)
+  expect names.size == 20
+  for point in names.flat_map(name => points_along(name.notch.stroke(), 8)) {
+    expect not words.any(it => is_inside(point, it.bounds, 0.0))
+  }
+}
+
+test "an end's long number leaves room for the name of a mark at that end" {
+  quantities = ["a", "b"].map(symbol => Quantity {
+    symbol,
+    low: "125000",
+    high: "875000",
+    marks: "least = 125000\nmost = 875000",
+    marks_only: true,
+  })
+
+  names = names_of(Rule { formula: "w = a + b", quantities }).printed
+  expect names.size == 4 and names.all(name => name.leader is none)
 }

@@ -1,7 +1,7 @@
 import test_tabs { BrowserTab, css, open_tab }
-import ./helpers { crowded, forty_sizes }
+import ./helpers { all_bolts, crowded, forty_sizes, with_marks_only }
 import ./nomogram { Shape }
-import ./reading_back { open_with, strokes }
+import ./reading_back { marks_only, open_with, strokes }
 import ./rule { Quantity, Rule }
 
 with test_tabs
@@ -155,4 +155,47 @@ test "the board, the wall, the printout and the SVG have the same marks" {
   expect marks_in(tab, ".wall") == on_board
   tab.set_printing(true)
   expect marks_in(tab, ".printout") == on_board
+}
+
+test "they agree with Marks only too, and the board lists the names that are left off" {
+  set_time_limit(120s)
+  tab = open_with(with_marks_only(crowded, ["a"]))
+  on_board = marks_in(tab, ".mat") + graduation_in(tab, ".mat")
+  expect graduation_in(tab, ".mat")[1..] == ["1", "1000", "a"]
+  said = tab.texts(css(".mark-notes p"))[0]
+  names = tab.texts(css(".mark-name"))
+  expect said.starts_with("Names left off, for lack of room: ")
+  for i in 100..140 { expect names.has("size {i}") != said.contains("size {i}") }
+
+  tab.click("SVG")
+  expect on_board.all(part => tab.downloads()[0].text().contains(part))
+  tab.click("The wall")
+  expect marks_in(tab, ".wall") + graduation_in(tab, ".wall") == on_board
+  tab.set_printing(true)
+  expect marks_in(tab, ".printout") + graduation_in(tab, ".printout") == on_board
+  expect_text_apart(tab)
+}
+
+// The first input's ticks, and then its numbers and its title.
+fn graduation_in(tab: BrowserTab, place: Str) -> List<Text> {
+  scale = "{place} [data-scale=first]"
+  ticks = tab.attribute(css("{scale} .ticks"), "d") else panic("there are no ticks")
+  [ticks] + tab.texts(css("{scale} .label"))
+}
+
+fn saved_sheet(tab: BrowserTab) -> Text {
+  tab.click("SVG")
+  tab.downloads().last()?.text() else panic("nothing was saved")
+}
+
+test "Marks only changes nothing until a mark is drawn on its scale, and stays on" {
+  set_time_limit(120s)
+  tab = open_with(with_marks_only(all_bolts, ["d"]))
+  before = saved_sheet(tab)
+  tab.click("Marks only for F")
+  expect saved_sheet(tab) == before
+  tab.type("Marks of F", "500")
+  expect saved_sheet(tab) == before and marks_only(tab) == ["F", "d"]
+  tab.type("Marks of F", "500\n50")
+  expect graduation_in(tab, ".mat")[1..] == ["2", "300", "F"]
 }

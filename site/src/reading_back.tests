@@ -29,6 +29,15 @@ fn point(text: Str) -> Point {
   Point { x, y }
 }
 
+// Where each of a scale's printed names is anchored.
+pub fn names_at(tab: BrowserTab, scale: Str) -> List<Point> {
+  names = ".mat [data-marks={scale}] .mark-name"
+  tab.texts(css(names)).map(name => {
+    target = css(names, text: name)
+    Point { x: number(tab, target, "x"), y: number(tab, target, "y") }
+  })
+}
+
 // Where the tick that points at this label meets its scale.
 pub fn tick_at(tab: BrowserTab, scale: Str, label: Str) -> Point {
   target = css(".mat [data-scale={scale}] .label", text: label)

@@ -2,9 +2,11 @@ import test_tabs { BrowserTab, css, open_tab }
 import ./expression { Role }
 import ./frame { Corner, Frame }
 import ./geometry { Point }
-import ./helpers { Drag, Specimen, point_of, torque }
+import ./helpers {
+  Drag, Specimen, all_bolts, bolt_sizes, point_of, tap_drill, torque, with_marks_only,
+}
 import ./nomogram { Shape }
-import ./reading_back { drag_to, gap_to, miss, open_with, strokes, tick_at }
+import ./reading_back { drag_to, gap_to, marks_only, miss, names_at, open_with, strokes, tick_at }
 import ./rule { Rule }
 import ./samples
 
@@ -165,4 +167,70 @@ test "a mark that's off its scale or has no place isn't drawn, and the board say
     "Off the scale of 0.5 to 3, so not drawn or used: 3.001, low.",
     "With no place on the scale, so not drawn or used: flat.",
   ]
+}
+
+// All of a scale's line and shading, and where its marks' strokes start.
+fn places_on(tab: BrowserTab, scale: Str) -> List<List<Point>> {
+  strokes(tab, "[data-scale={scale}] .spine")
+    + strokes(tab, "[data-scale={scale}] .useful")
+    + [strokes(tab, "[data-marks={scale}] .marks").map(mark => mark[0])]
+}
+
+test "with Marks only, a scale has its names in place of its ticks, until Undo" {
+  set_time_limit(120s)
+  tab = open_with(all_bolts)
+  (places, graduated) = (places_on(tab, "second"), all_but_marks(tab))
+  tab.click("Marks only for d")
+
+  expect tab.texts(css(".mark-name")) == bolt_sizes.map(size => "M{size}")
+  expect names_at(tab, "second").all(name => name.x > 1680.0)
+  marks = strokes(tab, "[data-marks=second] .marks")
+  expect marks.all(mark => mark[1] == mark[0].plus(Point { x: 40.0, y: 0.0 }))
+  expect places_on(tab, "second") == places
+
+  expect tab.texts(css("[data-scale=second] .label")) == ["4", "36", "d"]
+  expect strokes(tab, "[data-scale=second] .ticks").map(tick => tick[0])
+    == [marks[0][0], marks[15][0]]
+  expect tab.texts(css(".example, .reading-error"))[..2] == [
+    "The dashed line joins F = 28 to d = 10 (M10), and reads T = 56.",
+    "Likely reading error in T: ±2.1% in the shaded range, and ±2.2% overall.",
+  ]
+
+  tab.click("Undo")
+  expect marks_only(tab).is_empty() and all_but_marks(tab) == graduated
+}
+
+test "a mark of a scale with Marks only is in line with those of the others" {
+  set_time_limit(120s)
+  tab = open_with(with_marks_only(all_bolts, ["d"]))
+  tab.type("Marks of F", "50")
+  tab.type("Marks of T", "120")
+  tab.click(each("Straight", "Circular", "Slanted"))
+  var seen = List<Point>()
+  for _ in 0..2 {
+    answer = strokes(tab, "[data-marks=answer] .marks")[0][0]
+    force = strokes(tab, "[data-marks=first] .marks")[0][0]
+    bolts = strokes(tab, "[data-marks=second] .marks")
+    expect kink(bolts[5][0], answer, force) < 0.15 and kink(bolts[4][0], answer, force) > 1.0
+    expect not seen.has(answer)
+    seen.push(answer)
+    drag_to(tab, "Top left corner", 700.0, 900.0)
+  }
+}
+
+test "two scales that run close have their names on their outer sides, with Marks only" {
+  set_time_limit(120s)
+  tab = open_with(tap_drill)
+  tab.type("D on the ruler", "M8")
+  tab.type("p on the ruler", "1.25")
+  reading = tab.texts(css(".reading"))
+  expect reading == ["d = 6.75 ±0.081 Take 6.8. A ruler could fall on either side of 6.8."]
+  tab.click("Marks only for D")
+  tab.click("Marks only for d")
+  expect tab.texts(css(".reading")) == reading
+
+  (threads, drills) = (names_at(tab, "first"), names_at(tab, "answer"))
+  expect threads.size == 10 and drills.size == 10 and tab.count(css(".mark-leader")) == 0
+  expect threads.all(name => name.x < strokes(tab, "[data-scale=first] .spine")[0][0].x)
+  expect drills.all(name => name.x > strokes(tab, "[data-scale=answer] .spine")[0][0].x)
 }
