@@ -68,11 +68,16 @@ pub fn input_set_by(pin: Role) -> Role {
   if pin == :first { :first } else { :second }
 }
 
-// The values that a pin can give that input, which are its ticks and its stock marks, and where
-// each would put the pin.
+// The values that a pin can give that input, which are its stock marks and the ticks of a graduated
+// scale, and where each would put the pin.
 fn Ruler.stops(self, design: Design, pin: Role) -> List<(F64, Point)> {
   input = input_set_by(pin)
-  ticks = design.chart.scale(input).marks.map(tick => tick.value)
+  ticks: List<F64> = if design.shows_only_marks(input) {
+    []
+  } else {
+    design.chart.scale(input).marks.map(tick => tick.value)
+  }
+
   (ticks + design.marks(input).map(mark => mark.value)).filter_map(value => {
     shown = if pin == :answer {
       try design.equation().answer_on_scale(@first, value)

@@ -1,5 +1,5 @@
 import test_tabs { BrowserTab, css, open_tab }
-import ./helpers { torque }
+import ./helpers { all_bolts, torque, with_marks_only }
 import ./reading_back { drag_to, miss, open_with, strokes, tick_at }
 import ./rule { Quantity, Rule }
 
@@ -139,6 +139,63 @@ test "a dragged ring stops at a mark" {
   half_inch = strokes(tab, "[data-marks=second] .marks")[3][0]
   drag_to(tab, "Ruler at d", half_inch.x - 30.0, half_inch.y)
   expect tab.value("d on the ruler") == "12.7"
+}
+
+fn open_bolts() -> BrowserTab {
+  tab = open_with(with_marks_only(all_bolts, ["d"]))
+  tab.type("F on the ruler", "50")
+  tab.type("d on the ruler", "M10")
+  tab
+}
+
+// The ruler's field for d, and its answer.
+fn bolt_reading(tab: BrowserTab) -> List<Text> {
+  [tab.value("d on the ruler")] + tab.texts(css(".reading strong"))
+}
+
+test "with Marks only, the arrow keys go from mark to mark, and the field takes any value" {
+  ring = each("Ruler at d", "Ruler at T")
+  tab = open_bolts()
+  tab.press_in(ring, "up")
+  expect bolt_reading(tab) == ["12", "T = 120"]
+  tab.press_in(ring, "up")
+  expect bolt_reading(tab) == ["14", "T = 140"]
+
+  tab.type("d on the ruler", "11")
+  expect bolt_reading(tab) == ["11", "T = 110"]
+  tab.press_in(ring, "down")
+  expect bolt_reading(tab) == ["10", "T = 100"]
+}
+
+test "dragging that ring, or the answer's, leaves it on a mark, and never on a bare end" {
+  set_time_limit(120s)
+  tab = open_bolts()
+
+  // A graduated scale would stop them at 15 and at 7.
+  level = tick_at(tab, "answer", "150")
+  drag_to(tab, "Ruler at T", level.x, level.y)
+  expect bolt_reading(tab) == ["16", "T = 160"]
+  drag_to(tab, "Ruler at d", 1640.0, 1693.0)
+  expect bolt_reading(tab) == ["8", "T = 80"]
+
+  tab.type("Marks of d", "6\n8")
+  drag_to(tab, "Ruler at d", 1640.0, 2090.0)
+  tab.press_in("Ruler at d", "down")
+  expect bolt_reading(tab) == ["6", "T = 60"]
+}
+
+test "a ring still stops at ticks if its input has no mark drawn, or only the answer has Marks only" {
+  tab = open_with(with_marks_only(torque, ["F"]))
+  tab.type("Marks of F", "500")
+  tab.type("F on the ruler", "50")
+  tab.press_in("Ruler at F", "up")
+  expect tab.value("F on the ruler") == "55"
+
+  tab.type("Marks of T", "200")
+  tab.click("Marks only for T")
+  tab.type("d on the ruler", "12")
+  tab.press_in("Ruler at T", "up")
+  expect tab.value("d on the ruler") == "12.5"
 }
 
 fn open_marked(formula: Str, marks: Str, high: Str, examples: (Text, Text)) -> BrowserTab {
