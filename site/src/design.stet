@@ -61,10 +61,21 @@ pub fn Design.has_marks(self) -> Bool { @listed.any(marks => not marks.is_empty(
 
 // Whether a scale's marks stand in for its ticks.
 pub fn Design.shows_only_marks(self, role: Role) -> Bool {
+  spec has_drawn_mark = any mark in @listed[Int(role)] { @chart.shows(role, mark.value) }
+  claim result == (@quantities[Int(role)].marks_only and has_drawn_mark)
+
   @quantity(role).marks_only and not @marks(role).is_empty()
 }
 
 pub fn Design.drawing(self) -> Drawing {
+  claim every scale in result.scales {
+    if @shows_only_marks(scale.role) {
+      scale.marks.size == 2
+    } else {
+      identical(scale, @chart.scale(scale.role))
+    }
+  }
+
   ungraduated = Role.all.filter(role => @shows_only_marks(role))
   Drawing(@chart, @quantities.map(quantity => quantity.title()), ungraduated)
 }

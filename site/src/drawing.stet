@@ -110,6 +110,15 @@ pub fn Drawing.new(chart: Chart, titles: [List<Text>], ungraduated: [Role] = [])
       and are_measured(scale.marks)
   }
 
+  // An ungraduated scale has only its ends, and any other has all the ticks that it would have had.
+  claim every scale in result.scales {
+    if ungraduated.has(scale.role) {
+      scale.marks.size == 2
+    } else {
+      identical(scale, chart.scale(scale.role))
+    }
+  }
+
   // Each scale has its title and both of its ends, and no labels collide.
   claim every scale in result.scales {
     if title(scale, titles[Int(scale.role)]) returns wanted { is_printed(wanted, result.words) }

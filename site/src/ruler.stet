@@ -71,6 +71,8 @@ pub fn input_set_by(pin: Role) -> Role {
 // The values that a pin can give that input, which are its stock marks and the ticks of a graduated
 // scale, and where each would put the pin.
 fn Ruler.stops(self, design: Design, pin: Role) -> List<(F64, Point)> {
+  claim every stop in result { keeps_to_marks(design, pin, stop.0) }
+
   input = input_set_by(pin)
   ticks: List<F64> = if design.shows_only_marks(input) {
     []
@@ -89,13 +91,25 @@ fn Ruler.stops(self, design: Design, pin: Role) -> List<(F64, Point)> {
   })
 }
 
+// With Marks only, a pin can give its input nothing but the value of a mark that's drawn.
+spec fn keeps_to_marks(design: Design, pin: Role, value: F64) -> Bool {
+  input = input_set_by(pin)
+  if design.shows_only_marks(input) {
+    any mark in design.marks(input) { mark.value == value }
+  }
+}
+
 // The value of its input that brings a pin nearest to a place.
 pub fn Ruler.pulled(self, design: Design, pin: Role, place: Point) -> F64? {
+  claim if result is some(value) { keeps_to_marks(design, pin, value) }
+
   @stops(design, pin).min_by(((_, point)) => point.distance_to(place)).map(stop => stop.0)
 }
 
 // The value of its input that moves a pin to its next stop in a direction, if there's one.
 pub fn Ruler.stepped(self, design: Design, pin: Role, direction: Point) -> F64? {
+  claim if result is some(value) { keeps_to_marks(design, pin, value) }
+
   here = try @point(design, pin)
 
   // A mark can be any distance from the last stop, however small.
