@@ -42,6 +42,38 @@ pub fn Design.new(rule: Rule) -> Design {
   }
 }
 
+spec fn are_alike(one: Quantity, other: Quantity) -> Bool {
+  identical(Quantity { ..other, marks_only: one.marks_only }, one)
+}
+
+// Rules that differ only in their Marks only have the same chart, which gives each value its place.
+pub proof fn marks_only_keeps_the_chart(rule: Rule, other: Rule) {
+  require identical(Rule { ..other, quantities: rule.quantities }, rule)
+  require other.quantities.size == rule.quantities.size
+  require every i, quantity in rule.quantities { are_alike(quantity, other.quantities[i]) }
+  claim if Design(rule) returns one and Design(other) returns two {
+    identical(one.chart, two.chart) and identical(one.useful, two.useful)
+  }
+
+  prove every symbol: Text {
+    every role: Role {
+      are_alike(rule.quantity(symbol, role), other.quantity(symbol, role))
+    }
+  }
+
+  prove if Design(rule) returns one and Design(other) returns two {
+    every i in 0..3 { are_alike(one.quantities[i], two.quantities[i]) }
+  }
+
+  prove every one: Quantity {
+    every two: Quantity {
+      if are_alike(one, two) and whole_span(one) returns a and whole_span(two) returns b {
+        identical(a, b)
+      }
+    }
+  }
+}
+
 pub type Outcome = drawn(Design) | refused(Text)
 
 pub fn Outcome.of(rule: Rule) -> Outcome {
