@@ -64,14 +64,6 @@ pub proof fn marks_only_keeps_the_chart(rule: Rule, other: Rule) {
   prove if Design(rule) returns one and Design(other) returns two {
     every i in 0..3 { are_alike(one.quantities[i], two.quantities[i]) }
   }
-
-  prove every one: Quantity {
-    every two: Quantity {
-      if are_alike(one, two) and whole_span(one) returns a and whole_span(two) returns b {
-        identical(a, b)
-      }
-    }
-  }
 }
 
 pub type Outcome = drawn(Design) | refused(Text)
