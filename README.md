@@ -49,8 +49,9 @@ Stock sizes and materials go in a quantity's *Marks*, one to a line and in any o
 
 - A quantity has at most 40 marks. A name has at most 24 characters, and can't be just a number. No
   two marks of a quantity share a name or a value. A bad line makes the rule unfinished.
-- A mark is a stroke with a wedge that points at its value, across the scale from the ticks. Its name is beside it, or
-  joined to it by a line. Marks change no tick, number, title or stated error.
+- A mark is a stroke with a wedge that points at its value, across the scale from the ticks. Its name
+  is beside it, or joined to it by a line. Without *Marks only*, marks change no tick, number, title or
+  stated error.
 - A mark that's off its scale, or has no place on it, isn't drawn or used, and a name that has no room
   is left off. The board lists both under the field.
 - An input's ring stops at marks, and its field takes a mark's name. With that field empty, the ruler
@@ -66,8 +67,8 @@ Stock sizes and materials go in a quantity's *Marks*, one to a line and in any o
 Check a quantity's *Marks only* to let its marks stand in for its ticks. That does nothing until a mark
 is drawn on its scale, and the box stays as it was set.
 
-- The scale keeps its title, its shading and the numbers at its two ends. It has no other tick or
-  number, so the 25 mm rule doesn't apply to it.
+- The scale keeps its title, its shading, and a tick and a number at each end. It has no other tick or
+  number, and the 25 mm rule doesn't apply to it.
 - Its strokes and names move across to the side where its ticks were. The other scales keep their
   ticks, and their numbers and names may use the room that's freed.
 - A ring that sets the quantity stops only at its marks, and its field still takes any value.
@@ -77,9 +78,9 @@ is drawn on its scale, and the box stays as it was set.
 ## The rules that it keeps
 
 The proofs follow the rounding of floats. They cover `Chart.point`, `Drawing.new`, `marking.notches`,
-`Names.new`, `taking` and `wording.reading_error`, which the sheet calls, whenever those return. No
-claim says what a view draws, so the step from there to the screen, the printout and the SVG is only
-tested, by reading them back.
+`Names.new`, `taking`, `wording.reading_error` and the ruler's stops, which the page calls, whenever
+those return. No claim says what a view draws, so the step from there to the screen, the printout and
+the SVG is only tested, by reading them back.
 
 **Values that satisfy the formula stay on one straight line, however the chart is dragged.** *In line*
 means within 0.01 mm of a line, across and down, for any corners that can be reached.
@@ -117,10 +118,11 @@ means within 0.01 mm of a line, across and down, for any corners that can be rea
 - Only tested: which ticks are offered a label, that it's beside its tick, that ends and titles stay
   on the sheet, the boxes that stand for scales and handles, and that real text fits its box.
 
-**A scale never goes more than 25 mm without a number, where there's room to print one.** A stretch
-is *bare* if two neighboring labeled ticks are farther apart than that on the A4 sheet, going from
-tick to tick. That leaves out the tip of a hairpin. Each tick at a power of ten in it gets a label if
-there's room. Then rounder values get them first, until no part is bare or none of its ticks has room.
+**A graduated scale never goes more than 25 mm without a number, where there's room to print one.** A
+stretch is *bare* if two neighboring labeled ticks are farther apart than that on the A4 sheet, going
+from tick to tick. That leaves out the tip of a hairpin. Each tick at a power of ten in it gets a label
+if there's room. Then rounder values get them first, until no part is bare or none of its ticks has
+room.
 - Proved of every tick, with distances true to 0.002 mm: it's left in a bare stretch only if its
   label's box would hit another, a scale or a handle, or leave the chart's area.
 - Proved of `stretches.fill`, given each tick's figures: that's also the only reason why a power of
@@ -158,6 +160,16 @@ slip passes through infinity, is "too large to state", and still counts toward b
 - Only tested: that lines are read as they were meant, the messages, which way a stroke points, that
   names find room where there's some, that real text fits its box, that a name is clear of the scales'
   lines and of strokes and leaders, that marks change nothing else, and where the ruler stops.
+
+**Marks only moves no value's place, and changes no answer, mark to take or stated error.**
+- Proved: two rules that can be drawn, and differ only in these boxes, have the same chart and useful
+  ranges. So every value has the same place.
+- Proved: a scale whose box is on, and which has a mark drawn, has just its two ends for ticks. Any
+  other scale has all of its ticks. What's proved above of titles, ends, strokes and names holds for both.
+- Proved: a drag or an arrow key can only give such an input the value of a mark that's drawn. That the
+  ring does move, and to which mark, is only tested.
+- Only tested: that the answer, the mark to take and the error stay the same, that the line and the
+  shading do, which side the strokes and names are on, and that the ends' numbers leave them room.
 
 **The mark to take is never on the wrong side of the answer, and no drawn mark lies between them.**
 - Proved, for any answer: the mark is a drawn one, is on the chosen side or within a billionth, and has
@@ -204,8 +216,8 @@ until that notice is dismissed. This is only tested.
 - In a bare stretch, −100 counts as a power of ten. A value is rounder if it has fewer figures, and
   then if its last one is a 5, or else even. Of two that are as round, the more central is labeled.
 - A label stays on its ticks' side, so a scale that runs close beside another can still be bare.
-- For finding room, a scale is a 2 mm box round each of its ticks. So the corner of a label's box can
-  touch a slanting line between two ticks.
+- For finding room, a scale is a 2 mm box round each of its ticks, even those that Marks only hides. So
+  the corner of a label's box can touch a slanting line between two ticks.
 - A title or an end's label that finds no clear place goes across a scale, and not off the sheet.
 - If none of the 15 by 15 readings is on the answer's scale, the error is taken where the middle of
   that scale crosses between them. If none is found there either, the sheet says that it's unknown.
@@ -242,6 +254,8 @@ until that notice is dismissed. This is only tested.
 - Negative numbers have no cube root, so `w^3 = a - b` can only be drawn from zero up.
 - Numbers never move for a mark, so where two scales run close, a stroke can lie under the other's
   numbers. The example's line can run behind a name, as it can behind a number.
+- With Marks only, an outer scale's names face the sheet's edge. In the upright frame that leaves room
+  for about nine letters, so a longer name is left off until the pins are dragged inward.
 - The example is one line, so it's set smaller when it has long names.
 - A crash of the browser can lose the last minute's changes.
 
