@@ -77,115 +77,115 @@ is drawn on its scale, and the box stays as it was set.
 
 ## The rules that it keeps
 
-The proofs follow the rounding of floats. They cover `Chart.point`, `Drawing.new`, `marking.notches`,
-`Names.new`, `taking`, `wording.reading_error` and the ruler's stops, which the page calls, whenever
-those return. No claim says what a view draws, so the step from there to the screen, the printout and
-the SVG is only tested, by reading them back.
+Each rule below says which parts are proved, and which are only tested. The proofs allow for the
+computer's rounding. These gaps are shared, and are only tested:
+- **That the formula is read as it was meant,** and solved rightly. The proofs start after that.
+- **That the screen, the printout and the SVG show what was worked out,** with each number written
+  rightly. The tests read them back.
+- **That text fits its box.** The proofs see each number, title and name as a box of an estimated size,
+  and each tick and pin as a small box too.
+- **That a good rule gets a chart,** and isn't refused or met with a crash.
 
 **Values that satisfy the formula stay on one straight line, however the chart is dragged.** *In line*
-means within 0.01 mm of a line, across and down, for any corners that can be reached.
-- Proved: a straight or slanted chart draws in line any three values that have places, and at which
-  the formula has its form, to a hundred-millionth of the chart's span of answers. That proof also
-  asks for sizes that aren't extreme (`is_in_form`), and it's only tested that ordinary charts meet
-  its conditions.
-- Checked each time that a chart is made, in any shape: 12 by 12 readings are laid out in line with
-  the formula's own answer, wherever that's on its scale. A short scale of answers can miss them all.
-  If one is out of line, another shape is drawn or the rule is refused. It's proved that no chart
-  escapes this check, and that no drag takes those readings out of line.
-- Proved: all four of the layout's corners land on the frame's, and no point leaves the chart's part
-  of the sheet.
-- Only tested: that the formula is read and solved rightly, that good formulas aren't refused, that a
-  scale's line passes within 0.1 mm of the values between its ticks, and a circular chart between its
-  checked readings, since the prover can't follow `tanh`. A formula's form is recognized from samples
-  of its values, so a kink between all the samples and readings is missed.
+means within 0.01 mm of a line, across and down.
+- Proved: no drag takes values out of line. The chart's corners follow the pins, and it stays on its
+  part of the sheet.
+- Checked each time that a chart is made, in any shape: 12 by 12 readings are in line with the formula's
+  own answer. If one isn't, another shape is drawn or the rule is refused. It's proved that no chart
+  escapes this check. Readings that are off the answer's scale are skipped, so a short scale can miss
+  them all.
+- Proved between those readings, for straight and slanted charts: three values on the chart are in line
+  if they closely fit the sum, product or mix that the page took the formula for, and their sizes
+  aren't extreme (`is_in_form`).
+- Only tested: that the formula's answers do fit that closely. The page goes by samples of its values,
+  so it can miss a narrow kink. Also only tested are a circular chart between its checked readings,
+  and that a scale's line passes within 0.1 mm of the values between its ticks.
 
 **Ticks carry round numbers, in strict order.**
 - Proved: a scale's tick values rise strictly from one end of its range to the other, and each tick is
-  drawn at its value's place. Each one between the ends is a multiple of 1, 2 or 5 times a power of
-  ten, and is within ten such steps of a neighbor, so it has no needless figures.
+  at its value's place. Each one between the ends is a multiple of 1, 2 or 5 times a power of ten, and
+  has no needless figures, since it's within ten such steps of a neighbor.
 - Proved: each end has at most three figures, or three from where the two ends differ.
-- Proved, on the paper: neighboring ticks are at least 1.1 mm apart, and a ruler that's swung about a
-  point of another scale meets the lower one first. That allows a hairpin. It holds because each tick
-  is checked as it's chosen, and left out if it fails. A scale that has only its two ends is let off.
-- Only tested: that the order is the same from other points, that ordinary formulas lose no tick to
-  that check, that no gap is needlessly long, that the ends are close to those that were asked for,
-  and that a value is written with the right figures.
+- Checked as each tick is chosen, and proved never to be skipped: it's at least 1.1 mm from its
+  neighbors, and in order on the paper. *In order* means that a ruler that's swung about one point of
+  another scale meets the lower tick first. A tick that fails is left out, but the two ends never are.
+- Only tested: that a scale gets enough ticks, with no needlessly long gap, that the order is the same
+  from other points, and that the ends are close to those that were asked for.
 
 **Labels that would collide are thinned, and the ends of each scale stay labeled.**
-- Proved: each scale has its title and a label at both ends, and no two labels' boxes overlap. Every
-  number is the value of a tick on its scale, and only an end's is ever moved. A label that's offered
-  is dropped only if it would hit a kept label, a scale or a handle, or leave the chart's area.
-- Only tested: which ticks are offered a label, that it's beside its tick, that ends and titles stay
-  on the sheet, the boxes that stand for scales and handles, and that real text fits its box.
+- Proved: each scale has its title and a label at both ends, and no two labels overlap. Every number is
+  the value of a tick on its scale, and only an end's is ever moved. A label that's offered is dropped
+  only if it would hit a kept label, a scale or a pin, or leave the chart's area.
+- Only tested: which ticks are offered a label, that it's beside its tick, and that ends and titles stay
+  on the sheet.
 
 **A graduated scale never goes more than 25 mm without a number, where there's room to print one.** A
-stretch is *bare* if two neighboring labeled ticks are farther apart than that on the A4 sheet, going
-from tick to tick. That leaves out the tip of a hairpin. Each tick at a power of ten in it gets a label
-if there's room. Then rounder values get them first, until no part is bare or none of its ticks has
-room.
-- Proved of every tick, with distances true to 0.002 mm: it's left in a bare stretch only if its
-  label's box would hit another, a scale or a handle, or leave the chart's area.
-- Proved of `stretches.fill`, given each tick's figures: that's also the only reason why a power of
-  ten in a stretch that was bare has no label. Labels are added only in bare stretches and where
-  there's room, and none is moved or lost for them.
-- Only tested: those figures, that rounder values come first and no more are added than it takes, that
-  an added label's tick is long, and that the board, the wall, the printout and the SVG agree.
+stretch is *bare* if two neighboring labeled ticks are farther apart than that on the A4 sheet,
+measured from tick to tick. Each tick at a power of ten in it gets a label if there's room. Then
+rounder values get them first, until no part is bare or none of its ticks has room.
+- Proved: a tick is left in a bare stretch only if its label would hit another, a scale or a pin, or
+  leave the chart's area. That says nothing of a stretch that has no tick to label.
+- Proved of the step that adds these labels: it adds them only in bare stretches and where there's
+  room, it moves or loses no other label, and it skips a power of ten only for lack of room.
+- Only tested: telling which values are powers of ten, that rounder values come first, that no more are
+  added than it takes, and that an added label's tick is long.
 
 **The printout states the likely reading error.** The ruler is taken to slip by 0.2, 0.35 or 0.7 mm at
 each of the three scales, independently. The sheet gives the median error over 15 by 15 readings, and
 that of the hardest among them. Neither is a limit on a single reading.
 
-A reading's error is what that slip costs the worse way along the answer's scale, which is taken to
-go on past its ends as far as it has values. A small one, under 5% of the answer, or of its scale
-where it isn't in percent, goes by the scale's spacing round the answer instead. That can be less than
-the worse way costs, most of all near the zero of an uneven scale. An error that's over 100%, or whose
-slip passes through infinity, is "too large to state", and still counts toward both figures.
+A slip can cost more one way along the answer's scale than the other, and a reading's error is the
+worse of the two. For that, the scale is taken to go on past its ends. A small error goes by the
+scale's spacing round the answer instead, which can understate it, most of all near the zero of an
+uneven scale. *Small* is under 5% of the answer, or of its scale if the error isn't in percent. An
+error that's over 100%, or whose slip passes through infinity, is "too large to state", and still
+counts toward both figures.
 - Proved: the two figures are the median and the largest of those readings' errors, if all are
   numbers, and each sentence has the right one for this chart, range and reader.
-- Proved of two parts of one reading's error, for a ruler of at least 1 mm: the three slips add by
-  their levers, and only movement across the ruler counts.
-- Only tested: the whole of one reading's error, which readings are tried, and a figure's rounding
-  and unit. The tests use figures that were worked out by hand, and a ruler that slips in simulation
-  on every form and shape, in generated frames. A small error agrees with that to a thousandth where
-  the scale is even, and any other agrees with the worse way to a hundred-thousandth. The figure is
-  then rounded to the nearest two digits.
+- Only tested: each reading's error itself, which readings are tried, and a figure's rounding and unit.
+  The tests use figures that were worked out by hand, and a simulated ruler that slips on every form
+  and shape. They agree with that ruler to a thousandth for a small error on an even scale, and to a
+  hundred-thousandth for one that isn't small. The sheet rounds to two figures.
+- Proved of just two steps in a reading's error, for a ruler of at least 1 mm: a slip at an input counts
+  for more the nearer it is to the answer, and only movement across the ruler counts.
 
 **Marks whose values satisfy the formula are in line, and no name overlaps other text.**
 - Proved: each listed mark that's on its scale and has a place gets a stroke, and no other does. The
   stroke starts at its value's place, so what's said above of values in line goes for marks too.
-- Proved: a name's box overlaps no other name's, no number's or title's, and no box that stands for a
-  tick or a pin, and is in the chart's area. Each mark's name is printed or is among those left off.
+- Proved: a name overlaps no other name, number, title, tick or pin, and is in the chart's area. Each
+  drawn mark's name is printed, or is among those left off.
 - Proved: a field that's accepted gives at most 40 marks, no two with one name or value, and no name
   that's too long or is just a number.
-- Only tested: that lines are read as they were meant, the messages, which way a stroke points, that
-  names find room where there's some, that real text fits its box, that a name is clear of the scales'
-  lines and of strokes and leaders, that marks change nothing else, and where the ruler stops.
+- Only tested: that names find room where there's some, and are clear of the scales' lines, the strokes
+  and other names' lines. So are the reading of the field and its messages, which way a stroke points,
+  where the ruler stops, and that marks change nothing else.
 
 **Marks only moves no value's place, and changes no answer, mark to take or stated error.**
 - Proved: two rules that can be drawn, and differ only in these boxes, have the same chart and useful
   ranges. So every value has the same place.
 - Proved: a scale whose box is on, and which has a mark drawn, has just its two ends for ticks. Any
   other scale has all of its ticks. What's proved above of titles, ends, strokes and names holds for both.
-- Proved: a drag or an arrow key can only give such an input the value of a mark that's drawn. That the
-  ring does move, and to which mark, is only tested.
+- Proved: for such an input, a drag or an arrow key can only pick the value of a mark that's drawn. Which
+  mark it picks, and that the ring then goes there, are only tested.
 - Only tested: that the answer, the mark to take and the error stay the same, that the line and the
   shading do, which side the strokes and names are on, and that the ends' numbers leave them room.
 
 **The mark to take is never on the wrong side of the answer, and no drawn mark lies between them.**
-- Proved, for any answer: the mark is a drawn one, is on the chosen side or within a billionth, and has
-  no other between it and the answer. There's one whenever a mark is on the chosen side. If the next
-  mark on either side is within a billionth, so is the one that's taken.
-- Proved: the answer is then rounded to a number that's on the same side of every mark, or is the
-  taken mark's value if it counts as equal. That holds because each rounding is checked as it's tried.
+- Proved, for any answer, when Take is set: the mark is a drawn one, on the chosen side, with no other
+  drawn mark between it and the answer. There's one whenever a drawn mark is on that side. A mark
+  that's off the scale never counts.
+- Proved, as the one exception: if the answer is within a billionth of the next mark on either side, a
+  mark that's as close is taken, whichever side it's on. The answer is then given as that mark's value.
+- Checked on every other answer, and proved never to be skipped: rounding leaves it on the same side of
+  every drawn mark.
 - Only tested: that the ruler passes on the formula's answer, that no more figures are written than it
   takes, the sentences, and the warning.
 
 **A rule that's saved to a file and opened again is the same rule, and opening a file never changes or
 loses a rule that's on the wall.**
 - Proved: any list of rules that's written as a file's text is read back as the same list.
-- Proved of `Wall.hang_missing`: the rules that were there, their order, and Read and Paper stay as
-  they are. After them come, in order and with new ids, just those of the file that aren't the same in
-  every way as one that was already hanging.
+- Proved: when a file's rules are hung, the wall's own rules, their order, and Read and Paper stay as
+  they are. The file's follow in order, apart from any that's exactly the same as one already hanging.
 - Only tested: the buttons, the counts and Undo, that older files open, and that a file is refused
   whole if it isn't a wall, is damaged, or has corners that no drag could reach.
 
