@@ -66,3 +66,53 @@ README.md or the ticket allows each of these. I tried them, and they could hurt 
   the chart gives 3. No ordinary sum or product did this.
 - **If the saved wall is damaged, the page offers no way to get any of it back.** With its last five
   characters cut off, both of its rules gave way to the samples. The text is only in `wall.unread`.
+
+## 2027-01-09, second review, of f0adf79
+
+The code hasn't changed since the review above, so its four bugs are still open.
+
+**Tried,** on the built page in Chromium, where that review didn't look: the stated error when the
+answer's range is cut short, against 200 by 200 readings; reading the samples by their unnumbered
+ticks; some 80 more rules, with poles, negative ranges and extreme numbers; Ctrl+Z in fields and
+controls; Escape, zoom and touch in a drag; reordering the wall; Put it back; full storage; A3 and
+Tabloid PDFs; and phones' widths. I also generated 3,000 rules in dragged frames, and read the 1,876
+that were drawn from their SVG alone, with the browser's own text boxes. No numbers or titles
+overlapped or left the chart's area. No ruler through two numbered ticks crossed the answer's scale
+between the wrong numbers, or where the formula has no answer.
+
+### Bugs, worst first
+
+1. **The sheet can state an error that's 50 to thousands of times too small,** when the answer's range
+   starts at 0 and is cut well short of what the inputs give.
+   - Input: a weir, `Q = 1.84 (H - h)^1.5`, with H and h from 0 to 10, and Q from 0 to 1. Put 5.5 and 5
+     on the ruler.
+   - Right: about ±0.1. Q's whole scale is 5.1 mm long, and the sheet allows a slip of 0.35 mm at each
+     scale. The board itself gives this reading as 0.651 ±0.11, and the median over 200 by 200
+     readings is ±0.10. Even a reading of 0.002 is ±0.015.
+   - Seen: **"Likely reading error in Q: ±0.0021. At the hardest spot, it's ±0.0027."** That's printed
+     straight under the example. Those figures hold only for an answer of 0.
+   - Likewise `I = b h^3/12`, with b from 0 to 100, h from 0 to 300 and I from 0 to 1000, whose scale is
+     full length. The sheet says ±0.0022, and ±0.14 at the hardest spot. Its example of 6 and 10 is
+     500 ±170 on the board, and the median over 200 by 200 readings is ±41.
+   - The figures do follow README.md's 15 by 15 readings, but they aren't the likely reading error that
+     SPEC.md asks for.
+2. **Unnumbered ticks change their step between two numbers, so counting them gives a wrong answer.**
+   - Input: the spindle sample, as on a first visit. Lay a ruler from V = 95 to D = 5, and read N from
+     the sheet, not from the board.
+   - Right: 6050, to the ±3.4% that the board gives. Four ticks between 5000 and 10 000 should be 6000,
+     7000, 8000 and 9000, or else the sheet should show what they are.
+   - Seen: those four are **5500, 6000, 7000 and 8000**. The ruler crosses at the second, so it reads as
+     about 7000. That's 16% high, on a sheet that says ±10% at its hardest spot. The ticks are short and
+     medium by turns, 1.2 to 2.2 mm apart, which doesn't tell their values.
+   - The shaft sample does it too. Between P = 50 and 100, its ticks are 55, 60, 70, 80 and 90.
+   - Each tick is round, in order and in its true place, so no claim is broken.
+
+### Gaps for the owner to decide
+
+- **Rounding an end outward can cross a pole, and the refusal then blames the values that were typed.**
+  `w = a/(1 - b)`, with a from 1 to 10 and b from 0 to 0.9995, gets "Some of these values give no w",
+  though all of them give one. b's end has become 1. Giving w a range gets a chart.
+- **An answer inside a square gets only its larger root, and nothing says so.** `(w - 20)^2 = a b`, with
+  a and b from 1 to 10, is drawn from 21 to 30. Asking for w from 10 to 19 gets "None of these values
+  give a w from 10 to 19", though 5 and 5 give 15.
+- **On a touch phone that's 360 or 390 px wide, Print runs off the edge.** The bar needs 417 px.
