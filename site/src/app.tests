@@ -92,12 +92,13 @@ test "a handbook's formula is read once it's written in just one way" {
 }
 
 test "a saved rule that can be read two ways stays on the wall as it was typed" {
-  tab = open_with(falling("v = √2 g h"))
+  formula = each("v = √2 g h", "v = 2 ³√(g h)")
+  tab = open_with(falling(formula))
   expect tab.has_text(css(".problem"), "can be read two ways") and tab.is_disabled("Print")
   tab.click("The wall")
   expect tab.has_text(css(".unfinished"), "can be read two ways")
   tab.click("Open Falling")
-  expect tab.value("Formula") == "v = √2 g h"
+  expect tab.value("Formula") == formula
   tab.type("Formula", "v = √(2 g h)")
   expect tab.texts(css(".reading strong")) == ["v = 12"]
 }

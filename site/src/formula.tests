@@ -198,3 +198,30 @@ test "two factors are refused just if they can be read two ways, and are otherwi
     }
   }
 }
+
+test "a root's index isn't taken for the power of what's before it" {
+  for text in ["d = 1.72 ³√(T/s)", "w = b ³√a", "w = b³√a", "w = ³√(a b)"] {
+    expect complaint(text) == "b³√a can be read two ways. Write b * cbrt(a) or b^3 * √a."
+  }
+
+  expect complaint("d = 1.2 ⁴√(P/n)") == "b⁴√a can be read two ways. Write b * a^(1/4) or b^4 * √a."
+  expect complaint("w = b ²√a") == "b ²√a can be read two ways. Write b * √a or b^2 * √a."
+
+  expect solves("d = 1.72 cbrt(T/s)", 320000.0, 40.0, 34.4)
+  expect ["w = b³ √a", "w = b³ * √a"].all(text => solves(text, 8.0, 2.0, 512.0 * (2.0).sqrt()))
+  expect solves("Q = 3.5 d²√h", 3.0, 4.0, 63.0)
+}
+
+test "a function's name isn't taken for a quantity" {
+  expect complaint("P = log10(V)")
+    == "log10 isn’t a function that a formula can use. If it’s a quantity, write log10 * (…)."
+  expect complaint("P = abs(V)").starts_with("abs isn’t a function")
+  expect complaint("P = Sqrt(V)").starts_with("Sqrt isn’t a function")
+  expect complaint("P = rho(V + 1)").starts_with("rho isn’t a function")
+
+  for text in ["P = rho * (V + 1)", "P = rho (V + 1)", "P = Kv(V + 1)", "P = I(V + 1)"] {
+    expect solves(text, 4.0, 4.0, 20.0)
+  }
+
+  expect read("F = Pi A").names == ["F", "Pi", "A"] and solves("F = Pi A", 4.0, 4.0, 16.0)
+}
