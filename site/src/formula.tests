@@ -225,3 +225,65 @@ test "a function's name isn't taken for a quantity" {
 
   expect read("F = Pi A").names == ["F", "Pi", "A"] and solves("F = Pi A", 4.0, 4.0, 16.0)
 }
+
+// Whether the formula gives this for g = 4 and h = 3.
+fn gives(text: Str, value: F64) -> Bool {
+  read(text).answer.value(4.0, 3.0).is_near(value, 1e-9 * value.abs())
+}
+
+const gaps = ["", " ", "\u{a0}", "\t"]
+
+test "a raised number before a root is a power, or else each way that's advised gives its meaning" {
+  for base in Factor.all.filter(it => it is :name | :decimal | :pi | :bracket | :bracketed_root) {
+    for (raised, n) in [("²", 2.0), ("³", 3.0), ("⁴", 4.0), ("⁵", 5.0), ("¹²", 12.0)] {
+      for before in gaps {
+        for after in gaps {
+          text = "v = g + {base.text}{before}{raised}{after}√h"
+          if after != "" or (raised == "²" and before == "") {
+            // Only these three can be powers.
+            expect if n <= 4.0 {
+              gives(text, 4.0 + base.value.pow(n) * (3.0).sqrt())
+            } else {
+              complaint(text).ends_with("can’t be used in a formula.")
+            }
+
+            continue
+          }
+
+          (_, some(advice)) = complaint(text).cut_text("can be read two ways. Write ")
+            else panic("{text} isn't refused for its root")
+          (root, some(power)) = advice[..advice.size - 1].cut_text(" or ") else panic("{advice}")
+          expect gives("v = 0 b + {root}", 4.0 * (3.0).pow(1.0 / n))
+          expect gives("v = 0 b + {power}", (4.0).pow(n) * (3.0).sqrt())
+        }
+      }
+    }
+  }
+}
+
+test "a raised number that has nothing to be the power of gets the same advice" {
+  for start in ["v = g + ", "v=g+", "v = g*", "v = g/", "v = g·", "v = g √"] {
+    for raised in ["²", "³", "⁴"] {
+      expect complaint("{start}{raised}√h").contains("can be read two ways")
+    }
+  }
+}
+
+type Letters = List<u8> where it.size <= 6
+
+test "a name multiplies a bracket, unless it touches it and is long enough to be a function" (
+  letters: Letters,
+  is_square: Bool,
+) {
+  name = "K{letters.map(letter => ["a", "Q", "1", "_", "ρ", "é"][letter % 6]).join("")}"
+  bracket = if is_square { "[h + 1]" } else { "(h + 1)" }
+  for gap in gaps[..] + ["*", " * ", "·"] {
+    for text in ["v = 2 {name}{gap}{bracket}", "v/2 = sqrt(1) cbrt[1] {name}{gap}{bracket}"] {
+      if gap == "" and letters.size >= 2 {
+        expect complaint(text).starts_with("{name} ") and complaint(text).contains("{name} *")
+      } else {
+        expect gives(text, 32.0)
+      }
+    }
+  }
+}
