@@ -41,6 +41,13 @@ the wall as it was typed, as an unfinished one does.
 | A factor straight after a root with no brackets: `√2 g h`, `sqrt g h` | `√(2 g h)` | `√2 * g h` |
 | A raised dot directly between two digits: `1·5` | `1.5` | `1 * 5` |
 | A slash or `÷` after a power of 1 or −1 with no brackets: `h^1/3` | `h^(1/3)` | `h/3` |
+| A raised number that touches the `√` after it: `b³√a`, `b ⁴√a` | `b * cbrt(a)`, `b * a^(1/4)` | `b^3 * √a`, `b^4 * √a` |
+
+The one exception to the last is a `²` that also touches what's before it, so `d²√h` is d squared times
+the root of h.
+
+The only functions are `sqrt` and `cbrt`. Any other name of three or more characters is refused if it
+touches an opening bracket, as in `log10(V)` or `Sqrt(V)`. If it's a quantity, write `rho * (V + 1)`.
 
 ### Marks
 
