@@ -1,7 +1,9 @@
-import ./chart { Scale }
+import ./chart { Chart, Scale }
 import ./design { Design }
 import ./drawing { Drawing }
 import ./expression { Role }
+import ./helpers { Drag, Specimen, after_drags }
+import ./nomogram { Bend, Nomogram, Shape }
 import ./numbers
 import ./rule { Quantity, Rule }
 import ./samples
@@ -64,4 +66,65 @@ const parallel = Rule {
 
 test "11 and 12 aren't drawn without 13 and 14" {
   expect ticks_of(parallel, :first, 10.0, 20.0) == "[10] 15 [20]"
+}
+
+// Cuts a run of ticks at those that pass a test, each of which ends one piece and starts the next.
+fn cut_at(ticks: [Printed], is_cut: fn(Printed) -> Bool) -> List<List<Printed>> {
+  var pieces = List<List<Printed>>(), start = 0
+  for i in 1..ticks.size {
+    if i < ticks.size - 1 and not is_cut(ticks[i]) { continue }
+    pieces.push(ticks[start..i + 1].list())
+    start = i
+  }
+
+  pieces
+}
+
+// The README's rule, for the ticks from one whose value is known to the next. `ends` are the
+// scale's.
+fn can_be_counted(ticks: [Printed], ends: [Int]) -> Bool {
+  longest = ticks[1..ticks.size - 1].map(tick => tick.length).max() else return true
+  pieces = cut_at(ticks, tick => tick.length == longest)
+  steps = pieces.map(piece => (piece[0].units, piece[piece.size - 1].units))
+  are_equal = steps.any(usual => steps.all(((from, to)) => {
+    step = usual.1 - usual.0
+    to - from == step or ((ends.has(from) or ends.has(to)) and to - from < 2 * step)
+  }))
+
+  (low, high) = (ticks[0], ticks[ticks.size - 1])
+  powers = List.filled_by(60, i => F64.from_decimal(1, i - 30))
+  are_powers = low.is_numbered
+    and high.is_numbered
+    and pieces[1..].map(piece => piece[0].value) == powers.filter(it => low.value < it < high.value)
+  (are_equal or are_powers) and pieces.all(piece => can_be_counted(piece, ends))
+}
+
+pub fn expect_countable(drawing: Drawing) {
+  for scale in drawing.scales {
+    ticks = printed_on(drawing, scale)
+    expect ticks.all(tick => tick.is_numbered == (tick.length == 30.0))
+    ends = [scale.marks[0].tick.value, scale.marks[scale.marks.size - 1].tick.value]
+    expect [ticks[0].units, ticks[ticks.size - 1].units] == ends
+    for stretch in cut_at(ticks, tick => tick.is_numbered) { expect can_be_counted(stretch, ends) }
+  }
+}
+
+const titles: List<List<Text>> = [["w"], ["a"], ["b"]]
+
+test "every tick can be counted from the numbers beside it, however the chart is dragged" (
+  specimen: Specimen,
+  shape: Shape,
+  bend: Bend,
+  drags: List<Drag>,
+) {
+  chart = Chart { nomogram: Nomogram(specimen.equation(), shape, bend), frame: after_drags(drags) }
+  expect_countable(Drawing(chart, titles))
+}
+
+test "so they can on the samples and on a scale of reciprocals" (shape: Shape, drags: List<Drag>) {
+  set_time_limit(120s)
+  for rule in samples.rules + [parallel] {
+    frame = if drags.is_empty() { rule.frame } else { after_drags(drags) }
+    expect_countable(Design(Rule { ..rule, shape, frame }).drawing())
+  }
 }

@@ -1,4 +1,5 @@
 import ./accuracy { Reader, expect_worse_way }
+import ./counting { expect_countable }
 import ./drawing { Drawing }
 import ./forms
 import ./helpers { Drag, after_drags, point_of }
@@ -104,6 +105,7 @@ test "any formula is either refused, or drawn with its answers in line" (
 
   drawing = Drawing(design.chart, design.quantities.map(quantity => quantity.title()))
   expect drawing.words.count(words => words.kind == :end) == 6
+  expect_countable(drawing)
   expect not wording.reading_error(design, Reader {}).1.contains("—")
   expect_worse_way(design.chart, Reader {}, checks_small: false)
 }
