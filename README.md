@@ -76,8 +76,8 @@ is drawn on its scale, and the box stays as it was set.
 
 - The scale keeps its title, its shading, and a tick and a number at each end. It has no other tick or
   number, and the 25 mm rule doesn't apply to it.
-- Its strokes and names move across to the side where its ticks were. The other scales keep their
-  ticks, and their numbers and names may use the room that's freed.
+- Its strokes and names move across to the side where its ticks were. The other scales stay
+  graduated, and their numbers and names may use the room that's freed.
 - A ring that sets the quantity stops only at its marks, and its field still takes any value.
 - It moves no value's place, and changes no answer, mark to take or stated error.
 - It's part of the rule, and is off in the samples and in older walls and files.
@@ -108,7 +108,8 @@ means within 0.01 mm of a line, across and down.
   so it can miss a narrow kink. Also only tested are a circular chart between its checked readings,
   and that a scale's line passes within 0.1 mm of the values between its ticks.
 
-**Ticks carry round numbers, in strict order.**
+**Ticks carry round numbers, in strict order.** This is about the ticks that are chosen for a scale.
+The next rule may leave some of them out, and adds none.
 - Proved: a scale's tick values rise strictly from one end of its range to the other, and each tick is
   at its value's place. Each one between the ends is a multiple of 1, 2 or 5 times a power of ten, and
   has no needless figures, since it's within ten such steps of a neighbor.
@@ -118,6 +119,18 @@ means within 0.01 mm of a line, across and down.
   another scale meets the lower tick first. A tick that fails is left out, but the two ends never are.
 - Only tested: that a scale gets enough ticks, with no needlessly long gap, that the order is the same
   from other points, and that the ends are close to those that were asked for.
+
+**Every unnumbered tick's value can be found by counting from the numbers beside it.** Between two
+neighboring numbers, the longest ticks go in equal steps of value from one to the other, with none
+missing, or else are every power of ten between them. Shorter ticks may divide any such step, again
+equally. Only a step that reaches a scale's end may differ, and it's less than two steps. A tick that
+can't fit this is left out. Where that leaves over 6.9 mm with no tick, another number is added, if it
+has room and shortens the gap.
+- Checked as each row of ticks is picked, and proved never to be skipped: the longest ones between two
+  numbers, and the shorter ones in each of their steps, go by that rule.
+- Proved: a number that's added for this has room, and moves or loses no other label.
+- Only tested: that just those rows are drawn, between the right numbers and at the right lengths, that
+  few ticks are lost, and which numbers are added.
 
 **Labels that would collide are thinned, and the ends of each scale stay labeled.**
 - Proved: each scale has its title and a label at both ends, and no two labels overlap. Every number is
@@ -134,8 +147,8 @@ rounder values get them first, until no part is bare or none of its ticks has ro
   leave the chart's area. That says nothing of a stretch that has no tick to label.
 - Proved of the step that adds these labels: it adds them only in bare stretches and where there's
   room, it moves or loses no other label, and it skips a power of ten only for lack of room.
-- Only tested: telling which values are powers of ten, that rounder values come first, that no more are
-  added than it takes, and that an added label's tick is long.
+- Only tested: telling which values are powers of ten, that rounder values come first, that this step
+  adds no more than it takes, and that an added label's tick is long.
 
 **The printout states the likely reading error.** The ruler is taken to slip by 0.2, 0.35 or 0.7 mm at
 each of the three scales, independently. The sheet gives the median error over 15 by 15 readings, and
@@ -171,7 +184,8 @@ counts toward both figures.
 - Proved: two rules that can be drawn, and differ only in these boxes, have the same chart and useful
   ranges. So every value has the same place.
 - Proved: a scale whose box is on, and which has a mark drawn, has just its two ends for ticks. Any
-  other scale has all of its ticks. What's proved above of titles, ends, strokes and names holds for both.
+  other scale has the same ticks chosen as before. What's proved above of titles, ends, strokes and
+  names holds for both.
 - Proved: for such an input, a drag or an arrow key can only pick the value of a mark that's drawn. Which
   mark it picks, and that the ring then goes there, are only tested.
 - Only tested: that the answer, the mark to take and the error stay the same, that the line and the
@@ -223,8 +237,12 @@ until that notice is dismissed. This is only tested.
 - In a bare stretch, −100 counts as a power of ten. A value is rounder if it has fewer figures, and
   then if its last one is a 5, or else even. Of two that are as round, the more central is labeled.
 - A label stays on its ticks' side, so a scale that runs close beside another can still be bare.
-- For finding room, a scale is a 2 mm box round each of its ticks, even those that Marks only hides. So
+- For finding room, a scale is a 2 mm box round each of its ticks, even those that aren't printed. So
   the corner of a label's box can touch a slanting line between two ticks.
+- Of the ways to count between two numbers, the one that keeps the most ticks is drawn. Ticks go by
+  powers of ten only above zero, and a lone tick between a scale's two ends has to be a whole step from
+  one of them.
+- A ring still stops at a tick that's left out because it can't be counted.
 - A title or an end's label that finds no clear place goes across a scale, and not off the sheet.
 - If none of the 15 by 15 readings is on the answer's scale, the error is taken where the middle of
   that scale crosses between them. If none is found there either, the sheet says that it's unknown.
@@ -276,7 +294,7 @@ In site/src, the rules have no vars or views. A rule goes through them in this o
 | range, forms, equation | Round the ranges, and find the formula's form |
 | nomogram | Lay the scales out in a unit square |
 | frame, straightness | Map that square onto the sheet, and prove that lines stay straight |
-| ticks, chart, labels, stretches, drawing | Choose the ticks and labels |
+| ticks, chart, labels, stretches, counting, drawing | Choose the ticks and labels |
 | stock, marking, naming, taking | Read the marks, lay out their strokes and names, and say which to take |
 | accuracy, fit, ruler, wording | Estimate the error, lower it, and word the sheet's notes |
 

@@ -15,8 +15,13 @@ fn printed_on(drawing: Drawing, scale: Scale) -> List<Printed> {
   figures = drawing.words
     .filter(words => words.role == scale.role and words.kind != :title)
     .map(words => words.lines[0])
+
+  // Both ends of a scale can be at one point, so each tick is looked for after the last.
+  var next = 0
   drawing.tick_strokes(scale).map(stroke => {
-    mark = scale.marks.first_where(mark => mark.point == stroke.from) else panic("a stray tick")
+    while scale.marks[next].point != stroke.from { next += 1 }
+    mark = scale.marks[next]
+    next += 1
     Printed {
       units: mark.tick.value,
       value: mark.value,
@@ -53,6 +58,13 @@ test "on the spindle sample, 6000 isn't the second of four ticks after 5000" {
 test "and from 200 to 300, the ticks that go in twenties have one length" {
   expect ticks_of(samples.rules[0], :answer, 200.0, 300.0)
     == "[200] 210 (220) (240) (260) (280) [300]"
+}
+
+test "each scale of the samples keeps three quarters of its ticks" {
+  for rule in samples.rules {
+    drawing = Design(rule).drawing()
+    expect drawing.scales.all(scale => 4 * drawing.tick_strokes(scale).size >= 3 * scale.marks.size)
+  }
 }
 
 test "on the shaft sample, 260 and 280 aren't drawn as thirds of 250 to 300" {

@@ -1,5 +1,6 @@
 // The scales of a chart, with their titles and the labels that there's room for.
 import ./chart { Chart, Mark, Scale, are_measured }
+import ./counting
 import ./expression { Role }
 import ./frame { Frame, Handle }
 import ./geometry { Point }
@@ -272,7 +273,9 @@ fn choose(offers: [Offer], titles: [Words], space: Space) -> List<Words> {
     .filter(box => wanted[box.id].kind == :figure and is_roomy(wanted[box.id], offers[box.id].mark))
     .sorted_by(box => -offers[box.id].mark.tick.room)
   stops = List.filled_by(offers.size, id => stop_at(wanted[id].role, offers[id].mark, boxes[id]))
-  placed = stretches.fill(labels.arrange(essential, roomy, space), stops, space)
+  filled = stretches.fill(labels.arrange(essential, roomy, space), stops, space)
+  placed =
+    counting.number_blanks(filled, offers.map(offer => offer.mark), boxes[..offers.size], space)
   printed = placed.map(label => wanted[label.id].moved_to(label.bounds))
 
   prove every i in 0..offers.size {
@@ -409,20 +412,27 @@ fn ink(scale: Scale) -> List<Bounds> {
     .map(mark => bounds_round(mark.point.plus(mark.outward.times(8.0)), Point { x: 20.0, y: 20.0 }))
 }
 
-// A tick is long if it has a label, and of middle length if there are finer ones beside it.
+// A tick is long if it has a label. Any other is printed only if it can be counted from those.
 pub fn Drawing.tick_strokes(self, scale: Scale) -> List<Stroke> {
   labeled = @words
     .filter(words => words.role == scale.role and words.kind != :title)
     .map(words => words.anchor)
-  List.filled_by(scale.marks.size, i => {
-    mark = scale.marks[i]
-    tip = mark.point.plus(mark.outward.times(long_tick))
-    if labeled.has(tip) { return Stroke { from: mark.point, to: tip } }
+  var strokes: List<Stroke> = [stroke(scale.marks[0], long_tick)], start = 0
+  for end in 1..scale.marks.size {
+    numbered = stroke(scale.marks[end], long_tick)
+    if not labeled.has(numbered.to) { continue }
 
-    is_coarser = [i - 1, i + 1].any(beside => scale.marks[beside].tick.step < mark.tick.step)
-    Stroke {
-      from: mark.point,
-      to: mark.point.plus(mark.outward.times(if is_coarser { 21.0 } else { 13.0 })),
+    for (mark, length) in counting.printed(scale.marks[start..end + 1]) {
+      strokes.push(stroke(mark, if length == :middle { 21.0 } else { 13.0 }))
     }
-  })
+
+    strokes.push(numbered)
+    start = end
+  }
+
+  strokes
+}
+
+fn stroke(mark: Mark, length: F64) -> Stroke {
+  Stroke { from: mark.point, to: mark.point.plus(mark.outward.times(length)) }
 }

@@ -174,19 +174,29 @@ test "an end's label that has to move away is joined to its tick" {
   expect ends[0].leader() is none and ends[1].leader()?.from == ends[1].anchor
 }
 
-// The ticks between two neighboring labeled ones, and how far apart those are along the scale.
-data Stretch { inside: List<Mark>, millimetres: F64 }
+// The ticks from one labeled tick to the next, and how far apart those are along the scale.
+data Stretch { run: List<Mark>, millimetres: F64 }
+
+fn Stretch.inside(self) -> List<Mark> { @run[1..@run.size - 1].list() }
+
+// The ticks that can't be counted, and whose loss leaves over 6.9 mm without one.
+fn Stretch.missed(self) -> List<Mark> {
+  kept = [@run[0].along, @run[@run.size - 1].along] + counting.printed(@run).map(it => it.0.along)
+  @inside().filter(mark => {
+    below = kept.filter(along => along <= mark.along).max() else mark.along
+    above = kept.filter(along => along >= mark.along).min() else mark.along
+    above - below > 69.0
+  })
+}
 
 fn stretches_of(scale: Scale, printed: [Words]) -> List<Stretch> {
-  var found = List<Stretch>(), inside = List<Mark>(), millimetres = 0.0
+  var found = List<Stretch>(), start = 0, millimetres = 0.0
   for i in 1..scale.marks.size {
     mark = scale.marks[i]
     millimetres += mark.point.distance_to(scale.marks[i - 1].point) / 10.0
     if is_spelled(scale.role, mark, printed) {
-      found.push(Stretch { inside, millimetres })
-      (inside, millimetres) = ([], 0.0)
-    } else {
-      inside.push(mark)
+      found.push(Stretch { run: scale.marks[start..i + 1].list(), millimetres })
+      (start, millimetres) = (i, 0.0)
     }
   }
 
@@ -215,8 +225,11 @@ fn expect_numbers_along(chart: Chart) {
   drawing = Drawing(chart, titles)
   for scale in drawing.scales {
     for stretch in stretches_of(scale, drawing.words) {
-      with_room = stretch.inside.filter(mark => has_room(chart, drawing, scale.role, mark))
+      with_room = stretch.inside().filter(mark => has_room(chart, drawing, scale.role, mark))
       expect stretch.millimetres <= 25.001 or with_room.is_empty()
+
+      // Nor is a long one left with no tick at all, if a number would have saved one.
+      if stretch.missed() == stretch.inside() { expect with_room.is_empty() }
     }
 
     expect_additions_as_called_for(chart, drawing, scale)
@@ -229,9 +242,10 @@ fn expect_additions_as_called_for(chart: Chart, drawing: Drawing, scale: Scale) 
     .filter(mark => is_roomy(beside(scale.role, :figure, mark), mark))
     .map(mark => numbers.write(mark.value))
   for stretch in stretches_of(scale, drawing.words.filter(words => roomy.has(words.lines[0]))) {
-    for mark in stretch.inside {
+    needs_none = stretch.millimetres < 24.999 and stretch.missed().is_empty()
+    for mark in stretch.inside() {
       is_added = is_spelled(scale.role, mark, drawing.words)
-      if stretch.millimetres < 24.999 { expect not is_added }
+      if needs_none { expect not is_added }
 
       power = F64.from_decimal(1, mark.value.abs().log10().round().to_int_clamped(-99, 99))
       if stretch.millimetres > 25.001 and mark.value.abs() == power {

@@ -10,6 +10,17 @@ const powers_of_ten: List<Text> = [
 
 fn powers(lowest: Int, highest: Int) -> List<Text> { powers_of_ten[lowest + 8..highest + 9] }
 
+// Those powers times a digit. A decade's ticks can't be counted without one such number.
+fn multiples(digit: Str, lowest: Int, highest: Int) -> List<Text> {
+  powers(lowest, highest).map(power => {
+    (before, some(after)) = power.cut('1') else panic("{power} has no 1")
+    "{before}{digit}{after}"
+  })
+}
+
+const spring_rates =
+  labeled("4.6×10⁻⁵", "7.7×10⁶", powers(-4, 6) + multiples("5", -4, 5) + ["3×10⁶"])
+
 // Each range is a quantity's name, and its two ends.
 fn new_rule(formula: Str, ranges: [(Str, Str, Str)]) -> BrowserTab {
   tab = open_tab("/")
@@ -44,19 +55,19 @@ fn labeled(low: Str, high: Str, between: [Text]) -> List<Text> {
 
 test "a spring's rate is labeled at each power of ten, and can be read" with test_tabs {
   tab = spring()
-  expect numbers_on(tab, "answer") == labeled("4.6×10⁻⁵", "7.7×10⁶", powers(-4, 6))
+  expect numbers_on(tab, "answer") == spring_rates
 
   // The ruler passes the tick for 20, which is 0.301 of the way from 10 to 100.
   twenty = tick_at(tab, "answer", "10").toward(tick_at(tab, "answer", "100"), 0.30103)
   expect miss(twenty, tick_at(tab, "first", "2"), tick_at(tab, "second", "20")) < 0.2
 
   ticks = strokes(tab, "[data-scale=answer] .ticks")
-  expect ticks.size == 68 and ticks.count(tick => tick[0].distance_to(tick[1]) > 29.0) == 13
+  expect ticks.size == 66 and ticks.count(tick => tick[0].distance_to(tick[1]) > 29.0) == 24
 }
 
 test "the board, the printout, the saved drawing and the wall agree" with test_tabs {
   tab = spring()
-  expected = labeled("4.6×10⁻⁵", "7.7×10⁶", powers(-4, 6))
+  expected = spring_rates
   tab.click("SVG")
   [file] = tab.downloads() else panic("there should be one download")
   answer = file.text().replace("\u{202f}", " ").split_text("data-scale=").list()[1]
@@ -71,19 +82,21 @@ test "the board, the printout, the saved drawing and the wall agree" with test_t
 }
 
 test "a pipe's loss keeps its one figure, and gains the powers of ten" with test_tabs {
-  expect numbers_on(pipe(), "answer") == labeled("1.4×10⁻⁵", "1.1×10⁷", powers(-4, 6) + ["5×10⁶"])
+  expect numbers_on(pipe(), "answer")
+    == labeled("1.4×10⁻⁵", "1.1×10⁷", powers(-4, 6) + multiples("4", -4, 5) + ["5×10⁶"])
 }
 
 test "a scale that's cut short gets every power of ten, though one would do" with test_tabs {
   tab = pipe()
   tab.type("Lowest h", "1")
   tab.type("Highest h", "1000")
-  expect numbers_on(tab, "answer") == ["1", "1000", "10", "100"]
+  expect numbers_on(tab, "answer") == ["1", "1000", "10", "100", "40", "400"]
 }
 
 test "a time constant is labeled over twelve decades" with test_tabs {
   tab = new_rule("t = R C", [("R", "100", "1e7"), ("C", "1e-10", "0.001")])
-  expect numbers_on(tab, "answer") == labeled("1×10⁻⁸", "10 000", powers(-7, 3))
+  expect numbers_on(tab, "answer")
+    == labeled("1×10⁻⁸", "10 000", powers(-7, 3) + multiples("4", -7, 3))
 }
 
 test "a chart that's dragged shorter keeps its powers of ten" with test_tabs {
@@ -93,7 +106,7 @@ test "a chart that's dragged shorter keeps its powers of ten" with test_tabs {
     for _ in 0..7 { tab.press_in(pin, "shift+down") }
   }
 
-  expect numbers_on(tab, "answer") == labeled("52", "6.8×10⁸", powers(3, 8))
+  expect numbers_on(tab, "answer") == labeled("52", "6.8×10⁸", powers(3, 8) + multiples("4", 3, 7))
 }
 
 test "a bare stretch with no power of ten gets a round number near its middle" with test_tabs {

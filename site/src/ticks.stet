@@ -9,7 +9,7 @@ pub const least_gap = 11.0
 const least_lone_gap = 2.0 * least_gap
 
 // An even or logarithmic scale shouldn't go farther than this, 6.9 mm, without a tick.
-const longest_gap = 69.0
+pub const longest_gap = 69.0
 
 // `step` is what the scale counts in at this tick, and `room` is the length of a step on the paper.
 pub data Tick { value: Units, step: Int, room: F64 }
@@ -86,6 +86,8 @@ pub fn choose(range: Range, distance: pure fn(Int, Int) -> F64) -> List<Tick> {
 
 // An end outranks every tick between them.
 fn end(value: Units) -> Tick { Tick { value, step: Int.max_value(), room: F64.infinity() } }
+
+pub fn Tick.is_end(self) -> Bool { @step == Int.max_value() }
 
 // The next ticks to go between two that are neighbors, or none if there's no room.
 fn divide(from: Units, to: Units, distance: pure fn(Int, Int) -> F64) -> List<Tick> {
