@@ -1,6 +1,7 @@
 import ./equation { Limits }
 import ./helpers
 import ./rule { Quantity, Rule }
+import ./samples
 
 test "a product's error is stated in percent" {
   expect reading_error(Design(Rule { formula: "w = a b" }), Reader {})
@@ -126,4 +127,38 @@ test "and an answer that's infinite isn't taken for 0" (a: Hundredths) {
   })
 
   expect lens.answer(at_a, at_b).abs() > 1e9
+}
+
+fn ranged(formula: Str, ranges: [(Str, Str, Str)]) -> Design {
+  quantities = ranges.map(((symbol, low, high)) => Quantity { symbol, low, high })
+  Design(Rule { formula, quantities })
+}
+
+fn overall(design: Design) -> accuracy.Estimate {
+  accuracy.estimate(design.chart, design.whole(), Reader {}) else panic("there's no estimate")
+}
+
+fn weir(lowest: Str) -> Design {
+  ranged("Q = 1.84 (H - h)^1.5", [("H", "0", "10"), ("h", "0", "10"), ("Q", lowest, "1")])
+}
+
+test "a weir's error speaks for all of its short scale, and not just for its zero" {
+  expect 0.07 <= overall(weir("0")).typical <= 0.15 and overall(weir("0")).worst >= 0.13
+  expect 15.0 <= overall(weir("0.001")).typical <= 60.0
+
+  for (design, stated) in [(weir("0"), "±0.11"), (weir("0.001"), "±17%")] {
+    expect answer(design, design.equation().answer(5.5, 5.0)) == "Q = 0.651"
+    size = accuracy.error_at(design.chart, 5.5, 5.0, Reader {}) else panic("it misses")
+    expect error(design, size) == stated
+  }
+}
+
+test "so does a beam's, whose scale is full length" {
+  beam = ranged("I = b h^3/12", [("b", "0", "100"), ("h", "0", "300"), ("I", "0", "1000")])
+  expect 30.0 <= overall(beam).typical <= 300.0 and overall(beam).worst >= 170.0
+}
+
+test "a rule whose answer's range is empty goes by the 15 by 15 readings" {
+  expect reading_error(Design(samples.rules[0]), Reader {}).0
+    == "Likely reading error in N: ±1.6% in the shaded range, and ±2.4% overall."
 }
