@@ -306,3 +306,58 @@ test "an error under 5% isn't raised to the worse way's, even where the scale is
   squares = upright_chart(helpers.equation("w^2 = a^2 + b^2", (0.0, 10.0), (0.0, 10.0)))
   expect error_at(squares, 0.5, 0.5, Reader {})?.is_near(0.442, 0.001) == true
 }
+
+// The errors of up to 400 pairs that are scattered evenly over the spans, and land on the scale.
+fn scattered_errors(chart: Chart, spans: (Span, Span)) -> List<F64> {
+  var errors = List<F64>()
+  for i in 1..60_000 {
+    (up, across) = ((F64(i) * 0.7548776662466927) % 1.0, (F64(i) * 0.5698402909980532) % 1.0)
+    if error_at(chart, spans.0.at(up), spans.1.at(across), Reader {}) is some(error) {
+      errors.push(error)
+      if errors.size == 400 { break }
+    }
+  }
+
+  errors.sorted()
+}
+
+// Formulas whose error changes a great deal along the answer's scale.
+const uneven = [
+  "w = 1.84 (a - b)^1.5", "w = a b^3/12", "w = a^3 b", "w = a b + 4.9 b^2", "w^2 = a^2 + b^2",
+  "w^2 = a^2 - b^2", "w = a - b", "w = sqrt(a) + b",
+]
+
+type Uneven = Int where 0 <= it < 8
+
+// A cut keeps the answers from `low` to `high` in this list.
+const cuts = [0.0, 0.001, 0.03, 0.3, 1.0, 1.1, 4.0, 9.0]
+type Cut = (Int, Int) where 0 <= it.0 < it.1 < 8
+
+test "both figures speak for all the pairs that land on the answer's scale, however it's cut" (
+  formula: Uneven,
+  cut: Cut,
+  shape: Shape,
+  drags: List<Drag>,
+  is_shaded: Bool,
+) {
+  set_time_limit(120s)
+  limits = Limits { low: cuts[cut.0], high: cuts[cut.1] }
+  equation = helpers.equation(uneven[formula], (0.0, 10.0), (0.0, 10.0), limits) catch problem {
+    expect problem.message.contains("is a speck")
+    return
+  }
+
+  chart = Chart { nomogram: Nomogram(equation, shape, 100), frame: after_drags(drags) }
+  spans = if is_shaded {
+    (Span { low: 0.2, high: 7.0 }, Span { low: 0.0, high: 3.0 })
+  } else {
+    (chart.span(:first), chart.span(:second))
+  }
+
+  errors = scattered_errors(chart, spans)
+  if errors.size < 100 { return }
+
+  Estimate { typical, worst } = estimate(chart, spans, Reader {}) else panic("no estimate")
+  expect 0.98 * errors[errors.size * 4 / 10] <= typical <= 1.02 * errors[errors.size * 6 / 10]
+  expect worst >= 0.95 * errors[errors.size - 1]
+}
