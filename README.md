@@ -152,7 +152,11 @@ rounder values get them first, until no part is bare or none of its ticks has ro
 
 **The printout states the likely reading error.** The ruler is taken to slip by 0.2, 0.35 or 0.7 mm at
 each of the three scales, independently. The sheet gives the median error over 15 by 15 readings, and
-that of the hardest among them. Neither is a limit on a single reading.
+that of the hardest that it tries. Neither is a limit on a single reading.
+
+Both figures speak for the readings that the chart can really give, and so do the shaded range's. If the
+answer's range cuts off some pairs of inputs, the 15 by 15 are spread evenly over those that land on
+its scale, however few they are. The hardest is then looked for round their edge too.
 
 A slip can cost more one way along the answer's scale than the other, and a reading's error is the
 worse of the two. For that, the scale is taken to go on past its ends. A small error goes by the
@@ -160,9 +164,11 @@ scale's spacing round the answer instead, which can understate it, most of all n
 uneven scale. *Small* is under 5% of the answer, or of its scale if the error isn't in percent. An
 error that's over 100%, or whose slip passes through infinity, is "too large to state", and still
 counts toward both figures.
-- Proved: the two figures are the median and the largest of those readings' errors, if all are
-  numbers, and each sentence has the right one for this chart, range and reader.
-- Only tested: each reading's error itself, which readings are tried, and a figure's rounding and unit.
+- Proved: the two figures are the median of the 15 by 15 readings' errors and the largest of all that
+  are tried, if all are numbers, and each sentence has the right one for this chart, range and reader.
+- Only tested: which readings are tried, by comparing both figures with pairs that are scattered over
+  the chart.
+- Only tested: each reading's error itself, and a figure's rounding and unit.
   The tests use figures that were worked out by hand, and a simulated ruler that slips on every form
   and shape. They agree with that ruler to a thousandth for a small error on an even scale, and to a
   hundred-thousandth for one that isn't small. The sheet rounds to two figures.
@@ -244,8 +250,8 @@ until that notice is dismissed. This is only tested.
   one of them.
 - A ring still stops at a tick that's left out because it can't be counted.
 - A title or an end's label that finds no clear place goes across a scale, and not off the sheet.
-- If none of the 15 by 15 readings is on the answer's scale, the error is taken where the middle of
-  that scale crosses between them. If none is found there either, the sheet says that it's unknown.
+- Readings are spread over an input by ratios if its range is above zero, and otherwise in equal steps.
+  If no reading is found on the answer's scale, the sheet says that the error is unknown.
 - The error is in percent, except for a plain sum or an answer that isn't always above zero. One that
   isn't in percent is stated even if it's larger than the answer's whole range.
 - A slip that runs past the zero at which a scale's values end, as on a scale of squares, reads 0.
@@ -296,7 +302,7 @@ In site/src, the rules have no vars or views. A rule goes through them in this o
 | frame, straightness | Map that square onto the sheet, and prove that lines stay straight |
 | ticks, chart, labels, stretches, counting, drawing | Choose the ticks and labels |
 | stock, marking, naming, taking | Read the marks, lay out their strokes and names, and say which to take |
-| accuracy, fit, ruler, wording | Estimate the error, lower it, and word the sheet's notes |
+| readings, accuracy, fit, ruler, wording | Estimate the error, lower it, and word the sheet's notes |
 
 A `Mark` in the code is a tick, and the page's marks are `StockMark`s.
 

@@ -5,11 +5,11 @@
 import json { Json }
 import ./chart { Chart }
 import ./equation { Equation }
-import ./forms
 import ./frame { Frame }
-import ./geometry { Point, Spot, between }
+import ./geometry { Point, Spot }
 import ./nomogram { Nomogram }
 import ./range { Span }
+import ./readings { Readings }
 
 // A scale is as good as even over this share of its values.
 const hair = 1e-5
@@ -147,7 +147,7 @@ fn yardstick(equation: Equation, answer: F64) -> F64 {
 
 // Trials that are spread over two spans of the inputs, with `count` values of each.
 pub fn trials(nomogram: Nomogram, spans: (Span, Span), count: Size) -> List<Trial> {
-  forms.grid(spans.0, spans.1, count).filter_map(((first, second)) => {
+  Readings(nomogram.equation, spans, count).spread.filter_map(((first, second)) => {
     answer = try nomogram.equation.answer_on_scale(first, second)
     Trial(nomogram, first, second, answer, hair * yardstick(nomogram.equation, answer))
   })
@@ -210,64 +210,32 @@ spec fn is_largest(value: F64, values: [F64]) -> Bool {
   values.has(value) and every other in values { other <= value }
 }
 
-pub spec fn summarizes(estimate: Estimate?, errors: [F64]) -> Bool {
-  found = estimate else return errors.is_empty()
-  errors.any(error => error.is_nan())
-    or (is_median(found.typical, errors) and is_largest(found.worst, errors))
+pub spec fn summarizes(estimate: Estimate?, spread: [F64], edge: [F64]) -> Bool {
+  found = estimate else return spread.is_empty()
+  (spread + edge).any(error => error.is_nan())
+    or (is_median(found.typical, spread) and is_largest(found.worst, spread + edge))
 }
 
-fn Estimate.of(errors: [F64]) -> Estimate? {
-  claim summarizes(result, errors)
+fn Estimate.of(spread: [F64], edge: [F64]) -> Estimate? {
+  claim summarizes(result, spread, edge)
 
-  sorted = errors.sorted()
-  Estimate { typical: try sorted.get(sorted.size / 2), worst: try sorted.last() }
+  sorted = spread.sorted()
+  Estimate { typical: try sorted.get(sorted.size / 2), worst: try (spread + edge).sorted().last() }
+}
+
+fn errors_at(chart: Chart, pairs: [(F64, F64)], reader: Reader) -> List<F64> {
+  pairs.filter_map(((a, b)) => error_at(chart, a, b, reader))
 }
 
 // It's none if no answer in those spans is on the scale.
 pub fn estimate(chart: Chart, spans: (Span, Span), reader: Reader) -> Estimate? {
+  spec tried = Readings(chart.nomogram.equation, spans, grid_size)
   claim summarizes(
     result,
-    readings(chart.nomogram.equation, spans).filter_map(((a, b)) => error_at(chart, a, b, reader)),
+    errors_at(chart, tried.spread, reader),
+    errors_at(chart, tried.edge, reader),
   )
 
-  Estimate.of(
-    readings(chart.nomogram.equation, spans).filter_map(((a, b)) => error_at(chart, a, b, reader))
-  )
-}
-
-// The pairs of inputs that an estimate goes by. A short scale of answers can pass between all of
-// those in the grid, and then it's tried where it crosses the grid's lines.
-fn readings(equation: Equation, spans: (Span, Span)) -> List<(F64, F64)> {
-  grid = forms.grid(spans.0, spans.1, grid_size)
-  if grid.any(((a, b)) => equation.answer_on_scale(a, b) is not none) { return grid }
-
-  var found = List<(F64, F64)>()
-  for i in grid_size..grid.size {
-    if crossing(equation, grid[i - grid_size], grid[i]) is some(pair) { found.push(pair) }
-  }
-
-  for i in 0..grid.size {
-    if i % grid_size > 0 and crossing(equation, grid[i - 1], grid[i]) is some(pair) {
-      found.push(pair)
-    }
-  }
-
-  found
-}
-
-// Where the answer passes the middle of its scale between two pairs of inputs, found by halving.
-fn crossing(equation: Equation, start: (F64, F64), end: (F64, F64)) -> (F64, F64)? {
-  // An answer can jump through infinity, as in 1/w = a - b, but its level doesn't.
-  levels = equation.levels()
-  goal = levels.of_answer(equation.span(:answer).at(0.5))
-  starts_above = levels.at(start.0, start.1) > goal
-  if (levels.at(end.0, end.1) > goal) == starts_above { return none }
-
-  var from = start, to = end
-  for _ in 0..40 {
-    middle = (between(from.0, to.0, 0.5), between(from.1, to.1, 0.5))
-    if (levels.at(middle.0, middle.1) > goal) == starts_above { from = middle } else { to = middle }
-  }
-
-  from
+  Readings { spread, edge } = Readings(chart.nomogram.equation, spans, grid_size)
+  Estimate.of(errors_at(chart, spread, reader), errors_at(chart, edge, reader))
 }

@@ -1,4 +1,5 @@
 import ./equation { Limits }
+import ./forms
 import ./frame
 import ./geometry { Point }
 import ./helpers { Drag, Specimen, after_drags, point_of }
@@ -359,5 +360,47 @@ test "both figures speak for all the pairs that land on the answer's scale, howe
 
   Estimate { typical, worst } = estimate(chart, spans, Reader {}) else panic("no estimate")
   expect 0.98 * errors[errors.size * 4 / 10] <= typical <= 1.02 * errors[errors.size * 6 / 10]
-  expect worst >= 0.95 * errors[errors.size - 1]
+
+  // An error jumps where it becomes large, so it can have a narrow peak that no reading is on.
+  expect worst >= 0.95 * errors[errors.size * 99 / 100]
+}
+
+fn cut_chart(limits: Limits, shape: Shape, drags: [Drag]) -> Chart {
+  equation = helpers.equation("w = a b^3/12", (0.0, 10.0), (0.0, 10.0), limits)
+  Chart { nomogram: Nomogram(equation, shape, 100), frame: after_drags(drags) }
+}
+
+test "the hardest spot is found at the tip of the pairs that land on the scale" {
+  chart =
+    cut_chart(Limits { low: 0.001, high: 1.0 }, :straight, [Drag { handle: :bottom_left, x: 38, y: 0 }])
+  shaded = (Span { low: 0.2, high: 7.0 }, Span { low: 0.0, high: 3.0 })
+  at_tip = error_at(chart, 7.0, (0.012 / 7.0).cbrt(), Reader {}) else panic("it misses")
+  expect estimate(chart, shaded, Reader {})?.worst.is_near(at_tip, 1e-6 * at_tip) == true
+}
+
+test "and part of the way along their side" {
+  drags = [Drag { handle: :top_left, x: 70, y: 0 }, Drag { handle: :bottom_left, x: 0, y: 0 }]
+  chart = cut_chart(Limits { low: 0.0, high: 0.001 }, :slanted, drags)
+  whole = (chart.span(:first), chart.span(:second))
+  on_side = error_at(chart, 10.0, 0.01, Reader {}) else panic("it misses")
+  expect estimate(chart, whole, Reader {})?.worst.is_near(on_side, 0.01 * on_side) == true
+}
+
+test "a scale that only a speck of the chart lands on still has its own figures" {
+  (low, high) = each((0.0, 0.001), (19.99, 20.0))
+  chart = upright_chart(helpers.equation("w = a - b + 10", (0.0, 10.0), (0.0, 10.0), Limits { low, high }))
+  whole = (chart.span(:first), chart.span(:second))
+  expect Readings(chart.nomogram.equation, whole, 15).spread.count(((a, b)) => {
+    low < chart.nomogram.equation.answer(a, b) < high
+  }) == 225
+
+  expect estimate(chart, whole, Reader {})?.typical.is_near(0.0555, 1e-4) == true
+}
+
+test "an answer's range that's empty keeps the grid, even if some of that misses the scale" {
+  equation = helpers.equation("s = v t + 4.9 t^2", (-10.0, 20.0), (0.0, 40.0))
+  spans = (equation.span(:first), Span { low: 0.0, high: 2.0 })
+  grid = forms.grid(spans.0, spans.1, 15)
+  expect grid.any(((v, t)) => equation.answer_on_scale(v, t) is none)
+  expect Readings(equation, spans, 15) == Readings { spread: grid }
 }

@@ -36,9 +36,10 @@ fn Division.new(run: [Tick]) -> Division {
   }
 
   // Two lengths are quicker to count than one, and so are fewer short ticks in a row.
-  rows.map(row => stretch.divided(row, inside)).min_by(it => {
-    (-it.size(), not it.has_two_lengths(), it.longest.step)
-  }) else stretch.divided(no_ticks, [])
+  rows
+      .map(row => stretch.divided(row, inside))
+      .min_by(it => { (-it.size(), not it.has_two_lengths(), it.longest.step) })
+    else stretch.divided(no_ticks, [])
 }
 
 fn Stretch.divided(self, longest: Row, offered: [Tick]) -> Division {
@@ -144,7 +145,12 @@ fn worth_numbering(run: [Mark], has_room: pure fn(Int) -> Bool) -> Int? {
 
 // Adds labels where they shorten a blank. `marks` has the ticks of each scale in
 // turn, and `wanted` the label that each could have. The scales' ends have theirs already.
-pub fn number_blanks(arranged: [Label], marks: [Mark], wanted: [Label], space: Space) -> List<Label> {
+pub fn number_blanks(
+  arranged: [Label],
+  marks: [Mark],
+  wanted: [Label],
+  space: Space,
+) -> List<Label> {
   proved require are_apart(arranged)
   claim are_apart(result) and result.starts_with(arranged)
   claim every label in result[arranged.size..] { wanted.has(label) and space.allows(label.bounds) }

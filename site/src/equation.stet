@@ -12,6 +12,8 @@ pub data Limits { low: F64? = none, high: F64? = none }
 pub type Equation {
   pub readonly formula: Formula,
   pub readonly ranges: [Range; 3],
+  // Whether either end of the answer's range was asked for.
+  pub readonly has_limits: Bool,
   pub readonly sum: Sum?,
   pub readonly slant: Slant?,
 }
@@ -33,7 +35,8 @@ pub fn Equation.new(
   sum = copy usable.filter_map(levels => levels.as_sum()).first()
   slant = copy usable.filter_map(levels => true_slant(levels)).first()
   if sum is none and slant is none { panic("every suitable candidate has a form") }
-  Equation { formula, ranges: [answer_range, first_range, second_range], sum, slant }
+  ranges = [answer_range, first_range, second_range]
+  Equation { formula, ranges, has_limits: answer != Limits {}, sum, slant }
 }
 
 pub fn Equation.range(self, role: Role) -> Range { @ranges[Int(role)] }

@@ -31,10 +31,10 @@ test "the error is stated even if the answer's scale passes between all the read
     Quantity { symbol: "b", low: "0", high: "10" },
   ]
 
-  // The grid's sums go by 10/14. A level ruler is off by 0.0555. The steepest rises 0.975 of the
-  // chart's height, and is 1.488 times as far off, and the median rises 0.546 and is 1.175 times.
+  // The grid's sums go by 10/14. A level ruler is off by 0.0555. The steepest rises 0.99 of the
+  // chart's height, and is 1.501 times as far off, and the median rises 0.51 and is 1.15 times.
   expect reading_error(Design(Rule { formula: "w = a + b", quantities }), Reader {})
-    == ("Likely reading error in w: ±0.065.", "At the hardest spot, it’s ±0.083.")
+    == ("Likely reading error in w: ±0.064.", "At the hardest spot, it’s ±0.083.")
 }
 
 test "and if the answer jumps through infinity between them" {
@@ -56,7 +56,7 @@ test "a sum's error is a figure even when it's larger than the answer's whole sc
     Quantity { symbol: "b", low: "0", high: "10" },
   ]
   expect reading_error(Design(Rule { formula: "w = a + b", quantities }), Reader {})
-    == ("Likely reading error in w: ±0.06.", "At the hardest spot, it’s ±0.064.")
+    == ("Likely reading error in w: ±0.058.", "At the hardest spot, it’s ±0.064.")
 }
 
 test "readings that are too large to state still count toward the median" {
