@@ -1,8 +1,9 @@
-import test_tabs { BrowserTab, css, open_tab }
+import test_tabs { BrowserTab, css, open_tab, wait }
 import ./helpers { all_bolts, crowded, forty_sizes, with_marks_only }
 import ./nomogram { Shape }
-import ./reading_back { marks_only, open_with, strokes }
+import ./reading_back { corners, marks_only, names_at, open_with, strokes }
 import ./rule { Quantity, Rule }
+import ./samples
 
 with test_tabs
 
@@ -198,4 +199,51 @@ test "Marks only changes nothing until a mark is drawn on its scale, and stays o
   expect saved_sheet(tab) == before and marks_only(tab) == ["F", "d"]
   tab.type("Marks of F", "500\n50")
   expect graduation_in(tab, ".mat")[1..] == ["2", "300", "F"]
+}
+
+const materials = Rule {
+  formula: "N = 1000 V/(pi D)",
+  quantities: [
+    Quantity {
+      symbol: "V",
+      low: "10",
+      high: "200",
+      marks: """
+        stainless steel = 15
+        mild steel = 25
+        grey cast iron = 30
+        free-cutting brass = 60
+        aluminium alloy = 100
+        """,
+      marks_only: true,
+    },
+    Quantity { symbol: "D", low: "1", high: "150" },
+  ],
+}
+
+test "with Marks only, long names that would run off the sheet go across their scale" {
+  set_time_limit(120s)
+  tab = open_with(materials)
+  expect tab.texts(css(".mark-name")).size == 5 and tab.count(css(".mark-notes p")) == 0
+
+  // Each is level with the tip of its own wedge, and only mild steel fits on the left.
+  (wedges, names) = (strokes(tab, ".wedges"), names_at(tab, "first").sorted_by(name => -name.y))
+  for i, name in names {
+    tip = wedges[i][1].toward(wedges[i][2], 0.5)
+    expect name.distance_to(tip) < 25.0 and (tip.x < wedges[i][0].x) == (i == 1)
+  }
+
+  tab.set_printing(true)
+  expect tab.count(css(".printout .mark-name")) == 5
+  expect_text_apart(tab)
+}
+
+test "Fit for me doesn't cost the spindle sample a name" {
+  set_time_limit(120s)
+  tab = open_with(Rule { ..with_marks_only(samples.rules[0], ["V"]), shape: :straight })
+  before = corners(tab)
+  tab.click("Fit for me")
+  wait(1s)
+  expect corners(tab) != before
+  expect tab.texts(css(".mark-name")).sorted() == ["aluminium", "brass", "mild steel", "stainless"]
 }
