@@ -117,6 +117,49 @@ test "so it is with Marks only on some of the scales" (
   expect_names_clear(Design(with_marks_only(rule, symbols)))
 }
 
+// Looks for room straight out from a nameless stroke, on each side of its scale.
+fn expect_no_room_missed(design: Design) {
+  drawn = design.drawing()
+  Names { printed, left_off } = Names(design, drawn)
+  space = drawing.free_space(design.chart.frame, drawn.scales)
+  text = drawn.words.map(words => words.bounds) + printed.map(name => name.bounds)
+  leaders =
+    drawn.words.filter_map(words => words.leader()) + printed.filter_map(name => name.leader)
+  lines = drawn.scales.flat_map(scale => marking.pieces_of(design, scale)).flat_map(cover)
+  wedges = (printed.map(name => name.notch) + left_off).flat_map(sides_of)
+    .map(notch => box_round(notch.stroke(), 8.0))
+
+  for notch in left_off.filter(it => design.shows_only_marks(it.role)).flat_map(sides_of) {
+    for out in [10.0, 45.0, 130.0, 420.0] {
+      Name { bounds, leader, .. } = Name(notch, size_of(notch), Offset { out, along: 0.0 })
+      is_cut_off = leader is some(line)
+        and (text.any(box => passes_through(line, box)) or leaders.any(other => cross(line, other)))
+      expect not space.allows(bounds)
+        or (text + lines + wedges).any(box => box.overlaps(bounds))
+        or leaders.any(line => passes_through(line, bounds))
+        or printed.any(name => name.bounds.overlaps(box_round(notch.stroke(), 8.0)))
+        or is_cut_off
+    }
+  }
+}
+
+fn sides_of(notch: Notch) -> List<Notch> {
+  [notch, Notch { ..notch, away: notch.away.times(-1.0) }]
+}
+
+test "with Marks only, a name is left off only if neither side of its scale has room" (
+  specimen: Specimen,
+  shape: Shape,
+  drags: List<Drag>,
+  listed: List<Listed>,
+  chosen: (Role, Role, Role),
+) {
+  set_time_limit(120s)
+  rule = specimen.rule(shape, drags, Role.all.map(role => field(specimen, role, listed)))
+  symbols = [chosen.0, chosen.1, chosen.2].map(role => rule.quantities[Int(role)].symbol)
+  expect_no_room_missed(Design(with_marks_only(rule, symbols)))
+}
+
 test "with Marks only, a tap drill chart has all of its names, and no number on a stroke" {
   rule = Rule { ..with_marks_only(tap_drill, ["D", "d"]), shape: each(Shape.straight, :circular) }
   (names, words) = (names_of(rule).printed, Design(rule).drawing().words)
