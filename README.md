@@ -78,6 +78,8 @@ is drawn on its scale, and the box stays as it was set.
   number, and the 25 mm rule doesn't apply to it.
 - Its strokes and names move across to the side where its ticks were. The other scales stay
   graduated, and their numbers and names may use the room that's freed.
+- A name that has no room on that side goes to the other, and so does its stroke. It's left off and
+  listed only if neither side has room.
 - A ring that sets the quantity stops only at its marks, and its field still takes any value.
 - It moves no value's place, and changes no answer, mark to take or stated error.
 - It's part of the rule, and is off in the samples and in older walls and files.
@@ -195,7 +197,8 @@ counts toward both figures.
 - Proved: for such an input, a drag or an arrow key can only pick the value of a mark that's drawn. Which
   mark it picks, and that the ring then goes there, are only tested.
 - Only tested: that the answer, the mark to take and the error stay the same, that the line and the
-  shading do, which side the strokes and names are on, and that the ends' numbers leave them room.
+  shading do, which side the strokes and names are on, that a name is left off only if neither side has
+  room, and that the ends' numbers leave them room.
 
 **The mark to take is never on the wrong side of the answer, and no drawn mark lies between them.**
 - Proved, for any answer, when Take is set: the mark is a drawn one, on the chosen side, with no other
@@ -268,6 +271,8 @@ until that notice is dismissed. This is only tested.
 - No ring sets the answer, so its Marks only changes no ring's stops.
 - Crowded names are spread along their scale, and one that doesn't fit there looks for room within
   about 5 cm of its stroke. Its line may cross a scale, but no text or other such line.
+- With Marks only, names cross their scale one by one, after all the others are placed. A side has no
+  room if the stroke would run into another name there.
 - An unfinished rule is saved as it's typed, and is never printed.
 - A wall's file is JSON with a checksum of its rules, so one whose rules were edited by hand counts as
   damaged. Its spacing doesn't matter, and nor does a missing field that held only its default.
@@ -285,8 +290,6 @@ until that notice is dismissed. This is only tested.
 - Negative numbers have no cube root, so `w^3 = a - b` can only be drawn from zero up.
 - Numbers never move for a mark, so where two scales run close, a stroke can lie under the other's
   numbers. The example's line can run behind a name, as it can behind a number.
-- With Marks only, an outer scale's names face the sheet's edge. In the upright frame that leaves room
-  for about nine letters, so a longer name is left off until the pins are dragged inward.
 - The example is one line, so it's set smaller when it has long names.
 - A crash of the browser can lose the last minute's changes.
 

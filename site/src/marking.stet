@@ -16,6 +16,9 @@ pub data Notch { role: Role, mark: StockMark, point: Point, away: Point, heading
 
 pub fn Notch.tip(self) -> Point { @point.plus(@away.times(stroke_length)) }
 
+// The same, on the other side of its scale.
+pub fn Notch.turned(self) -> Notch { Notch { ..self, away: @away.times(-1.0) } }
+
 pub fn Notch.stroke(self) -> Stroke { Stroke { from: @point, to: @tip() } }
 
 pub fn Notch.wedge(self) -> List<Point> {

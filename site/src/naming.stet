@@ -1,6 +1,7 @@
 // Finds room for the marks' names, round all that's on the chart already.
 import ./design { Design }
 import ./drawing { Drawing, Stroke, bounds_round }
+import ./expression { Role }
 import ./geometry { Point }
 import ./labels { Bounds, Space }
 import ./lettering
@@ -28,6 +29,9 @@ const most_askew = 8.0
 // Where a name looks for room, when there's none where it would like to be.
 const near = fan([45.0, 80.0, 130.0])
 const far = fan([200.0, 300.0, 420.0])
+
+// A crowded name would like to stand back, but these may be all that the sheet's edge leaves it.
+const close = [0.0, -most_askew, most_askew].map(along => Offset { out: beside, along })
 
 fn fan(outs: [F64]) -> List<Offset> {
   outs.flat_map(out => {
@@ -57,12 +61,17 @@ spec fn are_apart(names: [Name]) -> Bool {
   }
 }
 
+// They may be on different sides of their scale.
+spec fn are_same(one: Notch, other: Notch) -> Bool {
+  identical(Notch { ..one, away: other.away }, other)
+}
+
 spec fn is_printed(notch: Notch, names: [Name]) -> Bool {
-  any name in names { identical(name.notch, notch) }
+  any name in names { are_same(name.notch, notch) }
 }
 
 spec fn is_waiting(notch: Notch, wishes: [Wish]) -> Bool {
-  any wish in wishes { identical(wish.notch, notch) }
+  any wish in wishes { are_same(wish.notch, notch) }
 }
 
 pub fn Names.new(design: Design, drawn: Drawing) -> Names {
@@ -76,7 +85,7 @@ pub fn Names.new(design: Design, drawn: Drawing) -> Names {
   // Each mark's name is printed or is said to be left off.
   claim every scale in drawn.scales {
     every notch in marking.notches(design, scale) {
-      is_printed(notch, result.printed) or any other in result.left_off { identical(other, notch) }
+      is_printed(notch, result.printed) or any other in result.left_off { are_same(other, notch) }
     }
   }
 
@@ -89,7 +98,7 @@ pub fn Names.new(design: Design, drawn: Drawing) -> Names {
   if wishes.is_empty() { return Names { printed: [], left_off: [] } }
 
   var space = drawing.free_space(design.chart.frame, drawn.scales)
-  space.ink.append(wishes.map(wish => box_round(wish.notch.stroke(), marking.wedge_width / 2.0)))
+  space.ink.append(wishes.map(wish => wedge_box(wish.notch)))
   for scale in drawn.scales {
     space.ink.append(marking.pieces_of(design, scale).flat_map(cover))
   }
@@ -101,21 +110,31 @@ pub fn Names.new(design: Design, drawn: Drawing) -> Names {
     names: [],
   }
 
-  // All try their first choice before any looks elsewhere, or each could push out the next. Long
-  // leaders come last, since they cut others off.
-  unplaced = room.put_all(wishes, [])
-  crowded_out = room.put_all(unplaced, near)
-  prove every wish in wishes {
-    is_printed(wish.notch, room.names) or is_waiting(wish.notch, crowded_out)
-  }
+  roomless = room.put_in_rounds(wishes, near)
 
-  roomless = room.put_all(crowded_out, far)
-  prove every wish in wishes {
-    is_printed(wish.notch, room.names) or is_waiting(wish.notch, roomless)
-  }
+  // With Marks only, a stroke can't be read without its name, so both may cross the scale. They do
+  // so last, and so take no other name's room.
+  ungraduated = Role.all.filter(role => design.shows_only_marks(role))
+  given_up = roomless.filter(wish => not ungraduated.has(wish.notch.role))
+  crossing = room.put_all(roomless.filter(wish => ungraduated.has(wish.notch.role)), close)
+  hopeless = room.put_in_rounds(wishes_across(crossing), close + near)
 
-  left_off = roomless.map(wish => wish.notch)
+  left_off = given_up.map(wish => wish.notch) + hopeless.map(wish => wish.notch.turned())
   Names { printed: room.names, left_off }
+}
+
+// A stroke is drawn on the same side of its scale as its name.
+pub fn as_drawn(notch: Notch, names: [Name]) -> Notch {
+  claim are_same(result, notch)
+
+  if names.any(name => name.notch == notch.turned()) { notch.turned() } else { notch }
+}
+
+fn wishes_across(wishes: [Wish]) -> List<Wish> {
+  claim every wish in wishes { is_waiting(wish.notch, result) }
+
+  turned = wishes.map(wish => wish.notch.turned())
+  Role.all.flat_map(role => wishes_of(turned.filter(notch => notch.role == role)))
 }
 
 // Names that would crowd each other are spread along their scale, in order. They stand back from it
@@ -187,6 +206,24 @@ type Room { space: Space, words: List<Bounds>, leaders: List<Stroke>, names: Lis
     @space.allows(name.bounds) and every bounds in @words { not bounds.overlaps(name.bounds) }
   }
 
+// All try their first choice before any looks elsewhere, or each could push out the next. Long
+// leaders come last, since they cut others off. It returns those that had no room.
+fn Room.put_in_rounds(edit self, wishes: [Wish], nearby: [Offset]) -> List<Wish> {
+  claim identical(@space, old @space) and @words == old @words
+  claim every name in old @names { is_printed(name.notch, @names) }
+  claim every wish in wishes {
+    is_printed(wish.notch, @names) or is_waiting(wish.notch, result)
+  }
+
+  unplaced = @put_all(wishes, [])
+  crowded_out = @put_all(unplaced, nearby)
+  prove every wish in wishes {
+    is_printed(wish.notch, @names) or is_waiting(wish.notch, crowded_out)
+  }
+
+  @put_all(crowded_out, far)
+}
+
 // Tries each name where it wishes to be and then at the nearest of `others`. It returns those that
 // had no room.
 fn Room.put_all(edit self, wishes: [Wish], others: [Offset]) -> List<Wish> {
@@ -237,7 +274,19 @@ fn Room.takes(self, name: Name) -> Bool {
   not @words.any(bounds => bounds.overlaps(name.bounds))
     and not @leaders.any(leader => passes_through(leader, name.bounds))
     and @space.allows(name.bounds)
+    and @clears_wedges(name)
 }
+
+// A stroke that has crossed its scale isn't in the space's ink.
+fn Room.clears_wedges(self, name: Name) -> Bool {
+  wedge = wedge_box(name.notch)
+  not wedge.overlaps(name.bounds)
+    and not @names.any(
+      other => wedge.overlaps(other.bounds) or wedge_box(other.notch).overlaps(name.bounds)
+    )
+}
+
+fn wedge_box(notch: Notch) -> Bounds { box_round(notch.stroke(), marking.wedge_width / 2.0) }
 
 // Boxes that take in a piece of a scale and its margin. A slanting piece needs several.
 fn cover(piece: Stroke) -> List<Bounds> {

@@ -117,7 +117,8 @@ test "so it is with Marks only on some of the scales" (
   expect_names_clear(Design(with_marks_only(rule, symbols)))
 }
 
-// Looks for room straight out from a nameless stroke, on each side of its scale.
+// Looks for room straight out from a nameless stroke, on each side of its scale, and from one that
+// has crossed its scale, on the side that it left.
 fn expect_no_room_missed(design: Design) {
   drawn = design.drawing()
   Names { printed, left_off } = Names(design, drawn)
@@ -129,7 +130,13 @@ fn expect_no_room_missed(design: Design) {
   wedges = (printed.map(name => name.notch) + left_off).flat_map(sides_of)
     .map(notch => box_round(notch.stroke(), 8.0))
 
-  for notch in left_off.filter(it => design.shows_only_marks(it.role)).flat_map(sides_of) {
+  crossed = drawn.scales
+    .flat_map(scale => marking.notches(design, scale))
+    .filter(notch => not (printed.map(name => name.notch) + left_off).has(notch))
+  expect crossed.all(notch => design.shows_only_marks(notch.role))
+
+  nameless = left_off.filter(notch => design.shows_only_marks(notch.role))
+  for notch in nameless.flat_map(sides_of) + crossed {
     for out in [10.0, 45.0, 130.0, 420.0] {
       Name { bounds, leader, .. } = Name(notch, size_of(notch), Offset { out, along: 0.0 })
       is_cut_off = leader is some(line)

@@ -160,9 +160,12 @@ test "the board, the wall, the printout and the SVG have the same marks" {
 
 test "they agree with Marks only too, and the board lists the names that are left off" {
   set_time_limit(120s)
-  tab = open_with(with_marks_only(crowded, ["a"]))
+
+  // The sizes are at the top of the scale, where even its two sides can't hold them all.
+  sizes = Quantity { ..crowded.quantities[0], high: "140", marks_only: true }
+  tab = open_with(Rule { ..crowded, quantities: [sizes, crowded.quantities[1]] })
   on_board = marks_in(tab, ".mat") + graduation_in(tab, ".mat")
-  expect graduation_in(tab, ".mat")[1..] == ["1", "1000", "a"]
+  expect graduation_in(tab, ".mat")[1..] == ["1", "140", "a"]
   said = tab.texts(css(".mark-notes p"))[0]
   names = tab.texts(css(".mark-name"))
   expect said.starts_with("Names left off, for lack of room: ")

@@ -47,7 +47,8 @@ pub view Sheet(design: Design, reader: Reader) {
     <Heading design={design}/>
     <Example design={design}/>
     for scale in @drawing.scales {
-      <Marks role={scale.role} notches={marking.notches(design, scale)} names={@names}/>
+      notches = marking.notches(design, scale).map(notch => naming.as_drawn(notch, @names))
+      <Marks role={scale.role} notches={notches} names={@names}/>
     }
     for scale in @drawing.scales {
       <g data-scale={scale.role.name} fill={ink.of_scale(scale.role)}>
