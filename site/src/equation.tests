@@ -127,3 +127,15 @@ test "a sum, a product or a mix is never refused for its form, wherever its rang
     }
   }
 }
+
+test "a range that only has to stop short of 0 is named" {
+  advice = "This formula’s chart can’t reach 0, so the range of a has to stop short of 0."
+  for text in ["1/R = 1/a + 1/b", "R = a b/(a + b)"] {
+    expect complaint(text, (0.0, 100.0), (1.0, 100.0)) == advice
+    expect complaint(text, (1.0, 100.0), (0.0, 100.0)) == advice.replace("of a ", "of b ")
+    expect complaint(text, (1.0, 100.0), (1.0, 100.0)) == "none"
+  }
+
+  expect complaint("w = a b + a^2 + b^2 + a^3 b^2", (0.0, 10.0), (1.0, 10.0))
+    .starts_with("This page can’t find three scales")
+}
