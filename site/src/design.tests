@@ -62,6 +62,14 @@ table Pattern | text: Str {
 
 type Power = Int where -4 <= it <= 8 and it != 0
 
+fn Pattern.formula(self, powers: (Power, Power, Power, Power)) -> Text {
+  right = @text
+    .replace("A", "a^({powers.0}/2)")
+    .replace("B", "b^({powers.1}/2)")
+    .replace("C", "a^({powers.2}/2)")
+  "w^({powers.3}/2) = {right}"
+}
+
 const ends = ["-100", "-2.5", "-1", "0", "0.000001", "0.3", "1", "1.001", "7", "999", "1e9"]
 type End = Int where 0 <= it < 10
 
@@ -78,11 +86,7 @@ test "any formula is either refused, or drawn with its answers in line" (
 ) {
   var quantities: List<Quantity> = [ranged("a", ranges.0), ranged("b", ranges.1)]
   if ranges.2 is some(picked) { quantities.push(ranged("w", picked)) }
-  right = pattern.text
-    .replace("A", "a^({powers.0}/2)")
-    .replace("B", "b^({powers.1}/2)")
-    .replace("C", "a^({powers.2}/2)")
-  formula = "w^({powers.3}/2) = {right}"
+  formula = pattern.formula(powers)
   design = Design(Rule { formula, quantities, shape, frame: after_drags(drags) }) catch problem {
     // The page checks its own layout, and a refusal for that mustn't hide one that's wrong. It
     // can be right if the answer's range is cut short, which magnifies any misfit of the form.
@@ -191,5 +195,53 @@ test "an answer is shaded, and its range is allowed, just if some values give it
     is_shaded = design.useful_part(:answer)?.has(w) == true
     if is_shaded { expect partial.can_give(w, low - 0.01, high + 0.01) }
     if partial.can_give(w, low + 0.01, high - 0.01) { expect is_shaded }
+  }
+}
+
+// Each range runs from 0 to one of these, or else from a hundredth of it.
+const far_ends = [10.0, 300.0, 0.5, -10.0]
+type FarEnd = Int where 0 <= it < 4
+data Reach { end: FarEnd, is_from_zero: Bool }
+
+// The ranges of the symbols that are `shortened` start at this share of their far end, and not
+// at 0.
+fn refusal(formula: Str, reaches: [(Text, Reach)], shortened: [Text], share: F64) -> Text? {
+  quantities = reaches.map(((symbol, reach)) => {
+    far = far_ends[reach.end]
+    near = far
+      * if not reach.is_from_zero { 0.01 } else if shortened.has(symbol) { share } else { 0.0 }
+    Quantity { symbol, low: "{min(near, far)}", high: "{max(near, far)}" }
+  })
+
+  _ = Design(Rule { formula, quantities }) catch problem { return problem.message }
+  none
+}
+
+test "a refusal says that ranges have to stop short of 0 just when that gives a chart" (
+  pattern: Pattern,
+  powers: (Power, Power, Power, Power),
+  ranges: (Reach, Reach, Reach?),
+) {
+  var reaches: List<(Text, Reach)> = [("a", ranges.0), ("b", ranges.1)]
+  if ranges.2 is some(reach) { reaches.push(("w", reach)) }
+  formula = pattern.formula(powers)
+  message = refusal(formula, reaches, [], 0.0) else return
+  from_zero = reaches.filter(it => it.1.is_from_zero).map(it => it.0)
+  if not message.contains("stop short of 0") {
+    expect [0.1, 0.01, 1e-4, 1e-6].any(
+      share => refusal(formula, reaches, from_zero, share) is not none
+    )
+    return
+  }
+
+  // What it says to do works, and wouldn't if any of the ranges that it names were left as it is.
+  named = from_zero.filter(
+    symbol => message.contains("of {symbol} ") or message.contains("and {symbol} ")
+  )
+  shares = [0.5] + List.filled_by(9, i => F64.from_decimal(1, -1 - i))
+  expect shares.any(share => refusal(formula, reaches, named, share) is none)
+  for spared in named {
+    others = named.filter(symbol => symbol != spared)
+    expect refusal(formula, reaches, others, 0.01) is not none
   }
 }
