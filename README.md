@@ -236,6 +236,9 @@ until that notice is dismissed. This is only tested.
 - A range is refused if the answer rises and then falls along it, with the other input at an ordinary
   value, or if it's under a hundred thousandth of the chart's height. Powers must be numbers, and
   there's no `sin` or `log`.
+- If only an end at 0 stands in the way of a chart, as a's does in `1/R = 1/a + 1/b`, the refusal names
+  that quantity, and says that its range has to stop short of 0. That goes for the answer's range too,
+  and it names several only if one isn't enough. The page finds this out by trying shorter ranges.
 - Only one of a product's two ranges can cross zero. Any other factor that changes its sign where no
   chart can show it, as b does in `a b + 5 b^2`, is refused with the name of the range to narrow.
 - A value at which the formula gives no number, such as 1 in `(r^5 - 1)/(r - 1)`, or which would be

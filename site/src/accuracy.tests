@@ -371,8 +371,9 @@ fn cut_chart(limits: Limits, shape: Shape, drags: [Drag]) -> Chart {
 }
 
 test "the hardest spot is found at the tip of the pairs that land on the scale" {
-  chart =
-    cut_chart(Limits { low: 0.001, high: 1.0 }, :straight, [Drag { handle: :bottom_left, x: 38, y: 0 }])
+  chart = cut_chart(Limits { low: 0.001, high: 1.0 }, :straight, [
+    Drag { handle: :bottom_left, x: 38, y: 0 },
+  ])
   shaded = (Span { low: 0.2, high: 7.0 }, Span { low: 0.0, high: 3.0 })
   at_tip = error_at(chart, 7.0, (0.012 / 7.0).cbrt(), Reader {}) else panic("it misses")
   expect estimate(chart, shaded, Reader {})?.worst.is_near(at_tip, 1e-6 * at_tip) == true
@@ -388,11 +389,15 @@ test "and part of the way along their side" {
 
 test "a scale that only a speck of the chart lands on still has its own figures" {
   (low, high) = each((0.0, 0.001), (19.99, 20.0))
-  chart = upright_chart(helpers.equation("w = a - b + 10", (0.0, 10.0), (0.0, 10.0), Limits { low, high }))
+  chart = upright_chart(helpers.equation("w = a - b + 10", (0.0, 10.0), (0.0, 10.0), Limits {
+    low,
+    high,
+  }))
+
   whole = (chart.span(:first), chart.span(:second))
-  expect Readings(chart.nomogram.equation, whole, 15).spread.count(((a, b)) => {
-    low < chart.nomogram.equation.answer(a, b) < high
-  }) == 225
+  expect Readings(chart.nomogram.equation, whole, 15).spread
+      .count(((a, b)) => { low < chart.nomogram.equation.answer(a, b) < high })
+    == 225
 
   expect estimate(chart, whole, Reader {})?.typical.is_near(0.0555, 1e-4) == true
 }

@@ -217,6 +217,11 @@ fn refusal(formula: Str, reaches: [(Text, Reach)], shortened: [Text], share: F64
   none
 }
 
+// Whether there's a chart when these ranges stop short of 0, by much or by little.
+fn is_cured(formula: Str, reaches: [(Text, Reach)], shortened: [Text]) -> Bool {
+  [0.1, 0.01, 1e-4, 1e-6].all(share => refusal(formula, reaches, shortened, share) is none)
+}
+
 test "a refusal says that ranges have to stop short of 0 just when that gives a chart" (
   pattern: Pattern,
   powers: (Power, Power, Power, Power),
@@ -228,9 +233,7 @@ test "a refusal says that ranges have to stop short of 0 just when that gives a 
   message = refusal(formula, reaches, [], 0.0) else return
   from_zero = reaches.filter(it => it.1.is_from_zero).map(it => it.0)
   if not message.contains("stop short of 0") {
-    expect [0.1, 0.01, 1e-4, 1e-6].any(
-      share => refusal(formula, reaches, from_zero, share) is not none
-    )
+    expect not is_cured(formula, reaches, from_zero)
     return
   }
 
@@ -242,6 +245,6 @@ test "a refusal says that ranges have to stop short of 0 just when that gives a 
   expect shares.any(share => refusal(formula, reaches, named, share) is none)
   for spared in named {
     others = named.filter(symbol => symbol != spared)
-    expect refusal(formula, reaches, others, 0.01) is not none
+    expect not is_cured(formula, reaches, others)
   }
 }

@@ -25,6 +25,14 @@ pub fn Equation.new(
   second: Span,
   answer: Limits = Limits {},
 ) -> Equation {
+  asked = Request { formula, first, second, answer }
+  asked.equation() catch problem { fail asked.blame_zero(problem) else problem }
+}
+
+data Request { formula: Formula, first: Span, second: Span, answer: Limits }
+
+fn Request.equation(self) -> Equation {
+  Request { formula, first, second, answer } = self
   first_range = round_range(formula.name(:first), first, 3)
   second_range = round_range(formula.name(:second), second, 3)
   candidates = forms.candidates(formula.answer, first_range.span(), second_range.span())
@@ -168,10 +176,95 @@ fn answer_range(formula: Formula, levels: Levels, limits: Limits) -> Range {
 
 fn filled_in(name: Str, limits: Limits, answers: [F64]) -> Span {
   if limits is Limits { low: some(low), high: some(high) } { return Span { low, high } }
-  if not answers.all(answer => answer.is_finite()) {
-    fail Problem("Some of these values give no {name}, so enter the range of {name} that you want.")
-  }
+  if not answers.all(answer => answer.is_finite()) { fail needs_range(name) }
 
   reach = round_range(name, Span.over(answers), 2).span()
   Span { low: limits.low else reach.low, high: limits.high else reach.high }
+}
+
+fn needs_range(name: Str) -> Problem {
+  Problem("Some of these values give no {name}, so enter the range of {name} that you want.")
+}
+
+// An end at 0 is tried at these shares of its range's other end. A steep power needs a large one.
+const shortenings = [0.01, 0.1, 0.5, 1e-4, 1e-6, 1e-9]
+
+// Trouble that's nearer to 0 than this share is as good as at 0.
+const hair = 1e-6
+
+// The ranges that could be to blame, with the fewest first.
+const suspects: List<List<Role>> = [
+  [:first],
+  [:second],
+  [:answer],
+  [:first, :second],
+  [:first, :answer],
+  [:second, :answer],
+  [:first, :second, :answer],
+]
+
+// A better refusal than `problem`, if only ends at 0 stand in the way of a chart.
+fn Request.blame_zero(self, problem: Problem) -> Problem? {
+  at_zero = Role.all.filter(role => @shortened([role], hair) != self)
+  blamed = try suspects.first_where(
+    roles => roles.all(role => at_zero.has(role)) and @is_held_up_by(roles)
+  )
+  names = blamed.map(role => @formula.name(role)).join(" and ")
+  advice = if blamed.size == 1 {
+    "the range of {names} has to stop short of 0"
+  } else {
+    "the ranges of {names} have to stop short of 0"
+  }
+
+  answer = @formula.name(:answer)
+  Problem(
+    if problem == needs_range(answer) {
+      "Some of these values give no {answer}, so {advice}, unless you enter the range of {answer} that you want."
+    } else {
+      "This formula can be drawn, but {advice}."
+    }
+  )
+}
+
+// Whether it's drawn once these ranges stop short of 0, and 0 itself is why. Moving an end can also
+// get past trouble that's only near it, as 1 is in sqrt(a - 1).
+fn Request.is_held_up_by(self, roles: [Role]) -> Bool {
+  shortenings.any(share => {
+    drawn = @shortened(roles, share).equation() catch _ { return false }
+    share <= hair or (not @is_sound(drawn) and @shortened(roles, hair).is_sound(drawn))
+  })
+}
+
+// Moves these ranges' ends off 0. An ordinary answer stands in for an end that's been left empty.
+fn Request.shortened(self, roles: [Role], share: F64) -> Request {
+  var moved = self
+  if roles.has(:first) { moved.first = off_zero(@first, share) }
+  if roles.has(:second) { moved.second = off_zero(@second, share) }
+  if roles.has(:answer) {
+    size = @formula.answer.value(forms.ordinary(moved.first), forms.ordinary(moved.second)).abs()
+    if @answer.low == 0.0 { moved.answer.low = share * (@answer.high else size) }
+    if @answer.high == 0.0 { moved.answer.high = share * (@answer.low else -size) }
+  }
+
+  moved
+}
+
+fn off_zero(span: Span, share: F64) -> Span {
+  Span {
+    low: if span.low == 0.0 { share * span.high } else { span.low },
+    high: if span.high == 0.0 { share * span.low } else { span.high },
+  }
+}
+
+// Whether the levels of a chart that's been `drawn` would carry on over these ranges, if no scale
+// could be too short.
+fn Request.is_sound(self, drawn: Equation) -> Bool {
+  levels = Levels { ..drawn.levels(), first: @first, second: @second }
+  has_range = @answer.low is not none and @answer.high is not none
+  answers = drawn.span(:answer)
+  levels.covers(Span { ..answers, low: @answer.low else answers.low })
+    and forms.grid(@first, @second, 9).all(((a, b)) => {
+      levels.at(a, b).is_finite() and (has_range or drawn.answer(a, b).is_finite())
+    })
+    and inputs.all(input => levels.is_one_way(input))
 }

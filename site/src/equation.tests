@@ -45,8 +45,8 @@ test "inputs that have no answer are allowed once the answer has a range" {
 test "a formula that can't be drawn says why" {
   expect complaint("w = a/b", (1.0, 2.0), (0.0, 5.0))
     .ends_with("enter the range of w that you want.")
-  expect complaint("w = a + 1/b", (1.0, 2.0), (0.0, 5.0))
-    == "There’s no w when a is 1 and b is 0. Narrow the ranges."
+  expect complaint("w = a + 1/(b - 1)", (1.0, 2.0), (1.0, 5.0))
+    == "There’s no w when a is 1 and b is 1. Narrow the ranges."
   expect complaint("w = a + b^2", (1.0, 2.0), (-2.0, 5.0)).contains("keep falling, as b grows")
   expect complaint("w = a + 1/b", (1.0, 2.0), (-2.0, 5.0)).contains("keep falling, as b grows")
   expect complaint("w = a + 1/b^2", (1.0, 2.0), (-2.5, 999.0)).contains("keep falling, as b grows")
@@ -129,7 +129,7 @@ test "a sum, a product or a mix is never refused for its form, wherever its rang
 }
 
 test "a range that only has to stop short of 0 is named" {
-  advice = "This formula’s chart can’t reach 0, so the range of a has to stop short of 0."
+  advice = "This formula can be drawn, but the range of a has to stop short of 0."
   for text in ["1/R = 1/a + 1/b", "R = a b/(a + b)"] {
     expect complaint(text, (0.0, 100.0), (1.0, 100.0)) == advice
     expect complaint(text, (1.0, 100.0), (0.0, 100.0)) == advice.replace("of a ", "of b ")
@@ -138,4 +138,37 @@ test "a range that only has to stop short of 0 is named" {
 
   expect complaint("w = a b + a^2 + b^2 + a^3 b^2", (0.0, 10.0), (1.0, 10.0))
     .starts_with("This page can’t find three scales")
+}
+
+test "so is one that gives no answer at 0, or ends there from below, or is the answer's" {
+  expect complaint("w = a + 1/b", (1.0, 2.0), each((0.0, 5.0), (-5.0, 0.0)))
+    == "This formula can be drawn, but the range of b has to stop short of 0."
+  expect complaint("w = a/b", (0.0, 2.0), (0.0, 5.0))
+    == "This formula can be drawn, but the range of b has to stop short of 0."
+  expect complaint("w = a/b", (1.0, 2.0), (0.0, 5.0))
+    == "Some of these values give no w, so the range of b has to stop short of 0, unless you enter the range of w that you want."
+
+  text = "1/R = 1/a + 1/b"
+  expect complaint(text, (0.0, 100.0), (0.0, 100.0))
+    == "This formula can be drawn, but the ranges of a and b have to stop short of 0."
+  expect complaint(
+    text,
+    (1.0, 100.0),
+    (1.0, 100.0),
+    each(Limits { low: 0.0 }, Limits { low: 0.0, high: 9.0 }),
+  ) == "This formula can be drawn, but the range of R has to stop short of 0."
+}
+
+test "0 isn't blamed for trouble that's only near it" {
+  for text in [
+    "w = sqrt(a - 0.05) + b", "w = (a - 0.05)^2 + b", "w = a (a - 1) b", "w = (a - 2) (b - 2)",
+    "w = sqrt(a - b)", "w = 30000 a + b",
+  ] {
+    expect complaint(text, (5.0, 10.0), (1.0, 3.0)) == "none"
+    message = complaint(text, (0.0, 10.0), (1.0, 3.0))
+    expect message != "none" and not message.contains("short of 0")
+  }
+
+  expect complaint("w = -a - b", (1.0, 2.0), (1.0, 2.0), Limits { low: 0.0 })
+    .starts_with("The range of w has to run from")
 }
