@@ -212,15 +212,35 @@ spec fn is_largest(value: F64, values: [F64]) -> Bool {
 
 pub spec fn summarizes(estimate: Estimate?, spread: [F64], edge: [F64]) -> Bool {
   found = estimate else return spread.is_empty()
-  (spread + edge).any(error => error.is_nan())
+  spread.any(error => error.is_nan())
+    or (spread + edge).any(error => error.is_nan())
     or (is_median(found.typical, spread) and is_largest(found.worst, spread + edge))
 }
 
 fn Estimate.of(spread: [F64], edge: [F64]) -> Estimate? {
   claim summarizes(result, spread, edge)
 
-  sorted = spread.sorted()
-  Estimate { typical: try sorted.get(sorted.size / 2), worst: try (spread + edge).sorted().last() }
+  Estimate { typical: try median(spread), worst: try highest(spread + edge) }
+}
+
+fn median(values: [F64]) -> F64? {
+  claim if result is some(found) {
+    values.any(value => value.is_nan()) or is_median(found, values)
+  } else {
+    values.is_empty()
+  }
+
+  values.sorted().get(values.size / 2)
+}
+
+fn highest(values: [F64]) -> F64? {
+  claim if result is some(found) {
+    values.any(value => value.is_nan()) or is_largest(found, values)
+  } else {
+    values.is_empty()
+  }
+
+  values.sorted().last()
 }
 
 fn errors_at(chart: Chart, pairs: [(F64, F64)], reader: Reader) -> List<F64> {

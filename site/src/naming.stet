@@ -74,6 +74,10 @@ spec fn is_waiting(notch: Notch, wishes: [Wish]) -> Bool {
   any wish in wishes { are_same(wish.notch, notch) }
 }
 
+spec fn is_among(notch: Notch, notches: [Notch]) -> Bool {
+  any other in notches { are_same(other, notch) }
+}
+
 pub fn Names.new(design: Design, drawn: Drawing) -> Names {
   // No name overlaps another, a number, a title, a tick or a pin, or leaves the chart's area.
   claim are_apart(result.printed)
@@ -85,7 +89,7 @@ pub fn Names.new(design: Design, drawn: Drawing) -> Names {
   // Each mark's name is printed or is said to be left off.
   claim every scale in drawn.scales {
     every notch in marking.notches(design, scale) {
-      is_printed(notch, result.printed) or any other in result.left_off { are_same(other, notch) }
+      is_printed(notch, result.printed) or is_among(notch, result.left_off)
     }
   }
 
@@ -117,9 +121,24 @@ pub fn Names.new(design: Design, drawn: Drawing) -> Names {
   ungraduated = Role.all.filter(role => design.shows_only_marks(role))
   given_up = roomless.filter(wish => not ungraduated.has(wish.notch.role))
   crossing = room.put_all(roomless.filter(wish => ungraduated.has(wish.notch.role)), close)
+  prove every wish in wishes {
+    is_printed(wish.notch, room.names)
+      or is_waiting(wish.notch, given_up)
+      or is_waiting(wish.notch, crossing)
+  }
+
   hopeless = room.put_in_rounds(wishes_across(crossing), close + near)
+  prove every wish in crossing {
+    is_printed(wish.notch, room.names) or is_waiting(wish.notch, hopeless)
+  }
 
   left_off = given_up.map(wish => wish.notch) + hopeless.map(wish => wish.notch.turned())
+  prove every wish in given_up { is_among(wish.notch, left_off) }
+  prove every wish in hopeless { is_among(wish.notch, left_off) }
+  prove every wish in wishes {
+    is_printed(wish.notch, room.names) or is_among(wish.notch, left_off)
+  }
+
   Names { printed: room.names, left_off }
 }
 
