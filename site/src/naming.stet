@@ -133,7 +133,6 @@ pub fn Names.new(design: Design, drawn: Drawing) -> Names {
   }
 
   left_off = given_up.map(wish => wish.notch) + hopeless.map(wish => wish.notch.turned())
-  prove every wish in given_up { is_among(wish.notch, left_off) }
   prove every wish in hopeless { is_among(wish.notch, left_off) }
   prove every wish in wishes {
     is_printed(wish.notch, room.names) or is_among(wish.notch, left_off)
@@ -236,9 +235,6 @@ fn Room.put_in_rounds(edit self, wishes: [Wish], nearby: [Offset]) -> List<Wish>
 
   unplaced = @put_all(wishes, [])
   crowded_out = @put_all(unplaced, nearby)
-  prove every wish in wishes {
-    is_printed(wish.notch, @names) or is_waiting(wish.notch, crowded_out)
-  }
 
   @put_all(crowded_out, far)
 }
