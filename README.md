@@ -293,6 +293,8 @@ until that notice is dismissed. This is only tested.
 - Negative numbers have no cube root, so `w^3 = a - b` can only be drawn from zero up.
 - Numbers never move for a mark, so where two scales run close, a stroke can lie under the other's
   numbers. The example's line can run behind a name, as it can behind a number.
+- A number that's added so that ticks can be counted comes before any name, so in a crowded frame it can
+  take a name's room.
 - The example is one line, so it's set smaller when it has long names.
 - A crash of the browser can lose the last minute's changes.
 

@@ -212,8 +212,7 @@ spec fn is_largest(value: F64, values: [F64]) -> Bool {
 
 pub spec fn summarizes(estimate: Estimate?, spread: [F64], edge: [F64]) -> Bool {
   found = estimate else return spread.is_empty()
-  spread.any(error => error.is_nan())
-    or (spread + edge).any(error => error.is_nan())
+  (spread + edge).any(error => error.is_nan())
     or (is_median(found.typical, spread) and is_largest(found.worst, spread + edge))
 }
 

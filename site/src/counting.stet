@@ -35,10 +35,10 @@ fn Division.new(run: [Tick]) -> Division {
     rows.push(Row { values: powers, step: Int.max_value() })
   }
 
-  // Two lengths are quicker to count than one, and so are fewer short ticks in a row.
-  rows
-      .map(row => stretch.divided(row, inside))
-      .min_by(it => { (-it.size(), not it.has_two_lengths(), it.longest.step) })
+  // Of two that keep as many, two lengths are quicker to count than one, and so are fewer short
+  // ticks in a row.
+  choices = rows.map(row => stretch.divided(row, inside))
+  choices.min_by(it => (-it.size(), not it.has_two_lengths(), it.longest.step))
     else stretch.divided(no_ticks, [])
 }
 
@@ -143,8 +143,8 @@ fn worth_numbering(run: [Mark], has_room: pure fn(Int) -> Bool) -> Int? {
   best
 }
 
-// Adds labels where they shorten a blank. `marks` has the ticks of each scale in
-// turn, and `wanted` the label that each could have. The scales' ends have theirs already.
+// Adds labels where they shorten a blank. `marks` has the ticks of each scale in turn, and `wanted`
+// the label that each could have. The scales' ends have theirs already.
 pub fn number_blanks(
   arranged: [Label],
   marks: [Mark],

@@ -235,7 +235,6 @@ fn Room.put_in_rounds(edit self, wishes: [Wish], nearby: [Offset]) -> List<Wish>
 
   unplaced = @put_all(wishes, [])
   crowded_out = @put_all(unplaced, nearby)
-
   @put_all(crowded_out, far)
 }
 
