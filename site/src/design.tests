@@ -2,17 +2,12 @@ import ./accuracy { Reader, expect_worse_way }
 import ./counting { expect_countable }
 import ./drawing { Drawing }
 import ./forms
-import ./helpers { Drag, after_drags, point_of }
+import ./helpers { Drag, after_drags, complaint, point_of }
 import ./nomogram { Shape }
 import ./samples
 import ./wording
 
 fn rule_with(a: Quantity) -> Rule { Rule { formula: "w = a + b", quantities: [a] } }
-
-fn complaint(a: Quantity) -> Text {
-  _ = Design(rule_with(a)) catch problem { return problem.message }
-  "none"
-}
 
 test "every sample can be drawn in the shape that it asks for" {
   for rule in samples.rules { expect Design(rule).chart.nomogram.shape() == rule.shape }
@@ -38,11 +33,14 @@ test "a useful range is cut to its scale, and carries over to the answer" {
 }
 
 test "a field that's wrong is named" {
-  expect complaint(Quantity { symbol: "a", low: "1" }) == "Enter both ends of the range of a."
-  expect complaint(Quantity { symbol: "a", low: "1", high: "5 mm" })
-    == "“5 mm” isn’t a number, under a."
-  expect complaint(Quantity { symbol: "a", low: "1", high: "5", useful_low: "7" })
-    == "The useful range of a has to run upward, within 1 to 5."
+  a = Quantity { symbol: "a", low: "1", high: "5" }
+  for (wrong, message) in [
+    (Quantity { ..a, high: "" }, "Enter both ends of the range of a."),
+    (Quantity { ..a, high: "5 mm" }, "“5 mm” isn’t a number, under a."),
+    (Quantity { ..a, useful_low: "7" }, "The useful range of a has to run upward, within 1 to 5."),
+  ] {
+    expect complaint(() => Design(rule_with(wrong))) == message
+  }
 }
 
 // A and C stand for powers of a, and B for a power of b.
@@ -205,7 +203,7 @@ data Reach { end: FarEnd, is_from_zero: Bool }
 
 // The ranges of the symbols that are `shortened` start at this share of their far end, and not
 // at 0.
-fn refusal(formula: Str, reaches: [(Text, Reach)], shortened: [Text], share: F64) -> Text? {
+fn reaching(formula: Str, reaches: [(Text, Reach)], shortened: [Text], share: F64) -> Design {
   quantities = reaches.map(((symbol, reach)) => {
     far = far_ends[reach.end]
     near = far
@@ -213,13 +211,14 @@ fn refusal(formula: Str, reaches: [(Text, Reach)], shortened: [Text], share: F64
     Quantity { symbol, low: "{min(near, far)}", high: "{max(near, far)}" }
   })
 
-  _ = Design(Rule { formula, quantities }) catch problem { return problem.message }
-  none
+  Design(Rule { formula, quantities })
 }
 
 // Whether there's a chart when these ranges stop short of 0, by much or by little.
 fn is_cured(formula: Str, reaches: [(Text, Reach)], shortened: [Text]) -> Bool {
-  [0.1, 0.01, 1e-4, 1e-6].all(share => refusal(formula, reaches, shortened, share) is none)
+  [0.1, 0.01, 1e-4, 1e-6].all(
+    share => complaint(() => reaching(formula, reaches, shortened, share)) == "none"
+  )
 }
 
 test "a refusal says that ranges have to stop short of 0 just when that gives a chart" (
@@ -230,7 +229,9 @@ test "a refusal says that ranges have to stop short of 0 just when that gives a 
   var reaches: List<(Text, Reach)> = [("a", ranges.0), ("b", ranges.1)]
   if ranges.2 is some(reach) { reaches.push(("w", reach)) }
   formula = pattern.formula(powers)
-  message = refusal(formula, reaches, [], 0.0) else return
+  message = complaint(() => reaching(formula, reaches, [], 0.0))
+  if message == "none" { return }
+
   from_zero = reaches.filter(it => it.1.is_from_zero).map(it => it.0)
   if not message.contains("stop short of 0") {
     expect not is_cured(formula, reaches, from_zero)
@@ -242,7 +243,7 @@ test "a refusal says that ranges have to stop short of 0 just when that gives a 
     symbol => message.contains("of {symbol} ") or message.contains("and {symbol} ")
   )
   shares = [0.5] + List.filled_by(9, i => F64.from_decimal(1, -1 - i))
-  expect shares.any(share => refusal(formula, reaches, named, share) is none)
+  expect shares.any(share => complaint(() => reaching(formula, reaches, named, share)) == "none")
   for spared in named {
     others = named.filter(symbol => symbol != spared)
     expect not is_cured(formula, reaches, others)

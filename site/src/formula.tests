@@ -1,10 +1,7 @@
+import ./helpers { complaint }
+
 fn solves(text: Str, first: F64, second: F64, expected: F64) -> Bool {
   read(text).answer.value(first, second).is_near(expected, 1e-9)
-}
-
-fn complaint(text: Str) -> Text {
-  _ = read(text) catch problem { return problem.message }
-  "none"
 }
 
 test "signs bind as they do on paper" {
@@ -37,27 +34,28 @@ test "the answer is moved to the left by itself" {
 }
 
 test "each mistake gets its own advice" {
-  expect complaint(" ") == "Write a formula, such as P = V * I."
-  expect complaint("a b c").starts_with("A formula needs one equals sign")
-  expect complaint("P = VI").contains("has 2: P, VI. To multiply two")
-  expect complaint("w = a b c").contains("has 4: w, a, b, c. Put a number")
-  expect complaint("w = a * (b") == "A bracket hasn’t been closed."
-  expect complaint("w = a b +") == "The formula isn’t finished."
-  expect complaint("w = a * / b") == "There’s a “/” out of place."
-  expect complaint("w = a b 2") == "There’s a sign missing before a number."
-  expect complaint("w = a / 2 b").starts_with("a/b c can be read two ways")
-  expect complaint("w = a^b").starts_with("A power has to be a number")
-  expect complaint("w = a b + w").starts_with("The answer, w, has to appear just once")
-  expect complaint("w = 1,5 a b").starts_with("Write numbers without commas")
-  expect complaint("w = 1.2.3 a b") == "1.2.3 isn’t a number."
-  expect complaint("w = a sin(b)").ends_with("can’t use sin.")
-  expect complaint("w = a % b") == "“%” can’t be used in a formula."
-  expect complaint("w = {"(".repeat(200)}a b").starts_with("A formula can have up to 120")
+  expect complaint(() => read(" ")) == "Write a formula, such as P = V * I."
+  expect complaint(() => read("a b c")).starts_with("A formula needs one equals sign")
+  expect complaint(() => read("P = VI")).contains("has 2: P, VI. To multiply two")
+  expect complaint(() => read("w = a b c")).contains("has 4: w, a, b, c. Put a number")
+  expect complaint(() => read("w = a * (b")) == "A bracket hasn’t been closed."
+  expect complaint(() => read("w = a b +")) == "The formula isn’t finished."
+  expect complaint(() => read("w = a * / b")) == "There’s a “/” out of place."
+  expect complaint(() => read("w = a b 2")) == "There’s a sign missing before a number."
+  expect complaint(() => read("w = a / 2 b")).starts_with("a/b c can be read two ways")
+  expect complaint(() => read("w = a^b")).starts_with("A power has to be a number")
+  expect complaint(() => read("w = a b + w")).starts_with("The answer, w, has to appear just once")
+  expect complaint(() => read("w = 1,5 a b")).starts_with("Write numbers without commas")
+  expect complaint(() => read("w = 1.2.3 a b")) == "1.2.3 isn’t a number."
+  expect complaint(() => read("w = a sin(b)")).ends_with("can’t use sin.")
+  expect complaint(() => read("w = a % b")) == "“%” can’t be used in a formula."
+  expect complaint(() => read("w = {"(".repeat(200)}a b"))
+    .starts_with("A formula can have up to 120")
 }
 
 test "no text makes the reader panic" (pieces: List<u8>) {
   parts = ["a", "b", " ", "2", ".", "e", "+", "-", "*", "/", "^", "(", ")", "√", "π", "é"]
-  _ = complaint("w = a{pieces.map(piece => parts[piece % 16]).join("")} b")
+  _ = complaint(() => read("w = a{pieces.map(piece => parts[piece % 16]).join("")} b"))
 }
 
 // Something that's done to the answer, which stands where the w is.
@@ -118,15 +116,16 @@ test "any answer satisfies the formula as it was typed" {
 
 test "what a handbook may mean in two ways is refused, with a way to write each" {
   for text in ["v = √2 g h", "v = sqrt g h"] {
-    expect complaint(text) == "√a b can be read two ways. Write √(a b) or √a * b."
+    expect complaint(() => read(text)) == "√a b can be read two ways. Write √(a b) or √a * b."
   }
 
-  expect complaint("v = cbrt g h")
+  expect complaint(() => read("v = cbrt g h"))
     == "cbrt a b can be read two ways. Write cbrt(a b) or cbrt a * b."
-  expect complaint("v = 1·5 g h")
+  expect complaint(() => read("v = 1·5 g h"))
     == "A raised dot between digits, as in 1·5, can be read two ways. Write 1.5 or 1 * 5."
-  expect complaint("v = g h^1/3") == "a^1/3 can be read two ways. Write a^(1/3) or a/3."
-  expect complaint("v = g h^-1/3") == "a^-1/3 can be read two ways. Write a^(-1/3) or a^(-1)/3."
+  expect complaint(() => read("v = g h^1/3")) == "a^1/3 can be read two ways. Write a^(1/3) or a/3."
+  expect complaint(() => read("v = g h^-1/3"))
+    == "a^-1/3 can be read two ways. Write a^(-1/3) or a^(-1)/3."
 }
 
 // What a factor leaves in doubt, if the wrong thing comes next.
@@ -187,7 +186,7 @@ test "two factors are refused just if they can be read two ways, and are otherwi
 
         for text in ["v = g + h + {pair}", "v - ({pair}) = g + h"] {
           if is_unclear(left, sign, right) {
-            expect complaint(text).contains("can be read two ways")
+            expect complaint(() => read(text)).contains("can be read two ways")
           } else {
             expect read(text).answer
               .value(4.0, 3.0)
@@ -201,11 +200,14 @@ test "two factors are refused just if they can be read two ways, and are otherwi
 
 test "a root's index isn't taken for the power of what's before it" {
   for text in ["d = 1.72 ³√(T/s)", "w = b ³√a", "w = b³√a", "w = ³√(a b)"] {
-    expect complaint(text) == "b³√a can be read two ways. Write b * cbrt(a) or b^3 * √a."
+    expect complaint(() => read(text))
+      == "b³√a can be read two ways. Write b * cbrt(a) or b^3 * √a."
   }
 
-  expect complaint("d = 1.2 ⁴√(P/n)") == "b⁴√a can be read two ways. Write b * a^(1/4) or b^4 * √a."
-  expect complaint("w = b ²√a") == "b ²√a can be read two ways. Write b * √a or b^2 * √a."
+  expect complaint(() => read("d = 1.2 ⁴√(P/n)"))
+    == "b⁴√a can be read two ways. Write b * a^(1/4) or b^4 * √a."
+  expect complaint(() => read("w = b ²√a"))
+    == "b ²√a can be read two ways. Write b * √a or b^2 * √a."
 
   expect solves("d = 1.72 cbrt(T/s)", 320000.0, 40.0, 34.4)
   expect ["w = b³ √a", "w = b³ * √a"].all(text => solves(text, 8.0, 2.0, 512.0 * (2.0).sqrt()))
@@ -213,11 +215,11 @@ test "a root's index isn't taken for the power of what's before it" {
 }
 
 test "a function's name isn't taken for a quantity" {
-  expect complaint("P = log10(V)")
+  expect complaint(() => read("P = log10(V)"))
     == "log10 isn’t a function that a formula can use. If it’s a quantity, write log10 * (…)."
-  expect complaint("P = abs(V)").starts_with("abs isn’t a function")
-  expect complaint("P = Sqrt(V)").starts_with("Sqrt isn’t a function")
-  expect complaint("P = rho(V + 1)").starts_with("rho isn’t a function")
+  expect complaint(() => read("P = abs(V)")).starts_with("abs isn’t a function")
+  expect complaint(() => read("P = Sqrt(V)")).starts_with("Sqrt isn’t a function")
+  expect complaint(() => read("P = rho(V + 1)")).starts_with("rho isn’t a function")
 
   for text in ["P = rho * (V + 1)", "P = rho (V + 1)", "P = Kv(V + 1)", "P = I(V + 1)"] {
     expect solves(text, 4.0, 4.0, 20.0)
@@ -244,13 +246,13 @@ test "a raised number before a root is a power, or else each way that's advised 
             expect if n <= 4.0 {
               gives(text, 4.0 + base.value.pow(n) * (3.0).sqrt())
             } else {
-              complaint(text).ends_with("can’t be used in a formula.")
+              complaint(() => read(text)).ends_with("can’t be used in a formula.")
             }
 
             continue
           }
 
-          (_, some(advice)) = complaint(text).cut_text("can be read two ways. Write ")
+          (_, some(advice)) = complaint(() => read(text)).cut_text("can be read two ways. Write ")
             else panic("{text} isn't refused for its root")
           (root, some(power)) = advice[..advice.size - 1].cut_text(" or ") else panic("{advice}")
           expect gives("v = 0 b + {root}", 4.0 * (3.0).pow(1.0 / n))
@@ -264,7 +266,7 @@ test "a raised number before a root is a power, or else each way that's advised 
 test "a raised number that has nothing to be the power of gets the same advice" {
   for start in ["v = g + ", "v=g+", "v = g*", "v = g/", "v = g·", "v = g √"] {
     for raised in ["²", "³", "⁴"] {
-      expect complaint("{start}{raised}√h").contains("can be read two ways")
+      expect complaint(() => read("{start}{raised}√h")).contains("can be read two ways")
     }
   }
 }
@@ -280,7 +282,8 @@ test "a name multiplies a bracket, unless it touches it and is long enough to be
   for gap in gaps[..] + ["*", " * ", "·"] {
     for text in ["v = 2 {name}{gap}{bracket}", "v/2 = sqrt(1) cbrt[1] {name}{gap}{bracket}"] {
       if gap == "" and letters.size >= 2 {
-        expect complaint(text).starts_with("{name} ") and complaint(text).contains("{name} *")
+        expect complaint(() => read(text)).starts_with("{name} ")
+          and complaint(() => read(text)).contains("{name} *")
       } else {
         expect gives(text, 32.0)
       }

@@ -6,6 +6,7 @@ import ./formula
 import ./frame { Frame, Handle, upright }
 import ./geometry { Point, Spot }
 import ./nomogram { Nomogram, Shape }
+import ./problem { Problem }
 import ./range { Span }
 import ./rule { Quantity, Rule }
 
@@ -28,6 +29,12 @@ pub fn spot_of(nomogram: Nomogram, role: Role, value: F64) -> Spot {
 
 pub fn point_of(chart: Chart, role: Role, value: F64) -> Point {
   chart.point(role, value) else panic("{value} has no point")
+}
+
+// The message that an attempt is refused with, or "none" if it isn't refused.
+pub fn complaint<R>(attempt: fn() -> R fails Problem) -> Text {
+  _ = attempt() catch problem { return problem.message }
+  "none"
 }
 
 pub fn equation(

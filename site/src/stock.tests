@@ -1,10 +1,7 @@
+import ./helpers { complaint }
+
 fn listed(text: Str) -> List<(Text, F64)> {
   read(text, "d").map(mark => (mark.label(), mark.value))
-}
-
-fn complaint(text: Str) -> Text {
-  _ = read(text, "d") catch problem { return problem.message }
-  "none"
 }
 
 test "a mark is a value, or a name and a value, and spaces and blank lines don't count" {
@@ -32,7 +29,8 @@ test "a bad line is given with its number and its quantity" {
     ("6.0", "has the same value as “M6”."),
     ("none = -0", "has the same value as “0”."),
   ] {
-    expect complaint("M6 = 6\n\n0\n {line} \n7") == "Line 4 of the marks of d, “{line}”, {reason}"
+    expect complaint(() => read("M6 = 6\n\n0\n {line} \n7", "d"))
+      == "Line 4 of the marks of d, “{line}”, {reason}"
   }
 }
 
@@ -43,7 +41,7 @@ test "a name's length is in characters, and its case counts" {
 test "there can be 40 marks, however many blank lines there are" {
   forty = List.filled_by(40, i => "{i}\n\n").join("")
   expect listed(forty).size == 40
-  expect complaint("{forty}40")
+  expect complaint(() => read("{forty}40", "d"))
     == "Line 81 of the marks of d, “40”, is one too many. There can be 40."
 }
 
