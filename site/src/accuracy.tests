@@ -46,41 +46,7 @@ test "the error at the zero of a scale of squares is finite" {
   expect error_at(chart, 0.0, 0.0, Reader {})?.is_near(0.745, 0.003) == true
 }
 
-// The value at which a line through two points crosses the answer's scale, found by bisection.
-fn reading(chart: Chart, from: Point, to: Point, near: F64) -> F64 {
-  var low = near * 0.98, high = near * 1.02
-  low_side = point_of(chart, :answer, low).minus(from).cross(to.minus(from)) > 0.0
-  for _ in 0..50 {
-    middle = (low + high) / 2.0
-    side = point_of(chart, :answer, middle).minus(from).cross(to.minus(from)) > 0.0
-    if side == low_side { low = middle } else { high = middle }
-  }
-
-  low
-}
-
-test "the estimate agrees with moving a ruler by hand" (shape: Shape, x: u8, y: u8) {
-  frame =
-    frame.upright.dragged(:top_left, Point { x: 200.0 + F64(x) * 2.0, y: 480.0 + F64(y) * 2.0 })
-  chart = Chart { nomogram: Nomogram(Specimen.cut_short.equation(), shape, 100), frame }
-  (first, second) = (point_of(chart, :first, 30.0), point_of(chart, :second, 20.0))
-  answer = Specimen.cut_short.answer(30.0, 20.0)
-  along = first.direction_to(second)
-  nudge = Point { x: along.y, y: -along.x }.times(0.001)
-  slips = [
-    reading(chart, first.plus(nudge), second, answer),
-    reading(chart, first, second.plus(nudge), answer),
-    reading(chart, first.plus(nudge), second.plus(nudge), answer),
-  ].map(read => (read - answer) / answer * 100.0 * 2000.0 / 1.4)
-
-  by_hand = slips.sum(slip => slip * slip).sqrt()
-
-  // Scaling up a tiny nudge is only right for small errors, so this is the steadiest reader.
-  reader = Reader { aim: :careful, paper: :large }
-  expect error_at(chart, 30.0, 20.0, reader)?.is_near(by_hand, by_hand * 0.002) == true
-}
-
-// What a ruler through two points reads, or none if it misses the answer's scale.
+// What a ruler through two points reads, found by halving, or none if it misses the answer's scale.
 fn read_off(chart: Chart, from: Point, to: Point) -> F64? {
   var low = chart.span(:answer).low, high = chart.span(:answer).high
   low_side = is_right_of(chart, low, from, to)
@@ -95,6 +61,27 @@ fn read_off(chart: Chart, from: Point, to: Point) -> F64? {
 
 fn is_right_of(chart: Chart, answer: F64, from: Point, to: Point) -> Bool {
   point_of(chart, :answer, answer).minus(from).cross(to.minus(from)) > 0.0
+}
+
+test "the estimate agrees with moving a ruler by hand" (shape: Shape, x: u8, y: u8) {
+  frame =
+    frame.upright.dragged(:top_left, Point { x: 200.0 + F64(x) * 2.0, y: 480.0 + F64(y) * 2.0 })
+  chart = Chart { nomogram: Nomogram(Specimen.cut_short.equation(), shape, 100), frame }
+  (first, second) = (point_of(chart, :first, 30.0), point_of(chart, :second, 20.0))
+  answer = Specimen.cut_short.answer(30.0, 20.0)
+  along = first.direction_to(second)
+  nudge = Point { x: along.y, y: -along.x }.times(0.001)
+  slips = [
+    read_off(chart, first.plus(nudge), second),
+    read_off(chart, first, second.plus(nudge)),
+    read_off(chart, first.plus(nudge), second.plus(nudge)),
+  ].map(read => ((read else panic("it misses")) - answer) / answer * 100.0 * 2000.0 / 1.4)
+
+  by_hand = slips.sum(slip => slip * slip).sqrt()
+
+  // Scaling up a tiny nudge is only right for small errors, so this is the steadiest reader.
+  reader = Reader { aim: :careful, paper: :large }
+  expect error_at(chart, 30.0, 20.0, reader)?.is_near(by_hand, by_hand * 0.002) == true
 }
 
 // The root mean square of the errors when each of the three slips goes each way, by its full size.

@@ -2,7 +2,7 @@ import ./accuracy { Reader, expect_worse_way }
 import ./counting { expect_countable }
 import ./drawing { Drawing }
 import ./forms
-import ./helpers { Drag, after_drags, complaint, point_of }
+import ./helpers { Drag, after_drags, complaint, point_of, ranged }
 import ./nomogram { Shape }
 import ./samples
 import ./wording
@@ -71,8 +71,8 @@ fn Pattern.formula(self, powers: (Power, Power, Power, Power)) -> Text {
 const ends = ["-100", "-2.5", "-1", "0", "0.000001", "0.3", "1", "1.001", "7", "999", "1e9"]
 type End = Int where 0 <= it < 10
 
-fn ranged(symbol: Str, picked: (End, End)) -> Quantity {
-  Quantity { symbol, low: ends[min(picked.0, picked.1)], high: ends[max(picked.0, picked.1) + 1] }
+fn range_between(symbol: Str, picked: (End, End)) -> (Text, Text, Text) {
+  (symbol, ends[min(picked.0, picked.1)], ends[max(picked.0, picked.1) + 1])
 }
 
 test "any formula is either refused, or drawn with its answers in line" (
@@ -82,10 +82,10 @@ test "any formula is either refused, or drawn with its answers in line" (
   shape: Shape,
   drags: List<Drag>,
 ) {
-  var quantities: List<Quantity> = [ranged("a", ranges.0), ranged("b", ranges.1)]
-  if ranges.2 is some(picked) { quantities.push(ranged("w", picked)) }
-  formula = pattern.formula(powers)
-  design = Design(Rule { formula, quantities, shape, frame: after_drags(drags) }) catch problem {
+  var typed = [range_between("a", ranges.0), range_between("b", ranges.1)].list()
+  if ranges.2 is some(picked) { typed.push(range_between("w", picked)) }
+  rule = Rule { ..ranged(pattern.formula(powers), typed), shape, frame: after_drags(drags) }
+  design = Design(rule) catch problem {
     // The page checks its own layout, and a refusal for that mustn't hide one that's wrong. It
     // can be right if the answer's range is cut short, which magnifies any misfit of the form.
     expect ranges.2 is not none or not problem.message.contains("drawn truly")
@@ -204,14 +204,14 @@ data Reach { end: FarEnd, is_from_zero: Bool }
 // The ranges of the symbols that are `shortened` start at this share of their far end, and not
 // at 0.
 fn reaching(formula: Str, reaches: [(Text, Reach)], shortened: [Text], share: F64) -> Design {
-  quantities = reaches.map(((symbol, reach)) => {
+  ranges = reaches.map(((symbol, reach)) => {
     far = far_ends[reach.end]
     near = far
       * if not reach.is_from_zero { 0.01 } else if shortened.has(symbol) { share } else { 0.0 }
-    Quantity { symbol, low: "{min(near, far)}", high: "{max(near, far)}" }
+    (symbol, "{min(near, far)}", "{max(near, far)}")
   })
 
-  Design(Rule { formula, quantities })
+  Design(ranged(formula, ranges))
 }
 
 // Whether there's a chart when these ranges stop short of 0, by much or by little.

@@ -1,6 +1,6 @@
 import test_tabs { BrowserTab, css, open_tab }
+import ./helpers { with_ruler }
 import ./reading_back { open_with }
-import ./rule { Quantity, Rule }
 
 with test_tabs
 
@@ -82,24 +82,21 @@ test "the first input runs up the map, and the second across it" {
     and tab.texts(css(".legend span")) == ["±0.5%", "±8%"]
 }
 
-fn open_chart(formula: Str, low: Str, high: Str, example: Str) -> BrowserTab {
-  quantities = ["a", "b"].map(symbol => Quantity { symbol, low, high, example })
-  open_with(Rule { formula, quantities })
-}
-
 test "a large error is what the slip costs the worse way" {
   // The slip is 0.005546 in 1/R, which takes 50 up to 69.2 or down to 39.1.
-  tab = open_chart("1/R = 1/a + 1/b", "1", "1000", "100")
+  tab = open_with(with_ruler("1/R = 1/a + 1/b", "1", "1000", ("100", "100")))
   expect tab.texts(css(".reading :is(strong, span)")) == ["R = 50", "±38%"]
 }
 
 test "and so is one that's only just large" {
   // The slip is 0.0767 in ln w, which is 7.97% up or 7.38% down.
-  expect open_chart("w = a b", "1", "1000000", "1000").texts(css(".reading span")) == ["±8%"]
+  expect open_with(with_ruler("w = a b", "1", "1000000", ("1000", "1000")))
+      .texts(css(".reading span"))
+    == ["±8%"]
 }
 
 test "the ruler, the panel, the printout and the SVG all say when an error is too large to state" {
-  tab = open_chart("1/R = 1/a + 1/b", "1", "1000", "1000")
+  tab = open_with(with_ruler("1/R = 1/a + 1/b", "1", "1000", ("1000", "1000")))
   sentences: List<Text> = [
     "Likely reading error in R: ±3.5%.",
     "At the hardest spot, it’s too large to state.",

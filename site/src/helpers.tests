@@ -51,6 +51,18 @@ pub fn equation(
   )
 }
 
+// Each range is a quantity's symbol, and its two ends as they're typed.
+pub fn ranged(formula: Str, ranges: [(Text, Text, Text)]) -> Rule {
+  Rule { formula, quantities: ranges.map(((symbol, low, high)) => Quantity { symbol, low, high }) }
+}
+
+// A rule whose inputs, a and b, have one range, with the ruler at these values of them.
+pub fn with_ruler(formula: Str, low: Str, high: Str, values: (Text, Text)) -> Rule {
+  var rule = ranged(formula, [("a", low, high), ("b", low, high)])
+  (rule.quantities[0].example, rule.quantities[1].example) = values
+  rule
+}
+
 // Formulas of each form, with ranges that are wide, negative, cut short or down to zero.
 pub table Specimen | text: Str           | first: (F64, F64) | second: (F64, F64) | limits: Limits {
   sum              | "w = 2 a - b/3 + 7" | (-20.0, 40.0)     | (0.0, 900.0)       | Limits {}

@@ -70,6 +70,9 @@ pub fn gap_to(line: [Point], point: Point) -> F64 {
   least
 }
 
+// The answer, the mark to take and any warning.
+pub fn advice(tab: BrowserTab) -> List<Text> { tab.texts(css(".reading :is(strong, b, small)")) }
+
 // The symbols whose Marks only is checked.
 pub fn marks_only(tab: BrowserTab) -> List<Text> {
   tab.texts(css(".quantity var")).filter(symbol => tab.is_checked("Marks only for {symbol}"))

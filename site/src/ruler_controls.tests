@@ -1,7 +1,6 @@
 import test_tabs { BrowserTab, css, open_tab }
-import ./helpers { all_bolts, torque, with_marks_only }
-import ./reading_back { drag_to, miss, open_with, strokes, tick_at }
-import ./rule { Quantity, Rule }
+import ./helpers { all_bolts, torque, with_marks_only, with_ruler }
+import ./reading_back { advice, drag_to, miss, open_with, strokes, tick_at }
 
 with test_tabs
 
@@ -198,22 +197,9 @@ test "a ring still stops at ticks if its input has no mark drawn, or only the an
   expect tab.value("d on the ruler") == "12.5"
 }
 
-fn open_marked(formula: Str, marks: Str, high: Str, examples: (Text, Text)) -> BrowserTab {
-  open_with(Rule {
-    formula,
-    quantities: [
-      Quantity { symbol: "w", marks },
-      Quantity { symbol: "a", low: "0", high, example: examples.0 },
-      Quantity { symbol: "b", low: "0", high, example: examples.1 },
-    ],
-  })
-}
-
-// The answer, the mark to take and any warning.
-fn advice(tab: BrowserTab) -> List<Text> { tab.texts(css(".reading :is(strong, b, small)")) }
-
 test "an answer that's on a mark takes it either way" {
-  tab = open_marked("w = a + b", "0.25\n0.3\n0.35", "1", ("0.1", "0.2"))
+  tab = open_with(with_ruler("w = a + b", "0", "1", ("0.1", "0.2")))
+  tab.type("Marks of w", "0.25\n0.3\n0.35")
   expect advice(tab) == ["w = 0.3"]
   for way in ["larger", "smaller"] {
     tab.type("Take", "Next {way} mark")
@@ -226,7 +212,8 @@ test "an answer that's on a mark takes it either way" {
 }
 
 test "larger and smaller go by sign" {
-  tab = open_marked("w = a - b", "-0.5\n0\n0.5", "1", ("0.1", "0.2"))
+  tab = open_with(with_ruler("w = a - b", "0", "1", ("0.1", "0.2")))
+  tab.type("Marks of w", "-0.5\n0\n0.5")
   tab.type("Take", "Next larger mark")
   expect advice(tab) == ["w = −0.1", "Take 0."]
   tab.type("Take", "Next smaller mark")
@@ -234,7 +221,8 @@ test "larger and smaller go by sign" {
 }
 
 test "a mark to take is given with its unit and its name, and none is if the scale has none" {
-  tab = open_marked("w = a + b", "M10 = 10.0\n99", "10", ("4", "4"))
+  tab = open_with(with_ruler("w = a + b", "0", "10", ("4", "4")))
+  tab.type("Marks of w", "M10 = 10.0\n99")
   tab.type("Unit of w", "mm")
   tab.type("Take", "Next larger mark")
   expect advice(tab) == ["w = 8 mm", "Take 10.0 mm (M10)."]
@@ -246,9 +234,9 @@ test "a mark to take is given with its unit and its name, and none is if the sca
 }
 
 test "an error that's too large to state gets a warning, however far off the mark is" {
-  known = ["a", "b"].map(symbol => Quantity { symbol, low: "1", high: "1000", example: "1000" })
-  quantities = known + [Quantity { symbol: "R", marks: "1\n2", taking: :smaller }]
-  tab = open_with(Rule { formula: "1/R = 1/a + 1/b", quantities })
+  tab = open_with(with_ruler("1/R = 1/a + 1/b", "1", "1000", ("1000", "1000")))
+  tab.type("Marks of R", "1\n2")
+  tab.type("Take", "Next smaller mark")
   expect tab.texts(css(".reading"))
     == ["R = 500 error too large to state Take 2. A ruler could fall on either side of 2."]
 }

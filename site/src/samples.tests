@@ -1,5 +1,5 @@
 import test_tabs { BrowserTab, css, open_tab }
-import ./reading_back { marks_only, strokes }
+import ./reading_back { advice, marks_only, strokes }
 
 with test_tabs
 
@@ -12,9 +12,6 @@ fn open_shaft() -> BrowserTab {
   tab.click("Open Shaft size for power")
   tab
 }
-
-// The answer, the mark to take and any warning.
-fn advice(tab: BrowserTab) -> List<Text> { tab.texts(css(".reading :is(strong, b, small)")) }
 
 fn example_ends_with(tab: BrowserTab, words: Str) -> Bool {
   tab.texts(css(".example"))[0].ends_with(words)

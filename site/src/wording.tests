@@ -1,5 +1,5 @@
 import ./equation { Limits }
-import ./helpers
+import ./helpers { ranged }
 import ./rule { Quantity, Rule }
 import ./samples
 
@@ -129,17 +129,12 @@ test "and an answer that's infinite isn't taken for 0" (a: Hundredths) {
   expect lens.answer(at_a, at_b).abs() > 1e9
 }
 
-fn ranged(formula: Str, ranges: [(Str, Str, Str)]) -> Design {
-  quantities = ranges.map(((symbol, low, high)) => Quantity { symbol, low, high })
-  Design(Rule { formula, quantities })
-}
-
 fn overall(design: Design) -> accuracy.Estimate {
   accuracy.estimate(design.chart, design.whole(), Reader {}) else panic("there's no estimate")
 }
 
 fn weir(lowest: Str) -> Design {
-  ranged("Q = 1.84 (H - h)^1.5", [("H", "0", "10"), ("h", "0", "10"), ("Q", lowest, "1")])
+  Design(ranged("Q = 1.84 (H - h)^1.5", [("H", "0", "10"), ("h", "0", "10"), ("Q", lowest, "1")]))
 }
 
 test "a weir's error speaks for all of its short scale, and not just for its zero" {
@@ -154,7 +149,7 @@ test "a weir's error speaks for all of its short scale, and not just for its zer
 }
 
 test "so does a beam's, whose scale is full length" {
-  beam = ranged("I = b h^3/12", [("b", "0", "100"), ("h", "0", "300"), ("I", "0", "1000")])
+  beam = Design(ranged("I = b h^3/12", [("b", "0", "100"), ("h", "0", "300"), ("I", "0", "1000")]))
   expect 30.0 <= overall(beam).typical <= 300.0 and overall(beam).worst >= 170.0
 }
 
