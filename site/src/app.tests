@@ -1,5 +1,5 @@
 import test_tabs { css, open_tab }
-import ./reading_back { open_with }
+import ./reading_back { new_rule, open_with }
 import ./rule { Quantity, Rule }
 
 with test_tabs
@@ -25,6 +25,20 @@ test "a formula and its ranges make a chart, which is there after a reload" {
   expect tab.texts(css("[data-scale=answer] .end")) == ["40", "6400"]
   expect tab.texts(css("[data-scale=answer] .title")) == ["Push", "F (N)"]
   expect tab.attribute("Highest F", "placeholder") == "6400"
+}
+
+test "the README's example gives the sheet that it describes" {
+  set_time_limit(120s)
+  tab = new_rule("F = pi p D^2/40", [("p", "10", "250"), ("D", "20", "200")])
+  expect tab.texts(css("[data-scale=answer] .end")) == ["310", "790 000"]
+  tab.type("p on the ruler", "100")
+  tab.type("D on the ruler", "50")
+  expect tab.texts(css(".reading")) == ["F = 19 600 ±2.3%"]
+  expect tab.texts(css(".example, .reading-error")) == [
+    "The dashed line joins p = 100 to D = 50, and reads F = 19 600.",
+    "Likely reading error in F: ±2.3%.",
+    "At the hardest spot, it’s ±3.3%.",
+  ]
 }
 
 test "a half-typed formula is explained, and loses nothing" {

@@ -50,9 +50,9 @@ fn ticks_of(rule: Rule, role: Role, from: F64, to: F64) -> Text {
     .join(" ")
 }
 
-test "on the spindle sample, 6000 isn't the second of four ticks after 5000" {
-  expect ticks_of(samples.rules[0], :answer, 5000.0, 10000.0)
-    != "[5000] 5500 (6000) 7000 (8000) [10000]"
+test "the spindle sample's speeds from 2000 up have only the ticks that can be counted" {
+  expect ticks_of(samples.rules[0], :answer, 2000.0, 22000.0)
+    == "[2000] 2200 2400 2600 2800 (3000) 3500 (4000) 4500 [5000] [10000] 15000 [22000]"
 }
 
 test "and from 200 to 300, the ticks that go in twenties have one length" {

@@ -145,6 +145,8 @@ test "so is one that gives no answer at 0, or ends there from below, or is the a
   text = "1/R = 1/a + 1/b"
   expect verdict(text, (0.0, 100.0), (0.0, 100.0))
     == "This formula can be drawn, but the ranges of a and b have to stop short of 0."
+  expect verdict(text, (0.0, 100.0), (1.0, 100.0), Limits { low: 0.0, high: 50.0 })
+    == "This formula can be drawn, but the ranges of a and R have to stop short of 0."
   expect verdict(
     text,
     (1.0, 100.0),

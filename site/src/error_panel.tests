@@ -40,6 +40,14 @@ test "a useful range gets its own figures, and is marked on the map and the scal
   expect box == [13.36, 13.42, 0.64, 0.58]
 }
 
+test "a useful range that has no answers on the scale gets no figures, and the sheet omits it" {
+  tab = open_tab("/")
+  tab.type("Lowest N", "5000")
+  expect tab.texts(css(".error-summary dd"))[0] == "No answers on the scale"
+  expect tab.texts(css(".reading-error"))
+    == ["Likely reading error in N: ±4.1%.", "At the hardest spot, it’s ±10%."]
+}
+
 test "a hurried reader doubles the error, and larger paper shrinks it" {
   tab = open_product()
   tab.type("Read", "At a glance, 0.7 mm")

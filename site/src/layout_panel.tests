@@ -1,5 +1,5 @@
 import test_tabs { BrowserTab, css, open_tab, wait }
-import ./reading_back { corners, miss, strokes, tick_at }
+import ./reading_back { corners, miss, new_rule, strokes, tick_at }
 
 with test_tabs
 
@@ -66,6 +66,18 @@ test "a fit lowers the error, and says so when it can do no more" {
   fitted = corners(tab)
   tab.click("Fit for me")
   expect tab.is_visible("No better fit was found for this shape.") and corners(tab) == fitted
+}
+
+test "a fit lowers both errors of a beam whose answers are cut short, and changes no answer" {
+  set_time_limit(120s)
+  tab = new_rule("I = b h^3/12", [("b", "0", "100"), ("h", "0", "300"), ("I", "0", "1000")])
+  tab.type("b on the ruler", "6")
+  tab.type("h on the ruler", "10")
+  figures = css(".reading strong, .error-summary dd")
+  expect tab.texts(figures) == ["I = 500", "±120", "Hardest ±710"]
+  tab.click("Fit for me")
+  wait(1s)
+  expect tab.texts(figures) == ["I = 500", "±17", "Hardest ±220"]
 }
 
 fn percent(error: Str) -> F64 {

@@ -1,5 +1,5 @@
 import test_tabs { BrowserTab, css, open_tab, wait }
-import ./helpers { all_bolts, crowded, forty_sizes, with_marks_only }
+import ./helpers { all_bolts, crowded, forty_sizes, ranged, with_marks_only }
 import ./nomogram { Shape }
 import ./reading_back { corners, marks_only, names_at, open_with, strokes }
 import ./rule { Quantity, Rule }
@@ -239,6 +239,20 @@ test "with Marks only, long names that would run off the sheet go across their s
   tab.set_printing(true)
   expect tab.count(css(".printout .mark-name")) == 5
   expect_text_apart(tab)
+}
+
+test "with Marks only, a name that has room stays on its side while another crosses the scale" {
+  set_time_limit(120s)
+  var rule =
+    with_marks_only(ranged("N = 1000 V/(pi D)", [("V", "10", "200"), ("D", "1", "150")]), ["D"])
+  rule.quantities[1].marks = "8\nthe very largest chuck = 125"
+  tab = open_with(rule)
+  expect tab.texts(css(".mark-name")) == ["8", "the very largest chuck"]
+  expect tab.count(css(".mark-notes p")) == 0
+
+  line = strokes(tab, "[data-scale=second] .spine")[0][0].x
+  expect strokes(tab, ".marks").map(stroke => stroke[1].x > line) == [true, false]
+  expect names_at(tab, "second").map(name => name.x > line) == [true, false]
 }
 
 test "Fit for me doesn't cost the spindle sample a name" {

@@ -1,6 +1,6 @@
 // Reads the drawn sheet as a person would, from its lines and labels alone.
 import json
-import test_tabs { BrowserTab, css, open_blank_tab }
+import test_tabs { BrowserTab, css, open_blank_tab, open_tab }
 import ./geometry { Point }
 import ./rule { Rule }
 import ./wall { Wall }
@@ -10,6 +10,19 @@ pub fn open_with(rule: Rule) -> BrowserTab {
   tab = open_blank_tab()
   tab.store(:local, "wall", json.encode(Wall { rules: [rule] }))
   tab.visit("/")
+  tab
+}
+
+// Types a new rule on a first visit. Each range is a quantity's symbol, and its two ends.
+pub fn new_rule(formula: Str, ranges: [(Str, Str, Str)]) -> BrowserTab {
+  tab = open_tab("/")
+  tab.click("New rule")
+  tab.type("Formula", formula)
+  for (name, low, high) in ranges {
+    tab.type("Lowest {name}", low)
+    tab.type("Highest {name}", high)
+  }
+
   tab
 }
 

@@ -50,6 +50,30 @@ test "a size that's off the shaft's scale is never taken" {
   expect example_ends_with(tab, "reads d = 159 mm. No mark is large enough.")
 }
 
+test "the shaft sample's ring stops at ticks that aren't printed" {
+  set_time_limit(120s)
+  tab = open_shaft()
+  tab.type("n on the ruler", "250")
+  for (speed, size) in [("260", "26.5"), ("280", "25.9"), ("300", "25.3")] {
+    tab.press_in("Ruler at n", "down")
+    expect tab.value("n on the ruler") == speed
+      and advice(tab)[..2] == ["d = {size} mm", "Take 30 mm."]
+  }
+}
+
+test "Take stays with its quantity when the shaft's formula is given another answer" {
+  set_time_limit(120s)
+  tab = open_shaft()
+  tab.type("Formula", "P = n (d/106.7)^3")
+  tab.type("Lowest d", "6")
+  tab.type("Highest d", "100")
+  expect tab.value("Take") == "as_read"
+  expect example_ends_with(tab, "joins n = 1400 rpm to d = 25 mm, and reads P = 18 kW.")
+
+  tab.type("Formula", "d = 106.7 (P/n)^(1/3)")
+  expect tab.value("Take") == "larger" and example_ends_with(tab, "reads d = 15.1 mm. Take 16 mm.")
+}
+
 test "the spindle sample names its materials, and can take the next slower speed" {
   tab = open_tab("/")
   expect tab.texts(css(".mark-name")) == ["stainless", "mild steel", "brass", "aluminium"]

@@ -1,6 +1,6 @@
-import test_tabs { BrowserTab, css, open_tab }
+import test_tabs { BrowserTab, css }
 import ./labels { Bounds }
-import ./reading_back { miss, strokes, tick_at }
+import ./reading_back { miss, new_rule, strokes, tick_at }
 
 // These run from 10⁻⁸ to 10⁸. A test reads the narrow space in a number as a plain one.
 const powers_of_ten: List<Text> = [
@@ -20,19 +20,6 @@ fn multiples(digit: Str, lowest: Int, highest: Int) -> List<Text> {
 
 const spring_rates =
   labeled("4.6×10⁻⁵", "7.7×10⁶", powers(-4, 6) + multiples("5", -4, 5) + ["3×10⁶"])
-
-// Each range is a quantity's name, and its two ends.
-fn new_rule(formula: Str, ranges: [(Str, Str, Str)]) -> BrowserTab {
-  tab = open_tab("/")
-  tab.click("New rule")
-  tab.type("Formula", formula)
-  for (name, low, high) in ranges {
-    tab.type("Lowest {name}", low)
-    tab.type("Highest {name}", high)
-  }
-
-  tab
-}
 
 fn spring() -> BrowserTab {
   new_rule("k = 10000 d^4/D^3", [("d", "0.3", "12"), ("D", "3", "120")])
