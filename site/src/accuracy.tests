@@ -158,13 +158,13 @@ test "cutting the answer's scale short doesn't make a slip cost less" {
   limits = Limits { low: 5.0, high: 5.01 }
   chart = upright_chart(helpers.equation("w = a + b", (0.0, 10.0), (0.0, 10.0), limits))
 
-  // This is the first test's chart and a level ruler, with only 0.08 mm left of the answer's scale.
+  // A level ruler is off by 0.0555 on the whole scale, of which only 0.08 mm is left here.
   expect error_at(chart, 2.5, 2.505, Reader {})?.is_near(0.0555, 1e-4) == true
 }
 
 type Thousandths = Int where 1 <= it <= 10
 
-test "the stated error is still a slipping ruler's when the answer's scale is a sliver" (
+test "the stated error is a slipping ruler's even when the answer's scale is a sliver" (
   specimen: Specimen,
   shape: Shape,
   drags: List<Drag>,
@@ -266,7 +266,7 @@ test "an error of 5% or more is what the slip costs the worse way, on any chart"
   expect_worse_way(chart, reader)
 }
 
-test "and on every form and shape, when the chart is squeezed toward either end" {
+test "a large error goes by the worse way on every form and shape that's squeezed toward an end" {
   squeezes: List<List<Drag>> = [
     [],
     [Drag { handle: :top_left, x: 195, y: 53 }],
@@ -366,7 +366,7 @@ test "the hardest spot is found at the tip of the pairs that land on the scale" 
   expect estimate(chart, shaded, Reader {})?.worst.is_near(at_tip, 1e-6 * at_tip) == true
 }
 
-test "and part of the way along their side" {
+test "the hardest spot is found part of the way along a side of the pairs that land on the scale" {
   drags = [Drag { handle: :top_left, x: 70, y: 0 }, Drag { handle: :bottom_left, x: 0, y: 0 }]
   chart = cut_chart(Limits { low: 0.0, high: 0.001 }, :slanted, drags)
   whole = (chart.span(:first), chart.span(:second))
@@ -389,7 +389,7 @@ test "a scale that only a speck of the chart lands on still has its own figures"
   expect estimate(chart, whole, Reader {})?.typical.is_near(0.0555, 1e-4) == true
 }
 
-test "an answer's range that's empty keeps the grid, even if some of that misses the scale" {
+test "with the answer's range empty, the readings are a plain grid, even if some miss the scale" {
   equation = helpers.equation("s = v t + 4.9 t^2", (-10.0, 20.0), (0.0, 40.0))
   spans = (equation.span(:first), Span { low: 0.0, high: 2.0 })
   grid = forms.grid(spans.0, spans.1, 15)

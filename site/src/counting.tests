@@ -55,19 +55,19 @@ test "the spindle sample's speeds from 2000 up have only the ticks that can be c
     == "[2000] 2200 2400 2600 2800 (3000) 3500 (4000) 4500 [5000] [10000] 15000 [22000]"
 }
 
-test "and from 200 to 300, the ticks that go in twenties have one length" {
+test "on the spindle sample, the ticks that go in twenties from 200 to 300 have one length" {
   expect ticks_of(samples.rules[0], :answer, 200.0, 300.0)
     == "[200] 210 (220) (240) (260) (280) [300]"
 }
 
-test "each scale of the samples keeps three quarters of its ticks" {
+test "each scale of the samples prints at least three quarters of its ticks" {
   for rule in samples.rules {
     drawing = Design(rule).drawing()
     expect drawing.scales.all(scale => 4 * drawing.tick_strokes(scale).size >= 3 * scale.marks.size)
   }
 }
 
-test "on the shaft sample, 260 and 280 aren't drawn as thirds of 250 to 300" {
+test "the shaft sample has no tick between 250 and 300, where 260 and 280 would look like thirds" {
   expect ticks_of(samples.rules[1], :second, 250.0, 300.0) == "[250] [300]"
 }
 
@@ -133,7 +133,10 @@ test "every tick can be counted from the numbers beside it, however the chart is
   expect_countable(Drawing(chart, titles))
 }
 
-test "so they can on the samples and on a scale of reciprocals" (shape: Shape, drags: List<Drag>) {
+test "every tick of the samples and of a scale of reciprocals can be counted" (
+  shape: Shape,
+  drags: List<Drag>,
+) {
   set_time_limit(120s)
   for rule in samples.rules + [parallel] {
     frame = if drags.is_empty() { rule.frame } else { after_drags(drags) }

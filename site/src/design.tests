@@ -129,7 +129,7 @@ test "the answer's shading covers just what the useful ranges give, if that pass
   expect shaded.low.is_near(500.0 / 9.0, 1e-9) and shaded.high == 1000.0
 }
 
-test "and the answer's range is refused only if no values give it" {
+test "the range of an answer that passes infinity is refused only if no values give it" {
   expect Design(lens("5", "20")) fails Problem {
     message: "None of these values give a v from 5 to 20.",
   }

@@ -156,7 +156,7 @@ test "a logarithmic scale labels 20 before 15" {
   expect figures_on(drawing, :answer)[..6] == ["1", "2", "5", "10", "20", "50"]
 }
 
-test "a tick is long if it's labeled, and otherwise longer if it's rounder" {
+test "a numbered tick is long, the steps between numbers are middling, and their parts are short" {
   nomogram = Nomogram(helpers.equation("w = a + b", (0.0, 60.0), (0.0, 60.0)), :straight, 100)
   drawing = Drawing(Chart { nomogram, frame: frame.upright }, titles)
 
@@ -268,7 +268,7 @@ test "no scale of any form goes 25 mm without a number that there's room for" (
 type Exponent = Int where -3 <= it <= 3 and it != 0
 type Decades = Int where 1 <= it <= 2
 
-test "nor does one that covers many powers of ten" (
+test "no scale of many powers of ten goes 25 mm without a number that there's room for" (
   exponents: (Exponent, Exponent),
   decades: (Decades, Decades),
   shape: Shape,

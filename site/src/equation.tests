@@ -134,7 +134,7 @@ test "a range that only has to stop short of 0 is named" {
     .starts_with("This page can’t find three scales")
 }
 
-test "so is one that gives no answer at 0, or ends there from below, or is the answer's" {
+test "a range is named if it gives no answer at 0, ends at 0 from below, or is the answer's" {
   expect verdict("w = a + 1/b", (1.0, 2.0), each((0.0, 5.0), (-5.0, 0.0)))
     == "This formula can be drawn, but the range of b has to stop short of 0."
   expect verdict("w = a/b", (0.0, 2.0), (0.0, 5.0))

@@ -96,7 +96,7 @@ test "a large error is what the slip costs the worse way" {
   expect tab.texts(css(".reading :is(strong, span)")) == ["R = 50", "±38%"]
 }
 
-test "and so is one that's only just large" {
+test "an error that's only just large is what the slip costs the worse way" {
   // The slip is 0.0767 in ln w, which is 7.97% up or 7.38% down.
   expect open_with(with_ruler("w = a b", "1", "1000000", ("1000", "1000")))
       .texts(css(".reading span"))

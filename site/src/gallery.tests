@@ -158,7 +158,7 @@ test "a rule that differs only in its Take is hung, with its marks" {
   expect away.value("Take") == "smaller" and away.count(css(".mat .mark-name")) == 13
 }
 
-test "so is one that differs only in its Marks only, which stays on" {
+test "a rule that differs only in its Marks only is hung, with that box on" {
   set_time_limit(120s)
   home = open_tab("/")
   home.click("Marks only for V")

@@ -30,7 +30,7 @@ test "essential labels are printed even if there's no space at all" {
     == [label(1, 100, 100), label(2, 100, 130)]
 }
 
-test "and even if the area is too small to hold them" {
+test "essential labels are printed even if the area is too small to hold them" {
   space = Space { ..open_space, area: label(0, 100, 100).bounds }
   expect arrange([label(1, 100, 100), label(2, 100, 100)], [], space)
     == [label(1, 100, 100), label(2, 100, 130)]

@@ -104,7 +104,7 @@ test "however it's dragged, a name is left off or is clear of text, scales, pins
   expect_names_clear(Design(rule))
 }
 
-test "so it is with Marks only on some of the scales" (
+test "with Marks only on some scales, a name is left off or is clear of all that's drawn" (
   specimen: Specimen,
   shape: Shape,
   drags: List<Drag>,

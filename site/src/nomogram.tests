@@ -66,7 +66,10 @@ test "a wrong answer isn't in line" {
   }
 }
 
-test "they're still in line on the sheet, after any drags" (shape: Shape, drags: List<Drag>) {
+test "values that satisfy the formula are in line on the sheet, after any drags" (
+  shape: Shape,
+  drags: List<Drag>,
+) {
   (nomogram, frame) = (Nomogram(Specimen.product.equation(), shape, 100), after_drags(drags))
   answer = frame.place(spot_of(nomogram, :answer, 600.0))
   first = frame.place(spot_of(nomogram, :first, 20.0))
@@ -113,7 +116,7 @@ test "a formula that only has its form at the sampled values is refused" {
   for shape in Shape.all { expect Nomogram(bumpy, shape, 100) fails Problem { .. } }
 }
 
-test "so is one that's only close to a form, if its answer's range magnifies the difference" {
+test "a formula that's only close to a form is refused if its answer's range magnifies the misfit" {
   // Answers below zero rule out its square, which is a true mix.
   limits = Limits { low: -100.0, high: 1e9 }
   nearly = helpers.equation("w^2 = a^3 b^2 + 3 a", (7.0, 1e9), (-2.5, 0.0), limits)

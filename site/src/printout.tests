@@ -158,7 +158,7 @@ test "the board, the wall, the printout and the SVG have the same marks" {
   expect marks_in(tab, ".printout") == on_board
 }
 
-test "they agree with Marks only too, and the board lists the names that are left off" {
+test "with Marks only, every copy of the sheet agrees, and the board lists the names left off" {
   set_time_limit(120s)
 
   // The sizes are at the top of the scale, where even its two sides can't hold them all.
@@ -255,7 +255,7 @@ test "with Marks only, a name that has room stays on its side while another cros
   expect names_at(tab, "second").map(name => name.x > line) == [true, false]
 }
 
-test "Fit for me doesn't cost the spindle sample a name" {
+test "with Marks only, the spindle sample has all of its names after Fit for me" {
   set_time_limit(120s)
   tab = open_with(Rule { ..with_marks_only(samples.rules[0], ["V"]), shape: :straight })
   before = corners(tab)

@@ -9,7 +9,7 @@ test "ends that are round stay as they were typed" {
   expect ends(0.1 + 0.2, 0.1 * 7.0, 2) == "0.3 to 0.7"
 }
 
-test "other ends move outward" {
+test "ends that aren't round move outward" {
   expect ends(31.83, 3183.1, 2) == "31 to 3200"
   expect ends(-12.34, -1.234, 2) == "−13 to −1.2"
 }

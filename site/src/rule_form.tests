@@ -43,7 +43,7 @@ test "marks are part of a rule for Undo and Copy" {
   expect tab.value("Marks of D") == "8\nM10 = 10"
 }
 
-test "so is Take, which is a step of its own" {
+test "Take is part of a rule for Undo and Copy, and is a step of its own" {
   tab = open_tab("/")
   tab.type("Marks of N", "360")
   tab.type("Take", "Next smaller mark")
@@ -57,7 +57,7 @@ test "so is Take, which is a step of its own" {
   expect tab.value("Take") == "smaller"
 }
 
-test "so is each quantity's Marks only" {
+test "each quantity's Marks only is part of a rule for Undo and Copy, and is a step of its own" {
   set_time_limit(120s)
   tab = open_tab("/")
   tab.type("Marks of D", "8")

@@ -123,7 +123,7 @@ test "the arrow keys stop at marks as well as ticks, and just once where there's
     == [("12", ["T = 67.2"]), ("12.5", ["T = 70"]), ("12.7", ["T = 71.1"]), ("13", ["T = 72.8"])]
 }
 
-test "they stop at a mark that's a hair from a tick" {
+test "the arrow keys stop at a mark that's a hair from a tick" {
   tab = open_with(torque)
   tab.type("Marks of d", "12.00001")
   tab.type("d on the ruler", "12")
@@ -166,7 +166,7 @@ test "with Marks only, the arrow keys go from mark to mark, and the field takes 
   expect bolt_reading(tab) == ["10", "T = 100"]
 }
 
-test "dragging that ring, or the answer's, leaves it on a mark, and never on a bare end" {
+test "with Marks only, dragging a ring leaves its input on a mark, and never on a bare end" {
   set_time_limit(120s)
   tab = open_bolts()
 
@@ -183,7 +183,7 @@ test "dragging that ring, or the answer's, leaves it on a mark, and never on a b
   expect bolt_reading(tab) == ["6", "T = 60"]
 }
 
-test "a ring still stops at ticks if its input has no mark drawn, or only the answer has Marks only" {
+test "a ring stops at ticks if its input has no mark drawn, or only the answer has Marks only" {
   tab = open_with(with_marks_only(torque, ["F"]))
   tab.type("Marks of F", "500")
   tab.type("F on the ruler", "50")

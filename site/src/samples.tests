@@ -90,7 +90,7 @@ test "the spindle sample names its materials, and can take the next slower speed
   expect advice(tab) == ["N = 21.2 rpm", "No mark is small enough."]
 }
 
-test "each sample's footnote speaks of values, and not of marks" {
+test "each sample's footnote gives the ruler's slip, the paper and the length of the bar" {
   tab = open_tab("/")
   tab.click("The wall")
   footnote = "That’s for a ruler within 0.35 mm of each value, on A4 or Letter at full size, when this bar is 50 mm long."

@@ -52,7 +52,8 @@ test "a spring's rate is labeled at each power of ten, and can be read" with tes
   expect ticks.size == 66 and ticks.count(tick => tick[0].distance_to(tick[1]) > 29.0) == 24
 }
 
-test "the board, the printout, the saved drawing and the wall agree" with test_tabs {
+test "the board, the printout, the saved drawing and the wall have the same numbers"
+    with test_tabs {
   tab = spring()
   expected = spring_rates
   tab.click("SVG")
@@ -68,7 +69,7 @@ test "the board, the printout, the saved drawing and the wall agree" with test_t
   expect numbers_on(tab, "answer", sheet: ".wall li:last-child") == expected
 }
 
-test "a pipe's loss keeps its one figure, and gains the powers of ten" with test_tabs {
+test "a pipe's loss is labeled at each power of ten, and once more in each decade" with test_tabs {
   expect numbers_on(pipe(), "answer")
     == labeled("1.4×10⁻⁵", "1.1×10⁷", powers(-4, 6) + multiples("4", -4, 5) + ["5×10⁶"])
 }
@@ -105,7 +106,7 @@ test "a bare stretch with no power of ten gets a round number near its middle" w
   }
 }
 
-test "a chart with no bare stretch gets no more labels" with test_tabs {
+test "a chart with no bare stretch is labeled in even steps, with none added" with test_tabs {
   tab = new_rule("w = a + b", [("a", "0", "10"), ("b", "0", "30")])
   expect numbers_on(tab, "answer") == labeled("0", "40", List.filled_by(7, i => "{5 * (i + 1)}"))
   expect numbers_on(tab, "first")

@@ -37,7 +37,7 @@ test "the error is stated even if the answer's scale passes between all the read
     == ("Likely reading error in w: ±0.064.", "At the hardest spot, it’s ±0.083.")
 }
 
-test "and if the answer jumps through infinity between them" {
+test "the error is too large to state if the answer jumps through infinity between readings" {
   quantities = [
     Quantity { symbol: "w", low: "3", high: "150" },
     Quantity { symbol: "a", low: "3", high: "150" },
@@ -119,7 +119,7 @@ test "the example is 0 just when decimal arithmetic gives 0" (a: Hundredths, b: 
   }
 }
 
-test "and an answer that's infinite isn't taken for 0" (a: Hundredths) {
+test "an answer that's infinite isn't taken for 0" (a: Hundredths) {
   (at_a, at_b) = (F64.from_decimal(a, -2), F64.from_decimal(3 * a, -2))
   lens = helpers.equation("1/w = 3 a - b", (0.0, 1000.0), (0.0, 3000.0), Limits {
     low: 0.001,
@@ -148,7 +148,7 @@ test "a weir's error speaks for all of its short scale, and not just for its zer
   }
 }
 
-test "so does a beam's, whose scale is full length" {
+test "a beam's error speaks for all of its full-length scale, and not just for its zero" {
   beam = Design(ranged("I = b h^3/12", [("b", "0", "100"), ("h", "0", "300"), ("I", "0", "1000")]))
   expect 30.0 <= overall(beam).typical <= 300.0 and overall(beam).worst >= 170.0
 }
