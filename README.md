@@ -312,8 +312,6 @@ In site/src, the rules have no vars or views. A rule goes through them in this o
 | stock, marking, naming, taking | Read the marks, lay out their strokes and names, and say which to take |
 | readings, accuracy, fit, ruler, wording | Estimate the error, lower it, and word the sheet's notes |
 
-A `Mark` in the code is a tick, and the page's marks are `StockMark`s.
-
 site/src/proofs has the lemmas of `nomogram` and `drawing`. `workshop` has the state, `sheet` draws what's
 printed, `wall_file` writes and reads the wall's copy, and `app` has the page.
 

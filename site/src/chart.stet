@@ -17,8 +17,8 @@ pub data Chart { nomogram: Nomogram, frame: Frame }
 // A tick on the sheet. `outward` is the way that it points, with a length of 1, and `along` is the
 // distance to it from the start of its scale, going from tick to tick. If its number goes past the
 // end of the scale, and not beside it, `beyond` is the way there.
-pub data Mark {
-  tick: Tick,
+pub data PlacedTick {
+  chosen: Tick,
   value: F64,
   point: Point,
   outward: Point,
@@ -26,25 +26,26 @@ pub data Mark {
   beyond: Point? = none,
 }
 
-// The marks run from the lowest value to the highest. So do the `hidden` ones, which are those that
+// The ticks run from the lowest value to the highest. So do the `hidden` ones, which are those that
 // a scale would have between its ends if it were graduated.
-pub data Scale { key role: Role, marks: List<Mark>, hidden: List<Mark> = [] } where marks.size >= 2
+pub data Scale { key role: Role, ticks: List<PlacedTick>, hidden: List<PlacedTick> = [] }
+  where ticks.size >= 2
 
 // All of its ticks, printed or not. They show where its line runs.
-pub fn Scale.course(self) -> List<Mark> { @marks[..1] + @hidden + @marks[1..] }
+pub fn Scale.course(self) -> List<PlacedTick> { @ticks[..1] + @hidden + @ticks[1..] }
 
-// The scale with just its ends. Their numbers leave the side of the ticks to the stock marks.
+// The scale with just its ends. Their numbers leave the side of the ticks to the marks.
 pub fn Scale.ungraduated(self) -> Scale {
-  last = @marks.size - 1
-  (low, high) = (@marks[0], @marks[last])
+  last = @ticks.size - 1
+  (low, high) = (@ticks[0], @ticks[last])
   along = low.along + low.point.distance_to(high.point)
   Scale {
     role: @role,
-    marks: [
-      Mark { ..low, beyond: @marks[1].point.direction_to(low.point) },
-      Mark { ..high, along, beyond: @marks[last - 1].point.direction_to(high.point) },
+    ticks: [
+      PlacedTick { ..low, beyond: @ticks[1].point.direction_to(low.point) },
+      PlacedTick { ..high, along, beyond: @ticks[last - 1].point.direction_to(high.point) },
     ],
-    hidden: @marks[1..last],
+    hidden: @ticks[1..last],
   }
 }
 
@@ -61,15 +62,15 @@ pub fn Chart.shows(self, role: Role, value: F64) -> Bool {
 }
 
 // Each tick stands for its own value, at that value's place.
-pub spec fn Chart.has_true_marks(self, scale: Scale) -> Bool {
-  every mark in scale.marks {
-    identical(mark.value, @nomogram.equation.range(scale.role).value(mark.tick.value))
-      and identical(@point(scale.role, mark.value), some(mark.point))
+pub spec fn Chart.has_true_ticks(self, scale: Scale) -> Bool {
+  every tick in scale.ticks {
+    identical(tick.value, @nomogram.equation.range(scale.role).value(tick.chosen.value))
+      and identical(@point(scale.role, tick.value), some(tick.point))
   }
 }
 
 pub spec fn Chart.has_round_ticks(self, scale: Scale) -> Bool {
-  chosen = scale.marks.map(mark => mark.tick)
+  chosen = scale.ticks.map(tick => tick.chosen)
   ticks.runs_from_end_to_end(chosen, @nomogram.equation.range(scale.role))
     and are_round_ends(chosen[0].value, chosen[chosen.size - 1].value, 3)
     and ticks.is_rising(chosen)
@@ -77,29 +78,29 @@ pub spec fn Chart.has_round_ticks(self, scale: Scale) -> Bool {
 }
 
 // Neighbors are 1.1 mm apart, and a ruler that's swung along the scale meets the lower one first.
-pub spec fn Chart.has_ordered_marks(self, scale: Scale) -> Bool {
-  scale.marks.size == 2 or every i in 1..scale.marks.size {
-    (low, high) = (scale.marks[i - 1].point, scale.marks[i].point)
+pub spec fn Chart.has_ordered_ticks(self, scale: Scale) -> Bool {
+  scale.ticks.size == 2 or every i in 1..scale.ticks.size {
+    (low, high) = (scale.ticks[i - 1].point, scale.ticks[i].point)
     low.distance_to(high) >= 11.0 and @swing(scale.role).meets_in_order(low, high)
   }
 }
 
-pub spec fn are_measured(marks: [Mark]) -> Bool {
-  every i, mark in marks {
+pub spec fn are_measured(placed: [PlacedTick]) -> Bool {
+  every i, tick in placed {
     identical(
-      mark.along,
+      tick.along,
       if i == 0 {
         0.0
       } else {
-        marks[i - 1].along + marks[i - 1].point.distance_to(mark.point)
+        placed[i - 1].along + placed[i - 1].point.distance_to(tick.point)
       },
     )
   }
 }
 
 pub fn Chart.scale(self, role: Role) -> Scale {
-  claim result.role == role and @has_true_marks(result) and @has_round_ticks(result)
-  claim @has_ordered_marks(result) and are_measured(result.marks)
+  claim result.role == role and @has_true_ticks(result) and @has_round_ticks(result)
+  claim @has_ordered_ticks(result) and are_measured(result.ticks)
 
   (range, swing) = (@nomogram.equation.range(role), @swing(role))
   chosen = ticks.choose(range, (from, to) => @room(role, swing, range.value(from), range.value(to)))
@@ -110,23 +111,29 @@ pub fn Chart.scale(self, role: Role) -> Scale {
   points =
     chosen.map(tick => @point(role, range.value(tick.value)) else panic("a tick has a place"))
   side = @side_of_ticks(role)
-  var marks = List<Mark>()
+  var placed = List<PlacedTick>()
   for i, tick in chosen {
-    invariant marks.size == i and are_measured(marks)
-    invariant every j, mark in marks {
-      identical(mark.tick, chosen[j])
-        and identical(mark.point, points[j])
-        and identical(mark.value, range.value(chosen[j].value))
+    invariant placed.size == i and are_measured(placed)
+    invariant every j, tick in placed {
+      identical(tick.chosen, chosen[j])
+        and identical(tick.point, points[j])
+        and identical(tick.value, range.value(chosen[j].value))
     }
 
     before = points[max(i - 1, 0)]
     heading = before.direction_to(points[min(i + 1, points.size - 1)])
     outward = Point { x: heading.y, y: -heading.x }.times(side)
-    along = if i == 0 { 0.0 } else { marks[i - 1].along + before.distance_to(points[i]) }
-    marks.push(Mark { tick, value: range.value(tick.value), point: points[i], outward, along })
+    along = if i == 0 { 0.0 } else { placed[i - 1].along + before.distance_to(points[i]) }
+    placed.push(PlacedTick {
+      chosen: tick,
+      value: range.value(tick.value),
+      point: points[i],
+      outward,
+      along,
+    })
   }
 
-  Scale { role, marks }
+  Scale { role, ticks: placed }
 }
 
 // A ruler that's held at `pivot`, and swung along a scale from its `start` to its `end`. That puts
@@ -177,7 +184,7 @@ fn faces_left(nomogram: Nomogram, role: Role) -> Bool {
 
 // The line through one part of a scale. It joins the ticks, and follows any bend between them.
 pub fn Chart.line(self, scale: Scale, part: Span) -> List<Point> {
-  inside = scale.course().map(mark => mark.value).filter(value => part.low < value < part.high)
+  inside = scale.course().map(tick => tick.value).filter(value => part.low < value < part.high)
   places = ([part.low] + inside + [part.high]).filter_map(value => @place_of(scale.role, value))
   var points = List<Point>()
   for i, place in places {

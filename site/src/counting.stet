@@ -1,6 +1,6 @@
 // Decides which ticks are printed between two numbers, and which of those are longer, so that each
 // one's value can be found by counting.
-import ./chart { Mark }
+import ./chart { PlacedTick }
 import ./labels { Label, Space, are_apart, is_clear_of }
 import ./range { powers_of_ten }
 import ./ticks { Tick, longest_gap }
@@ -101,23 +101,27 @@ pub type Length = short | middle
 
 // The ticks that are printed inside a run from one number to the next. The longest are of middle
 // length only if there are shorter ones.
-pub fn printed(run: [Mark]) -> List<(Mark, Length)> {
-  division = Division(run.map(mark => mark.tick))
+pub fn printed(run: [PlacedTick]) -> List<(PlacedTick, Length)> {
+  division = Division(run.map(tick => tick.chosen))
   longest: Length = if division.has_two_lengths() { :middle } else { :short }
-  run.filter_map(mark => {
-    if division.longest.values.has(mark.tick.value) { return (mark, longest) }
-    if division.shorter.any(row => row.values.has(mark.tick.value)) { (mark, :short) } else { none }
+  run.filter_map(tick => {
+    if division.longest.values.has(tick.chosen.value) { return (tick, longest) }
+    if division.shorter.any(row => row.values.has(tick.chosen.value)) {
+      (tick, :short)
+    } else {
+      none
+    }
   })
 }
 
 // A blank is a long gap where ticks have been left out. This adds up the squares of a run's, so
 // that splitting one counts as a gain, and then counts all the ticks that are left out.
-fn loss(run: [Mark]) -> (F64, Int) {
+fn loss(run: [PlacedTick]) -> (F64, Int) {
   kept = run[..1] + printed(run).map(it => it.0) + run[run.size - 1..]
   var squares = 0.0
   for i in 1..kept.size {
     (from, to) = (kept[i - 1].along, kept[i].along)
-    is_blank = to - from > longest_gap and run.any(mark => from < mark.along < to)
+    is_blank = to - from > longest_gap and run.any(tick => from < tick.along < to)
     if is_blank { squares += (to - from) * (to - from) }
   }
 
@@ -125,7 +129,7 @@ fn loss(run: [Mark]) -> (F64, Int) {
 }
 
 // The index of the tick whose number would do the most for a run's blanks, if any would help.
-fn worth_numbering(run: [Mark], has_room: pure fn(Int) -> Bool) -> Int? {
+fn worth_numbering(run: [PlacedTick], has_room: pure fn(Int) -> Bool) -> Int? {
   claim if result is some(index) { 0 < index < run.size - 1 and has_room(index) }
 
   (blanks, _) = loss(run)
@@ -136,18 +140,18 @@ fn worth_numbering(run: [Mark], has_room: pure fn(Int) -> Bool) -> Int? {
   for i in 1..run.size - 1 {
     if not has_room(i) { continue }
     (below, above) = (loss(run[..i + 1]), loss(run[i..]))
-    cost = (below.0 + above.0, below.1 + above.1, -run[i].tick.step)
+    cost = (below.0 + above.0, below.1 + above.1, -run[i].chosen.step)
     if cost.0 < blanks and cost < least { (best, least) = (i, cost) }
   }
 
   best
 }
 
-// Adds labels where they shorten a blank. `marks` has the ticks of each scale in turn, and `wanted`
+// Adds labels where they shorten a blank. `all` has the ticks of each scale in turn, and `wanted`
 // the label that each could have. The scales' ends have theirs already.
 pub fn number_blanks(
   arranged: [Label],
-  marks: [Mark],
+  all: [PlacedTick],
   wanted: [Label],
   space: Space,
 ) -> List<Label> {
@@ -156,13 +160,13 @@ pub fn number_blanks(
   claim every label in result[arranged.size..] { wanted.has(label) and space.allows(label.bounds) }
 
   var placed = arranged.list(), start = 0, end = 1
-  while end < marks.size {
+  while end < all.size {
     if not placed.any(label => label.id == wanted[end].id) {
       end += 1
       continue
     }
 
-    added = worth_numbering(marks[start..end + 1], i => {
+    added = worth_numbering(all[start..end + 1], i => {
       is_clear_of(placed, wanted[start + i].bounds) and space.allows(wanted[start + i].bounds)
     })
 

@@ -19,14 +19,14 @@ fn printed_on(drawing: Drawing, scale: Scale) -> List<Printed> {
   // Both ends of a scale can be at one point, so each tick is looked for after the last.
   var next = 0
   drawing.tick_strokes(scale).map(stroke => {
-    while scale.marks[next].point != stroke.from { next += 1 }
-    mark = scale.marks[next]
+    while scale.ticks[next].point != stroke.from { next += 1 }
+    tick = scale.ticks[next]
     next += 1
     Printed {
-      units: mark.tick.value,
-      value: mark.value,
+      units: tick.chosen.value,
+      value: tick.value,
       length: stroke.from.distance_to(stroke.to).round(),
-      is_numbered: figures.has(numbers.write(mark.value)),
+      is_numbered: figures.has(numbers.write(tick.value)),
     }
   })
 }
@@ -63,7 +63,7 @@ test "on the spindle sample, the ticks that go in twenties from 200 to 300 have 
 test "each scale of the samples prints at least three quarters of its ticks" {
   for rule in samples.rules {
     drawing = Design(rule).drawing()
-    expect drawing.scales.all(scale => 4 * drawing.tick_strokes(scale).size >= 3 * scale.marks.size)
+    expect drawing.scales.all(scale => 4 * drawing.tick_strokes(scale).size >= 3 * scale.ticks.size)
   }
 }
 
@@ -115,7 +115,7 @@ pub fn expect_countable(drawing: Drawing) {
   for scale in drawing.scales {
     ticks = printed_on(drawing, scale)
     expect ticks.all(tick => tick.is_numbered == (tick.length == 30.0))
-    ends = [scale.marks[0].tick.value, scale.marks[scale.marks.size - 1].tick.value]
+    ends = [scale.ticks[0].chosen.value, scale.ticks[scale.ticks.size - 1].chosen.value]
     expect [ticks[0].units, ticks[ticks.size - 1].units] == ends
     for stretch in cut_at(ticks, tick => tick.is_numbered) { expect can_be_counted(stretch, ends) }
   }

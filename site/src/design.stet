@@ -9,7 +9,7 @@ import ./numbers
 import ./problem { Problem }
 import ./range { Span }
 import ./rule { Quantity, Rule }
-import ./stock { StockMark }
+import ./stock { Mark }
 
 pub data Design {
   title: Text,
@@ -17,7 +17,7 @@ pub data Design {
   // There's one for each role.
   quantities: List<Quantity>,
   // Each role's marks, whether or not they're on its scale.
-  listed: List<List<StockMark>>,
+  listed: List<List<Mark>>,
   chart: Chart,
   // The parts of the inputs' ranges that are used most, which are the whole ranges unless it says.
   useful: (Span, Span),
@@ -75,7 +75,7 @@ pub fn Outcome.of(rule: Rule) -> Outcome {
 pub fn Design.quantity(self, role: Role) -> read Quantity { @quantities[Int(role)] }
 
 // The marks that are drawn and used, from the lowest value to the highest.
-pub fn Design.marks(self, role: Role) -> List<StockMark> {
+pub fn Design.marks(self, role: Role) -> List<Mark> {
   claim is_permutation(result, @listed[Int(role)].filter(mark => @chart.shows(role, mark.value)))
 
   @listed[Int(role)].filter(mark => @chart.shows(role, mark.value)).sorted_by(mark => mark.value)
@@ -94,7 +94,7 @@ pub fn Design.shows_only_marks(self, role: Role) -> Bool {
 pub fn Design.drawing(self) -> Drawing {
   claim every scale in result.scales {
     if @shows_only_marks(scale.role) {
-      scale.marks.size == 2
+      scale.ticks.size == 2
     } else {
       identical(scale, @chart.scale(scale.role))
     }

@@ -1,5 +1,5 @@
 // The scales of a chart, with their titles and the labels that there's room for.
-import ./chart { Chart, Mark, Scale, are_measured }
+import ./chart { Chart, PlacedTick, Scale, are_measured }
 import ./counting
 import ./expression { Role }
 import ./frame { Frame, Handle }
@@ -46,10 +46,10 @@ pub data Stroke { from: Point, to: Point }
 pub data Drawing { scales: List<Scale>, words: List<Words> }
 
 // A tick, with the label that it could have.
-data Offer { mark: Mark, words: Words }
+data Offer { tick: PlacedTick, words: Words }
 
 spec fn kind_at(scale: Scale, index: Int) -> Kind {
-  if index == 0 or index == scale.marks.size - 1 { :end } else { :figure }
+  if index == 0 or index == scale.ticks.size - 1 { :end } else { :figure }
 }
 
 spec fn is_copy(words: Words, wanted: Words) -> Bool {
@@ -65,14 +65,14 @@ spec fn is_printed(wanted: Words, printed: [Words]) -> Bool {
   any words in printed { is_copy(words, wanted) }
 }
 
-spec fn is_label_of(words: Words, role: Role, mark: Mark) -> Bool {
+spec fn is_label_of(words: Words, role: Role, tick: PlacedTick) -> Bool {
   words.role == role
     and words.kind != :title
-    and identical(words.anchor, mark.point.plus(mark.outward.times(long_tick)))
+    and identical(words.anchor, tick.point.plus(tick.outward.times(long_tick)))
 }
 
-spec fn is_labeled(role: Role, mark: Mark, printed: [Words]) -> Bool {
-  any words in printed { is_label_of(words, role, mark) }
+spec fn is_labeled(role: Role, tick: PlacedTick, printed: [Words]) -> Bool {
+  any words in printed { is_label_of(words, role, tick) }
 }
 
 spec fn are_apart(printed: [Words]) -> Bool {
@@ -87,16 +87,16 @@ spec fn has_room(wanted: Words, printed: [Words], space: Space) -> Bool {
 }
 
 // Whether a tick is at or between two that are at most 25 mm apart, give or take the rounding.
-spec fn closely_enclose(below: Mark, above: Mark, mark: Mark) -> Bool {
-  below.along - 0.02 <= mark.along <= above.along + 0.02 and above.along - below.along <= 250.02
+spec fn closely_enclose(below: PlacedTick, above: PlacedTick, tick: PlacedTick) -> Bool {
+  below.along - 0.02 <= tick.along <= above.along + 0.02 and above.along - below.along <= 250.02
 }
 
-spec fn is_numbered(scale: Scale, mark: Mark, printed: [Words]) -> Bool {
-  any below in scale.marks {
-    any above in scale.marks {
+spec fn is_numbered(scale: Scale, tick: PlacedTick, printed: [Words]) -> Bool {
+  any below in scale.ticks {
+    any above in scale.ticks {
       is_labeled(scale.role, below, printed)
         and is_labeled(scale.role, above, printed)
-        and closely_enclose(below, above, mark)
+        and closely_enclose(below, above, tick)
     }
   }
 }
@@ -105,16 +105,16 @@ spec fn is_numbered(scale: Scale, mark: Mark, printed: [Words]) -> Bool {
 pub fn Drawing.new(chart: Chart, titles: [List<Text>], ungraduated: [Role] = []) -> Drawing {
   claim result.scales.map(scale => scale.role) == [Role.answer, Role.first, Role.second]
   claim every scale in result.scales {
-    chart.has_true_marks(scale)
+    chart.has_true_ticks(scale)
       and chart.has_round_ticks(scale)
-      and chart.has_ordered_marks(scale)
-      and are_measured(scale.marks)
+      and chart.has_ordered_ticks(scale)
+      and are_measured(scale.ticks)
   }
 
   // An ungraduated scale has only its ends, and any other has all the ticks that it would have had.
   claim every scale in result.scales {
     if ungraduated.has(scale.role) {
-      scale.marks.size == 2
+      scale.ticks.size == 2
     } else {
       identical(scale, chart.scale(scale.role))
     }
@@ -126,8 +126,8 @@ pub fn Drawing.new(chart: Chart, titles: [List<Text>], ungraduated: [Role] = [])
   }
 
   claim every scale in result.scales {
-    every i in [0, scale.marks.size - 1] {
-      if beside(scale.role, :end, scale.marks[i]) returns wanted {
+    every i in [0, scale.ticks.size - 1] {
+      if beside(scale.role, :end, scale.ticks[i]) returns wanted {
         is_printed(wanted, result.words)
       }
     }
@@ -138,8 +138,8 @@ pub fn Drawing.new(chart: Chart, titles: [List<Text>], ungraduated: [Role] = [])
   // Every number belongs to a tick, and only an end's is ever moved away from it.
   claim every words in result.words {
     words.kind == :title or any scale in result.scales {
-      any mark in scale.marks {
-        is_label_of(words, scale.role, mark) and words.lines == [numbers.write(mark.value)]
+      any tick in scale.ticks {
+        is_label_of(words, scale.role, tick) and words.lines == [numbers.write(tick.value)]
       }
     }
   }
@@ -151,9 +151,9 @@ pub fn Drawing.new(chart: Chart, titles: [List<Text>], ungraduated: [Role] = [])
 
   // A tick is only left in a bare stretch if there's no room for its label.
   claim every scale in result.scales {
-    every i, mark in scale.marks {
-      if beside(scale.role, kind_at(scale, i), mark) returns wanted {
-        is_numbered(scale, mark, result.words) or not has_room(wanted, result.words, space)
+    every i, tick in scale.ticks {
+      if beside(scale.role, kind_at(scale, i), tick) returns wanted {
+        is_numbered(scale, tick, result.words) or not has_room(wanted, result.words, space)
       }
     }
   }
@@ -170,11 +170,11 @@ pub fn Drawing.new(chart: Chart, titles: [List<Text>], ungraduated: [Role] = [])
   prove every scale in scales {
     every offer in offered {
       if offer.words.role == scale.role and is_offer_numbered(offer, offered, words) {
-        is_numbered(scale, offer.mark, words)
+        is_numbered(scale, offer.tick, words)
       }
     }
   } by {
-    numbered_offer_is_numbered_mark(offer, offered, scale, scales, words)
+    numbered_offer_is_numbered_tick(offer, offered, scale, scales, words)
   }
 
   Drawing { scales, words }
@@ -186,10 +186,10 @@ pub fn free_space(frame: Frame, scales: [Scale]) -> Space {
 }
 
 spec fn is_offer(offer: Offer, scale: Scale, index: Int) -> Bool {
-  identical(offer.mark, scale.marks[index])
-    and is_label_of(offer.words, scale.role, offer.mark)
-    and offer.words.lines == [numbers.write(offer.mark.value)]
-    and identical(offer.words, beside(scale.role, kind_at(scale, index), scale.marks[index]))
+  identical(offer.tick, scale.ticks[index])
+    and is_label_of(offer.words, scale.role, offer.tick)
+    and offer.words.lines == [numbers.write(offer.tick.value)]
+    and identical(offer.words, beside(scale.role, kind_at(scale, index), scale.ticks[index]))
 }
 
 spec fn is_offered(scale: Scale, index: Int, offers: [Offer]) -> Bool {
@@ -198,13 +198,13 @@ spec fn is_offered(scale: Scale, index: Int, offers: [Offer]) -> Bool {
 
 spec fn is_from(offer: Offer, scales: [Scale]) -> Bool {
   any scale in scales {
-    any i in 0..scale.marks.size { is_offer(offer, scale, i) }
+    any i in 0..scale.ticks.size { is_offer(offer, scale, i) }
   }
 }
 
 fn offers(scales: [Scale]) -> List<Offer> {
   claim every scale in scales {
-    every i in 0..scale.marks.size { is_offered(scale, i, result) }
+    every i in 0..scale.ticks.size { is_offered(scale, i, result) }
   }
 
   claim every offer in result { is_from(offer, scales) }
@@ -213,16 +213,16 @@ fn offers(scales: [Scale]) -> List<Offer> {
   for done, scale in scales {
     invariant every offer in found { is_from(offer, scales) }
 
-    for i, mark in scale.marks {
+    for i, tick in scale.ticks {
       invariant every seen in scales[..done] {
-        every j in 0..seen.marks.size { is_offered(seen, j, found) }
+        every j in 0..seen.ticks.size { is_offered(seen, j, found) }
       }
 
       invariant every j in 0..i { is_offered(scale, j, found) }
       invariant every offer in found { is_from(offer, scales) }
 
-      kind: Kind = if 0 < i < scale.marks.size - 1 { :figure } else { :end }
-      found.push(Offer { mark, words: beside(scale.role, kind, mark) })
+      kind: Kind = if 0 < i < scale.ticks.size - 1 { :figure } else { :end }
+      found.push(Offer { tick, words: beside(scale.role, kind, tick) })
     }
   }
 
@@ -236,7 +236,7 @@ spec fn is_offer_numbered(offer: Offer, offers: [Offer], printed: [Words]) -> Bo
         and above.words.role == offer.words.role
         and is_printed(below.words, printed)
         and is_printed(above.words, printed)
-        and closely_enclose(below.mark, above.mark, offer.mark)
+        and closely_enclose(below.tick, above.tick, offer.tick)
     }
   }
 }
@@ -270,12 +270,12 @@ fn choose(offers: [Offer], titles: [Words], space: Space) -> List<Words> {
   // Ticks whose rows have room for labels come first, starting with the widest divisions.
   essential = boxes.filter(box => wanted[box.id].kind != :figure)
   roomy = boxes
-    .filter(box => wanted[box.id].kind == :figure and is_roomy(wanted[box.id], offers[box.id].mark))
-    .sorted_by(box => -offers[box.id].mark.tick.room)
-  stops = List.filled_by(offers.size, id => stop_at(wanted[id].role, offers[id].mark, boxes[id]))
+    .filter(box => wanted[box.id].kind == :figure and is_roomy(wanted[box.id], offers[box.id].tick))
+    .sorted_by(box => -offers[box.id].tick.chosen.room)
+  stops = List.filled_by(offers.size, id => stop_at(wanted[id].role, offers[id].tick, boxes[id]))
   filled = stretches.fill(labels.arrange(essential, roomy, space), stops, space)
   placed =
-    counting.number_blanks(filled, offers.map(offer => offer.mark), boxes[..offers.size], space)
+    counting.number_blanks(filled, offers.map(offer => offer.tick), boxes[..offers.size], space)
   printed = placed.map(label => wanted[label.id].moved_to(label.bounds))
 
   prove every i in 0..offers.size {
@@ -296,7 +296,7 @@ fn title(scale: Scale, lines: [Text]) -> Words {
   claim result.role == scale.role and result.kind == :title and result.move == (0, 0)
   claim result.lines == lines and result.bounds == bounds_round(result.home, result.size())
 
-  (first, last) = (scale.marks[0].point, scale.marks[scale.marks.size - 1].point)
+  (first, last) = (scale.ticks[0].point, scale.ticks[scale.ticks.size - 1].point)
   anchor = if first.y < last.y { first } else { last }
   home = anchor.plus(Point { x: 0.0, y: -148.0 })
   Words {
@@ -310,43 +310,43 @@ fn title(scale: Scale, lines: [Text]) -> Words {
 }
 
 // Labels take more of a scale that runs across the sheet than of one that runs up it.
-fn is_roomy(words: Words, mark: Mark) -> Bool {
+fn is_roomy(words: Words, tick: PlacedTick) -> Bool {
   size = words.size()
-  needed = 1.05 * min(size.y / mark.outward.x.abs(), size.x / mark.outward.y.abs())
-  mark.tick.room >= max(needed, size.y)
+  needed = 1.05 * min(size.y / tick.outward.x.abs(), size.x / tick.outward.y.abs())
+  tick.chosen.room >= max(needed, size.y)
 }
 
-spec fn is_at(stop: Stop, mark: Mark) -> Bool {
+spec fn is_at(stop: Stop, tick: PlacedTick) -> Bool {
   stop.along <= 1_000_000_000
-    and -1.0 <= mark.along <= 2e7
-    and (F64(stop.along) - 100.0 * mark.along).abs() <= 0.6
+    and -1.0 <= tick.along <= 2e7
+    and (F64(stop.along) - 100.0 * tick.along).abs() <= 0.6
 }
 
-fn stop_at(role: Role, mark: Mark, label: Label) -> Stop {
-  claim result.role == role and result.label == label and is_at(result, mark)
+fn stop_at(role: Role, tick: PlacedTick, label: Label) -> Stop {
+  claim result.role == role and result.label == label and is_at(result, tick)
 
-  (digits, _) = mark.value.decimal_digits() else panic("a tick's value is finite")
+  (digits, _) = tick.value.decimal_digits() else panic("a tick's value is finite")
   micrometres =
-    (100.0 * mark.along).round().to_int(0, 1_000_000_000) else panic("a scale's length is finite")
+    (100.0 * tick.along).round().to_int(0, 1_000_000_000) else panic("a scale's length is finite")
   Stop { role, along: micrometres, digits: digits.abs(), label }
 }
 
-fn beside(role: Role, kind: Kind, mark: Mark) -> Words {
+fn beside(role: Role, kind: Kind, tick: PlacedTick) -> Words {
   claim result.role == role and result.kind == kind and result.move == (0, 0)
-  claim result.lines == [numbers.write(mark.value)]
-  claim kind == :title or is_label_of(result, role, mark)
+  claim result.lines == [numbers.write(tick.value)]
+  claim kind == :title or is_label_of(result, role, tick)
   claim result.bounds == bounds_round(result.home, result.size())
 
-  tip = mark.point.plus(mark.outward.times(long_tick))
-  lines: List<Text> = [numbers.write(mark.value)]
+  tip = tick.point.plus(tick.outward.times(long_tick))
+  lines: List<Text> = [numbers.write(tick.value)]
   size = size_of(kind, lines)
-  home = if mark.beyond is some(way) {
+  home = if tick.beyond is some(way) {
     // It's centered on the scale's line, unless it would then reach past its tick, toward the
     // names.
-    inset = max(reach(size, mark.outward), long_tick)
-    tip.minus(mark.outward.times(inset)).plus(way.times(past_end + reach(size, way)))
+    inset = max(reach(size, tick.outward), long_tick)
+    tip.minus(tick.outward.times(inset)).plus(way.times(past_end + reach(size, way)))
   } else {
-    tip.plus(mark.outward.times(7.0 + reach(size, mark.outward)))
+    tip.plus(tick.outward.times(7.0 + reach(size, tick.outward)))
   }
 
   Words { role, kind, lines, anchor: tip, home, bounds: bounds_round(home, size) }
@@ -409,7 +409,7 @@ pub fn bounds_round(center: Point, size: Point) -> Bounds {
 // Ticks are closer together than a label is high, so one that misses them all is off the scale.
 fn ink(scale: Scale) -> List<Bounds> {
   scale.course()
-    .map(mark => bounds_round(mark.point.plus(mark.outward.times(8.0)), Point { x: 20.0, y: 20.0 }))
+    .map(tick => bounds_round(tick.point.plus(tick.outward.times(8.0)), Point { x: 20.0, y: 20.0 }))
 }
 
 // A tick is long if it has a label. Any other is printed only if it can be counted from those.
@@ -417,13 +417,13 @@ pub fn Drawing.tick_strokes(self, scale: Scale) -> List<Stroke> {
   labeled = @words
     .filter(words => words.role == scale.role and words.kind != :title)
     .map(words => words.anchor)
-  var strokes: List<Stroke> = [stroke(scale.marks[0], long_tick)], start = 0
-  for end in 1..scale.marks.size {
-    numbered = stroke(scale.marks[end], long_tick)
+  var strokes: List<Stroke> = [stroke(scale.ticks[0], long_tick)], start = 0
+  for end in 1..scale.ticks.size {
+    numbered = stroke(scale.ticks[end], long_tick)
     if not labeled.has(numbered.to) { continue }
 
-    for (mark, length) in counting.printed(scale.marks[start..end + 1]) {
-      strokes.push(stroke(mark, if length == :middle { 21.0 } else { 13.0 }))
+    for (tick, length) in counting.printed(scale.ticks[start..end + 1]) {
+      strokes.push(stroke(tick, if length == :middle { 21.0 } else { 13.0 }))
     }
 
     strokes.push(numbered)
@@ -433,6 +433,6 @@ pub fn Drawing.tick_strokes(self, scale: Scale) -> List<Stroke> {
   strokes
 }
 
-fn stroke(mark: Mark, length: F64) -> Stroke {
-  Stroke { from: mark.point, to: mark.point.plus(mark.outward.times(length)) }
+fn stroke(tick: PlacedTick, length: F64) -> Stroke {
+  Stroke { from: tick.point, to: tick.point.plus(tick.outward.times(length)) }
 }

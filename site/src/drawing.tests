@@ -82,30 +82,30 @@ test "a hairpin is in order, but not if two of its ticks are swapped" {
 
 fn expect_ticks_in_order(specimen: Specimen, shape: Shape, bend: Bend, role: Role, drags: [Drag]) {
   chart = Chart { nomogram: Nomogram(specimen.equation(), shape, bend), frame: after_drags(drags) }
-  marks = chart.scale(role).marks
+  placed = chart.scale(role).ticks
   for other in Role.all.filter(other => other != role) {
     for share in [0.2, 0.5, 0.9] {
       pivot = point_of(chart, other, chart.span(other).at(share))
-      expect are_swept_in_order(marks.map(mark => mark.point), pivot)
+      expect are_swept_in_order(placed.map(tick => tick.point), pivot)
     }
   }
 
   // A tick that's out of order is left out, which mustn't hide a scale that's laid out wrongly.
   range = chart.nomogram.equation.range(role)
-  expect marks.map(mark => mark.tick) == ticks.choose(range, (from, to) => {
+  expect placed.map(tick => tick.chosen) == ticks.choose(range, (from, to) => {
     point_of(chart, role, range.value(from)).distance_to(point_of(chart, role, range.value(to)))
   })
 
-  for i in 1..marks.size - 1 {
+  for i in 1..placed.size - 1 {
     (before, after) =
-      (marks[i].point.minus(marks[i - 1].point), marks[i + 1].point.minus(marks[i].point))
+      (placed[i].point.minus(placed[i - 1].point), placed[i + 1].point.minus(placed[i].point))
     expect before.length() >= ticks.least_gap and after.length() >= ticks.least_gap
-    expect marks[i - 1].value < marks[i].value < marks[i + 1].value
+    expect placed[i - 1].value < placed[i].value < placed[i + 1].value
 
     // A squeezed curve can turn a sharp corner, so only a straight scale has to keep its heading.
     // The mix's curve has to keep crossing the frame from its left side toward its right.
     if specimen == :mix and role == :second {
-      across = marks[i - 1..i + 2].map(mark => spot_of(chart.nomogram, role, mark.value).x)
+      across = placed[i - 1..i + 2].map(tick => spot_of(chart.nomogram, role, tick.value).x)
       expect across[0] < across[1] < across[2]
     } else if shape != :circular {
       expect before.dot(after) > 0.0
@@ -133,7 +133,7 @@ test "ticks stay in order past a pole that's too slight to have been refused" {
     nomogram =
       Nomogram(helpers.equation("w = a + b + {pole}", (1.0, 10.0), (1.0, 10.0)), :straight, 100)
     heights =
-      Chart { nomogram, frame: frame.upright }.scale(:second).marks.map(mark => mark.point.y)
+      Chart { nomogram, frame: frame.upright }.scale(:second).ticks.map(tick => tick.point.y)
     expect heights.size > 60 and heights == heights.sorted().reversed()
   }
 }
@@ -175,27 +175,27 @@ test "an end's label that has to move away is joined to its tick" {
 }
 
 // The ticks from one labeled tick to the next, and how far apart those are along the scale.
-data Stretch { run: List<Mark>, millimetres: F64 }
+data Stretch { run: List<PlacedTick>, millimetres: F64 }
 
-fn Stretch.inside(self) -> List<Mark> { @run[1..@run.size - 1].list() }
+fn Stretch.inside(self) -> List<PlacedTick> { @run[1..@run.size - 1].list() }
 
 // The ticks that can't be counted, and whose loss leaves over 6.9 mm without one.
-fn Stretch.missed(self) -> List<Mark> {
+fn Stretch.missed(self) -> List<PlacedTick> {
   kept = [@run[0].along, @run[@run.size - 1].along] + counting.printed(@run).map(it => it.0.along)
-  @inside().filter(mark => {
-    below = kept.filter(along => along <= mark.along).max() else mark.along
-    above = kept.filter(along => along >= mark.along).min() else mark.along
+  @inside().filter(tick => {
+    below = kept.filter(along => along <= tick.along).max() else tick.along
+    above = kept.filter(along => along >= tick.along).min() else tick.along
     above - below > 69.0
   })
 }
 
 fn stretches_of(scale: Scale, printed: [Words]) -> List<Stretch> {
   var found = List<Stretch>(), start = 0, millimetres = 0.0
-  for i in 1..scale.marks.size {
-    mark = scale.marks[i]
-    millimetres += mark.point.distance_to(scale.marks[i - 1].point) / 10.0
-    if is_spelled(scale.role, mark, printed) {
-      found.push(Stretch { run: scale.marks[start..i + 1].list(), millimetres })
+  for i in 1..scale.ticks.size {
+    tick = scale.ticks[i]
+    millimetres += tick.point.distance_to(scale.ticks[i - 1].point) / 10.0
+    if is_spelled(scale.role, tick, printed) {
+      found.push(Stretch { run: scale.ticks[start..i + 1].list(), millimetres })
       (start, millimetres) = (i, 0.0)
     }
   }
@@ -203,13 +203,13 @@ fn stretches_of(scale: Scale, printed: [Words]) -> List<Stretch> {
   found
 }
 
-fn is_spelled(role: Role, mark: Mark, printed: [Words]) -> Bool {
-  text = numbers.write(mark.value)
+fn is_spelled(role: Role, tick: PlacedTick, printed: [Words]) -> Bool {
+  text = numbers.write(tick.value)
   printed.any(words => words.role == role and words.kind != :title and words.lines[0] == text)
 }
 
-fn has_room(chart: Chart, drawing: Drawing, role: Role, mark: Mark) -> Bool {
-  Bounds { left, top, right, bottom } = beside(role, :figure, mark).bounds
+fn has_room(chart: Chart, drawing: Drawing, role: Role, tick: PlacedTick) -> Bool {
+  Bounds { left, top, right, bottom } = beside(role, :figure, tick).bounds
   pins = Handle.all.map(handle => bounds_round(chart.frame.handle_at(handle), handle_size))
   taken = drawing.words.map(words => words.bounds) + drawing.scales.flat_map(ink) + pins
   area.left <= left
@@ -225,7 +225,7 @@ fn expect_numbers_along(chart: Chart) {
   drawing = Drawing(chart, titles)
   for scale in drawing.scales {
     for stretch in stretches_of(scale, drawing.words) {
-      with_room = stretch.inside().filter(mark => has_room(chart, drawing, scale.role, mark))
+      with_room = stretch.inside().filter(tick => has_room(chart, drawing, scale.role, tick))
       expect stretch.millimetres <= 25.001 or with_room.is_empty()
 
       // Nor is a long one left with no tick at all, if a number would have saved one.
@@ -238,18 +238,18 @@ fn expect_numbers_along(chart: Chart) {
 
 // Looks at the stretches that the ends and the roomy ticks' labels would leave by themselves.
 fn expect_additions_as_called_for(chart: Chart, drawing: Drawing, scale: Scale) {
-  roomy = scale.marks
-    .filter(mark => is_roomy(beside(scale.role, :figure, mark), mark))
-    .map(mark => numbers.write(mark.value))
+  roomy = scale.ticks
+    .filter(tick => is_roomy(beside(scale.role, :figure, tick), tick))
+    .map(tick => numbers.write(tick.value))
   for stretch in stretches_of(scale, drawing.words.filter(words => roomy.has(words.lines[0]))) {
     needs_none = stretch.millimetres < 24.999 and stretch.missed().is_empty()
-    for mark in stretch.inside() {
-      is_added = is_spelled(scale.role, mark, drawing.words)
+    for tick in stretch.inside() {
+      is_added = is_spelled(scale.role, tick, drawing.words)
       if needs_none { expect not is_added }
 
-      power = F64.from_decimal(1, mark.value.abs().log10().round().to_int_clamped(-99, 99))
-      if stretch.millimetres > 25.001 and mark.value.abs() == power {
-        expect is_added or not has_room(chart, drawing, scale.role, mark)
+      power = F64.from_decimal(1, tick.value.abs().log10().round().to_int_clamped(-99, 99))
+      if stretch.millimetres > 25.001 and tick.value.abs() == power {
+        expect is_added or not has_room(chart, drawing, scale.role, tick)
       }
     }
   }
@@ -287,9 +287,9 @@ test "no scale of many powers of ten goes 25 mm without a number that there's ro
 
 test "a tick's roundness goes by its figures, whatever its size or sign" {
   nomogram = Nomogram(Specimen.sum.equation(), :straight, 100)
-  mark = Chart { nomogram, frame: frame.upright }.scale(:first).marks[0]
+  tick = Chart { nomogram, frame: frame.upright }.scale(:first).ticks[0]
   digits = [2500.0, -0.25, 0.001, -100.0, 0.0].map(
-    value => stop_at(:first, Mark { ..mark, value }, Label { id: 0, bounds: area }).digits
+    value => stop_at(:first, PlacedTick { ..tick, value }, Label { id: 0, bounds: area }).digits
   )
   expect digits == [25, 25, 1, 1, 0]
 }

@@ -42,7 +42,7 @@ pub fn Space.allows(self, bounds: Bounds) -> Bool {
     and bounds.right <= @area.right
     and @area.top <= bounds.top
     and bounds.bottom <= @area.bottom
-    and not @ink.any(mark => mark.overlaps(bounds))
+    and not @ink.any(inked => inked.overlaps(bounds))
 }
 
 pub fn is_clear_of(placed: [Label], bounds: Bounds) -> Bool {

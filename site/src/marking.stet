@@ -1,10 +1,10 @@
-// The stock marks as they lie on the sheet. They're laid out last, and so move nothing else.
+// The marks as they lie on the sheet. They're laid out last, and so move nothing else.
 import ./chart { Scale }
 import ./design { Design }
 import ./drawing { Stroke }
 import ./expression { Role }
 import ./geometry { Point }
-import ./stock { StockMark }
+import ./stock { Mark }
 
 // It's longer than any tick, and widens into a wedge that points at the scale.
 const stroke_length = 40.0
@@ -12,7 +12,7 @@ pub const wedge_width = 16.0
 
 // `away` is the way that its stroke points from `point`, and `heading` the way that the values
 // rise there. Each has a length of 1.
-pub data Notch { role: Role, mark: StockMark, point: Point, away: Point, heading: Point }
+pub data Notch { role: Role, mark: Mark, point: Point, away: Point, heading: Point }
 
 pub fn Notch.tip(self) -> Point { @point.plus(@away.times(stroke_length)) }
 

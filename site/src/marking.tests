@@ -36,7 +36,7 @@ test "every mark has a stroke at its value, which points the other way from a ti
 
     // A curve can turn right round between two ticks.
     if role == :answer or (shape != :circular and specimen != :mix) {
-      expect notch.away.dot(scale.marks[0].outward) < -0.999
+      expect notch.away.dot(scale.ticks[0].outward) < -0.999
     }
   }
 }
@@ -93,7 +93,7 @@ test "Marks only leaves a scale its ends and its title, turns its strokes, and m
   // The other scales' numbers still keep off its line.
   for words in drawn.words.filter(words => words.kind == :figure) {
     half = words.size().times(0.5)
-    for tick in off.chart.scale(role).marks {
+    for tick in off.chart.scale(role).ticks {
       apart = tick.point.minus(words.center())
       expect apart.x.abs() > half.x or apart.y.abs() > half.y
     }

@@ -68,7 +68,7 @@ pub fn input_set_by(pin: Role) -> Role {
   if pin == :first { :first } else { :second }
 }
 
-// The values that a pin can give that input, which are its stock marks and the ticks of a graduated
+// The values that a pin can give that input, which are its marks and the ticks of a graduated
 // scale, and where each would put the pin.
 fn Ruler.stops(self, design: Design, pin: Role) -> List<(F64, Point)> {
   claim every stop in result { keeps_to_marks(design, pin, stop.0) }
@@ -77,7 +77,7 @@ fn Ruler.stops(self, design: Design, pin: Role) -> List<(F64, Point)> {
   ticks: List<F64> = if design.shows_only_marks(input) {
     []
   } else {
-    design.chart.scale(input).marks.map(tick => tick.value)
+    design.chart.scale(input).ticks.map(tick => tick.value)
   }
 
   (ticks + design.marks(input).map(mark => mark.value)).filter_map(value => {

@@ -1,5 +1,4 @@
-// The marks that someone lists for a quantity, such as stock sizes or materials. They're called
-// stock marks here, since a chart's own `Mark` is a tick.
+// The marks that someone lists for a quantity, such as stock sizes or materials.
 import json { Json }
 import unicode
 import ./numbers
@@ -9,10 +8,10 @@ const most_marks = 40
 const longest_name = 24
 
 // `figure` is the value as it was typed.
-pub data StockMark { name: Text?, figure: Text, value: F64 } where value.is_finite()
+pub data Mark { name: Text?, figure: Text, value: F64 } where value.is_finite()
 
 // What it goes by.
-pub fn StockMark.label(self) -> Text { @name else @figure }
+pub fn Mark.label(self) -> Text { @name else @figure }
 
 // What to do with an answer that falls between two marks.
 pub table Take | label: Str {
@@ -23,7 +22,7 @@ pub table Take | label: Str {
 
 pub Take is Json
 
-spec fn are_distinct(marks: [StockMark]) -> Bool {
+spec fn are_distinct(marks: [Mark]) -> Bool {
   every later in 0..marks.size {
     every earlier in 0..later {
       marks[earlier].value != marks[later].value
@@ -32,18 +31,18 @@ spec fn are_distinct(marks: [StockMark]) -> Bool {
   }
 }
 
-spec fn is_well_named(mark: StockMark) -> Bool {
+spec fn is_well_named(mark: Mark) -> Bool {
   if mark.name is some(name) { name.char_count() <= 24 and numbers.read(name) is none }
 }
 
 // Reads the marks of the quantity `symbol`, in the order that they were typed.
-pub fn read(text: Str, symbol: Str) -> List<StockMark> {
+pub fn read(text: Str, symbol: Str) -> List<Mark> {
   claim if succeeds { result.size <= 40 and are_distinct(result) }
   claim if succeeds {
     every mark in result { is_well_named(mark) }
   }
 
-  var marks = List<StockMark>()
+  var marks = List<Mark>()
   for index, typed in text.lines() {
     line = unicode.trim(typed)
     if line.is_empty() { continue }
@@ -58,7 +57,7 @@ pub fn read(text: Str, symbol: Str) -> List<StockMark> {
 }
 
 // Its problem finishes a sentence about the line.
-fn next_mark(line: Str, earlier: [StockMark]) -> StockMark {
+fn next_mark(line: Str, earlier: [Mark]) -> Mark {
   if earlier.size >= most_marks { fail Problem("is one too many. There can be {most_marks}.") }
 
   mark = match line.cut_last('=') {
@@ -87,15 +86,15 @@ fn checked_name(name: Str) -> Text {
   name
 }
 
-fn with_value(name: Text?, typed: Str) -> StockMark {
+fn with_value(name: Text?, typed: Str) -> Mark {
   value = numbers.read(typed)
     else fail Problem("has to be a number, as in 8.5, or a name and a number, as in M8 = 8.")
   figure = if typed.strip_prefix("-") is some(size) { "−{size}" } else { "{typed}" }
-  StockMark { name, figure, value }
+  Mark { name, figure, value }
 }
 
 // The closest marks that are no larger than a value, and no smaller.
-pub fn either_side(marks: [StockMark], value: F64) -> (StockMark?, StockMark?) {
+pub fn either_side(marks: [Mark], value: F64) -> (Mark?, Mark?) {
   (
     marks.filter(mark => mark.value <= value).max_by(mark => mark.value),
     marks.filter(mark => mark.value >= value).min_by(mark => mark.value),
@@ -103,7 +102,7 @@ pub fn either_side(marks: [StockMark], value: F64) -> (StockMark?, StockMark?) {
 }
 
 // The lower wins a tie, even where floats would put 3.3 a little nearer to 3.2 than 3.1 is.
-pub fn nearest(marks: [StockMark], value: F64) -> StockMark? {
+pub fn nearest(marks: [Mark], value: F64) -> Mark? {
   (below, above) = either_side(marks, value)
   (some(low), some(high)) = (below, above) else return below else above
   noise = 1e-15 * max(low.value.abs(), high.value.abs())

@@ -64,8 +64,7 @@ test "the nearest mark is the one that decimal arithmetic gives, and the lower o
   tie: u8,
 ) {
   whole = hundredths.map(number => Int(number)) + [Int(at) + tie, Int(at) - tie]
-  marks =
-    whole.map(number => StockMark { name: none, figure: "", value: F64.from_decimal(number, -2) })
+  marks = whole.map(number => Mark { name: none, figure: "", value: F64.from_decimal(number, -2) })
   wanted = whole.min_by(number => ((number - at).abs(), number))
   expect nearest(marks, F64.from_decimal(at, -2))?.value
     == wanted.map(it => F64.from_decimal(it, -2))

@@ -2,7 +2,7 @@
 import ./accuracy
 import ./design { Design }
 import ./ruler
-import ./stock { StockMark, Take }
+import ./stock { Mark, Take }
 
 // An answer that's this share of a mark's value from it counts as equal to it.
 const hair = 1e-9
@@ -12,9 +12,7 @@ pub fn way(design: Design) -> Take {
   if design.marks(:answer).is_empty() { :as_read } else { design.quantity(:answer).taking }
 }
 
-fn is_on(mark: StockMark, answer: F64) -> Bool {
-  (answer - mark.value).abs() <= hair * mark.value.abs()
-}
+fn is_on(mark: Mark, answer: F64) -> Bool { (answer - mark.value).abs() <= hair * mark.value.abs() }
 
 spec fn counts_as(answer: F64, size: F64) -> Bool { (answer - size).abs() <= 1e-9 * size.abs() }
 
@@ -23,14 +21,14 @@ spec fn is_on_right_side(size: F64, answer: F64, choice: Take) -> Bool {
 }
 
 // Whether no other mark lies between a size and the answer, or on the answer.
-spec fn is_next_to(size: F64, answer: F64, marks: [StockMark]) -> Bool {
+spec fn is_next_to(size: F64, answer: F64, marks: [Mark]) -> Bool {
   every mark in marks {
     not (answer <= mark.value < size or size < mark.value <= answer)
   }
 }
 
 // It's none if no mark is large enough, or small enough, or if the answer is taken as it's read.
-pub fn mark_for(design: Design, answer: F64) -> StockMark? {
+pub fn mark_for(design: Design, answer: F64) -> Mark? {
   require answer.is_finite()
 
   spec drawn = design.marks(:answer)
@@ -100,7 +98,7 @@ pub fn shown(design: Design, answer: F64) -> F64 {
 }
 
 // The nearest mark, if a ruler with this likely error could fall on either side of it.
-pub fn close_call(design: Design, answer: F64, error: F64) -> StockMark? {
+pub fn close_call(design: Design, answer: F64, error: F64) -> Mark? {
   if way(design) == :as_read { return none }
   mark = try stock.nearest(design.marks(:answer), answer)
   reach = if accuracy.is_in_percent(design.equation()) { answer * error / 100.0 } else { error }

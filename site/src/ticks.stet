@@ -5,7 +5,7 @@ import ./range { Range, Units, powers_of_ten }
 // Ticks that are closer than this, 1.1 mm, run together.
 pub const least_gap = 11.0
 
-// A tick that isn't one of an even row needs more room, since it's harder to tell what it marks.
+// A tick that isn't one of an even row needs more room, since it's harder to tell its value.
 const least_lone_gap = 2.0 * least_gap
 
 // An even or logarithmic scale shouldn't go farther than this, 6.9 mm, without a tick.

@@ -5,7 +5,7 @@ import ./expression { Role }
 import ./marking { Notch }
 import ./numbers
 import ./ruler { Ruler }
-import ./stock { StockMark }
+import ./stock { Mark }
 import ./taking
 
 pub fn instruction(design: Design) -> Text {
@@ -29,7 +29,7 @@ pub fn answer(design: Design, number: F64) -> Text {
 }
 
 // One of the answer's marks, as in "16 mm" or "10 mm (M10)".
-fn stock_size(design: Design, mark: StockMark) -> Text {
+fn stock_size(design: Design, mark: Mark) -> Text {
   with_name(design.quantity(:answer).with_unit(mark.figure), mark.name)
 }
 
@@ -132,7 +132,7 @@ pub fn missing_marks(design: Design, role: Role, left_off: [Notch]) -> List<Text
 }
 
 // A sentence that lists some marks, unless there are none.
-fn listing(opening: Str, marks: [StockMark]) -> List<Text> {
+fn listing(opening: Str, marks: [Mark]) -> List<Text> {
   if marks.is_empty() { return [] }
   ["{opening}: {marks.map(mark => mark.label()).join(", ")}."]
 }

@@ -7,7 +7,7 @@ spec fn are_stops_of(stops: [Stop], offers: [Offer]) -> Bool {
   stops.size == offers.size and every id, stop in stops {
     stop.role == offers[id].words.role
       and stop.label == Label { id, bounds: offers[id].words.bounds }
-      and is_at(stop, offers[id].mark)
+      and is_at(stop, offers[id].tick)
   }
 }
 
@@ -33,13 +33,13 @@ proof fn numbered_stop_is_numbered_offer(
   prove every low in 0..stops.size {
     every high in 0..stops.size {
       if stretches.closely_enclose(stops[low], stops[high], stops[i]) {
-        closely_enclose(offers[low].mark, offers[high].mark, offers[i].mark)
+        closely_enclose(offers[low].tick, offers[high].tick, offers[i].tick)
       }
     }
   }
 }
 
-proof fn numbered_offer_is_numbered_mark(
+proof fn numbered_offer_is_numbered_tick(
   offer: Offer,
   offers: [Offer],
   scale: Scale,
@@ -49,13 +49,13 @@ proof fn numbered_offer_is_numbered_mark(
   require every other in offers { is_from(other, scales) }
   require every other in scales { other.role != scale.role or identical(other, scale) }
   claim if offer.words.role == scale.role and is_offer_numbered(offer, offers, printed) {
-    is_numbered(scale, offer.mark, printed)
+    is_numbered(scale, offer.tick, printed)
   }
 
   prove every other in offers {
     if other.words.role == scale.role and is_printed(other.words, printed) {
-      is_labeled(scale.role, other.mark, printed)
-        and any mark in scale.marks { identical(mark, other.mark) }
+      is_labeled(scale.role, other.tick, printed)
+        and any tick in scale.ticks { identical(tick, other.tick) }
     }
   }
 }
