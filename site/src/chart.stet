@@ -15,39 +15,15 @@ const most_halvings = 10
 pub data Chart { nomogram: Nomogram, frame: Frame }
 
 // A tick on the sheet. `outward` is the way that it points, with a length of 1, and `along` is the
-// distance to it from the start of its scale, going from tick to tick. If its number goes past the
-// end of the scale, and not beside it, `beyond` is the way there.
-pub data PlacedTick {
-  chosen: Tick,
-  value: F64,
-  point: Point,
-  outward: Point,
-  along: F64,
-  beyond: Point? = none,
-}
+// distance to it from the start of its scale, going from tick to tick.
+pub data PlacedTick { chosen: Tick, value: F64, point: Point, outward: Point, along: F64 }
 
-// The ticks run from the lowest value to the highest. So do the `hidden` ones, which are those that
-// a scale would have between its ends if it were graduated.
-pub data Scale { key role: Role, ticks: List<PlacedTick>, hidden: List<PlacedTick> = [] }
+// It has all of the ticks that were chosen for it, printed or not, from the lowest value to the
+// highest. Marks only turns `is_graduated` off, and then just its two ends are printed.
+pub data Scale { key role: Role, ticks: List<PlacedTick>, is_graduated: Bool = true }
   where ticks.size >= 2
 
-// All of its ticks, printed or not. They show where its line runs.
-pub fn Scale.course(self) -> List<PlacedTick> { @ticks[..1] + @hidden + @ticks[1..] }
-
-// The scale with just its ends. Their numbers leave the side of the ticks to the marks.
-pub fn Scale.ungraduated(self) -> Scale {
-  last = @ticks.size - 1
-  (low, high) = (@ticks[0], @ticks[last])
-  along = low.along + low.point.distance_to(high.point)
-  Scale {
-    role: @role,
-    ticks: [
-      PlacedTick { ..low, beyond: @ticks[1].point.direction_to(low.point) },
-      PlacedTick { ..high, along, beyond: @ticks[last - 1].point.direction_to(high.point) },
-    ],
-    hidden: @ticks[1..last],
-  }
-}
+pub fn Scale.is_end(self, index: Int) -> Bool { index == 0 or index == @ticks.size - 1 }
 
 // Everything that stands for a value is drawn by this: ticks, labels and the ruler.
 pub fn Chart.point(self, role: Role, value: F64) -> Point? {
@@ -124,13 +100,8 @@ pub fn Chart.scale(self, role: Role) -> Scale {
     heading = before.direction_to(points[min(i + 1, points.size - 1)])
     outward = Point { x: heading.y, y: -heading.x }.times(side)
     along = if i == 0 { 0.0 } else { placed[i - 1].along + before.distance_to(points[i]) }
-    placed.push(PlacedTick {
-      chosen: tick,
-      value: range.value(tick.value),
-      point: points[i],
-      outward,
-      along,
-    })
+    value = range.value(tick.value)
+    placed.push(PlacedTick { chosen: tick, value, point: points[i], outward, along })
   }
 
   Scale { role, ticks: placed }
@@ -184,7 +155,7 @@ fn faces_left(nomogram: Nomogram, role: Role) -> Bool {
 
 // The line through one part of a scale. It joins the ticks, and follows any bend between them.
 pub fn Chart.line(self, scale: Scale, part: Span) -> List<Point> {
-  inside = scale.course().map(tick => tick.value).filter(value => part.low < value < part.high)
+  inside = scale.ticks.map(tick => tick.value).filter(value => part.low < value < part.high)
   places = ([part.low] + inside + [part.high]).filter_map(value => @place_of(scale.role, value))
   var points = List<Point>()
   for i, place in places {

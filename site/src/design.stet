@@ -93,11 +93,8 @@ pub fn Design.shows_only_marks(self, role: Role) -> Bool {
 
 pub fn Design.drawing(self) -> Drawing {
   claim every scale in result.scales {
-    if @shows_only_marks(scale.role) {
-      scale.ticks.size == 2
-    } else {
-      identical(scale, @chart.scale(scale.role))
-    }
+    scale.is_graduated != @shows_only_marks(scale.role)
+      and identical(scale.ticks, @chart.scale(scale.role).ticks)
   }
 
   ungraduated = Role.all.filter(role => @shows_only_marks(role))

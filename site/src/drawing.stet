@@ -16,7 +16,10 @@ pub const title_size = 38.0
 pub const long_tick = 30.0
 
 // A number that's this far past the end of its scale is clear of a wedge there.
-const past_end = 12.0
+const gap_past_end = 12.0
+
+// This much is left between a tick and the number beside it.
+const gap_beside = 7.0
 
 // A line of text takes this much height for each unit of its size.
 pub const leading = 1.18
@@ -50,6 +53,11 @@ data Offer { tick: PlacedTick, words: Words }
 
 spec fn kind_at(scale: Scale, index: Int) -> Kind {
   if index == 0 or index == scale.ticks.size - 1 { :end } else { :figure }
+}
+
+// Whether a scale may print the tick at this index, and its number.
+spec fn is_printable(scale: Scale, index: Int) -> Bool {
+  scale.is_graduated or kind_at(scale, index) == :end
 }
 
 spec fn is_copy(words: Words, wanted: Words) -> Bool {
@@ -111,13 +119,10 @@ pub fn Drawing.new(chart: Chart, titles: [List<Text>], ungraduated: [Role] = [])
       and are_measured(scale.ticks)
   }
 
-  // An ungraduated scale has only its ends, and any other has all the ticks that it would have had.
+  // Graduated or not, a scale has all of the ticks that were chosen for it.
   claim every scale in result.scales {
-    if ungraduated.has(scale.role) {
-      scale.ticks.size == 2
-    } else {
-      identical(scale, chart.scale(scale.role))
-    }
+    scale.is_graduated != ungraduated.has(scale.role)
+      and identical(scale.ticks, chart.scale(scale.role).ticks)
   }
 
   // Each scale has its title and both of its ends, and no labels collide.
@@ -127,19 +132,20 @@ pub fn Drawing.new(chart: Chart, titles: [List<Text>], ungraduated: [Role] = [])
 
   claim every scale in result.scales {
     every i in [0, scale.ticks.size - 1] {
-      if beside(scale.role, :end, scale.ticks[i]) returns wanted {
-        is_printed(wanted, result.words)
-      }
+      if number(scale, i) returns wanted { is_printed(wanted, result.words) }
     }
   }
 
   claim are_apart(result.words)
 
-  // Every number belongs to a tick, and only an end's is ever moved away from it.
+  // Every number belongs to a tick that may be printed, and only an end's is ever moved away from
+  // it.
   claim every words in result.words {
     words.kind == :title or any scale in result.scales {
-      any tick in scale.ticks {
-        is_label_of(words, scale.role, tick) and words.lines == [numbers.write(tick.value)]
+      any i, tick in scale.ticks {
+        is_printable(scale, i)
+          and is_label_of(words, scale.role, tick)
+          and words.lines == [numbers.write(tick.value)]
       }
     }
   }
@@ -152,17 +158,14 @@ pub fn Drawing.new(chart: Chart, titles: [List<Text>], ungraduated: [Role] = [])
   // A tick is only left in a bare stretch if there's no room for its label.
   claim every scale in result.scales {
     every i, tick in scale.ticks {
-      if beside(scale.role, kind_at(scale, i), tick) returns wanted {
+      if is_printable(scale, i) and number(scale, i) returns wanted {
         is_numbered(scale, tick, result.words) or not has_room(wanted, result.words, space)
       }
     }
   }
 
-  scales = Role.all.map(role => {
-    scale = chart.scale(role)
-    if ungraduated.has(role) { scale.ungraduated() } else { scale }
-  })
-
+  scales =
+    Role.all.map(role => Scale { ..chart.scale(role), is_graduated: not ungraduated.has(role) })
   headings = scales.map(scale => title(scale, titles[Int(scale.role)]))
   offered = offers(scales)
   words = choose(offered, headings, free_space(chart.frame, scales))
@@ -189,16 +192,18 @@ spec fn is_offer(offer: Offer, scale: Scale, index: Int) -> Bool {
   identical(offer.tick, scale.ticks[index])
     and is_label_of(offer.words, scale.role, offer.tick)
     and offer.words.lines == [numbers.write(offer.tick.value)]
-    and identical(offer.words, beside(scale.role, kind_at(scale, index), scale.ticks[index]))
+    and identical(offer.words, number(scale, index))
 }
 
 spec fn is_offered(scale: Scale, index: Int, offers: [Offer]) -> Bool {
-  any offer in offers { is_offer(offer, scale, index) }
+  if is_printable(scale, index) {
+    any offer in offers { is_offer(offer, scale, index) }
+  }
 }
 
 spec fn is_from(offer: Offer, scales: [Scale]) -> Bool {
   any scale in scales {
-    any i in 0..scale.ticks.size { is_offer(offer, scale, i) }
+    any i in 0..scale.ticks.size { is_printable(scale, i) and is_offer(offer, scale, i) }
   }
 }
 
@@ -221,8 +226,9 @@ fn offers(scales: [Scale]) -> List<Offer> {
       invariant every j in 0..i { is_offered(scale, j, found) }
       invariant every offer in found { is_from(offer, scales) }
 
-      kind: Kind = if 0 < i < scale.ticks.size - 1 { :figure } else { :end }
-      found.push(Offer { tick, words: beside(scale.role, kind, tick) })
+      if scale.is_graduated or scale.is_end(i) {
+        found.push(Offer { tick, words: number(scale, i) })
+      }
     }
   }
 
@@ -331,25 +337,35 @@ fn stop_at(role: Role, tick: PlacedTick, label: Label) -> Stop {
   Stop { role, along: micrometres, digits: digits.abs(), label }
 }
 
-fn beside(role: Role, kind: Kind, tick: PlacedTick) -> Words {
-  claim result.role == role and result.kind == kind and result.move == (0, 0)
-  claim result.lines == [numbers.write(tick.value)]
-  claim kind == :title or is_label_of(result, role, tick)
+// The number of the tick at this index, where it would like to be.
+fn number(scale: Scale, index: Int) -> Words {
+  require 0 <= index < scale.ticks.size
+  claim result.kind == kind_at(scale, index) and result.move == (0, 0)
+  claim is_label_of(result, scale.role, scale.ticks[index])
+  claim result.lines == [numbers.write(scale.ticks[index].value)]
   claim result.bounds == bounds_round(result.home, result.size())
 
-  tip = tick.point.plus(tick.outward.times(long_tick))
+  tick = scale.ticks[index]
+  kind: Kind = if scale.is_end(index) { :end } else { :figure }
   lines: List<Text> = [numbers.write(tick.value)]
   size = size_of(kind, lines)
-  home = if tick.beyond is some(way) {
-    // It's centered on the scale's line, unless it would then reach past its tick, toward the
-    // names.
-    inset = max(reach(size, tick.outward), long_tick)
-    tip.minus(tick.outward.times(inset)).plus(way.times(past_end + reach(size, way)))
-  } else {
-    tip.plus(tick.outward.times(7.0 + reach(size, tick.outward)))
-  }
+  home = if scale.is_graduated { beside(tick, size) } else { past_end(scale, index, size) }
+  Words { role: scale.role, kind, lines, anchor: tip(tick), home, bounds: bounds_round(home, size) }
+}
 
-  Words { role, kind, lines, anchor: tip, home, bounds: bounds_round(home, size) }
+fn tip(tick: PlacedTick) -> Point { tick.point.plus(tick.outward.times(long_tick)) }
+
+fn beside(tick: PlacedTick, size: Point) -> Point {
+  tip(tick).plus(tick.outward.times(gap_beside + reach(size, tick.outward)))
+}
+
+// With Marks only, an end's number leaves the side of the ticks to the marks. It's centered on the
+// scale's line, unless it would then reach past its tick, toward their names.
+fn past_end(scale: Scale, index: Int, size: Point) -> Point {
+  (end, neighbor) = (scale.ticks[index], scale.ticks[if index == 0 { 1 } else { index - 1 }])
+  way = neighbor.point.direction_to(end.point)
+  inset = max(reach(size, end.outward), long_tick)
+  tip(end).minus(end.outward.times(inset)).plus(way.times(gap_past_end + reach(size, way)))
 }
 
 // How far a box reaches from its center in a direction.
@@ -408,12 +424,24 @@ pub fn bounds_round(center: Point, size: Point) -> Bounds {
 
 // Ticks are closer together than a label is high, so one that misses them all is off the scale.
 fn ink(scale: Scale) -> List<Bounds> {
-  scale.course()
-    .map(tick => bounds_round(tick.point.plus(tick.outward.times(8.0)), Point { x: 20.0, y: 20.0 }))
+  scale.ticks.map(tick => bounds_round(tick.point.plus(tick.outward.times(8.0)), Point {
+    x: 20.0,
+    y: 20.0,
+  }))
 }
 
 // A tick is long if it has a label. Any other is printed only if it can be counted from those.
 pub fn Drawing.tick_strokes(self, scale: Scale) -> List<Stroke> {
+  claim scale.is_graduated
+    or identical(
+      result.map(it => it.from),
+      [0, scale.ticks.size - 1].map(i => scale.ticks[i].point),
+    )
+
+  if not scale.is_graduated {
+    return [0, scale.ticks.size - 1].map(end => stroke(scale.ticks[end], long_tick))
+  }
+
   labeled = @words
     .filter(words => words.role == scale.role and words.kind != :title)
     .map(words => words.anchor)

@@ -208,8 +208,12 @@ fn is_spelled(role: Role, tick: PlacedTick, printed: [Words]) -> Bool {
   printed.any(words => words.role == role and words.kind != :title and words.lines[0] == text)
 }
 
-fn has_room(chart: Chart, drawing: Drawing, role: Role, tick: PlacedTick) -> Bool {
-  Bounds { left, top, right, bottom } = beside(role, :figure, tick).bounds
+fn number_of(scale: Scale, tick: PlacedTick) -> Words {
+  number(scale, scale.ticks.find(tick) else panic("it's not on this scale"))
+}
+
+fn has_room(chart: Chart, drawing: Drawing, scale: Scale, tick: PlacedTick) -> Bool {
+  Bounds { left, top, right, bottom } = number_of(scale, tick).bounds
   pins = Handle.all.map(handle => bounds_round(chart.frame.handle_at(handle), handle_size))
   taken = drawing.words.map(words => words.bounds) + drawing.scales.flat_map(ink) + pins
   area.left <= left
@@ -225,7 +229,7 @@ fn expect_numbers_along(chart: Chart) {
   drawing = Drawing(chart, titles)
   for scale in drawing.scales {
     for stretch in stretches_of(scale, drawing.words) {
-      with_room = stretch.inside().filter(tick => has_room(chart, drawing, scale.role, tick))
+      with_room = stretch.inside().filter(tick => has_room(chart, drawing, scale, tick))
       expect stretch.millimetres <= 25.001 or with_room.is_empty()
 
       // Nor is a long one left with no tick at all, if a number would have saved one.
@@ -239,7 +243,7 @@ fn expect_numbers_along(chart: Chart) {
 // Looks at the stretches that the ends and the roomy ticks' labels would leave by themselves.
 fn expect_additions_as_called_for(chart: Chart, drawing: Drawing, scale: Scale) {
   roomy = scale.ticks
-    .filter(tick => is_roomy(beside(scale.role, :figure, tick), tick))
+    .filter(tick => is_roomy(number_of(scale, tick), tick))
     .map(tick => numbers.write(tick.value))
   for stretch in stretches_of(scale, drawing.words.filter(words => roomy.has(words.lines[0]))) {
     needs_none = stretch.millimetres < 24.999 and stretch.missed().is_empty()
@@ -249,7 +253,7 @@ fn expect_additions_as_called_for(chart: Chart, drawing: Drawing, scale: Scale) 
 
       power = F64.from_decimal(1, tick.value.abs().log10().round().to_int_clamped(-99, 99))
       if stretch.millimetres > 25.001 and tick.value.abs() == power {
-        expect is_added or not has_room(chart, drawing, scale.role, tick)
+        expect is_added or not has_room(chart, drawing, scale, tick)
       }
     }
   }

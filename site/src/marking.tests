@@ -80,7 +80,7 @@ test "Marks only leaves a scale its ends and its title, turns its strokes, and m
     turn = if scale.role == role { -1.0 } else { 1.0 }
     expect notches(on, scale)
       == notches(off, whole).map(notch => Notch { ..notch, away: notch.away.times(turn) })
-    expect scale.role == role or scale == whole
+    expect scale == Scale { ..whole, is_graduated: scale.role != role }
   }
 
   span = on.chart.span(role)
