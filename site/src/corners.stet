@@ -1,7 +1,6 @@
 // The four handles that reshape the chart, over a grid that shows what they're doing to it.
-import ./drawing { Stroke }
 import ./frame { Frame, Handle }
-import ./geometry { Point, Spot }
+import ./geometry { Point, Spot, Stroke }
 import ./ink
 import ./pin { Pin }
 import ./sheet

@@ -1,10 +1,11 @@
 // The scales of a chart, with their titles and the labels that there's room for.
+import ./bounds { Bounds, bounds_round }
 import ./chart { Chart, PlacedTick, Scale, are_measured }
 import ./counting
 import ./expression { Role }
 import ./frame { Frame, Handle }
-import ./geometry { Point }
-import ./labels { Bounds, Label, Space }
+import ./geometry { Point, Stroke }
+import ./labels { Label, Space }
 import ./lettering
 import ./numbers
 import ./stretches { Stop }
@@ -20,9 +21,6 @@ const gap_past_end = 12.0
 
 // This much is left between a tick and the number beside it.
 const gap_beside = 7.0
-
-// A line of text takes this much height for each unit of its size.
-pub const leading = 1.18
 
 // The part of the sheet between its heading and its notes.
 const area = Bounds { left: 20, top: 335, right: 1880, bottom: 2150 }
@@ -43,8 +41,6 @@ pub data Words {
   move: (Int, Int) = (0, 0),
   bounds: Bounds,
 }
-
-pub data Stroke { from: Point, to: Point }
 
 pub data Drawing { scales: List<Scale>, words: List<Words> }
 
@@ -378,7 +374,7 @@ pub fn Kind.font_size(self) -> F64 {
 fn size_of(kind: Kind, lines: [Text]) -> Point {
   widest = lines.map(line => lettering.width(line, kind.font_size())).max() else 0.0
   padding = if kind == :title { 24.0 } else { 6.0 }
-  Point { x: widest + padding, y: F64(lines.size) * kind.font_size() * leading }
+  Point { x: widest + padding, y: F64(lines.size) * kind.font_size() * lettering.leading }
 }
 
 pub fn Words.size(self) -> Point { size_of(@kind, @lines) }
@@ -400,26 +396,6 @@ pub fn Words.leader(self) -> Stroke? {
   x = @anchor.x.clamp(center.x - half.x, center.x + half.x)
   y = @anchor.y.clamp(center.y - half.y, center.y + half.y)
   Stroke { from: @anchor, to: Point { x, y } }
-}
-
-// A box takes in all that it's put round, with no more than a tenth of a millimetre to spare.
-spec fn covers(from: Int, to: Int, center: F64, size: F64) -> Bool {
-  if center.abs() <= 1e6 and 0.0 <= size <= 1e6 {
-    (low, high) = (center - size / 2.0, center + size / 2.0)
-    low - 1.001 <= F64(from) <= low + 0.001 and high - 0.001 <= F64(to) <= high + 1.001
-  }
-}
-
-pub fn bounds_round(center: Point, size: Point) -> Bounds {
-  claim covers(result.left, result.right, center.x, size.x)
-  claim covers(result.top, result.bottom, center.y, size.y)
-
-  Bounds {
-    left: (center.x - size.x / 2.0).floor().to_int_clamped(),
-    top: (center.y - size.y / 2.0).floor().to_int_clamped(),
-    right: (center.x + size.x / 2.0).ceil().to_int_clamped(),
-    bottom: (center.y + size.y / 2.0).ceil().to_int_clamped(),
-  }
 }
 
 // Ticks are closer together than a label is high, so one that misses them all is off the scale.

@@ -31,6 +31,21 @@ pub fn Point.direction_to(self, other: Point) -> Point {
   other.minus(self).times(1.0 / distance)
 }
 
+// A straight line on the sheet.
+pub data Stroke { from: Point, to: Point }
+
+pub fn Stroke.step(self) -> Point { @to.minus(@from) }
+
+pub fn Stroke.at(self, share: F64) -> Point { @from.toward(@to, share) }
+
+pub fn Stroke.crosses(self, other: Stroke) -> Bool { @separates(other) and other.separates(self) }
+
+// Whether the ends of `other` are on opposite sides of this line, if it went on for ever.
+fn Stroke.separates(self, other: Stroke) -> Bool {
+  step = @step()
+  step.cross(other.from.minus(@from)) * step.cross(other.to.minus(@from)) < 0.0
+}
+
 // The number that's `share` of the way from `from` to `to`.
 pub fn between(from: F64, to: F64, share: F64) -> F64 { from + share * (to - from) }
 
@@ -84,4 +99,11 @@ test "distances and directions" {
   expect origin.distance_to(Point { x: 4.0, y: 5.0 }) == 5.0
   expect origin.direction_to(corner) == Point { x: 0.0, y: 1.0 }
   expect origin.direction_to(origin).length() == 1.0
+}
+
+test "two strokes cross only if each reaches the other" {
+  level = Stroke { from: Point { x: 0.0, y: 1.0 }, to: Point { x: 4.0, y: 1.0 } }
+  upright = Stroke { from: Point { x: 2.0, y: 4.0 }, to: Point { x: 2.0, y: 0.0 } }
+  short = Stroke { ..upright, to: upright.at(0.5) }
+  expect level.crosses(upright) and not level.crosses(short) and not short.crosses(level)
 }

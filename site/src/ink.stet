@@ -1,7 +1,6 @@
 // The sheet's colors, and its shapes as SVG paths.
-import ./drawing { Stroke }
 import ./expression { Role }
-import ./geometry { Point }
+import ./geometry { Point, Stroke }
 
 pub const black: Literal = "#23211d"
 pub const gray: Literal = "#625d53"

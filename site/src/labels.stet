@@ -1,6 +1,5 @@
 // Decides which labels are printed, and where. It sees each one as just a box on the sheet.
-
-pub data Bounds { left: Int, top: Int, right: Int, bottom: Int }
+import ./bounds { Bounds }
 
 // `id` is the caller's own number for the label.
 pub data Label { id: Int, bounds: Bounds }
@@ -13,29 +12,6 @@ const steps = [
   (0, 10), (0, -10), (10, 0), (-10, 0), (7, 7), (-7, 7), (7, -7), (-7, -7),
   (4, 9), (-4, 9), (4, -9), (-4, -9), (9, 4), (-9, 4), (9, -4), (-9, -4),
 ]
-
-pub fn Bounds.overlaps(self, other: Bounds) -> Bool {
-  claim if not result {
-    every x: Int {
-      every y: Int { not (@covers(x, y) and other.covers(x, y)) }
-    }
-  }
-
-  claim if result and @has_area() and other.has_area() {
-    (x, y) = (max(@left, other.left), max(@top, other.top))
-    @covers(x, y) and other.covers(x, y)
-  }
-
-  @left < other.right and other.left < @right and @top < other.bottom and other.top < @bottom
-}
-
-spec fn Bounds.has_area(self) -> Bool { @left < @right and @top < @bottom }
-
-spec fn Bounds.covers(self, x: Int, y: Int) -> Bool { @left <= x < @right and @top <= y < @bottom }
-
-fn Bounds.moved(self, x: Int, y: Int) -> Bounds {
-  Bounds { left: @left + x, top: @top + y, right: @right + x, bottom: @bottom + y }
-}
 
 pub fn Space.allows(self, bounds: Bounds) -> Bool {
   @area.left <= bounds.left

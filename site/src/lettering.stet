@@ -1,5 +1,12 @@
 // Estimates how much room text takes in the sheet's typeface, which is Helvetica or one like it.
 
+// A line of text takes this much height for each unit of its size.
+pub const leading = 1.18
+
+// Its baseline is this far below its top, in the same way. Figures and capitals are about 0.7 high,
+// so that leaves as much room above them as below.
+pub const baseline = 0.94
+
 // It errs on the wide side, so text fits in the room that it's given.
 pub fn width(text: Str, size: F64) -> F64 {
   var ems = 0.0

@@ -1,9 +1,8 @@
 // The marks as they lie on the sheet. They're laid out last, and so move nothing else.
 import ./chart { Scale }
 import ./design { Design }
-import ./drawing { Stroke }
 import ./expression { Role }
-import ./geometry { Point }
+import ./geometry { Point, Stroke }
 import ./stock { Mark }
 
 // It's longer than any tick, and widens into a wedge that points at the scale.
@@ -56,8 +55,8 @@ pub fn pieces_of(design: Design, scale: Scale) -> List<Stroke> {
 
 // A piece that has no length has no heading, so it's never the nearest.
 fn gap_between(piece: Stroke, point: Point) -> F64 {
-  step = piece.to.minus(piece.from)
+  step = piece.step()
   if step.length() == 0.0 { return F64.infinity() }
   share = (point.minus(piece.from).dot(step) / step.dot(step)).clamp(0.0, 1.0)
-  point.distance_to(piece.from.toward(piece.to, share))
+  point.distance_to(piece.at(share))
 }

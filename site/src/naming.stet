@@ -1,15 +1,16 @@
 // Finds room for the marks' names, round all that's on the chart already.
+import ./bounds { Bounds, bounds_along, bounds_round, bounds_round_line, passes_through }
 import ./design { Design }
-import ./drawing { Drawing, Stroke, bounds_round }
+import ./drawing { Drawing }
 import ./expression { Role }
-import ./geometry { Point }
-import ./labels { Bounds, Space }
+import ./geometry { Point, Stroke }
+import ./labels { Space }
 import ./lettering
 import ./marking { Notch }
 
 pub const font_size = 32.0
 
-const line_height = font_size * drawing.leading
+const line_height = font_size * lettering.leading
 
 // A name keeps this far from a scale's line, which clears its ticks, its shading and its ring.
 const scale_margin = 31.0
@@ -104,7 +105,9 @@ pub fn Names.new(design: Design, drawn: Drawing) -> Names {
   var space = drawing.free_space(design.chart.frame, drawn.scales)
   space.ink.append(wishes.map(wish => wedge_box(wish.notch)))
   for scale in drawn.scales {
-    space.ink.append(marking.pieces_of(design, scale).flat_map(cover))
+    space.ink.append(
+      marking.pieces_of(design, scale).flat_map(piece => bounds_along(piece, scale_margin))
+    )
   }
 
   var room = Room {
@@ -213,7 +216,7 @@ pub fn Name.anchor(self) -> Anchor { anchor_of(@notch) }
 pub fn Name.origin(self) -> Point {
   @center.plus(Point {
     x: -@anchor().lean * (size_of(@notch).x / 2.0 - gap),
-    y: 0.94 * font_size - line_height / 2.0,
+    y: lettering.baseline * font_size - line_height / 2.0,
   })
 }
 
@@ -279,7 +282,7 @@ fn Room.takes(self, name: Name) -> Bool {
   if @names.any(other => other.bounds.overlaps(name.bounds)) { return false }
   if name.leader is some(leader) {
     is_blocked = passes_through(leader, name.bounds)
-      or @leaders.any(other => cross(leader, other))
+      or @leaders.any(other => leader.crosses(other))
       or @names.any(other => passes_through(leader, other.bounds))
       or @words.any(bounds => passes_through(leader, bounds))
     if is_blocked { return false }
@@ -300,45 +303,6 @@ fn Room.clears_wedges(self, name: Name) -> Bool {
     )
 }
 
-fn wedge_box(notch: Notch) -> Bounds { box_round(notch.stroke(), marking.wedge_width / 2.0) }
-
-// Boxes that take in a piece of a scale and its margin. A slanting piece needs several.
-fn cover(piece: Stroke) -> List<Bounds> {
-  step = piece.to.minus(piece.from)
-  count = 1 + (min(step.x.abs(), step.y.abs()) / 8.0).to_int_clamped()
-  List.filled_by(
-    count,
-    i => box_round(
-      Stroke {
-        from: piece.from.toward(piece.to, F64(i) / F64(count)),
-        to: piece.from.toward(piece.to, F64(i + 1) / F64(count)),
-      },
-      scale_margin,
-    ),
-  )
-}
-
-fn box_round(line: Stroke, margin: F64) -> Bounds {
-  step = line.to.minus(line.from)
-  size = Point { x: step.x.abs() + 2.0 * margin, y: step.y.abs() + 2.0 * margin }
-  bounds_round(line.from.toward(line.to, 0.5), size)
-}
-
-// A line misses a box if it's wholly to one side of it, or the box is wholly to one side of the
-// line.
-fn passes_through(line: Stroke, box: Bounds) -> Bool {
-  half = Point { x: F64(box.right - box.left), y: F64(box.bottom - box.top) }.times(0.5)
-  step = line.to.minus(line.from).times(0.5)
-  apart = line.from.plus(step).minus(Point { x: F64(box.left), y: F64(box.top) }.plus(half))
-  apart.x.abs() <= half.x + step.x.abs()
-    and apart.y.abs() <= half.y + step.y.abs()
-    and step.cross(apart).abs() <= half.x * step.y.abs() + half.y * step.x.abs()
-}
-
-fn cross(one: Stroke, other: Stroke) -> Bool { parts(one, other) and parts(other, one) }
-
-// Whether the ends of `other` are on opposite sides of a line.
-fn parts(line: Stroke, other: Stroke) -> Bool {
-  step = line.to.minus(line.from)
-  step.cross(other.from.minus(line.from)) * step.cross(other.to.minus(line.from)) < 0.0
+fn wedge_box(notch: Notch) -> Bounds {
+  bounds_round_line(notch.stroke(), marking.wedge_width / 2.0)
 }

@@ -126,9 +126,11 @@ fn expect_no_room_missed(design: Design) {
   text = drawn.words.map(words => words.bounds) + printed.map(name => name.bounds)
   leaders =
     drawn.words.filter_map(words => words.leader()) + printed.filter_map(name => name.leader)
-  lines = drawn.scales.flat_map(scale => marking.pieces_of(design, scale)).flat_map(cover)
+  lines = drawn.scales
+    .flat_map(scale => marking.pieces_of(design, scale))
+    .flat_map(piece => bounds_along(piece, scale_margin))
   wedges = (printed.map(name => name.notch) + left_off).flat_map(sides_of)
-    .map(notch => box_round(notch.stroke(), 8.0))
+    .map(notch => bounds_round_line(notch.stroke(), 8.0))
 
   crossed = drawn.scales
     .flat_map(scale => marking.notches(design, scale))
@@ -140,11 +142,12 @@ fn expect_no_room_missed(design: Design) {
     for out in [10.0, 45.0, 130.0, 420.0] {
       Name { bounds, leader, .. } = Name(notch, size_of(notch), Offset { out, along: 0.0 })
       is_cut_off = leader is some(line)
-        and (text.any(box => passes_through(line, box)) or leaders.any(other => cross(line, other)))
+        and (text.any(box => passes_through(line, box))
+          or leaders.any(other => line.crosses(other)))
       expect not space.allows(bounds)
         or (text + lines + wedges).any(box => box.overlaps(bounds))
         or leaders.any(line => passes_through(line, bounds))
-        or printed.any(name => name.bounds.overlaps(box_round(notch.stroke(), 8.0)))
+        or printed.any(name => name.bounds.overlaps(bounds_round_line(notch.stroke(), 8.0)))
         or is_cut_off
     }
   }

@@ -225,7 +225,7 @@ view Label(words: Words) {
     <text
       class="label {words.kind.name}"
       x={words.center().x.round_to(1)}
-      y={(top + size * (F64(i) * drawing.leading + 0.94)).round_to(1)}
+      y={(top + size * (F64(i) * lettering.leading + lettering.baseline)).round_to(1)}
       font-size={size}
       stroke="white"
       stroke-width="6"

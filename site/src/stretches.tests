@@ -1,5 +1,5 @@
 import test_tabs { BrowserTab, css }
-import ./labels { Bounds }
+import ./bounds { Bounds }
 import ./reading_back { miss, new_rule, strokes, tick_at }
 
 // These run from 10⁻⁸ to 10⁸. A test reads the narrow space in a number as a plain one.
