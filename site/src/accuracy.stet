@@ -1,7 +1,7 @@
 // How far off a reading is likely to be.
 //
-// The ruler misses each input's value by a little, and the eye misses the crossing by as much. Those
-// three slips are independent, so their squares add.
+// The ruler misses each input's value by a little, and the eye misses the crossing by as much.
+// Those three slips are independent, so their squares add.
 import json { Json }
 import ./chart { Chart }
 import ./equation { Equation }

@@ -1,7 +1,7 @@
 // A nomogram as it lies on the sheet.
 import ./expression { Role }
 import ./frame { Frame }
-import ./geometry { Point }
+import ./geometry { Point, Stroke }
 import ./nomogram { Nomogram }
 import ./range { Span, are_round_ends }
 import ./ticks { Tick }
@@ -17,6 +17,22 @@ pub data Chart { nomogram: Nomogram, frame: Frame }
 // A tick on the sheet. `outward` is the way that it points, with a length of 1, and `along` is the
 // distance to it from the start of its scale, going from tick to tick.
 pub data PlacedTick { chosen: Tick, value: F64, point: Point, outward: Point, along: F64 }
+
+// A tick that has a number is long. The others are short, unless it takes two lengths to count
+// them.
+pub table TickLength | size: F64 {
+  short              | 13.0
+  middle             | 21.0
+  long               | 30.0
+}
+
+pub fn PlacedTick.tip(self, length: TickLength) -> Point {
+  @point.plus(@outward.times(length.size))
+}
+
+pub fn PlacedTick.stroke(self, length: TickLength) -> Stroke {
+  Stroke { from: @point, to: @tip(length) }
+}
 
 // It has all of the ticks that were chosen for it, printed or not, from the lowest value to the
 // highest. Marks only turns `is_graduated` off, and then just its two ends are printed.

@@ -1,6 +1,6 @@
 // Decides which ticks are printed between two numbers, and which of those are longer, so that each
 // one's value can be found by counting.
-import ./chart { PlacedTick }
+import ./chart { PlacedTick, TickLength }
 import ./labels { Label, Space, are_apart, is_clear_of }
 import ./range { powers_of_ten }
 import ./ticks { Tick, longest_gap }
@@ -97,13 +97,11 @@ fn Division.size(self) -> Int { @longest.values.size + @shorter.sum(row => row.v
 
 fn Division.has_two_lengths(self) -> Bool { @size() > @longest.values.size }
 
-pub type Length = short | middle
-
 // The ticks that are printed inside a run from one number to the next. The longest are of middle
 // length only if there are shorter ones.
-pub fn printed(run: [PlacedTick]) -> List<(PlacedTick, Length)> {
+pub fn printed(run: [PlacedTick]) -> List<(PlacedTick, TickLength)> {
   division = Division(run.map(tick => tick.chosen))
-  longest: Length = if division.has_two_lengths() { :middle } else { :short }
+  longest: TickLength = if division.has_two_lengths() { :middle } else { :short }
   run.filter_map(tick => {
     if division.longest.values.has(tick.chosen.value) { return (tick, longest) }
     if division.shorter.any(row => row.values.has(tick.chosen.value)) {

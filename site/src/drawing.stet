@@ -6,21 +6,11 @@ import ./expression { Role }
 import ./frame { Frame, Handle }
 import ./geometry { Point, Stroke }
 import ./labels { Label, Space }
-import ./lettering
 import ./numbers
 import ./stretches { Stop }
+import ./words { Words, is_label_of, kind_at }
 
 part proofs/drawing
-
-pub const figure_size = 34.0
-pub const title_size = 38.0
-pub const long_tick = 30.0
-
-// A number that's this far past the end of its scale is clear of a wedge there.
-const gap_past_end = 12.0
-
-// This much is left between a tick and the number beside it.
-const gap_beside = 7.0
 
 // The part of the sheet between its heading and its notes.
 const area = Bounds { left: 20, top: 335, right: 1880, bottom: 2150 }
@@ -28,28 +18,10 @@ const area = Bounds { left: 20, top: 335, right: 1880, bottom: 2150 }
 // Handles aren't printed, but labels keep clear of them so that none is hidden on the screen.
 const handle_size = Point { x: 60.0, y: 60.0 }
 
-pub type Kind = title | end | figure
-
-// Words on the chart. `anchor` is the place that they describe, and `home` is where their center
-// would be if they hadn't had to `move`. `bounds` is the room that they take, where they now are.
-pub data Words {
-  role: Role,
-  kind: Kind,
-  lines: List<Text>,
-  anchor: Point,
-  home: Point,
-  move: (Int, Int) = (0, 0),
-  bounds: Bounds,
-}
-
 pub data Drawing { scales: List<Scale>, words: List<Words> }
 
 // A tick, with the label that it could have.
 data Offer { tick: PlacedTick, words: Words }
-
-spec fn kind_at(scale: Scale, index: Int) -> Kind {
-  if index == 0 or index == scale.ticks.size - 1 { :end } else { :figure }
-}
 
 // Whether a scale may print the tick at this index, and its number.
 spec fn is_printable(scale: Scale, index: Int) -> Bool {
@@ -67,12 +39,6 @@ spec fn is_copy(words: Words, wanted: Words) -> Bool {
 
 spec fn is_printed(wanted: Words, printed: [Words]) -> Bool {
   any words in printed { is_copy(words, wanted) }
-}
-
-spec fn is_label_of(words: Words, role: Role, tick: PlacedTick) -> Bool {
-  words.role == role
-    and words.kind != :title
-    and identical(words.anchor, tick.point.plus(tick.outward.times(long_tick)))
 }
 
 spec fn is_labeled(role: Role, tick: PlacedTick, printed: [Words]) -> Bool {
@@ -123,12 +89,14 @@ pub fn Drawing.new(chart: Chart, titles: [List<Text>], ungraduated: [Role] = [])
 
   // Each scale has its title and both of its ends, and no labels collide.
   claim every scale in result.scales {
-    if title(scale, titles[Int(scale.role)]) returns wanted { is_printed(wanted, result.words) }
+    if Words.title(scale, titles[Int(scale.role)]) returns wanted {
+      is_printed(wanted, result.words)
+    }
   }
 
   claim every scale in result.scales {
     every i in [0, scale.ticks.size - 1] {
-      if number(scale, i) returns wanted { is_printed(wanted, result.words) }
+      if Words.number(scale, i) returns wanted { is_printed(wanted, result.words) }
     }
   }
 
@@ -154,7 +122,7 @@ pub fn Drawing.new(chart: Chart, titles: [List<Text>], ungraduated: [Role] = [])
   // A tick is only left in a bare stretch if there's no room for its label.
   claim every scale in result.scales {
     every i, tick in scale.ticks {
-      if is_printable(scale, i) and number(scale, i) returns wanted {
+      if is_printable(scale, i) and Words.number(scale, i) returns wanted {
         is_numbered(scale, tick, result.words) or not has_room(wanted, result.words, space)
       }
     }
@@ -162,7 +130,7 @@ pub fn Drawing.new(chart: Chart, titles: [List<Text>], ungraduated: [Role] = [])
 
   scales =
     Role.all.map(role => Scale { ..chart.scale(role), is_graduated: not ungraduated.has(role) })
-  headings = scales.map(scale => title(scale, titles[Int(scale.role)]))
+  headings = scales.map(scale => Words.title(scale, titles[Int(scale.role)]))
   offered = offers(scales)
   words = choose(offered, headings, free_space(chart.frame, scales))
 
@@ -188,7 +156,7 @@ spec fn is_offer(offer: Offer, scale: Scale, index: Int) -> Bool {
   identical(offer.tick, scale.ticks[index])
     and is_label_of(offer.words, scale.role, offer.tick)
     and offer.words.lines == [numbers.write(offer.tick.value)]
-    and identical(offer.words, number(scale, index))
+    and identical(offer.words, Words.number(scale, index))
 }
 
 spec fn is_offered(scale: Scale, index: Int, offers: [Offer]) -> Bool {
@@ -223,7 +191,7 @@ fn offers(scales: [Scale]) -> List<Offer> {
       invariant every offer in found { is_from(offer, scales) }
 
       if scale.is_graduated or scale.is_end(i) {
-        found.push(Offer { tick, words: number(scale, i) })
+        found.push(Offer { tick, words: Words.number(scale, i) })
       }
     }
   }
@@ -293,24 +261,6 @@ fn choose(offers: [Offer], titles: [Words], space: Space) -> List<Words> {
   printed
 }
 
-// A title goes above the higher end of its scale, and clear of the handle there.
-fn title(scale: Scale, lines: [Text]) -> Words {
-  claim result.role == scale.role and result.kind == :title and result.move == (0, 0)
-  claim result.lines == lines and result.bounds == bounds_round(result.home, result.size())
-
-  (first, last) = (scale.ticks[0].point, scale.ticks[scale.ticks.size - 1].point)
-  anchor = if first.y < last.y { first } else { last }
-  home = anchor.plus(Point { x: 0.0, y: -148.0 })
-  Words {
-    role: scale.role,
-    kind: :title,
-    lines,
-    anchor,
-    home,
-    bounds: bounds_round(home, size_of(:title, lines)),
-  }
-}
-
 // Labels take more of a scale that runs across the sheet than of one that runs up it.
 fn is_roomy(words: Words, tick: PlacedTick) -> Bool {
   size = words.size()
@@ -333,71 +283,6 @@ fn stop_at(role: Role, tick: PlacedTick, label: Label) -> Stop {
   Stop { role, along: micrometres, digits: digits.abs(), label }
 }
 
-// The number of the tick at this index, where it would like to be.
-fn number(scale: Scale, index: Int) -> Words {
-  require 0 <= index < scale.ticks.size
-  claim result.kind == kind_at(scale, index) and result.move == (0, 0)
-  claim is_label_of(result, scale.role, scale.ticks[index])
-  claim result.lines == [numbers.write(scale.ticks[index].value)]
-  claim result.bounds == bounds_round(result.home, result.size())
-
-  tick = scale.ticks[index]
-  kind: Kind = if scale.is_end(index) { :end } else { :figure }
-  lines: List<Text> = [numbers.write(tick.value)]
-  size = size_of(kind, lines)
-  home = if scale.is_graduated { beside(tick, size) } else { past_end(scale, index, size) }
-  Words { role: scale.role, kind, lines, anchor: tip(tick), home, bounds: bounds_round(home, size) }
-}
-
-fn tip(tick: PlacedTick) -> Point { tick.point.plus(tick.outward.times(long_tick)) }
-
-fn beside(tick: PlacedTick, size: Point) -> Point {
-  tip(tick).plus(tick.outward.times(gap_beside + reach(size, tick.outward)))
-}
-
-// With Marks only, an end's number leaves the side of the ticks to the marks. It's centered on the
-// scale's line, unless it would then reach past its tick, toward their names.
-fn past_end(scale: Scale, index: Int, size: Point) -> Point {
-  (end, neighbor) = (scale.ticks[index], scale.ticks[if index == 0 { 1 } else { index - 1 }])
-  way = neighbor.point.direction_to(end.point)
-  inset = max(reach(size, end.outward), long_tick)
-  tip(end).minus(end.outward.times(inset)).plus(way.times(gap_past_end + reach(size, way)))
-}
-
-// How far a box reaches from its center in a direction.
-fn reach(size: Point, way: Point) -> F64 { (way.x.abs() * size.x + way.y.abs() * size.y) / 2.0 }
-
-pub fn Kind.font_size(self) -> F64 {
-  if self == :title { title_size } else { figure_size }
-}
-
-fn size_of(kind: Kind, lines: [Text]) -> Point {
-  widest = lines.map(line => lettering.width(line, kind.font_size())).max() else 0.0
-  padding = if kind == :title { 24.0 } else { 6.0 }
-  Point { x: widest + padding, y: F64(lines.size) * kind.font_size() * lettering.leading }
-}
-
-pub fn Words.size(self) -> Point { size_of(@kind, @lines) }
-
-fn Words.step(self) -> Point { Point { x: F64(@move.0), y: F64(@move.1) } }
-
-pub fn Words.center(self) -> Point { @home.plus(@step()) }
-
-fn Words.was_moved(self) -> Bool { @step().length() > @size().y * 0.6 }
-
-fn Words.moved_to(self, bounds: Bounds) -> Words {
-  Words { ..self, move: (bounds.left - @bounds.left, bounds.top - @bounds.top), bounds }
-}
-
-// A line that leads from words that have been moved back to what they describe.
-pub fn Words.leader(self) -> Stroke? {
-  if not @was_moved() { return none }
-  (center, half) = (@center(), @size().times(0.5))
-  x = @anchor.x.clamp(center.x - half.x, center.x + half.x)
-  y = @anchor.y.clamp(center.y - half.y, center.y + half.y)
-  Stroke { from: @anchor, to: Point { x, y } }
-}
-
 // Ticks are closer together than a label is high, so one that misses them all is off the scale.
 fn ink(scale: Scale) -> List<Bounds> {
   scale.ticks.map(tick => bounds_round(tick.point.plus(tick.outward.times(8.0)), Point {
@@ -415,19 +300,19 @@ pub fn Drawing.tick_strokes(self, scale: Scale) -> List<Stroke> {
     )
 
   if not scale.is_graduated {
-    return [0, scale.ticks.size - 1].map(end => stroke(scale.ticks[end], long_tick))
+    return [0, scale.ticks.size - 1].map(end => scale.ticks[end].stroke(:long))
   }
 
   labeled = @words
     .filter(words => words.role == scale.role and words.kind != :title)
     .map(words => words.anchor)
-  var strokes: List<Stroke> = [stroke(scale.ticks[0], long_tick)], start = 0
+  var strokes: List<Stroke> = [scale.ticks[0].stroke(:long)], start = 0
   for end in 1..scale.ticks.size {
-    numbered = stroke(scale.ticks[end], long_tick)
+    numbered = scale.ticks[end].stroke(:long)
     if not labeled.has(numbered.to) { continue }
 
     for (tick, length) in counting.printed(scale.ticks[start..end + 1]) {
-      strokes.push(stroke(tick, if length == :middle { 21.0 } else { 13.0 }))
+      strokes.push(tick.stroke(length))
     }
 
     strokes.push(numbered)
@@ -435,8 +320,4 @@ pub fn Drawing.tick_strokes(self, scale: Scale) -> List<Stroke> {
   }
 
   strokes
-}
-
-fn stroke(tick: PlacedTick, length: F64) -> Stroke {
-  Stroke { from: tick.point, to: tick.point.plus(tick.outward.times(length)) }
 }

@@ -209,7 +209,7 @@ fn is_spelled(role: Role, tick: PlacedTick, printed: [Words]) -> Bool {
 }
 
 fn number_of(scale: Scale, tick: PlacedTick) -> Words {
-  number(scale, scale.ticks.find(tick) else panic("it's not on this scale"))
+  Words.number(scale, scale.ticks.find(tick) else panic("it's not on this scale"))
 }
 
 fn has_room(chart: Chart, drawing: Drawing, scale: Scale, tick: PlacedTick) -> Bool {

@@ -2,7 +2,6 @@
 // alone, so that it looks the same when it's saved as a file.
 import ./accuracy { Reader }
 import ./design { Design }
-import ./drawing { Words }
 import ./expression { Role }
 import ./formula { Formula }
 import ./ink
@@ -12,6 +11,7 @@ import ./naming { Name, Names }
 import ./ruler { Ruler }
 import ./typeset
 import ./wording
+import ./words { Words }
 
 pub const width = 1900.0
 pub const height = 2550.0
