@@ -7,8 +7,9 @@ import ./frame { Frame, Handle }
 import ./geometry { Point, Stroke }
 import ./labels { Label, Space }
 import ./numbers
-import ./stretches { Stop }
-import ./words { Words, is_label_of, kind_at }
+import ./offers { Offer, is_from, is_printable }
+import ./stretches
+import ./words { Words, is_label_of }
 
 part proofs/drawing
 
@@ -19,14 +20,6 @@ const area = Bounds { left: 20, top: 335, right: 1880, bottom: 2150 }
 const handle_size = Point { x: 60.0, y: 60.0 }
 
 pub data Drawing { scales: List<Scale>, words: List<Words> }
-
-// A tick, with the label that it could have.
-data Offer { tick: PlacedTick, words: Words }
-
-// Whether a scale may print the tick at this index, and its number.
-spec fn is_printable(scale: Scale, index: Int) -> Bool {
-  scale.is_graduated or kind_at(scale, index) == :end
-}
 
 spec fn is_copy(words: Words, wanted: Words) -> Bool {
   (now, before, (x, y)) = (words.bounds, wanted.bounds, words.move)
@@ -108,6 +101,7 @@ pub fn Drawing.new(chart: Chart, titles: [List<Text>], ungraduated: [Role] = [])
     words.kind == :title or any scale in result.scales {
       any i, tick in scale.ticks {
         is_printable(scale, i)
+          and words.tick_index == i
           and is_label_of(words, scale.role, tick)
           and words.lines == [numbers.write(tick.value)]
       }
@@ -131,7 +125,7 @@ pub fn Drawing.new(chart: Chart, titles: [List<Text>], ungraduated: [Role] = [])
   scales =
     Role.all.map(role => Scale { ..chart.scale(role), is_graduated: not ungraduated.has(role) })
   headings = scales.map(scale => Words.title(scale, titles[Int(scale.role)]))
-  offered = offers(scales)
+  offered = Offer.all_on(scales)
   words = choose(offered, headings, free_space(chart.frame, scales))
 
   prove every scale in scales {
@@ -152,53 +146,6 @@ pub fn free_space(frame: Frame, scales: [Scale]) -> Space {
   Space { area, ink: scales.flat_map(ink) + handles }
 }
 
-spec fn is_offer(offer: Offer, scale: Scale, index: Int) -> Bool {
-  identical(offer.tick, scale.ticks[index])
-    and is_label_of(offer.words, scale.role, offer.tick)
-    and offer.words.lines == [numbers.write(offer.tick.value)]
-    and identical(offer.words, Words.number(scale, index))
-}
-
-spec fn is_offered(scale: Scale, index: Int, offers: [Offer]) -> Bool {
-  if is_printable(scale, index) {
-    any offer in offers { is_offer(offer, scale, index) }
-  }
-}
-
-spec fn is_from(offer: Offer, scales: [Scale]) -> Bool {
-  any scale in scales {
-    any i in 0..scale.ticks.size { is_printable(scale, i) and is_offer(offer, scale, i) }
-  }
-}
-
-fn offers(scales: [Scale]) -> List<Offer> {
-  claim every scale in scales {
-    every i in 0..scale.ticks.size { is_offered(scale, i, result) }
-  }
-
-  claim every offer in result { is_from(offer, scales) }
-
-  var found = List<Offer>()
-  for done, scale in scales {
-    invariant every offer in found { is_from(offer, scales) }
-
-    for i, tick in scale.ticks {
-      invariant every seen in scales[..done] {
-        every j in 0..seen.ticks.size { is_offered(seen, j, found) }
-      }
-
-      invariant every j in 0..i { is_offered(scale, j, found) }
-      invariant every offer in found { is_from(offer, scales) }
-
-      if scale.is_graduated or scale.is_end(i) {
-        found.push(Offer { tick, words: Words.number(scale, i) })
-      }
-    }
-  }
-
-  found
-}
-
 spec fn is_offer_numbered(offer: Offer, offers: [Offer], printed: [Words]) -> Bool {
   any below in offers {
     any above in offers {
@@ -213,7 +160,7 @@ spec fn is_offer_numbered(offer: Offer, offers: [Offer], printed: [Words]) -> Bo
 
 // Picks the labels to print, and moves the titles and the ends' labels until they're clear.
 fn choose(offers: [Offer], titles: [Words], space: Space) -> List<Words> {
-  proved require every offer in offers { offer.words.move == (0, 0) }
+  proved require every id, offer in offers { offer.id == id and offer.words.move == (0, 0) }
   proved require every words in titles { words.kind == :title and words.move == (0, 0) }
   claim are_apart(result)
   claim every offer in offers {
@@ -233,90 +180,62 @@ fn choose(offers: [Offer], titles: [Words], space: Space) -> List<Words> {
     is_offer_numbered(offer, offers, result) or not has_room(offer.words, result, space)
   }
 
-  // A label's id is its position here, which for a tick's label is also that of its offer.
+  // A label's id is its position here, so the titles' ids follow the offers'.
   wanted = offers.map(offer => offer.words) + titles
-  boxes = List.filled_by(wanted.size, id => Label { id, bounds: wanted[id].bounds })
+  essential = List
+    .filled_by(wanted.size, id => Label { id, bounds: wanted[id].bounds })
+    .filter(label => wanted[label.id].kind != :figure)
 
   // Ticks whose rows have room for labels come first, starting with the widest divisions.
-  essential = boxes.filter(box => wanted[box.id].kind != :figure)
-  roomy = boxes
-    .filter(box => wanted[box.id].kind == :figure and is_roomy(wanted[box.id], offers[box.id].tick))
-    .sorted_by(box => -offers[box.id].tick.chosen.room)
-  stops = List.filled_by(offers.size, id => stop_at(wanted[id].role, offers[id].tick, boxes[id]))
-  filled = stretches.fill(labels.arrange(essential, roomy, space), stops, space)
-  placed =
-    counting.number_blanks(filled, offers.map(offer => offer.tick), boxes[..offers.size], space)
+  roomy = offers
+    .filter(offer => offer.words.kind == :figure and offer.is_roomy())
+    .sorted_by(offer => -offer.tick.chosen.room)
+  arranged = labels.arrange(essential, roomy.map(offer => offer.label()), space)
+
+  // More are added where a scale is bare, and then where its ticks can't be counted.
+  filled = stretches.fill(arranged, offers, space)
+  placed = counting.number_blanks(filled, offers, space)
   printed = placed.map(label => wanted[label.id].moved_to(label.bounds))
 
   prove every i in 0..offers.size {
     is_offer_numbered(offers[i], offers, printed) or not has_room(offers[i].words, printed, space)
   } by {
-    if stretches.is_numbered(stops[i], stops, placed) {
-      numbered_stop_is_numbered_offer(i, offers, stops, placed, printed)
+    if stretches.is_numbered(offers[i], offers, placed) {
+      labels_carry_over_to_words(i, offers, placed, printed)
     } else {
-      prove not stretches.has_room(stops[i], placed, space)
+      prove not stretches.has_room(offers[i], placed, space)
     }
   }
 
   printed
 }
 
-// Labels take more of a scale that runs across the sheet than of one that runs up it.
-fn is_roomy(words: Words, tick: PlacedTick) -> Bool {
-  size = words.size()
-  needed = 1.05 * min(size.y / tick.outward.x.abs(), size.x / tick.outward.y.abs())
-  tick.chosen.room >= max(needed, size.y)
-}
-
-spec fn is_at(stop: Stop, tick: PlacedTick) -> Bool {
-  stop.along <= 1_000_000_000
-    and -1.0 <= tick.along <= 2e7
-    and (F64(stop.along) - 100.0 * tick.along).abs() <= 0.6
-}
-
-fn stop_at(role: Role, tick: PlacedTick, label: Label) -> Stop {
-  claim result.role == role and result.label == label and is_at(result, tick)
-
-  (digits, _) = tick.value.decimal_digits() else panic("a tick's value is finite")
-  micrometres =
-    (100.0 * tick.along).round().to_int(0, 1_000_000_000) else panic("a scale's length is finite")
-  Stop { role, along: micrometres, digits: digits.abs(), label }
-}
-
 // Ticks are closer together than a label is high, so one that misses them all is off the scale.
 fn ink(scale: Scale) -> List<Bounds> {
-  scale.ticks.map(tick => bounds_round(tick.point.plus(tick.outward.times(8.0)), Point {
-    x: 20.0,
-    y: 20.0,
-  }))
+  size = Point { x: 20.0, y: 20.0 }
+  scale.ticks.map(tick => bounds_round(tick.point.plus(tick.outward.times(8.0)), size))
 }
 
-// A tick is long if it has a label. Any other is printed only if it can be counted from those.
+// A tick is long if it has a number. Any other is printed only if it can be counted from those.
 pub fn Drawing.tick_strokes(self, scale: Scale) -> List<Stroke> {
-  claim scale.is_graduated
-    or identical(
-      result.map(it => it.from),
-      [0, scale.ticks.size - 1].map(i => scale.ticks[i].point),
-    )
+  spec ends = [scale.ticks[0].point, scale.ticks[scale.ticks.size - 1].point]
+  claim scale.is_graduated or identical(result.map(stroke => stroke.from), ends)
 
   if not scale.is_graduated {
     return [0, scale.ticks.size - 1].map(end => scale.ticks[end].stroke(:long))
   }
 
-  labeled = @words
-    .filter(words => words.role == scale.role and words.kind != :title)
-    .map(words => words.anchor)
-  var strokes: List<Stroke> = [scale.ticks[0].stroke(:long)], start = 0
-  for end in 1..scale.ticks.size {
-    numbered = scale.ticks[end].stroke(:long)
-    if not labeled.has(numbered.to) { continue }
-
-    for (tick, length) in counting.printed(scale.ticks[start..end + 1]) {
+  numbered = @words
+    .filter_map(words => if words.role == scale.role { words.tick_index } else { none })
+    .sorted()
+  var strokes: List<Stroke> = [scale.ticks[0].stroke(:long)]
+  for i in 1..numbered.size {
+    (from, to) = (numbered[i - 1], numbered[i])
+    for (tick, length) in counting.printed(scale.ticks[from..to + 1]) {
       strokes.push(tick.stroke(length))
     }
 
-    strokes.push(numbered)
-    start = end
+    strokes.push(scale.ticks[to].stroke(:long))
   }
 
   strokes

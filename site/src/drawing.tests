@@ -243,7 +243,7 @@ fn expect_numbers_along(chart: Chart) {
 // Looks at the stretches that the ends and the roomy ticks' labels would leave by themselves.
 fn expect_additions_as_called_for(chart: Chart, drawing: Drawing, scale: Scale) {
   roomy = scale.ticks
-    .filter(tick => is_roomy(number_of(scale, tick), tick))
+    .filter(tick => Offer(0, tick, number_of(scale, tick)).is_roomy())
     .map(tick => numbers.write(tick.value))
   for stretch in stretches_of(scale, drawing.words.filter(words => roomy.has(words.lines[0]))) {
     needs_none = stretch.millimetres < 24.999 and stretch.missed().is_empty()
@@ -287,15 +287,6 @@ test "no scale of many powers of ten goes 25 mm without a number that there's ro
 
   nomogram = Nomogram(equation, shape, bend)
   expect_numbers_along(Chart { nomogram, frame: after_drags(drags) })
-}
-
-test "a tick's roundness goes by its figures, whatever its size or sign" {
-  nomogram = Nomogram(Specimen.sum.equation(), :straight, 100)
-  tick = Chart { nomogram, frame: frame.upright }.scale(:first).ticks[0]
-  digits = [2500.0, -0.25, 0.001, -100.0, 0.0].map(
-    value => stop_at(:first, PlacedTick { ..tick, value }, Label { id: 0, bounds: area }).digits
-  )
-  expect digits == [25, 25, 1, 1, 0]
 }
 
 fn expect_longest_titles_on_sheet(specimen: Specimen, shape: Shape, drags: [Drag]) {

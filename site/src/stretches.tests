@@ -1,6 +1,10 @@
 import test_tabs { BrowserTab, css }
 import ./bounds { Bounds }
+import ./chart { PlacedTick }
+import ./geometry { Point }
 import ./reading_back { miss, new_rule, strokes, tick_at }
+import ./ticks { Tick }
+import ./words { Words }
 
 // These run from 10⁻⁸ to 10⁸. A test reads the narrow space in a number as a plain one.
 const powers_of_ten: List<Text> = [
@@ -117,16 +121,22 @@ test "a chart with no bare stretch is labeled in even steps, with none added" wi
 // Each tick is its digits and its place in millimetres, on an upright scale that has only its ends
 // labeled. This gives the digits of the labels that are added, in the order that they're taken.
 fn added_to(ticks: [(Size, F64)], ink: List<Bounds> = []) -> List<Size> {
-  stops = List.filled_by(ticks.size, id => {
+  offers = List.filled_by(ticks.size, id => {
     (digits, millimetres) = ticks[id]
-    along = (millimetres * 1000.0).round().to_int_clamped()
-    bounds = Bounds { left: 0, top: along / 100, right: 60, bottom: along / 100 + 40 }
-    Stop { role: :first, along, digits, label: Label { id, bounds } }
+    top = (10.0 * millimetres).to_int_clamped()
+    bounds = Bounds { left: 0, top, right: 60, bottom: top + 40 }
+    (point, outward) = (Point { x: 0.0, y: 10.0 * millimetres }, Point { x: 1.0, y: 0.0 })
+    chosen = Tick { value: Int(digits), step: 1, room: 0.0 }
+    Offer(
+      id,
+      PlacedTick { chosen, value: F64(digits), point, outward, along: point.y },
+      Words { role: :first, kind: :figure, lines: [], anchor: point, home: point, bounds },
+    )
   })
 
   space = Space { area: Bounds { left: 0, top: 0, right: 100, bottom: 2000 }, ink }
-  placed = fill([stops[0].label, stops[stops.size - 1].label], stops, space)
-  placed[2..].map(label => stops[label.id].digits)
+  placed = fill([offers[0].label(), offers[offers.size - 1].label()], offers, space)
+  placed[2..].map(label => offers[label.id].digits)
 }
 
 test "a stretch is bare only if it's over 25 mm" {

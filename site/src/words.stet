@@ -22,6 +22,8 @@ pub type Kind = title | end | figure
 pub data Words {
   role: Role,
   kind: Kind,
+  // For a number, the position of its tick on its scale.
+  tick_index: Int? = none,
   lines: List<Text>,
   anchor: Point,
   home: Point,
@@ -62,7 +64,7 @@ pub fn Words.number(scale: Scale, index: Int) -> Words {
   require 0 <= index < scale.ticks.size
   claim result.kind == kind_at(scale, index) and result.move == (0, 0)
   claim is_label_of(result, scale.role, scale.ticks[index])
-  claim result.lines == [numbers.write(scale.ticks[index].value)]
+  claim result.tick_index == index and result.lines == [numbers.write(scale.ticks[index].value)]
   claim result.bounds == bounds_round(result.home, result.size())
 
   tick = scale.ticks[index]
@@ -73,6 +75,7 @@ pub fn Words.number(scale: Scale, index: Int) -> Words {
   Words {
     role: scale.role,
     kind,
+    tick_index: index,
     lines,
     anchor: tick.tip(:long),
     home,

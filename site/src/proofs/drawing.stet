@@ -2,38 +2,24 @@
 // drawing.
 part of drawing
 
-// The stops are all of the ticks, each with its true distance and its label's box.
-spec fn are_stops_of(stops: [Stop], offers: [Offer]) -> Bool {
-  stops.size == offers.size and every id, stop in stops {
-    stop.role == offers[id].words.role
-      and stop.label == Label { id, bounds: offers[id].words.bounds }
-      and is_at(stop, offers[id].tick)
-  }
-}
-
-proof fn numbered_stop_is_numbered_offer(
-  i: Int,
-  offers: [Offer],
-  stops: [Stop],
-  placed: [Label],
-  printed: [Words],
-) {
-  require 0 <= i < offers.size, are_stops_of(stops, offers), printed.size == placed.size
+proof fn labels_carry_over_to_words(i: Int, offers: [Offer], placed: [Label], printed: [Words]) {
+  require 0 <= i < offers.size, printed.size == placed.size
+  require every id, offer in offers { offer.id == id }
   require every k, label in placed {
     if 0 <= label.id < offers.size { is_copy(printed[k], offers[label.id].words) }
   }
 
-  require stretches.is_numbered(stops[i], stops, placed)
+  require stretches.is_numbered(offers[i], offers, placed)
   claim is_offer_numbered(offers[i], offers, printed)
 
-  prove every id, stop in stops {
-    if stop.is_in(placed) { is_printed(offers[id].words, printed) }
+  prove every offer in offers {
+    if offer.is_in(placed) { is_printed(offer.words, printed) }
   }
 
-  prove every low in 0..stops.size {
-    every high in 0..stops.size {
-      if stretches.closely_enclose(stops[low], stops[high], stops[i]) {
-        closely_enclose(offers[low].tick, offers[high].tick, offers[i].tick)
+  prove every below in offers {
+    every above in offers {
+      if stretches.closely_enclose(below, above, offers[i]) {
+        closely_enclose(below.tick, above.tick, offers[i].tick)
       }
     }
   }
