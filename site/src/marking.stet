@@ -25,7 +25,8 @@ pub fn Notch.wedge(self) -> List<Point> {
   [@point, @tip().plus(half), @tip().minus(half)]
 }
 
-// One for each mark that's used, from the lowest value to the highest.
+// One for each mark that's used, from the lowest value to the highest. Each is on its usual side,
+// which is across the scale from any ticks. `Names` has them as they're drawn.
 pub fn notches(design: Design, scale: Scale) -> List<Notch> {
   claim result.size == design.marks(scale.role).size
   claim every i, mark in design.marks(scale.role) {

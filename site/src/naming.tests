@@ -1,5 +1,6 @@
-import ./expression { Role }
+import ./bounds { Bounds, bounds_along, bounds_round_line, passes_through }
 import ./frame { Handle }
+import ./geometry { Stroke }
 import ./helpers { Drag, Specimen, crowded, point_of, tap_drill, torque, with_marks_only }
 import ./nomogram { Shape }
 import ./rule { Quantity, Rule }
@@ -61,8 +62,11 @@ fn points_along(line: Stroke, count: Size) -> List<Point> {
 
 fn expect_names_clear(design: Design) {
   drawn = design.drawing()
-  Names { printed, left_off } = Names(design, drawn)
-  notches = printed.map(name => name.notch) + left_off
+  Names { notches, printed, left_off } = Names(design, drawn)
+
+  // Each stroke is drawn on the side of its name, and once.
+  accounted = printed.map(name => name.notch) + left_off
+  expect accounted.sorted_by(notch => (Int(notch.role), notch.mark.value)) == notches
   for role in Role.all {
     values = notches.filter(notch => notch.role == role).map(notch => notch.mark.value)
     expect values.sorted() == design.listed[Int(role)].map(mark => mark.value).sorted()
@@ -121,14 +125,14 @@ test "with Marks only on some scales, a name is left off or is clear of all that
 // has crossed its scale, on the side that it left.
 fn expect_no_room_missed(design: Design) {
   drawn = design.drawing()
-  Names { printed, left_off } = Names(design, drawn)
+  Names { printed, left_off, .. } = Names(design, drawn)
   space = drawing.free_space(design.chart.frame, drawn.scales)
   text = drawn.words.map(words => words.bounds) + printed.map(name => name.bounds)
   leaders =
     drawn.words.filter_map(words => words.leader()) + printed.filter_map(name => name.leader)
   lines = drawn.scales
     .flat_map(scale => marking.pieces_of(design, scale))
-    .flat_map(piece => bounds_along(piece, scale_margin))
+    .flat_map(piece => bounds_along(piece, 31.0))
   wedges = (printed.map(name => name.notch) + left_off).flat_map(sides_of)
     .map(notch => bounds_round_line(notch.stroke(), 8.0))
 

@@ -6,8 +6,8 @@ import ./expression { Role }
 import ./formula { Formula }
 import ./ink
 import ./lettering
-import ./marking { Notch }
-import ./naming { Name, Names }
+import ./name { Name, name_size }
+import ./naming { Names }
 import ./ruler { Ruler }
 import ./typeset
 import ./wording
@@ -22,7 +22,7 @@ const serif: Literal = "'Times New Roman', 'Liberation Serif', Times, serif"
 
 pub view Sheet(design: Design, reader: Reader) {
   live drawing = design.drawing()
-  live names = Names(design, @drawing).printed
+  live names = Names(design, @drawing)
 
   <svg
     class="sheet"
@@ -46,10 +46,7 @@ pub view Sheet(design: Design, reader: Reader) {
     />
     <Heading design={design}/>
     <Example design={design}/>
-    for scale in @drawing.scales {
-      notches = marking.notches(design, scale).map(notch => naming.as_drawn(notch, @names))
-      <Marks role={scale.role} notches={notches} names={@names}/>
-    }
+    for role in Role.all { <Marks role={role} names={@names}/> }
     for scale in @drawing.scales {
       <g data-scale={scale.role.name} fill={ink.of_scale(scale.role)}>
         <g fill="none" stroke={ink.of_scale(scale.role)} stroke-linejoin="round">
@@ -79,7 +76,9 @@ pub view Sheet(design: Design, reader: Reader) {
 }
 
 // A stroke's wedge tells it from a tick without color.
-view Marks(role: Role, notches: [Notch], names: [Name]) {
+view Marks(role: Role, names: Names) {
+  notches = names.notches.filter(notch => notch.role == role)
+
   if notches.is_empty() { return }
 
   <g data-marks={role.name} fill={ink.of_scale(role)}>
@@ -90,7 +89,9 @@ view Marks(role: Role, notches: [Notch], names: [Name]) {
       stroke-width="3.5"
     />
     <path class="wedges" d={notches.map(notch => ink.path_through(notch.wedge())).join("")}/>
-    for i, name in names.filter(name => name.notch.role == role) key i { <MarkName name={name}/> }
+    for i, name in names.printed.filter(name => name.notch.role == role) key i {
+      <MarkName name={name}/>
+    }
   </g>
 }
 
@@ -109,7 +110,7 @@ view MarkName(name: Name) {
     x={name.origin().x.round_to(1)}
     y={name.origin().y.round_to(1)}
     text-anchor={name.anchor().name}
-    font-size={naming.font_size}
+    font-size={name_size}
     font-style="italic"
     stroke="white"
     stroke-width="6"
