@@ -12,7 +12,7 @@ import ./range { Span }
 import ./readings { Readings }
 
 // A scale is as good as even over this share of its values.
-const hair = 1e-5
+const even_share = 1e-5
 
 // From this share of the answer or of its scale, an error is what the slip costs the worse way.
 const large = 0.05
@@ -149,7 +149,7 @@ fn yardstick(equation: Equation, answer: F64) -> F64 {
 pub fn trials(nomogram: Nomogram, spans: (Span, Span), count: Size) -> List<Trial> {
   Readings(nomogram.equation, spans, count).spread.filter_map(((first, second)) => {
     answer = try nomogram.equation.answer_on_scale(first, second)
-    Trial(nomogram, first, second, answer, hair * yardstick(nomogram.equation, answer))
+    Trial(nomogram, first, second, answer, even_share * yardstick(nomogram.equation, answer))
   })
 }
 
@@ -159,13 +159,13 @@ pub fn error_at(chart: Chart, first: F64, second: F64, reader: Reader) -> F64? {
   Chart { nomogram, frame } = chart
   answer = try nomogram.equation.answer_on_scale(first, second)
   (size, width) = (yardstick(nomogram.equation, answer), chart.span(:answer).width())
-  trial = try Trial(nomogram, first, second, answer, hair * size)
+  trial = try Trial(nomogram, first, second, answer, even_share * size)
   var error = reader.slip() * trial.error(frame)
 
   // A scale isn't even over a large error. At the 0 of a scale of squares it has no length at all.
   // So then the scale is measured over a stretch that's as long as the error itself.
   if error > large * size {
-    error = own_size(Span { low: hair * size, high: width }, reach => {
+    error = own_size(Span { low: even_share * size, high: width }, reach => {
       wider = Trial(nomogram, first, second, answer, reach) else return F64.infinity()
       reader.slip() * wider.error(frame)
     })

@@ -1,7 +1,7 @@
 // A rule that has been read and checked, and so can be drawn.
 import ./chart { Chart }
 import ./drawing { Drawing }
-import ./equation { Equation, Limits }
+import ./equation { Equation, Limits, Request }
 import ./expression { Role }
 import ./formula
 import ./nomogram { Nomogram }
@@ -10,6 +10,7 @@ import ./problem { Problem }
 import ./range { Span }
 import ./rule { Quantity, Rule }
 import ./stock { Mark }
+import ./zero_ends
 
 pub data Design {
   title: Text,
@@ -28,7 +29,13 @@ pub fn Design.new(rule: Rule) -> Design {
   quantities = Role.all.map(role => rule.quantity(read.name(role), role))
   [answer, first, second] = quantities else panic("there are three roles")
   limits = Limits { low: number(answer, answer.low), high: number(answer, answer.high) }
-  equation = Equation(read, whole_span(first), whole_span(second), limits)
+  equation = equation_for(Request {
+    formula: read,
+    first: whole_span(first),
+    second: whole_span(second),
+    answer: limits,
+  })
+
   Design {
     title: rule.name(),
     note: rule.note.trim(),
@@ -39,6 +46,14 @@ pub fn Design.new(rule: Rule) -> Design {
     chart: Chart { nomogram: Nomogram(equation, rule.shape, rule.bend), frame: rule.frame },
     listed: quantities.map(quantity => stock.read(quantity.marks, quantity.symbol)),
     quantities,
+  }
+}
+
+// It fails with the most helpful reason that can be found.
+pub fn equation_for(request: Request) -> Equation {
+  Equation(request) catch refusal {
+    reason = zero_ends.blame(request, refusal) else refusal
+    fail reason.problem(request.formula)
   }
 }
 

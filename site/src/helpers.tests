@@ -1,6 +1,7 @@
 import math
 import ./chart { Chart }
-import ./equation { Equation, Limits }
+import ./design { equation_for }
+import ./equation { Equation, Limits, Request }
 import ./expression { Role }
 import ./formula
 import ./frame { Frame, Handle, upright }
@@ -43,12 +44,12 @@ pub fn equation(
   second: (F64, F64),
   answer: Limits = Limits {},
 ) -> Equation {
-  Equation(
-    formula.read(text),
-    Span { low: first.0, high: first.1 },
-    Span { low: second.0, high: second.1 },
+  equation_for(Request {
+    formula: formula.read(text),
+    first: Span { low: first.0, high: first.1 },
+    second: Span { low: second.0, high: second.1 },
     answer,
-  )
+  })
 }
 
 // Each range is a quantity's symbol, and its two ends as they're typed.

@@ -104,4 +104,6 @@ fn Room.takes(self, name: Name) -> Bool {
     and not @ink.any(inked => inked.overlaps(name.bounds))
 }
 
-fn wedge_box(notch: Notch) -> Bounds { bounds_round_line(notch.stroke(), marking.wedge_width / 2.0) }
+fn wedge_box(notch: Notch) -> Bounds {
+  bounds_round_line(notch.stroke(), marking.wedge_width / 2.0)
+}

@@ -4,15 +4,17 @@ import ./design { Design }
 import ./ruler
 import ./stock { Mark, Take }
 
-// An answer that's this share of a mark's value from it counts as equal to it.
-const hair = 1e-9
+// An answer counts as equal to a mark if it's within this share of the mark's value.
+const equal_within = 1e-9
 
 // It's :as_read unless the answer's scale has a mark.
 pub fn way(design: Design) -> Take {
   if design.marks(:answer).is_empty() { :as_read } else { design.quantity(:answer).taking }
 }
 
-fn is_on(mark: Mark, answer: F64) -> Bool { (answer - mark.value).abs() <= hair * mark.value.abs() }
+fn is_on(mark: Mark, answer: F64) -> Bool {
+  (answer - mark.value).abs() <= equal_within * mark.value.abs()
+}
 
 spec fn counts_as(answer: F64, size: F64) -> Bool { (answer - size).abs() <= 1e-9 * size.abs() }
 
