@@ -14,7 +14,7 @@ import ./readings { Readings }
 // A scale is as good as even over this share of its values.
 const even_share = 1e-5
 
-// From this share of the answer or of its scale, an error is what the slip costs the worse way.
+// From this share of the answer or of its scale, an error is too large for a simple estimate.
 const large = 0.05
 
 // An estimate tries this many values of each input.
@@ -139,7 +139,8 @@ pub proof fn only_movement_across_counts(ruler: Point, along: F64, across: F64) 
   claim (length_across(ruler, step) - across * ruler.length()).abs() <= 1e-5
 }
 
-// What counts as a big difference in this answer.
+// The size against which a difference in this answer is judged. That's the width of its range, or
+// the answer itself if that's less and the error is in percent.
 fn yardstick(equation: Equation, answer: F64) -> F64 {
   width = equation.span(:answer).width()
   if is_in_percent(equation) { min(answer, width) } else { width }
@@ -158,27 +159,48 @@ pub fn trials(nomogram: Nomogram, spans: (Span, Span), count: Size) -> List<Tria
 pub fn error_at(chart: Chart, first: F64, second: F64, reader: Reader) -> F64? {
   Chart { nomogram, frame } = chart
   answer = try nomogram.equation.answer_on_scale(first, second)
-  (size, width) = (yardstick(nomogram.equation, answer), chart.span(:answer).width())
+  size = yardstick(nomogram.equation, answer)
   trial = try Trial(nomogram, first, second, answer, even_share * size)
-  var error = reader.slip() * trial.error(frame)
+  at_answer = reader.slip() * trial.error(frame)
 
-  // A scale isn't even over a large error. At the 0 of a scale of squares it has no length at all.
-  // So then the scale is measured over a stretch that's as long as the error itself.
-  if error > large * size {
-    error = own_size(Span { low: even_share * size, high: width }, reach => {
-      wider = Trial(nomogram, first, second, answer, reach) else return F64.infinity()
-      reader.slip() * wider.error(frame)
-    })
+  // The first test asks whether the scale's spacing at the answer can be trusted. It can't if the
+  // error is much of either the answer or the scale, so this goes by the yardstick. At the 0 of a
+  // scale of squares, the spacing gives an endless error where the true one is small.
+  is_uneven = at_answer > large * size
+  by_spacing = if is_uneven {
+    error_over_own_length(chart, first, second, answer, reader)
+  } else {
+    at_answer
   }
 
-  // That will do for a small error, but a large one can cost far more one way than the other.
+  // The second asks whether that error is large as it's stated, from 5% on, since it can then cost
+  // far more one way than the other. One in percent goes by the answer alone. So the tests differ
+  // on a scale such as 9.9 to 10.1, where ±1% is half of the scale, and is still a small error.
   is_share = is_in_percent(nomogram.equation)
-  if error >= large * if is_share { answer } else { width } {
+  is_large = by_spacing >= large * if is_share { answer } else { size }
+  error = if is_large {
     Span { low, high } = trial.misread(chart, reader.slip())
-    error = max(answer - low, high - answer)
+    max(answer - low, high - answer)
+  } else {
+    by_spacing
   }
 
   if is_share { 100.0 * (error / answer) } else { error }
+}
+
+// The error when the scale's spacing is measured over a part that's as long as that error itself.
+fn error_over_own_length(
+  chart: Chart,
+  first: F64,
+  second: F64,
+  answer: F64,
+  reader: Reader,
+) -> F64 {
+  shortest = even_share * yardstick(chart.nomogram.equation, answer)
+  own_size(Span { low: shortest, high: chart.span(:answer).width() }, reach => {
+    wider = Trial(chart.nomogram, first, second, answer, reach) else return F64.infinity()
+    reader.slip() * wider.error(chart.frame)
+  })
 }
 
 // The value in a span that `measure` gives back unchanged, found by halving. If even the span's end

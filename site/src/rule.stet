@@ -5,6 +5,8 @@ import ./frame { Frame }
 import ./nomogram { Bend, Shape }
 import ./stock { Take }
 
+// A new field here has to join `later_fields` too, or every wall's file that's been saved will seem
+// damaged. The same goes for a new field of a Rule.
 pub data Quantity is Json {
   symbol: Text,
   caption: Text = "",
@@ -22,6 +24,10 @@ pub data Quantity is Json {
   // This only counts while a mark is drawn on its scale.
   marks_only: Bool = false,
 }
+
+// The fields that the first walls' files didn't have, each as it's encoded with its default. A
+// file's checksum leaves these out.
+pub const later_fields = [`,"marks":""`, `,"taking":"as_read"`, `,"marks_only":false`]
 
 pub data Rule is Json {
   key id: Int = 0,

@@ -1,7 +1,7 @@
 // A copy of the wall's rules, to keep or to open in another browser.
 import crc
 import json { Json }
-import ./rule { Rule }
+import ./rule { Rule, later_fields }
 
 pub const name = "Rule of Thumb wall.json"
 
@@ -14,14 +14,13 @@ data Contents { kind: Text, checksum: u32, rules: List<Rule> }
 
 Contents is Json { is_saved = true }
 
-// It's of the rules as they're encoded, so it doesn't depend on the file's spaces and line ends. A
-// field that the first files lacked is left out while it has its default, so they still add up.
+// It's of the rules as they're encoded again, so it doesn't depend on the file's spaces and line
+// ends. But reading an old file fills in the fields that it lacks, and its checksum didn't count
+// those. So they're cut out while they have their defaults. Typed text can't be mistaken for one,
+// since its quotes are escaped.
 fn checksum_of(rules: List<Rule>) -> u32 {
   var text = json.encode(rules)
-  for field in [`,"marks":""`, `,"taking":"as_read"`, `,"marks_only":false`] {
-    text = text.replace(field, "")
-  }
-
+  for field in later_fields { text = text.replace(field, "") }
   crc.crc32(0, text)
 }
 

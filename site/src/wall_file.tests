@@ -37,7 +37,7 @@ const bolt = Rule {
   frame: Frame { ..upright, top_left: Corner { x: 720, y: 600 } },
 }
 
-// The checksum follows how a Rule is encoded. If that changes, files like this still have to open.
+// If a new field stops this from opening, that field is missing from `later_fields`.
 const first_file = [
   `{"kind":"Rule of Thumb Nomograms wall","checksum":1505221336,"rules":[{"id":7,`,
   `"title":"Größe \"A\" & <B>","note":"Dry\nthreads","formula":"T = 0.2 F",`,
