@@ -22,6 +22,10 @@ spec fn Bounds.has_area(self) -> Bool { @left < @right and @top < @bottom }
 
 spec fn Bounds.covers(self, x: Int, y: Int) -> Bool { @left <= x < @right and @top <= y < @bottom }
 
+pub fn Bounds.contains(self, inner: Bounds) -> Bool {
+  @left <= inner.left and inner.right <= @right and @top <= inner.top and inner.bottom <= @bottom
+}
+
 pub fn Bounds.moved(self, x: Int, y: Int) -> Bounds {
   Bounds { left: @left + x, top: @top + y, right: @right + x, bottom: @bottom + y }
 }
@@ -47,7 +51,7 @@ pub fn bounds_round(center: Point, size: Point) -> Bounds {
 }
 
 pub fn bounds_round_line(line: Stroke, margin: F64) -> Bounds {
-  step = line.step()
+  step = line.to.minus(line.from)
   size = Point { x: step.x.abs() + 2.0 * margin, y: step.y.abs() + 2.0 * margin }
   bounds_round(line.at(0.5), size)
 }
@@ -58,7 +62,7 @@ const most_slant = 8.0
 
 // Boxes that take in a line and its margin, and little else.
 pub fn bounds_along(line: Stroke, margin: F64) -> List<Bounds> {
-  step = line.step()
+  step = line.to.minus(line.from)
   count = 1 + (min(step.x.abs(), step.y.abs()) / most_slant).to_int_clamped()
   List.filled_by(count, i => {
     piece = Stroke { from: line.at(F64(i) / F64(count)), to: line.at(F64(i + 1) / F64(count)) }
@@ -70,7 +74,7 @@ pub fn bounds_along(line: Stroke, margin: F64) -> List<Bounds> {
 // line.
 pub fn passes_through(line: Stroke, box: Bounds) -> Bool {
   half = Point { x: F64(box.right - box.left), y: F64(box.bottom - box.top) }.times(0.5)
-  step = line.step().times(0.5)
+  step = line.to.minus(line.from).times(0.5)
   apart = line.from.plus(step).minus(Point { x: F64(box.left), y: F64(box.top) }.plus(half))
   apart.x.abs() <= half.x + step.x.abs()
     and apart.y.abs() <= half.y + step.y.abs()

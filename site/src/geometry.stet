@@ -34,15 +34,13 @@ pub fn Point.direction_to(self, other: Point) -> Point {
 // A straight line on the sheet.
 pub data Stroke { from: Point, to: Point }
 
-pub fn Stroke.step(self) -> Point { @to.minus(@from) }
-
 pub fn Stroke.at(self, share: F64) -> Point { @from.toward(@to, share) }
 
 pub fn Stroke.crosses(self, other: Stroke) -> Bool { @separates(other) and other.separates(self) }
 
 // Whether the ends of `other` are on opposite sides of this line, if it went on for ever.
 fn Stroke.separates(self, other: Stroke) -> Bool {
-  step = @step()
+  step = @to.minus(@from)
   step.cross(other.from.minus(@from)) * step.cross(other.to.minus(@from)) < 0.0
 }
 

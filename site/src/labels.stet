@@ -14,11 +14,7 @@ const steps = [
 ]
 
 pub fn Space.allows(self, bounds: Bounds) -> Bool {
-  @area.left <= bounds.left
-    and bounds.right <= @area.right
-    and @area.top <= bounds.top
-    and bounds.bottom <= @area.bottom
-    and not @ink.any(inked => inked.overlaps(bounds))
+  @area.contains(bounds) and not @ink.any(inked => inked.overlaps(bounds))
 }
 
 pub fn is_clear_of(placed: [Label], bounds: Bounds) -> Bool {

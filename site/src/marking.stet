@@ -56,7 +56,7 @@ pub fn pieces_of(design: Design, scale: Scale) -> List<Stroke> {
 
 // A piece that has no length has no heading, so it's never the nearest.
 fn gap_between(piece: Stroke, point: Point) -> F64 {
-  step = piece.step()
+  step = piece.to.minus(piece.from)
   if step.length() == 0.0 { return F64.infinity() }
   share = (point.minus(piece.from).dot(step) / step.dot(step)).clamp(0.0, 1.0)
   point.distance_to(piece.at(share))

@@ -52,15 +52,19 @@ pub fn Names.new(design: Design, drawn: Drawing) -> Names {
   var room = Room(design, drawn, notches)
   wishes = wishes_of(notches)
   put_in_rounds(edit room, wishes, near)
-
-  // With Marks only, a stroke can't be read without its name. So that tries close to it too, and
-  // then on the other side of its scale. This comes last, and so takes no other name's room.
-  ungraduated = drawn.scales.filter_map(scale => if scale.is_graduated { none } else { scale.role })
-  put_all(edit room, wishes.filter(wish => ungraduated.has(wish.notch.role)), close)
-  crossing = room.nameless().filter(notch => ungraduated.has(notch.role))
-  put_in_rounds(edit room, wishes_of(crossing.map(notch => notch.turned())), close + near)
-
+  ungraduated = Role.all.filter(role => design.shows_only_marks(role))
+  put_on_either_side(edit room, wishes.filter(wish => ungraduated.has(wish.notch.role)))
   Names { left_off: room.nameless(), notches: room.notches, printed: room.names }
+}
+
+// With Marks only, a stroke can't be read without its name. So a name that has found no room tries
+// close to its stroke, and then across its scale. This comes last, and takes no other name's room.
+fn put_on_either_side(edit room: Room, wishes: [Wish]) {
+  claim room.follows(old room)
+
+  put_all(edit room, wishes, close)
+  turned = wishes.filter(wish => not room.has_name(wish.notch)).map(wish => wish.notch.turned())
+  put_in_rounds(edit room, wishes_of(turned), close + near)
 }
 
 // All try their first choice before any looks elsewhere, or each could push out the next. Long
@@ -73,8 +77,7 @@ fn put_in_rounds(edit room: Room, wishes: [Wish], nearby: [Offset]) {
   put_all(edit room, wishes, far)
 }
 
-// Tries each name that isn't printed yet where it wishes to be, and then at the nearest of
-// `others`.
+// Tries each name that's still missing where it wishes to be, and then at the nearest of `others`.
 fn put_all(edit room: Room, wishes: [Wish], others: [Offset]) {
   claim room.follows(old room)
 

@@ -72,7 +72,7 @@ pub fn Room.put(edit self, notch: Notch, offsets: [Offset]) {
   size = size_of(notch)
   for offset in offsets {
     name = Name(notch, size, offset)
-    if wedge.overlaps(name.bounds) or not @takes(name) { continue }
+    if not @takes(name) or wedge.overlaps(name.bounds) { continue }
     @move_stroke_to(notch)
     if name.leader is some(leader) { @leaders.push(leader) }
     @names.push(name)
@@ -88,20 +88,24 @@ fn Room.move_stroke_to(edit self, notch: Notch) {
   @ink.push(wedge_box(notch))
 }
 
+// The tests that most often fail, and cost least, come first.
 fn Room.takes(self, name: Name) -> Bool {
-  if @names.any(other => other.bounds.overlaps(name.bounds)) { return false }
-  if name.leader is some(leader) {
-    is_blocked = passes_through(leader, name.bounds)
-      or @leaders.any(other => leader.crosses(other))
-      or @names.any(other => passes_through(leader, other.bounds))
-      or @words.any(bounds => passes_through(leader, bounds))
-    if is_blocked { return false }
-  }
-
-  not @words.any(bounds => bounds.overlaps(name.bounds))
+  @space.area.contains(name.bounds)
+    and not @names.any(other => other.bounds.overlaps(name.bounds))
+    and not @blocks_leader_of(name)
+    and not @words.any(bounds => bounds.overlaps(name.bounds))
     and not @leaders.any(leader => passes_through(leader, name.bounds))
     and @space.allows(name.bounds)
     and not @ink.any(inked => inked.overlaps(name.bounds))
+}
+
+// A leader may cross a scale, but no text and no other leader.
+fn Room.blocks_leader_of(self, name: Name) -> Bool {
+  leader = name.leader else return false
+  passes_through(leader, name.bounds)
+    or @leaders.any(other => leader.crosses(other))
+    or @names.any(other => passes_through(leader, other.bounds))
+    or @words.any(bounds => passes_through(leader, bounds))
 }
 
 fn wedge_box(notch: Notch) -> Bounds {
