@@ -51,6 +51,7 @@ pub spec fn is_printable(scale: Scale, index: Int) -> Bool {
 spec fn is_offer(offer: Offer, scale: Scale, index: Int) -> Bool {
   identical(offer.tick, scale.ticks[index])
     and is_label_of(offer.words, scale.role, offer.tick)
+    and offer.words.tick_index == index
     and offer.words.lines == [numbers.write(offer.tick.value)]
     and identical(offer.words, Words.number(scale, index))
 }
