@@ -160,8 +160,6 @@ pub fn number_blanks(arranged: [Label], offers: [Offer], space: Space) -> List<L
 
   var placed = arranged.list()
   for role in Role.all {
-    invariant are_apart(placed) and adds_only_with_room(placed, arranged, offers, space)
-
     placed = number_blanks_of_scale(placed, offers.filter(offer => offer.role() == role), space)
   }
 

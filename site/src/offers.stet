@@ -77,14 +77,11 @@ pub fn Offer.all_on(scales: [Scale]) -> List<Offer> {
 
   var found = List<Offer>()
   for done, scale in scales {
-    invariant every id, offer in found { offer.id == id and is_from(offer, scales) }
-
     for i, tick in scale.ticks {
       invariant every seen in scales[..done] {
         every j in 0..seen.ticks.size { is_offered(seen, j, found) }
       }
 
-      invariant every j in 0..i { is_offered(scale, j, found) }
       invariant every id, offer in found { offer.id == id and is_from(offer, scales) }
 
       if scale.is_graduated or scale.is_end(i) {

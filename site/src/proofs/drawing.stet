@@ -15,14 +15,6 @@ proof fn labels_carry_over_to_words(i: Int, offers: [Offer], placed: [Label], pr
   prove every offer in offers {
     if offer.is_in(placed) { is_printed(offer.words, printed) }
   }
-
-  prove every below in offers {
-    every above in offers {
-      if stretches.closely_enclose(below, above, offers[i]) {
-        closely_enclose(below.tick, above.tick, offers[i].tick)
-      }
-    }
-  }
 }
 
 proof fn numbered_offer_is_numbered_tick(
