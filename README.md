@@ -315,8 +315,8 @@ that are scattered over the chart.
 It's proved that each listed mark that's on its scale and has a place gets a stroke, and that no other
 does. The stroke starts at its value's place, so marks that satisfy the formula are in line as any values
 are. Each drawn mark's name is printed, or is among those left off. A name is in the chart's area, and
-overlaps no other name, number, title, tick or pin. A field that's accepted
-gives at most 40 marks, no two with one name or value, and no name that's too long or is just a number.
+overlaps no other name, number, title, tick or pin. A field that's accepted gives at most 40 marks, no
+two with one name or value, and no name that's too long or is just a number.
 
 It's only tested that names find room where there's some, and are clear of the scales' lines, the
 strokes and other names' lines. The same goes for the reading of the field and its messages, which way a

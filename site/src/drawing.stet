@@ -182,9 +182,8 @@ fn choose(offers: [Offer], titles: [Words], space: Space) -> List<Words> {
 
   // A label's id is its position here, so the titles' ids follow the offers'.
   wanted = offers.map(offer => offer.words) + titles
-  essential = List
-    .filled_by(wanted.size, id => Label { id, bounds: wanted[id].bounds })
-    .filter(label => wanted[label.id].kind != :figure)
+  boxes = List.filled_by(wanted.size, id => Label { id, bounds: wanted[id].bounds })
+  essential = boxes.filter(box => wanted[box.id].kind != :figure)
 
   // Ticks whose rows have room for labels come first, starting with the widest divisions.
   roomy = offers
